@@ -1,0 +1,54 @@
+// The arithmetic in a bound, a length or a count.
+import ./span { Operator, Span }
+
+// A variable is known by its slot, which is its position among the line's variables.
+pub type Expression = number(i128) | variable(Size) | binary(Operator, Expression, Expression)
+
+// No step of a bound may go beyond 10^36 either way. That holds a product of two numbers up to
+// 10^18, and leaves room in an i128 to add a few bounds together.
+pub const largest: i128 = 1_000_000_000_000_000_000_000_000_000_000_000_000
+
+pub table Hazard | message: Str {
+  too_large      | "this can go beyond 10^36, which is the most that a bound may reach"
+  bad_divisor    | "this can divide by a number below 1"
+  bad_power      | "this can have a negative number on one side of ^"
+}
+
+// Returns a span that holds every value of the expression, given one for each variable. Fails if
+// a step might have no answer. An expression that passes is safe for `value`.
+pub fn Expression.checked_span(self, spans: [Span]) -> Span {
+  max_depth 200
+
+  found = match self {
+    :number(value) => span.point(value)
+    :variable(slot) => spans[slot]
+    :binary(operator, left, right) => {
+      a = left.checked_span(spans)
+      b = right.checked_span(spans)
+      if operator == :divide and b.low < 1 { fail Hazard.bad_divisor }
+      if operator == :power and min(a.low, b.low) < 0 { fail Hazard.bad_power }
+      operator.apply_to_spans(a, b) else fail Hazard.too_large
+    }
+  }
+
+  if found.low < -largest or found.high > largest { fail Hazard.too_large }
+  found
+}
+
+pub fn Expression.value(self, values: [i128]) -> i128 {
+  match self {
+    :number(value) => value
+    :variable(slot) => values[slot]
+    :binary(operator, left, right) => {
+      operator.apply(left.value(values), right.value(values))
+        else panic("the parser only accepts bounds that always have an answer")
+    }
+  }
+}
+
+// The bounds on a value, including both.
+pub data Range { low: Expression, high: Expression }
+
+pub fn Range.value(self, values: [i128]) -> Span {
+  Span { low: @low.value(values), high: @high.value(values) }
+}

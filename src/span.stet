@@ -1,0 +1,48 @@
+// Exact arithmetic on numbers, and on the spans of numbers that a bound can take.
+
+// The numbers from low to high, including both. There are none if low is above high.
+pub data Span { low: i128, high: i128 }
+
+pub fn point(value: i128) -> Span { Span { low: value, high: value } }
+pub fn Span.has(self, value: i128) -> Bool { @low <= value <= @high }
+pub fn Span.is_empty(self) -> Bool { @low > @high }
+pub fn Span.is_point(self) -> Bool { @low == @high }
+
+pub type Operator = add | subtract | multiply | divide | power | least | greatest
+
+// Returns none if the answer doesn't fit, or is for operands that the notation rules out.
+pub fn Operator.apply(self, left: i128, right: i128) -> i128? {
+  match self {
+    :add => left.checked_add(right)
+    :subtract => left.checked_sub(right)
+    :multiply => left.checked_mul(right)
+    :divide => if right >= 1 { left.floor_div(right) } else { none }
+    :power => if left >= 0 and right >= 0 { raise(left, right) } else { none }
+    :least => min(left, right)
+    :greatest => max(left, right)
+  }
+}
+
+fn raise(base: i128, exponent: i128) -> i128? {
+  if exponent == 0 { return 1 }
+  if base <= 1 { return base }
+
+  // The product at least doubles each time, so a huge exponent soon overflows.
+  var product: i128 = 1, left = exponent
+  while left > 0 {
+    product = try product.checked_mul(base)
+    left -= 1
+  }
+
+  product
+}
+
+// Returns the span of the answers for all operands from two spans, or none if some have no answer.
+// Each operator only rises or only falls while one operand is held still, so the ends suffice.
+pub fn Operator.apply_to_spans(self, left: Span, right: Span) -> Span? {
+  a = try @apply(left.low, right.low)
+  b = try @apply(left.low, right.high)
+  c = try @apply(left.high, right.low)
+  d = try @apply(left.high, right.high)
+  Span { low: min(min(a, b), min(c, d)), high: max(max(a, b), max(c, d)) }
+}
