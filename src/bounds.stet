@@ -1,0 +1,123 @@
+// Parses the arithmetic in a line of shorthand.
+import scan { Scanner }
+import ./expression { Expression, Hazard, Range }
+import ./scope { Scope }
+import ./span { Operator, Span }
+
+pub const name_bytes = ascii_set_where(c => c is 'a'..='z' | 'A'..='Z' | '0'..='9' | '_')
+
+// Returns the offset of the next token, for an error to point at.
+pub fn next_offset(edit input: Scanner) -> Size {
+  _ = input.skip_to_token()
+  input.offset()
+}
+
+// Returns a bound and a span that holds all its values. Fails if it might ever have no value.
+pub fn parse_bound(edit input: Scanner, names: Scope) -> (Expression, Span) {
+  start = next_offset(edit input)
+  {
+    bound = parse_sum(edit input, names)
+    values = bound.checked_span(names.spans())
+    (bound, values)
+  } catch e {
+    match e {
+      scan.ParseError(error) => fail error
+      Hazard(hazard) => fail input.error_at(start, hazard.message)
+      TooDeep(_) => fail input.error_at(start, "this is nested too deeply")
+    }
+  }
+}
+
+// Parses LOW..HIGH. Returns it and a span that holds every value that it ever allows.
+pub fn parse_range(edit input: Scanner, names: Scope) -> (Range, Span) {
+  start = next_offset(edit input)
+  (low, low_values) = parse_bound(edit input, names)
+  input.expect_token("..")
+  (high, high_values) = parse_bound(edit input, names)
+  values = Span { low: low_values.low, high: high_values.high }
+  if values.is_empty() { fail input.error_at(start, "this range is always empty") }
+
+  (Range { low, high }, values)
+}
+
+fn parse_sum(edit input: Scanner, names: Scope) -> Expression {
+  var left = parse_product(edit input, names)
+  loop {
+    operator: Operator = if input.eat_token("+") {
+      :add
+    } else if input.eat_token("-") {
+      :subtract
+    } else {
+      break
+    }
+
+    left = :binary(operator, left, parse_product(edit input, names))
+  }
+
+  left
+}
+
+fn parse_product(edit input: Scanner, names: Scope) -> Expression {
+  var left = parse_factor(edit input, names)
+  loop {
+    operator: Operator = if input.eat_token("*") {
+      :multiply
+    } else if input.eat_token("/") {
+      :divide
+    } else {
+      break
+    }
+
+    left = :binary(operator, left, parse_factor(edit input, names))
+  }
+
+  left
+}
+
+// A power binds more tightly than a sign, so -10^9 is negative.
+fn parse_factor(edit input: Scanner, names: Scope) -> Expression {
+  max_depth 200
+
+  if input.eat_token("-") {
+    return :binary(:subtract, :number(0), parse_factor(edit input, names))
+  }
+
+  base = parse_atom(edit input, names)
+  if input.eat_token("^") { :binary(:power, base, parse_factor(edit input, names)) } else { base }
+}
+
+fn parse_atom(edit input: Scanner, names: Scope) -> Expression {
+  if input.eat_token("(") {
+    inner = parse_sum(edit input, names)
+    input.expect_token(")")
+    return inner
+  }
+
+  start = next_offset(edit input)
+  word = input.eat_while(name_bytes)
+  if word.is_empty() { fail input.error("expected a number or a name") }
+
+  if word[0].is_digit() {
+    value = parse_number(word)
+      else fail input.error_at(start, "expected a number such as 200000 or 2e5, up to 10^36")
+    return :number(value)
+  }
+
+  if word == "min" or word == "max" {
+    input.expect_token("(")
+    left = parse_sum(edit input, names)
+    input.expect_token(",")
+    right = parse_sum(edit input, names)
+    input.expect_token(")")
+    return :binary(if word == "min" { :least } else { :greatest }, left, right)
+  }
+
+  :variable(names.find(word) catch refusal { fail input.error_at(start, refusal.explain(word)) })
+}
+
+fn parse_number(word: Str) -> i128? {
+  (digits, exponent) = word.cut('e')
+  number = i128.parse(digits) catch _ { return none }
+  zeros = exponent else return number
+  number.checked_mul(try Operator.power.apply(10, try zeros.to_int()))
+}

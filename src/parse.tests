@@ -1,0 +1,55 @@
+import ./span { Span }
+
+// Returns the column and the message with which a line is rejected.
+fn refusal(line: Str) -> Text {
+  _ = parse(line) catch e { return "{e.column}: {e.message}" }
+  "accepted"
+}
+
+fn constant(bound: Str) -> i128 { parse("n in {bound}..{bound}").variables[0].span.low }
+
+test "arithmetic has the usual precedence" {
+  expect constant("2e5") == 200_000 and constant("2*10^5") == 200_000
+  expect constant("10^9+7") == 1_000_000_007 and constant("-10^2") == -100
+  expect constant("10-3-2") == 5 and constant("10-(3-2)") == 9 and constant("2^3^2") == 512
+  expect constant("7*3/2") == 10 and constant("-7/2") == -4
+  expect constant("min(3, max(1, 2))") == 2
+  expect constant("2^64-1") == 18_446_744_073_709_551_615
+}
+
+test "a bound may depend on earlier values" {
+  found = parse("n, m in 1..10; k in n..n*m")
+  expect found.variables.map(variable => variable.name) == ["n", "m", "k"]
+  expect found.variables[2].span == Span { low: 1, high: 100 }
+}
+
+test "a bound can't mention a value that hasn't been read" {
+  unread = "hasn't been read yet, and a bound may only mention earlier values"
+  expect refusal("k in 1..n, n in 1..9") == "9: n {unread}"
+  expect refusal("k in min(1, 2*n)..9; n in 1..9") == "15: n {unread}"
+  expect refusal("n in 1..n") == "9: n {unread}"
+  expect refusal("n, m in 1..n") == "12: n {unread}"
+  expect refusal("n in 1..N") == "9: N {unread}"
+}
+
+test "a bound has to have a value in every test" {
+  expect refusal("k in 0..9, x in 1..9/k") == "20: this can divide by a number below 1"
+  expect refusal("k in 0..9, x in 1..9/max(k, 1)") == "accepted"
+  expect refusal("k in 0..9, x in 0..2^(k-1)")
+    == "20: this can have a negative number on one side of ^"
+  expect refusal("n in 1..10^37")
+    == "9: this can go beyond 10^36, which is the most that a bound may reach"
+  expect refusal("n in 1..{"(".repeat(5000)}") == "9: this is nested too deeply"
+  expect refusal("n in 1..1{"+1".repeat(5000)}") == "9: this is nested too deeply"
+}
+
+test "other mistakes are pointed out" {
+  expect refusal("") == "1: expected a name"
+  expect refusal("n 1..5") == "3: expected \"in\""
+  expect refusal("n in 5..1") == "6: this range is always empty"
+  expect refusal("n in 1..2n") == "9: expected a number such as 200000 or 2e5, up to 10^36"
+  expect refusal("n in 1..5 m") == "11: expected a semicolon, a comma or the end of the line"
+  expect refusal("n in 1..5; n in 1..5") == "12: the name n is already in use"
+  expect refusal("n, n in 1..5") == "4: the name n is already in use"
+  expect refusal("max in 1..5") == "1: max is a keyword, and can't be a name"
+}
