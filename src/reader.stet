@@ -1,0 +1,107 @@
+// Reads a test file strictly: one space between values, and one line feed after each line.
+import ./span { Span }
+
+// A place where a file breaks its line's rules. Lines and columns count from 1.
+pub data Violation { line: Int, column: Int, message: Text }
+
+pub type Reader { bytes: [u8], at: Size = 0, token_start: Size = 0, is_line_started: Bool = false }
+
+const separators = ascii_set(" \t\r\n")
+
+pub fn Reader.new(bytes: [u8]) -> Reader { Reader { bytes } }
+
+// Returns a violation at the start of the latest value.
+pub fn Reader.violation(self, message: Str) -> Violation { @violation_at(@token_start, message) }
+
+pub fn Reader.violation_at(self, offset: Size, message: Str) -> Violation {
+  before = @bytes[..offset]
+  line_start = if before.find_last('\n') is some(line_feed) { line_feed + 1 } else { 0 }
+  Violation {
+    line: before.count(byte => byte == '\n') + 1,
+    column: offset - line_start + 1,
+    message,
+  }
+}
+
+// Reads the next value on the line, which may be empty. `label` names it, for an error.
+pub fn Reader.token(edit self, label: fn() -> Text) -> [u8] {
+  if @is_line_started {
+    if @bytes.get(@at) != ' ' { fail @unexpected(label()) }
+    @at += 1
+  }
+
+  @is_line_started = true
+  @token_start = @at
+  @at = @token_end()
+  @bytes[@token_start..@at]
+}
+
+// Reads an integer, which has to be within `allowed`.
+pub fn Reader.number(edit self, allowed: Span, label: fn() -> Text) -> i128 {
+  claim if succeeds { allowed.low <= result <= allowed.high }
+
+  token = @token(label)
+  if token.is_empty() { fail @unexpected(label()) }
+  if not is_plain_integer(token) {
+    fail @violation("{label()} is \"{shorten(token)}\", which isn't a plainly written integer")
+  }
+
+  if integer_value(token) is some(value) and allowed.has(value) { return value }
+  fail @violation("{label()} is {shorten(token)}, but has to be {describe(allowed)}")
+}
+
+pub fn Reader.end_line(edit self) {
+  if @bytes.get(@at) == ' ' and @bytes.get(@at + 1) is some(next) and not separators.has(next) {
+    fail @violation_at(@at, "expected the end of the line, but found another value")
+  }
+
+  if @bytes.get(@at) != '\n' { fail @unexpected("the end of the line") }
+  @at += 1
+  @is_line_started = false
+}
+
+pub fn Reader.end_file(self) {
+  if @at < @bytes.size { fail @unexpected("the end of the file") }
+}
+
+fn Reader.token_end(self) -> Size {
+  @at + (@bytes[@at..].find_in(separators) else @bytes.size - @at)
+}
+
+fn Reader.unexpected(self, expected: Str) -> Violation {
+  found: Text = match @bytes.get(@at) {
+    none => "the end of the file"
+    some('\n') => if @at == 0 or @bytes[@at - 1] == '\n' {
+      "an empty line"
+    } else {
+      "the end of the line"
+    }
+    some('\r') => "a carriage return"
+    some('\t') => "a tab"
+    some(' ') => "a space"
+    else => "\"{shorten(@bytes[@at..@token_end()])}\""
+  }
+
+  @violation_at(@at, "expected {expected}, but found {found}")
+}
+
+// A judge's validator refuses +1, 01 and -0, since not every language reads them alike.
+fn is_plain_integer(token: [u8]) -> Bool {
+  digits = token.strip_prefix("-") else token
+  if digits.is_empty() or not digits.all(byte => byte.is_digit()) { return false }
+  digits[0] != '0' or token.size == 1
+}
+
+// Returns none if the integer is too large to hold, which puts it outside any bound.
+fn integer_value(token: [u8]) -> i128? {
+  if token.to_int() is some(value) { return value }
+  i128.parse(try token.utf8()) catch _ { return none }
+}
+
+fn shorten(token: [u8]) -> Text {
+  if token.size <= 40 { token.utf8_lossy() } else { "{token[..40].utf8_lossy()}..." }
+}
+
+pub fn describe(allowed: Span) -> Text {
+  if allowed.is_point() { "{allowed.low}" } else { "from {allowed.low} to {allowed.high}" }
+}
