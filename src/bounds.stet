@@ -94,6 +94,12 @@ fn parse_atom(edit input: Scanner, names: Scope) -> Expression {
   }
 
   start = next_offset(edit input)
+  if input.eat("|") {
+    name = input.eat_word(name_bytes)
+    input.expect_token("|")
+    return find_variable(input, start, names, "|{name}|")
+  }
+
   word = input.eat_while(name_bytes)
   if word.is_empty() { fail input.error("expected a number or a name") }
 
@@ -112,7 +118,11 @@ fn parse_atom(edit input: Scanner, names: Scope) -> Expression {
     return :binary(if word == "min" { :least } else { :greatest }, left, right)
   }
 
-  :variable(names.find(word) catch refusal { fail input.error_at(start, refusal.explain(word)) })
+  find_variable(input, start, names, word)
+}
+
+fn find_variable(input: Scanner, start: Size, names: Scope, name: Str) -> Expression {
+  :variable(names.find(name) catch refusal { fail input.error_at(start, refusal.explain(name)) })
 }
 
 fn parse_number(word: Str) -> i128? {

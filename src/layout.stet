@@ -1,5 +1,5 @@
 // What a line of shorthand says about a test file, once it has been parsed.
-import ./expression { Range }
+import ./expression { Expression, Range }
 import ./span { Span }
 
 pub data Layout {
@@ -17,4 +17,31 @@ pub data Variable {
 pub type Item =
   | row(List<Field>)  // One line of the file.
 
-pub type Field = | number(slot: Size)
+pub type Field = number(slot: Size) | array(Array) | word(Word)
+
+pub data Array { name: Text, length: Expression, range: Range, is_sorted: Bool, is_distinct: Bool }
+
+// A string without spaces. Its length is a variable, which is named |s| for a word named s.
+pub data Word { name: Text, length_slot: Size, alphabet: Alphabet }
+
+pub data Alphabet {
+  written: Text,      // This is as the line has it, such as a-z.
+  letters: List<u8>,  // These are sorted, and none repeats.
+}
+
+// Splits a written alphabet into runs, each with its first and last letter. A dash at either end
+// stands for itself.
+pub fn runs(written: [u8]) -> List<(u8, u8)> {
+  var found = List<(u8, u8)>(), rest = written
+  while rest is [first, ..] {
+    if rest is [_, '-', last, ..] {
+      found.push((first, last))
+      rest = rest[3..]
+    } else {
+      found.push((first, first))
+      rest = rest[1..]
+    }
+  }
+
+  found
+}

@@ -1,10 +1,12 @@
 // Parses a line of shorthand. README.md describes the notation.
 import scan { Scanner }
-import ./bounds { name_bytes, next_offset, parse_range }
-import ./layout { Field, Item, Layout, Variable }
+import ./bounds { name_bytes, next_offset, parse_bound, parse_range }
+import ./expression { Expression, Range }
+import ./layout { Alphabet, Array, Field, Item, Layout, Variable, Word }
 import ./scope { Scope }
+import ./span { Span }
 
-const reserved: List<Text> = ["in", "min", "max"]
+const reserved: List<Text> = ["in", "of", "sorted", "distinct", "min", "max"]
 
 type Parser { input: Scanner, names: Scope }
 
@@ -29,20 +31,88 @@ fn Parser.items(edit self) -> List<Item> {
 fn Parser.row(edit self) -> Item {
   var fields = List<Field>()
   loop {
-    fields.append(@numbers())
+    name = @new_name([])
+    if @input.eat_token("[") { fields.push(@sequence(name)) } else { fields.append(@numbers(name)) }
     if not @input.eat_token(",") { return :row(fields) }
   }
 }
 
 // Parses `n in 1..9`, or several names that share a range, as in `n, m in 1..9`.
-fn Parser.numbers(edit self) -> List<Field> {
-  var group: List<Text> = [@new_name([])]
+fn Parser.numbers(edit self, first: Str) -> List<Field> {
+  var group: List<Text> = [first]
   while @input.eat_token(",") { group.push(@new_name(group)) }
   @expect_keyword("in")
 
   // The names are added after their range is parsed, so that it can't mention them.
   (range, span) = parse_range(edit @input, @names)
   group.map(name => Field.number(@names.add_variable(Variable { name, range, span })))
+}
+
+// Parses an array or a word, from just after the bracket that follows its name.
+fn Parser.sequence(edit self, name: Str) -> Field {
+  start = next_offset(edit @input)
+  (shortest, shortest_values) = parse_bound(edit @input, @names)
+  is_ranged = @input.eat_token("..")
+  (longest, longest_values) = if is_ranged {
+    parse_bound(edit @input, @names)
+  } else {
+    (shortest, shortest_values)
+  }
+
+  @input.expect_token("]")
+
+  lengths = Span { low: max(shortest_values.low, 0), high: longest_values.high }
+  if lengths.is_empty() { fail @input.error_at(start, "nothing can have this length") }
+
+  if @eat_keyword("of") {
+    alphabet = @alphabet()
+    length = Variable {
+      name: "|{name}|",
+      range: Range { low: shortest, high: longest },
+      span: lengths,
+    }
+
+    @names.add_sequence(name)
+    return :word(Word { name, length_slot: @names.add_variable(length), alphabet })
+  }
+
+  if is_ranged {
+    fail @input.error_at(start, "only a string's length can be a range")
+  }
+
+  :array(@array(name, shortest))
+}
+
+fn Parser.array(edit self, name: Str, take length: Expression) -> Array {
+  var is_sorted = @eat_keyword("sorted")
+  is_distinct = @eat_keyword("distinct")
+  if not is_sorted { is_sorted = @eat_keyword("sorted") }
+  @expect_keyword("in")
+  (range, _) = parse_range(edit @input, @names)
+  @names.add_sequence(name)
+  Array { name, length, range, is_sorted, is_distinct }
+}
+
+// Parses characters and ranges of them in quotes, such as "a-z?".
+fn Parser.alphabet(edit self) -> Alphabet {
+  start = next_offset(edit @input)
+  @input.expect_token("\"")
+  written = @input.eat_until('"')
+  @input.expect_token("\"")
+  if written.is_empty() or not written.bytes.all(byte => byte is '!'..='~') {
+    fail @input.error_at(start, "expected some printable ASCII characters, without spaces")
+  }
+
+  var letters = List<u8>()
+  for (first, last) in layout.runs(written) {
+    if first > last {
+      fail @input.error_at(start, "the range {Char(first)}-{Char(last)} is backward")
+    }
+
+    for letter in first..=last { letters.push_unique(letter) }
+  }
+
+  Alphabet { written, letters: letters.sorted() }
 }
 
 // Parses a name that isn't in use, either in the scope or among those about to be added to it.
@@ -61,6 +131,8 @@ fn Parser.new_name(edit self, pending: [Text]) -> Text {
   name
 }
 
+fn Parser.eat_keyword(edit self, keyword: Str) -> Bool { @input.eat_keyword(keyword, name_bytes) }
+
 fn Parser.expect_keyword(edit self, keyword: Str) {
-  if not @input.eat_keyword(keyword, name_bytes) { fail @input.error("expected \"{keyword}\"") }
+  if not @eat_keyword(keyword) { fail @input.error("expected \"{keyword}\"") }
 }

@@ -53,3 +53,21 @@ test "other mistakes are pointed out" {
   expect refusal("n, n in 1..5") == "4: the name n is already in use"
   expect refusal("max in 1..5") == "1: max is a keyword, and can't be a name"
 }
+
+test "arrays and words have names, but aren't numbers" {
+  expect refusal("a[3] in 1..9; k in 1..a") == "23: a isn't a single number"
+  expect refusal("a[3] in 1..9; a in 1..9") == "15: the name a is already in use"
+  expect refusal(`s[1..9] of "a"; k in 1..|s|`) == "accepted"
+  expect refusal(each(`k in 1..|s|; s[1..9] of "a"`, `s[   1..|s|] of "a"`))
+    .starts_with("9: |s| hasn't been read yet")
+  expect refusal("a[n] in 1..9; n in 1..9").starts_with("3: n hasn't been read yet")
+  expect refusal("a[3] in 1..n; n in 1..9").starts_with("12: n hasn't been read yet")
+}
+
+test "mistakes in arrays and words" {
+  expect refusal("a[-1] in 1..9") == "3: nothing can have this length"
+  expect refusal("a[1..2] in 1..9") == "3: only a string's length can be a range"
+  expect refusal(`s[1] of "z-a"`) == "9: the range z-a is backward"
+  expect refusal(each(`s[1] of ""`, `s[1] of "a b"`, `s[1] of "é"`))
+    == "9: expected some printable ASCII characters, without spaces"
+}

@@ -4,7 +4,12 @@ import ./span { Span }
 // A place where a file breaks its line's rules. Lines and columns count from 1.
 pub data Violation { line: Int, column: Int, message: Text }
 
-pub type Reader { bytes: [u8], at: Size = 0, token_start: Size = 0, is_line_started: Bool = false }
+pub type Reader {
+  bytes: [u8],
+  at: Size = 0,
+  pub readonly token_start: Size = 0,
+  is_line_started: Bool = false,
+}
 
 const separators = ascii_set(" \t\r\n")
 
@@ -12,6 +17,9 @@ pub fn Reader.new(bytes: [u8]) -> Reader { Reader { bytes } }
 
 // Returns a violation at the start of the latest value.
 pub fn Reader.violation(self, message: Str) -> Violation { @violation_at(@token_start, message) }
+
+// Returns a violation just past all that has been read.
+pub fn Reader.violation_ahead(self, message: Str) -> Violation { @violation_at(@at, message) }
 
 pub fn Reader.violation_at(self, offset: Size, message: Str) -> Violation {
   before = @bytes[..offset]
@@ -52,7 +60,7 @@ pub fn Reader.number(edit self, allowed: Span, label: fn() -> Text) -> i128 {
 
 pub fn Reader.end_line(edit self) {
   if @bytes.get(@at) == ' ' and @bytes.get(@at + 1) is some(next) and not separators.has(next) {
-    fail @violation_at(@at, "expected the end of the line, but found another value")
+    fail @violation_ahead("expected the end of the line, but found another value")
   }
 
   if @bytes.get(@at) != '\n' { fail @unexpected("the end of the line") }
@@ -82,7 +90,7 @@ fn Reader.unexpected(self, expected: Str) -> Violation {
     else => "\"{shorten(@bytes[@at..@token_end()])}\""
   }
 
-  @violation_at(@at, "expected {expected}, but found {found}")
+  @violation_ahead("expected {expected}, but found {found}")
 }
 
 // A judge's validator refuses +1, 01 and -0, since not every language reads them alike.

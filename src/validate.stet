@@ -1,6 +1,7 @@
 // Checks a test file against a layout.
-import ./layout { Field, Item, Layout }
-import ./reader { Reader, Violation }
+import ./layout { Array, Field, Item, Layout, Word }
+import ./reader { Reader, Violation, describe }
+import ./sequences
 
 type Checker {
   layout: read Layout,
@@ -39,5 +40,52 @@ fn Checker.field(edit self, field: Field) {
       variable = @layout.variables[slot]
       @values[slot] = @input.number(variable.range.value(@values), () => variable.name)
     }
+    :array(array) => @array(array)
+    :word(word) => @word(word)
   }
 }
+
+fn Checker.array(edit self, array: Array) {
+  length = array.length.value(@values)
+  if length < 0 {
+    fail @input.violation_ahead("the length of {array.name} is {length}, which is negative")
+  }
+
+  // Nothing is reserved in advance, since the length comes from the file.
+  allowed = array.range.value(@values)
+  var numbers = List<i128>(), offsets = List<Size>()
+  while numbers.size < length {
+    numbers.push(@input.number(allowed, () => element(array.name, numbers.size)))
+    offsets.push(@input.token_start)
+  }
+
+  if array.is_sorted and sequences.first_descent(numbers) is some(at) {
+    problem = "{element(array.name, at)} is {numbers[at]}, after {numbers[at - 1]}"
+    fail @input.violation_at(offsets[at], "{problem}, but {array.name} has to be sorted")
+  }
+
+  if array.is_distinct and sequences.first_repeat(numbers) is some((at, earlier)) {
+    problem = "{element(array.name, at)} is {numbers[at]}, as is {element(array.name, earlier)}"
+    fail @input.violation_at(offsets[at], "{problem}, but they have to be distinct")
+  }
+}
+
+fn Checker.word(edit self, word: Word) {
+  letters = @input.token(() => word.name)
+  if letters.find_where(letter => not word.alphabet.letters.has(letter)) is some(at) {
+    problem = "{element(word.name, at)} isn't one of \"{word.alphabet.written}\""
+    fail @input.violation_at(@input.token_start + at, problem)
+  }
+
+  allowed = @layout.variables[word.length_slot].range.value(@values)
+  if not allowed.has(letters.size) {
+    fail @input.violation(
+      "the length of {word.name} is {letters.size}, but has to be {describe(allowed)}"
+    )
+  }
+
+  @values[word.length_slot] = letters.size
+}
+
+// Problem statements count from 1.
+fn element(name: Str, index: Size) -> Text { "{name}[{index + 1}]" }

@@ -44,3 +44,41 @@ test "whitespace has to be exact" {
   expect verdict(line, "1 2\n3\n\n") == "3:1: expected the end of the file, but found an empty line"
   expect verdict(line, "1 2\n3\n4\n") == "3:1: expected the end of the file, but found \"4\""
 }
+
+test "an array has exactly its length, and each number is in range" {
+  line = "n in 0..10^18; a[n] in 1..n"
+  expect verdict(line, each("3\n1 3 3\n", "0\n\n")) == "valid"
+  expect verdict(line, "3\n1 4 3\n") == "2:3: a[2] is 4, but has to be from 1 to 3"
+  expect verdict(line, "2\n1 2 2\n") == "2:4: expected the end of the line, but found another value"
+  expect verdict(line, "1000000000000000000\n1\n")
+    == "2:2: expected a[2], but found the end of the line"
+  expect verdict("n in 0..9; a[n-1] in 1..9", "0\n\n")
+    == "2:1: the length of a is -1, which is negative"
+}
+
+test "an array can share a line" {
+  expect verdict("k in 0..3, a[k] in 1..9, x in 0..0", each("0 0\n", "2 5 5 0\n")) == "valid"
+}
+
+test "distinct and sorted arrays" {
+  expect verdict("a[3] distinct in 1..9", "3 1 2\n") == "valid"
+  expect verdict("a[3] distinct in 1..9", "3 1 3\n")
+    == "1:5: a[3] is 3, as is a[1], but they have to be distinct"
+  expect verdict("a[3] sorted in 1..9", "1 1 2\n") == "valid"
+  expect verdict("a[3] sorted in 1..9", "1 3 2\n")
+    == "1:5: a[3] is 2, after 3, but a has to be sorted"
+  both = each("a[3] sorted distinct in 1..9", "a[3] distinct sorted in 1..9")
+  expect verdict(both, "1 2 9\n") == "valid"
+  expect verdict(both, each("1 1 2\n", "2 1 3\n")) != "valid"
+}
+
+test "a word has an alphabet and a length, which later bounds may use" {
+  line = `s[1..3] of "a-c-", k in 1..|s|`
+  expect verdict(line, each("a 1\n", "c-b 3\n")) == "valid"
+  expect verdict(line, "ad 1\n") == `1:2: s[2] isn't one of "a-c-"`
+  expect verdict(line, "abca 1\n") == "1:1: the length of s is 4, but has to be from 1 to 3"
+  expect verdict(line, "ab 3\n") == "1:4: k is 3, but has to be from 1 to 2"
+  expect verdict(`n in 0..3; s[n] of "01"`, "0\n\n") == "valid"
+  expect verdict(`n in 0..3; s[n] of "01"`, "2\n1\n")
+    == "2:1: the length of s is 1, but has to be 2"
+}
