@@ -46,6 +46,15 @@ pub fn Expression.value(self, values: [i128]) -> i128 {
   }
 }
 
+// Returns the slot of each variable that's mentioned.
+pub fn Expression.slots(self) -> List<Size> {
+  match self {
+    :number(_) => []
+    :variable(slot) => [slot]
+    :binary(_, left, right) => left.slots() + right.slots()
+  }
+}
+
 // The bounds on a value, including both.
 pub data Range { low: Expression, high: Expression }
 

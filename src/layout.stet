@@ -5,6 +5,7 @@ import ./span { Span }
 pub data Layout {
   variables: List<Variable>,  // These are in the order that they're read.
   items: List<Item>,
+  totals: List<Total>,
 }
 
 // A single number that later bounds may mention.
@@ -15,7 +16,15 @@ pub data Variable {
 }
 
 pub type Item =
-  | row(List<Field>)  // One line of the file.
+  | row(List<Field>)  // This is one line of the file.
+  | block(Block)
+
+// Items that repeat. Test cases are only worded and generated differently from other blocks.
+pub data Block { count: Expression, is_cases: Bool, items: List<Item> }
+
+// A limit on a sum across the whole file. The term is added each time that the variable in
+// `last_slot` is read, which is the last that the term mentions.
+pub data Total { term: Expression, last_slot: Size, limit: i128, written: Text }
 
 pub type Field = number(slot: Size) | array(Array) | word(Word)
 

@@ -2,30 +2,89 @@
 import scan { Scanner }
 import ./bounds { name_bytes, next_offset, parse_bound, parse_range }
 import ./expression { Expression, Range }
-import ./layout { Alphabet, Array, Field, Item, Layout, Variable, Word }
+import ./layout { Alphabet, Array, Block, Field, Item, Layout, Total, Variable, Word }
 import ./scope { Scope }
 import ./span { Span }
 
-const reserved: List<Text> = ["in", "of", "sorted", "distinct", "min", "max"]
+const reserved: List<Text> = [
+  "in", "of", "sorted", "distinct", "cases", "times", "sum", "min", "max",
+]
 
-type Parser { input: Scanner, names: Scope }
+type Parser { input: Scanner, names: Scope, totals: List<Total> = [] }
+
+const item_marks = ascii_set(";\{}[.")
 
 pub fn parse(line: Str) -> Layout {
   var parser = Parser { input: scan.new(line), names: Scope() }
-  items = parser.items()
+  items = parser.items() catch TooDeep(_) { fail parser.input.error("this is nested too deeply") }
   if parser.input.skip_to_token() is not none {
     fail parser.input.error("expected a semicolon, a comma or the end of the line")
   }
 
-  Layout { variables: parser.names.variables, items }
+  Layout { variables: parser.names.variables, items, totals: parser.totals }
 }
 
 fn Parser.items(edit self) -> List<Item> {
   var items = List<Item>()
   loop {
-    items.push(@row())
+    start = next_offset(edit @input)
+    if @eat_keyword("sum") {
+      @totals.push(@total(start))
+    } else if @is_at_block() {
+      items.push(:block(@block(start)))
+    } else {
+      items.push(@row())
+    }
+
     if not @input.eat_token(";") { return items }
   }
+}
+
+// A block and a row can both begin with a name, but only a block reaches a brace before any range.
+fn Parser.is_at_block(self) -> Bool {
+  @input.rest.find_in(item_marks) is some(at) and @input.rest[at] == '{'
+}
+
+fn Parser.block(edit self, start: Size) -> Block {
+  max_depth 100
+
+  (count, _) = parse_bound(edit @input, @names)
+  is_cases = @eat_keyword("cases")
+  if not is_cases and not @eat_keyword("times") {
+    fail @input.error("expected \"cases\" or \"times\"")
+  }
+
+  @input.expect_token("\{")
+  @names.enter_block(start)
+  items = @items()
+  @names.leave_block()
+  if not @input.eat_token("}") { fail @input.error("expected a semicolon, a comma or }") }
+  Block { count, is_cases, items }
+}
+
+// Parses `n <= 9`, after the word sum.
+fn Parser.total(edit self, start: Size) -> Total {
+  if @names.is_in_block() {
+    fail @input.error_at(start, "a sum covers the whole file, so write it after the closing brace")
+  }
+
+  term_start = next_offset(edit @input)
+  (term, _) = parse_bound(edit @input, @names.for_sum())
+  written = @input.text_since(term_start).trim()
+  last_slot =
+    term.slots().max() else fail @input.error_at(term_start, "a sum has to mention a value")
+  if not term.slots().all(slot => @names.is_known_at(slot, last_slot)) {
+    fail @input.error_at(term_start, "this mixes values from different blocks")
+  }
+
+  @input.expect_token("<=")
+  limit_start = next_offset(edit @input)
+  (limit, values) = parse_bound(edit @input, @names)
+  if not limit.slots().is_empty() or values.low < 0 {
+    fail @input.error_at(limit_start, "the limit on a sum has to be a fixed number, from 0 up")
+  }
+
+  Total { term, last_slot, limit: values.low, written }
 }
 
 fn Parser.row(edit self) -> Item {

@@ -71,3 +71,32 @@ test "mistakes in arrays and words" {
   expect refusal(each(`s[1] of ""`, `s[1] of "a b"`, `s[1] of "é"`))
     == "9: expected some printable ASCII characters, without spaces"
 }
+
+test "a block sees the values around it, and keeps its own" {
+  expect refusal(`n in 1..9; n-1 times { l in 1..n; l times { r in l..n } }`) == "accepted"
+  expect refusal(`2 times { n in 1..9 }; k in 1..n`)
+    == "32: n is read in a block that has ended, so it has no one value here"
+  expect refusal(`2 times { n in 1..9 }; 2 times { k in 1..n }`).starts_with("42: n is read in")
+  expect refusal(`t cases { t in 1..9 }`).starts_with("1: t hasn't been read yet")
+
+  // In the second case, n would have a value left over from the first.
+  expect refusal(`2 cases { k in 1..n; n in 1..9 }`).starts_with("19: n hasn't been read yet")
+}
+
+test "mistakes in blocks" {
+  expect refusal(`2 { n in 1..9 }`) == `3: expected "cases" or "times"`
+  expect refusal(`2 times { n in 1..9`) == "20: expected a semicolon, a comma or }"
+  expect refusal(`2 times { }`) == "11: expected a name"
+  expect refusal(`1 times {`.repeat(500)).ends_with("this is nested too deeply")
+}
+
+test "mistakes in sums" {
+  expect refusal(`sum n <= 9; 2 cases { n in 1..9 }`).starts_with("5: n hasn't been read yet")
+  expect refusal(`2 cases { n in 1..9; sum n <= 9 }`)
+    == "22: a sum covers the whole file, so write it after the closing brace"
+  expect refusal(`2 times { n in 1..9 }; 2 times { m in 1..9 }; sum n+m <= 9`)
+    == "51: this mixes values from different blocks"
+  expect refusal("n in 1..9; sum 3 <= 9") == "16: a sum has to mention a value"
+  expect refusal("n in 1..9; sum n <= {each("n", "-1")}")
+    == "21: the limit on a sum has to be a fixed number, from 0 up"
+}

@@ -6,7 +6,7 @@ pub data Violation { line: Int, column: Int, message: Text }
 
 pub type Reader {
   bytes: [u8],
-  at: Size = 0,
+  pub readonly at: Size = 0,
   pub readonly token_start: Size = 0,
   is_line_started: Bool = false,
 }

@@ -1,21 +1,25 @@
 // Checks a test file against a layout.
-import ./layout { Array, Field, Item, Layout, Word }
+import ./layout { Array, Block, Field, Item, Layout, Word }
 import ./reader { Reader, Violation, describe }
 import ./sequences
+import ./tally { Tally }
 
 type Checker {
   layout: read Layout,
   input: Reader,
-  values: List<i128>,  // The latest value of each variable.
+  values: List<i128>,    // The latest value of each variable.
+  tallies: List<Tally>,  // There is one for each of the layout's totals.
 }
 
 // Returns the first thing that's wrong with the file, or none if it's valid.
 pub fn first_violation(layout: Layout, file: [u8]) -> Violation? {
   values = List.filled(layout.variables.size, i128(0))
-  var checker = Checker { layout, input: Reader(file), values }
+  tallies = layout.totals.map(total => Tally(total.limit))
+  var checker = Checker { layout, input: Reader(file), values, tallies }
   {
     checker.items(layout.items)
     checker.input.end_file()
+    checker.check_totals()
   } catch violation {
     return violation
   }
@@ -30,6 +34,45 @@ fn Checker.items(edit self, items: [Item]) {
         for field in fields { @field(field) }
         @input.end_line()
       }
+      :block(block) => @block(block)
+    }
+  }
+}
+
+fn Checker.block(edit self, block: Block) fails Violation {
+  count = block.count.value(@values)
+  if count < 0 {
+    fail @input.violation_ahead("a block can't be repeated {count} times")
+  }
+
+  var done: i128 = 0
+  while done < count {
+    start = @input.at
+    @items(block.items) catch violation {
+      if not block.is_cases { fail violation }
+      fail Violation { ..violation, message: "{violation.message} (in case {done + 1})" }
+    }
+
+    // A round that read nothing changed nothing, so the others would all be the same.
+    if @input.at == start { return }
+    done += 1
+  }
+}
+
+fn Checker.set(edit self, slot: Size, value: i128) {
+  @values[slot] = value
+  for index, total in @layout.totals {
+    if total.last_slot == slot {
+      @tallies[index].add(total.term.value(@values), @input.token_start)
+    }
+  }
+}
+
+fn Checker.check_totals(self) {
+  for index, tally in @tallies {
+    if tally.passed_at is some(offset) {
+      problem = "the sum of {@layout.totals[index].written} passes its limit of {tally.limit} here"
+      fail @input.violation_at(offset, "{problem}, and is {tally.total} over the whole file")
     }
   }
 }
@@ -38,7 +81,7 @@ fn Checker.field(edit self, field: Field) {
   match field {
     :number(slot) => {
       variable = @layout.variables[slot]
-      @values[slot] = @input.number(variable.range.value(@values), () => variable.name)
+      @set(slot, @input.number(variable.range.value(@values), () => variable.name))
     }
     :array(array) => @array(array)
     :word(word) => @word(word)
@@ -84,7 +127,7 @@ fn Checker.word(edit self, word: Word) {
     )
   }
 
-  @values[word.length_slot] = letters.size
+  @set(word.length_slot, letters.size)
 }
 
 // Problem statements count from 1.

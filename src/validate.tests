@@ -82,3 +82,44 @@ test "a word has an alphabet and a length, which later bounds may use" {
   expect verdict(`n in 0..3; s[n] of "01"`, "2\n1\n")
     == "2:1: the length of s is 1, but has to be 2"
 }
+
+test "a block repeats exactly its count, with fresh values each time" {
+  line = `t in 0..9; t cases { n in 1..9, k in 1..n }`
+  expect verdict(line, each("0\n", "2\n9 9\n1 1\n")) == "valid"
+  expect verdict(line, "2\n9 9\n1 2\n") == "3:3: k is 2, but has to be 1 (in case 2)"
+  expect verdict(line, "2\n9 9\n") == "3:1: expected n, but found the end of the file (in case 2)"
+  expect verdict(line, "1\n9 9\n1 1\n") == `3:1: expected the end of the file, but found "1"`
+  expect verdict(`n in 0..9; n-1 times { x in 1..9 }`, "0\n")
+    == "2:1: a block can't be repeated -1 times"
+}
+
+test "a huge block with nothing in it doesn't hang" {
+  expect verdict(`k in 0..1; 10^18 times { k times { x in 1..9 } }`, "0\n") == "valid"
+}
+
+test "a sum counts every case in the file" {
+  line = `t in 1..9; t cases { n in 1..9 }; sum n <= 10`
+  expect verdict(line, "3\n4\n5\n1\n") == "valid"
+  expect verdict(line, "4\n4\n5\n2\n3\n")
+    == "4:1: the sum of n passes its limit of 10 here, and is 14 over the whole file"
+}
+
+test "a sum in a nested block isn't reset by the outer one" {
+  line = `2 cases { n in 1..9; 2 times { s[1..9] of "a" } }; sum n*|s| <= 10`
+  expect verdict(line, "1\na\naaa\n2\naa\na\n") == "valid"
+  expect verdict(line, "1\naa\naaa\n2\naa\na\n")
+    == "6:1: the sum of n*|s| passes its limit of 10 here, and is 11 over the whole file"
+}
+
+test "each of several sums is enforced" {
+  line = `2 cases { n, q in 1..9 }; sum n <= 10; sum q <= 3`
+  expect verdict(line, "9 1\n1 2\n") == "valid"
+  expect verdict(line, "9 1\n2 2\n").starts_with("2:1: the sum of n")
+  expect verdict(line, "9 2\n1 2\n").starts_with("2:3: the sum of q")
+}
+
+test "only the final sum counts, and it can't wrap around" {
+  expect verdict(`2 cases { x in -9..9 }; sum x <= 5`, "9\n-4\n") == "valid"
+  expect verdict(`400 cases { x in 0..10^36 }; sum x <= 10^36`, "1{"0".repeat(36)}\n".repeat(400))
+    .ends_with("is 4{"0".repeat(38)} over the whole file")
+}
