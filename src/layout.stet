@@ -18,9 +18,19 @@ pub data Variable {
 pub type Item =
   | row(List<Field>)  // This is one line of the file.
   | block(Block)
+  | graph(Graph)
 
 // Items that repeat. Test cases are only worded and generated differently from other blocks.
 pub data Block { count: Expression, is_cases: Bool, items: List<Item> }
+
+// A line for each edge, between vertices that count from 1. No edge is a loop or repeats another.
+pub data Graph { kind: GraphKind, vertices: Expression, edges: Expression, weights: Range? }
+
+pub table GraphKind | is_connected: Bool | noun: Str {
+  tree              | true               | "tree"
+  connected         | true               | "connected graph"
+  simple            | false              | "graph"
+}
 
 // A limit on a sum across the whole file. The term is added each time that the variable in
 // `last_slot` is read, which is the last that the term mentions.

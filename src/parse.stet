@@ -2,15 +2,21 @@
 import scan { Scanner }
 import ./bounds { name_bytes, next_offset, parse_bound, parse_range }
 import ./expression { Expression, Range }
-import ./layout { Alphabet, Array, Block, Field, Item, Layout, Total, Variable, Word }
+import ./layout {
+  Alphabet, Array, Block, Field, Graph, GraphKind, Item, Layout, Total, Variable, Word,
+}
 import ./scope { Scope }
 import ./span { Span }
 
 const reserved: List<Text> = [
-  "in", "of", "sorted", "distinct", "cases", "times", "sum", "min", "max",
+  "in", "of", "sorted", "distinct", "cases", "times", "sum", "tree", "graph", "connected", "min",
+  "max",
 ]
 
 type Parser { input: Scanner, names: Scope, totals: List<Total> = [] }
+
+// This keeps the number of pairs of vertices within what a bound may reach.
+const max_vertices: i128 = 1_000_000_000_000_000_000
 
 const item_marks = ascii_set(";\{}[.")
 
@@ -30,6 +36,8 @@ fn Parser.items(edit self) -> List<Item> {
     start = next_offset(edit @input)
     if @eat_keyword("sum") {
       @totals.push(@total(start))
+    } else if @graph_kind() is some(kind) {
+      items.push(:graph(@graph(kind)))
     } else if @is_at_block() {
       items.push(:block(@block(start)))
     } else {
@@ -60,6 +68,34 @@ fn Parser.block(edit self, start: Size) -> Block {
   @names.leave_block()
   if not @input.eat_token("}") { fail @input.error("expected a semicolon, a comma or }") }
   Block { count, is_cases, items }
+}
+
+fn Parser.graph_kind(edit self) -> GraphKind? {
+  if @eat_keyword("tree") { return :tree }
+  if @eat_keyword("graph") { return :simple }
+  if not @eat_keyword("connected") { return none }
+  @expect_keyword("graph")
+  :connected
+}
+
+// Parses `on n with m edges weights 1..9`. A tree has no count of edges, and weights are optional.
+fn Parser.graph(edit self, kind: GraphKind) -> Graph {
+  @expect_keyword("on")
+  start = next_offset(edit @input)
+  (vertices, counts) = parse_bound(edit @input, @names)
+  if counts.low < -max_vertices or counts.high > max_vertices {
+    fail @input.error_at(start, "a count of vertices has to stay within 10^18")
+  }
+
+  var edges = Expression.binary(:subtract, vertices, :number(1))
+  if kind != :tree {
+    @expect_keyword("with")
+    edges = parse_bound(edit @input, @names).0
+    @expect_keyword("edges")
+  }
+
+  weights: Range? = if @eat_keyword("weights") { parse_range(edit @input, @names).0 } else { none }
+  Graph { kind, vertices, edges, weights }
 }
 
 // Parses `n <= 9`, after the word sum.

@@ -100,3 +100,12 @@ test "mistakes in sums" {
   expect refusal("n in 1..9; sum n <= {each("n", "-1")}")
     == "21: the limit on a sum has to be a fixed number, from 0 up"
 }
+
+test "mistakes in trees and graphs" {
+  expect refusal("tree on n; n in 1..9").starts_with("9: n hasn't been read yet")
+  expect refusal("graph on 5 with m edges").starts_with("17: m hasn't been read yet")
+  expect refusal("tree on 5 weights 1..w").starts_with("22: w hasn't been read yet")
+  expect refusal("graph on 5") == `11: expected "with"`
+  expect refusal("connected tree on 5") == `11: expected "graph"`
+  expect refusal("tree on 10^19") == "9: a count of vertices has to stay within 10^18"
+}

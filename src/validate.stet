@@ -1,7 +1,9 @@
 // Checks a test file against a layout.
-import ./layout { Array, Block, Field, Item, Layout, Word }
+import ./edges { Edge }
+import ./layout { Array, Block, Field, Graph, Item, Layout, Word }
 import ./reader { Reader, Violation, describe }
 import ./sequences
+import ./span { Span }
 import ./tally { Tally }
 
 type Checker {
@@ -35,6 +37,7 @@ fn Checker.items(edit self, items: [Item]) {
         @input.end_line()
       }
       :block(block) => @block(block)
+      :graph(graph) => @graph(graph)
     }
   }
 }
@@ -56,6 +59,42 @@ fn Checker.block(edit self, block: Block) fails Violation {
     // A round that read nothing changed nothing, so the others would all be the same.
     if @input.at == start { return }
     done += 1
+  }
+}
+
+fn Checker.graph(edit self, graph: Graph) {
+  vertices = graph.vertices.value(@values)
+  count = graph.edges.value(@values)
+  if vertices < 0 or count < 0 {
+    fail @input.violation_ahead(
+      "a {graph.kind.noun} can't have {vertices} vertices and {count} edges"
+    )
+  }
+
+  start = @input.at
+  ends = Span { low: 1, high: vertices }
+  weights = graph.weights.map(range => range.value(@values))
+  var found = List<Edge>(), offsets = List<Size>()
+  while found.size < count {
+    offsets.push(@input.at)
+    from = @input.number(ends, () => "the first end of edge {offsets.size}")
+    to = @input.number(ends, () => "the second end of edge {offsets.size}")
+    if weights is some(allowed) {
+      _ = @input.number(allowed, () => "the weight of edge {offsets.size}")
+    }
+
+    @input.end_line()
+    found.push((Int(from), Int(to)))
+  }
+
+  flaw = edges.first_flaw(graph.kind, Int(vertices), found) else return
+  fail match flaw {
+    :self_loop(at) => @input.violation_at(offsets[at], "edge {at + 1} joins a vertex to itself")
+    :repeat(at, earlier) =>
+      @input.violation_at(offsets[at], "edge {at + 1} repeats edge {earlier + 1}")
+    :cycle(at) =>
+      @input.violation_at(offsets[at], "edge {at + 1} closes a cycle, so this isn't a tree")
+    :disconnected => @input.violation_at(start, "the graph isn't connected")
   }
 }
 

@@ -123,3 +123,31 @@ test "only the final sum counts, and it can't wrap around" {
   expect verdict(`400 cases { x in 0..10^36 }; sum x <= 10^36`, "1{"0".repeat(36)}\n".repeat(400))
     .ends_with("is 4{"0".repeat(38)} over the whole file")
 }
+
+test "a tree has one edge fewer than its vertices, and no cycle" {
+  line = "n in 0..10^18; tree on n"
+  expect verdict(line, each("1\n", "4\n1 2\n4 3\n3 2\n")) == "valid"
+  expect verdict(line, "4\n1 2\n2 3\n3 1\n") == "4:1: edge 3 closes a cycle, so this isn't a tree"
+  expect verdict(line, "3\n1 2\n2 1\n") == "3:1: edge 2 repeats edge 1"
+  expect verdict(line, "2\n2 2\n") == "2:1: edge 1 joins a vertex to itself"
+  expect verdict(line, "2\n0 1\n") == "2:1: the first end of edge 1 is 0, but has to be from 1 to 2"
+  expect verdict(line, "0\n") == "2:1: a tree can't have 0 vertices and -1 edges"
+  expect verdict(line, "1000000000000000000\n1 2\n")
+    == "3:1: expected the first end of edge 2, but found the end of the file"
+}
+
+test "a graph may have cycles, and may have to be connected" {
+  triangle = "4 3\n1 2\n2 3\n3 1\n"
+  expect verdict("n, m in 1..9; graph on n with m edges", triangle) == "valid"
+
+  line = "n, m in 1..10^18; connected graph on n with m edges"
+  expect verdict(line, "3 3\n1 2\n2 3\n3 1\n") == "valid"
+  expect verdict(line, each(triangle, "1000000000000000000 1\n1 2\n"))
+    == "2:1: the graph isn't connected"
+}
+
+test "edges may have weights" {
+  expect verdict("tree on 2 weights 5..6", "1 2 6\n") == "valid"
+  expect verdict("tree on 2 weights 5..6", "1 2 7\n")
+    == "1:5: the weight of edge 1 is 7, but has to be from 5 to 6"
+}
