@@ -21,7 +21,16 @@ pub type Item =
   | graph(Graph)
 
 // Items that repeat. Test cases are only worded and generated differently from other blocks.
-pub data Block { count: Expression, is_cases: Bool, items: List<Item> }
+pub data Block {
+  count: Expression,
+  is_cases: Bool,
+  items: List<Item>,
+  first_slot: Size,
+  end_slot: Size,
+}
+
+// Returns whether a variable is read in this block, or in one inside it.
+pub fn Block.has_slot(self, slot: Size) -> Bool { @first_slot <= slot < @end_slot }
 
 // A line for each edge, between vertices that count from 1. No edge is a loop or repeats another.
 pub data Graph { kind: GraphKind, vertices: Expression, edges: Expression, weights: Range? }

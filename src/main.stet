@@ -5,12 +5,19 @@ import system
 import ./layout { Layout }
 import ./parse
 import ./validate
+import ./words
 
 // Works from a one-line description of a contest problem's input.
 type Command =
   | check(line: Text, files: List<cli.File>)  // check test files, or standard input
+  | words(line: Text, Wording)                // write the constraints for the problem statement
+
+data Wording {
+  latex: Bool,  // write the formulas in LaTeX
+}
 
 Command is cli.Cli
+Wording is cli.Cli
 
 const exit_invalid_test: u8 = 1
 const exit_bad_request: u8 = 2
@@ -29,6 +36,10 @@ fn main() -> u8 {
 fn run(command: Command) -> u8 {
   match command {
     :check(line, files) => check_all(read_layout(line), files)
+    :words(line, wording) => {
+      Console.print(words.paragraph(read_layout(line), if wording.latex { :latex } else { :plain }))
+      0
+    }
   }
 }
 

@@ -49,3 +49,12 @@ test "a mistake in the line is pointed at" with scenarios {
     }
   })
 }
+
+test "words prints one paragraph" with scenarios {
+  with_tool(() => {
+    expect run_command("words 'n in 1..9'")
+      == CommandResult { stdout: "The only line contains an integer n (1 ≤ n ≤ 9).\n" }
+    expect run_command("words 'n in 1..9' --latex").stdout.contains(`($1 \le n \le 9$)`)
+    expect run_command("words 'n in 1..m'").exit_code == 2
+  })
+}

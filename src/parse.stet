@@ -63,11 +63,12 @@ fn Parser.block(edit self, start: Size) -> Block {
   }
 
   @input.expect_token("\{")
+  first_slot = @names.variables.size
   @names.enter_block(start)
   items = @items()
   @names.leave_block()
   if not @input.eat_token("}") { fail @input.error("expected a semicolon, a comma or }") }
-  Block { count, is_cases, items }
+  Block { count, is_cases, items, first_slot, end_slot: @names.variables.size }
 }
 
 fn Parser.graph_kind(edit self) -> GraphKind? {

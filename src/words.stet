@@ -1,0 +1,168 @@
+// Writes the paragraph of a problem statement that gives the input and its constraints.
+import ./expression { Expression, Range }
+import ./formula { Notation }
+import ./layout { Array, Block, Field, Graph, Item, Layout, Total, Word }
+
+type Writer { layout: read Layout, notation: Notation }
+
+pub fn paragraph(layout: Layout, notation: Notation) -> Text {
+  writer = Writer { layout, notation }
+  sentences = writer.items(layout.items, "") + layout.totals.map(total => writer.total(total))
+  sentences.map(sentence => "{sentence[..1].upper_ascii()}{sentence[1..]}.").join(" ")
+}
+
+// Returns sentences, without their capitals and periods. `opening` begins the first of them.
+fn Writer.items(self, items: [Item], opening: Str) -> List<Text> {
+  var sentences = List<Text>(), lead: Text = opening
+  for index, item in items {
+    place = if index == 0 { "first" } else { "next" }
+    start = replace(edit lead, "")
+    match item {
+      :row(fields) => {
+        which = if items.size == 1 { "only" } else { place }
+        sentences.push("{start}the {which} line contains {@row(fields)}")
+      }
+      :graph(graph) => {
+        sentences.push("{start}{@lines(place, graph.edges)} contains {@edge(graph)}")
+        sentences.push(@graph_rule(graph))
+      }
+      :block(Block { count, is_cases: false, items: [:row(fields)], .. }) => {
+        sentences.push("{start}{@lines(place, count)} contains {@row(fields)}")
+      }
+      :block(block) => {
+        noun = if block.is_cases { "test case" } else { "group" }
+        counted = "{@counted(block.count, noun)}{if block.is_cases { "" } else { " of lines" }}"
+        verb = if block.count == :number(1) { "is" } else { "are" }
+        sentences.push("{start}{if index == 0 { "" } else { "then " }}there {verb} {counted}")
+        sentences.append(@items(block.items, "in each {noun}, "))
+        lead = "after the {counted}, "
+      }
+    }
+  }
+
+  sentences
+}
+
+fn Writer.lines(self, place: Str, count: Expression) -> Text {
+  if count == :number(1) { "the {place} line" } else { "each of the {place} {@math(count)} lines" }
+}
+
+fn Writer.row(self, fields: [Field]) -> Text {
+  var phrases = List<Text>(), run = List<Size>()
+  for index, field in fields {
+    match field {
+      :number(slot) => {
+        run.push(slot)
+        if fields.get(index + 1) is not some(:number(_)) {
+          phrases.push(@numbers(replace(edit run, [])))
+        }
+      }
+      :array(array) => phrases.push(@array(array))
+      :word(word) => phrases.push(@word(word))
+    }
+  }
+
+  phrases.join(", then ")
+}
+
+// Neighbors with the same range share one inequality.
+fn Writer.numbers(self, slots: [Size]) -> Text {
+  var limits = List<Text>(), sharing = List<Text>()
+  for index, slot in slots {
+    range = @layout.variables[slot].range
+    sharing.push(@symbol(slot))
+    if slots.get(index + 1) is some(next) and @layout.variables[next].range == range { continue }
+    limits.push(@between(range, replace(edit sharing, []).join(", ")))
+  }
+
+  amounts = ["an integer", "two integers", "three integers", "four integers", "five integers"]
+  amount = amounts.get(slots.size - 1) else "the integers"
+  "{amount} {listing(slots.map(slot => @fenced(@symbol(slot))))} ({limits.join("; ")})"
+}
+
+fn Writer.array(self, array: Array) -> Text {
+  // The index mustn't be mistaken for one of the line's own values.
+  var index = "i"
+  while @layout.variables.any(variable => variable.name == index) { index += "i" }
+
+  name = @notation.symbol(array.name)
+  element = if index.size == 1 { "{name}_{index}" } else { "{name}_\{{index}}" }
+  contents = @counted(array.length, if array.is_distinct { "distinct integer" } else { "integer" })
+  "an array {@fenced(name)} of {contents}{order(array.is_sorted, array.is_distinct)} ({@between(array.range, element)})"
+}
+
+table order(is_sorted: Bool, is_distinct: Bool) -> Str {
+  false | _     => ""
+  true  | false => " in non-decreasing order"
+  true  | true  => " in increasing order"
+}
+
+fn Writer.word(self, word: Word) -> Text {
+  range = @layout.variables[word.length_slot].range
+  length = if range.low == range.high {
+    "of length {@math(range.low)}"
+  } else {
+    "({@between(range, @symbol(word.length_slot))})"
+  }
+
+  runs = layout.runs(word.alphabet.written).map(((first, last)) => {
+    if first == last {
+      @notation.letter(first)
+    } else {
+      "{@notation.letter(first)} to {@notation.letter(last)}"
+    }
+  })
+
+  noun = if word.alphabet.letters.size == 1 { "character" } else { "characters" }
+  "a string {@fenced(@notation.symbol(word.name))} {length} made of the {noun} {listing(runs)}"
+}
+
+fn Writer.edge(self, graph: Graph) -> Text {
+  ends = "two integers from {@math(:number(1))} to {@math(graph.vertices)}, the ends of an edge"
+  weights = graph.weights else return ends
+  "{ends}, then its weight, an integer from {@math(weights.low)} to {@math(weights.high)}"
+}
+
+fn Writer.graph_rule(self, graph: Graph) -> Text {
+  vertices =
+    "{@math(graph.vertices)} {if graph.vertices == :number(1) { "vertex" } else { "vertices" }}"
+  rule = "the edges are undirected, and form a {graph.kind.noun} on {vertices}"
+  if graph.kind == :tree { rule } else { "{rule} with no self-loops or multiple edges" }
+}
+
+fn Writer.total(self, total: Total) -> Text {
+  limit = "does not exceed {@math(:number(total.limit))}"
+  for item in @layout.items {
+    if item is :block(block) and block.has_slot(total.last_slot) {
+      extent = if block.is_cases { "all test cases" } else { "the whole input" }
+      return "the sum of {@math(total.term)} over {extent} {limit}"
+    }
+  }
+
+  "the value of {@math(total.term)} {limit}"
+}
+
+fn Writer.between(self, range: Range, subject: Str) -> Text {
+  low = @notation.write(range.low, @layout.variables)
+  high = @notation.write(range.high, @layout.variables)
+  sign = @notation.at_most
+  @fenced(if low == high { "{subject} = {low}" } else { "{low} {sign} {subject} {sign} {high}" })
+}
+
+fn Writer.counted(self, count: Expression, noun: Str) -> Text {
+  "{@math(count)} {noun}{if count == :number(1) { "" } else { "s" }}"
+}
+
+fn Writer.symbol(self, slot: Size) -> Text { @notation.symbol(@layout.variables[slot].name) }
+
+fn Writer.math(self, shown: Expression) -> Text {
+  @fenced(@notation.write(shown, @layout.variables))
+}
+
+fn Writer.fenced(self, text: Str) -> Text { "{@notation.fence}{text}{@notation.fence}" }
+
+// Joins phrases as in "a, b and c".
+fn listing(phrases: [Text]) -> Text {
+  last = phrases.size - 1
+  if last < 1 { phrases.join("") } else { "{phrases[..last].join(", ")} and {phrases[last]}" }
+}

@@ -1,0 +1,62 @@
+import ./parse
+
+fn plain(line: Str) -> Text { paragraph(parse.parse(line), :plain) }
+
+test "the spec's example, with cases and a sum" {
+  line = `t in 1..1e4; t cases { n in 1..2e5; a[n] distinct in 1..1e9; tree on n }; sum n <= 2e5`
+  expect plain(line)
+    == [
+      "The first line contains an integer t (1 ≤ t ≤ 10^4).",
+      "Then there are t test cases.",
+      "In each test case, the first line contains an integer n (1 ≤ n ≤ 2·10^5).",
+      "The next line contains an array a of n distinct integers (1 ≤ a_i ≤ 10^9).",
+      "Each of the next n - 1 lines contains two integers from 1 to n, the ends of an edge.",
+      "The edges are undirected, and form a tree on n vertices.",
+      "The sum of n over all test cases does not exceed 2·10^5.",
+    ].join(" ")
+}
+
+test "numbers on a line are listed together" {
+  expect plain("n, m in 1..9, k in 0..n*m; sum n*m <= 50")
+    == "The only line contains three integers n, m and k (1 ≤ n, m ≤ 9; 0 ≤ k ≤ n·m). "
+      + "The value of n·m does not exceed 50."
+  expect plain("k in 2..2, a[k] sorted in 1..9, x in 0..1")
+    == "The only line contains an integer k (k = 2), then an array a of k integers in "
+      + "non-decreasing order (1 ≤ a_i ≤ 9), then an integer x (0 ≤ x ≤ 1)."
+}
+
+test "an array's index isn't one of the line's names" {
+  expect plain("i in 1..9; a[1] sorted distinct in 1..i")
+    .ends_with("an array a of 1 distinct integer in increasing order (1 ≤ a_\{ii} ≤ i).")
+}
+
+test "strings" {
+  expect plain(`3 times { s[4] of ".#" }`)
+    == `Each of the first 3 lines contains a string s of length 4 made of the characters "." and "#".`
+  expect plain(`s[1..9] of "a-z?"`)
+    == `The only line contains a string s (1 ≤ |s| ≤ 9) made of the characters "a" to "z" and "?".`
+}
+
+test "graphs" {
+  expect plain("connected graph on 5 with 6 edges weights -9..9")
+    == [
+      "Each of the first 6 lines contains two integers from 1 to 5, the ends of an edge,",
+      "then its weight, an integer from -9 to 9. The edges are undirected, and form a",
+      "connected graph on 5 vertices with no self-loops or multiple edges.",
+    ].join(" ")
+  expect plain("graph on 5 with 1 edges").contains("form a graph on 5 vertices")
+}
+
+test "it's clear where a group ends" {
+  expect plain(`2 times { k in 1..9; k times { x in 1..k } }; y in 0..1; sum k <= 9`)
+    == [
+      "There are 2 groups of lines. In each group, the first line contains an integer k (1 ≤ k ≤ 9).",
+      "Each of the next k lines contains an integer x (1 ≤ x ≤ k).",
+      "After the 2 groups of lines, the next line contains an integer y (0 ≤ y ≤ 1).",
+      "The sum of k over the whole input does not exceed 9.",
+    ].join(" ")
+}
+
+expect paragraph(parse.parse("n in 1..2e5; a[n] in 1..n"), :latex)
+  == `The first line contains an integer $n$ ($1 \le n \le 2 \cdot 10^{5}$). `
+    + `The next line contains an array $a$ of $n$ integers ($1 \le a_i \le n$).`
