@@ -46,6 +46,18 @@ pub fn Expression.value(self, values: [i128]) -> i128 {
   }
 }
 
+// Like `checked_span`, for spans within those that it passed.
+pub fn Expression.span(self, spans: [Span]) -> Span {
+  match self {
+    :number(value) => span.point(value)
+    :variable(slot) => spans[slot]
+    :binary(operator, left, right) => {
+      operator.apply_to_spans(left.span(spans), right.span(spans))
+        else panic("the parser only accepts bounds that always have an answer")
+    }
+  }
+}
+
 // Returns the slot of each variable that's mentioned.
 pub fn Expression.slots(self) -> List<Size> {
   match self {

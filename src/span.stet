@@ -8,6 +8,10 @@ pub fn Span.has(self, value: i128) -> Bool { @low <= value <= @high }
 pub fn Span.is_empty(self) -> Bool { @low > @high }
 pub fn Span.is_point(self) -> Bool { @low == @high }
 
+pub fn Span.overlap(self, other: Span) -> Span {
+  Span { low: max(@low, other.low), high: min(@high, other.high) }
+}
+
 pub type Operator = add | subtract | multiply | divide | power | least | greatest
 
 // Returns none if the answer doesn't fit, or is for operands that the notation rules out.
