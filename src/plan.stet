@@ -1,0 +1,124 @@
+// Turns a layout into rules for the solver, so that the generator never picks a value that leaves
+// no way to finish the file.
+//
+// The rules treat every round of a block as alike. They have a slot for each of the layout's
+// variables, and then one for each total, which holds the budget of the items being planned.
+import ./expression { Expression, Range }
+import ./layout { Field, Graph, Item, Layout }
+import ./solver { Rule }
+
+// The rules for a list of items, including those of the blocks among them.
+pub data Plan {
+  rules: List<Rule> = [],
+  charges: List<Charge> = [],
+  blocks: Map<Size, Plan> = Map(),  // These are keyed by the block's position among the items.
+}
+
+// A total that the items add to, and the counts of the blocks between them and its term.
+pub data Charge { total: Size, counts: List<Expression> }
+
+pub fn budget_slot(layout: Layout, total: Size) -> Size { layout.variables.size + total }
+
+pub fn Plan.new(layout: Layout, items: [Item]) -> Plan {
+  var plan = limits_of(layout, items)
+  plan.add_budgets(layout)
+  plan
+}
+
+// Returns what one run through the items adds to a total. A negative term earns no credit.
+pub fn Charge.cost(self, layout: Layout, values: [i128]) -> i128 {
+  if @counts.any(count => count.value(values) < 1) { return 0 }
+
+  var cost = max(layout.totals[@total].term.value(values), 0)
+  for count in @counts { cost *= count.value(values) }
+  cost
+}
+
+// Returns a plan that has all but the rules about budgets.
+fn limits_of(layout: Layout, items: [Item]) -> Plan {
+  var plan = Plan {}
+  for index, item in items {
+    match item {
+      :row(fields) => for field in fields { plan.add_field(layout, field) }
+      :graph(graph) => plan.add_graph(graph)
+      :block(block) => {
+        var inner = limits_of(layout, block.items)
+        plan.add_at_least(block.count, 0)
+        for rule in inner.rules {
+          plan.rules.push(Rule { ..rule, guards: [block.count] + rule.guards })
+        }
+
+        for charge in inner.charges {
+          plan.charges.push(Charge { ..charge, counts: [block.count] + charge.counts })
+        }
+
+        inner.add_budgets(layout)
+        plan.blocks[index] = inner
+      }
+    }
+  }
+
+  plan
+}
+
+// The budget is divided by the counts, since multiplying the term by them could overflow.
+fn Plan.add_budgets(edit self, layout: Layout) {
+  for charge in @charges {
+    var share = Expression.variable(budget_slot(layout, charge.total))
+    for count in charge.counts {
+      share = :binary(:divide, share, :binary(:greatest, count, :number(1)))
+    }
+
+    @rules.push(Rule {
+      guards: charge.counts,
+      lesser: layout.totals[charge.total].term,
+      greater: share,
+    })
+  }
+}
+
+fn Plan.add_field(edit self, layout: Layout, field: Field) {
+  match field {
+    :number(slot) => @add_variable(layout, slot)
+    :word(word) => @add_variable(layout, word.length_slot)
+    :array(array) => {
+      @add_at_least(array.length, 0)
+      @add_room(
+        array.range,
+        array.length,
+        if array.is_distinct { array.length } else { :number(1) },
+      )
+    }
+  }
+}
+
+fn Plan.add_variable(edit self, layout: Layout, slot: Size) {
+  range = layout.variables[slot].range
+  @rules.push(Rule { lesser: range.low, greater: :variable(slot) })
+  @rules.push(Rule { lesser: :variable(slot), greater: range.high })
+  for index, total in layout.totals {
+    if total.last_slot == slot { @charges.push(Charge { total: index, counts: [] }) }
+  }
+}
+
+fn Plan.add_graph(edit self, graph: Graph) {
+  @add_at_least(graph.vertices, 0)
+  @add_at_least(graph.edges, 0)
+  if graph.weights is some(range) { @add_room(range, graph.edges, :number(1)) }
+  if graph.kind == :tree { return }
+
+  others = Expression.binary(:subtract, graph.vertices, :number(1))
+  pairs = Expression.binary(:divide, :binary(:multiply, graph.vertices, others), :number(2))
+  @rules.push(Rule { lesser: graph.edges, greater: pairs })
+  if graph.kind.is_connected { @rules.push(Rule { lesser: others, greater: graph.edges }) }
+}
+
+fn Plan.add_at_least(edit self, greater: Expression, least: i128) {
+  @rules.push(Rule { lesser: :number(least), greater })
+}
+
+// Unless `count` is 0, the range has to hold `needed` numbers.
+fn Plan.add_room(edit self, range: Range, count: Expression, needed: Expression) {
+  width = Expression.binary(:add, :binary(:subtract, range.high, range.low), :number(1))
+  @rules.push(Rule { guards: [count], lesser: needed, greater: width })
+}

@@ -1,0 +1,30 @@
+import ./parse
+import ./span
+
+// Returns the greatest value of the line's first variable that leaves a way to finish the file.
+fn greatest_first(line: Str) -> i128? {
+  found = parse.parse(line)
+  spans = found.variables.map(variable => variable.span)
+    + found.totals.map(total => span.point(total.limit))
+  solver.nearest(Plan(found, found.items).rules, spans, 0, spans[0].high)
+}
+
+test "later items limit an earlier value" {
+  expect greatest_first("n in 1..1e9; a[n] distinct in 11..1000") == 990
+  expect greatest_first("n in 1..1e9; a[n] in 11..1000") == 1_000_000_000
+  expect greatest_first("n in 1..1e9, k in 2*n..1e6") == 500_000
+  expect greatest_first("m in 0..1e9, n in 1..100; graph on n with m edges") == 4950
+  expect greatest_first("n in 1..1e9, m in 0..100; connected graph on n with m edges") == 101
+  expect greatest_first("n in 5..9; a[n] distinct in 1..4") is none
+}
+
+test "nothing is asked of a value that's never read" {
+  expect greatest_first(`n in 1..9, q in 0..9; q times { x in n..3 }`) == 9
+  expect greatest_first(`n in 1..9, q in 1..9; q times { x in n..3 }`) == 3
+  expect greatest_first("n in 1..9, q in 0..9; a[q] in n..3") == 9
+}
+
+test "a sum limits how many rounds there can be" {
+  expect greatest_first(`t in 1..1e18; t cases { n in 3..1e18 }; sum n <= 100`) == 33
+  expect greatest_first(`t in 1..1e18; t cases { 5 times { n in 3..9 } }; sum n <= 100`) == 6
+}
