@@ -1,0 +1,220 @@
+// Generates a test file from a layout and a seed.
+import random { Rng }
+import ./draw
+import ./kind { Kind }
+import ./layout { Array, Block, Field, Graph, Item, Layout, Word }
+import ./plan { Plan, budget_slot }
+import ./solver
+import ./span { Span }
+import ./validate
+import ./writer { Writer }
+
+pub data Request { kind: Kind, seed: Int, max_bytes: Size }
+
+pub data NoTestFits {}
+
+type Generator {
+  layout: read Layout,
+  kind: Kind,
+  size_slots: Set<Size>,
+  widest: List<Span>,  // The span of each slot before anything has been chosen.
+  values: List<i128>,  // The latest value of each variable.
+  spent: List<i128>,   // What has been added to each total.
+  rng: Rng,
+  out: Writer,
+}
+
+pub fn generate(layout: Layout, request: Request) -> List<u8> {
+  claim if succeeds { validate.first_violation(layout, result) is none }
+
+  file = build(layout, request)
+  if validate.first_violation(layout, file) is some(violation) {
+    panic("line {violation.line} of the generated test is invalid: {violation.message}")
+  }
+
+  file
+}
+
+fn build(layout: Layout, request: Request) -> List<u8> {
+  whole = Plan(layout, layout.items)
+  widest = layout.variables.map(variable => variable.span)
+    + layout.totals.map(total => span.point(total.limit))
+  if solver.solve(whole.rules, widest) is none { fail NoTestFits {} }
+
+  var generator = Generator {
+    layout,
+    kind: request.kind,
+    size_slots: kind.size_slots(layout),
+    widest,
+    values: List.filled(layout.variables.size, i128(0)),
+    spent: List.filled(layout.totals.size, i128(0)),
+    rng: random.new(request.seed),
+    out: Writer(request.max_bytes),
+  }
+
+  generator.items(layout.items, whole, widest)
+  generator.out.bytes
+}
+
+// The plan's rules have to have a solution within `spans`. Each choice keeps that so.
+fn Generator.items(edit self, items: [Item], plan: Plan, take spans: List<Span>) {
+  var open = spans
+  for index, item in items {
+    match item {
+      :row(fields) => {
+        for field in fields { @field(field, plan, edit open) }
+        @out.end_line()
+      }
+      :block(block) => @block(block, plan.blocks[index], open)
+      :graph(graph) => @graph(graph)
+    }
+  }
+}
+
+fn Generator.field(edit self, field: Field, plan: Plan, edit spans: List<Span>) {
+  match field {
+    :number(slot) => @out.number(@choose(slot, plan, edit spans))
+    :array(array) => @array(array)
+    :word(word) => @word(word, @choose(word.length_slot, plan, edit spans))
+  }
+}
+
+// Gives a variable the nearest value to its target that leaves a way to finish.
+fn Generator.choose(edit self, slot: Size, plan: Plan, edit spans: List<Span>) -> i128 {
+  if not solver.narrow(plan.rules, edit spans) { panic("an earlier choice left no solution") }
+  value = solver.nearest(plan.rules, spans, slot, @target(slot, spans))
+    else panic("an earlier choice left no solution")
+
+  spans[slot] = span.point(value)
+  @values[slot] = value
+  for index, total in @layout.totals {
+    if total.last_slot == slot { @spent[index] += max(total.term.value(@values), 0) }
+  }
+
+  value
+}
+
+fn Generator.target(edit self, slot: Size, spans: [Span]) -> i128 {
+  allowed = spans[slot]
+  if @kind.packs and @fewest_cases(slot, spans) is some(count) {
+    return count.clamp(allowed.low, allowed.high)
+  }
+
+  draw.number(if @size_slots.has(slot) { @kind.sizes } else { @kind.values }, allowed, edit @rng)
+}
+
+// If the variable counts test cases whose sum is limited, returns how few can reach a limit.
+fn Generator.fewest_cases(self, slot: Size, spans: [Span]) -> i128? {
+  var counts = List<i128>()
+  for item in @layout.items {
+    :block(block) = item else continue
+    if not block.is_cases or block.count != :variable(slot) { continue }
+
+    for total in @layout.totals {
+      if not block.has_slot(total.last_slot) { continue }
+      largest = max(total.term.span(spans).high, 1)
+      counts.push(max((total.limit + largest - 1) / largest, 1))
+    }
+  }
+
+  counts.min()
+}
+
+fn Generator.block(edit self, block: Block, plan: Plan, outer: [Span]) {
+  count = block.count.value(@values)
+  if count == 0 { return }
+
+  // The outer spans were narrowed as if every round were alike, but each round has its own budget.
+  var spans = copy outer
+  for slot in block.first_slot..block.end_slot { spans[slot] = @widest[slot] }
+  var budgets = @budgets(plan, spans, count)
+
+  var rounds = count
+  while rounds > 0 {
+    for budget in budgets {
+      share = budget.share(@spent[budget.total], rounds, @kind.packs)
+      spans[budget_slot(@layout, budget.total)] = span.point(share)
+    }
+
+    start = @out.bytes.size
+    @items(block.items, plan, spans)
+    rounds -= 1
+
+    // If one round writes nothing, they all do, and otherwise each takes at least a byte.
+    if @out.bytes.size == start { return }
+    _ = @out.room_for(rounds, 1)
+  }
+}
+
+// What a block's rounds may add to a total.
+type Budget {
+  total: Size,
+  ceiling: i128,  // The most that the total may be when the block ends.
+  reserve: i128,  // What one round is known to manage with.
+}
+
+fn Generator.budgets(self, plan: Plan, spans: [Span], count: i128) -> List<Budget> {
+  var even = copy spans
+  for charge in plan.charges {
+    slot = budget_slot(@layout, charge.total)
+    even[slot] = span.point(spans[slot].low / count)
+  }
+
+  modest = solver.solve(plan.rules, even) else panic("the count was chosen to leave a solution")
+  plan.charges.map(charge => Budget {
+    total: charge.total,
+    ceiling: @spent[charge.total] + spans[budget_slot(@layout, charge.total)].low,
+    reserve: charge.cost(@layout, modest),
+  })
+}
+
+// Returns what the next round may spend, out of `rounds` that are left.
+fn Budget.share(self, spent: i128, rounds: i128, packs: Bool) -> i128 {
+  require rounds >= 1
+
+  // If the rounds could all manage before, then this one can, and it leaves enough for the others.
+  claim if 0 <= @reserve and spent + rounds * @reserve <= @ceiling {
+    @reserve <= result and spent + result + (rounds - 1) * @reserve <= @ceiling
+  }
+
+  left = @ceiling - spent
+  if packs { left - (rounds - 1) * @reserve } else { left / rounds }
+}
+
+fn Generator.array(edit self, array: Array) {
+  length = @out.room_for(array.length.value(@values), 2)
+  if length == 0 { return }
+
+  allowed = array.range.value(@values)
+  var numbers = if array.is_distinct {
+    draw.distinct(@kind.values, allowed, length, edit @rng)
+  } else {
+    List.filled_by(length, _ => draw.number(@kind.values, allowed, edit @rng))
+  }
+
+  if array.is_sorted { numbers.sort() }
+  for number in numbers { @out.number(number) }
+}
+
+fn Generator.word(edit self, word: Word, length: i128) {
+  letters = word.alphabet.letters
+  positions = Span { low: 0, high: letters.size - 1 }
+  @out.token(
+    List.filled_by(
+      @out.room_for(length, 1),
+      _ => letters[Int(draw.number(@kind.values, positions, edit @rng))],
+    )
+  )
+}
+
+fn Generator.graph(edit self, graph: Graph) {
+  count = @out.room_for(graph.edges.value(@values), 4)
+  vertices = Int(graph.vertices.value(@values))
+  weights = graph.weights.map(range => range.value(@values))
+  for (from, to) in draw.graph(@kind.values, vertices, count, graph.kind.is_connected, edit @rng) {
+    @out.number(from)
+    @out.number(to)
+    if weights is some(allowed) { @out.number(draw.number(@kind.values, allowed, edit @rng)) }
+    @out.end_line()
+  }
+}

@@ -1,0 +1,67 @@
+import ./parse
+import ./writer { TooLarge }
+
+fn made(line: Str, kind: Kind, seed: Int = 1) -> Text {
+  file = generate(parse.parse(line), Request { kind, seed, max_bytes: 1_000_000 })
+  file.into_text() else panic("a test is ASCII")
+}
+
+fn numbers(file: Str) -> List<Int> {
+  file.words().map(word => word.to_int() else panic("not a number"))
+}
+
+test "min and max put every value at a bound" {
+  line = `n in 2..4, k in -n..n; a[n] in 5..9; s[1..3] of "a-z"; p[n] sorted distinct in 1..99`
+  expect made(line, :min) == "2 -2\n5 5\na\n1 2\n"
+  expect made(line, :max) == "4 4\n9 9 9 9\nzzz\n96 97 98 99\n"
+}
+
+test "a bound that later items can't live with is moved as little as it can be" {
+  expect made("n in 1..9, k in 2..n", :min) == "2 2\n"
+  expect made("n in 1..1e9; a[n] sorted distinct in 1..3", :max) == "3\n1 2 3\n"
+  expect made("n in 1..9, m in 4..9; graph on n with m edges", :min).starts_with("4 4\n")
+}
+
+test "a limit on a sum is used up, by few cases or by many" {
+  line = `t in 1..6; t cases { n in 2..10 }; sum n <= 25`
+  expect numbers(made(line, each(Kind.large, :edge, :max))) == [3, 10, 10, 5]
+  expect numbers(made(line, :many)) == [6, 4, 4, 4, 4, 4, 5]
+  expect numbers(made(`t in 1..99; t cases { n in 2..10 }; sum n <= 7`, :many)) == [3, 2, 2, 3]
+}
+
+test "an early case leaves enough for those after it" {
+  expect numbers(made(`4 cases { n in 3..99 }; sum n <= 20`, :max)) == [11, 3, 3, 3]
+  expect numbers(made(`2 cases { 2 times { n in 3..99 } }; sum n <= 20`, :max)) == [11, 3, 3, 3]
+}
+
+test "a large test has the largest sizes, but values that vary" {
+  found = List.filled_by(
+    20,
+    seed => numbers(made("m in 1..50, n in 1..m, k in 1..n; a[n] in 1..1e9", :large, seed)),
+  )
+  expect found.all(file => file[0] == 50 and file[1] == 50)
+  expect Set.of(found.map(file => file[2])).size > 10 and Set.of(found[0]).size > 50
+}
+
+test "a small test is small enough for a brute force" {
+  file = made(`t in 1..1e4; t cases { n in 1..2e5; a[n] in -1e9..1e9 }`, :small, each(0..10))
+  expect numbers(file).all(number => -8 <= number <= 9)
+}
+
+test "a seed always gives the same test, and another seed another" {
+  line = "n in 5..5; a[n] distinct in 1..99; tree on n"
+  expect made(line, :random, 7) == "5\n96 98 81 87 27\n3 2\n5 1\n2 4\n2 1\n"
+  expect made(line, :random, 8) != made(line, :random, 7)
+}
+
+test "a line that nothing fits is reported" {
+  line =
+    each("a[5] distinct in 1..4", "graph on 3 with 4 edges", `3 cases { n in 2..9 }; sum n <= 5`)
+  expect made(line, each(Kind.all)) fails NoTestFits {}
+}
+
+test "a test that's too large is refused before it's made" {
+  line = each("a[1e18] in 1..9", `s[1e18] of "a"`, "tree on 1e18", `1e18 times { x in 1..9 }`)
+  expect made(line, :max) fails TooLarge {}
+  expect made(`1e18 times { tree on 1 }`, :max) == ""
+}

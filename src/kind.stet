@@ -1,0 +1,60 @@
+// The kinds of test that can be generated, and what each wants of a line's variables.
+import ./draw { Aim }
+import ./expression { Expression }
+import ./layout { Field, Item, Layout }
+
+// Under a limit on a sum, a kind that `packs` has as few test cases as can use it up, and gives
+// each as much as it can take. The others share the limit evenly.
+pub table Kind | sizes: Aim | values: Aim | packs: Bool {
+  min          | :lowest    | :lowest     | false
+  small        | :near_zero | :near_zero  | false
+  random       | :anywhere  | :anywhere   | false
+  large        | :highest   | :anywhere   | true
+  many         | :highest   | :anywhere   | false
+  edge         | :highest   | :near_ends  | true
+  max          | :highest   | :highest    | true
+}
+
+// Returns the slots of the variables that make a test larger. The others are only values.
+pub fn size_slots(layout: Layout) -> Set<Size> {
+  var slots = Set<Size>()
+  for size in sizes_in(layout.items) { slots.extend(growing_slots(size)) }
+  for total in layout.totals { slots.extend(growing_slots(total.term)) }
+
+  // A size can only be as large as its upper bound, which mentions only earlier variables.
+  for slot, variable in reverse layout.variables {
+    if slots.has(slot) { slots.extend(growing_slots(variable.range.high)) }
+  }
+
+  slots
+}
+
+fn sizes_in(items: [Item]) -> List<Expression> {
+  items.flat_map(item => match item {
+    :row(fields) => fields.flat_map(field => sizes_of(field))
+    :block(block) => [block.count] + sizes_in(block.items)
+    :graph(graph) => [graph.vertices, graph.edges]
+  })
+}
+
+fn sizes_of(field: Field) -> List<Expression> {
+  match field {
+    :number(_) => []
+    :word(word) => [:variable(word.length_slot)]
+    :array(array) => if array.is_distinct {
+      [array.length, array.range.high]
+    } else {
+      [array.length]
+    }
+  }
+}
+
+// Leaves out what's subtracted or divided by, since raising that makes the expression smaller.
+fn growing_slots(size: Expression) -> List<Size> {
+  match size {
+    :number(_) => []
+    :variable(slot) => [slot]
+    :binary(:subtract | :divide, left, _) => growing_slots(left)
+    :binary(_, left, right) => growing_slots(left) + growing_slots(right)
+  }
+}
