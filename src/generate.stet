@@ -9,7 +9,10 @@ import ./span { Span }
 import ./validate
 import ./writer { Writer }
 
-pub data Request { kind: Kind, seed: Int, max_bytes: Size }
+pub data Request { kind: Kind, seed: Int, max_bytes: Size, pins: List<Pin> = [] }
+
+// A value that a variable has to have each time that it's read.
+pub data Pin { slot: Size, value: i128 }
 
 pub data NoTestFits {}
 
@@ -37,8 +40,13 @@ pub fn generate(layout: Layout, request: Request) -> List<u8> {
 
 fn build(layout: Layout, request: Request) -> List<u8> {
   whole = Plan(layout, layout.items)
-  widest = layout.variables.map(variable => variable.span)
+  var widest = layout.variables.map(variable => variable.span)
     + layout.totals.map(total => span.point(total.limit))
+  for pin in request.pins {
+    if not widest[pin.slot].has(pin.value) { fail NoTestFits {} }
+    widest[pin.slot] = span.point(pin.value)
+  }
+
   if solver.solve(whole.rules, widest) is none { fail NoTestFits {} }
 
   var generator = Generator {

@@ -2,21 +2,40 @@
 import cli
 import io
 import system
+import ./generate { NoTestFits, Pin, Request }
+import ./kind { Kind }
 import ./layout { Layout }
 import ./parse
+import ./solver { GaveUp }
 import ./validate
 import ./words
+import ./writer { TooLarge }
 
 // Works from a one-line description of a contest problem's input.
 type Command =
   | check(line: Text, files: List<cli.File>)  // check test files, or standard input
+  | gen(line: Text, Generating)               // print a generated test
   | words(line: Text, Wording)                // write the constraints for the problem statement
+
+data Generating {
+  kind: Kind = :random,     // what sort of test to make
+  seed: Int = 1,            // the same seed gives the same test
+  set: List<(Text, Text)>,  // give a variable this value wherever it's read
+  max_mb: Megabytes = 100,  // refuse to make a test that's larger than this
+}
+
+type Megabytes = Int where 1 <= it <= 1_000_000
 
 data Wording {
   latex: Bool,  // write the formulas in LaTeX
 }
 
 Command is cli.Cli
+
+Generating is cli.Cli {
+  kind as "-k --kind", seed as "-s --seed", set as "--set NAME=VALUE"
+}
+
 Wording is cli.Cli
 
 const exit_invalid_test: u8 = 1
@@ -36,6 +55,10 @@ fn main() -> u8 {
 fn run(command: Command) -> u8 {
   match command {
     :check(line, files) => check_all(read_layout(line), files)
+    :gen(line, options) => {
+      print_test(read_layout(line), options)
+      0
+    }
     :words(line, wording) => {
       Console.print(words.paragraph(read_layout(line), if wording.latex { :latex } else { :plain }))
       0
@@ -50,6 +73,42 @@ fn read_layout(line: Str) -> Layout {
     indent = " ".repeat(line[..e.offset].char_count())
     fail Refused { message: "{e.message}\n  {shown}\n  {indent}^" }
   }
+}
+
+fn print_test(layout: Layout, options: Generating) {
+  claim before io.write_stdout(file) { validate.first_violation(layout, file) is none }
+
+  pins = options.set.map(((name, value)) => read_pin(layout, name, value))
+  request = Request {
+    kind: options.kind,
+    seed: options.seed,
+    max_bytes: options.max_mb * 1_000_000,
+    pins,
+  }
+
+  file = generate.generate(layout, request) catch e {
+    fail Refused {
+      message: match e {
+        NoTestFits(_) => "found no test that keeps all of these limits"
+        GaveUp(_) => "gave up looking for values that keep all of these limits, which may conflict"
+        TooLarge(_) => "the test would be over {options.max_mb} MB: limit a sum, or raise --max-mb"
+      },
+    }
+  }
+
+  io.write_stdout(file) catch e {
+    // A reader that has seen enough, such as head, isn't a failure.
+    if e.reason != :closed {
+      fail Refused { message: "the test wasn't written in full: {e}" }
+    }
+  }
+}
+
+fn read_pin(layout: Layout, name: Str, written: Str) -> Pin {
+  slot = layout.variables.find_where(variable => variable.name == name)
+    else fail Refused { message: "--set: the line has no single number named {name}" }
+  value = parse.constant(written) catch e { fail Refused { message: "--set {name}: {e.message}" } }
+  Pin { slot, value }
 }
 
 // Checks every file, even after one that's invalid or unreadable, and returns the worst code.

@@ -58,3 +58,46 @@ test "words prints one paragraph" with scenarios {
     expect run_command("words 'n in 1..m'").exit_code == 2
   })
 }
+
+const capped = `'t in 1..9; t cases { n in 1..9 }; sum n <= 12'`
+
+test "gen prints a test that check accepts" with scenarios {
+  with_tool(() => {
+    expect run_command("gen {capped} --kind max") == CommandResult { stdout: "2\n9\n3\n" }
+    made = run_command("gen {capped} --seed 5").stdout
+    expect run_command("check {capped}", input: made) == CommandResult { stdout: "stdin: ok\n" }
+    expect run_command("gen {capped} --seed 5").stdout == made
+    expect run_command("gen {capped} --seed 6").stdout != made
+  })
+}
+
+fn refusal(message: Str) -> CommandResult {
+  CommandResult { exit_code: 2, stderr: "shorthand: {message}\n" }
+}
+
+test "--set holds a variable still, and the others make room for it" with scenarios {
+  with_tool(() => {
+    expect run_command("gen {capped} -k many --set n=2^2").stdout == "3\n4\n4\n4\n"
+    expect run_command("gen {capped} -k max --set t=3").stdout == "3\n9\n2\n1\n"
+    expect run_command("gen {pair} -k min --set k=5").stdout == "5 5\n"
+    expect run_command(`gen 's[1..9] of "ab"' -k max --set '|s|=2'`).stdout == "bb\n"
+
+    for settings in ["n=10", "n=1 --set n=2", "t=5 --set n=3"] {
+      expect run_command("gen {capped} --set {settings}")
+        == refusal("found no test that keeps all of these limits")
+    }
+
+    expect run_command("gen {capped} --set m=1")
+      == refusal("--set: the line has no single number named m")
+    expect run_command("gen {capped} --set n=") == refusal("--set n: expected a number or a name")
+  })
+}
+
+test "gen prints nothing when it can't make a test" with scenarios {
+  with_tool(() => {
+    expect run_command("gen 'a[1e6] in 1..9' --max-mb 1")
+      == refusal("the test would be over 1 MB: limit a sum, or raise --max-mb")
+    expect run_command("gen 'l in 1..1e18, r in l..1e18; a[2] distinct in r..l'")
+      == refusal("gave up looking for values that keep all of these limits, which may conflict")
+  })
+}

@@ -30,6 +30,14 @@ pub fn parse(line: Str) -> Layout {
   Layout { variables: parser.names.variables, items, totals: parser.totals }
 }
 
+// Parses a number by itself, which may be written as any bound can, such as 10^9+7.
+pub fn constant(text: Str) -> i128 {
+  var input = scan.new(text)
+  (_, values) = parse_bound(edit input, Scope())
+  input.expect_end()
+  values.low
+}
+
 fn Parser.items(edit self) -> List<Item> {
   var items = List<Item>()
   loop {

@@ -6,8 +6,6 @@ fn refusal(line: Str) -> Text {
   "accepted"
 }
 
-fn constant(bound: Str) -> i128 { parse("n in {bound}..{bound}").variables[0].span.low }
-
 test "arithmetic has the usual precedence" {
   expect constant("2e5") == 200_000 and constant("2*10^5") == 200_000
   expect constant("10^9+7") == 1_000_000_007 and constant("-10^2") == -100
