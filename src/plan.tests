@@ -18,6 +18,11 @@ test "later items limit an earlier value" {
   expect greatest_first("n in 5..9; a[n] distinct in 1..4") is none
 }
 
+test "a limit carries back through a square, past unrelated values" {
+  line = "m in 0..1e9, l in 1..1e9, r in l..1e9; n in 1..1e5; graph on n with m edges; sum {each("n^2", "n*n")} <= 1e4"
+  expect greatest_first(line) == 4950
+}
+
 test "nothing is asked of a value that's never read" {
   expect greatest_first(`n in 1..9, q in 0..9; q times { x in n..3 }`) == 9
   expect greatest_first(`n in 1..9, q in 1..9; q times { x in n..3 }`) == 3

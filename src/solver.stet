@@ -3,7 +3,7 @@
 // The state is a span for each variable. Each rule narrows the spans to what it might allow, and
 // when that isn't enough to decide, one span is split and each part is tried in turn.
 import ./expression { Expression }
-import ./span { Operator, Span }
+import ./span { Span }
 
 // Says that lesser <= greater, provided that every guard is at least 1. The guards are the counts
 // of the blocks and lists around a value, since nothing is asked of one that's never read.
@@ -43,15 +43,15 @@ pub fn narrow(rules: [Rule], edit spans: List<Span>) -> Bool {
   for _ in 0..max_rounds {
     before = copy spans
     for rule in rules {
-      if not rule.guards.all(guard => guard.span(spans).low >= 1) { continue }
+      if rule.guards.any(guard => guard.span(spans).low < 1) or rule.always_holds(spans) {
+        continue
+      }
 
-      lesser = rule.lesser.span(spans)
-      greater = rule.greater.span(spans)
-      if lesser.high <= greater.low { continue }
+      if rule.is_broken(spans) { return false }
 
-      overlap = Span { low: lesser.low, high: greater.high }
-      if not confine(rule.lesser, overlap, edit spans) { return false }
-      if not confine(rule.greater, overlap, edit spans) { return false }
+      for slot in rule.slots() {
+        if not rule.trim(slot, edit spans) { return false }
+      }
     }
 
     if spans == before { break }
@@ -112,44 +112,41 @@ fn Rule.slots(self) -> List<Size> {
   @guards.flat_map(guard => guard.slots()) + @lesser.slots() + @greater.slots()
 }
 
-// Drops values that would take the expression outside `wanted`. Returns false if none are left.
-fn confine(confined: Expression, wanted: Span, edit spans: List<Span>) -> Bool {
-  current = confined.span(spans)
-  kept = current.overlap(wanted)
-  if kept.is_empty() { return false }
-  if kept == current { return true }
-
-  match confined {
-    :number(_) => true
-    :variable(slot) => {
-      spans[slot] = kept
-      true
-    }
-    :binary(operator, left, right) => {
-      (left_kept, right_kept) = operands(operator, kept, left.span(spans), right.span(spans))
-      confine(left, left_kept, edit spans) and confine(right, right_kept, edit spans)
-    }
-  }
+// Ignores the guards.
+fn Rule.is_broken(self, spans: [Span]) -> Bool {
+  @lesser.span(spans).low > @greater.span(spans).high
 }
 
-// Returns spans that hold all the operands that give one of the answers. They may hold others.
-fn operands(operator: Operator, answers: Span, left: Span, right: Span) -> (Span, Span) {
-  // Where an operator can't be undone, as when a factor may be 0, its operand keeps its span.
-  match operator {
-    :add => (
-      Operator.subtract.apply_to_spans(answers, right) else left,
-      Operator.subtract.apply_to_spans(answers, left) else right,
-    )
-    :subtract => (
-      Operator.add.apply_to_spans(answers, right) else left,
-      Operator.subtract.apply_to_spans(left, answers) else right,
-    )
-    :multiply => (
-      Operator.divide.apply_to_spans(answers, right) else left,
-      Operator.divide.apply_to_spans(answers, left) else right,
-    )
-    :least => (Span { ..left, low: answers.low }, Span { ..right, low: answers.low })
-    :greatest => (Span { ..left, high: answers.high }, Span { ..right, high: answers.high })
-    :divide | :power => (left, right)
+// Cuts the values that break the rule from both ends of a variable's span. Returns false if none
+// are left. It bisects, and doesn't solve for the variable, so it works as well for n^2 or n*(n-1).
+fn Rule.trim(self, slot: Size, edit spans: List<Span>) -> Bool {
+  Span { low, high } = copy spans[slot]
+  if low == high { return true }
+
+  first = low + longest_run(high - low + 1, length => {
+    spans[slot] = Span { low, high: low + length - 1 }
+    @is_broken(spans)
+  })
+
+  last = high - longest_run(high - first + 1, length => {
+    spans[slot] = Span { low: high - length + 1, high }
+    @is_broken(spans)
+  })
+
+  spans[slot] = Span { low: first, high: last }
+  first <= last
+}
+
+// Returns the greatest length up to `most` that passes a test, or 0. A length can only pass if all
+// the shorter ones do.
+fn longest_run(most: i128, passes: fn(i128) -> Bool) -> i128 {
+  if most < 1 or not passes(1) { return 0 }
+
+  var passing: i128 = 1, failing = most + 1
+  while failing - passing > 1 {
+    middle = (passing + failing) / 2
+    if passes(middle) { passing = middle } else { failing = middle }
   }
+
+  passing
 }

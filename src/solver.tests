@@ -1,4 +1,5 @@
 import random { Rng }
+import ./span { Operator }
 
 fn any_expression(edit rng: Rng, depth: Int) -> Expression {
   if depth == 0 or rng.below(3) == 0 {
