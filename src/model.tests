@@ -205,3 +205,88 @@ test "generated tests satisfy the model, and the checker judges damaged ones as 
   // The test would show little if most lines were skipped, or the verdicts were all alike.
   expect made > 600 and still_valid > 200 and broken > 2000
 }
+
+// Returns the least that any valid file adds to the sum of `summed`, or none if no file is valid.
+// It tries every value of every variable. Like the generator, it counts a negative value as 0.
+fn Judge.cheapest(edit self, parts: [Part], summed: Str) -> Int? {
+  part = parts.first() else return 0
+  rest = parts[1..]
+  match part {
+    :scalar(name, low, high) => @cheapest_over(name, @value(low), @value(high), rest, summed)
+    :letters(name, low, high) =>
+      @cheapest_over("|{name}|", max(@value(low), 0), @value(high), rest, summed)
+    :list(_, length, low, high, rules) => {
+      (count, room) = (@value(length), max(@value(high) - @value(low) + 1, 0))
+      needed = if rules.contains("distinct") { count } else { min(count, 1) }
+      if 0 <= needed <= room { @cheapest(rest, summed) } else { none }
+    }
+    :network(sort, vertices, edges) => {
+      n = @value(vertices)
+      m = if sort == "tree" { n - 1 } else { @value(edges) }
+      exists = n >= 0 and 0 <= m <= n * (n - 1) / 2 and (sort == "graph" or m >= n - 1)
+      if exists { @cheapest(rest, summed) } else { none }
+    }
+    :repeated(count, _, inner) => {
+      rounds = @value(count)
+      if rounds < 0 { return none }
+      round_cost = if rounds == 0 { 0 } else { try @cheapest(inner, summed) }
+      rounds * round_cost + try @cheapest(rest, summed)
+    }
+  }
+}
+
+fn Judge.cheapest_over(
+  edit self,
+  name: Str,
+  low: Int,
+  high: Int,
+  rest: [Part],
+  summed: Str,
+) -> Int? {
+  var costs = List<Int>()
+  for value in low..=high {
+    @values[name] = value
+    if @cheapest(rest, summed) is some(cost) {
+      costs.push(cost + if name == summed { max(value, 0) } else { 0 })
+    }
+  }
+
+  costs.min()
+}
+
+test "a test is found whenever one exists, and min and max reach the first value's true extremes" {
+  var inventor = Inventor { rng: random.new(each(10..18)) }
+  var possible_lines = 0, impossible_lines = 0
+  for seed in 0..150 {
+    var model = inventor.model()
+    model.sums.truncate(1)
+    line = model.line()
+    :scalar(name, low, high) = model.parts[0] else panic("a model begins with a number")
+    (summed, limit) = model.sums.first() else ("", 0)
+    var judge = Judge { lines: Deque() }, possible = List<Int>()
+    for value in low.offset..=high.offset {
+      cost = judge.cheapest_over(name, value, value, model.parts[1..], summed) else continue
+      if cost <= limit { possible.push(value) }
+    }
+
+    // A line that's rejected for an empty range may have files that never reach that range.
+    found = parse.parse(line) catch _ { continue }
+    if possible.is_empty() { impossible_lines += 1 } else { possible_lines += 1 }
+    for (kind, expected) in [(Kind.min, possible.min()), (Kind.max, possible.max())] {
+      // Under a sum, max has few test cases on purpose.
+      if kind == :max and summed != "" and line.contains("1*{name}+0 cases") { continue }
+
+      file = generate.generate(found, Request {
+        kind,
+        seed,
+        max_bytes: 1_000_000,
+      }) catch NoTestFits(_) {
+        []
+      }
+
+      expect (line, file.cut('\n').0.to_int()) == (line, expected)
+    }
+  }
+
+  expect possible_lines > 50 and impossible_lines > 3
+}
