@@ -14,6 +14,8 @@ pub fn next_offset(edit input: Scanner) -> Size {
 
 // Returns a bound and a span that holds all its values. Fails if it might ever have no value.
 pub fn parse_bound(edit input: Scanner, names: Scope) -> (Expression, Span) {
+  claim if succeeds { result.0.is_before(names.variables.size) }
+
   start = next_offset(edit input)
   {
     bound = parse_sum(edit input, names)
@@ -30,6 +32,8 @@ pub fn parse_bound(edit input: Scanner, names: Scope) -> (Expression, Span) {
 
 // Parses LOW..HIGH. Returns it and a span that holds every value that it ever allows.
 pub fn parse_range(edit input: Scanner, names: Scope) -> (Range, Span) {
+  claim if succeeds { result.0.is_before(names.variables.size) }
+
   start = next_offset(edit input)
   (low, low_values) = parse_bound(edit input, names)
   input.expect_token("..")
@@ -41,6 +45,8 @@ pub fn parse_range(edit input: Scanner, names: Scope) -> (Range, Span) {
 }
 
 fn parse_sum(edit input: Scanner, names: Scope) -> Expression {
+  claim if succeeds { result.is_before(names.variables.size) }
+
   var left = parse_product(edit input, names)
   loop {
     operator: Operator = if input.eat_token("+") {
@@ -58,6 +64,8 @@ fn parse_sum(edit input: Scanner, names: Scope) -> Expression {
 }
 
 fn parse_product(edit input: Scanner, names: Scope) -> Expression {
+  claim if succeeds { result.is_before(names.variables.size) }
+
   var left = parse_factor(edit input, names)
   loop {
     operator: Operator = if input.eat_token("*") {
@@ -77,6 +85,7 @@ fn parse_product(edit input: Scanner, names: Scope) -> Expression {
 // A power binds more tightly than a sign, so -10^9 is negative.
 fn parse_factor(edit input: Scanner, names: Scope) -> Expression {
   max_depth 200
+  claim if succeeds { result.is_before(names.variables.size) }
 
   if input.eat_token("-") {
     return :binary(:subtract, :number(0), parse_factor(edit input, names))
@@ -87,6 +96,8 @@ fn parse_factor(edit input: Scanner, names: Scope) -> Expression {
 }
 
 fn parse_atom(edit input: Scanner, names: Scope) -> Expression {
+  claim if succeeds { result.is_before(names.variables.size) }
+
   if input.eat_token("(") {
     inner = parse_sum(edit input, names)
     input.expect_token(")")
@@ -122,6 +133,8 @@ fn parse_atom(edit input: Scanner, names: Scope) -> Expression {
 }
 
 fn find_variable(input: Scanner, start: Size, names: Scope, name: Str) -> Expression {
+  claim if succeeds { result is :variable(slot) and slot < names.variables.size }
+
   :variable(names.find(name) catch refusal { fail input.error_at(start, refusal.explain(name)) })
 }
 

@@ -58,6 +58,25 @@ pub fn Expression.span(self, spans: [Span]) -> Span {
   }
 }
 
+// Says that every variable that's mentioned comes before a slot.
+pub spec fn Expression.is_before(self, slot: Int) -> Bool {
+  match self {
+    :number(_) => true
+    :variable(mentioned) => mentioned < slot
+    :binary(_, left, right) => left.is_before(slot) and right.is_before(slot)
+  }
+}
+
+pub proof fn stays_before(bound: Expression, slot: Int, later: Int) {
+  require bound.is_before(slot) and slot <= later
+  claim bound.is_before(later)
+
+  if bound is :binary(_, left, right) {
+    stays_before(left, slot, later)
+    stays_before(right, slot, later)
+  }
+}
+
 // Returns the slot of each variable that's mentioned.
 pub fn Expression.slots(self) -> List<Size> {
   match self {
@@ -69,6 +88,10 @@ pub fn Expression.slots(self) -> List<Size> {
 
 // The bounds on a value, including both.
 pub data Range { low: Expression, high: Expression }
+
+pub spec fn Range.is_before(self, slot: Int) -> Bool {
+  @low.is_before(slot) and @high.is_before(slot)
+}
 
 pub fn Range.value(self, values: [i128]) -> Span {
   Span { low: @low.value(values), high: @high.value(values) }

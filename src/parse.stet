@@ -21,6 +21,11 @@ const max_vertices: i128 = 1_000_000_000_000_000_000
 const item_marks = ascii_set(";\{}[.")
 
 pub fn parse(line: Str) -> Layout {
+  // No variable's bounds mention itself or a later one.
+  claim if succeeds {
+    every slot, variable in result.variables { variable.range.is_before(slot) }
+  }
+
   var parser = Parser { input: scan.new(line), names: Scope() }
   items = parser.items() catch TooDeep(_) { fail parser.input.error("this is nested too deeply") }
   if parser.input.skip_to_token() is not none {
@@ -149,7 +154,17 @@ fn Parser.numbers(edit self, first: Str) -> List<Field> {
 
   // The names are added after their range is parsed, so that it can't mention them.
   (range, span) = parse_range(edit @input, @names)
-  group.map(name => Field.number(@names.add_variable(Variable { name, range, span })))
+  spec first_slot = @names.variables.size
+  var fields = List<Field>()
+  for name in group {
+    invariant first_slot <= @names.variables.size
+
+    proof expression.stays_before(range.low, first_slot, @names.variables.size)
+    proof expression.stays_before(range.high, first_slot, @names.variables.size)
+    fields.push(:number(@names.add_variable(Variable { name, range, span })))
+  }
+
+  fields
 }
 
 // Parses an array or a word, from just after the bracket that follows its name.

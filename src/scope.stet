@@ -10,6 +10,7 @@ pub type Scope {
   path: List<Size> = [],
   sees_ended_blocks: Bool = false,
 }
+  claim every slot, variable in @variables { variable.range.is_before(slot) }
 
 pub type Refusal = unread | not_a_number | in_ended_block
 
@@ -31,6 +32,8 @@ pub fn Scope.spans(self) -> List<Span> { @variables.map(variable => variable.spa
 
 // Returns the new variable's slot.
 pub fn Scope.add_variable(edit self, take variable: Variable) -> Size {
+  proved require variable.range.is_before(@variables.size)
+
   @variables.push(variable)
   @paths.push(@path)
   @variables.size - 1
@@ -53,6 +56,8 @@ pub fn Scope.is_known_at(self, slot: Size, later: Size) -> Bool {
 
 // Returns the slot of a variable that has been read by now.
 pub fn Scope.find(self, name: Str) -> Size {
+  claim if succeeds { result < @variables.size and @variables[result].name == name }
+
   if @sequences.has(name) { fail Refusal.not_a_number }
   slot = @variables.find_where(variable => variable.name == name) else fail Refusal.unread
   if not (@sees_ended_blocks or encloses(@paths[slot], @path)) { fail Refusal.in_ended_block }
