@@ -54,6 +54,7 @@ test "other mistakes are pointed out" {
 
 test "arrays and words have names, but aren't numbers" {
   expect refusal("a[3] in 1..9; k in 1..a") == "23: a isn't a single number"
+  expect refusal("a[3] in 1..9; k in 1..|a|") == "23: |a| can only be the length of a string"
   expect refusal("a[3] in 1..9; a in 1..9") == "15: the name a is already in use"
   expect refusal(`s[1..9] of "a"; k in 1..|s|`) == "accepted"
   expect refusal(each(`k in 1..|s|; s[1..9] of "a"`, `s[   1..|s|] of "a"`))

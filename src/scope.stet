@@ -12,12 +12,13 @@ pub type Scope {
 }
   claim every slot, variable in @variables { variable.range.is_before(slot) }
 
-pub type Refusal = unread | not_a_number | in_ended_block
+pub type Refusal = unread | not_a_number | not_a_string | in_ended_block
 
 pub fn Refusal.explain(self, name: Str) -> Text {
   match self {
     :unread => "{name} hasn't been read yet, and a bound may only mention earlier values"
     :not_a_number => "{name} isn't a single number"
+    :not_a_string => "{name} can only be the length of a string"
     :in_ended_block => "{name} is read in a block that has ended, so it has no one value here"
   }
 }
@@ -59,7 +60,10 @@ pub fn Scope.find(self, name: Str) -> Size {
   claim if succeeds { result < @variables.size and @variables[result].name == name }
 
   if @sequences.has(name) { fail Refusal.not_a_number }
-  slot = @variables.find_where(variable => variable.name == name) else fail Refusal.unread
+  slot = @variables.find_where(variable => variable.name == name) else {
+    fail if @has_name(name.trim_chars("|")) { Refusal.not_a_string } else { Refusal.unread }
+  }
+
   if not (@sees_ended_blocks or encloses(@paths[slot], @path)) { fail Refusal.in_ended_block }
   slot
 }
