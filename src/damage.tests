@@ -1,0 +1,51 @@
+// Changes one character at a time in a line that has every part of the notation.
+import ./generate { Request }
+import ./kind { Kind }
+import ./parse
+import ./words
+
+const line =
+  `t in 1..3; t cases { n, q in 2..6; a[n] sorted distinct in -4..2^n; s[1..n] of "a-c"; `
+    + `tree on n weights 1..max(q, 3); connected graph on 4 with 5 edges; `
+    + `q times { l in 1..|s|, r in l..n*2/1 } }; sum n+q <= 2e1`
+
+fn with_character(at: Size, character: Str) -> Text { "{line[..at]}{character}{line[at + 1..]}" }
+
+test "a damaged line is rejected or works, and never crashes" {
+  character = each("", " ", "0", "9", "-", "n", "^", "\{", ";", "\"", "é")
+  for at in 0..line.size {
+    found = parse.parse(with_character(at, character)) catch e {
+      expect with_character(at, character).is_boundary(e.offset)
+      continue
+    }
+
+    expect words.paragraph(found, :latex).ends_with(".")
+
+    // The generator panics if its own check refuses the test.
+    for kind in Kind.all {
+      _ = generate.generate(found, Request { kind, seed: at, max_bytes: 10_000 }) catch _ {
+        continue
+      }
+    }
+  }
+}
+
+test "every number and every rule in the line shows in the paragraph" {
+  whole = words.paragraph(parse.parse(line), :plain)
+  for at, byte in line.bytes {
+    if not byte.is_digit() { continue }
+    other = with_character(at, if byte == '2' { "3" } else { "2" })
+    expect words.paragraph(parse.parse(other), :plain) != whole
+  }
+
+  for rule in [
+    "sorted",
+    "distinct",
+    "connected",
+    "weights 1..max(q, 3)",
+    "-c",
+    "; sum n+q <= 2e1",
+  ] {
+    expect words.paragraph(parse.parse(line.replace(rule, "")), :plain) != whole
+  }
+}

@@ -1,0 +1,35 @@
+#!/bin/sh
+# Runs contest-sized tests through the built program, $PROGRAM. It runs in an empty folder.
+set -eu
+
+expect_equal() {
+  [ "$1" = "$2" ] || { echo "$3: expected $2, but got $1"; exit 1; }
+}
+
+while read -r line; do
+  for kind in min small random large many edge max; do
+    "$PROGRAM" gen "$line" --kind "$kind" > "$kind.in"
+  done
+  "$PROGRAM" check "$line" ./*.in > verdicts
+done <<'LINES'
+n, q in 1..2e5; a[n] in -1e18..1e18; q times { l in 1..n, r in l..n }
+n in 1..1000, m in 0..n*(n-1)/2; connected graph on n with m edges weights 1..1e9
+t in 1..100; t cases { n, m in 1..1e6; n times { s[m] of ".#" } }; sum n*m <= 1e6
+t in 1..1e4; t cases { n in 1..2e5; a[n] distinct in 1..1e9; tree on n }; sum n <= 2e5
+LINES
+
+# The files left are from the last line. Only the counts t and n are alone on a line in these.
+sum_of_n() { awk 'NR > 1 && NF == 1 { sum += $1 } END { print sum }' "$1"; }
+expect_equal "$(head -2 max.in | tr '\n' ' ')" '1 200000 ' 'the start of max.in'
+expect_equal "$(head -1 many.in)" 10000 'the cases in many.in'
+expect_equal "$(sum_of_n many.in)" 200000 'the sum of n in many.in'
+
+# One more case, of the least size, takes the file over its limit.
+{ echo 2; tail -n +2 max.in; printf '1\n7\n'; } > over
+line='t in 1..1e4; t cases { n in 1..2e5; a[n] distinct in 1..1e9; tree on n }; sum n <= 2e5'
+code=0
+"$PROGRAM" check "$line" over > verdicts || code=$?
+expect_equal "$code" 1 'the exit code for a sum that is over its limit'
+expect_equal "$(cat verdicts)" \
+  'over:200003:1: the sum of n passes its limit of 200000 here, and is 200001 over the whole file' \
+  'the verdict'
