@@ -13,3 +13,15 @@
 5. The same line, options and seed always give me the same test.
 6. The smallest and largest tests really reach my limits.
 7. The paragraph states every limit that the check enforces, with the same numbers.
+
+## Other rules
+- A name can be used only once in a line, even in different blocks.
+- The limit on a sum is a fixed number. A sum outside any block, as in `n, m in 1..1e6; sum n*m <= 1e6`, limits that one value.
+- A sum's term is added each time that its last variable is read. Only the final total counts, so negative terms can offset others, though the generator doesn't rely on that.
+- Sums are checked last, so any other mistake in a file is reported first.
+- An array of length 0 takes no room on its line, which is empty if nothing else is on it. An empty string keeps the spaces around it.
+- A file is invalid if it makes a length or a count negative, or gives a tree no vertices.
+- A range that can never hold a number is rejected, even in a block that may be repeated 0 times.
+- The generator only picks a count of rounds that would also work if they were all alike. So with two sums that pull against each other, it can report that it found no test though one exists.
+- `gen` exits with 0 if its reader stops early, as `head` does.
+- A count of vertices has to stay within 10^18. Blocks nest up to 100 deep, and arithmetic up to 200.
