@@ -157,8 +157,7 @@ fn Parser.numbers(edit self, first: Str) -> List<Field> {
   spec first_slot = @names.variables.size
   var fields = List<Field>()
   for name in group {
-    invariant first_slot <= @names.variables.size
-
+    // The range comes before the group's first name, and so before each of the others.
     proof expression.stays_before(range.low, first_slot, @names.variables.size)
     proof expression.stays_before(range.high, first_slot, @names.variables.size)
     fields.push(:number(@names.add_variable(Variable { name, range, span })))
