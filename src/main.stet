@@ -77,6 +77,7 @@ fn read_layout(line: Str) -> Layout {
 
 fn print_test(layout: Layout, options: Generating) {
   claim before io.write_stdout(file) { validate.first_violation(layout, file) is none }
+  claim never uses Console except [io.write_stdout]
 
   pins = options.set.map(((name, value)) => read_pin(layout, name, value))
   request = Request {
