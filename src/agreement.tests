@@ -1,0 +1,53 @@
+// Compares the checker and the generator with the plain model, on random lines.
+import random { Rng }
+import ./generate { NoTestFits, Request }
+import ./invent { Inventor }
+import ./kind { Kind }
+import ./parse
+import ./validate
+
+// Replaces, adds or drops one character. Most often it changes a digit, which keeps the layout.
+fn damaged(file: Str, edit rng: Rng) -> Text {
+  at = rng.below(file.size + 1)
+  others = if rng.below(3) == 0 { "- \n0" } else { "0123456" }
+  choice = rng.below(others.size)
+  added = if rng.below(8) == 0 { "" } else { others[choice..choice + 1] }
+  "{file[..at]}{added}{file[min(at + min(rng.below(8), 1), file.size)..]}"
+}
+
+test "generated tests satisfy the model, and the checker judges damaged ones as it does" {
+  var inventor = Inventor(each(0..8))
+  var made = 0, still_valid = 0, broken = 0
+  for seed in 0..150 {
+    model = inventor.model()
+    line = model.line()
+    found = parse.parse(line) catch e {
+      expect e.message is "this range is always empty" | "nothing can have this length"
+      continue
+    }
+
+    for kind in Kind.all {
+      bytes = generate.generate(found, Request {
+        kind,
+        seed,
+        max_bytes: 1_000_000,
+      }) catch NoTestFits(_) {
+        continue
+      }
+
+      file = bytes.utf8_lossy()
+      expect (line, file, model.accepts(file)) == (line, file, true)
+      made += 1
+
+      for _ in 0..8 {
+        other = damaged(file, edit inventor.rng)
+        is_valid = validate.first_violation(found, other) is none
+        expect (line, other, is_valid) == (line, other, model.accepts(other))
+        if is_valid { still_valid += 1 } else { broken += 1 }
+      }
+    }
+  }
+
+  // The test would show little if most lines were skipped, or the verdicts were all alike.
+  expect made > 600 and still_valid > 200 and broken > 2000
+}

@@ -1,0 +1,119 @@
+// Makes up lines for the model. Their numbers are small enough for a brute force.
+import random { Rng }
+import ./model { Bound, Model, Part, Sum }
+
+pub type Inventor {
+  pub rng: Rng,
+  name_count: Int = 0,
+  extents: Map<Text, (Int, Int)> = Map(),  // The least and the greatest that each value can be.
+  scopes: List<List<Text>> = [],           // The values that are known as each one is read.
+}
+
+pub fn Inventor.new(seed: Int) -> Inventor { Inventor { rng: random.new(seed) } }
+
+fn Inventor.one_of(edit self, choices: [Str]) -> Text { choices[@rng.below(choices.size)] }
+fn Inventor.name_from(edit self, known: [Text]) -> Text { known[@rng.below(known.size)] }
+
+// Tries every value of every name in a bound, and returns its least and greatest.
+fn Inventor.extent(self, bound: Bound) -> (Int, Int) {
+  var choices: List<Map<Text, Int>> = [Map()]
+  for name in bound.names() {
+    (low, high) = @extents[name]
+    choices = choices.flat_map(values => List.filled_by(max(high - low + 1, 1), step => {
+      var more = copy values
+      more[name] = low + step
+      more
+    }))
+  }
+
+  found = choices.map(values => bound.value(values)).sorted()
+  (found[0], found[found.size - 1])
+}
+
+fn Inventor.at_least(self, bound: Bound, least: Int) -> Bound {
+  if @extent(bound).0 >= least { bound } else { :joined("max", bound, :fixed(least)) }
+}
+
+// Joins a bound to a number or a known value that it doesn't mention yet, by any operator.
+fn Inventor.extended(edit self, bound: Bound, known: [Text]) -> Bound {
+  others = known.filter(name => not bound.names().has(name))
+  var left = copy bound, right = Bound.fixed(@rng.between(1, 3))
+  if others.size > 0 and @rng.below(3) > 0 { right = :named(@name_from(others)) }
+  if @rng.below(2) == 0 { swap(edit left, edit right) }
+  match @one_of(["+", "-", "*", "/", "^", "min", "max"]) {
+    "/" => :joined("/", left, @at_least(right, 1))
+    "^" => :joined("^", @at_least(left, 0), :joined("min", @at_least(right, 0), :fixed(2)))
+    sign => :joined(sign, left, right)
+  }
+}
+
+// Returns a formula that mentions `name`, and stays from `least` to `most`.
+fn Inventor.formula(edit self, name: Str, known: [Text], least: Int, most: Int) -> Bound {
+  for _ in 0..10 {
+    var bound = Bound.named(name)
+    match @rng.below(8) {
+      0 | 1 | 2 => {}
+      3 => bound = :joined(@one_of(["+", "-"]), bound, :fixed(1))
+      4 => bound = :joined("-", :fixed(4), bound)
+      5 | 6 => bound = @extended(bound, known)
+      else => bound = @extended(@extended(bound, known), known)
+    }
+
+    (low, high) = @extent(bound)
+    if least <= low and high <= most { return bound }
+  }
+
+  :named(name)
+}
+
+fn Inventor.bound(edit self, known: [Text], low: Int, high: Int) -> Bound {
+  if known.is_empty() or @rng.below(2) == 0 { return :fixed(@rng.between(low, high)) }
+  @formula(@name_from(known), known, -4, 7)
+}
+
+fn Inventor.declare(edit self, name: Str, low: Bound, high: Bound, edit known: List<Text>) {
+  @extents[name] = (@extent(low).0, @extent(high).1)
+  known.push(name)
+  @scopes.push(known)
+}
+
+fn Inventor.parts(edit self, around: [Text], depth: Int) -> List<Part> {
+  var parts = List<Part>(), known = copy around
+  for index in 0..@rng.between(1, 4) {
+    @name_count += 1
+    name = "v{@name_count}"
+    (low, high, size) = (@bound(known, 0, 2), @bound(known, 2, 5), @bound(known, 0, 4))
+    choices = if depth < 2 { 7 } else { 5 }
+    choice = if index == 0 { 0 } else { @rng.below(choices) }
+    match choice {
+      0 | 1 => {
+        parts.push(:scalar(name, low, high))
+        @declare(name, low, high, edit known)
+      }
+      2 => {
+        rules = @one_of(["", "sorted", "distinct", "sorted distinct"])
+        parts.push(:list(name, size, low, high, rules))
+      }
+      3 => {
+        parts.push(:letters(name, low, high))
+        @declare("|{name}|", @at_least(low, 0), high, edit known)
+      }
+      4 => parts.push(:network(@one_of(["tree", "graph", "connected graph"]), high, size))
+      else => parts.push(:repeated(size, @one_of(["cases", "times"]), @parts(known, depth + 1)))
+    }
+  }
+
+  parts
+}
+
+fn Inventor.sum(edit self) -> Sum {
+  known = copy @scopes[@rng.below(@scopes.size)]
+  last = known[known.size - 1]
+  Sum { term: @formula(last, known, -9, 30), last, limit: @rng.below(12) }
+}
+
+pub fn Inventor.model(edit self) -> Model {
+  @scopes.clear()
+  parts = @parts([], 0)
+  Model { parts, sums: List.filled_by(@rng.below(3), _ => @sum()) }
+}
