@@ -2,7 +2,7 @@
 import ./generate { NoTestFits, Request }
 import ./invent { Inventor }
 import ./kind { Kind }
-import ./model { Bound, Part, Sum }
+import ./model { Bound, Entry, Part, Sum }
 import ./parse
 
 type Search { sum: Sum?, values: Map<Text, Int> = Map() }
@@ -15,16 +15,14 @@ fn Search.cheapest(edit self, parts: [Part]) -> Int? {
   part = parts.first() else return 0
   rest = parts[1..]
   match part {
-    :scalar(name, low, high) => @cheapest_over(name, @value(low), @value(high), rest)
-    :letters(name, low, high) => @cheapest_over("|{name}|", max(@value(low), 0), @value(high), rest)
-    :list(_, length, low, high, rules) => {
-      (count, room) = (@value(length), max(@value(high) - @value(low) + 1, 0))
-      needed = if rules.contains("distinct") { count } else { min(count, 1) }
-      if 0 <= needed <= room { @cheapest(rest) } else { none }
+    :row(entries) => {
+      entry = entries.first() else return @cheapest(rest)
+      @cheapest_from(entry, [Part.row(entries[1..])] + rest)
     }
-    :network(sort, vertices, edges) => {
+    :network(sort, vertices, edges, weights) => {
       n = @value(vertices)
       m = if sort == "tree" { n - 1 } else { @value(edges) }
+      if m > 0 and weights is some((low, high)) and @value(low) > @value(high) { return none }
       exists = n >= 0 and 0 <= m <= n * (n - 1) / 2 and (sort == "graph" or m >= n - 1)
       if exists { @cheapest(rest) } else { none }
     }
@@ -33,6 +31,18 @@ fn Search.cheapest(edit self, parts: [Part]) -> Int? {
       if rounds < 0 { return none }
       round_cost = if rounds == 0 { 0 } else { try @cheapest(inner) }
       rounds * round_cost + try @cheapest(rest)
+    }
+  }
+}
+
+fn Search.cheapest_from(edit self, entry: Entry, rest: [Part]) -> Int? {
+  match entry {
+    :scalar(name, low, high) => @cheapest_over(name, @value(low), @value(high), rest)
+    :letters(name, low, high) => @cheapest_over("|{name}|", max(@value(low), 0), @value(high), rest)
+    :list(_, length, low, high, rules) => {
+      (count, room) = (@value(length), max(@value(high) - @value(low) + 1, 0))
+      needed = if rules.contains("distinct") { count } else { min(count, 1) }
+      if 0 <= needed <= room { @cheapest(rest) } else { none }
     }
   }
 }
@@ -55,11 +65,13 @@ test "a test is found whenever one exists, and min and max reach the first value
     var model = inventor.model()
     model.sums.truncate(1)
     line = model.line()
-    :scalar(name, low, high) = model.parts[0] else panic("a model begins with a number")
+    :row(opening) = model.parts[0] else panic("a model begins with a row")
+    :scalar(name, low, high) = opening[0] else panic("a model begins with a number")
+    rest = [Part.row(opening[1..])] + model.parts[1..]
     limit = model.sums.first()?.limit else 0
     var search = Search { sum: model.sums.first() }, possible = List<Int>()
     for value in search.value(low)..=search.value(high) {
-      cost = search.cheapest_over(name, value, value, model.parts[1..]) else continue
+      cost = search.cheapest_over(name, value, value, rest) else continue
       if cost <= limit { possible.push(value) }
     }
 
@@ -78,7 +90,7 @@ test "a test is found whenever one exists, and min and max reach the first value
         []
       }
 
-      expect (line, file.cut('\n').0.to_int()) == (line, expected)
+      expect (line, file.words().first()?.to_int()) == (line, expected)
     }
   }
 

@@ -1,6 +1,9 @@
 // Makes up lines for the model. Their numbers are small enough for a brute force.
 import random { Rng }
-import ./model { Bound, Model, Part, Sum }
+import ./model { Bound, Entry, Model, Part, Sum }
+
+// A brute force tries every combination of the values that are known at once.
+const crowded = 6
 
 pub type Inventor {
   pub rng: Rng,
@@ -77,30 +80,59 @@ fn Inventor.declare(edit self, name: Str, low: Bound, high: Bound, edit known: L
   @scopes.push(known)
 }
 
-fn Inventor.parts(edit self, around: [Text], depth: Int) -> List<Part> {
-  var parts = List<Part>(), known = copy around
-  for index in 0..@rng.between(1, 4) {
-    @name_count += 1
-    name = "v{@name_count}"
-    (low, high, size) = (@bound(known, 0, 2), @bound(known, 2, 5), @bound(known, 0, 4))
-    choices = if depth < 2 { 7 } else { 5 }
-    choice = if index == 0 { 0 } else { @rng.below(choices) }
+fn Inventor.new_name(edit self) -> Text {
+  @name_count += 1
+  "v{@name_count}"
+}
+
+// A row always begins with a number if `opens`, so that what follows has something to mention.
+fn Inventor.row(edit self, opens: Bool, edit known: List<Text>) -> Part {
+  var entries = List<Entry>()
+  loop {
+    name = @new_name()
+    (low, high) = (@bound(known, 0, 2), @bound(known, 2, 5))
+    choice = if opens and entries.is_empty() { 0 } else { @rng.below(4) }
     match choice {
       0 | 1 => {
-        parts.push(:scalar(name, low, high))
-        @declare(name, low, high, edit known)
+        names: List<Text> = if @rng.below(6) == 0 { [name, @new_name()] } else { [name] }
+        for each in names {
+          entries.push(:scalar(each, low, high))
+          @declare(each, low, high, edit known)
+        }
       }
       2 => {
         rules = @one_of(["", "sorted", "distinct", "sorted distinct"])
-        parts.push(:list(name, size, low, high, rules))
+        entries.push(:list(name, @bound(known, 0, 4), low, high, rules))
       }
-      3 => {
-        parts.push(:letters(name, low, high))
-        @declare("|{name}|", @at_least(low, 0), high, edit known)
+      else => {
+        shortest = if @rng.below(3) == 0 { high } else { low }
+        entries.push(:letters(name, shortest, high))
+        @declare("|{name}|", @at_least(shortest, 0), high, edit known)
       }
-      4 => parts.push(:network(@one_of(["tree", "graph", "connected graph"]), high, size))
-      else => parts.push(:repeated(size, @one_of(["cases", "times"]), @parts(known, depth + 1)))
     }
+
+    if @rng.below(3) > 0 or known.size >= crowded { return :row(entries) }
+  }
+}
+
+fn Inventor.network(edit self, known: [Text]) -> Part {
+  sort = @one_of(["tree", "graph", "connected graph"])
+  (vertices, edges) = (@bound(known, 2, 5), @bound(known, 0, 4))
+  if @rng.below(2) == 0 { return :network(sort, vertices, edges, none) }
+  :network(sort, vertices, edges, (@bound(known, 0, 2), @bound(known, 2, 5)))
+}
+
+fn Inventor.parts(edit self, around: [Text], depth: Int) -> List<Part> {
+  var known = copy around
+  var parts: List<Part> = [@row(true, edit known)]
+  for _ in 0..@rng.below(4) {
+    if known.size >= crowded { break }
+    choice = @rng.below(if depth < 2 { 7 } else { 5 })
+    parts.push(match choice {
+      0..=3 => @row(false, edit known)
+      4 => @network(known)
+      else => :repeated(@bound(known, 0, 4), @one_of(["cases", "times"]), @parts(known, depth + 1))
+    })
   }
 
   parts

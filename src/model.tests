@@ -4,11 +4,15 @@
 // A sign is one of + - * / ^ min max.
 pub type Bound = fixed(Int) | named(Text) | joined(sign: Text, Bound, Bound)
 
-pub type Part =
+// Something on a line of the file.
+pub type Entry =
   | scalar(name: Text, low: Bound, high: Bound)
   | list(name: Text, length: Bound, low: Bound, high: Bound, rules: Text)
   | letters(name: Text, low: Bound, high: Bound)
-  | network(sort: Text, vertices: Bound, edges: Bound)
+
+pub type Part =
+  | row(List<Entry>)
+  | network(sort: Text, vertices: Bound, edges: Bound, weights: (Bound, Bound)?)
   | repeated(count: Bound, word: Text, parts: List<Part>)
 
 // The term is added each time that the value named `last` is read.
@@ -63,20 +67,38 @@ fn Bound.written(self, place: Int = 0) -> Text {
   }
 }
 
-fn written(parts: [Part]) -> Text {
-  parts
-    .map(part => match part {
-      :scalar(name, low, high) => "{name} in {low.written()}..{high.written()}"
-      :list(name, length, low, high, rules) =>
-        "{name}[{length.written()}] {rules} in {low.written()}..{high.written()}"
-      :letters(name, low, high) => "{name}[{low.written()}..{high.written()}] of \"0-2\""
-      :network("tree", vertices, _) => "tree on {vertices.written()}"
-      :network(sort, vertices, edges) =>
-        "{sort} on {vertices.written()} with {edges.written()} edges"
-      :repeated(count, word, inner) => "{count.written()} {word} \{ {written(inner)} }"
-    })
-    .join("; ")
+fn written_range(low: Bound, high: Bound) -> Text { "{low.written()}..{high.written()}" }
+
+fn Entry.written(self, next: Entry?) -> Text {
+  match self {
+    :scalar(name, low, high) => {
+      is_shared = next is some(:scalar(_, from, to)) and from == low and to == high
+      if is_shared { name } else { "{name} in {written_range(low, high)}" }
+    }
+    :list(name, length, low, high, rules) =>
+      "{name}[{length.written()}] {rules} in {written_range(low, high)}"
+    :letters(name, low, high) => {
+      length = if low == high { low.written() } else { written_range(low, high) }
+      "{name}[{length}] of \"0-2\""
+    }
+  }
 }
+
+fn Part.written(self) -> Text {
+  match self {
+    :row(entries) =>
+      List.filled_by(entries.size, at => entries[at].written(entries.get(at + 1))).join(", ")
+    :network(sort, vertices, edges, weights) => {
+      var text = "{sort} on {vertices.written()}"
+      if sort != "tree" { text += " with {edges.written()} edges" }
+      if weights is some((low, high)) { text += " weights {written_range(low, high)}" }
+      text
+    }
+    :repeated(count, word, inner) => "{count.written()} {word} \{ {written(inner)} }"
+  }
+}
+
+fn written(parts: [Part]) -> Text { parts.map(part => part.written()).join("; ") }
 
 pub fn Model.line(self) -> Text {
   written(@parts) + @sums.map(sum => "; sum {sum.term.written()} <= {sum.limit}").join("")
@@ -87,6 +109,8 @@ type Judge {
   sums: List<Sum>,
   totals: List<Int>,
   lines: Deque<Text> = Deque(),
+  words: Deque<Text> = Deque(),  // What's left of the current line.
+  taken: List<Text> = [],
   values: Map<Text, Int> = Map(),
 }
 
@@ -99,34 +123,62 @@ fn Judge.record(edit self, name: Str, value: Int) {
   }
 }
 
-fn Judge.numbers(edit self, count: Int, low: Int, high: Int) -> List<Int>? {
-  line = try @lines.pop_front()
-  numbers = line.words().filter_map(word => word.to_int())
-  if numbers.map(number => "{number}").join(" ") != line or numbers.size != count { return none }
-  if numbers.all(number => low <= number <= high) { numbers } else { none }
+fn Judge.word(edit self) -> Text? {
+  word = try @words.pop_front()
+  @taken.push(word)
+  word
 }
 
-fn Judge.accepts(edit self, part: Part) -> Bool {
-  match part {
+// Has `read_all` take the words of the next line. Those that it takes have to be the whole line.
+fn Judge.accepts_line(edit self, read_all: fn(edit Judge) -> Bool) -> Bool {
+  line = @lines.pop_front() else return false
+  @words.clear()
+  @taken.clear()
+  for word in line.split(' ') { @words.push_back(word) }
+  read_all(edit self) and @taken.join(" ") == line
+}
+
+fn Judge.numbers(edit self, count: Int, low: Bound, high: Bound) -> List<Int>? {
+  if count < 0 { return none }
+
+  var numbers = List<Int>()
+  for _ in 0..count {
+    word = try @word()
+    number = try word.to_int()
+    if "{number}" != word or not (@value(low) <= number <= @value(high)) { return none }
+    numbers.push(number)
+  }
+
+  numbers
+}
+
+fn Judge.accepts_entry(edit self, entry: Entry) -> Bool {
+  match entry {
     :scalar(name, low, high) => {
-      numbers = @numbers(1, @value(low), @value(high)) else return false
+      numbers = @numbers(1, low, high) else return false
       @record(name, numbers[0])
       true
     }
     :list(_, length, low, high, rules) => {
-      numbers = @numbers(@value(length), @value(low), @value(high)) else return false
+      numbers = @numbers(@value(length), low, high) else return false
       (not rules.contains("sorted") or numbers.sorted() == numbers)
         and (not rules.contains("distinct") or Set.of(numbers).size == numbers.size)
     }
     :letters(name, low, high) => {
-      line = @lines.pop_front() else return false
-      if not (@value(low) <= line.size <= @value(high)) { return false }
-      @record("|{name}|", line.size)
-      line.bytes.all(byte => "012".has(byte))
+      word = @word() else return false
+      if not (@value(low) <= word.size <= @value(high)) { return false }
+      @record("|{name}|", word.size)
+      word.bytes.all(byte => "012".has(byte))
     }
-    :network(sort, vertices, edges) => {
-      n = @value(vertices)
-      @accepts_edges(n, if sort == "tree" { n - 1 } else { @value(edges) }, sort != "graph")
+  }
+}
+
+fn Judge.accepts(edit self, part: Part) -> Bool {
+  match part {
+    :row(entries) => @accepts_line((edit judge) => entries.all(entry => judge.accepts_entry(entry)))
+    :network(sort, vertices, edges, weights) => {
+      count = if sort == "tree" { @value(vertices) - 1 } else { @value(edges) }
+      @accepts_edges(vertices, count, weights, sort != "graph")
     }
     :repeated(count, _, inner) => {
       rounds = @value(count)
@@ -135,13 +187,25 @@ fn Judge.accepts(edit self, part: Part) -> Bool {
   }
 }
 
-fn Judge.accepts_edges(edit self, vertices: Int, count: Int, is_connected: Bool) -> Bool {
-  if vertices < 0 or count < 0 { return false }
+fn Judge.accepts_edges(
+  edit self,
+  vertices: Bound,
+  count: Int,
+  weights: (Bound, Bound)?,
+  is_connected: Bool,
+) -> Bool {
+  if @value(vertices) < 0 or count < 0 { return false }
 
-  var seen = List<List<Int>>(), colors = List.filled_by(vertices, index => index)
+  var seen = List<List<Int>>(), colors = List.filled_by(@value(vertices), index => index)
   for _ in 0..count {
-    ends = @numbers(2, 1, vertices) else return false
-    if ends[0] == ends[1] or seen.has(ends.sorted()) { return false }
+    var ends = List<Int>()
+    is_edge = @accepts_line((edit judge) => {
+      ends = judge.numbers(2, :fixed(1), vertices) else return false
+      (low, high) = weights else return true
+      judge.numbers(1, low, high) is not none
+    })
+
+    if not is_edge or ends[0] == ends[1] or seen.has(ends.sorted()) { return false }
     seen.push(ends.sorted())
     (kept, merged) = (colors[ends[0] - 1], colors[ends[1] - 1])
     colors = colors.map(color => if color == merged { kept } else { color })
