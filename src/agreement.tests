@@ -1,7 +1,7 @@
 // Compares the checker and the generator with the plain model, on random lines.
 import random { Rng }
-import ./generate { NoTestFits, Request }
-import ./invent { Inventor }
+import ./invent { Inventor, generated }
+import ./model { Model }
 import ./kind { Kind }
 import ./parse
 import ./validate
@@ -18,7 +18,7 @@ fn damaged(file: Str, edit rng: Rng) -> Text {
 test "generated tests satisfy the model, and the checker judges damaged ones as it does" {
   var inventor = Inventor(each(0..8))
   var made = 0, still_valid = 0, broken = 0
-  for seed in 0..150 {
+  for seed in 0..250 {
     model = inventor.model()
     line = model.line()
     found = parse.parse(line) catch e {
@@ -26,23 +26,16 @@ test "generated tests satisfy the model, and the checker judges damaged ones as 
       continue
     }
 
+    unpinned = Model { ..model, pins: Map() }
     for kind in Kind.all {
-      bytes = generate.generate(found, Request {
-        kind,
-        seed,
-        max_bytes: 1_000_000,
-      }) catch NoTestFits(_) {
-        continue
-      }
-
-      file = bytes.utf8_lossy()
-      expect (line, file, model.accepts(file)) == (line, file, true)
+      file = generated(model, found, kind, seed) else continue
+      expect (line, model.pins, file, model.accepts(file)) == (line, model.pins, file, true)
       made += 1
 
       for _ in 0..8 {
         other = damaged(file, edit inventor.rng)
         is_valid = validate.first_violation(found, other) is none
-        expect (line, other, is_valid) == (line, other, model.accepts(other))
+        expect (line, other, is_valid) == (line, other, unpinned.accepts(other))
         if is_valid { still_valid += 1 } else { broken += 1 }
       }
     }

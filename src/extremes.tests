@@ -1,11 +1,10 @@
 // Compares the generator with a brute force, on random lines.
-import ./generate { NoTestFits, Request }
-import ./invent { Inventor }
+import ./invent { Inventor, generated }
 import ./kind { Kind }
 import ./model { Bound, Entry, Part, Sum }
 import ./parse
 
-type Search { sum: Sum?, values: Map<Text, Int> = Map() }
+type Search { sum: Sum?, pins: Map<Text, Int>, values: Map<Text, Int> = Map() }
 
 fn Search.value(self, bound: Bound) -> Int { bound.value(@values) }
 
@@ -50,6 +49,7 @@ fn Search.cheapest_from(edit self, entry: Entry, rest: [Part]) -> Int? {
 fn Search.cheapest_over(edit self, name: Str, low: Int, high: Int, rest: [Part]) -> Int? {
   var costs = List<Int>()
   for value in low..=high {
+    if (@pins.get(name) else value) != value { continue }
     @values[name] = value
     added = if @sum is some(sum) and sum.last == name { max(@value(sum.term), 0) } else { 0 }
     if @cheapest(rest) is some(cost) { costs.push(cost + added) }
@@ -69,7 +69,7 @@ test "a test is found whenever one exists, and min and max reach the first value
     :scalar(name, low, high) = opening[0] else panic("a model begins with a number")
     rest = [Part.row(opening[1..])] + model.parts[1..]
     limit = model.sums.first()?.limit else 0
-    var search = Search { sum: model.sums.first() }, possible = List<Int>()
+    var search = Search { sum: model.sums.first(), pins: model.pins }, possible = List<Int>()
     for value in search.value(low)..=search.value(high) {
       cost = search.cheapest_over(name, value, value, rest) else continue
       if cost <= limit { possible.push(value) }
@@ -82,15 +82,8 @@ test "a test is found whenever one exists, and min and max reach the first value
       // Under a sum, max has few test cases on purpose.
       if kind == :max and model.sums.size > 0 and line.contains("{name} cases") { continue }
 
-      file = generate.generate(found, Request {
-        kind,
-        seed,
-        max_bytes: 1_000_000,
-      }) catch NoTestFits(_) {
-        []
-      }
-
-      expect (line, file.words().first()?.to_int()) == (line, expected)
+      first = generated(model, found, kind, seed)?.words().first()?.to_int()
+      expect (line, model.pins, first) == (line, model.pins, expected)
     }
   }
 

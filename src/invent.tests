@@ -1,5 +1,8 @@
 // Makes up lines for the model. Their numbers are small enough for a brute force.
 import random { Rng }
+import ./generate { NoTestFits, Pin, Request }
+import ./kind { Kind }
+import ./layout { Layout }
 import ./model { Bound, Entry, Model, Part, Sum }
 
 // A brute force tries every combination of the values that are known at once.
@@ -147,5 +150,24 @@ fn Inventor.sum(edit self) -> Sum {
 pub fn Inventor.model(edit self) -> Model {
   @scopes.clear()
   parts = @parts([], 0)
-  Model { parts, sums: List.filled_by(@rng.below(3), _ => @sum()) }
+  var model = Model { parts, sums: List.filled_by(@rng.below(3), _ => @sum()) }
+  while @rng.below(4) == 0 {
+    name = @name_from(copy @scopes[@rng.below(@scopes.size)])
+    (low, high) = @extents[name]
+    model.pins[name] = @rng.between(low, max(low, high))
+  }
+
+  model
+}
+
+// Runs the real generator on a model's parsed line, with its pins. Returns none if no test fits.
+pub fn generated(model: Model, parsed: Layout, kind: Kind, seed: Int) -> Text? {
+  pins = model.pins.map((name, value) => {
+    slot = parsed.variables.find_where(variable => variable.name == name)
+    Pin { slot: slot else panic("a pin names one of the line's values"), value }
+  })
+
+  request = Request { kind, seed, max_bytes: 1_000_000, pins }
+  file = generate.generate(parsed, request) catch NoTestFits(_) { return none }
+  file.utf8_lossy()
 }

@@ -18,7 +18,8 @@ pub type Part =
 // The term is added each time that the value named `last` is read.
 pub data Sum { term: Bound, last: Text, limit: Int }
 
-pub data Model { parts: List<Part>, sums: List<Sum> }
+// The pins are what --set gives.
+pub data Model { parts: List<Part>, sums: List<Sum>, pins: Map<Text, Int> = Map() }
 
 pub fn Bound.value(self, values: Map<Text, Int>) -> Int {
   match self {
@@ -108,6 +109,7 @@ pub fn Model.line(self) -> Text {
 type Judge {
   sums: List<Sum>,
   totals: List<Int>,
+  pins: Map<Text, Int>,
   lines: Deque<Text> = Deque(),
   words: Deque<Text> = Deque(),  // What's left of the current line.
   taken: List<Text> = [],
@@ -116,11 +118,13 @@ type Judge {
 
 fn Judge.value(self, bound: Bound) -> Int { bound.value(@values) }
 
-fn Judge.record(edit self, name: Str, value: Int) {
+fn Judge.accepts_value(edit self, name: Str, value: Int) -> Bool {
   @values[name] = value
   for index, sum in @sums {
     if sum.last == name { @totals[index] += sum.term.value(@values) }
   }
+
+  (@pins.get(name) else value) == value
 }
 
 fn Judge.word(edit self) -> Text? {
@@ -156,8 +160,7 @@ fn Judge.accepts_entry(edit self, entry: Entry) -> Bool {
   match entry {
     :scalar(name, low, high) => {
       numbers = @numbers(1, low, high) else return false
-      @record(name, numbers[0])
-      true
+      @accepts_value(name, numbers[0])
     }
     :list(_, length, low, high, rules) => {
       numbers = @numbers(@value(length), low, high) else return false
@@ -167,8 +170,7 @@ fn Judge.accepts_entry(edit self, entry: Entry) -> Bool {
     :letters(name, low, high) => {
       word = @word() else return false
       if not (@value(low) <= word.size <= @value(high)) { return false }
-      @record("|{name}|", word.size)
-      word.bytes.all(byte => "012".has(byte))
+      @accepts_value("|{name}|", word.size) and word.bytes.all(byte => "012".has(byte))
     }
   }
 }
@@ -215,7 +217,7 @@ fn Judge.accepts_edges(
 }
 
 pub fn Model.accepts(self, file: Str) -> Bool {
-  var judge = Judge { sums: @sums, totals: @sums.map(_ => 0) }
+  var judge = Judge { sums: @sums, totals: @sums.map(_ => 0), pins: @pins }
   for line in file.split_inclusive('\n') {
     judge.lines.push_back(line.strip_suffix("\n") else return false)
   }
