@@ -4,6 +4,7 @@
 - The spec gives no notation, so README.md defines one. Beside the spec's counts, lists and trees, it has strings and graphs, which most problem sets need.
 - "A generated case" is taken to be a whole test file, which may hold many test cases.
 - The spec doesn't say how strict a check is. It's as strict as a judge's validator, down to each space and line ending.
+- One test can't always reach both a size's bound and a sum's limit. The large kinds favor the size, so `n, m in 1..10; sum n*m <= 25` gets 10 and 2, and not 5 and 5.
 
 ## Rules that must always hold
 1. A test that breaks a limit of my line is never called valid, and a test that keeps them all is never refused.
@@ -23,5 +24,8 @@
 - A file is invalid if it makes a length or a count negative, or gives a tree no vertices.
 - A range that can never hold a number is rejected, even in a block that may be repeated 0 times.
 - The generator only picks a count of rounds that would also work if they were all alike. So with two sums that pull against each other, it can report that it found no test though one exists.
+- Under several sums, `large`, `edge` and `max` have as few cases as reach one of the limits. If a limit is out of reach, they have as few as come closest.
+- Where two sums compete for a value, the one that's written first is used up first.
+- The search for values that use up a sum is cut short on tightly tied wide ranges, such as `r in l..min(l+5, 1e9)`. The test is still valid, but may have more cases than it needs, or fall short of the limit.
 - `gen` exits with 0 if its reader stops early, as `head` does.
 - A count of vertices has to stay within 10^18. Blocks nest up to 100 deep, and arithmetic up to 200.

@@ -66,7 +66,7 @@ Arithmetic is exact up to 10^36. A line is also rejected if a bound might pass t
 | `edge` | greatest | at a bound or next to it | as few as reach the limit |
 | `max` | greatest | greatest, and a tree is a path | as few as reach the limit |
 
-Each value leaves room for those after it, so `n in 1..1e9; a[n] distinct in 1..1000` never gets an n above 1000. Where two sizes compete, as under `sum n*m <= 1e6`, the earlier one wins. To choose for yourself, add `--set n=1000`. That also helps if the search gives up on tightly tangled limits. A test of over 100 MB is refused unless you raise `--max-mb`.
+Each value leaves room for those after it, so `n in 1..1e9; a[n] distinct in 1..1000` never gets an n above 1000. The four large kinds also leave room to use up each sum, so under `sum r-l+1 <= 1e6`, l stays far enough below its bound. They don't shrink a length or a count for that, and a term that skips values, such as `n^2`, can stop short of the limit. Where two sizes compete, as under `sum n*m <= 1e6`, the earlier one wins. To choose for yourself, add `--set n=1000`. That also helps if the search gives up on tightly tangled limits. A test of over 100 MB is refused unless you raise `--max-mb`.
 
 **`shorthand words LINE`** prints the paragraph. `--latex` writes its formulas in LaTeX.
 

@@ -1,9 +1,10 @@
 // Generates a test file from a layout and a seed.
 import random { Rng }
-import ./draw
+import ./draw { Aim }
 import ./kind { Kind }
 import ./layout { Array, Block, Field, Graph, Item, Layout, Word }
 import ./plan { Plan, budget_slot }
+import ./reach { Reach }
 import ./solver
 import ./span { Span }
 import ./validate
@@ -20,12 +21,20 @@ type Generator {
   layout: read Layout,
   kind: Kind,
   size_slots: Set<Size>,
-  widest: List<Span>,  // The span of each slot before anything has been chosen.
-  values: List<i128>,  // The latest value of each variable.
-  spent: List<i128>,   // What has been added to each total.
+  bulk_slots: Set<Size>,
+  tactics: Map<Size, Tactic> = Map(),  // A variable's is worked out when it's first read.
+  widest: List<Span>,                  // The span of each slot before anything has been chosen.
+  values: List<i128>,                  // The latest value of each variable.
+  spent: List<i128>,                   // What has been added to each total.
   rng: Rng,
   out: Writer,
 }
+
+// How a variable helps to use up the sums.
+type Tactic =
+  | ignore_sums
+  | leave_room(Reach)
+  | fewest_cases(List<Reach>)  // There is one for each sum over those cases.
 
 pub fn generate(layout: Layout, request: Request) -> List<u8> {
   claim if succeeds { validate.first_violation(layout, result) is none }
@@ -53,6 +62,7 @@ fn build(layout: Layout, request: Request) -> List<u8> {
     layout,
     kind: request.kind,
     size_slots: kind.size_slots(layout),
+    bulk_slots: kind.bulk_slots(layout),
     widest,
     values: List.filled(layout.variables.size, i128(0)),
     spent: List.filled(layout.totals.size, i128(0)),
@@ -90,8 +100,10 @@ fn Generator.field(edit self, field: Field, plan: Plan, edit spans: List<Span>) 
 // Gives a variable the nearest value to its target that leaves a way to finish.
 fn Generator.choose(edit self, slot: Size, plan: Plan, edit spans: List<Span>) -> i128 {
   if not solver.narrow(plan.rules, edit spans) { panic("an earlier choice left no solution") }
-  value = solver.nearest(plan.rules, spans, slot, @target(slot, spans))
+  aim = if @size_slots.has(slot) { @kind.sizes } else { @kind.values }
+  usual = solver.nearest(plan.rules, spans, slot, draw.number(aim, spans[slot], edit @rng))
     else panic("an earlier choice left no solution")
+  value = @better_for_sums(slot, usual, aim, plan, spans) else usual
 
   spans[slot] = span.point(value)
   @values[slot] = value
@@ -102,30 +114,53 @@ fn Generator.choose(edit self, slot: Size, plan: Plan, edit spans: List<Span>) -
   value
 }
 
-fn Generator.target(edit self, slot: Size, spans: [Span]) -> i128 {
-  allowed = spans[slot]
-  if @kind.packs and @fewest_cases(slot, spans) is some(count) {
-    return count.clamp(allowed.low, allowed.high)
-  }
+// Returns a value that does more to use up the sums, or none to keep the usual one.
+fn Generator.better_for_sums(
+  edit self,
+  slot: Size,
+  usual: i128,
+  aim: Aim,
+  plan: Plan,
+  spans: [Span],
+) -> i128? {
+  if @kind.sizes != :highest or plan.charges.is_empty() { return none }
+  if not @tactics.has(slot) { @tactics[slot] = @tactic(slot, plan) }
 
-  draw.number(if @size_slots.has(slot) { @kind.sizes } else { @kind.values }, allowed, edit @rng)
-}
+  match edit @tactics[slot] {
+    :ignore_sums => none
+    :leave_room(reach) => {
+      if reach.suits(usual, spans, @widest) { return none }
+      reach.choose(spans, @widest, open => draw.number(aim, open, edit @rng))
+    }
+    :fewest_cases(reaches) => {
+      var counts = List<i128>()
+      for edit reach in reaches {
+        if reach.choose(spans, @widest, open => open.low) is some(count) { counts.push(count) }
+      }
 
-// If the variable counts test cases whose sum is limited, returns how few can reach a limit.
-fn Generator.fewest_cases(self, slot: Size, spans: [Span]) -> i128? {
-  var counts = List<i128>()
-  for item in @layout.items {
-    :block(block) = item else continue
-    if not block.is_cases or block.count != :variable(slot) { continue }
-
-    for total in @layout.totals {
-      if not block.has_slot(total.last_slot) { continue }
-      largest = max(total.term.span(spans).high, 1)
-      counts.push(max((total.limit + largest - 1) / largest, 1))
+      counts.min()
     }
   }
+}
 
-  counts.min()
+fn Generator.tactic(self, slot: Size, plan: Plan) -> Tactic {
+  ahead = plan.charges
+    .filter(charge => @layout.totals[charge.total].last_slot >= slot)
+    .sorted_by(charge => charge.total)
+  counted = ahead.filter(
+    charge => kind.counts_cases(@layout.items, slot, @layout.totals[charge.total].last_slot)
+  )
+  if @kind.packs and not counted.is_empty() {
+    return :fewest_cases(counted.filter_map(charge => Reach.of(@layout, plan, slot, [charge])))
+  }
+
+  // A large test isn't made smaller for the sake of a sum.
+  if @bulk_slots.has(slot) { return :ignore_sums }
+  if Reach.of(@layout, plan, slot, ahead) is some(reach) {
+    :leave_room(reach)
+  } else {
+    :ignore_sums
+  }
 }
 
 fn Generator.block(edit self, block: Block, plan: Plan, outer: [Span]) {

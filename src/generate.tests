@@ -29,6 +29,35 @@ test "a limit on a sum is used up, by few cases or by many" {
   expect numbers(made(`t in 1..99; t cases { n in 2..10 }; sum n <= 7`, :many)) == [3, 2, 2, 3]
 }
 
+test "a value leaves room for a later one to use up a sum" {
+  ranges = each("l in 1..1e9, r in l..1e9", "r in 1..1e9, l in 1..r")
+  line = "t in 1..1e4; t cases \{ {ranges} }; sum r-l+1 <= 1e6"
+  [cases, first, second] = numbers(made(line, each(Kind.large, :edge, :max), each(1..5)))[..]
+    else panic("expected one case")
+  expect cases == 1 and (first - second).abs() + 1 == 1_000_000
+}
+
+test "a block inside a case counts toward how few cases reach a limit" {
+  line = `t in 1..5; t cases { n in 1..10; n times { k in 1..3 } }; sum k <= 20`
+  expect numbers(made(line, :max)) == [1, 10, 3, 3, 3, 3, 3, 1, 1, 1, 1, 1]
+}
+
+test "under several sums, there are as few cases as reach one of them" {
+  line = `t in 1..9; t cases { n, q in 1..5 }; sum q <= 40; sum n <= 9`
+  expect numbers(made(line, :max)) == [2, 5, 5, 4, 5]
+}
+
+test "a size isn't made smaller for the sake of a sum" {
+  expect made("n in 1..3, k in 1..6/n; a[n] in 1..1; sum k <= 6", :max) == "3 2\n1 1 1\n"
+  expect made("n, m in 1..10; sum n*m <= 25", :max) == "10 2\n"
+}
+
+test "a sum is still used up where the search for the fewest cases gives up" {
+  line = `t in 1..50; t cases { l in 1..1e9, r in l..min(l+5, 1e9) }; sum r-l+1 <= 200`
+  found = numbers(made(line, each(Kind.large, :many, :edge, :max)))
+  expect found[1..].chunks(2).map(pair => pair[1] - pair[0] + 1).sum() == 200
+}
+
 test "an early case leaves enough for those after it" {
   expect numbers(made(`4 cases { n in 3..99 }; sum n <= 20`, :max)) == [11, 3, 3, 3]
   expect numbers(made(`2 cases { 2 times { n in 3..99 } }; sum n <= 20`, :max)) == [11, 3, 3, 3]

@@ -141,23 +141,42 @@ fn Inventor.parts(edit self, around: [Text], depth: Int) -> List<Part> {
   parts
 }
 
-fn Inventor.sum(edit self) -> Sum {
+fn Inventor.sum(edit self, limit_below: Int) -> Sum {
   known = copy @scopes[@rng.below(@scopes.size)]
   last = known[known.size - 1]
-  Sum { term: @formula(last, known, -9, 30), last, limit: @rng.below(12) }
+  Sum { term: @formula(last, known, -9, 30), last, limit: @rng.below(limit_below) }
+}
+
+fn Inventor.pins(edit self) -> Map<Text, Int> {
+  var pins = Map<Text, Int>()
+  while @rng.below(4) == 0 {
+    name = @name_from(copy @scopes[@rng.below(@scopes.size)])
+    (low, high) = @extents[name]
+    pins[name] = @rng.between(low, max(low, high))
+  }
+
+  pins
 }
 
 pub fn Inventor.model(edit self) -> Model {
   @scopes.clear()
   parts = @parts([], 0)
-  var model = Model { parts, sums: List.filled_by(@rng.below(3), _ => @sum()) }
-  while @rng.below(4) == 0 {
-    name = @name_from(copy @scopes[@rng.below(@scopes.size)])
-    (low, high) = @extents[name]
-    model.pins[name] = @rng.between(low, max(low, high))
-  }
+  sums = List.filled_by(@rng.below(3), _ => @sum(12))
+  Model { parts, sums, pins: @pins() }
+}
 
-  model
+// Returns a model of the usual shape: a count of test cases, the cases, and a sum over them.
+pub fn Inventor.model_with_cases(edit self) -> Model {
+  (low, high) = (Bound.fixed(@rng.below(3)), Bound.fixed(@rng.between(3, 6)))
+  var known = List<Text>()
+  @declare("t", low, high, edit known)
+  @scopes.clear()
+
+  count: Bound = if @rng.below(5) == 0 { :joined("+", :named("t"), :fixed(1)) } else { :named("t") }
+  if @rng.below(4) > 0 { known.clear() }
+  parts: List<Part> = [:row([:scalar("t", low, high)]), :repeated(count, "cases", @parts(known, 1))]
+  sum = @sum(30)
+  Model { parts, sums: [sum], pins: @pins() }
 }
 
 // Runs the real generator on a model's parsed line, with its pins. Returns none if no test fits.

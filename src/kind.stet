@@ -15,11 +15,25 @@ pub table Kind | sizes: Aim | values: Aim | packs: Bool {
   max          | :highest   | :highest    | true
 }
 
-// Returns the slots of the variables that make a test larger. The others are only values.
+// Returns the slots of the variables that make a test larger, or a sum. The others are only values.
 pub fn size_slots(layout: Layout) -> Set<Size> {
-  var slots = Set<Size>()
-  for size in sizes_in(layout.items) { slots.extend(growing_slots(size)) }
-  for total in layout.totals { slots.extend(growing_slots(total.term)) }
+  slots_that_raise(layout, sizes_in(layout.items) + layout.totals.map(total => total.term))
+}
+
+// Returns the slots of the variables that make a test larger, whatever they do to a sum.
+pub fn bulk_slots(layout: Layout) -> Set<Size> { slots_that_raise(layout, sizes_in(layout.items)) }
+
+// Returns whether raising a variable gives more of the test cases that another is read in.
+pub fn counts_cases(items: [Item], slot: Size, inner: Size) -> Bool {
+  items.any(item => {
+    :block(block) = item else return false
+    is_count = block.is_cases and growing_slots(block.count).has(slot)
+    block.has_slot(inner) and (is_count or counts_cases(block.items, slot, inner))
+  })
+}
+
+fn slots_that_raise(layout: Layout, sizes: [Expression]) -> Set<Size> {
+  var slots = Set.of(sizes.flat_map(size => growing_slots(size)))
 
   // A size can only be as large as its upper bound, which mentions only earlier variables.
   for slot, variable in reverse layout.variables {

@@ -10,6 +10,14 @@ pub type Entry =
   | list(name: Text, length: Bound, low: Bound, high: Bound, rules: Text)
   | letters(name: Text, low: Bound, high: Bound)
 
+// Returns the name that a bound would use.
+pub fn Entry.name(self) -> Text {
+  match self {
+    :scalar(name, _, _) | :list(name, _, _, _, _) => name
+    :letters(name, _, _) => "|{name}|"
+  }
+}
+
 pub type Part =
   | row(List<Entry>)
   | network(sort: Text, vertices: Bound, edges: Bound, weights: (Bound, Bound)?)
@@ -106,9 +114,9 @@ pub fn Model.line(self) -> Text {
 }
 
 // Reads a file a line at a time. Each method returns none or false if the file is invalid.
-type Judge {
+pub type Judge {
   sums: List<Sum>,
-  totals: List<Int>,
+  pub readonly totals: List<Int>,
   pins: Map<Text, Int>,
   lines: Deque<Text> = Deque(),
   words: Deque<Text> = Deque(),  // What's left of the current line.
@@ -216,13 +224,15 @@ fn Judge.accepts_edges(
   not is_connected or Set.of(colors).size <= 1
 }
 
-pub fn Model.accepts(self, file: Str) -> Bool {
+// Returns the judge after it has read a file, or none if the file is invalid.
+pub fn Model.judged(self, file: Str) -> Judge? {
   var judge = Judge { sums: @sums, totals: @sums.map(_ => 0), pins: @pins }
-  for line in file.split_inclusive('\n') {
-    judge.lines.push_back(line.strip_suffix("\n") else return false)
-  }
+  for line in file.split_inclusive('\n') { judge.lines.push_back(try line.strip_suffix("\n")) }
 
-  @parts.all(part => judge.accepts(part))
+  is_valid = @parts.all(part => judge.accepts(part))
     and judge.lines.size == 0
     and @sums.size.all_below(index => judge.totals[index] <= @sums[index].limit)
+  if is_valid { judge } else { none }
 }
+
+pub fn Model.accepts(self, file: Str) -> Bool { @judged(file) is not none }

@@ -12,29 +12,38 @@ pub data Rule { guards: List<Expression> = [], lesser: Expression, greater: Expr
 // The search took too many steps to say whether there's a solution.
 pub data GaveUp {}
 
-const max_steps = 200_000
+const usual_max_steps = 200_000
 
 // Narrowing can creep along by one at a time, and then splitting is quicker.
 const max_rounds = 8
 
 // Returns a value for each variable, preferring low ones, or none if there's no solution.
-pub fn solve(rules: [Rule], spans: [Span]) -> List<i128>? {
-  found = try search(rules, spans, none)
+pub fn solve(rules: [Rule], spans: [Span], max_steps: Int = usual_max_steps) -> List<i128>? {
+  found = try search(rules, spans, none, max_steps)
   found.map(each => each.low)
 }
 
 // Returns the least value from `target` up that the variable has in any solution, or else the
 // greatest below it. Returns none if there's no solution.
-pub fn nearest(rules: [Rule], spans: [Span], slot: Size, target: i128) -> i128? {
+pub fn nearest(
+  rules: [Rule],
+  spans: [Span],
+  slot: Size,
+  target: i128,
+  max_steps: Int = usual_max_steps,
+) -> i128? {
   require spans[slot].has(target)
 
   var part = copy spans
   part[slot].low = target
-  if search(rules, part, Lead { slot, is_rising: true }) is some(found) { return found[slot].low }
+  if search(rules, part, Lead { slot, is_rising: true }, max_steps) is some(found) {
+    return found[slot].low
+  }
+
   if target == spans[slot].low { return none }
 
   part[slot] = Span { low: spans[slot].low, high: target - 1 }
-  found = try search(rules, part, Lead { slot, is_rising: false })
+  found = try search(rules, part, Lead { slot, is_rising: false }, max_steps)
   found[slot].low
 }
 
@@ -64,7 +73,7 @@ pub fn narrow(rules: [Rule], edit spans: List<Span>) -> Bool {
 type Lead { slot: Size, is_rising: Bool }
 
 // Returns spans within which every rule holds. The lead's is the first value that has a solution.
-fn search(rules: [Rule], start: [Span], lead: Lead?) -> List<Span>? {
+fn search(rules: [Rule], start: [Span], lead: Lead?, max_steps: Int) -> List<Span>? {
   var pending: List<List<Span>> = [copy start]
   for _ in 0..max_steps {
     var spans = try pending.pop()
@@ -108,7 +117,7 @@ fn Rule.always_holds(self, spans: [Span]) -> Bool {
     or @guards.any(guard => guard.span(spans).high < 1)
 }
 
-fn Rule.slots(self) -> List<Size> {
+pub fn Rule.slots(self) -> List<Size> {
   @guards.flat_map(guard => guard.slots()) + @lesser.slots() + @greater.slots()
 }
 
@@ -139,7 +148,7 @@ fn Rule.trim(self, slot: Size, edit spans: List<Span>) -> Bool {
 
 // Returns the greatest length up to `most` that passes a test, or 0. A length can only pass if all
 // the shorter ones do.
-fn longest_run(most: i128, passes: fn(i128) -> Bool) -> i128 {
+pub fn longest_run(most: i128, passes: fn(i128) -> Bool) -> i128 {
   if most < 1 or not passes(1) { return 0 }
 
   var passing: i128 = 1, failing = most + 1

@@ -33,3 +33,11 @@ expect_equal "$code" 1 'the exit code for a sum that is over its limit'
 expect_equal "$(cat verdicts)" \
   'over:200003:1: the sum of n passes its limit of 200000 here, and is 200001 over the whole file' \
   'the verdict'
+
+# Each large kind uses up a sum of two values that depend on each other.
+line='n, q in 1..1e5; q times { l in 1..n, r in l..n }; sum r-l+1 <= 1e7'
+for kind in large many edge max; do
+  "$PROGRAM" gen "$line" --kind "$kind" > ranges
+  expect_equal "$(awk 'NR > 1 { sum += $2 - $1 + 1 } END { print sum }' ranges)" 10000000 \
+    "the sum of r-l+1 for $kind"
+done

@@ -1,0 +1,148 @@
+// Chooses a value so that the values after it can still use up each sum.
+//
+// The plan's rules only keep a sum from going over its budget. Beside them, each later variable
+// gets a twin, which ignores the budgets, and each sum gets a goal, which the twins have to reach.
+// Twins and goals take the slots after the plan's, in the same order as its variables and budgets.
+import ./expression { Expression }
+import ./layout { Layout }
+import ./plan { Charge, Plan, budget_slot }
+import ./solver { Rule }
+import ./span { Span }
+
+// These searches can run for every line of a file, so they give up much sooner than the others.
+const max_steps = 200
+
+// How often a goal may turn out to be too high before the later ones are lowered to match.
+const max_misses = 32
+
+pub type Reach {
+  slot: Size,
+  rules: List<Rule>,
+  goals: List<Goal>,
+  is_tangled: Bool = false,  // The search for the nearest value has given up before.
+}
+
+type Goal {
+  budget_slot: Size,
+  slot: Size,
+  factors: List<Expression>,  // The twins of the counts and the term, whose product is the sum.
+  cap: i128 = expression.largest,
+  misses: Int = 0,
+}
+
+// Returns none if the variable can't affect any of the charges. The earlier of those come first.
+pub fn Reach.of(layout: Layout, plan: Plan, slot: Size, charges: [Charge]) -> Reach? {
+  offset = layout.variables.size + layout.totals.size
+  var added = List<Rule>(), goals = List<Goal>()
+  for rule in plan.rules {
+    if rule.slots().max() is some(last) and slot < last < layout.variables.size {
+      added.push(Rule {
+        guards: rule.guards.map(guard => twin(guard, slot, offset)),
+        lesser: twin(rule.lesser, slot, offset),
+        greater: twin(rule.greater, slot, offset),
+      })
+    }
+  }
+
+  for charge in charges {
+    budget = budget_slot(layout, charge.total)
+    counts = charge.counts.map(count => twin(count, slot, offset))
+    term = twin(layout.totals[charge.total].term, slot, offset)
+    added.append(goal_rules(:variable(budget + offset), counts, term))
+    goals.push(Goal { budget_slot: budget, slot: budget + offset, factors: counts + [term] })
+  }
+
+  if goals.is_empty() or not added.any(rule => rule.slots().has(slot)) { return none }
+  Reach { slot, rules: plan.rules + added, goals }
+}
+
+// Returns the same arithmetic, on the twins of the variables after `slot`.
+fn twin(original: Expression, slot: Size, offset: Size) -> Expression {
+  match original {
+    :number(value) => :number(value)
+    :variable(other) => :variable(if other > slot { other + offset } else { other })
+    :binary(operator, left, right) =>
+      :binary(operator, twin(left, slot, offset), twin(right, slot, offset))
+  }
+}
+
+// The goal is divided by the counts, rounding up, since multiplying by them could overflow.
+fn goal_rules(goal: Expression, counts: [Expression], term: Expression) -> List<Rule> {
+  var short = Expression.binary(:subtract, goal, :number(1))
+  for count in counts {
+    short = :binary(:divide, short, :binary(:greatest, count, :number(1)))
+  }
+
+  counts.map(count => Rule { guards: [goal], lesser: :number(1), greater: count })
+    + [Rule { guards: [goal], lesser: :binary(:add, short, :number(1)), greater: term }]
+}
+
+// Returns true if a value plainly lets every sum go as high as any other would. Most values do, and
+// this is quicker than `choose`.
+pub fn Reach.suits(self, value: i128, spans: [Span], widest: [Span]) -> Bool {
+  var open = spans + widest
+  for goal in @goals { open[goal.slot] = span.point(goal.ceiling(open)) }
+  open[@slot] = span.point(value)
+  (solver.solve(@rules, open, max_steps) catch _ { none }) is not none
+}
+
+// Of the values that let the sums come closest to their budgets, returns the nearest to a target,
+// which is given their span. Returns none if no sum can rise above 0.
+pub fn Reach.choose(edit self, spans: [Span], widest: [Span], target: fn(Span) -> i128) -> i128? {
+  var open = spans + widest
+  for goal in @goals { open[goal.slot] = span.point(0) }
+
+  var fallback: i128? = none
+  for edit goal in @goals {
+    fallback = goal.raise(@rules, @slot, edit open) else fallback
+  }
+
+  known = try fallback
+  if @is_tangled or not solver.narrow(@rules, edit open) { return known }
+  solver.nearest(@rules, open, @slot, target(open[@slot]), max_steps) catch _ {
+    @is_tangled = true
+    known
+  }
+}
+
+// Sets the goal in `spans` as high as it can be found to go, up to its budget. If that's above 0,
+// returns a value of the variable in `slot` that reaches it.
+fn Goal.raise(edit self, rules: [Rule], slot: Size, edit spans: List<Span>) -> i128? {
+  if not solver.narrow(rules, edit spans) { return none }
+
+  ceiling = @ceiling(spans)
+  if ceiling == 0 { return none }
+  spans[@slot] = span.point(ceiling)
+  if @attempt(rules, slot, spans) is some(value) { return value }
+
+  var found: i128? = none
+  reached = solver.longest_run(ceiling - 1, goal => {
+    spans[@slot] = span.point(goal)
+    value = @attempt(rules, slot, spans) else return false
+    found = value
+    true
+  })
+
+  spans[@slot] = span.point(reached)
+  @misses += 1
+  if @misses >= max_misses { @cap = reached }
+  found
+}
+
+// Returns an amount that the goal can't go above.
+fn Goal.ceiling(self, spans: [Span]) -> i128 {
+  most = min(spans[@budget_slot].low, @cap)
+  var product: i128 = 1
+  for factor in @factors {
+    product = min(product.checked_mul(max(factor.span(spans).high, 0)) else most, most)
+  }
+
+  product
+}
+
+fn Goal.attempt(edit self, rules: [Rule], slot: Size, spans: [Span]) -> i128? {
+  solver.nearest(rules, spans, slot, spans[slot].high, max_steps) catch _ {
+    @misses = max_misses
+    none
+  }
+}

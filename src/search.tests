@@ -1,0 +1,154 @@
+// A brute force over the files that a model allows. It tries every value of every variable.
+import ./model { Bound, Entry, Model, Part, Sum }
+
+// What the valid files add to a model's first sum, if its limit is ignored. Any amount above the
+// limit counts as one above it, and a negative term counts as 0, as it does for the generator.
+pub data Outcome {
+  totals: Set<Int>,  // There are none if no file is valid.
+
+  // No term is negative, no choice leaves totals with gaps between them, and no size has to be
+  // smaller for the total to be larger. README.md only promises to use up such a sum.
+  is_smooth: Bool = true,
+}
+
+pub type Search {
+  pub readonly limit: Int,
+  pub readonly sizes: Set<Text>,
+  sum: Sum?,
+  pins: Map<Text, Int>,
+  values: Map<Text, Int> = Map(),
+}
+
+pub fn Search.new(model: Model) -> Search {
+  var sizes = Set<Text>()
+  add_sizes(model.parts, edit sizes)
+  Search {
+    limit: model.sums.first()?.limit else 0,
+    sizes,
+    sum: model.sums.first(),
+    pins: model.pins,
+  }
+}
+
+// Returns the names in a bound that aren't subtracted or divided by.
+pub fn rising_names(bound: Bound) -> List<Text> {
+  :joined(sign, left, right) = bound else return bound.names()
+  if sign is "-" | "/" { rising_names(left) } else { rising_names(left) + rising_names(right) }
+}
+
+// A size is a value that a length or a count rises with, or that makes room for one.
+fn add_sizes(parts: [Part], edit sizes: Set<Text>) {
+  for part in reverse parts {
+    match part {
+      :row(entries) => for entry in reverse entries {
+        match entry {
+          :scalar(name, _, high) => if sizes.has(name) { sizes.extend(rising_names(high)) }
+          :letters(name, _, high) => sizes.extend(rising_names(high) + ["|{name}|"])
+          :list(_, length, _, high, rules) => {
+            sizes.extend(rising_names(length))
+            if rules.contains("distinct") { sizes.extend(rising_names(high)) }
+          }
+        }
+      }
+      :network(sort, vertices, edges, _) => {
+        sizes.extend(rising_names(vertices))
+        if sort != "tree" { sizes.extend(rising_names(edges)) }
+      }
+      :repeated(count, _, inner) => {
+        sizes.extend(rising_names(count))
+        add_sizes(inner, edit sizes)
+      }
+    }
+  }
+}
+
+fn nothing() -> Outcome { Outcome { totals: Set() } }
+fn just(total: Int) -> Outcome { Outcome { totals: Set.of([total]) } }
+
+pub fn Outcome.least(self) -> Int? { @totals.keys().min() }
+pub fn Outcome.most(self) -> Int? { @totals.keys().max() }
+
+fn Search.value(self, bound: Bound) -> Int { bound.value(@values) }
+
+fn Search.added(self, first: Outcome, second: Outcome) -> Outcome {
+  var totals = Set<Int>()
+  for a in first.totals {
+    for b in second.totals { totals.add(min(a + b, @limit + 1)) }
+  }
+
+  Outcome { totals, is_smooth: first.is_smooth and second.is_smooth }
+}
+
+pub fn Search.outcome(edit self, parts: [Part]) -> Outcome {
+  part = parts.first() else return just(0)
+  rest = parts[1..]
+  match part {
+    :row(entries) => {
+      entry = entries.first() else return @outcome(rest)
+      @entry_outcome(entry, [Part.row(entries[1..])] + rest)
+    }
+    :network(sort, vertices, edges, weights) => {
+      n = @value(vertices)
+      m = if sort == "tree" { n - 1 } else { @value(edges) }
+      if m > 0 and weights is some((low, high)) and @value(low) > @value(high) { return nothing() }
+      exists = n >= 0 and 0 <= m <= n * (n - 1) / 2 and (sort == "graph" or m >= n - 1)
+      if exists { @outcome(rest) } else { nothing() }
+    }
+    :repeated(count, _, inner) => {
+      rounds = @value(count)
+      if rounds < 0 { return nothing() }
+
+      var whole = @outcome(rest)
+      round = if rounds == 0 { just(0) } else { @outcome(inner) }
+      for _ in 0..rounds { whole = @added(whole, round) }
+      whole
+    }
+  }
+}
+
+fn Search.entry_outcome(edit self, entry: Entry, rest: [Part]) -> Outcome {
+  if entry is :list(_, length, low, high, rules) {
+    (count, room) = (@value(length), max(@value(high) - @value(low) + 1, 0))
+    needed = if rules.contains("distinct") { count } else { min(count, 1) }
+    return if 0 <= needed <= room { @outcome(rest) } else { nothing() }
+  }
+
+  var whole = nothing()
+  for _, outcome in @choices(entry, rest) {
+    is_falling = (outcome.most() else 0) < (whole.most() else 0)
+    if not outcome.is_smooth or is_falling and @sizes.has(entry.name()) { whole.is_smooth = false }
+    whole.totals.add_all(outcome.totals)
+  }
+
+  if whole.least() is some(least) and whole.most() != least + whole.totals.size - 1 {
+    whole.is_smooth = false
+  }
+
+  whole
+}
+
+// Returns the outcome of each value of a number or a string's length that leaves a valid file, from
+// the least up.
+pub fn Search.choices(edit self, entry: Entry, rest: [Part]) -> Map<Int, Outcome> {
+  (low, high) = match entry {
+    :scalar(_, from, to) => (@value(from), @value(to))
+    :letters(_, from, to) => (max(@value(from), 0), @value(to))
+    :list(_, _, _, _, _) => panic("a list has no one value")
+  }
+
+  name = entry.name()
+  var found = Map<Int, Outcome>()
+  for value in low..=high {
+    if (@pins.get(name) else value) != value { continue }
+    @values[name] = value
+    term = if @sum is some(sum) and sum.last == name { @value(sum.term) } else { 0 }
+    after = @outcome(rest)
+    outcome = @added(Outcome { totals: Set.of([max(term, 0)]), is_smooth: term >= 0 }, after)
+    if outcome.totals.size == 0 { continue }
+
+    has_gaps = (outcome.most() else 0) - (outcome.least() else 0) >= outcome.totals.size
+    found[value] = Outcome { ..outcome, is_smooth: outcome.is_smooth and not has_gaps }
+  }
+
+  found
+}
