@@ -66,6 +66,34 @@ test "a test is found whenever one exists, and min and max reach the first value
   expect possible_lines > 50 and impossible_lines > 3
 }
 
+test "without a sum, min and max take every value to its true extreme" {
+  var inventor = Inventor(each(30..38))
+  var checked = 0
+  for seed in 0..100 {
+    model = Model { ..inventor.model(), sums: [] }
+    found = parse.parse(model.line()) catch _ { continue }
+    for kind in [Kind.min, :max] {
+      file = generated(model, found, kind, seed) else continue
+      judge = model.judged(file) else panic("the test is invalid")
+      about = (model.line(), model.pins, file)
+      var search = Search(model), values = List<(Text, Int)>()
+      for reading in judge.readings {
+        match reading {
+          :single(name, value) => values.push((name, value))
+          :items(has_lowest, has_highest) => {
+            expect (about, if kind == :max { has_highest } else { has_lowest }) == (about, true)
+          }
+        }
+      }
+
+      expect (about, values) == (about, search.extreme_values(model.parts, kind == :max))
+      checked += judge.readings.size
+    }
+  }
+
+  expect checked > 400
+}
+
 test "the large kinds use up a sum, with as few cases as reach it, or for many the most" {
   var inventor = Inventor(each(20..28))
   var used_up = 0, out_of_reach = 0

@@ -113,10 +113,14 @@ pub fn Model.line(self) -> Text {
   written(@parts) + @sums.map(sum => "; sum {sum.term.written()} <= {sum.limit}").join("")
 }
 
+// A number, a string's length, or all the items of a list, a string or an edge's weight.
+pub type Reading = single(name: Text, value: Int) | items(has_lowest: Bool, has_highest: Bool)
+
 // Reads a file a line at a time. Each method returns none or false if the file is invalid.
 pub type Judge {
   sums: List<Sum>,
   pub readonly totals: List<Int>,
+  pub readonly readings: List<Reading> = [],
   pins: Map<Text, Int>,
   lines: Deque<Text> = Deque(),
   words: Deque<Text> = Deque(),  // What's left of the current line.
@@ -128,6 +132,7 @@ fn Judge.value(self, bound: Bound) -> Int { bound.value(@values) }
 
 fn Judge.accepts_value(edit self, name: Str, value: Int) -> Bool {
   @values[name] = value
+  @readings.push(:single(name, value))
   for index, sum in @sums {
     if sum.last == name { @totals[index] += sum.term.value(@values) }
   }
@@ -164,6 +169,16 @@ fn Judge.numbers(edit self, count: Int, low: Bound, high: Bound) -> List<Int>? {
   numbers
 }
 
+// Like `numbers`, for those that no bound can mention.
+fn Judge.items(edit self, count: Int, low: Bound, high: Bound) -> List<Int>? {
+  numbers = try @numbers(count, low, high)
+  if count > 0 {
+    @readings.push(:items(numbers.has(@value(low)), numbers.has(@value(high))))
+  }
+
+  numbers
+}
+
 fn Judge.accepts_entry(edit self, entry: Entry) -> Bool {
   match entry {
     :scalar(name, low, high) => {
@@ -171,13 +186,14 @@ fn Judge.accepts_entry(edit self, entry: Entry) -> Bool {
       @accepts_value(name, numbers[0])
     }
     :list(_, length, low, high, rules) => {
-      numbers = @numbers(@value(length), low, high) else return false
+      numbers = @items(@value(length), low, high) else return false
       (not rules.contains("sorted") or numbers.sorted() == numbers)
         and (not rules.contains("distinct") or Set.of(numbers).size == numbers.size)
     }
     :letters(name, low, high) => {
       word = @word() else return false
       if not (@value(low) <= word.size <= @value(high)) { return false }
+      if word.size > 0 { @readings.push(:items(word.has('0'), word.has('2'))) }
       @accepts_value("|{name}|", word.size) and word.bytes.all(byte => "012".has(byte))
     }
   }
@@ -212,7 +228,7 @@ fn Judge.accepts_edges(
     is_edge = @accepts_line((edit judge) => {
       ends = judge.numbers(2, :fixed(1), vertices) else return false
       (low, high) = weights else return true
-      judge.numbers(1, low, high) is not none
+      judge.items(1, low, high) is not none
     })
 
     if not is_edge or ends[0] == ends[1] or seen.has(ends.sorted()) { return false }

@@ -152,3 +152,25 @@ pub fn Search.choices(edit self, entry: Entry, rest: [Part]) -> Map<Int, Outcome
 
   found
 }
+
+// Returns each value of the file in which every value, in turn, is the least that leaves a valid
+// file, or the greatest. It ignores sums.
+pub fn Search.extreme_values(edit self, parts: [Part], is_greatest: Bool) -> List<(Text, Int)> {
+  part = parts.first() else return []
+  var rest = copy parts[1..], found = List<(Text, Int)>()
+  if part is :repeated(count, _, inner) {
+    for _ in 0..@value(count) { found.append(@extreme_values(inner, is_greatest)) }
+  }
+
+  if part is :row(entries) and entries.first() is some(entry) {
+    rest.insert(0, :row(entries[1..]))
+    if entry is not :list(_, _, _, _, _) {
+      possible = @choices(entry, rest).keys()
+      value = possible[if is_greatest { possible.size - 1 } else { 0 }]
+      @values[entry.name()] = value
+      found.push((entry.name(), value))
+    }
+  }
+
+  found + @extreme_values(rest, is_greatest)
+}
