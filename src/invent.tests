@@ -160,6 +160,7 @@ fn Inventor.pins(edit self) -> Map<Text, Int> {
 
 pub fn Inventor.model(edit self) -> Model {
   @scopes.clear()
+  @extents.clear()
   parts = @parts([], 0)
   sums = List.filled_by(@rng.below(3), _ => @sum(12))
   Model { parts, sums, pins: @pins() }
@@ -177,6 +178,13 @@ pub fn Inventor.model_with_cases(edit self) -> Model {
   parts: List<Part> = [:row([:scalar("t", low, high)]), :repeated(count, "cases", @parts(known, 1))]
   sum = @sum(30)
   Model { parts, sums: [sum], pins: @pins() }
+}
+
+// Returns a value for each name in the latest model, for which all of its bounds have an answer.
+pub fn Inventor.some_values(edit self) -> Map<Text, Int> {
+  var values = Map<Text, Int>()
+  for name, (low, high) in @extents { values[name] = @rng.between(low, high) }
+  values
 }
 
 // Runs the real generator on a model's parsed line, with its pins. Returns none if no test fits.

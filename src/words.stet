@@ -26,21 +26,48 @@ fn Writer.items(self, items: [Item], opening: Str) -> List<Text> {
         sentences.push("{start}{@lines(place, graph.edges)} contains {@edge(graph)}")
         sentences.push(@graph_rule(graph))
       }
-      :block(Block { count, is_cases: false, items: [:row(fields)], .. }) => {
-        sentences.push("{start}{@lines(place, count)} contains {@row(fields)}")
-      }
-      :block(block) => {
-        noun = if block.is_cases { "test case" } else { "group" }
-        counted = "{@counted(block.count, noun)}{if block.is_cases { "" } else { " of lines" }}"
+      :block(block) => if only_row(block) is some(fields) {
+        sentences.push("{start}{@lines(place, block.count)} contains {@row(fields)}")
+      } else {
         verb = if block.count == :number(1) { "is" } else { "are" }
-        sentences.push("{start}{if index == 0 { "" } else { "then " }}there {verb} {counted}")
-        sentences.append(@items(block.items, "in each {noun}, "))
-        lead = "after the {counted}, "
+        sentences.push(
+          "{start}{if index == 0 { "" } else { "then " }}there {verb} {@rounds(block)}"
+        )
+        sentences.append(@items(block.items, "in each {round_noun(block)}, "))
+        lead = @ending(block)
       }
     }
   }
 
   sentences
+}
+
+// A block that only repeats one row takes a single sentence.
+fn only_row(block: Block) -> [Field]? {
+  if not block.is_cases and block.items is [:row(fields)] { fields } else { none }
+}
+
+fn round_noun(block: Block) -> Str {
+  if block.is_cases { "test case" } else { "group" }
+}
+
+fn Writer.rounds(self, block: Block) -> Text {
+  "{@counted(block.count, round_noun(block))}{if block.is_cases { "" } else { " of lines" }}"
+}
+
+// Says that a block is over. Any block that ends with it and has the same wording is named too,
+// since a reader would take the words to mean only the innermost.
+fn Writer.ending(self, block: Block) -> Text {
+  wording = @rounds(block)
+  outward = "and the {wording} around that, "
+  "after the {wording}, {outward.repeat(@last_worded(block.items, wording))}"
+}
+
+// Counts the blocks with a wording that are still open at the end of some items.
+fn Writer.last_worded(self, items: [Item], wording: Str) -> Size {
+  [.., :block(block)] = items else return 0
+  if only_row(block) is not none { return 0 }
+  Int(@rounds(block) == wording) + @last_worded(block.items, wording)
 }
 
 fn Writer.lines(self, place: Str, count: Expression) -> Text {

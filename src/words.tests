@@ -57,6 +57,14 @@ test "it's clear where a group ends" {
     ].join(" ")
 }
 
+test "it's clear which of two like groups has ended" {
+  inner = `2 times { x in 1..9; y in 1..9 }`
+  last = "the next line contains an integer z (0 ≤ z ≤ 1)."
+  expect plain("2 times \{ {inner}; z in 0..1 }").ends_with("After the 2 groups of lines, {last}")
+  expect plain("2 times \{ {inner} }; z in 0..1")
+    .ends_with("After the 2 groups of lines, and the 2 groups of lines around that, {last}")
+}
+
 expect paragraph(parse.parse("n in 1..2e5; a[n] in 1..n"), :latex)
   == `The first line contains an integer $n$ ($1 \le n \le 2 \cdot 10^{5}$). `
     + `The next line contains an array $a$ of $n$ integers ($1 \le a_i \le n$).`
