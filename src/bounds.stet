@@ -14,7 +14,7 @@ pub fn next_offset(edit input: Scanner) -> Size {
 
 // Returns a bound and a span that holds all its values. Fails if it might ever have no value.
 pub fn parse_bound(edit input: Scanner, names: Scope) -> (Expression, Span) {
-  claim if succeeds { result.0.is_before(names.variables.size) }
+  claim if succeeds { result.0.uses_only(names.known) }
 
   start = next_offset(edit input)
   {
@@ -32,7 +32,7 @@ pub fn parse_bound(edit input: Scanner, names: Scope) -> (Expression, Span) {
 
 // Parses LOW..HIGH. Returns it and a span that holds every value that it ever allows.
 pub fn parse_range(edit input: Scanner, names: Scope) -> (Range, Span) {
-  claim if succeeds { result.0.is_before(names.variables.size) }
+  claim if succeeds { result.0.uses_only(names.known) }
 
   start = next_offset(edit input)
   (low, low_values) = parse_bound(edit input, names)
@@ -45,7 +45,7 @@ pub fn parse_range(edit input: Scanner, names: Scope) -> (Range, Span) {
 }
 
 fn parse_sum(edit input: Scanner, names: Scope) -> Expression {
-  claim if succeeds { result.is_before(names.variables.size) }
+  claim if succeeds { result.uses_only(names.known) }
 
   var left = parse_product(edit input, names)
   loop {
@@ -64,7 +64,7 @@ fn parse_sum(edit input: Scanner, names: Scope) -> Expression {
 }
 
 fn parse_product(edit input: Scanner, names: Scope) -> Expression {
-  claim if succeeds { result.is_before(names.variables.size) }
+  claim if succeeds { result.uses_only(names.known) }
 
   var left = parse_factor(edit input, names)
   loop {
@@ -85,7 +85,7 @@ fn parse_product(edit input: Scanner, names: Scope) -> Expression {
 // A power binds more tightly than a sign, so -10^9 is negative.
 fn parse_factor(edit input: Scanner, names: Scope) -> Expression {
   max_depth 200
-  claim if succeeds { result.is_before(names.variables.size) }
+  claim if succeeds { result.uses_only(names.known) }
 
   if input.eat_token("-") {
     return :binary(:subtract, :number(0), parse_factor(edit input, names))
@@ -96,7 +96,7 @@ fn parse_factor(edit input: Scanner, names: Scope) -> Expression {
 }
 
 fn parse_atom(edit input: Scanner, names: Scope) -> Expression {
-  claim if succeeds { result.is_before(names.variables.size) }
+  claim if succeeds { result.uses_only(names.known) }
 
   if input.eat_token("(") {
     inner = parse_sum(edit input, names)
@@ -133,7 +133,7 @@ fn parse_atom(edit input: Scanner, names: Scope) -> Expression {
 }
 
 fn find_variable(input: Scanner, start: Size, names: Scope, name: Str) -> Expression {
-  claim if succeeds { result is :variable(slot) and slot < names.variables.size }
+  claim if succeeds { result is :variable(slot) and names.known.has(slot) }
 
   :variable(names.find(name) catch refusal { fail input.error_at(start, refusal.explain(name)) })
 }

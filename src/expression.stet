@@ -58,27 +58,22 @@ pub fn Expression.span(self, spans: [Span]) -> Span {
   }
 }
 
-// Says that every variable that's mentioned comes before a slot.
-pub spec fn Expression.is_before(self, slot: Int) -> Bool {
+pub spec fn Expression.mentioned(self) -> [Size] {
   match self {
-    :number(_) => true
-    :variable(mentioned) => mentioned < slot
-    :binary(_, left, right) => left.is_before(slot) and right.is_before(slot)
+    :number(_) => []
+    :variable(slot) => [slot]
+    :binary(_, left, right) => left.mentioned() + right.mentioned()
   }
 }
 
-pub proof fn stays_before(bound: Expression, slot: Int, later: Int) {
-  require bound.is_before(slot) and slot <= later
-  claim bound.is_before(later)
-
-  if bound is :binary(_, left, right) {
-    stays_before(left, slot, later)
-    stays_before(right, slot, later)
-  }
+pub spec fn Expression.uses_only(self, known: [Size]) -> Bool {
+  every slot in @mentioned() { known.has(slot) }
 }
 
 // Returns the slot of each variable that's mentioned.
 pub fn Expression.slots(self) -> List<Size> {
+  claim result == @mentioned()
+
   match self {
     :number(_) => []
     :variable(slot) => [slot]
@@ -90,7 +85,11 @@ pub fn Expression.slots(self) -> List<Size> {
 pub data Range { low: Expression, high: Expression }
 
 pub spec fn Range.is_before(self, slot: Int) -> Bool {
-  @low.is_before(slot) and @high.is_before(slot)
+  every other in @low.mentioned() + @high.mentioned() { other < slot }
+}
+
+pub spec fn Range.uses_only(self, known: [Size]) -> Bool {
+  @low.uses_only(known) and @high.uses_only(known)
 }
 
 pub fn Range.value(self, values: [i128]) -> Span {

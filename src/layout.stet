@@ -47,6 +47,15 @@ pub data Total { term: Expression, last_slot: Size, limit: i128, written: Text }
 
 pub type Field = number(slot: Size) | array(Array) | word(Word)
 
+// Returns the slot of the variable that a field gives a value to.
+pub fn Field.slot(self) -> Size? {
+  match self {
+    :number(slot) => slot
+    :word(word) => word.length_slot
+    :array(_) => none
+  }
+}
+
 pub data Array { name: Text, length: Expression, range: Range, is_sorted: Bool, is_distinct: Bool }
 
 // A string without spaces. Its length is a variable, which is named |s| for a word named s.

@@ -6,14 +6,20 @@ import ./layout {
   Alphabet, Array, Block, Field, Graph, GraphKind, Item, Layout, Total, Variable, Word,
 }
 import ./scope { Scope }
+import ./scoping {
+  all_slots, are_numbered, are_scoped, counts_up, field_slots, is_field_scoped, is_item_scoped,
+  is_row_scoped, is_scoped, is_total_scoped, lasting_slots, lasts_until, row_slots,
+}
 import ./span { Span }
+
+part proofs/parse
 
 const reserved: List<Text> = [
   "in", "of", "sorted", "distinct", "cases", "times", "sum", "tree", "graph", "connected", "min",
   "max",
 ]
 
-type Parser { input: Scanner, names: Scope, totals: List<Total> = [] }
+type Parser { input: Scanner, names: Scope }
 
 // This keeps the number of pairs of vertices within what a bound may reach.
 const max_vertices: i128 = 1_000_000_000_000_000_000
@@ -26,13 +32,16 @@ pub fn parse(line: Str) -> Layout {
     every slot, variable in result.variables { variable.range.is_before(slot) }
   }
 
+  // Every bound, length, count and term mentions only variables that have a value where it's used.
+  claim if succeeds { is_scoped(result) }
+
   var parser = Parser { input: scan.new(line), names: Scope() }
-  items = parser.items() catch TooDeep(_) { fail parser.input.error("this is nested too deeply") }
+  found = parser.layout() catch TooDeep(_) { fail parser.input.error("this is nested too deeply") }
   if parser.input.skip_to_token() is not none {
     fail parser.input.error("expected a semicolon, a comma or the end of the line")
   }
 
-  Layout { variables: parser.names.variables, items, totals: parser.totals }
+  found
 }
 
 // Parses a number by itself, which may be written as any bound can, such as 10^9+7.
@@ -43,22 +52,61 @@ pub fn constant(text: Str) -> i128 {
   values.low
 }
 
-fn Parser.items(edit self) -> List<Item> {
-  var items = List<Item>()
+fn Parser.layout(edit self) -> Layout {
+  proved require @names.variables.is_empty() and @names.known.is_empty()
+  claim if succeeds { is_scoped(result) and result.variables == @names.variables }
+
+  var items = List<Item>(), totals = List<Total>()
   loop {
-    start = next_offset(edit @input)
+    invariant has_items(old @names, items, @names)
+    invariant every total in totals { is_total_scoped(total, items) }
+
     if @eat_keyword("sum") {
-      @totals.push(@total(start))
-    } else if @graph_kind() is some(kind) {
-      items.push(:graph(@graph(kind)))
-    } else if @is_at_block() {
-      items.push(:block(@block(start)))
+      totals.push(@total(items))
     } else {
-      items.push(@row())
+      spec (before, done) = (@names, items)
+      item = @item()
+      proof one_more_item(old @names, done, before, item, @names)
+      prove every total in totals { is_total_scoped(total, done + [item]) } by {
+        total_stays_scoped(total, done, item)
+      }
+
+      items.push(item)
     }
 
+    if not @input.eat_token(";") { return Layout { variables: @names.variables, items, totals } }
+  }
+}
+
+// Parses the inside of a block.
+fn Parser.items(edit self) -> List<Item> {
+  claim if succeeds { has_items(old @names, result, @names) }
+
+  var items = List<Item>()
+  loop {
+    invariant has_items(old @names, items, @names)
+
+    start = next_offset(edit @input)
+    if @eat_keyword("sum") {
+      fail @input.error_at(
+        start,
+        "a sum covers the whole file, so write it after the closing brace",
+      )
+    }
+
+    spec before = @names
+    item = @item()
+    proof one_more_item(old @names, items, before, item, @names)
+    items.push(item)
     if not @input.eat_token(";") { return items }
   }
+}
+
+fn Parser.item(edit self) -> Item {
+  claim if succeeds { has_item(old @names, result, @names) }
+
+  if @graph_kind() is some(kind) { return :graph(@graph(kind)) }
+  if @is_at_block() { :block(@block()) } else { :row(@row()) }
 }
 
 // A block and a row can both begin with a name, but only a block reaches a brace before any range.
@@ -66,8 +114,9 @@ fn Parser.is_at_block(self) -> Bool {
   @input.rest.find_in(item_marks) is some(at) and @input.rest[at] == '{'
 }
 
-fn Parser.block(edit self, start: Size) -> Block {
+fn Parser.block(edit self) -> Block {
   max_depth 100
+  claim if succeeds { has_item(old @names, :block(result), @names) }
 
   (count, _) = parse_bound(edit @input, @names)
   is_cases = @eat_keyword("cases")
@@ -77,9 +126,9 @@ fn Parser.block(edit self, start: Size) -> Block {
 
   @input.expect_token("\{")
   first_slot = @names.variables.size
-  @names.enter_block(start)
+  known_before = @names.known.size
   items = @items()
-  @names.leave_block()
+  @names.leave_block(known_before)
   if not @input.eat_token("}") { fail @input.error("expected a semicolon, a comma or }") }
   Block { count, is_cases, items, first_slot, end_slot: @names.variables.size }
 }
@@ -94,6 +143,8 @@ fn Parser.graph_kind(edit self) -> GraphKind? {
 
 // Parses `on n with m edges weights 1..9`. A tree has no count of edges, and weights are optional.
 fn Parser.graph(edit self, kind: GraphKind) -> Graph {
+  claim if succeeds { has_item(old @names, :graph(result), @names) }
+
   @expect_keyword("on")
   start = next_offset(edit @input)
   (vertices, counts) = parse_bound(edit @input, @names)
@@ -112,18 +163,16 @@ fn Parser.graph(edit self, kind: GraphKind) -> Graph {
   Graph { kind, vertices, edges, weights }
 }
 
-// Parses `n <= 9`, after the word sum.
-fn Parser.total(edit self, start: Size) -> Total {
-  if @names.is_in_block() {
-    fail @input.error_at(start, "a sum covers the whole file, so write it after the closing brace")
-  }
+// Parses `n <= 9`, after the word sum. `items` are all those before it.
+fn Parser.total(edit self, items: [Item]) -> Total {
+  claim if succeeds { is_total_scoped(result, items) }
 
   term_start = next_offset(edit @input)
   (term, _) = parse_bound(edit @input, @names.for_sum())
   written = @input.text_since(term_start).trim()
   last_slot =
     term.slots().max() else fail @input.error_at(term_start, "a sum has to mention a value")
-  if not term.slots().all(slot => @names.is_known_at(slot, last_slot)) {
+  if not term.slots().all(slot => is_known_at(items, slot, last_slot)) {
     fail @input.error_at(term_start, "this mixes values from different blocks")
   }
 
@@ -137,30 +186,57 @@ fn Parser.total(edit self, start: Size) -> Total {
   Total { term, last_slot, limit: values.low, written }
 }
 
-fn Parser.row(edit self) -> Item {
+// Returns whether one of the items' variables still has its value when a later one is read.
+fn is_known_at(items: [Item], slot: Size, later: Size) -> Bool {
+  claim result == lasts_until(items, slot, later)
+
+  for item in items {
+    match item {
+      :row(fields) => if fields.any(field => field.slot() == slot) { return true }
+      :block(block) => if block.has_slot(later) and is_known_at(block.items, slot, later) {
+        return true
+      }
+      :graph(_) => {}
+    }
+  }
+
+  false
+}
+
+fn Parser.row(edit self) -> List<Field> {
+  claim if succeeds { has_fields(old @names, result, @names) }
+
   var fields = List<Field>()
   loop {
+    invariant has_fields(old @names, fields, @names)
+
+    spec before = @names
     name = @new_name([])
-    if @input.eat_token("[") { fields.push(@sequence(name)) } else { fields.append(@numbers(name)) }
-    if not @input.eat_token(",") { return :row(fields) }
+    more: List<Field> = if @input.eat_token("[") { [@sequence(name)] } else { @numbers(name) }
+    proof more_fields(old @names, fields, before, more, @names)
+    fields.append(more)
+    if not @input.eat_token(",") { return fields }
   }
 }
 
 // Parses `n in 1..9`, or several names that share a range, as in `n, m in 1..9`.
 fn Parser.numbers(edit self, first: Str) -> List<Field> {
+  claim if succeeds { has_fields(old @names, result, @names) }
+
   var group: List<Text> = [first]
   while @input.eat_token(",") { group.push(@new_name(group)) }
   @expect_keyword("in")
 
   // The names are added after their range is parsed, so that it can't mention them.
   (range, span) = parse_range(edit @input, @names)
-  spec first_slot = @names.variables.size
   var fields = List<Field>()
   for name in group {
-    // The range comes before the group's first name, and so before each of the others.
-    proof expression.stays_before(range.low, first_slot, @names.variables.size)
-    proof expression.stays_before(range.high, first_slot, @names.variables.size)
-    fields.push(:number(@names.add_variable(Variable { name, range, span })))
+    invariant has_fields(old @names, fields, @names)
+
+    spec before = @names
+    field = Field.number(@names.add_variable(Variable { name, range, span }))
+    proof more_fields(old @names, fields, before, [field], @names)
+    fields.push(field)
   }
 
   fields
@@ -168,6 +244,8 @@ fn Parser.numbers(edit self, first: Str) -> List<Field> {
 
 // Parses an array or a word, from just after the bracket that follows its name.
 fn Parser.sequence(edit self, name: Str) -> Field {
+  claim if succeeds { has_fields(old @names, [result], @names) }
+
   start = next_offset(edit @input)
   (shortest, shortest_values) = parse_bound(edit @input, @names)
   is_ranged = @input.eat_token("..")

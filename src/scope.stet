@@ -2,15 +2,13 @@
 import ./layout { Variable }
 import ./span { Span }
 
-// A block's path lists the blocks around it and then itself, each by its offset in the line.
 pub type Scope {
   pub readonly variables: List<Variable> = [],
-  paths: List<List<Size>> = [],  // The block that each variable is read in.
+  pub readonly known: List<Size> = [],  // The slots of those that a bound may mention.
   sequences: List<Text> = [],
-  path: List<Size> = [],
-  sees_ended_blocks: Bool = false,
 }
   claim every slot, variable in @variables { variable.range.is_before(slot) }
+  claim every slot in @known { slot < @variables.size }
 
 pub type Refusal = unread | not_a_number | not_a_string | in_ended_block
 
@@ -33,39 +31,34 @@ pub fn Scope.spans(self) -> List<Span> { @variables.map(variable => variable.spa
 
 // Returns the new variable's slot.
 pub fn Scope.add_variable(edit self, take variable: Variable) -> Size {
-  proved require variable.range.is_before(@variables.size)
+  proved require variable.range.uses_only(@known)
 
+  slot = @variables.size
   @variables.push(variable)
-  @paths.push(@path)
-  @variables.size - 1
+  @known.push(slot)
+  slot
 }
 
 // Adds the name of an array or a word.
 pub fn Scope.add_sequence(edit self, name: Str) { @sequences.push(name) }
 
-pub fn Scope.enter_block(edit self, offset: Size) { @path.push(offset) }
-pub fn Scope.leave_block(edit self) { _ = @path.pop() }
-pub fn Scope.is_in_block(self) -> Bool { not @path.is_empty() }
+// Forgets the values of a block that has ended, given how many were known before it.
+pub fn Scope.leave_block(edit self, known_before: Size) { @known.truncate(known_before) }
 
 // Returns the scope of a sum, which may mention values from blocks that have ended.
-pub fn Scope.for_sum(self) -> Scope { Scope { ..self, sees_ended_blocks: true } }
-
-// Returns whether one variable still has its value when a later one is read.
-pub fn Scope.is_known_at(self, slot: Size, later: Size) -> Bool {
-  encloses(@paths[slot], @paths[later])
+pub fn Scope.for_sum(self) -> Scope {
+  Scope { ..self, known: List.filled_by(@variables.size, slot => slot) }
 }
 
 // Returns the slot of a variable that has been read by now.
 pub fn Scope.find(self, name: Str) -> Size {
-  claim if succeeds { result < @variables.size and @variables[result].name == name }
+  claim if succeeds { @known.has(result) and @variables[result].name == name }
 
   if @sequences.has(name) { fail Refusal.not_a_number }
   slot = @variables.find_where(variable => variable.name == name) else {
     fail if @has_name(name.trim_chars("|")) { Refusal.not_a_string } else { Refusal.unread }
   }
 
-  if not (@sees_ended_blocks or encloses(@paths[slot], @path)) { fail Refusal.in_ended_block }
+  if not @known.has(slot) { fail Refusal.in_ended_block }
   slot
 }
-
-fn encloses(outer: [Size], inner: [Size]) -> Bool { inner.first_items(outer.size) == outer }

@@ -1,0 +1,70 @@
+// How each part of a line changes the scope, and how those changes add up.
+part of parse
+
+// Says that parsing some fields took the scope from `before` to `after`.
+spec fn has_fields(before: Scope, fields: [Field], after: Scope) -> Bool {
+  before.variables.is_prefix_of(after.variables)
+    and after.known == before.known + row_slots(fields)
+    and counts_up(row_slots(fields), before.variables.size, after.variables.size)
+    and is_row_scoped(fields, after.variables, before.known)
+}
+
+spec fn has_item(before: Scope, item: Item, after: Scope) -> Bool {
+  before.variables.is_prefix_of(after.variables)
+    and after.known == before.known + lasting_slots([item])
+    and counts_up(all_slots(item), before.variables.size, after.variables.size)
+    and is_item_scoped(item, after.variables, before.known)
+}
+
+spec fn has_items(before: Scope, items: [Item], after: Scope) -> Bool {
+  before.variables.is_prefix_of(after.variables)
+    and after.known == before.known + lasting_slots(items)
+    and are_numbered(items, before.variables.size, after.variables.size)
+    and are_scoped(items, after.variables, before.known)
+}
+
+proof fn more_fields(start: Scope, done: [Field], middle: Scope, more: [Field], end: Scope) {
+  require has_fields(start, done, middle), has_fields(middle, more, end)
+  claim has_fields(start, done + more, end)
+
+  prove row_slots(done + more) == row_slots(done) + row_slots(more)
+  prove every at, field in done + more {
+    is_field_scoped(field, end.variables, start.known + row_slots((done + more)[..at]))
+  } by {
+    if at < done.size {
+      prove (done + more)[..at] == done[..at]
+    } else {
+      prove (done + more)[..at] == done + more[..at - done.size]
+      prove start.known + row_slots((done + more)[..at])
+        == middle.known + row_slots(more[..at - done.size])
+    }
+  }
+}
+
+proof fn one_more_item(start: Scope, done: [Item], middle: Scope, item: Item, end: Scope) {
+  require has_items(start, done, middle), has_item(middle, item, end)
+  claim has_items(start, done + [item], end)
+
+  items_stay_scoped(done, middle.variables, end.variables, start.known)
+  prove lasting_slots(done + [item]) == lasting_slots(done) + lasting_slots([item])
+  prove every at in 0..=done.size { (done + [item])[..at] == done[..at] }
+}
+
+// Declaring more variables doesn't change the earlier ones' bounds.
+proof fn items_stay_scoped(items: [Item], fewer: [Variable], more: [Variable], known: [Size]) {
+  require are_scoped(items, fewer, known), fewer.is_prefix_of(more)
+  claim are_scoped(items, more, known)
+
+  prove every at, item in items {
+    is_item_scoped(item, more, known + lasting_slots(items[..at]))
+  } by {
+    if item is :block(block) {
+      items_stay_scoped(block.items, fewer, more, known + lasting_slots(items[..at]))
+    }
+  }
+}
+
+proof fn total_stays_scoped(total: Total, done: [Item], item: Item) {
+  require is_total_scoped(total, done)
+  claim is_total_scoped(total, done + [item])
+}
