@@ -1,6 +1,6 @@
 // Draws numbers, lists and edges from a seeded generator.
 import random { Rng }
-import ./edges { Edge }
+import ./parts { Edge }
 import ./span { Span }
 
 // Where in its span a value should fall.

@@ -1,3 +1,4 @@
+import ./edges
 import ./expression { largest }
 
 fn drawn(aim: Aim, allowed: Span) -> List<i128> {

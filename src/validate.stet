@@ -1,6 +1,7 @@
 // Checks a test file against a layout.
-import ./edges { Edge }
+import ./edges
 import ./layout { Array, Block, Field, Graph, Item, Layout, Word }
+import ./parts { Edge }
 import ./reader { Reader, Violation, describe }
 import ./sequences
 import ./span { Span }
