@@ -35,7 +35,20 @@ pub fn Expression.checked_span(self, spans: [Span]) -> Span {
   found
 }
 
+pub spec fn Expression.meaning(self, values: [Int]) -> Int {
+  match self {
+    :number(value) => Int(value)
+    :variable(slot) => values.get(slot) else 0
+    :binary(operator, left, right) => operator.meaning(left.meaning(values), right.meaning(values))
+  }
+}
+
+// The same numbers, for a claim's arithmetic, which has no limit.
+pub spec fn exact(numbers: [i128]) -> [Int] { numbers.map(number => Int(number)) }
+
 pub fn Expression.value(self, values: [i128]) -> i128 {
+  claim result == @meaning(exact(values))
+
   match self {
     :number(value) => value
     :variable(slot) => values[slot]

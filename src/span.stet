@@ -14,8 +14,23 @@ pub fn Span.overlap(self, other: Span) -> Span {
 
 pub type Operator = add | subtract | multiply | divide | power | least | greatest
 
+// What an operator means, on numbers of any size. It's only used where `apply` has an answer.
+pub spec fn Operator.meaning(self, left: Int, right: Int) -> Int {
+  match self {
+    :add => left + right
+    :subtract => left - right
+    :multiply => left * right
+    :divide => if right >= 1 { left.floor_div(right) } else { 0 }
+    :power => left.power(right)
+    :least => min(left, right)
+    :greatest => max(left, right)
+  }
+}
+
 // Returns none if the answer doesn't fit, or is for operands that the notation rules out.
 pub fn Operator.apply(self, left: i128, right: i128) -> i128? {
+  claim if result is some(answer) { answer == @meaning(Int(left), Int(right)) }
+
   match self {
     :add => left.checked_add(right)
     :subtract => left.checked_sub(right)
@@ -28,17 +43,27 @@ pub fn Operator.apply(self, left: i128, right: i128) -> i128? {
 }
 
 fn raise(base: i128, exponent: i128) -> i128? {
+  proved require base >= 0 and exponent >= 0
+  claim if result is some(answer) { answer == Int(base).power(Int(exponent)) }
+
+  proof trivial_powers(Int(exponent))
   if exponent == 0 { return 1 }
   if base <= 1 { return base }
 
   // The product at least doubles each time, so a huge exponent soon overflows.
   var product: i128 = 1, left = exponent
   while left > 0 {
+    invariant 0 <= left <= exponent and product == Int(base).power(Int(exponent - left))
+
     product = try product.checked_mul(base)
     left -= 1
   }
 
   product
+}
+
+proof fn trivial_powers(exponent: Int) {
+  claim Int(1).power(exponent) == 1 and (exponent <= 0 or Int(0).power(exponent) == 0)
 }
 
 // Returns the span of the answers for all operands from two spans, or none if some have no answer.

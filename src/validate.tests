@@ -15,6 +15,9 @@ test "a number has to be within its bounds, which include both ends" {
 
 test "a huge number doesn't wrap around into range" {
   expect verdict("x in 0..2^64-1", "18446744073709551615\n") == "valid"
+  expect verdict("x in -2^64..0", "-18446744073709551616\n") == "valid"
+  expect verdict("x in -2^64..0", "-18446744073709551617\n") != "valid"
+  expect verdict("x in 0..9", "340282366920938463463374607431768211457\n") != "valid"  // 2^128 + 1
   expect verdict("x in 0..9", "18446744073709551617\n")
     == "1:1: x is 18446744073709551617, but has to be from 0 to 9"
   expect verdict("x in 0..9", "{"9".repeat(99)}\n")
