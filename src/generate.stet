@@ -8,6 +8,7 @@ import ./reach { Reach }
 import ./solver
 import ./span { Span }
 import ./validate
+import ./validity
 import ./writer { Writer }
 
 pub data Request { kind: Kind, seed: Int, max_bytes: Size, pins: List<Pin> = [] }
@@ -37,7 +38,7 @@ type Tactic =
   | fewest_cases(List<Reach>)  // There is one for each sum over those cases.
 
 pub fn generate(layout: Layout, request: Request) -> List<u8> {
-  claim if succeeds { validate.first_violation(layout, result) is none }
+  claim if succeeds { validity.is_valid(layout, result) }
 
   file = build(layout, request)
   if validate.first_violation(layout, file) is some(violation) {

@@ -34,6 +34,7 @@ pub fn Block.has_slot(self, slot: Size) -> Bool { @first_slot <= slot < @end_slo
 
 // A line for each edge, between vertices that count from 1. No edge is a loop or repeats another.
 pub data Graph { kind: GraphKind, vertices: Expression, edges: Expression, weights: Range? }
+  where kind != :tree or edges == :binary(:subtract, vertices, :number(1))
 
 pub table GraphKind | is_connected: Bool | noun: Str {
   tree              | true               | "tree"

@@ -8,6 +8,7 @@ import ./layout { Layout }
 import ./parse
 import ./solver { GaveUp }
 import ./validate
+import ./validity
 import ./words
 import ./writer { TooLarge }
 
@@ -76,7 +77,7 @@ fn read_layout(line: Str) -> Layout {
 }
 
 fn print_test(layout: Layout, options: Generating) {
-  claim before io.write_stdout(file) { validate.first_violation(layout, file) is none }
+  claim before io.write_stdout(file) { validity.is_valid(layout, file) }
   claim never uses Console except [io.write_stdout]
 
   pins = options.set.map(((name, value)) => read_pin(layout, name, value))

@@ -1,11 +1,16 @@
 // Checks a test file against a layout.
 import ./edges
+import ./expression { exact }
 import ./layout { Array, Block, Field, Graph, Item, Layout, Word }
-import ./parts { Edge }
+import ./parts { Edge, has_ends_within }
 import ./reader { Reader, Violation, describe }
 import ./sequences
 import ./span { Span }
 import ./tally { Tally }
+import ./validity {
+  Progress, added, after_array, after_block, after_field, after_graph, after_items, after_rounds,
+  after_row, after_word, beginning, is_valid, more_edges, more_numbers, with_value,
+}
 
 type Checker {
   layout: read Layout,
@@ -14,11 +19,37 @@ type Checker {
   tallies: List<Tally>,  // There is one for each of the layout's totals.
 }
 
+spec fn Checker.progress(self) -> Progress {
+  Progress {
+    cursor: @input.cursor(),
+    values: exact(@values),
+    sums: @tallies.map(tally => tally.total.value()),
+  }
+}
+
+spec fn Checker.is_ready(self) -> Bool {
+  @tallies.size == @layout.totals.size
+    and every index, tally in @tallies { tally.limit == @layout.totals[index].limit }
+}
+
+// Says that the checker is still at work on the same file, for the same line.
+spec fn Checker.continues(self, before: Checker) -> Bool {
+  @is_ready() and @layout == before.layout and @input.bytes == before.input.bytes
+}
+
+// Says that a step ended where the definition of a valid file does, or failed where that does.
+spec fn Checker.follows(self, before: Checker, has_passed: Bool, expected: Progress?) -> Bool {
+  if has_passed { @continues(before) and expected == @progress() } else { expected is none }
+}
+
 // Returns the first thing that's wrong with the file, or none if it's valid.
 pub fn first_violation(layout: Layout, file: [u8]) -> Violation? {
+  claim (result is none) == is_valid(layout, file)
+
   values = List.filled(layout.variables.size, i128(0))
   tallies = layout.totals.map(total => Tally(total.limit))
   var checker = Checker { layout, input: Reader(file), values, tallies }
+  prove checker.progress() == beginning(layout)
   {
     checker.items(layout.items)
     checker.input.end_file()
@@ -31,26 +62,65 @@ pub fn first_violation(layout: Layout, file: [u8]) -> Violation? {
 }
 
 fn Checker.items(edit self, items: [Item]) {
-  for item in items {
+  proved require @is_ready()
+  claim @follows(
+    old self,
+    succeeds,
+    after_items((old self).layout, old @input.bytes, items, (old self).progress()),
+  )
+
+  spec whole = after_items(@layout, @input.bytes, items, @progress())
+  for at, item in items {
+    invariant @continues(old self)
+      and whole == after_items(@layout, @input.bytes, items[at..], @progress())
+
     match item {
-      :row(fields) => {
-        for field in fields { @field(field) }
-        @input.end_line()
-      }
+      :row(fields) => @row(fields)
       :block(block) => @block(block)
       :graph(graph) => @graph(graph)
     }
   }
 }
 
+fn Checker.row(edit self, fields: [Field]) {
+  proved require @is_ready()
+  claim @follows(
+    old self,
+    succeeds,
+    after_row((old self).layout, old @input.bytes, fields, (old self).progress()),
+  )
+
+  spec whole = after_row(@layout, @input.bytes, fields, @progress())
+  for at, field in fields {
+    invariant @continues(old self)
+      and whole == after_row(@layout, @input.bytes, fields[at..], @progress())
+
+    @field(field)
+  }
+
+  @input.end_line()
+}
+
 fn Checker.block(edit self, block: Block) fails Violation {
+  proved require @is_ready()
+  claim @follows(
+    old self,
+    succeeds,
+    after_block((old self).layout, old @input.bytes, block, (old self).progress()),
+  )
+
   count = block.count.value(@values)
   if count < 0 {
     fail @input.violation_ahead("a block can't be repeated {count} times")
   }
 
+  spec whole = after_rounds(@layout, @input.bytes, block, Int(count), @progress())
   var done: i128 = 0
   while done < count {
+    invariant @continues(old self) and 0 <= done <= count
+    invariant whole == after_rounds(@layout, @input.bytes, block, Int(count - done), @progress())
+
+    spec before = @progress()
     start = @input.at
     @items(block.items) catch violation {
       if not block.is_cases { fail violation }
@@ -58,12 +128,27 @@ fn Checker.block(edit self, block: Block) fails Violation {
     }
 
     // A round that read nothing changed nothing, so the others would all be the same.
-    if @input.at == start { return }
+    if @input.at == start {
+      proof idle_rounds(@layout, @input.bytes, block, Int(count - done), before)
+      return
+    }
+
     done += 1
   }
 }
 
+proof fn idle_rounds(layout: Layout, file: [u8], block: Block, count: Int, start: Progress) {
+  require after_items(layout, file, block.items, start) == start
+  claim after_rounds(layout, file, block, count, start) == start
+  decreases count
+
+  if count > 0 { idle_rounds(layout, file, block, count - 1, start) }
+}
+
 fn Checker.graph(edit self, graph: Graph) {
+  proved require @is_ready()
+  claim @follows(old self, succeeds, after_graph(old @input.bytes, graph, (old self).progress()))
+
   vertices = graph.vertices.value(@values)
   count = graph.edges.value(@values)
   if vertices < 0 or count < 0 {
@@ -76,7 +161,20 @@ fn Checker.graph(edit self, graph: Graph) {
   ends = Span { low: 1, high: vertices }
   weights = graph.weights.map(range => range.value(@values))
   var found = List<Edge>(), offsets = List<Size>()
+  spec whole = more_edges(@input.bytes, @input.cursor(), graph, exact(@values), [], Int(count))
   while found.size < count {
+    invariant @input.bytes == old @input.bytes
+      and found.size <= count
+      and has_ends_within(found, Int(vertices))
+    invariant whole == more_edges(
+      @input.bytes,
+      @input.cursor(),
+      graph,
+      exact(@values),
+      found,
+      Int(count) - found.size,
+    )
+
     offsets.push(@input.at)
     from = @input.number(ends, () => "the first end of edge {offsets.size}")
     to = @input.number(ends, () => "the second end of edge {offsets.size}")
@@ -100,8 +198,23 @@ fn Checker.graph(edit self, graph: Graph) {
 }
 
 fn Checker.set(edit self, slot: Size, value: i128) {
+  proved require @is_ready()
+  claim @follows(
+    old self,
+    true,
+    with_value((old self).layout, (old self).progress(), slot, Int(value)),
+  )
+
   @values[slot] = value
+  prove exact(@values) == exact(old @values).with_item_at(slot, Int(value))
   for index, total in @layout.totals {
+    invariant @is_ready()
+    invariant every at, tally in @tallies {
+      tally.total.value()
+        == (old @tallies)[at].total.value()
+          + if at < index { added(@layout, at, slot, exact(@values)) } else { 0 }
+    }
+
     if total.last_slot == slot {
       @tallies[index].add(total.term.value(@values), @input.token_start)
     }
@@ -109,6 +222,8 @@ fn Checker.set(edit self, slot: Size, value: i128) {
 }
 
 fn Checker.check_totals(self) {
+  claim succeeds == every tally in @tallies { tally.total.value() <= tally.limit }
+
   for index, tally in @tallies {
     if tally.passed_at is some(offset) {
       problem = "the sum of {@layout.totals[index].written} passes its limit of {tally.limit} here"
@@ -118,6 +233,13 @@ fn Checker.check_totals(self) {
 }
 
 fn Checker.field(edit self, field: Field) {
+  proved require @is_ready()
+  claim @follows(
+    old self,
+    succeeds,
+    after_field((old self).layout, old @input.bytes, field, (old self).progress()),
+  )
+
   match field {
     :number(slot) => {
       variable = @layout.variables[slot]
@@ -129,6 +251,9 @@ fn Checker.field(edit self, field: Field) {
 }
 
 fn Checker.array(edit self, array: Array) {
+  proved require @is_ready()
+  claim @follows(old self, succeeds, after_array(old @input.bytes, array, (old self).progress()))
+
   length = array.length.value(@values)
   if length < 0 {
     fail @input.violation_ahead("the length of {array.name} is {length}, which is negative")
@@ -137,7 +262,19 @@ fn Checker.array(edit self, array: Array) {
   // Nothing is reserved in advance, since the length comes from the file.
   allowed = array.range.value(@values)
   var numbers = List<i128>(), offsets = List<Size>()
+  spec whole =
+    more_numbers(@input.bytes, @input.cursor(), array.range, exact(@values), [], Int(length))
   while numbers.size < length {
+    invariant @input.bytes == old @input.bytes and numbers.size <= length
+    invariant whole == more_numbers(
+      @input.bytes,
+      @input.cursor(),
+      array.range,
+      exact(@values),
+      exact(numbers),
+      Int(length) - numbers.size,
+    )
+
     numbers.push(@input.number(allowed, () => element(array.name, numbers.size)))
     offsets.push(@input.token_start)
   }
@@ -154,6 +291,13 @@ fn Checker.array(edit self, array: Array) {
 }
 
 fn Checker.word(edit self, word: Word) {
+  proved require @is_ready()
+  claim @follows(
+    old self,
+    succeeds,
+    after_word((old self).layout, old @input.bytes, word, (old self).progress()),
+  )
+
   letters = @input.token(() => word.name)
   if letters.find_where(letter => not word.alphabet.letters.has(letter)) is some(at) {
     problem = "{element(word.name, at)} isn't one of \"{word.alphabet.written}\""
