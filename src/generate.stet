@@ -37,7 +37,8 @@ type Tactic =
   | leave_room(Reach)
   | fewest_cases(List<Reach>)  // There is one for each sum over those cases.
 
-pub fn generate(layout: Layout, request: Request) -> List<u8> {
+// It uses no port, so neither the clock nor the machine can change what a seed gives.
+pub fn generate(layout: Layout, request: Request) -> List<u8> uses nothing {
   claim if succeeds { validity.is_valid(layout, result) }
 
   file = build(layout, request)

@@ -83,6 +83,22 @@ test "a seed always gives the same test, and another seed another" {
   expect made(line, :random, 8) != made(line, :random, 7)
 }
 
+// Setters keep a seed in place of the test, so a change to any of these breaks their scripts.
+test "each kind's test for a seed stays the same, for every part of the notation" {
+  line = `t in 1..3; t cases { n in 2..4, m in 1..6; a[n] in -99..99; `
+    + `p[n] sorted distinct in 1..99; s[1..n] of "a-z"; `
+    + `connected graph on n with m edges weights 1..9 }; sum n <= 5`
+  expect Kind.all.map(kind => made(line, kind, 7).replace("\n", "/")) == [
+    "1/2 1/-99 -99/1 2/a/1 2 1/",
+    "2/2 1/8 8/1 9/b/2 1 9/3 2/1 -4 -1/2 3 11/g/2 3 2/1 3 8/",
+    "2/2 1/96 98/7 86/d/2 1 8/2 1/-48 -7/14 16/rh/1 2 6/",
+    "2/3 3/40 -44 68/87 96 98/kdo/2 3 7/1 2 3/3 1 7/2 1/-74 -91/18 58/cd/2 1 4/",
+    "2/2 1/40 -44/83 98/wb/1 2 5/3 3/46 87 76/26 44 55/deq/1 2 9/2 3 9/3 1 4/",
+    "2/3 3/-98 98 98/1 98 99/ayy/2 3 9/3 1 1/2 1 2/2 1/-99 99/1 99/bz/2 1 2/",
+    "2/3 3/99 99 99/97 98 99/zzz/2 3 9/1 2 9/1 3 9/2 1/99 99/98 99/zz/2 1 9/",
+  ]
+}
+
 test "a line that nothing fits is reported" {
   line =
     each("a[5] distinct in 1..4", "graph on 3 with 4 edges", `3 cases { n in 2..9 }; sum n <= 5`)
