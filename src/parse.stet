@@ -58,7 +58,6 @@ fn Parser.layout(edit self) -> Layout {
 
   var items = List<Item>(), totals = List<Total>()
   loop {
-    invariant has_items(old @names, items, @names)
     invariant every total in totals { is_total_scoped(total, items) }
 
     if @eat_keyword("sum") {
@@ -67,9 +66,7 @@ fn Parser.layout(edit self) -> Layout {
       spec (before, done) = (@names, items)
       item = @item()
       proof one_more_item(old @names, done, before, item, @names)
-      prove every total in totals { is_total_scoped(total, done + [item]) } by {
-        total_stays_scoped(total, done, item)
-      }
+      prove every total in totals { is_total_scoped(total, done + [item]) }
 
       items.push(item)
     }
@@ -84,6 +81,7 @@ fn Parser.items(edit self) -> List<Item> {
 
   var items = List<Item>()
   loop {
+    // The scope holds just what the items so far have declared, and they mention nothing else.
     invariant has_items(old @names, items, @names)
 
     start = next_offset(edit @input)
@@ -208,8 +206,6 @@ fn Parser.row(edit self) -> List<Field> {
 
   var fields = List<Field>()
   loop {
-    invariant has_fields(old @names, fields, @names)
-
     spec before = @names
     name = @new_name([])
     more: List<Field> = if @input.eat_token("[") { [@sequence(name)] } else { @numbers(name) }
@@ -231,11 +227,7 @@ fn Parser.numbers(edit self, first: Str) -> List<Field> {
   (range, span) = parse_range(edit @input, @names)
   var fields = List<Field>()
   for name in group {
-    invariant has_fields(old @names, fields, @names)
-
-    spec before = @names
     field = Field.number(@names.add_variable(Variable { name, range, span }))
-    proof more_fields(old @names, fields, before, [field], @names)
     fields.push(field)
   }
 

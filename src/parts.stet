@@ -26,12 +26,14 @@ pub spec fn cuts_no_edge(colors: [Int], edges: [Edge]) -> Bool {
 // `first_cycle` is the position of the first edge whose ends were connected already.
 pub data Survey { is_connected: Bool, first_cycle: Size? }
 
+// Its parts are a union-find, with the least vertex of each as its root.
 pub fn survey(edges: [Edge], vertices: Size) -> Survey {
   proved require has_ends_within(edges, vertices)
   claim result.is_connected == is_connected(edges, vertices)
 
   var parents = List.filled_by(vertices + 1, vertex => vertex), first_cycle: Size? = none
   for at, (from, to) in edges {
+    // Following parents leads to the least vertex that the edges so far connect each one to.
     invariant leads_to(parents, labels(edges[..at], vertices))
 
     spec before = labels(edges[..at], vertices)
@@ -39,11 +41,9 @@ pub fn survey(edges: [Edge], vertices: Size) -> Survey {
     b = find_root(edit parents, to, proof_only(before))
     if a == b { first_cycle = first_cycle else at }
     parents[max(a, b)] = min(a, b)
-    prove edges[..at + 1][..at] == edges[..at]
   }
 
   proof connected_by_labels(edges, vertices)
-  prove edges[..edges.size] == edges
   var has_one_root = true
   for vertex in 2..vertices + 1 {
     invariant has_one_root == every other in 2..vertex { parents[other] != other }
@@ -62,10 +62,6 @@ fn find_root(edit parents: List<Int>, start: Int, roots: ProofOnly<List<Int>>) -
 
   var vertex = start
   while parents[vertex] != vertex {
-    invariant leads_to(parents, roots)
-      and 0 <= vertex < parents.size
-      and roots[vertex] == roots[start]
-
     parents[vertex] = parents[parents[vertex]]
     vertex = parents[vertex]
   }

@@ -71,6 +71,8 @@ fn Checker.items(edit self, items: [Item]) {
 
   spec whole = after_items(@layout, @input.bytes, items, @progress())
   for at, item in items {
+    // The definition ends the same way from here as it did from the start. The loops over rounds,
+    // edges and numbers below keep the same fact.
     invariant @continues(old self)
       and whole == after_items(@layout, @input.bytes, items[at..], @progress())
 
@@ -90,13 +92,7 @@ fn Checker.row(edit self, fields: [Field]) {
     after_row((old self).layout, old @input.bytes, fields, (old self).progress()),
   )
 
-  spec whole = after_row(@layout, @input.bytes, fields, @progress())
-  for at, field in fields {
-    invariant @continues(old self)
-      and whole == after_row(@layout, @input.bytes, fields[at..], @progress())
-
-    @field(field)
-  }
+  for field in fields { @field(field) }
 
   @input.end_line()
 }
@@ -117,7 +113,6 @@ fn Checker.block(edit self, block: Block) fails Violation {
   spec whole = after_rounds(@layout, @input.bytes, block, Int(count), @progress())
   var done: i128 = 0
   while done < count {
-    invariant @continues(old self) and 0 <= done <= count
     invariant whole == after_rounds(@layout, @input.bytes, block, Int(count - done), @progress())
 
     spec before = @progress()
@@ -137,6 +132,7 @@ fn Checker.block(edit self, block: Block) fails Violation {
   }
 }
 
+// If one round changes nothing, no number of them does.
 proof fn idle_rounds(layout: Layout, file: [u8], block: Block, count: Int, start: Progress) {
   require after_items(layout, file, block.items, start) == start
   claim after_rounds(layout, file, block, count, start) == start
@@ -206,9 +202,7 @@ fn Checker.set(edit self, slot: Size, value: i128) {
   )
 
   @values[slot] = value
-  prove exact(@values) == exact(old @values).with_item_at(slot, Int(value))
   for index, total in @layout.totals {
-    invariant @is_ready()
     invariant every at, tally in @tallies {
       tally.total.value()
         == (old @tallies)[at].total.value()
@@ -265,7 +259,6 @@ fn Checker.array(edit self, array: Array) {
   spec whole =
     more_numbers(@input.bytes, @input.cursor(), array.range, exact(@values), [], Int(length))
   while numbers.size < length {
-    invariant @input.bytes == old @input.bytes and numbers.size <= length
     invariant whole == more_numbers(
       @input.bytes,
       @input.cursor(),

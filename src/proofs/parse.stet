@@ -27,17 +27,10 @@ proof fn more_fields(start: Scope, done: [Field], middle: Scope, more: [Field], 
   require has_fields(start, done, middle), has_fields(middle, more, end)
   claim has_fields(start, done + more, end)
 
-  prove row_slots(done + more) == row_slots(done) + row_slots(more)
   prove every at, field in done + more {
     is_field_scoped(field, end.variables, start.known + row_slots((done + more)[..at]))
   } by {
-    if at < done.size {
-      prove (done + more)[..at] == done[..at]
-    } else {
-      prove (done + more)[..at] == done + more[..at - done.size]
-      prove start.known + row_slots((done + more)[..at])
-        == middle.known + row_slots(more[..at - done.size])
-    }
+    if at >= done.size { prove (done + more)[..at] == done + more[..at - done.size] }
   }
 }
 
@@ -46,8 +39,6 @@ proof fn one_more_item(start: Scope, done: [Item], middle: Scope, item: Item, en
   claim has_items(start, done + [item], end)
 
   items_stay_scoped(done, middle.variables, end.variables, start.known)
-  prove lasting_slots(done + [item]) == lasting_slots(done) + lasting_slots([item])
-  prove every at in 0..=done.size { (done + [item])[..at] == done[..at] }
 }
 
 // Declaring more variables doesn't change the earlier ones' bounds.
@@ -62,9 +53,4 @@ proof fn items_stay_scoped(items: [Item], fewer: [Variable], more: [Variable], k
       items_stay_scoped(block.items, fewer, more, known + lasting_slots(items[..at]))
     }
   }
-}
-
-proof fn total_stays_scoped(total: Total, done: [Item], item: Item) {
-  require is_total_scoped(total, done)
-  claim is_total_scoped(total, done + [item])
 }

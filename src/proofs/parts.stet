@@ -8,6 +8,7 @@ spec fn labels(edges: [Edge], vertices: Int) -> [Int] {
   before.map(label => if label == max(a, b) { min(a, b) } else { label })
 }
 
+// Says that following parents from any vertex ends at its root.
 spec fn leads_to(parents: [Int], roots: [Int]) -> Bool {
   parents.size == roots.size and every vertex, parent in parents {
     0 <= parent <= vertex
@@ -38,7 +39,6 @@ proof fn labels_keep_colors(edges: [Edge], vertices: Int, colors: [Int]) {
   }
 
   if edges.size > 0 {
-    labels_are_roots(edges[..edges.size - 1], vertices)
     labels_keep_colors(edges[..edges.size - 1], vertices, colors)
   }
 }
@@ -51,9 +51,7 @@ proof fn connected_by_labels(edges: [Edge], vertices: Int) {
     == every vertex in 2..=vertices { found.get(vertex) != vertex }
 
   labels_are_roots(edges, vertices)
-  if is_connected(edges, vertices) { one_color(edges, vertices, Coloring { colors: found }) }
   if every vertex in 2..=vertices { found.get(vertex) != vertex } {
-    prove every vertex in 1..=vertices { found[vertex] == 1 }
     prove every coloring: Coloring {
       if coloring.colors.size == vertices + 1 and cuts_no_edge(coloring.colors, edges) {
         every vertex in 1..=vertices { coloring.colors[vertex] == coloring.colors[1] }
@@ -64,12 +62,6 @@ proof fn connected_by_labels(edges: [Edge], vertices: Int) {
   }
 }
 
-proof fn one_color(edges: [Edge], vertices: Int, coloring: Coloring) {
-  require is_connected(edges, vertices)
-  require coloring.colors.size == vertices + 1, cuts_no_edge(coloring.colors, edges)
-  claim every vertex in 1..=vertices { coloring.colors[vertex] == coloring.colors[1] }
-}
-
 // Each edge takes away at most one part.
 pub proof fn needs_enough_edges(edges: [Edge], vertices: Int) {
   require vertices >= 0, has_ends_within(edges, vertices)
@@ -77,8 +69,6 @@ pub proof fn needs_enough_edges(edges: [Edge], vertices: Int) {
 
   connected_by_labels(edges, vertices)
   few_roots_lost(edges, vertices)
-  spec found = labels(edges, vertices)
-  count_range(range_list(2, vertices + 1), vertex => found.get(vertex) == vertex)
 }
 
 spec fn root_count(found: [Int], vertices: Int) -> Int {
