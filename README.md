@@ -74,12 +74,19 @@ The exit code is 0 for success, 1 if a test is invalid, and 2 for anything else,
 
 ## What's proved, checked and tested
 Proved:
-- A bound that the parser accepts mentions only variables that were declared before it. Refusing those from a block that has ended is only tested.
-- A number that's accepted is within the bounds that were worked out for it. Reading its digits and working out those bounds are only tested.
-- The searches for a repeated number or edge, and for a number out of order, find one exactly when there is one.
-- A running total is exact, and is marked as over exactly when it's above its limit. Adding every case to it is only tested.
+- The checker calls a file valid exactly when it keeps every limit of the parsed line. That covers spacing and spelling, each range with its arithmetic, lengths and counts, alphabets, sorted and distinct arrays, weights, and each sum over the whole file. It covers graphs too: no loop or repeated edge, connected where asked, and a tree is connected with n - 1 edges. src/validity.stet is the definition. The proof starts after the parser and stops at the verdict, so that the parser reads your line as you meant it, the mistake that's reported and the exit code are only tested.
+- In a line that's accepted, every bound, length, count and weight mentions only values that were read before it, and none from a block that has ended. A sum's term mentions only values that are all known when its last one is read. src/scoping.stet is the definition. That good lines are accepted is only tested.
 - The share of a sum that a generated case is given leaves the amount reserved for each later case. Working out that amount is only tested.
+
+These proofs are about runs that finish. That nothing crashes or hangs is only tested.
 
 Checked on every run: `gen` runs each test through the same validator as `check` before it prints anything, and crashes sooner than print an invalid one. That it can't skip this check is proved.
 
-Only tested: everything else. On about a thousand random lines each, the validator is compared with a separate plain model, and the generator with a brute force, which shows that it finds a test when one exists and that `min` and `max` take the first value to its true extremes. The paragraph is tested by examples, and by changing each number in a line.
+Checked by the compiler: the generator can't read the clock, a file or the system's random numbers. That a seed's test stays the same is tested by examples.
+
+Only tested: everything else. Most of it is tried on 800 to 2,000 random lines with small numbers. They have several values on a row, weights, every operator, bounds and sums of several values, and held values as `--set` gives.
+- The parser and the checker together are compared with a separate plain model, on generated and damaged files.
+- The generator is compared with a brute force, on lines with at most one sum. It finds a test whenever one exists. Without a sum, `min` and `max` take every single number and length to its true extreme, and reach the bound of every array, string and weight.
+- With a sum, the brute force confirms the count of cases: as few as reach the limit, or the most for `many`. The four large kinds reach the limit, or come as close as any file can, unless the term can be negative, the totals skip values, or a size competes with the sum. Those lines, several sums, and sharing a limit evenly have only examples.
+- The paragraph, plain and in LaTeX, is read back and compared with the model, so that each limit is on the right name, on the right side and in the right block.
+- Scripts run contest-sized tests through the built program.

@@ -47,9 +47,19 @@ test "under several sums, there are as few cases as reach one of them" {
   expect numbers(made(line, :max)) == [2, 5, 5, 4, 5]
 }
 
+test "where two sums compete for a value, the first is used up first" {
+  pair = `1 cases { x in 0..9, y in 0..9-x }`
+  expect made("{pair}; sum x <= 8; sum y <= 7", :max) == "8 1\n"
+  expect made("{pair}; sum y <= 7; sum x <= 8", :max) == "2 7\n"
+}
+
 test "a size isn't made smaller for the sake of a sum" {
   expect made("n in 1..3, k in 1..6/n; a[n] in 1..1; sum k <= 6", :max) == "3 2\n1 1 1\n"
   expect made("n, m in 1..10; sum n*m <= 25", :max) == "10 2\n"
+}
+
+test "a negative term earns the generator no credit" {
+  expect numbers(made(`2 cases { x in -9..9 }; sum x <= 5`, :max)) == [5, 0]
 }
 
 test "a sum is still used up where the search for the fewest cases gives up" {
