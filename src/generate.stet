@@ -99,14 +99,10 @@ fn Generator.field(edit self, field: Field, plan: Plan, edit spans: List<Span>) 
   }
 }
 
-// Gives a variable the nearest value to its target that leaves a way to finish.
+// Gives a variable a value, and adds any term that it completes to its total.
 fn Generator.choose(edit self, slot: Size, plan: Plan, edit spans: List<Span>) -> i128 {
   if not solver.narrow(plan.rules, edit spans) { panic("an earlier choice left no solution") }
-  aim = if @size_slots.has(slot) { @kind.sizes } else { @kind.values }
-  usual = solver.nearest(plan.rules, spans, slot, draw.number(aim, spans[slot], edit @rng))
-    else panic("an earlier choice left no solution")
-  value = @better_for_sums(slot, usual, aim, plan, spans) else usual
-
+  value = @value_for(slot, plan, spans)
   spans[slot] = span.point(value)
   @values[slot] = value
   for index, total in @layout.totals {
@@ -116,23 +112,19 @@ fn Generator.choose(edit self, slot: Size, plan: Plan, edit spans: List<Span>) -
   value
 }
 
-// Returns a value that does more to use up the sums, or none to keep the usual one.
-fn Generator.better_for_sums(
-  edit self,
-  slot: Size,
-  usual: i128,
-  aim: Aim,
-  plan: Plan,
-  spans: [Span],
-) -> i128? {
-  if @kind.sizes != :highest or plan.charges.is_empty() { return none }
-  if not @tactics.has(slot) { @tactics[slot] = @tactic(slot, plan) }
+fn Generator.value_for(edit self, slot: Size, plan: Plan, spans: [Span]) -> i128 {
+  aim = if @size_slots.has(slot) { @kind.sizes } else { @kind.values }
+  if @kind.sizes != :highest or plan.charges.is_empty() {
+    return usual_value(slot, aim, plan, spans, edit @rng)
+  }
 
+  if not @tactics.has(slot) { @tactics[slot] = @tactic(slot, plan) }
   match edit @tactics[slot] {
-    :ignore_sums => none
+    :ignore_sums => usual_value(slot, aim, plan, spans, edit @rng)
     :leave_room(reach) => {
-      if reach.suits(usual, spans, @widest) { return none }
-      reach.choose(spans, @widest, open => draw.number(aim, open, edit @rng))
+      usual = usual_value(slot, aim, plan, spans, edit @rng)
+      if reach.suits(usual, spans, @widest) { return usual }
+      reach.choose(spans, @widest, open => draw.number(aim, open, edit @rng)) else usual
     }
     :fewest_cases(reaches) => {
       var counts = List<i128>()
@@ -140,9 +132,15 @@ fn Generator.better_for_sums(
         if reach.choose(spans, @widest, open => open.low) is some(count) { counts.push(count) }
       }
 
-      counts.min()
+      counts.min() else usual_value(slot, aim, plan, spans, edit @rng)
     }
   }
+}
+
+// Returns the nearest value to its aim that leaves a way to finish.
+fn usual_value(slot: Size, aim: Aim, plan: Plan, spans: [Span], edit rng: Rng) -> i128 {
+  solver.nearest(plan.rules, spans, slot, draw.number(aim, spans[slot], edit rng))
+    else panic("an earlier choice left no solution")
 }
 
 fn Generator.tactic(self, slot: Size, plan: Plan) -> Tactic {

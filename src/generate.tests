@@ -58,6 +58,11 @@ test "a size isn't made smaller for the sake of a sum" {
   expect made("n, m in 1..10; sum n*m <= 25", :max) == "10 2\n"
 }
 
+test "the fewest cases are found even where the search for the most would give up" {
+  line = `t in 1..200; t cases { x in 1..2e5, y in x..x+3 }; sum y/x <= 3`
+  expect numbers(made(line, :max)) == [1, 1, 3]
+}
+
 test "a negative term earns the generator no credit" {
   expect numbers(made(`2 cases { x in -9..9 }; sum x <= 5`, :max)) == [5, 0]
 }

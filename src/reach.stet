@@ -140,9 +140,14 @@ fn Goal.ceiling(self, spans: [Span]) -> i128 {
   product
 }
 
+// A search can get stuck ruling out one end of the variable's span, so each end gets a try.
 fn Goal.attempt(edit self, rules: [Rule], slot: Size, spans: [Span]) -> i128? {
-  solver.nearest(rules, spans, slot, spans[slot].high, max_steps) catch _ {
-    @misses = max_misses
-    none
+  for start in [spans[slot].high, spans[slot].low] {
+    return solver.nearest(rules, spans, slot, start, max_steps) catch _ {
+      @misses = max_misses
+      continue
+    }
   }
+
+  none
 }
