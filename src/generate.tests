@@ -63,6 +63,15 @@ test "the fewest cases are found even where the search for the most would give u
   expect numbers(made(line, :max)) == [1, 1, 3]
 }
 
+test "a sum of wide ranges limits the counts around it" {
+  ranges = `t in 1..1e4; t cases { l in 1..1e9, r in l..1e9 }; sum r-l+1 <= 1000`
+  expect numbers(made(ranges, :many))[0] == 1000
+
+  line = `t in 1..5; t cases { n in 1..100; n times { x in 1..2e5, y in x..x+1000 } }; `
+    + `sum y-x+1 <= 2e5`
+  expect made(line, each(Kind.all)) succeeds
+}
+
 test "a negative term earns the generator no credit" {
   expect numbers(made(`2 cases { x in -9..9 }; sum x <= 5`, :max)) == [5, 0]
 }

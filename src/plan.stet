@@ -5,6 +5,7 @@
 // variables, and then one for each total, which holds the budget of the items being planned.
 import ./expression { Expression, Range }
 import ./layout { Field, Graph, Item, Layout }
+import ./linear
 import ./solver { Rule }
 
 // The rules for a list of items, including those of the blocks among them.
@@ -69,11 +70,14 @@ fn Plan.add_budgets(edit self, layout: Layout) {
       share = :binary(:divide, share, :binary(:greatest, count, :number(1)))
     }
 
-    @rules.push(Rule {
-      guards: charge.counts,
-      lesser: layout.totals[charge.total].term,
-      greater: share,
-    })
+    term = layout.totals[charge.total].term
+    @rules.push(Rule { guards: charge.counts, lesser: term, greater: share })
+
+    // This follows from the other rules, but saves the solver from trying every value to see it.
+    apparent = term.span(layout.variables.map(variable => variable.span)).low
+    if linear.floor(term, layout.variables) is some(least) and least > max(apparent, 0) {
+      @rules.push(Rule { guards: charge.counts, lesser: :number(least), greater: share })
+    }
   }
 }
 

@@ -1,0 +1,55 @@
+// Finds a floor under a formula whose variables bound each other.
+//
+// Spans alone can't show that r-l+1 is at least 1 when r is in l..1e9, and the solver would have to
+// try each l to find out. Putting r's lower bound in its place cancels l at once.
+import ./expression { Expression }
+import ./layout { Variable }
+import ./span { Span }
+
+// A constant plus a multiple of each variable.
+type Form { constant: i128, factors: List<i128> }
+
+type Overflow {}
+
+// Returns a number that the formula is never below, or none if working it out would overflow.
+pub fn floor(formula: Expression, variables: [Variable]) -> i128? {
+  spans = variables.map(variable => variable.span)
+  var form = Form { constant: 0, factors: List.filled(variables.size, i128(0)) }
+  {
+    form.add(formula, 1, spans)
+
+    // A bound mentions only earlier variables, so each is replaced just once.
+    for slot, variable in reverse variables {
+      factor = replace(edit form.factors[slot], 0)
+      form.add(if factor > 0 { variable.range.low } else { variable.range.high }, factor, spans)
+    }
+  } catch Overflow(_) {
+    return none
+  }
+
+  form.constant
+}
+
+// Adds a multiple of a formula. A part that isn't linear counts as the least that it could add.
+fn Form.add(edit self, formula: Expression, factor: i128, spans: [Span]) fails Overflow {
+  match formula {
+    :variable(slot) => @factors[slot] = @factors[slot].checked_add(factor) else fail Overflow {}
+    :binary(:add, left, right) => {
+      @add(left, factor, spans)
+      @add(right, factor, spans)
+    }
+    :binary(:subtract, left, right) => {
+      @add(left, factor, spans)
+      @add(right, times(factor, -1), spans)
+    }
+    :binary(:multiply, :number(by), other) | :binary(:multiply, other, :number(by)) =>
+      @add(other, times(factor, by), spans)
+    else => {
+      Span { low, high } = formula.span(spans)
+      least = times(factor, if factor > 0 { low } else { high })
+      @constant = @constant.checked_add(least) else fail Overflow {}
+    }
+  }
+}
+
+fn times(left: i128, right: i128) -> i128 { left.checked_mul(right) else fail Overflow {} }
