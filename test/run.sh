@@ -29,3 +29,13 @@ expect_text err 'no such file or folder'
 
 expect_exit 0 "$PROGRAM" --help
 expect_text out usage
+
+# Output that's lost is an ordinary failure, whichever command wrote it.
+to_full_disk() { "$PROGRAM" "$@" > /dev/full; }
+if [ -c /dev/full ]; then
+  expect_exit 2 to_full_disk gen "$line"
+  expect_exit 2 to_full_disk words "$line"
+  expect_exit 2 to_full_disk check "$line" good
+  expect_exit 2 to_full_disk check "$line" bad
+  expect_text err 'the disk is full'
+fi
