@@ -28,5 +28,5 @@
 - Where two sums compete for a value, the one that's written first is used up first.
 - The search for values that use up a sum is cut short on tightly tied wide ranges, such as `r in l..min(l+5, 1e9)`. The test is still valid, but may have more cases than it needs, or fall short of the limit.
 - If nested blocks with the same wording end together, the paragraph names each: "After the 2 groups of lines, and the 2 groups of lines around that".
-- `gen` exits with 0 if its reader stops early, as `head` does.
+- A reader that stops early, as `head` does, doesn't change the exit code.
 - A count of vertices has to stay within 10^18. Blocks nest up to 100 deep, and arithmetic up to 200.

@@ -54,6 +54,8 @@ fn main() -> u8 {
 }
 
 fn run(command: Command) -> u8 {
+  claim never uses Console except [print]
+
   match command {
     :check(line, files) => check_all(read_layout(line), files)
     :gen(line, options) => {
@@ -61,7 +63,8 @@ fn run(command: Command) -> u8 {
       0
     }
     :words(line, wording) => {
-      Console.print(words.paragraph(read_layout(line), if wording.latex { :latex } else { :plain }))
+      paragraph = words.paragraph(read_layout(line), if wording.latex { :latex } else { :plain })
+      print("{paragraph}\n")
       0
     }
   }
@@ -98,10 +101,14 @@ fn print_test(layout: Layout, options: Generating) {
     }
   }
 
-  io.write_stdout(file) catch e {
+  print(file)
+}
+
+fn print(output: [u8]) {
+  io.write_stdout(output) catch e {
     // A reader that has seen enough, such as head, isn't a failure.
     if e.reason != :closed {
-      fail Refused { message: "the test wasn't written in full: {e}" }
+      fail Refused { message: "the output wasn't written in full: {e}" }
     }
   }
 }
@@ -137,4 +144,4 @@ fn check(layout: Layout, name: Str, path: Path?) -> u8 {
 }
 
 // A verdict can quote a file's name and contents, so its control characters are escaped.
-fn print_verdict(verdict: Str) { Console.print("{system.unquoted_line(verdict)}") }
+fn print_verdict(verdict: Str) { print("{system.unquoted_line(verdict)}\n") }
