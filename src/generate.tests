@@ -82,6 +82,24 @@ test "a sum is still used up where the search for the fewest cases gives up" {
   expect found[1..].chunks(2).map(pair => pair[1] - pair[0] + 1).sum() == 200
 }
 
+test "values that are tied closely across wide ranges still get a test" {
+  triangle = "a in 1..1e9, b in a+1..1e9, c in b+1..min(a+b-1, 1e9)"
+  expect made(triangle, :min) == "2 3 4\n"
+
+  window = "n in 1..1e5, l in 1..1e9, r in l..min(l+1000, 1e9); a[n] distinct in l..r"
+  expect numbers(made(window, :max))[..3] == [1001, 999_999_000, 1_000_000_000]
+
+  areas = `t in 1..1e4; t cases { x, y in 1..1e9, u in x..1e9, v in y..1e9 }; `
+    + `sum (u-x+1)*(v-y+1) <= 100`
+  expect numbers(made(areas, :many))[0] == 100
+  expect made(each(triangle, window, areas), each(Kind.all)) succeeds
+}
+
+test "closely tied values reach a sum with as few cases as they can" {
+  line = `t in 1..1e4; t cases { l in 1..1e9, r in l..min(l+5, 1e9) }; sum r-l+1 <= 200`
+  expect numbers(made(line, each(Kind.large, :edge, :max)))[0] == 34
+}
+
 test "an early case leaves enough for those after it" {
   expect numbers(made(`4 cases { n in 3..99 }; sum n <= 20`, :max)) == [11, 3, 3, 3]
   expect numbers(made(`2 cases { 2 times { n in 3..99 } }; sum n <= 20`, :max)) == [11, 3, 3, 3]
