@@ -76,7 +76,7 @@ test "a negative term earns the generator no credit" {
   expect numbers(made(`2 cases { x in -9..9 }; sum x <= 5`, :max)) == [5, 0]
 }
 
-test "a sum is still used up where the search for the fewest cases gives up" {
+test "closely tied values use up a sum" {
   line = `t in 1..50; t cases { l in 1..1e9, r in l..min(l+5, 1e9) }; sum r-l+1 <= 200`
   found = numbers(made(line, each(Kind.large, :many, :edge, :max)))
   expect found[1..].chunks(2).map(pair => pair[1] - pair[0] + 1).sum() == 200

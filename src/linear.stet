@@ -13,6 +13,11 @@ type Overflow {}
 
 // Returns a number that the formula is never below, or none if working it out would overflow.
 pub fn floor(formula: Expression, variables: [Variable]) -> i128? {
+  if formula is :binary(:multiply, left, right) {
+    (a, b) = (try floor(left, variables), try floor(right, variables))
+    if min(a, b) >= 0 { return a.checked_mul(b) }
+  }
+
   spans = variables.map(variable => variable.span)
   var form = Form { constant: 0, factors: List.filled(variables.size, i128(0)) }
   {

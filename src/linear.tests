@@ -10,5 +10,6 @@ test floor_of {
   "r in 1..1e9, l in 1..r-2", "3*(r-l)"                      => 6
   "a in 1..9, b in a..9, c in b+1..20", "c-a"                => 1
   "l in 2..9, r in l..9", "r-l*l"                            => -79
+  "l in 1..9, r in l+1..9", "(r-l+1)*(r-l+2)"                => 6
   "a in 0..1, b in a*1e30..1e30, c in 0..0", "c*1e30*1e30+b" => none
 }

@@ -98,6 +98,8 @@ test "gen prints nothing when it can't make a test" with scenarios {
     expect run_command("gen 'a[1e6] in 1..9' --max-mb 1")
       == refusal("the test would be over 1 MB: limit a sum, or raise --max-mb")
     expect run_command("gen 'l in 1..1e18, r in l..1e18; a[2] distinct in r..l'")
+      == refusal("found no test that keeps all of these limits")
+    expect run_command("gen 'l in 1..1e9, r in l+1..max(l, l)'")
       == refusal("gave up looking for values that keep all of these limits, which may conflict")
   })
 }

@@ -2,6 +2,7 @@
 //
 // The state is a span for each variable. Each rule narrows the spans to what it might allow, and
 // when that isn't enough to decide, one span is split and each part is tried in turn.
+import ./elimination
 import ./expression { Expression }
 import ./span { Span }
 
@@ -52,10 +53,7 @@ pub fn narrow(rules: [Rule], edit spans: List<Span>) -> Bool {
   for _ in 0..max_rounds {
     before = copy spans
     for rule in rules {
-      if rule.guards.any(guard => guard.span(spans).low < 1) or rule.always_holds(spans) {
-        continue
-      }
-
+      if not rule.is_undecided(spans) { continue }
       if rule.is_broken(spans) { return false }
 
       for slot in rule.slots() {
@@ -74,31 +72,50 @@ type Lead { slot: Size, is_rising: Bool }
 
 // Returns spans within which every rule holds. The lead's is the first value that has a solution.
 fn search(rules: [Rule], start: [Span], lead: Lead?, max_steps: Int) -> List<Span>? {
-  var pending: List<List<Span>> = [copy start]
+  var pending: List<List<Span>> = [copy start], has_backtracked = false
   for _ in 0..max_steps {
     var spans = try pending.pop()
-    if not narrow(rules, edit spans) { continue }
-
-    if lead is some(first) and not spans[first.slot].is_point() {
-      split(spans, first, edit pending)
+    if not narrow(rules, edit spans) {
+      has_backtracked = true
       continue
     }
 
-    // Only a variable of an undecided rule is split, so that the others don't multiply the work.
-    open = rules.first_where(rule => not rule.always_holds(spans)) else return spans
-    if open.slots().first_where(slot => not spans[slot].is_point()) is some(slot) {
-      split(spans, Lead { slot, is_rising: true }, edit pending)
+    next = next_to_split(rules, spans, lead) else return spans
+
+    // Combining the rules is slow, and most searches end without a wrong turn.
+    if has_backtracked {
+      spans[next.slot] = narrowed_together(rules, spans, next.slot) else continue
     }
+
+    split(spans, next, edit pending)
   }
 
   fail GaveUp {}
+}
+
+// Returns none if the search is over.
+fn next_to_split(rules: [Rule], spans: [Span], lead: Lead?) -> Lead? {
+  if lead is some(first) and not spans[first.slot].is_point() { return first }
+
+  // Only a variable of an undecided rule is split, so that the others don't multiply the work.
+  open = try rules.first_where(rule => not rule.always_holds(spans))
+
+  // If they all have their values, the rule is broken, and the next narrowing will see that.
+  slots = open.slots()
+  slot = slots.first_where(each => not spans[each].is_point()) else slots[0]
+  Lead { slot, is_rising: true }
+}
+
+fn narrowed_together(rules: [Rule], spans: [Span], slot: Size) -> Span? {
+  undecided = rules.filter(rule => rule.is_undecided(spans))
+  elimination.narrowed(undecided.map(rule => (rule.lesser, rule.greater)), spans, slot)
 }
 
 // Pushes the two halves of a span, and last its leading value, which is usually a solution.
 fn split(spans: [Span], lead: Lead, edit pending: List<List<Span>>) {
   Span { low, high } = spans[lead.slot]
   middle = (low + high).floor_div(2)
-  parts = if lead.is_rising {
+  parts = if lead.is_rising or low == high {
     [Span { low: middle + 1, high }, Span { low: low + 1, high: middle }, span.point(low)]
   } else {
     [Span { low, high: middle }, Span { low: middle + 1, high: high - 1 }, span.point(high)]
@@ -110,6 +127,11 @@ fn split(spans: [Span], lead: Lead, edit pending: List<List<Span>>) {
     next[lead.slot] = part
     pending.push(next)
   }
+}
+
+// Returns true if the rule surely applies, and might be broken.
+fn Rule.is_undecided(self, spans: [Span]) -> Bool {
+  @guards.all(guard => guard.span(spans).low >= 1) and not @always_holds(spans)
 }
 
 fn Rule.always_holds(self, spans: [Span]) -> Bool {

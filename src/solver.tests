@@ -50,6 +50,11 @@ test "the search agrees with trying every value" {
     target = rng.between(Int(spans[slot].low), Int(spans[slot].high))
     expected = possible.filter(value => value >= target).min() else possible.max()
     expect nearest(rules, spans, slot, target) == expected
+
+    // The search only combines the rules after a wrong turn, so that's tried here every time.
+    combined = narrowed_together(rules, spans, slot)
+    expect possible.all(value => combined?.has(value) == true)
+
     if solve(rules, spans) is some(values) {
       expect holds(rules, values)
     } else {
@@ -70,8 +75,15 @@ test "a wide span takes few steps" {
   expect nearest([square, below], [wide(), wide()], 0, wide().high) == 1_000_000
 }
 
-test "a hopeless search gives up" {
+test "rules that contradict each other are seen to, however wide the spans" {
   below = Rule { lesser: :binary(:add, :variable(0), :number(1)), greater: :variable(1) }
   above = Rule { lesser: :variable(1), greater: :variable(0) }
-  expect solve([below, above], [wide(), wide()]) fails GaveUp {}
+  expect solve([below, above], [wide(), wide()]) is none
+}
+
+test "a hopeless search gives up" {
+  product = Expression.binary(:multiply, :variable(0), :variable(1))
+  reversed = Expression.binary(:multiply, :variable(1), :variable(0))
+  above = Rule { lesser: :binary(:add, product, :number(1)), greater: reversed }
+  expect solve([above], [wide(), wide()], 1000) fails GaveUp {}
 }
