@@ -114,6 +114,21 @@ test "a large test has the largest sizes, but values that vary" {
   expect Set.of(found.map(file => file[2])).size > 10 and Set.of(found[0]).size > 50
 }
 
+test "no value keeps a length from its greatest in a large test" {
+  kind = each(Kind.large, :many, :edge, :max)
+  expect numbers(made("l in 1..500, r in l..500; a[r-l+1] in 1..9", kind)).size == 2 + 500
+  expect numbers(made("l in 1..1e9, r in l..min(l+99, 1e9); a[r-l+1] in 1..9", kind)).size
+    == 2 + 100
+  expect numbers(made("n in 1..500, k in 0..n; a[n-k] in 1..9", kind))[..2] == [500, 0]
+  expect numbers(made("k in 0..500, n in 0..500-k; a[n] in 1..9", kind))[..2] == [0, 500]
+  expect numbers(made("k in 1..1e9, n in 1..50; a[n] in 1..9; sum n*k <= 1000", kind))[..2]
+    == [20, 50]
+}
+
+test "no value keeps a length from its least in the smallest test" {
+  expect made("k in 1..500; a[501-k] in 1..9", :min) == "500\n1\n"
+}
+
 test "a small test is small enough for a brute force" {
   file = made(`t in 1..1e4; t cases { n in 1..2e5; a[n] in -1e9..1e9 }`, :small, each(0..10))
   expect numbers(file).all(number => -8 <= number <= 9)
