@@ -1,23 +1,16 @@
 // Compares the generator with a brute force, on random lines.
 import ./invent { Inventor, generated }
 import ./kind { Kind }
+import ./measure { Ruler, names_in }
 import ./model { Model, Part }
 import ./parse
 import ./search { Search, rising_names }
-
-fn reads(parts: [Part], name: Str) -> Bool {
-  parts.any(part => match part {
-    :row(entries) => entries.any(entry => entry.name() == name)
-    :repeated(_, _, inner) => reads(inner, name)
-    else => false
-  })
-}
 
 fn counts_cases_of(parts: [Part], name: Str, summed: Str) -> Bool {
   parts.any(part => {
     :repeated(count, word, inner) = part else return false
     is_count = word == "cases" and rising_names(count).has(name)
-    reads(inner, summed) and (is_count or counts_cases_of(inner, name, summed))
+    names_in(inner).has(summed) and (is_count or counts_cases_of(inner, name, summed))
   })
 }
 
@@ -26,21 +19,26 @@ fn counts_cases_of(parts: [Part], name: Str, summed: Str) -> Bool {
 fn expected_first(model: Model, kind: Kind) -> Int? {
   :row(opening) = model.parts[0] else panic("a model begins with a row")
   name = opening[0].name()
+  rest = [Part.row(opening[1..])] + model.parts[1..]
   var search = Search(model), reaches = Map<Int, Int>()
-  for value, outcome in search.choices(opening[0], [Part.row(opening[1..])] + model.parts[1..]) {
+  for value, outcome in search.choices(opening[0], rest) {
     if (try outcome.least()) <= search.limit {
       reaches[value] = min(try outcome.most(), search.limit)
     }
+  }
+
+  counts_cases = model.sums.first() is some(sum) and counts_cases_of(model.parts, name, sum.last)
+  wants_few = counts_cases and kind is not :min | :many
+  if not wants_few {
+    sizing = Ruler(model, kind).best_values(edit search, opening[0], rest, search.limit)
+    reaches.retain((value, _) => sizing.has(value))
   }
 
   if kind == :min { return reaches.keys().min() }
 
   best = try reaches.values().max()
   reaching = reaches.keys().filter(value => reaches[value] == best)
-  if kind != :many and best > 0 and counts_cases_of(model.parts, name, model.sums[0].last) {
-    return reaching.min()
-  }
-
+  if wants_few and best > 0 { return reaching.min() }
   if search.sizes.has(name) { reaches.keys().max() } else { reaching.max() }
 }
 
@@ -66,7 +64,7 @@ test "a test is found whenever one exists, and min and max reach the first value
   expect possible_lines > 50 and impossible_lines > 3
 }
 
-test "without a sum, min and max take every value to its true extreme" {
+test "without a sum, min and max take every size, and then every value, to its true extreme" {
   var inventor = Inventor(each(30..38))
   var checked = 0
   for seed in 0..100 {
@@ -86,7 +84,7 @@ test "without a sum, min and max take every value to its true extreme" {
         }
       }
 
-      expect (about, values) == (about, search.extreme_values(model.parts, kind == :max))
+      expect (about, values) == (about, Ruler(model, kind).extreme_values(edit search, model.parts))
       checked += judge.readings.size
     }
   }
@@ -114,7 +112,10 @@ test "the large kinds use up a sum, with as few cases as reach it, or for many t
       }
 
       file = made else continue
-      if not outcome.is_smooth { continue }
+      if not outcome.is_smooth or Ruler(model, kind).competes_with_sum(edit search, model.parts) {
+        continue
+      }
+
       expected = min(outcome.most() else panic("a valid file exists"), limit)
       expect (about, model.judged(file)?.totals[0]) == (about, expected)
       if expected == limit { used_up += 1 } else { out_of_reach += 1 }

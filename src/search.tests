@@ -68,7 +68,7 @@ fn just(total: Int) -> Outcome { Outcome { totals: Set.of([total]) } }
 pub fn Outcome.least(self) -> Int? { @totals.keys().min() }
 pub fn Outcome.most(self) -> Int? { @totals.keys().max() }
 
-fn Search.value(self, bound: Bound) -> Int { bound.value(@values) }
+pub fn Search.value(self, bound: Bound) -> Int { bound.value(@values) }
 
 fn Search.added(self, first: Outcome, second: Outcome) -> Outcome {
   var totals = Set<Int>()
@@ -127,21 +127,31 @@ fn Search.entry_outcome(edit self, entry: Entry, rest: [Part]) -> Outcome {
   whole
 }
 
-// Returns the outcome of each value of a number or a string's length that leaves a valid file, from
-// the least up.
-pub fn Search.choices(edit self, entry: Entry, rest: [Part]) -> Map<Int, Outcome> {
+// Returns the values that a number or a string's length may have, from the least up.
+pub fn Search.allowed(self, entry: Entry) -> List<Int> {
   (low, high) = match entry {
     :scalar(_, from, to) => (@value(from), @value(to))
     :letters(_, from, to) => (max(@value(from), 0), @value(to))
     :list(_, _, _, _, _) => panic("a list has no one value")
   }
 
-  name = entry.name()
+  List
+    .filled_by(max(high - low + 1, 0), step => low + step)
+    .filter(value => (@pins.get(entry.name()) else value) == value)
+}
+
+// Gives a name its value, and returns what that adds to the sum.
+pub fn Search.assign(edit self, name: Str, value: Int) -> Int {
+  @values[name] = value
+  if @sum is some(sum) and sum.last == name { @value(sum.term) } else { 0 }
+}
+
+// Returns the outcome of each value of a number or a string's length that leaves a valid file, from
+// the least up.
+pub fn Search.choices(edit self, entry: Entry, rest: [Part]) -> Map<Int, Outcome> {
   var found = Map<Int, Outcome>()
-  for value in low..=high {
-    if (@pins.get(name) else value) != value { continue }
-    @values[name] = value
-    term = if @sum is some(sum) and sum.last == name { @value(sum.term) } else { 0 }
+  for value in @allowed(entry) {
+    term = @assign(entry.name(), value)
     after = @outcome(rest)
     outcome = @added(Outcome { totals: Set.of([max(term, 0)]), is_smooth: term >= 0 }, after)
     if outcome.totals.size == 0 { continue }
@@ -151,26 +161,4 @@ pub fn Search.choices(edit self, entry: Entry, rest: [Part]) -> Map<Int, Outcome
   }
 
   found
-}
-
-// Returns each value of the file in which every value, in turn, is the least that leaves a valid
-// file, or the greatest. It ignores sums.
-pub fn Search.extreme_values(edit self, parts: [Part], is_greatest: Bool) -> List<(Text, Int)> {
-  part = parts.first() else return []
-  var rest = copy parts[1..], found = List<(Text, Int)>()
-  if part is :repeated(count, _, inner) {
-    for _ in 0..@value(count) { found.append(@extreme_values(inner, is_greatest)) }
-  }
-
-  if part is :row(entries) and entries.first() is some(entry) {
-    rest.insert(0, :row(entries[1..]))
-    if entry is not :list(_, _, _, _, _) {
-      possible = @choices(entry, rest).keys()
-      value = possible[if is_greatest { possible.size - 1 } else { 0 }]
-      @values[entry.name()] = value
-      found.push((entry.name(), value))
-    }
-  }
-
-  found + @extreme_values(rest, is_greatest)
 }
