@@ -25,8 +25,9 @@
 - A range that can never hold a number is rejected, even in a block that may be repeated 0 times.
 - The generator only picks a count of rounds that would also work if they were all alike. So with two sums that pull against each other, it can report that it found no test though one exists.
 - Under several sums, `large`, `edge` and `max` have as few cases as reach one of the limits. If a limit is out of reach, they have as few as come closest.
+- Where two lengths or counts compete, the one whose values have all been read first goes to its extreme first. One in a block that's repeated 0 times counts as 0.
 - Where two sums compete for a value, the one that's written first is used up first.
-- The search for values that use up a sum can be cut short where wide ranges are tied by products or powers. The test is still valid, but may have more cases than it needs, or fall short of the limit.
+- The search for values that use up a sum, or take a length to its extreme, can be cut short where wide ranges are tied by products or powers. The test is still valid, but may have more cases than it needs, or fall short of the limit or the extreme.
 - If nested blocks with the same wording end together, the paragraph names each: "After the 2 groups of lines, and the 2 groups of lines around that".
 - A reader that stops early, as `head` does, doesn't change the exit code.
 - A count of vertices has to stay within 10^18. Blocks nest up to 100 deep, and arithmetic up to 200.

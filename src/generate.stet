@@ -5,6 +5,7 @@ import ./kind { Kind }
 import ./layout { Array, Block, Field, Graph, Item, Layout, Word }
 import ./plan { Plan, budget_slot }
 import ./reach { Reach }
+import ./room { Room }
 import ./solver
 import ./span { Span }
 import ./validate
@@ -24,6 +25,7 @@ type Generator {
   size_slots: Set<Size>,
   bulk_slots: Set<Size>,
   tactics: Map<Size, Tactic> = Map(),  // A variable's is worked out when it's first read.
+  rooms: Map<Size, Room> = Map(),      // So is its room, if it needs one.
   widest: List<Span>,                  // The span of each slot before anything has been chosen.
   values: List<i128>,                  // The latest value of each variable.
   spent: List<i128>,                   // What has been added to each total.
@@ -112,13 +114,26 @@ fn Generator.choose(edit self, slot: Size, plan: Plan, edit spans: List<Span>) -
   value
 }
 
+// The count of cases comes first, then the lengths, then the sums, and last the variable's own aim.
 fn Generator.value_for(edit self, slot: Size, plan: Plan, spans: [Span]) -> i128 {
-  aim = if @size_slots.has(slot) { @kind.sizes } else { @kind.values }
-  if @kind.sizes != :highest or plan.charges.is_empty() {
-    return usual_value(slot, aim, plan, spans, edit @rng)
+  if not @tactics.has(slot) {
+    tactic = @tactic(slot, plan)
+    if tactic is not :fewest_cases(_) and Room.of(@layout, plan, slot, @kind) is some(room) {
+      @rooms[slot] = room
+    }
+
+    @tactics[slot] = tactic
   }
 
-  if not @tactics.has(slot) { @tactics[slot] = @tactic(slot, plan) }
+  if not @rooms.has(slot) { return @aimed_value(slot, plan, spans) }
+
+  held = @rooms[slot].hold(spans)
+  value = @aimed_value(slot, plan, held[..spans.size])
+  @rooms[slot].nearest(held, value)
+}
+
+fn Generator.aimed_value(edit self, slot: Size, plan: Plan, spans: [Span]) -> i128 {
+  aim = if @size_slots.has(slot) { @kind.sizes } else { @kind.values }
   match edit @tactics[slot] {
     :ignore_sums => usual_value(slot, aim, plan, spans, edit @rng)
     :leave_room(reach) => {
@@ -144,6 +159,8 @@ fn usual_value(slot: Size, aim: Aim, plan: Plan, spans: [Span], edit rng: Rng) -
 }
 
 fn Generator.tactic(self, slot: Size, plan: Plan) -> Tactic {
+  if @kind.sizes != :highest { return :ignore_sums }
+
   ahead = plan.charges
     .filter(charge => @layout.totals[charge.total].last_slot >= slot)
     .sorted_by(charge => charge.total)

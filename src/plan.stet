@@ -12,11 +12,28 @@ import ./solver { Rule }
 pub data Plan {
   rules: List<Rule> = [],
   charges: List<Charge> = [],
+  lengths: List<Length> = [],
   blocks: Map<Size, Plan> = Map(),  // These are keyed by the block's position among the items.
 }
 
 // A total that the items add to, and the counts of the blocks between them and its term.
 pub data Charge { total: Size, counts: List<Expression> }
+
+// The length of an array or a string, or a count of rounds, vertices or edges.
+pub data Length {
+  amount: Expression,
+  counts: List<Expression> = [],  // These are of the blocks between the items and it.
+  counts_summed_cases: Bool = false,
+}
+
+pub fn Length.slots(self) -> List<Size> {
+  @counts.flat_map(count => count.slots()) + @amount.slots()
+}
+
+// Returns true if the length isn't a fixed number, and isn't settled before a variable is read.
+pub fn Length.is_open_at(self, slot: Size) -> Bool {
+  not @amount.slots().is_empty() and @slots().any(other => other >= slot)
+}
 
 pub fn budget_slot(layout: Layout, total: Size) -> Size { layout.variables.size + total }
 
@@ -53,6 +70,12 @@ fn limits_of(layout: Layout, items: [Item]) -> Plan {
           plan.charges.push(Charge { ..charge, counts: [block.count] + charge.counts })
         }
 
+        counts_summed_cases = block.is_cases and not inner.charges.is_empty()
+        plan.lengths.push(Length { amount: block.count, counts_summed_cases })
+        for length in inner.lengths {
+          plan.lengths.push(Length { ..length, counts: [block.count] + length.counts })
+        }
+
         inner.add_budgets(layout)
         plan.blocks[index] = inner
       }
@@ -84,8 +107,13 @@ fn Plan.add_budgets(edit self, layout: Layout) {
 fn Plan.add_field(edit self, layout: Layout, field: Field) {
   match field {
     :number(slot) => @add_variable(layout, slot)
-    :word(word) => @add_variable(layout, word.length_slot)
+    :word(word) => {
+      @add_variable(layout, word.length_slot)
+      Range { low, high } = layout.variables[word.length_slot].range
+      @lengths.push(Length { amount: if low == high { low } else { :variable(word.length_slot) } })
+    }
     :array(array) => {
+      @lengths.push(Length { amount: array.length })
       @add_at_least(array.length, 0)
       @add_room(
         array.range,
@@ -109,8 +137,10 @@ fn Plan.add_graph(edit self, graph: Graph) {
   @add_at_least(graph.vertices, 0)
   @add_at_least(graph.edges, 0)
   if graph.weights is some(range) { @add_room(range, graph.edges, :number(1)) }
+  @lengths.push(Length { amount: graph.vertices })
   if graph.kind == :tree { return }
 
+  @lengths.push(Length { amount: graph.edges })
   others = Expression.binary(:subtract, graph.vertices, :number(1))
   pairs = Expression.binary(:divide, :binary(:multiply, graph.vertices, others), :number(2))
   @rules.push(Rule { lesser: graph.edges, greater: pairs })

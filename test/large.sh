@@ -41,3 +41,11 @@ for kind in large many edge max; do
   expect_equal "$(awk 'NR > 1 { sum += $2 - $1 + 1 } END { print sum }' ranges)" 10000000 \
     "the sum of r-l+1 for $kind"
 done
+
+# Each large kind fills arrays whose lengths come from two closely tied values.
+line='t in 1..1e4; t cases { l in 1..1e9, r in l..min(l+1e5, 1e9); a[r-l+1] in 1..9 }; sum r-l+1 <= 2e5'
+for kind in large many edge max; do
+  "$PROGRAM" gen "$line" --kind "$kind" > arrays
+  expect_equal "$(awk 'NR > 1 && NR % 2 == 1 { sum += NF } END { print sum }' arrays)" 200000 \
+    "the numbers in the arrays for $kind"
+done

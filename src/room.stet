@@ -1,0 +1,122 @@
+// Finds the values of a variable that let the lengths and counts after it go to their extremes.
+//
+// A variable's own extreme can be the wrong one, as the greatest l is for an array of r-l+1
+// numbers. So each length gets a target, in a slot after the plan's. The targets are pushed as far
+// as they go, one at a time, in the order that their lengths' values are read.
+import ./expression { Expression }
+import ./kind { Kind }
+import ./layout { Layout }
+import ./plan { Length, Plan }
+import ./solver { Rule }
+import ./span { Span }
+
+// These searches can run for every line of a file, so they give up much sooner than the others.
+const max_steps = 500
+
+pub type Room {
+  slot: Size,
+  is_rising: Bool,
+  rules: List<Rule>,
+  lengths: List<Length>,
+  reachable: Size,  // The search has never given up on this many of the first lengths.
+
+  // The rounds of a block often begin alike, so the latest spans are kept, with what they gave.
+  latest: (List<Span>, List<Span>)? = none,
+}
+
+// Returns none if the kind's usual value for the variable can't hold back any length.
+pub fn Room.of(layout: Layout, plan: Plan, slot: Size, kind: Kind) -> Room? {
+  if kind.sizes is not :lowest | :highest { return none }
+
+  lengths = plan.lengths
+    .filter(length => length.is_open_at(slot) and not (kind.packs and length.counts_summed_cases))
+    .sorted_by(length => length.amount.slots().max() else 0)
+  first = try lengths.first()
+  if first.counts.is_empty() and ends_with_rise(first.amount, slot) { return none }
+
+  is_tied = lengths.any(length => length.slots().has(slot)) or plan.rules.any(rule => {
+    rule.slots().has(slot) and rule.slots().any(other => slot < other < layout.variables.size)
+  })
+
+  if not is_tied { return none }
+
+  is_rising = kind.sizes == :highest
+  var rules = copy plan.rules
+  for index, length in lengths {
+    target = Expression.variable(layout.variables.size + layout.totals.size + index)
+    rules.append(target_rules(target, length, is_rising))
+  }
+
+  Room { slot, is_rising, rules, reachable: lengths.size, lengths }
+}
+
+// Returns true if a formula is the variable itself, give or take values that were read before it.
+fn ends_with_rise(formula: Expression, slot: Size) -> Bool {
+  match formula {
+    :variable(other) => other == slot
+    :binary(:add | :subtract, left, right) =>
+      ends_with_rise(left, slot) and right.slots().all(other => other < slot)
+    else => false
+  }
+}
+
+// A length in a block that's repeated 0 times counts as 0.
+fn target_rules(target: Expression, length: Length, is_rising: Bool) -> List<Rule> {
+  if not is_rising {
+    return [Rule { guards: length.counts, lesser: length.amount, greater: target }]
+  }
+
+  length.counts.map(count => Rule { guards: [target], lesser: :number(1), greater: count })
+    + [Rule { guards: [target], lesser: target, greater: length.amount }]
+}
+
+// Returns the spans, with the variable's cut down to the least and the greatest value that suit,
+// and then the targets. Once the search has given up on every length, any value suits.
+pub fn Room.hold(edit self, spans: [Span]) -> List<Span> {
+  if @reachable == 0 { return spans }
+  if @latest is some((before, held)) and before == spans { return held }
+
+  var held = @with_targets(spans)
+  Span { low, high } = spans[@slot]
+  {
+    held[@slot] = Span { low: @closest(held, low), high: @closest(held, high) }
+  } catch _ {
+    @reachable = 0
+  }
+
+  @latest = (spans, held)
+  held
+}
+
+// Returns the nearest value that suits, given what `hold` returned. They needn't all be together,
+// as they aren't for a product.
+pub fn Room.nearest(self, held: [Span], value: i128) -> i128 {
+  if @reachable == 0 or value == held[@slot].low or value == held[@slot].high { return value }
+  @closest(held, value) catch _ { held[@slot].low }
+}
+
+fn Room.closest(self, held: [Span], value: i128) -> i128 {
+  solver.nearest(@rules, held, @slot, value, max_steps) else panic("the targets have been reached")
+}
+
+// Each target starts where it asks for nothing, and stays there if it can't do better.
+fn Room.with_targets(edit self, spans: [Span]) -> List<Span> {
+  longest = @lengths.map(length => max(length.amount.span(spans).high, 0))
+  var held = spans + longest.map(most => span.point(if @is_rising { 0 } else { most }))
+  for index in 0..@reachable {
+    target = spans.size + index
+    var open = copy held
+    open[target] = Span { low: i128(Int(@is_rising)), high: longest[index] }
+    if open[target].is_empty() { continue }
+
+    extreme = if @is_rising { longest[index] } else { 0 }
+    found = solver.nearest(@rules, open, target, extreme, max_steps) catch _ {
+      @reachable = index
+      break
+    }
+
+    if found is some(amount) { held[target] = span.point(amount) }
+  }
+
+  held
+}
