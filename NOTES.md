@@ -5,6 +5,9 @@
 - "A generated case" is taken to be a whole test file, which may hold many test cases.
 - The spec doesn't say how strict a check is. It's as strict as a judge's validator, down to each space and line ending.
 - One test can't always reach both a size's bound and a sum's limit. The large kinds favor the size, so `n, m in 1..10; sum n*m <= 25` gets 10 and 2, and not 5 and 5.
+- Should each of several sums get a test that reaches it with few cases? Under `sum n <= 2e5; sum m <= 1e6`, with both up to 2e5, `max` stops at one case. Only `many`, or `--set t=5`, reaches the second limit.
+- Should a range in an alphabet be allowed between punctuation marks? Today it is, so `"*+-/"` means `*` and `+` to `/`, and lets in `,` and `.`. Writing the dash last avoids that.
+- Should `small` limit a length that's a formula? It only keeps the variables small, so `k in 1..1e5; a[1e5-k] in 1..9` gets a long array.
 
 ## Rules that must always hold
 1. A test that breaks a limit of my line is never called valid, and a test that keeps them all is never refused.

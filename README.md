@@ -66,7 +66,9 @@ Arithmetic is exact up to 10^36. A line is also rejected if a bound might pass t
 | `edge` | greatest | at a bound or next to it | as few as reach the limit |
 | `max` | greatest | greatest, and a tree is a path | as few as reach the limit |
 
-A size is a length or a count, even one that's a formula. So for `l in 1..9, r in l..9; a[r-l+1] in 1..9`, `max` makes l 1, and not 9. Each value leaves room for those after it, so `n in 1..1e9; a[n] distinct in 1..1000` never gets an n above 1000. The four large kinds also leave room to use up each sum, so under `sum r-l+1 <= 1e6`, l stays far enough below its bound. They don't shrink a length or a count for that, and a term that skips values, such as `n^2`, can stop short of the limit. Where two sizes compete, as under `sum n*m <= 1e6`, the earlier one wins. To choose for yourself, add `--set n=1000`. That also helps if the search gives up, as it can where wide ranges are tied by products or powers. A test of over 100 MB is refused unless you raise `--max-mb`.
+A size is a length or a count, even one that's a formula. So for `l in 1..9, r in l..9; a[r-l+1] in 1..9`, `max` makes l 1, and not 9. `small` only looks at the variables, so it doesn't keep `a[1e5-k]` short.
+
+Each value leaves room for those after it, so `n in 1..1e9; a[n] distinct in 1..1000` never gets an n above 1000. The four large kinds also leave room to use up each sum, so under `sum r-l+1 <= 1e6`, l stays far enough below its bound. They don't shrink a length or a count for that, and a term that skips values, such as `n^2`, can stop short of the limit. Where two sizes compete, as under `sum n*m <= 1e6`, the earlier one wins. To choose for yourself, add `--set n=1000`. That also helps if the search gives up, as it can where wide ranges are tied by products or powers. A test of over 100 MB is refused unless you raise `--max-mb`.
 
 **`shorthand words LINE`** prints the paragraph. `--latex` writes its formulas in LaTeX.
 
@@ -86,7 +88,7 @@ Checked by the compiler: the generator can't read the clock, a file or the syste
 
 Only tested: everything else. Most of it is tried on 800 to 2,000 random lines with small numbers. They have several values on a row, weights, every operator, bounds and sums of several values, and held values as `--set` gives.
 - The parser and the checker together are compared with a separate plain model, on generated and damaged files.
-- The generator is compared with a brute force, on lines with at most one sum. It finds a test whenever one exists. Without a sum, `min` and `max` take every length and count to its true extreme, then every single number as far as that allows, and reach the bound of every array, string and weight.
+- The generator is compared with a brute force, on lines with at most one sum. On those it finds a test whenever one exists. Without a sum, `min` and `max` take every length and count to its true extreme, then every single number as far as that allows, and reach the bound of every array, string and weight.
 - With a sum, the brute force confirms the count of cases: as few as reach the limit, or the most for `many`. The four large kinds reach the limit, or come as close as any file can, unless the term can be negative, the totals skip values, or a size competes with the sum. Those lines, several sums, and sharing a limit evenly have only examples.
 - On ranges up to 10^9 that are tied by sums and differences, every kind finds a test where one is known to exist, and `max` is compared with a shortest-path model.
 - The paragraph, plain and in LaTeX, is read back and compared with the model, so that each limit is on the right name, on the right side and in the right block.
