@@ -50,6 +50,39 @@ test "a mistake in the line is pointed at" with scenarios {
   })
 }
 
+test "every command refuses a dash that makes a range of symbols" with scenarios {
+  with_tool(() => {
+    for (command, range) in [
+      (`check 's[3] of "+-?"'`, "+-?"),
+      (`gen 's[1..9] of "0-9*+-/"'`, "+-/"),
+      (`words 's[1..9] of "A-z"'`, "A-z"),
+      (`words 's[1..9] of "+-*/"'`, "+-*"),
+    ] {
+      ran = run_command(command, input: "+5?\n")
+      expect (ran.exit_code, ran.stdout) == (2, "")
+      expect ran.stderr.starts_with("shorthand: the range {range} isn't allowed")
+      expect ran.stderr.contains("write the dash last")
+    }
+
+    backward = run_command(`words 's[1..9] of "z-a"'`)
+    expect (backward.exit_code, backward.stdout) == (2, "")
+    expect backward.stderr.starts_with("shorthand: the range z-a is backward\n")
+  })
+}
+
+test "a dash that's in no range stands for itself" with scenarios {
+  with_tool(() => {
+    sums = `check 's[1..9] of "0-9*+/-"'`
+    expect run_command(sums, input: "1+2-3/4\n") == CommandResult { stdout: "stdin: ok\n" }
+    expect run_command(sums, input: "1,2.3\n")
+      == CommandResult { exit_code: 1, stdout: "stdin:1:2: s[2] isn't one of \"0-9*+/-\"\n" }
+
+    three = `check 's[1..9] of "!-~"; u[4] of "a-fA-F0-9"; w[3] of "a-c-e"'`
+    expect run_command(three, input: "!a\"Z_~\n0aF9\nb-e\n")
+      == CommandResult { stdout: "stdin: ok\n" }
+  })
+}
+
 test "words prints one paragraph" with scenarios {
   with_tool(() => {
     expect run_command("words 'n in 1..9'")
