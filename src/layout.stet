@@ -62,9 +62,30 @@ pub data Array { name: Text, length: Expression, range: Range, is_sorted: Bool, 
 // A string without spaces. Its length is a variable, which is named |s| for a word named s.
 pub data Word { name: Text, length_slot: Size, alphabet: Alphabet }
 
-pub data Alphabet {
-  written: Text,      // This is as the line has it, such as a-z.
-  letters: List<u8>,  // These are sorted, and none repeats.
+pub type Alphabet {
+  pub readonly written: Text,      // This is as the line has it, such as a-z.
+  pub readonly letters: List<u8>,  // These are sorted, and none repeats.
+}
+  // No punctuation mark gets in without being written, except by asking for every character.
+  claim every letter in @letters { is_asked_for(letter, @written.bytes) }
+
+spec fn is_asked_for(letter: u8, written: [u8]) -> Bool {
+  letter is '0'..='9' | 'a'..='z' | 'A'..='Z' or written.has(letter) or written.contains("!-~")
+}
+
+pub data BadRange { message: Text }
+
+pub fn Alphabet.new(written: Str) -> Alphabet {
+  var letters = List<u8>()
+  for (first, last) in runs(written) {
+    if first > last {
+      fail BadRange { message: "the range {Char(first)}-{Char(last)} is backward" }
+    }
+
+    for letter in first..=last { letters.push_unique(letter) }
+  }
+
+  Alphabet { written, letters: letters.sorted() }
 }
 
 // Splits a written alphabet into runs, each with its first and last letter. A dash at either end

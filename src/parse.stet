@@ -291,16 +291,7 @@ fn Parser.alphabet(edit self) -> Alphabet {
     fail @input.error_at(start, "expected some printable ASCII characters, without spaces")
   }
 
-  var letters = List<u8>()
-  for (first, last) in layout.runs(written) {
-    if first > last {
-      fail @input.error_at(start, "the range {Char(first)}-{Char(last)} is backward")
-    }
-
-    for letter in first..=last { letters.push_unique(letter) }
-  }
-
-  Alphabet { written, letters: letters.sorted() }
+  Alphabet(written) catch bad { fail @input.error_at(start, bad.message) }
 }
 
 // Parses a name that isn't in use, either in the scope or among those about to be added to it.

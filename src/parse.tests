@@ -71,6 +71,27 @@ test "mistakes in arrays and words" {
     == "9: expected some printable ASCII characters, without spaces"
 }
 
+test "a range is allowed just among digits, small letters or capitals, or if it's !-~" {
+  sorts = ["0123456789", "abcdefghijklmnopqrstuvwxyz", "ABCDEFGHIJKLMNOPQRSTUVWXYZ"]
+  printable = List.filled_by(94, step => u8(33 + step)).filter(letter => letter != '"')
+  (before, after) = each(("", ""), ("a-c", "-"), ("_0-9", "x-z"))
+  for first in printable {
+    for last in printable {
+      range = "{Char(first)}-{Char(last)}"
+      expected: Text = if range == "!-~" {
+        "accepted"
+      } else if sorts.any(sort => sort.has(first) and sort.has(last)) {
+        if first <= last { "accepted" } else { "9: the range {range} is backward" }
+      } else {
+        "9: the range {range} isn't allowed: its ends have to be both digits, both small letters "
+          + "or both capitals, unless it's !-~. If you meant the dash itself, write the dash last"
+      }
+
+      expect refusal("s[1] of \"{before}{range}{after}\"") == expected
+    }
+  }
+}
+
 test "a block sees the values around it, and keeps its own" {
   expect refusal(`n in 1..9; n-1 times { l in 1..n; l times { r in l..n } }`) == "accepted"
   expect refusal(`2 times { n in 1..9 }; k in 1..n`)
