@@ -6,7 +6,6 @@
 - The spec doesn't say how strict a check is. It's as strict as a judge's validator, down to each space and line ending.
 - One test can't always reach both a size's bound and a sum's limit. The large kinds favor the size, so `n, m in 1..10; sum n*m <= 25` gets 10 and 2, and not 5 and 5.
 - Should each of several sums get a test that reaches it with few cases? Under `sum n <= 2e5; sum m <= 1e6`, with both up to 2e5, `max` stops at one case. Only `many`, or `--set t=5`, reaches the second limit.
-- Should a range in an alphabet be allowed between punctuation marks? Today it is, so `"*+-/"` means `*` and `+` to `/`, and lets in `,` and `.`. Writing the dash last avoids that.
 - Should `small` limit a length that's a formula? It only keeps the variables small, so `k in 1..1e5; a[1e5-k] in 1..9` gets a long array.
 
 ## Rules that must always hold
@@ -17,9 +16,11 @@
 5. The same line, options and seed always give me the same test.
 6. The smallest and largest tests really reach my limits.
 7. The paragraph states every limit that the check enforces, with the same numbers.
+8. An alphabet never lets in a punctuation mark that I didn't write, unless I wrote `!-~`.
 
 ## Other rules
 - A name can be used only once in a line, even in different blocks.
+- A range of one mark, such as `+-+` or `---`, is rejected like any other range of marks, and so is `~-!`. A dash that comes first can still begin a range, as in `"--/"`.
 - The limit on a sum is a fixed number. A sum outside any block, as in `n, m in 1..1e6; sum n*m <= 1e6`, limits that one value.
 - A sum's term is added each time that its last variable is read. Only the final total counts, so negative terms can offset others, though the generator doesn't rely on that.
 - Sums are checked last, so any other mistake in a file is reported first.

@@ -38,7 +38,7 @@ A semicolon starts a new line of the file, and a comma continues the same one.
 | `a[n] in -1e9..1e9` | n integers |
 | `a[n] distinct in 1..n` | n different integers, here a permutation |
 | `a[n] sorted in 1..9` | n integers that never decrease. `sorted distinct` makes them increase |
-| `s[n] of "a-z?"` | a string of n characters. A dash at either end stands for itself |
+| `s[n] of "a-z?"` | a string of n characters from an alphabet |
 | `s[1..100] of "01"` | a string whose length isn't given. Later bounds can call it `\|s\|` |
 | `tree on n` | n - 1 lines, each with the two ends of an edge, from 1 to n |
 | `graph on n with m edges` | m such lines, with no self-loop or repeated edge. It can begin with `connected` |
@@ -46,6 +46,8 @@ A semicolon starts a new line of the file, and a comma continues the same one.
 | `q times { l in 1..n, r in l..n }` | lines that repeat, such as queries or the rows of a grid |
 | `t cases { … }` | test cases |
 | `sum n <= 2e5` | a limit on a total across the whole file, such as `n`, `n*m` or `\|s\|`. It goes after the closing brace |
+
+An alphabet is read from left to right, and a character, a dash and a character make a range. A range's ends have to be both digits, both small letters or both capitals, with the lesser first, unless it's `!-~`, which is every printable character. A line with any other range is rejected, so write `"+?-"` and not `"+-?"`. A dash that's in no range stands for itself.
 
 Any bound, length or count can use `+ - * / ^`, `min(a, b)`, `max(a, b)`, parentheses and earlier values. `/` rounds down. A line is rejected if a bound mentions a value that hasn't been read yet, or one from a block that has ended.
 
@@ -78,6 +80,7 @@ The exit code is 0 for success, 1 if a test is invalid, and 2 for anything else,
 Proved:
 - The checker calls a file valid exactly when it keeps every limit of the parsed line. That covers spacing and spelling, each range with its arithmetic, lengths and counts, alphabets, sorted and distinct arrays, weights, and each sum over the whole file. It covers graphs too: no loop or repeated edge, connected where asked, and a tree is connected with n - 1 edges. src/validity.stet is the definition. The proof starts after the parser and stops at the verdict, so that the parser reads your line as you meant it, the mistake that's reported and the exit code are only tested.
 - In a line that's accepted, every bound, length, count and weight mentions only values that were read before it, and none from a block that has ended. A sum's term mentions only values that are all known when its last one is read. src/scoping.stet is the definition. That good lines are accepted is only tested.
+- An alphabet never lets in a punctuation mark that isn't written in it, unless it has `!-~`. Which ranges are refused is only tested, on every pair of ends.
 - The share of a sum that a generated case is given leaves the amount reserved for each later case. Working out that amount is only tested.
 
 These proofs are about runs that finish. That nothing crashes or hangs is only tested.

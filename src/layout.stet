@@ -73,34 +73,72 @@ spec fn is_asked_for(letter: u8, written: [u8]) -> Bool {
   letter is '0'..='9' | 'a'..='z' | 'A'..='Z' or written.has(letter) or written.contains("!-~")
 }
 
+// Characters that are written together: one by itself, or the two ends of a range.
+pub type Run = single(u8) | range(first: u8, last: u8)
+
 pub data BadRange { message: Text }
 
 pub fn Alphabet.new(written: Str) -> Alphabet {
   var letters = List<u8>()
-  for (first, last) in runs(written) {
-    if first > last {
-      fail BadRange { message: "the range {Char(first)}-{Char(last)} is backward" }
-    }
+  for run in runs(written) {
+    invariant every letter in letters { is_asked_for(letter, written.bytes) }
 
-    for letter in first..=last { letters.push_unique(letter) }
+    match run {
+      :single(letter) => letters.push_unique(letter)
+      :range(first, last) => {
+        check_range(first, last)
+        for letter in first..=last { letters.push_unique(letter) }
+      }
+    }
   }
 
   Alphabet { written, letters: letters.sorted() }
 }
 
-// Splits a written alphabet into runs, each with its first and last letter. A dash at either end
-// stands for itself.
-pub fn runs(written: [u8]) -> List<(u8, u8)> {
-  var found = List<(u8, u8)>(), rest = written
-  while rest is [first, ..] {
-    if rest is [_, '-', last, ..] {
-      found.push((first, last))
-      rest = rest[3..]
+// Between any other ends, a dash may be meant as itself, and a range would let in other marks.
+table is_allowed_range(first: u8, last: u8) -> Bool {
+  '0'..='9' | '0'..='9' => true
+  'a'..='z' | 'a'..='z' => true
+  'A'..='Z' | 'A'..='Z' => true
+  '!'       | '~'       => true
+  _         | _         => false
+}
+
+fn check_range(first: u8, last: u8) {
+  range = "the range {Char(first)}-{Char(last)}"
+  if not is_allowed_range(first, last) {
+    fail BadRange {
+      message: "{range} isn't allowed: its ends have to be both digits, both small letters or both "
+        + "capitals, unless it's !-~. If you meant the dash itself, write the dash last",
+    }
+  }
+
+  if first > last { fail BadRange { message: "{range} is backward" } }
+}
+
+// Splits a written alphabet from left to right. A character, a dash and a character are a range.
+pub fn runs(written: [u8]) -> List<Run> {
+  claim every run in result { run.is_in(written) }
+
+  var found = List<Run>(), at: Size = 0
+  while at < written.size {
+    invariant every run in found { run.is_in(written) }
+
+    if written[at..] is [first, '-', last, ..] {
+      found.push(:range(first, last))
+      at += 3
     } else {
-      found.push((first, first))
-      rest = rest[1..]
+      found.push(:single(written[at]))
+      at += 1
     }
   }
 
   found
+}
+
+spec fn Run.is_in(self, written: [u8]) -> Bool {
+  match self {
+    :single(letter) => written.has(letter)
+    :range(first, last) => written.contains([first, '-', last])
+  }
 }

@@ -132,12 +132,9 @@ fn Writer.word(self, word: Word) -> Text {
     "({@between(range, @symbol(word.length_slot))})"
   }
 
-  runs = layout.runs(word.alphabet.written).map(((first, last)) => {
-    if first == last {
-      @notation.letter(first)
-    } else {
-      "{@notation.letter(first)} to {@notation.letter(last)}"
-    }
+  runs = layout.runs(word.alphabet.written).map(run => match run {
+    :range(first, last) if first < last => "{@notation.letter(first)} to {@notation.letter(last)}"
+    :range(letter, _) | :single(letter) => @notation.letter(letter)
   })
 
   noun = if word.alphabet.letters.size == 1 { "character" } else { "characters" }

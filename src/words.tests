@@ -35,6 +35,7 @@ test "strings" {
     == `Each of the first 3 lines contains a string s of length 4 made of the characters "." and "#".`
   expect plain(`s[1..9] of "a-z?"`)
     == `The only line contains a string s (1 ≤ |s| ≤ 9) made of the characters "a" to "z" and "?".`
+  expect plain(`s[1..9] of "a-a0-9-"`).ends_with(`the characters "a", "0" to "9" and "-".`)
 }
 
 test "graphs" {
