@@ -100,6 +100,27 @@ test "closely tied values reach a sum with as few cases as they can" {
   expect numbers(made(line, each(Kind.large, :edge, :max)))[0] == 34
 }
 
+test "cases that share a sum differ from each other, and from another seed's" {
+  line = `t in 1..10; t cases { l in 1..1e12, r in l..min(l+1e5,1e12) }; sum r-l+1 <= 5e5`
+  var starts = Set<Int>()
+  for seed in 1..=3 {
+    found = numbers(made(line, :many, seed))
+    expect found[0] == 10
+    for pair in found[1..].chunks(2) {
+      expect pair[1] - pair[0] + 1 == 50_000
+      starts.add(pair[0])
+    }
+  }
+
+  expect starts.size == 30
+}
+
+test "max keeps every query at the end of its range" {
+  line = `q in 1..3; q times { l in 1..1e9, r in l..min(l+5,1e9) }; sum r-l+1 <= 9`
+  expect made(line, :max)
+    == "3\n999999995 1000000000\n999999999 1000000000\n1000000000 1000000000\n"
+}
+
 test "an early case leaves enough for those after it" {
   expect numbers(made(`4 cases { n in 3..99 }; sum n <= 20`, :max)) == [11, 3, 3, 3]
   expect numbers(made(`2 cases { 2 times { n in 3..99 } }; sum n <= 20`, :max)) == [11, 3, 3, 3]

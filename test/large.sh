@@ -49,3 +49,23 @@ for kind in large many edge max; do
   expect_equal "$(awk 'NR > 1 && NR % 2 == 1 { sum += NF } END { print sum }' arrays)" 200000 \
     "the numbers in the arrays for $kind"
 done
+
+# Short queries under a sum still reach the sizes and the sum, and aren't all the same query.
+for high in 'min(l+100,n) }; sum r-l+1 <= 1000000' 'l+5 }; sum r-l+1 <= 300000'; do
+  line="n, q in 1..1e5; q times { l in 1..n, r in l..$high"
+  for kind in large many edge; do
+    "$PROGRAM" gen "$line" --kind "$kind" > whole
+    tail -n +2 whole > queries
+    about="for $kind on $line"
+    expect_equal "$(head -1 whole)" '100000 100000' "the sizes $about"
+    expect_equal "$(awk '{ sum += $2 - $1 + 1 } END { print sum }' queries)" "${high##* }" \
+      "the sum $about"
+    if [ "$kind" = edge ]; then
+      expect_equal "$(awk '$1 == 1 { a = 1 } $2 >= 1e5 { b = 1 } END { print a + b }' queries)" 2 \
+        "the ends that are reached $about"
+    else
+      expect_equal "$(sort -u queries | head -50000 | awk 'END { print NR }')" 50000 \
+        "at least this many different queries $about"
+    fi
+  done
+done
