@@ -1,6 +1,7 @@
 # Notes
 
 ## Open questions about the spec
+- May a seed give another test on a line with no sum? Rule 9 asks for that, but rule 5 was only eased for lines with a sum, so rule 5 wins. `t in 1..9; t cases { l in 1..1e9, r in l..l+5; a[r-l+1] in 1..9 }` therefore has the same l and r in every case of `large`, `many` and `edge`. To spread them, remove the test for a line with no sum from `Generator.leeway`.
 - The spec gives no notation, so README.md defines one. Beside the spec's counts, lists and trees, it has strings and graphs, which most problem sets need.
 - "A generated case" is taken to be a whole test file, which may hold many test cases.
 - The spec doesn't say how strict a check is. It's as strict as a judge's validator, down to each space and line ending.
@@ -17,6 +18,7 @@
 6. The smallest and largest tests really reach my limits.
 7. The paragraph states every limit that the check enforces, with the same numbers.
 8. An alphabet never lets in a punctuation mark that I didn't write, unless I wrote `!-~`.
+9. In `large` and `many`, a value that the sizes and sums leave free is spread over its range, and changes with the seed. For lines with no sum, see the first open question.
 
 ## Other rules
 - A name can be used only once in a line, even in different blocks.
@@ -32,6 +34,8 @@
 - Where two lengths or counts compete, the one whose values have all been read first goes to its extreme first. One in a block that's repeated 0 times counts as 0.
 - Where two sums compete for a value, the one that's written first is used up first.
 - The search for values that use up a sum, or take a length to its extreme, can be cut short where wide ranges are tied by products or powers. The test is still valid, but may have more cases than it needs, or fall short of the limit or the extreme.
+- Where that search is cut short, a free value can stay at its greatest.
+- Under `sum x+y`, with neither one a length, only the total is a size, so `large` and `many` split it at random.
 - If nested blocks with the same wording end together, the paragraph names each: "After the 2 groups of lines, and the 2 groups of lines around that".
 - A reader that stops early, as `head` does, doesn't change the exit code.
 - A count of vertices has to stay within 10^18. Blocks nest up to 100 deep, and arithmetic up to 200.

@@ -70,6 +70,8 @@ Arithmetic is exact up to 10^36. A line is also rejected if a bound might pass t
 
 A size is a length or a count, even one that's a formula. So for `l in 1..9, r in l..9; a[r-l+1] in 1..9`, `max` makes l 1, and not 9. `small` only looks at the variables, so it doesn't keep `a[1e5-k]` short.
 
+On a line with a sum, `large`, `many` and `edge` don't hold a value at its greatest if the sizes and sums gain nothing by that. So for `q times { l in 1..n, r in l..min(l+100, n) }; sum r-l+1 <= 1e6`, l goes wherever its query fits. Two more things count as sizes there: each factor of a sum's term, as in `sum n*m`, and the width of a range in a later block that leads to a length or a sum, which keeps that n at its greatest. On a line with no sum, a value that raises a length's upper bound stays as high as the length allows, as l does in `l in 1..1e9, r in l..l+5; a[r-l+1] in 1..9`.
+
 Each value leaves room for those after it, so `n in 1..1e9; a[n] distinct in 1..1000` never gets an n above 1000. The four large kinds also leave room to use up each sum, so under `sum r-l+1 <= 1e6`, l stays far enough below its bound. They don't shrink a length or a count for that, and a term that skips values, such as `n^2`, can stop short of the limit. Where two sizes compete, as under `sum n*m <= 1e6`, the earlier one wins. To choose for yourself, add `--set n=1000`. That also helps if the search gives up, as it can where wide ranges are tied by products or powers. A test of over 100 MB is refused unless you raise `--max-mb`.
 
 **`shorthand words LINE`** prints the paragraph. `--latex` writes its formulas in LaTeX.
@@ -94,5 +96,6 @@ Only tested: everything else. Most of it is tried on 800 to 2,000 random lines w
 - The generator is compared with a brute force, on lines with at most one sum. On those it finds a test whenever one exists. Without a sum, `min` and `max` take every length and count to its true extreme, then every single number as far as that allows, and reach the bound of every array, string and weight.
 - With a sum, the brute force confirms the count of cases: as few as reach the limit, or the most for `many`. The four large kinds reach the limit, or come as close as any file can, unless the term can be negative, the totals skip values, or a size competes with the sum. Those lines, several sums, and sharing a limit evenly have only examples.
 - On ranges up to 10^9 that are tied by sums and differences, every kind finds a test where one is known to exist, and `max` is compared with a shortest-path model.
+- On 64 random lines with a sum and ranges up to 10^9, `large` and `many` spread a free value over its whole range and `edge` puts it at both ends, with the sizes, the count of cases and the sum still exact.
 - The paragraph, plain and in LaTeX, is read back and compared with the model, so that each limit is on the right name, on the right side and in the right block.
 - Scripts run contest-sized tests through the built program.

@@ -3,7 +3,7 @@ import random { Rng }
 import ./draw { Aim }
 import ./kind { Kind }
 import ./layout { Array, Block, Field, Graph, Item, Layout, Word }
-import ./plan { Plan, budget_slot }
+import ./plan { Charge, Plan, budget_slot }
 import ./reach { Reach }
 import ./room { Room }
 import ./solver
@@ -26,10 +26,12 @@ type Generator {
   bulk_slots: Set<Size>,
   tactics: Map<Size, Tactic> = Map(),  // A variable's is worked out when it's first read.
   rooms: Map<Size, Room> = Map(),      // So is its room, if it needs one.
+  leeways: Map<Size, Leeway> = Map(),  // And its leeway, if it may have some.
   widest: List<Span>,                  // The span of each slot before anything has been chosen.
   values: List<i128>,                  // The latest value of each variable.
   spent: List<i128>,                   // What has been added to each total.
   rng: Rng,
+  leeway_rng: Rng,  // This is separate, so that drawing a value again shifts no other draw.
   out: Writer,
 }
 
@@ -38,6 +40,9 @@ type Tactic =
   | ignore_sums
   | leave_room(Reach)
   | fewest_cases(List<Reach>)  // There is one for each sum over those cases.
+
+// Finds the values of a variable that make a test just as large as its greatest does.
+type Leeway { room: Room, tactic: Tactic }
 
 // It uses no port, so neither the clock nor the machine can change what a seed gives.
 pub fn generate(layout: Layout, request: Request) -> List<u8> uses nothing {
@@ -71,6 +76,7 @@ fn build(layout: Layout, request: Request) -> List<u8> {
     values: List.filled(layout.variables.size, i128(0)),
     spent: List.filled(layout.totals.size, i128(0)),
     rng: random.new(request.seed),
+    leeway_rng: random.stream(request.seed, 1),
     out: Writer(request.max_bytes),
   }
 
@@ -104,7 +110,8 @@ fn Generator.field(edit self, field: Field, plan: Plan, edit spans: List<Span>) 
 // Gives a variable a value, and adds any term that it completes to its total.
 fn Generator.choose(edit self, slot: Size, plan: Plan, edit spans: List<Span>) -> i128 {
   if not solver.narrow(plan.rules, edit spans) { panic("an earlier choice left no solution") }
-  value = @value_for(slot, plan, spans)
+  if not @tactics.has(slot) { @prepare(slot, plan) }
+  value = @spread(slot, plan, spans, @value_for(slot, plan, spans))
   spans[slot] = span.point(value)
   @values[slot] = value
   for index, total in @layout.totals {
@@ -114,40 +121,77 @@ fn Generator.choose(edit self, slot: Size, plan: Plan, edit spans: List<Span>) -
   value
 }
 
-// The count of cases comes first, then the lengths, then the sums, and last the variable's own aim.
-fn Generator.value_for(edit self, slot: Size, plan: Plan, spans: [Span]) -> i128 {
-  if not @tactics.has(slot) {
-    tactic = @tactic(slot, plan)
-    if tactic is not :fewest_cases(_) and Room.of(@layout, plan, slot, @kind) is some(room) {
-      @rooms[slot] = room
-    }
-
-    @tactics[slot] = tactic
+fn Generator.prepare(edit self, slot: Size, plan: Plan) {
+  tactic = @tactic(slot, plan)
+  if tactic is not :fewest_cases(_) {
+    if Room.of(@layout, plan, slot, @kind) is some(room) { @rooms[slot] = room }
+    if @leeway(slot, plan) is some(leeway) { @leeways[slot] = leeway }
   }
 
-  if not @rooms.has(slot) { return @aimed_value(slot, plan, spans) }
-
-  held = @rooms[slot].hold(spans)
-  value = @aimed_value(slot, plan, held[..spans.size])
-  @rooms[slot].nearest(held, value)
+  @tactics[slot] = tactic
 }
 
-fn Generator.aimed_value(edit self, slot: Size, plan: Plan, spans: [Span]) -> i128 {
+// The count of cases comes first, then the lengths, then the sums, and last the variable's own aim.
+fn Generator.value_for(edit self, slot: Size, plan: Plan, spans: [Span]) -> i128 {
   aim = if @size_slots.has(slot) { @kind.sizes } else { @kind.values }
-  match edit @tactics[slot] {
-    :ignore_sums => usual_value(slot, aim, plan, spans, edit @rng)
+  edit tactic = @tactics[slot]
+  edit room = @rooms.get(slot) else return tactic.value(slot, aim, plan, spans, @widest, edit @rng)
+
+  held = room.hold(spans)
+  room.nearest(held, tactic.value(slot, aim, plan, held[..spans.size], @widest, edit @rng))
+}
+
+// A variable can look like a size and gain nothing by being greatest, as l does if r is in l..l+5.
+// So it's drawn again like any other value, from those that do as well as its greatest.
+fn Generator.spread(edit self, slot: Size, plan: Plan, spans: [Span], greatest: i128) -> i128 {
+  edit leeway = @leeways.get(slot) else return greatest
+  held = leeway.room.hold_as_well_as(spans, greatest) else return greatest
+  if held[slot].is_point() { return greatest }
+
+  value =
+    leeway.tactic.value(slot, @kind.values, plan, held[..spans.size], @widest, edit @leeway_rng)
+  leeway.room.nearest(held, value)
+}
+
+fn Generator.leeway(self, slot: Size, plan: Plan) -> Leeway? {
+  if not @size_slots.has(slot) or @kind.sizes != :highest or @kind.values == :highest {
+    return none
+  }
+
+  // Setters keep seeds in place of tests, so a line with no sum keeps its tests (see NOTES.md).
+  if @layout.totals.is_empty() { return none }
+
+  // A room rounds down each round's share of a sum, so alone it could leave a remainder unused.
+  shared = plan.charges_ahead(@layout, slot).filter(charge => not charge.counts.is_empty())
+  Leeway {
+    room: try Room.of_gains(@layout, plan, slot, @kind),
+    tactic: leaving_room(@layout, plan, slot, shared),
+  }
+}
+
+fn Tactic.value(
+  edit self,
+  slot: Size,
+  aim: Aim,
+  plan: Plan,
+  spans: [Span],
+  widest: [Span],
+  edit rng: Rng,
+) -> i128 {
+  match edit self {
+    :ignore_sums => usual_value(slot, aim, plan, spans, edit rng)
     :leave_room(reach) => {
-      usual = usual_value(slot, aim, plan, spans, edit @rng)
-      if reach.suits(usual, spans, @widest) { return usual }
-      reach.choose(spans, @widest, open => draw.number(aim, open, edit @rng)) else usual
+      usual = usual_value(slot, aim, plan, spans, edit rng)
+      if reach.suits(usual, spans, widest) { return usual }
+      reach.choose(spans, widest, open => draw.number(aim, open, edit rng)) else usual
     }
     :fewest_cases(reaches) => {
       var counts = List<i128>()
       for edit reach in reaches {
-        if reach.choose(spans, @widest, open => open.low) is some(count) { counts.push(count) }
+        if reach.choose(spans, widest, open => open.low) is some(count) { counts.push(count) }
       }
 
-      counts.min() else usual_value(slot, aim, plan, spans, edit @rng)
+      counts.min() else usual_value(slot, aim, plan, spans, edit rng)
     }
   }
 }
@@ -161,9 +205,7 @@ fn usual_value(slot: Size, aim: Aim, plan: Plan, spans: [Span], edit rng: Rng) -
 fn Generator.tactic(self, slot: Size, plan: Plan) -> Tactic {
   if @kind.sizes != :highest { return :ignore_sums }
 
-  ahead = plan.charges
-    .filter(charge => @layout.totals[charge.total].last_slot >= slot)
-    .sorted_by(charge => charge.total)
+  ahead = plan.charges_ahead(@layout, slot)
   counted = ahead.filter(
     charge => kind.counts_cases(@layout.items, slot, @layout.totals[charge.total].last_slot)
   )
@@ -172,8 +214,11 @@ fn Generator.tactic(self, slot: Size, plan: Plan) -> Tactic {
   }
 
   // A large test isn't made smaller for the sake of a sum.
-  if @bulk_slots.has(slot) { return :ignore_sums }
-  if Reach.of(@layout, plan, slot, ahead) is some(reach) {
+  if @bulk_slots.has(slot) { :ignore_sums } else { leaving_room(@layout, plan, slot, ahead) }
+}
+
+fn leaving_room(layout: Layout, plan: Plan, slot: Size, charges: [Charge]) -> Tactic {
+  if Reach.of(layout, plan, slot, charges) is some(reach) {
     :leave_room(reach)
   } else {
     :ignore_sums

@@ -115,6 +115,29 @@ test "cases that share a sum differ from each other, and from another seed's" {
   expect starts.size == 30
 }
 
+test "a value that bounds a rectangle's side, or distinct numbers, changes with the seed" {
+  line = each(
+    "u, v in 1..1e9, x in 1..u, y in 1..v; sum (u-x+1)*(v-y+1) <= 100",
+    "x, y in 1..1e9, u in x..x+5, v in y..y+5; sum (u-x+1)*(v-y+1) <= 24",
+    "m in 1..1e9, n in 1..9; a[n] distinct in 1..m; sum n <= 5",
+  )
+  firsts = List.filled_by(5, seed => numbers(made(line, :large, seed))[0])
+  expect Set.of(firsts).size == 5
+}
+
+test "a free value leaves room for what's left when rounds share a sum unevenly" {
+  line = `l in 1..1e9; 3 times { r in l..2*l; a[r-l+1] in 1..9 }; sum r-l+1 <= 10`
+  expect numbers(made(line, :edge, each(0..12))).size == 1 + 3 + 10
+}
+
+test "a factor of a sum's term isn't free, and nor is the width of a query's range" {
+  (kind, seed) = (each(Kind.large, :many, :edge), each(1..4))
+  expect made("n, m in 1..10; sum n*m <= 25", kind, seed) == "10 2\n"
+
+  line = `t in 1..3; t cases { n in 1..1e9; 2 times { l in 1..n, r in l..l+5 } }; sum r-l+1 <= 30`
+  expect numbers(made(line, kind, seed))[1..].chunks(5).all(found => found[0] == 1_000_000_000)
+}
+
 test "max keeps every query at the end of its range" {
   line = `q in 1..3; q times { l in 1..1e9, r in l..min(l+5,1e9) }; sum r-l+1 <= 9`
   expect made(line, :max)
@@ -175,6 +198,15 @@ test "each kind's test for a seed stays the same, for every part of the notation
     "2/3 3/-98 98 98/1 98 99/ayy/2 3 9/3 1 1/2 1 2/2 1/-99 99/1 99/bz/2 1 2/",
     "2/3 3/99 99 99/97 98 99/zzz/2 3 9/1 2 9/1 3 9/2 1/99 99/98 99/zz/2 1 9/",
   ]
+}
+
+test "a seed's test stays the same on a line with no sum, and where a sum leaves nothing free" {
+  windows = `2 cases { l in 1..99, r in l..min(l+2, 99); a[r-l+1] in 1..9 }`
+  expect made(windows, :large, 7) == "97 99\n7 3 8\n97 99\n9 9 8\n"
+
+  forced = `2 cases { m in 1..9, n in 1..m; a[n] in 1..99 }; sum n <= 18`
+  expect made(forced, :large, 7)
+    == "9 9\n70 28 84 98 99 87 7 11 40\n9 9\n16 54 73 93 88 45 56 26 47\n"
 }
 
 test "a line that nothing fits is reported" {

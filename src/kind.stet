@@ -15,7 +15,8 @@ pub table Kind | sizes: Aim | values: Aim | packs: Bool {
   max          | :highest   | :highest    | true
 }
 
-// Returns the slots of the variables that make a test larger, or a sum. The others are only values.
+// Returns the slots of the variables that may make a test larger, or a sum. The others are only
+// values.
 pub fn size_slots(layout: Layout) -> Set<Size> {
   slots_that_raise(layout, sizes_in(layout.items) + layout.totals.map(total => total.term))
 }

@@ -13,6 +13,7 @@ pub data Plan {
   rules: List<Rule> = [],
   charges: List<Charge> = [],
   lengths: List<Length> = [],
+  widths: List<Length> = [],        // These say how far apart each variable's bounds are.
   blocks: Map<Size, Plan> = Map(),  // These are keyed by the block's position among the items.
 }
 
@@ -41,6 +42,14 @@ pub fn Plan.new(layout: Layout, items: [Item]) -> Plan {
   var plan = limits_of(layout, items)
   plan.add_budgets(layout)
   plan
+}
+
+// Returns the charges whose terms aren't settled before a variable is read, in the order of their
+// sums.
+pub fn Plan.charges_ahead(self, layout: Layout, slot: Size) -> List<Charge> {
+  @charges
+    .filter(charge => layout.totals[charge.total].last_slot >= slot)
+    .sorted_by(charge => charge.total)
 }
 
 // Returns what one run through the items adds to a total. A negative term earns no credit.
@@ -74,6 +83,10 @@ fn limits_of(layout: Layout, items: [Item]) -> Plan {
         plan.lengths.push(Length { amount: block.count, counts_summed_cases })
         for length in inner.lengths {
           plan.lengths.push(Length { ..length, counts: [block.count] + length.counts })
+        }
+
+        for width in inner.widths {
+          plan.widths.push(Length { ..width, counts: [block.count] + width.counts })
         }
 
         inner.add_budgets(layout)
@@ -128,6 +141,7 @@ fn Plan.add_variable(edit self, layout: Layout, slot: Size) {
   range = layout.variables[slot].range
   @rules.push(Rule { lesser: range.low, greater: :variable(slot) })
   @rules.push(Rule { lesser: :variable(slot), greater: range.high })
+  @widths.push(Length { amount: :binary(:subtract, range.high, range.low) })
   for index, total in layout.totals {
     if total.last_slot == slot { @charges.push(Charge { total: index, counts: [] }) }
   }

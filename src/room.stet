@@ -6,7 +6,8 @@
 import ./expression { Expression }
 import ./kind { Kind }
 import ./layout { Layout }
-import ./plan { Length, Plan }
+import ./linear
+import ./plan { Length, Plan, budget_slot }
 import ./solver { Rule }
 import ./span { Span }
 
@@ -28,9 +29,7 @@ pub type Room {
 pub fn Room.of(layout: Layout, plan: Plan, slot: Size, kind: Kind) -> Room? {
   if kind.sizes is not :lowest | :highest { return none }
 
-  lengths = plan.lengths
-    .filter(length => length.is_open_at(slot) and not (kind.packs and length.counts_summed_cases))
-    .sorted_by(length => length.amount.slots().max() else 0)
+  lengths = open_in_order(plan.lengths, slot, kind)
   first = try lengths.first()
   if first.counts.is_empty() and ends_with_rise(first.amount, slot) { return none }
 
@@ -39,15 +38,55 @@ pub fn Room.of(layout: Layout, plan: Plan, slot: Size, kind: Kind) -> Room? {
   })
 
   if not is_tied { return none }
+  Room(layout, plan.rules, slot, lengths, kind.sizes == :highest)
+}
 
-  is_rising = kind.sizes == :highest
-  var rules = copy plan.rules
+// Returns a room for all that a large test can gain by raising a variable: the lengths, then each
+// factor of a sum's term, and then the width of each range in a later block. Returns none if the
+// variable is plainly one of those itself.
+pub fn Room.of_gains(layout: Layout, plan: Plan, slot: Size, kind: Kind) -> Room? {
+  var gains = open_in_order(plan.lengths, slot, kind), hints = List<Rule>()
+  for charge in plan.charges_ahead(layout, slot) {
+    parts = factors(layout.totals[charge.total].term)
+    measured = parts.map(amount => Length { amount, counts: charge.counts })
+    gains.append(open_in_order(measured, slot, kind))
+
+    // This follows from the other rules, but saves the solver from trying every value to see it.
+    if parts.size > 1 and parts.all(part => (linear.floor(part, layout.variables) else 0) >= 1) {
+      budget = Expression.variable(budget_slot(layout, charge.total))
+      hints.append(parts.map(part => Rule { guards: charge.counts, lesser: part, greater: budget }))
+    }
+  }
+
+  gains.append(open_in_order(plan.widths.filter(width => not width.counts.is_empty()), slot, kind))
+  if gains.any(gain => ends_with_rise(gain.amount, slot)) { return none }
+  Room(layout, plan.rules + hints, slot, gains, true)
+}
+
+fn Room.new(
+  layout: Layout,
+  limits: [Rule],
+  slot: Size,
+  lengths: [Length],
+  is_rising: Bool,
+) -> Room {
+  var rules = copy limits
   for index, length in lengths {
     target = Expression.variable(layout.variables.size + layout.totals.size + index)
     rules.append(target_rules(target, length, is_rising))
   }
 
   Room { slot, is_rising, rules, reachable: lengths.size, lengths }
+}
+
+fn open_in_order(lengths: [Length], slot: Size, kind: Kind) -> List<Length> {
+  lengths
+    .filter(length => length.is_open_at(slot) and not (kind.packs and length.counts_summed_cases))
+    .sorted_by(length => length.amount.slots().max() else 0)
+}
+
+fn factors(term: Expression) -> List<Expression> {
+  if term is :binary(:multiply, left, right) { factors(left) + factors(right) } else { [term] }
 }
 
 // Returns true if a formula is the variable itself, give or take values that were read before it.
@@ -72,11 +111,24 @@ fn target_rules(target: Expression, length: Length, is_rising: Bool) -> List<Rul
 
 // Returns the spans, with the variable's cut down to the least and the greatest value that suit,
 // and then the targets. Once the search has given up on every length, any value suits.
-pub fn Room.hold(edit self, spans: [Span]) -> List<Span> {
+pub fn Room.hold(edit self, spans: [Span]) -> List<Span> { @hold_to(spans, spans[@slot]) }
+
+// Like `hold`, but a value suits if it does as well as `rival`. Returns none once the search has
+// given up on any length.
+pub fn Room.hold_as_well_as(edit self, spans: [Span], rival: i128) -> List<Span>? {
+  held = @hold_to(spans, span.point(rival))
+  if @reachable == @lengths.size { held } else { none }
+}
+
+// The targets are the best that any of the `rivals` leaves.
+fn Room.hold_to(edit self, spans: [Span], rivals: Span) -> List<Span> {
   if @reachable == 0 { return spans }
   if @latest is some((before, held)) and before == spans { return held }
 
-  var held = @with_targets(spans)
+  var held = copy spans
+  held[@slot] = rivals
+  held = @with_targets(held)
+  held[@slot] = spans[@slot]
   Span { low, high } = spans[@slot]
   {
     held[@slot] = Span { low: @closest(held, low), high: @closest(held, high) }
