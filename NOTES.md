@@ -5,9 +5,6 @@
 - The spec gives no notation, so README.md defines one. Beside the spec's counts, lists and trees, it has strings and graphs, which most problem sets need.
 - "A generated case" is taken to be a whole test file, which may hold many test cases.
 - The spec doesn't say how strict a check is. It's as strict as a judge's validator, down to each space and line ending.
-- One test can't always reach both a size's bound and a sum's limit. The large kinds favor the size, so `n, m in 1..10; sum n*m <= 25` gets 10 and 2, and not 5 and 5.
-- Should each of several sums get a test that reaches it with few cases? Under `sum n <= 2e5; sum m <= 1e6`, with both up to 2e5, `max` stops at one case. Only `many`, or `--set t=5`, reaches the second limit.
-- Should `small` limit a length that's a formula? It only keeps the variables small, so `k in 1..1e5; a[1e5-k] in 1..9` gets a long array.
 
 ## Rules that must always hold
 1. A test that breaks a limit of my line is never called valid, and a test that keeps them all is never refused.
@@ -30,7 +27,8 @@
 - A file is invalid if it makes a length or a count negative, or gives a tree no vertices.
 - A range that can never hold a number is rejected, even in a block that may be repeated 0 times.
 - The generator only picks a count of rounds that would also work if they were all alike. So with two sums that pull against each other, it can report that it found no test though one exists.
-- Under several sums, `large`, `edge` and `max` have as few cases as reach one of the limits. If a limit is out of reach, they have as few as come closest.
+- A size wins over a sum when one test can't reach both, so `n, m in 1..10; sum n*m <= 25` gets 10 and 2, and not 5 and 5.
+- Under several sums, `large`, `edge` and `max` stop at the first limit that they reach, with as few cases as reach it. If a limit is out of reach, they have as few as come closest.
 - Where two lengths or counts compete, the one whose values have all been read first goes to its extreme first. One in a block that's repeated 0 times counts as 0.
 - Where two sums compete for a value, the one that's written first is used up first.
 - The search for values that use up a sum, or take a length to its extreme, can be cut short where wide ranges are tied by products or powers. The test is still valid, but may have more cases than it needs, or fall short of the limit or the extreme.
