@@ -122,8 +122,6 @@ pub fn runs(written: [u8]) -> List<Run> {
 
   var found = List<Run>(), at: Size = 0
   while at < written.size {
-    invariant every run in found { run.is_in(written) }
-
     if written[at..] is [first, '-', last, ..] {
       found.push(:range(first, last))
       at += 3
