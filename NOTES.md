@@ -1,7 +1,6 @@
 # Notes
 
 ## Open questions about the spec
-- May a seed give another test on a line with no sum? Rule 9 asks for that, but rule 5 was only eased for lines with a sum, so rule 5 wins. `t in 1..9; t cases { l in 1..1e9, r in l..l+5; a[r-l+1] in 1..9 }` therefore has the same l and r in every case of `large`, `many` and `edge`. To spread them, remove the test for a line with no sum from `Generator.leeway`.
 - The spec gives no notation, so README.md defines one. Beside the spec's counts, lists and trees, it has strings and graphs, which most problem sets need.
 - "A generated case" is taken to be a whole test file, which may hold many test cases.
 - The spec doesn't say how strict a check is. It's as strict as a judge's validator, down to each space and line ending.
@@ -15,10 +14,13 @@
 6. The smallest and largest tests really reach my limits.
 7. The paragraph states every limit that the check enforces, with the same numbers.
 8. An alphabet never lets in a punctuation mark that I didn't write, unless I wrote `!-~`.
-9. In `large` and `many`, a value that the sizes and sums leave free is spread over its range, and changes with the seed. For lines with no sum, see the first open question.
+9. On a line with a sum, in `large` and `many`, a value that the sizes and sums leave free is spread over its range, and changes with the seed.
+10. No type of query is missing from a generated block of queries that has the rounds and the room for them all, unless `--only` leaves it out.
 
 ## Other rules
-- A name can be used only once in a line, even in different blocks.
+- A name can be used only once in a line, even in different blocks, except that the alternatives of one choice may each use it.
+- A tag is printable ASCII, and can't hold a double quote.
+- A sum can't mix an alternative's value with one that's read after the choice. It's also rejected if an alternative has all of its names but can't be counted, as when one of them is an array there.
 - A range of one mark, such as `+-+` or `---`, is rejected like any other range of marks, and so is `~-!`. A dash that comes first can still begin a range, as in `"--/"`.
 - The limit on a sum is a fixed number. A sum outside any block, as in `n, m in 1..1e6; sum n*m <= 1e6`, limits that one value.
 - A sum's term is added each time that its last variable is read. Only the final total counts, so negative terms can offset others, though the generator doesn't rely on that.
@@ -36,4 +38,4 @@
 - Under `sum x+y`, with neither one a length, only the total is a size, so `large` and `many` split it at random.
 - If nested blocks with the same wording end together, the paragraph names each: "After the 2 groups of lines, and the 2 groups of lines around that".
 - A reader that stops early, as `head` does, doesn't change the exit code.
-- A count of vertices has to stay within 10^18. Blocks nest up to 100 deep, and arithmetic up to 200.
+- A count of vertices has to stay within 10^18. Blocks nest up to 100 deep, as do choices, and arithmetic up to 200.
