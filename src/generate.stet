@@ -95,6 +95,7 @@ fn Generator.items(edit self, items: [Item], plan: Plan, take spans: List<Span>)
       }
       :block(block) => @block(block, plan.blocks[index], open)
       :graph(graph) => @graph(graph)
+      :choice(_) => panic("main doesn't generate a line with a choice")
     }
   }
 }

@@ -49,6 +49,7 @@ fn sizes_in(items: [Item]) -> List<Expression> {
     :row(fields) => fields.flat_map(field => sizes_of(field))
     :block(block) => [block.count] + sizes_in(block.items)
     :graph(graph) => [graph.vertices, graph.edges]
+    :choice(choice) => choice.alternatives.flat_map(alternative => sizes_in(alternative.items))
   })
 }
 

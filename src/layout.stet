@@ -6,6 +6,7 @@ pub data Layout {
   variables: List<Variable>,  // These are in the order that they're read.
   items: List<Item>,
   totals: List<Total>,
+  choice_count: Size,
 }
 
 // A single number that later bounds may mention.
@@ -19,6 +20,7 @@ pub type Item =
   | row(List<Field>)  // This is one line of the file.
   | block(Block)
   | graph(Graph)
+  | choice(Choice)
 
 // Items that repeat. Test cases are only worded and generated differently from other blocks.
 pub data Block {
@@ -31,6 +33,14 @@ pub data Block {
 
 // Returns whether a variable is read in this block, or in one inside it.
 pub fn Block.has_slot(self, slot: Size) -> Bool { @first_slot <= slot < @end_slot }
+
+// The file has one of the alternatives here. `index` is the choice's position among the line's.
+pub data Choice { index: Size, alternatives: List<Alternative> }
+
+// The first item is a row, which follows the tag on its line, and may have no fields.
+pub data Alternative { tag: Text, items: List<Item>, first_slot: Size, end_slot: Size }
+
+pub fn Alternative.has_slot(self, slot: Size) -> Bool { @first_slot <= slot < @end_slot }
 
 // A line for each edge, between vertices that count from 1. No edge is a loop or repeats another.
 pub data Graph { kind: GraphKind, vertices: Expression, edges: Expression, weights: Range? }

@@ -59,11 +59,14 @@ fn run(command: Command) -> u8 {
   match command {
     :check(line, files) => check_all(read_layout(line), files)
     :gen(line, options) => {
-      print_test(read_layout(line), options)
+      print_test(without_choices(read_layout(line)), options)
       0
     }
     :words(line, wording) => {
-      paragraph = words.paragraph(read_layout(line), if wording.latex { :latex } else { :plain })
+      paragraph = words.paragraph(
+        without_choices(read_layout(line)),
+        if wording.latex { :latex } else { :plain },
+      )
       print("{paragraph}\n")
       0
     }
@@ -77,6 +80,14 @@ fn read_layout(line: Str) -> Layout {
     indent = " ".repeat(line[..e.offset].char_count())
     fail Refused { message: "{e.message}\n  {shown}\n  {indent}^" }
   }
+}
+
+fn without_choices(layout: Layout) -> Layout {
+  if layout.choice_count > 0 {
+    fail Refused { message: "this command can't handle a choice yet" }
+  }
+
+  layout
 }
 
 fn print_test(layout: Layout, options: Generating) {

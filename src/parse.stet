@@ -3,9 +3,10 @@ import scan { Scanner }
 import ./bounds { name_bytes, next_offset, parse_bound, parse_range }
 import ./expression { Expression, Range }
 import ./layout {
-  Alphabet, Array, Block, Field, Graph, GraphKind, Item, Layout, Total, Variable, Word,
+  Alphabet, Alternative, Array, BadRange, Block, Choice, Field, Graph, GraphKind, Item, Layout,
+  Total, Variable, Word,
 }
-import ./scope { Scope }
+import ./scope { Name, Scope }
 import ./scoping {
   all_slots, are_numbered, are_scoped, counts_up, field_slots, is_field_scoped, is_item_scoped,
   is_row_scoped, is_scoped, is_total_scoped, lasting_slots, lasts_until, row_slots,
@@ -19,7 +20,7 @@ const reserved: List<Text> = [
   "max",
 ]
 
-type Parser { input: Scanner, names: Scope }
+type Parser { input: Scanner, names: Scope, choice_count: Size = 0 }
 
 // This keeps the number of pairs of vertices within what a bound may reach.
 const max_vertices: i128 = 1_000_000_000_000_000_000
@@ -71,12 +72,14 @@ fn Parser.layout(edit self) -> Layout {
       items.push(item)
     }
 
-    if not @input.eat_token(";") { return Layout { variables: @names.variables, items, totals } }
+    if not @input.eat_token(";") {
+      return Layout { variables: @names.variables, items, totals, choice_count: @choice_count }
+    }
   }
 }
 
-// Parses the inside of a block.
-fn Parser.items(edit self) -> List<Item> {
+// Parses the inside of a block, or what follows an alternative's tag.
+fn Parser.items(edit self, follows_tag: Bool = false) -> List<Item> {
   claim if succeeds { has_items(old @names, result, @names) }
 
   var items = List<Item>()
@@ -93,7 +96,7 @@ fn Parser.items(edit self) -> List<Item> {
     }
 
     spec before = @names
-    item = @item()
+    item = if follows_tag and items.is_empty() { @rest_of_tagged_row() } else { @item() }
     proof one_more_item(old @names, items, before, item, @names)
     items.push(item)
     if not @input.eat_token(";") { return items }
@@ -104,6 +107,7 @@ fn Parser.item(edit self) -> Item {
   claim if succeeds { has_item(old @names, result, @names) }
 
   if @graph_kind() is some(kind) { return :graph(@graph(kind)) }
+  if @is_at_choice() { return :choice(@choice()) }
   if @is_at_block() { :block(@block()) } else { :row(@row()) }
 }
 
@@ -129,6 +133,60 @@ fn Parser.block(edit self) -> Block {
   @names.leave_block(known_before)
   if not @input.eat_token("}") { fail @input.error("expected a semicolon, a comma or }") }
   Block { count, is_cases, items, first_slot, end_slot: @names.variables.size }
+}
+
+// Without a brace right after it, `either` is a name.
+fn Parser.is_at_choice(self) -> Bool {
+  var ahead = copy @input
+  ahead.eat_keyword("either", name_bytes) and ahead.eat_token("\{")
+}
+
+fn Parser.choice(edit self) -> Choice {
+  max_depth 100
+  claim if succeeds { has_item(old @names, :choice(result), @names) }
+
+  index = @choice_count
+  @choice_count += 1
+  @expect_keyword("either")
+  var alternatives = List<Alternative>(), names = List<Name>()
+  loop {
+    before = copy @names
+    alternative = @alternative(alternatives)
+    names.append(@names.leave_alternative(before))
+    alternatives.push(alternative)
+    if not @eat_keyword("or") { break }
+  }
+
+  if alternatives.size < 2 {
+    fail @input.error("expected \"or\", and another alternative")
+  }
+
+  @names.leave_choice(names)
+  Choice { index, alternatives }
+}
+
+// Parses `{ "1", x in 1..9 }`. `earlier` are the choice's alternatives before it.
+fn Parser.alternative(edit self, earlier: [Alternative]) -> Alternative {
+  claim if succeeds { has_items(old @names, result.items, @names) }
+
+  @input.expect_token("\{")
+  start = next_offset(edit @input)
+  if not @input.rest.starts_with("\"") { fail @input.error("expected a tag in quotes") }
+  tag = @quoted()
+  if earlier.any(other => other.tag == tag) {
+    fail @input.error_at(start, "this choice already has the tag \"{tag}\"")
+  }
+
+  first_slot = @names.variables.size
+  items = @items(follows_tag: true)
+  if not @input.eat_token("}") { fail @input.error("expected a semicolon, a comma or }") }
+  Alternative { tag, items, first_slot, end_slot: @names.variables.size }
+}
+
+fn Parser.rest_of_tagged_row(edit self) -> Item {
+  claim if succeeds { has_item(old @names, result, @names) }
+
+  :row(if @input.eat_token(",") { @row() } else { [] })
 }
 
 fn Parser.graph_kind(edit self) -> GraphKind? {
@@ -194,7 +252,7 @@ fn is_known_at(items: [Item], slot: Size, later: Size) -> Bool {
       :block(block) => if block.has_slot(later) and is_known_at(block.items, slot, later) {
         return true
       }
-      :graph(_) => {}
+      :graph(_) | :choice(_) => {}
     }
   }
 
@@ -284,6 +342,11 @@ fn Parser.array(edit self, name: Str, take length: Expression) -> Array {
 // Parses characters and ranges of them in quotes, such as "a-z?".
 fn Parser.alphabet(edit self) -> Alphabet {
   start = next_offset(edit @input)
+  Alphabet(@quoted()) catch BadRange(bad) { fail @input.error_at(start, bad.message) }
+}
+
+fn Parser.quoted(edit self) -> Text {
+  start = next_offset(edit @input)
   @input.expect_token("\"")
   written = @input.eat_until('"')
   @input.expect_token("\"")
@@ -291,7 +354,7 @@ fn Parser.alphabet(edit self) -> Alphabet {
     fail @input.error_at(start, "expected some printable ASCII characters, without spaces")
   }
 
-  Alphabet(written) catch bad { fail @input.error_at(start, bad.message) }
+  written
 }
 
 // Parses a name that isn't in use, either in the scope or among those about to be added to it.

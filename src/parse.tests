@@ -129,3 +129,49 @@ test "mistakes in trees and graphs" {
   expect refusal("connected tree on 5") == `11: expected "graph"`
   expect refusal("tree on 10^19") == "9: a count of vertices has to stay within 10^18"
 }
+
+test "a choice goes wherever a block can, and holds whatever a block can" {
+  choice = `either { "1", x in 1..9; tree on x; x times { either { "a" } or { "b"; y in 1..x } } } or { "2" }`
+  expect refusal(each(choice, "n in 1..9; {choice}; m in 1..n", "2 cases \{ {choice} }"))
+    == "accepted"
+}
+
+test "either and or still work as names" {
+  expect refusal(`either, or in 1..9; either times { x in 1..or }; or cases { y in 1..either }`)
+    == "accepted"
+  expect refusal(`either[3] in 1..9; either { "1", or in 1..9 } or { "2", or[2] in 1..9 }`)
+    == "accepted"
+}
+
+test "mistakes in choices" {
+  expect refusal(`either { "1" }`) == `15: expected "or", and another alternative`
+  expect refusal(`either { "1" } or { "2" } or { "1" }`)
+    == `32: this choice already has the tag "1"`
+  expect refusal(`either { x in 1..9 } or { "2" }`) == "10: expected a tag in quotes"
+  expect refusal("either \{ \"{each("", "a b", "é")}\" } or \{ \"2\" }")
+    == "10: expected some printable ASCII characters, without spaces"
+  expect refusal(`either { "1" x in 1..9 } or { "2" }`) == "14: expected a semicolon, a comma or }"
+  expect refusal(`either { "1", } or { "2" }`) == "15: expected a name"
+  expect refusal(`either { "1", x in 1..9; sum x <= 9 } or { "2" }`).starts_with("26: a sum covers")
+  expect refusal(`either { "1"; `.repeat(500)).ends_with("this is nested too deeply")
+}
+
+test "an alternative keeps its own values" {
+  ended = "l is read in an alternative that has ended, so it has no value here"
+  expect refusal(`3 times { either { "1", l in 1..9 } or { "2", r in l..9 } }`) == "52: {ended}"
+  expect refusal(`either { "1", l in 1..9 } or { "2", l in 1..9 }; r in l..9`) == "55: {ended}"
+  expect refusal(`either { "1", l in 1..9 } or { "2", l in 1..l }`) == "45: {ended}"
+}
+
+test "only the alternatives of one choice may share a name" {
+  choice = `either { "1", x in 1..9 } or { "2", x[2] in 1..9 } or { "3"; either { "1", x in 1..2, y in 1..x } or { "2" } }`
+  expect refusal(choice) == "accepted"
+  expect refusal(
+    each(
+      "x in 1..9; {choice}",
+      "{choice}; x in 1..9",
+      "{choice}; {choice}",
+      `either { "1" } or { "2", x in 1..9; x in 1..9 }`,
+    )
+  ).ends_with("the name x is already in use")
+}

@@ -68,6 +68,7 @@ fn limits_of(layout: Layout, items: [Item]) -> Plan {
     match item {
       :row(fields) => for field in fields { plan.add_field(layout, field) }
       :graph(graph) => plan.add_graph(graph)
+      :choice(_) => panic("main doesn't generate a line with a choice")
       :block(block) => {
         var inner = limits_of(layout, block.items)
         plan.add_at_least(block.count, 0)

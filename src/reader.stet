@@ -91,7 +91,8 @@ fn Reader.token_end(self) -> Size {
   @at + (@bytes[@at..].find_in(separators) else @bytes.size - @at)
 }
 
-fn Reader.unexpected(self, expected: Str) -> Violation {
+// Returns a violation that names what comes next in the file.
+pub fn Reader.unexpected(self, expected: Str) -> Violation {
   found: Text = match @bytes.get(@at) {
     none => "the end of the file"
     some('\n') => if @at == 0 or @bytes[@at - 1] == '\n' {

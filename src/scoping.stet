@@ -24,6 +24,10 @@ pub spec fn is_item_scoped(item: Item, variables: [Variable], known: [Size]) -> 
     :graph(graph) => graph.vertices.uses_only(known)
       and graph.edges.uses_only(known)
       and if graph.weights is some(range) { range.uses_only(known) }
+    :choice(choice) => every alternative in choice.alternatives {
+      are_scoped(alternative.items, variables, known)
+        and are_numbered(alternative.items, alternative.first_slot, alternative.end_slot)
+    }
   }
 }
 
@@ -56,7 +60,7 @@ pub spec fn lasts_until(items: [Item], slot: Size, later: Size) -> Bool {
       :row(fields) => any field in fields { field_slots(field).has(slot) }
       :block(block) =>
         block.first_slot <= later < block.end_slot and lasts_until(block.items, slot, later)
-      :graph(_) => false
+      :graph(_) | :choice(_) => false
     }
   }
 }
@@ -75,10 +79,13 @@ pub spec fn all_slots(item: Item) -> [Size] {
     :row(fields) => row_slots(fields)
     :block(block) => block.items.flat_map(inner => all_slots(inner))
     :graph(_) => []
+    :choice(choice) =>
+      choice.alternatives.flat_map(each => each.items.flat_map(inner => all_slots(inner)))
   }
 }
 
-// The variables that still have a value after the items, which leaves out those in blocks.
+// The variables that still have a value after the items, which leaves out those in blocks and
+// choices.
 pub spec fn lasting_slots(items: [Item]) -> [Size] {
   items.flat_map(item => if item is :row(fields) { row_slots(fields) } else { [] })
 }

@@ -1,15 +1,15 @@
 // Checks a test file against a layout.
 import ./edges
 import ./expression { exact }
-import ./layout { Array, Block, Field, Graph, Item, Layout, Word }
+import ./layout { Array, Block, Choice, Field, Graph, Item, Layout, Word }
 import ./parts { Edge, has_ends_within }
 import ./reader { Reader, Violation, describe }
 import ./sequences
 import ./span { Span }
 import ./tally { Tally }
 import ./validity {
-  Progress, added, after_array, after_block, after_field, after_graph, after_items, after_rounds,
-  after_row, after_word, beginning, is_valid, more_edges, more_numbers, with_value,
+  Progress, added, after_array, after_block, after_choice, after_field, after_graph, after_items,
+  after_rounds, after_row, after_word, beginning, is_valid, more_edges, more_numbers, with_value,
 }
 
 type Checker {
@@ -80,6 +80,7 @@ fn Checker.items(edit self, items: [Item]) {
       :row(fields) => @row(fields)
       :block(block) => @block(block)
       :graph(graph) => @graph(graph)
+      :choice(choice) => @choice(choice)
     }
   }
 }
@@ -130,6 +131,26 @@ fn Checker.block(edit self, block: Block) fails Violation {
 
     done += 1
   }
+}
+
+fn Checker.choice(edit self, choice: Choice) fails Violation {
+  proved require @is_ready()
+  claim @follows(
+    old self,
+    succeeds,
+    after_choice((old self).layout, old @input.bytes, choice, (old self).progress()),
+  )
+
+  ahead = copy @input
+  word = @input.token(() => any_tag(choice))
+  at = choice.alternatives.find_where(alternative => alternative.tag.bytes == word)
+    else fail ahead.unexpected(any_tag(choice))
+  @items(choice.alternatives[at].items)
+}
+
+fn any_tag(choice: Choice) -> Text {
+  tags = choice.alternatives.map(alternative => "\"{alternative.tag}\"")
+  "{tags[..tags.size - 1].join(", ")} or {tags[tags.size - 1]}"
 }
 
 // If one round changes nothing, no number of them does.

@@ -154,3 +154,29 @@ test "edges may have weights" {
   expect verdict("tree on 2 weights 5..6", "1 2 7\n")
     == "1:5: the weight of edge 1 is 7, but has to be from 5 to 6"
 }
+
+test "each alternative has its own ranges, and a line has to begin with exactly one of the tags" {
+  line = `n, q in 1..5; q times { either { "1", l in 1..n, r in l..n } `
+    + `or { "2", l in 0..n, x in 1..9 } or { "pop" } }`
+  expect verdict(line, "3 4\n1 2 3\n2 0 9\npop\n1 1 1\n") == "valid"
+  expect verdict(line, "3 2\n2 0 9\n1 0 3\n") == "3:3: l is 0, but has to be from 1 to 3"
+  expect verdict(line, "3 1\npop 1\n")
+    == "2:4: expected the end of the line, but found another value"
+  expect verdict(line, "3 1\n1\n") == "2:2: expected l, but found the end of the line"
+
+  expected = `expected "1", "2" or "pop", but found`
+  expect verdict(line, "3 1\n01 1 1\n") == "2:1: {expected} \"01\""
+  expect verdict(line, "3 1\npops\n") == "2:1: {expected} \"pops\""
+  expect verdict(line, "3 1\npo\n") == "2:1: {expected} \"po\""
+  expect verdict(line, "3 1\n\n") == "2:1: {expected} an empty line"
+  expect verdict(line, "3 1\n pop\n") == "2:1: {expected} a space"
+  expect verdict(line, "3 2\npop\n") == "3:1: {expected} the end of the file"
+}
+
+test "a tag is taken literally, and can be followed by more lines" {
+  line = `2 cases { either { "a-z"; x in 1..9 } or { "{;}"; either { "a-z" } or { "-", a[0] in 1..9 } } }`
+  expect verdict(line, each("a-z\n5\n\{;}\na-z\n", "\{;}\n-\n\{;}\n-\n")) == "valid"
+  expect verdict(line, "a-z 5\n")
+    == "1:4: expected the end of the line, but found another value (in case 1)"
+  expect verdict(line, "a-z\n5\nb\n") == `3:1: expected "a-z" or "{;}", but found "b" (in case 2)`
+}

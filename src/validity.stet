@@ -4,7 +4,7 @@
 // Each function reads one thing, and returns none if the file breaks a limit there.
 import ./edges { is_simple }
 import ./expression { Range }
-import ./layout { Array, Block, Field, Graph, Item, Layout, Word }
+import ./layout { Array, Block, Choice, Field, Graph, Item, Layout, Word }
 import ./parts { Edge, is_connected }
 import ./tokens { Cursor, next_line, next_number, next_token }
 
@@ -42,6 +42,7 @@ pub spec fn after_items(layout: Layout, file: [u8], items: [Item], start: Progre
     :row(fields) => after_row(layout, file, fields, start)
     :block(block) => after_block(layout, file, block, start)
     :graph(graph) => after_graph(file, graph, start)
+    :choice(choice) => after_choice(layout, file, choice, start)
   }
 
   after_items(layout, file, items[1..], next)
@@ -65,6 +66,15 @@ pub spec fn after_rounds(
 
   if count <= 0 { return start }
   after_rounds(layout, file, block, count - 1, try after_items(layout, file, block.items, start))
+}
+
+// The next word has to be one of the tags, and the rest is read as that alternative says.
+pub spec fn after_choice(layout: Layout, file: [u8], choice: Choice, start: Progress) -> Progress? {
+  claim moves_on(start, result)
+
+  (word, cursor) = try next_token(file, start.cursor)
+  at = try choice.alternatives.find_where(alternative => alternative.tag.bytes == word)
+  after_items(layout, file, choice.alternatives[at].items, Progress { ..start, cursor })
 }
 
 pub spec fn after_row(layout: Layout, file: [u8], fields: [Field], start: Progress) -> Progress? {

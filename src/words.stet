@@ -26,6 +26,7 @@ fn Writer.items(self, items: [Item], opening: Str) -> List<Text> {
         sentences.push("{start}{@lines(place, graph.edges)} contains {@edge(graph)}")
         sentences.push(@graph_rule(graph))
       }
+      :choice(_) => panic("main doesn't word a line with a choice")
       :block(block) => if only_row(block) is some(fields) {
         sentences.push("{start}{@lines(place, block.count)} contains {@row(fields)}")
       } else {
