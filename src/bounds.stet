@@ -6,6 +6,8 @@ import ./span { Operator, Span }
 
 pub const name_bytes = ascii_set_where(c => c is 'a'..='z' | 'A'..='Z' | '0'..='9' | '_')
 
+const too_deep = "this is nested too deeply"
+
 // Returns the offset of the next token, for an error to point at.
 pub fn next_offset(edit input: Scanner) -> Size {
   _ = input.skip_to_token()
@@ -17,16 +19,37 @@ pub fn parse_bound(edit input: Scanner, names: Scope) -> (Expression, Span) {
   claim if succeeds { result.0.uses_only(names.known) }
 
   start = next_offset(edit input)
+  bound = parse_sum(edit input, names) catch TooDeep(_) { fail input.error_at(start, too_deep) }
+  values = check_bound(input, start, bound, names)
+  (bound, values)
+}
+
+// Parses a sum's term. Its names may each stand for several variables, so the caller has to pass it
+// to `check_bound` for each of those that it counts.
+pub fn parse_term(edit input: Scanner, names: Scope) -> Expression {
+  start = next_offset(edit input)
   {
-    bound = parse_sum(edit input, names)
-    values = bound.checked_span(names.spans())
-    (bound, values)
-  } catch e {
-    match e {
-      scan.ParseError(error) => fail error
-      Hazard(hazard) => fail input.error_at(start, hazard.message)
-      TooDeep(_) => fail input.error_at(start, "this is nested too deeply")
-    }
+    term = parse_sum(edit input, names)
+    check_depth(term)
+    term
+  } catch TooDeep(_) {
+    fail input.error_at(start, too_deep)
+  }
+}
+
+fn check_depth(formula: Expression) {
+  max_depth 200
+
+  if formula is :binary(_, left, right) {
+    check_depth(left)
+    check_depth(right)
+  }
+}
+
+// Returns a span that holds all the values of a bound, which was written at `start`.
+pub fn check_bound(input: Scanner, start: Size, bound: Expression, names: Scope) -> Span {
+  bound.checked_span(names.spans()) catch e {
+    fail input.error_at(start, if e is Hazard(hazard) { hazard.message } else { too_deep })
   }
 }
 

@@ -94,6 +94,16 @@ pub fn Expression.slots(self) -> List<Size> {
   }
 }
 
+// Returns the same arithmetic, on the variables that `new_slots` gives in place of its own.
+pub fn Expression.renamed(self, new_slots: Map<Size, Size>) -> Expression {
+  match self {
+    :number(value) => :number(value)
+    :variable(slot) => :variable(new_slots[slot])
+    :binary(operator, left, right) =>
+      :binary(operator, left.renamed(new_slots), right.renamed(new_slots))
+  }
+}
+
 // The bounds on a value, including both.
 pub data Range { low: Expression, high: Expression }
 

@@ -116,7 +116,7 @@ fn Generator.choose(edit self, slot: Size, plan: Plan, edit spans: List<Span>) -
   spans[slot] = span.point(value)
   @values[slot] = value
   for index, total in @layout.totals {
-    if total.last_slot == slot { @spent[index] += max(total.term.value(@values), 0) }
+    if total.term_at(slot) is some(term) { @spent[index] += max(term.amount.value(@values), 0) }
   }
 
   value
@@ -163,7 +163,7 @@ fn Generator.leeway(self, slot: Size, plan: Plan) -> Leeway? {
   if @layout.totals.is_empty() { return none }
 
   // A room rounds down each round's share of a sum, so alone it could leave a remainder unused.
-  shared = plan.charges_ahead(@layout, slot).filter(charge => not charge.counts.is_empty())
+  shared = plan.charges_ahead(slot).filter(charge => not charge.counts.is_empty())
   Leeway {
     room: try Room.of_gains(@layout, plan, slot, @kind),
     tactic: leaving_room(@layout, plan, slot, shared),
@@ -206,10 +206,8 @@ fn usual_value(slot: Size, aim: Aim, plan: Plan, spans: [Span], edit rng: Rng) -
 fn Generator.tactic(self, slot: Size, plan: Plan) -> Tactic {
   if @kind.sizes != :highest { return :ignore_sums }
 
-  ahead = plan.charges_ahead(@layout, slot)
-  counted = ahead.filter(
-    charge => kind.counts_cases(@layout.items, slot, @layout.totals[charge.total].last_slot)
-  )
+  ahead = plan.charges_ahead(slot)
+  counted = ahead.filter(charge => kind.counts_cases(@layout.items, slot, charge.term.last_slot))
   if @kind.packs and not counted.is_empty() {
     return :fewest_cases(counted.filter_map(charge => Reach.of(@layout, plan, slot, [charge])))
   }
@@ -270,7 +268,7 @@ fn Generator.budgets(self, plan: Plan, spans: [Span], count: i128) -> List<Budge
   plan.charges.map(charge => Budget {
     total: charge.total,
     ceiling: @spent[charge.total] + spans[budget_slot(@layout, charge.total)].low,
-    reserve: charge.cost(@layout, modest),
+    reserve: charge.cost(modest),
   })
 }
 

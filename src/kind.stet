@@ -18,7 +18,8 @@ pub table Kind | sizes: Aim | values: Aim | packs: Bool {
 // Returns the slots of the variables that may make a test larger, or a sum. The others are only
 // values.
 pub fn size_slots(layout: Layout) -> Set<Size> {
-  slots_that_raise(layout, sizes_in(layout.items) + layout.totals.map(total => total.term))
+  amounts = layout.totals.flat_map(total => total.terms.map(term => term.amount))
+  slots_that_raise(layout, sizes_in(layout.items) + amounts)
 }
 
 // Returns the slots of the variables that make a test larger, whatever they do to a sum.

@@ -52,9 +52,18 @@ pub table GraphKind | is_connected: Bool | noun: Str {
   simple            | false              | "graph"
 }
 
-// A limit on a sum across the whole file. The term is added each time that the variable in
-// `last_slot` is read, which is the last that the term mentions.
-pub data Total { term: Expression, last_slot: Size, limit: i128, written: Text }
+// A limit on a sum across the whole file. It has one term, unless it uses names from a choice, and
+// then it has one for each alternative that it counts.
+pub data Total { terms: List<Term>, limit: i128, written: Text }
+
+// Returns the term that's added when a variable is read.
+pub fn Total.term_at(self, slot: Size) -> read Term? {
+  @terms[try @terms.find_where(term => term.last_slot == slot)]
+}
+
+// The amount is added each time that the variable in `last_slot` is read, which is the last that it
+// mentions.
+pub data Term { amount: Expression, last_slot: Size }
 
 pub type Field = number(slot: Size) | array(Array) | word(Word)
 

@@ -2,7 +2,7 @@ import ./parse
 
 fn floor_of(values: Str, term: Str) -> i128? {
   found = parse.parse("{values}; sum {term} <= 9")
-  floor(found.totals[0].term, found.variables)
+  floor(found.totals[0].terms[0].amount, found.variables)
 }
 
 test floor_of {

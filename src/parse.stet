@@ -1,17 +1,18 @@
 // Parses a line of shorthand. README.md describes the notation.
 import scan { Scanner }
-import ./bounds { name_bytes, next_offset, parse_bound, parse_range }
+import ./bounds { check_bound, name_bytes, next_offset, parse_bound, parse_range, parse_term }
 import ./expression { Expression, Range }
 import ./layout {
   Alphabet, Alternative, Array, BadRange, Block, Choice, Field, Graph, GraphKind, Item, Layout,
-  Total, Variable, Word,
+  Term, Total, Variable, Word,
 }
 import ./scope { Name, Scope }
 import ./scoping {
   all_slots, are_numbered, are_scoped, counts_up, field_slots, is_field_scoped, is_item_scoped,
-  is_row_scoped, is_scoped, is_total_scoped, lasting_slots, lasts_until, row_slots,
+  is_row_scoped, is_scoped, is_term_scoped, is_total_scoped, lasting_slots, row_slots,
 }
 import ./span { Span }
+import ./terms { counted_terms, skips_an_alternative }
 
 part proofs/parse
 
@@ -224,13 +225,9 @@ fn Parser.total(edit self, items: [Item]) -> Total {
   claim if succeeds { is_total_scoped(result, items) }
 
   term_start = next_offset(edit @input)
-  (term, _) = parse_bound(edit @input, @names.for_sum())
+  amount = parse_term(edit @input, @names.for_sum())
   written = @input.text_since(term_start).trim()
-  last_slot =
-    term.slots().max() else fail @input.error_at(term_start, "a sum has to mention a value")
-  if not term.slots().all(slot => is_known_at(items, slot, last_slot)) {
-    fail @input.error_at(term_start, "this mixes values from different blocks")
-  }
+  found = @terms(items, amount, term_start)
 
   @input.expect_token("<=")
   limit_start = next_offset(edit @input)
@@ -239,24 +236,38 @@ fn Parser.total(edit self, items: [Item]) -> Total {
     fail @input.error_at(limit_start, "the limit on a sum has to be a fixed number, from 0 up")
   }
 
-  Total { term, last_slot, limit: values.low, written }
+  Total { terms: found, limit: values.low, written }
 }
 
-// Returns whether one of the items' variables still has its value when a later one is read.
-fn is_known_at(items: [Item], slot: Size, later: Size) -> Bool {
-  claim result == lasts_until(items, slot, later)
-
-  for item in items {
-    match item {
-      :row(fields) => if fields.any(field => field.slot() == slot) { return true }
-      :block(block) => if block.has_slot(later) and is_known_at(block.items, slot, later) {
-        return true
-      }
-      :graph(_) | :choice(_) => {}
-    }
+// Returns the terms of a sum whose amount was written at `start`.
+fn Parser.terms(self, items: [Item], amount: Expression, start: Size) -> List<Term> {
+  claim if succeeds {
+    every term in result { is_term_scoped(term, items) }
   }
 
-  false
+  found = counted_terms(items, @names.variables, amount)
+  for term in found { _ = check_bound(@input, start, term.amount, @names) }
+  if found.is_empty() {
+    _ = check_bound(@input, start, amount, @names)
+    problem = if amount.slots().is_empty() {
+      "a sum has to mention a value"
+    } else if amount.slots().any(slot => @names.alternative_slots.has(slot)) {
+      "no one alternative has all of these values at once"
+    } else {
+      "this mixes values from different blocks"
+    }
+
+    fail @input.error_at(start, problem)
+  }
+
+  if skips_an_alternative(items, @names.variables, amount, found) {
+    fail @input.error_at(
+      start,
+      "an alternative has all of these names, but not as numbers that it knows at once",
+    )
+  }
+
+  found
 }
 
 fn Parser.row(edit self) -> List<Field> {

@@ -175,3 +175,29 @@ test "only the alternatives of one choice may share a name" {
     )
   ).ends_with("the name x is already in use")
 }
+
+test "a sum needs an alternative that has all of its names" {
+  none_has = "no one alternative has all of these values at once"
+  split = `3 times { either { "1", l in 1..9 } or { "2", r in 1..9 } }`
+  expect refusal("{split}; sum l+r <= 20") == "66: {none_has}"
+  expect refusal("{split}; k in 1..9; sum l+k <= 20") == "77: {none_has}"
+  expect refusal("k in 1..9; {split}; sum l+k <= 20; sum r <= 9") == "accepted"
+}
+
+test "a sum is rejected sooner than leave out an alternative that has all of its names" {
+  line = `either { "1", x, y in 1..9 } or { "2"; # }; sum x+y <= 9`
+  skipped =
+    each("x in 1..9, y[2] in 1..9", `x in 1..9, y[2] of "a"`, `2 times { x in 1..9 }; y in 1..9`)
+  expect refusal(line.replace("#", skipped))
+    .ends_with("an alternative has all of these names, but not as numbers that it knows at once")
+
+  lacking = each("y[2] in 1..9", `either { "a", x in 1..9 } or { "b", y in 1..9 }`)
+  expect refusal(line.replace("#", lacking)) == "accepted"
+}
+
+test "a term has to have a value in each alternative that it counts, and in no other" {
+  choice = `either { "1", x in 0..9 } or { "2", x, y in 1..9 } or { "3", x in 0..9, z in 1..9 }`
+  expect refusal("{choice}; sum y/x <= 9") == "accepted"
+  expect refusal("{choice}; sum z/x <= 9").ends_with("this can divide by a number below 1")
+  expect refusal("{choice}; sum x{"+x".repeat(50_000)} <= 9").ends_with("this is nested too deeply")
+}

@@ -4,7 +4,7 @@
 // The rules treat every round of a block as alike. They have a slot for each of the layout's
 // variables, and then one for each total, which holds the budget of the items being planned.
 import ./expression { Expression, Range }
-import ./layout { Field, Graph, Item, Layout }
+import ./layout { Field, Graph, Item, Layout, Term }
 import ./linear
 import ./solver { Rule }
 
@@ -18,7 +18,7 @@ pub data Plan {
 }
 
 // A total that the items add to, and the counts of the blocks between them and its term.
-pub data Charge { total: Size, counts: List<Expression> }
+pub data Charge { total: Size, term: Term, counts: List<Expression> }
 
 // The length of an array or a string, or a count of rounds, vertices or edges.
 pub data Length {
@@ -46,17 +46,15 @@ pub fn Plan.new(layout: Layout, items: [Item]) -> Plan {
 
 // Returns the charges whose terms aren't settled before a variable is read, in the order of their
 // sums.
-pub fn Plan.charges_ahead(self, layout: Layout, slot: Size) -> List<Charge> {
-  @charges
-    .filter(charge => layout.totals[charge.total].last_slot >= slot)
-    .sorted_by(charge => charge.total)
+pub fn Plan.charges_ahead(self, slot: Size) -> List<Charge> {
+  @charges.filter(charge => charge.term.last_slot >= slot).sorted_by(charge => charge.total)
 }
 
 // Returns what one run through the items adds to a total. A negative term earns no credit.
-pub fn Charge.cost(self, layout: Layout, values: [i128]) -> i128 {
+pub fn Charge.cost(self, values: [i128]) -> i128 {
   if @counts.any(count => count.value(values) < 1) { return 0 }
 
-  var cost = max(layout.totals[@total].term.value(values), 0)
+  var cost = max(@term.amount.value(values), 0)
   for count in @counts { cost *= count.value(values) }
   cost
 }
@@ -107,7 +105,7 @@ fn Plan.add_budgets(edit self, layout: Layout) {
       share = :binary(:divide, share, :binary(:greatest, count, :number(1)))
     }
 
-    term = layout.totals[charge.total].term
+    term = charge.term.amount
     @rules.push(Rule { guards: charge.counts, lesser: term, greater: share })
 
     // This follows from the other rules, but saves the solver from trying every value to see it.
@@ -144,7 +142,9 @@ fn Plan.add_variable(edit self, layout: Layout, slot: Size) {
   @rules.push(Rule { lesser: :variable(slot), greater: range.high })
   @widths.push(Length { amount: :binary(:subtract, range.high, range.low) })
   for index, total in layout.totals {
-    if total.last_slot == slot { @charges.push(Charge { total: index, counts: [] }) }
+    if total.term_at(slot) is some(term) {
+      @charges.push(Charge { total: index, term, counts: [] })
+    }
   }
 }
 

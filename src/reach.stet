@@ -47,7 +47,7 @@ pub fn Reach.of(layout: Layout, plan: Plan, slot: Size, charges: [Charge]) -> Re
   for charge in charges {
     budget = budget_slot(layout, charge.total)
     counts = charge.counts.map(count => twin(count, slot, offset))
-    term = twin(layout.totals[charge.total].term, slot, offset)
+    term = twin(charge.term.amount, slot, offset)
     added.append(goal_rules(:variable(budget + offset), counts, term))
     goals.push(Goal { budget_slot: budget, slot: budget + offset, factors: counts + [term] })
   }

@@ -46,8 +46,8 @@ pub fn Room.of(layout: Layout, plan: Plan, slot: Size, kind: Kind) -> Room? {
 // variable is plainly one of those itself.
 pub fn Room.of_gains(layout: Layout, plan: Plan, slot: Size, kind: Kind) -> Room? {
   var gains = open_in_order(plan.lengths, slot, kind), hints = List<Rule>()
-  for charge in plan.charges_ahead(layout, slot) {
-    parts = factors(layout.totals[charge.total].term)
+  for charge in plan.charges_ahead(slot) {
+    parts = factors(charge.term.amount)
     measured = parts.map(amount => Length { amount, counts: charge.counts })
     gains.append(open_in_order(measured, slot, kind))
 

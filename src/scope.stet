@@ -6,7 +6,8 @@ pub type Scope {
   pub readonly variables: List<Variable> = [],
   pub readonly known: List<Size> = [],  // The slots of those that a bound may mention.
   in_use: List<Name> = [],
-  alternative_slots: Set<Size> = Set(),  // These were read in an alternative that has ended.
+  // These were read in an alternative that has ended.
+  pub readonly alternative_slots: Set<Size> = Set(),
 }
   claim every slot, variable in @variables { variable.range.is_before(slot) }
   claim every slot in @known { slot < @variables.size }

@@ -1,7 +1,7 @@
 // What it means for a layout to mention only values that have been read. This is only for claims.
 //
 // In each function, `known` lists the variables that have a value just before the thing is read.
-import ./layout { Field, Item, Layout, Total, Variable }
+import ./layout { Field, Item, Layout, Term, Total, Variable }
 
 pub spec fn is_scoped(layout: Layout) -> Bool {
   are_scoped(layout.items, layout.variables, [])
@@ -46,21 +46,29 @@ pub spec fn is_field_scoped(field: Field, variables: [Variable], known: [Size]) 
   }
 }
 
-// A term is worked out when its last variable is read, so the others need their values then.
 pub spec fn is_total_scoped(total: Total, items: [Item]) -> Bool {
-  total.term.mentioned().has(total.last_slot) and every slot in total.term.mentioned() {
-    slot <= total.last_slot and lasts_until(items, slot, total.last_slot)
+  every term in total.terms { is_term_scoped(term, items) }
+}
+
+// A term is worked out when its last variable is read, so the others need their values then.
+pub spec fn is_term_scoped(term: Term, items: [Item]) -> Bool {
+  term.amount.mentioned().has(term.last_slot) and every slot in term.amount.mentioned() {
+    slot <= term.last_slot and lasts_until(items, slot, term.last_slot)
   }
 }
 
-// Says that a variable is read by the items, outside any block that ends before `later` is read.
+// Says that a variable is read by the items, outside any block or alternative that doesn't hold
+// `later`.
 pub spec fn lasts_until(items: [Item], slot: Size, later: Size) -> Bool {
   any item in items {
     match item {
       :row(fields) => any field in fields { field_slots(field).has(slot) }
       :block(block) =>
         block.first_slot <= later < block.end_slot and lasts_until(block.items, slot, later)
-      :graph(_) | :choice(_) => false
+      :choice(choice) => any each in choice.alternatives {
+        each.first_slot <= later < each.end_slot and lasts_until(each.items, slot, later)
+      }
+      :graph(_) => false
     }
   }
 }

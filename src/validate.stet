@@ -230,8 +230,8 @@ fn Checker.set(edit self, slot: Size, value: i128) {
           + if at < index { added(@layout, at, slot, exact(@values)) } else { 0 }
     }
 
-    if total.last_slot == slot {
-      @tallies[index].add(total.term.value(@values), @input.token_start)
+    if total.term_at(slot) is some(term) {
+      @tallies[index].add(term.amount.value(@values), @input.token_start)
     }
   }
 }

@@ -180,3 +180,20 @@ test "a tag is taken literally, and can be followed by more lines" {
     == "1:4: expected the end of the line, but found another value (in case 1)"
   expect verdict(line, "a-z\n5\nb\n") == `3:1: expected "a-z" or "{;}", but found "b" (in case 2)`
 }
+
+test "a sum counts each alternative that has its names, in every case" {
+  line = `t in 1..3; t cases { q in 1..3; q times { either { "+", k in 1..3, a[k] in 1..9 } `
+    + `or { "-", k in 1..3; a[k] distinct in 1..9 } or { "?", x in 1..9 } } }; sum k <= 4`
+  expect verdict(line, "2\n2\n+ 2 5 5\n? 9\n1\n- 2\n1 2\n") == "valid"
+  expect verdict(line, "2\n2\n+ 2 5 5\n? 9\n1\n- 3\n1 2 3\n")
+    == "6:3: the sum of k passes its limit of 4 here, and is 5 over the whole file"
+  expect verdict(line, "2\n1\n? 9\n1\n* 1\n")
+    == `5:1: expected "+", "-" or "?", but found "*" (in case 2)`
+}
+
+test "a sum uses each alternative's own values, in whichever order it reads them" {
+  line = `n in 1..9; 4 times { either { "1", l, r in 1..9 } or { "2", r, l in 1..9 } or { "3", l in 1..9; `
+    + `either { "a", r in 1..9 } or { "b" } } }; sum n*(r-l) <= 0`
+  expect verdict(line, "2\n1 1 2\n2 9 5\n3 1\nb\n3 2\na 4\n")
+    == "2:5: the sum of n*(r-l) passes its limit of 0 here, and is 14 over the whole file"
+}

@@ -115,7 +115,8 @@ pub spec fn with_value(layout: Layout, start: Progress, slot: Int, value: Int) -
 
 pub spec fn added(layout: Layout, index: Int, slot: Int, values: [Int]) -> Int {
   total = layout.totals.get(index) else return 0
-  if total.last_slot == slot { total.term.meaning(values) } else { 0 }
+  at = total.terms.find_where(term => term.last_slot == slot) else return 0
+  total.terms[at].amount.meaning(values)
 }
 
 pub spec fn after_word(layout: Layout, file: [u8], word: Word, start: Progress) -> Progress? {

@@ -157,14 +157,15 @@ fn Writer.graph_rule(self, graph: Graph) -> Text {
 
 fn Writer.total(self, total: Total) -> Text {
   limit = "does not exceed {@math(:number(total.limit))}"
+  term = total.terms[0]
   for item in @layout.items {
-    if item is :block(block) and block.has_slot(total.last_slot) {
+    if item is :block(block) and block.has_slot(term.last_slot) {
       extent = if block.is_cases { "all test cases" } else { "the whole input" }
-      return "the sum of {@math(total.term)} over {extent} {limit}"
+      return "the sum of {@math(term.amount)} over {extent} {limit}"
     }
   }
 
-  "the value of {@math(total.term)} {limit}"
+  "the value of {@math(term.amount)} {limit}"
 }
 
 fn Writer.between(self, range: Range, subject: Str) -> Text {
