@@ -23,19 +23,27 @@ pub fn Notation.symbol(self, name: Str) -> Text {
   name.replace(bare, "\\mathit\{{bare.replace("_", `\_`)}}")
 }
 
-// Writes a character of a string's alphabet.
-pub fn Notation.letter(self, letter: u8) -> Text {
-  if self == :plain { return "\"{Char(letter)}\"" }
-  escaped: Text = match letter {
-    '#' | '$' | '%' | '&' | '_' | '{' | '}' => "\\{Char(letter)}"
-    '\\' => `\textbackslash`
-    '^' => `\textasciicircum`
-    '~' => `\textasciitilde`
-    else => "{Char(letter)}"
+// Writes a tag, or a character of a string's alphabet.
+pub fn Notation.literal(self, text: Str) -> Text {
+  if self == :plain { return "\"{text}\"" }
+
+  var escaped = ""
+  for at, letter in text.bytes {
+    // A command's name mustn't run into what follows it.
+    if at > 0 and text[at - 1] is '\\' | '^' | '~' { escaped += `{}` }
+    escaped.add(match letter {
+      '#' | '$' | '%' | '&' | '_' | '{' | '}' => "\\{Char(letter)}"
+      '\\' => `\textbackslash`
+      '^' => `\textasciicircum`
+      '~' => `\textasciitilde`
+      else => "{Char(letter)}"
+    })
   }
 
   "\\texttt\{{escaped}}"
 }
+
+pub fn Notation.letter(self, letter: u8) -> Text { @literal("{Char(letter)}") }
 
 fn Notation.formula(self, written: Expression, variables: [Variable]) -> Formula {
   match written {

@@ -63,10 +63,7 @@ fn run(command: Command) -> u8 {
       0
     }
     :words(line, wording) => {
-      paragraph = words.paragraph(
-        without_choices(read_layout(line)),
-        if wording.latex { :latex } else { :plain },
-      )
+      paragraph = words.paragraph(read_layout(line), if wording.latex { :latex } else { :plain })
       print("{paragraph}\n")
       0
     }

@@ -1,7 +1,7 @@
 // Writes the paragraph of a problem statement that gives the input and its constraints.
 import ./expression { Expression, Range }
 import ./formula { Notation }
-import ./layout { Array, Block, Field, Graph, Item, Layout, Total, Word }
+import ./layout { Alternative, Array, Block, Choice, Field, Graph, Item, Layout, Term, Total, Word }
 
 type Writer { layout: read Layout, notation: Notation }
 
@@ -11,24 +11,37 @@ pub fn paragraph(layout: Layout, notation: Notation) -> Text {
   sentences.map(sentence => "{sentence[..1].upper_ascii()}{sentence[1..]}.").join(" ")
 }
 
-// Returns sentences, without their capitals and periods. `opening` begins the first of them.
-fn Writer.items(self, items: [Item], opening: Str) -> List<Text> {
+// Returns sentences, without their capitals and periods. `opening` begins the first of them,
+// and `tag` begins the first line.
+fn Writer.items(self, items: [Item], opening: Str, tag: Str? = none) -> List<Text> {
   var sentences = List<Text>(), lead: Text = opening
   for index, item in items {
     place = if index == 0 { "first" } else { "next" }
+    which = if items.size == 1 { "only" } else { place }
     start = replace(edit lead, "")
     match item {
       :row(fields) => {
-        which = if items.size == 1 { "only" } else { place }
-        sentences.push("{start}the {which} line contains {@row(fields)}")
+        contents = if index == 0 and tag is some(word) {
+          @tagged_row(word, fields)
+        } else {
+          @row(fields)
+        }
+
+        sentences.push("{start}the {which} line contains {contents}")
       }
       :graph(graph) => {
         sentences.push("{start}{@lines(place, graph.edges)} contains {@edge(graph)}")
         sentences.push(@graph_rule(graph))
       }
-      :choice(_) => panic("main doesn't word a line with a choice")
-      :block(block) => if only_row(block) is some(fields) {
-        sentences.push("{start}{@lines(place, block.count)} contains {@row(fields)}")
+      :choice(choice) => if @line_forms(choice) is some(forms) {
+        sentences.push("{start}the {which} line {forms}")
+      } else {
+        tags = listing(choice.alternatives.map(each => @notation.literal(each.tag)), "or")
+        sentences.push("{start}the {place} part takes one of the forms {tags}")
+        for alternative in choice.alternatives { sentences.append(@form(alternative)) }
+      }
+      :block(block) => if @only_line(block) is some(contents) {
+        sentences.push("{start}{@lines(place, block.count)} {contents}")
       } else {
         verb = if block.count == :number(1) { "is" } else { "are" }
         sentences.push(
@@ -43,9 +56,40 @@ fn Writer.items(self, items: [Item], opening: Str) -> List<Text> {
   sentences
 }
 
-// A block that only repeats one row takes a single sentence.
-fn only_row(block: Block) -> [Field]? {
-  if not block.is_cases and block.items is [:row(fields)] { fields } else { none }
+// A block that only repeats one line takes a single sentence. Returns what that says of each line.
+fn Writer.only_line(self, block: Block) -> Text? {
+  if block.is_cases { return none }
+  match block.items {
+    [:row(fields)] => "contains {@row(fields)}"
+    [:choice(choice)] => @line_forms(choice)
+    else => none
+  }
+}
+
+// Returns none unless each alternative is a single line.
+fn Writer.line_forms(self, choice: Choice) -> Text? {
+  var forms = List<Text>()
+  for alternative in choice.alternatives {
+    [:row(fields)] = alternative.items else return none
+    forms.push(@tagged_row(alternative.tag, fields))
+  }
+
+  last = forms.size - 1
+  "has one of these forms: {forms[..last].join("; ")}; or {forms[last]}"
+}
+
+fn Writer.tagged_row(self, tag: Str, fields: [Field]) -> Text {
+  "{@notation.literal(tag)} {if fields.is_empty() { "alone" } else { "followed by {@row(fields)}" }}"
+}
+
+// Each form is closed in so many words, since one inside it may have the same tag.
+fn Writer.form(self, alternative: Alternative) -> List<Text> {
+  name = @form_name(alternative)
+  @items(alternative.items, "in {name}, ", alternative.tag) + ["that ends {name}"]
+}
+
+fn Writer.form_name(self, alternative: Alternative) -> Text {
+  "form {@notation.literal(alternative.tag)}"
 }
 
 fn round_noun(block: Block) -> Str {
@@ -67,7 +111,7 @@ fn Writer.ending(self, block: Block) -> Text {
 // Counts the blocks with a wording that are still open at the end of some items.
 fn Writer.last_worded(self, items: [Item], wording: Str) -> Size {
   [.., :block(block)] = items else return 0
-  if only_row(block) is not none { return 0 }
+  if @only_line(block) is not none { return 0 }
   Int(@rounds(block) == wording) + @last_worded(block.items, wording)
 }
 
@@ -156,16 +200,33 @@ fn Writer.graph_rule(self, graph: Graph) -> Text {
 }
 
 fn Writer.total(self, total: Total) -> Text {
+  // The terms all have the same names, and the same outermost block or choice.
+  Term { amount, last_slot } = total.terms[0]
   limit = "does not exceed {@math(:number(total.limit))}"
-  term = total.terms[0]
+  forms = total.terms.filter_map(term => @form_with(@layout.items, term.last_slot))
+  counting = if forms.is_empty() { "" } else { ", counting only {listing(forms)}," }
   for item in @layout.items {
-    if item is :block(block) and block.has_slot(term.last_slot) {
+    if item is :block(block) and block.has_slot(last_slot) {
       extent = if block.is_cases { "all test cases" } else { "the whole input" }
-      return "the sum of {@math(term.amount)} over {extent} {limit}"
+      return "the sum of {@math(amount)} over {extent}{counting} {limit}"
     }
   }
 
-  "the value of {@math(term.amount)} {limit}"
+  if forms.is_empty() { return "the value of {@math(amount)} {limit}" }
+  "the sum of {@math(amount)} over the whole input{counting} {limit}"
+}
+
+// Names the alternative that a variable is read in, and then each that's around it.
+fn Writer.form_with(self, items: [Item], slot: Size) -> Text? {
+  for item in items {
+    if item is :block(block) and block.has_slot(slot) { return @form_with(block.items, slot) }
+    :choice(choice) = item else continue
+    alternative = choice.alternatives.first_where(each => each.has_slot(slot)) else continue
+    inner = @form_with(alternative.items, slot) else return @form_name(alternative)
+    return "{inner} within {@form_name(alternative)}"
+  }
+
+  none
 }
 
 fn Writer.between(self, range: Range, subject: Str) -> Text {
@@ -188,7 +249,11 @@ fn Writer.math(self, shown: Expression) -> Text {
 fn Writer.fenced(self, text: Str) -> Text { "{@notation.fence}{text}{@notation.fence}" }
 
 // Joins phrases as in "a, b and c".
-fn listing(phrases: [Text]) -> Text {
+fn listing(phrases: [Text], conjunction: Str = "and") -> Text {
   last = phrases.size - 1
-  if last < 1 { phrases.join("") } else { "{phrases[..last].join(", ")} and {phrases[last]}" }
+  if last < 1 {
+    phrases.join("")
+  } else {
+    "{phrases[..last].join(", ")} {conjunction} {phrases[last]}"
+  }
 }

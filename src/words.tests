@@ -69,3 +69,37 @@ test "it's clear which of two like groups has ended" {
 expect paragraph(parse.parse("n in 1..2e5; a[n] in 1..n"), :latex)
   == `The first line contains an integer $n$ ($1 \le n \le 2 \cdot 10^{5}$). `
     + `The next line contains an array $a$ of $n$ integers ($1 \le a_i \le n$).`
+
+test "a choice of single lines takes one sentence" {
+  line = `n, q in 1..5; q times { either { "1", l in 1..n, r in l..n } `
+    + `or { "2", l in 0..n, x in 1..9 } or { "pop" } }`
+  expect plain(line)
+    == [
+      "The first line contains two integers n and q (1 ≤ n, q ≤ 5).",
+      `Each of the next q lines has one of these forms:`,
+      `"1" followed by two integers l and r (1 ≤ l ≤ n; l ≤ r ≤ n);`,
+      `"2" followed by two integers l and x (0 ≤ l ≤ n; 1 ≤ x ≤ 9); or "pop" alone.`,
+    ].join(" ")
+  expect plain(`either { "a", x in 1..9 } or { "b" }; sum x <= 5`)
+    == `The only line has one of these forms: "a" followed by an integer x (1 ≤ x ≤ 9); or "b" alone. `
+      + `The sum of x over the whole input, counting only form "a", does not exceed 5.`
+}
+
+test "it's clear where each longer alternative ends, and which ones a sum counts" {
+  line = `2 cases { either { "+", k in 1..3 } or { "-"; either { "+", k in 1..2 } or { "?" } }; `
+    + `z in 0..1 }; sum k <= 4`
+  expect plain(line)
+    == [
+      `There are 2 test cases. In each test case, the first part takes one of the forms "+" or "-".`,
+      `In form "+", the only line contains "+" followed by an integer k (1 ≤ k ≤ 3).`,
+      `That ends form "+". In form "-", the first line contains "-" alone.`,
+      `The next line has one of these forms: "+" followed by an integer k (1 ≤ k ≤ 2); or "?" alone.`,
+      `That ends form "-". The next line contains an integer z (0 ≤ z ≤ 1).`,
+      `The sum of k over all test cases, counting only form "+" and form "+" within form "-",`,
+      `does not exceed 4.`,
+    ].join(" ")
+}
+
+expect paragraph(parse.parse(`either { "a_%" } or { "\n~" }`), :latex)
+  == `The only line has one of these forms: \texttt{a\_\%} alone; `
+    + `or \texttt{\textbackslash{}n\textasciitilde} alone.`
