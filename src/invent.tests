@@ -3,19 +3,24 @@ import random { Rng }
 import ./generate { NoTestFits, Pin, Request }
 import ./kind { Kind }
 import ./layout { Layout }
-import ./model { Bound, Entry, Model, Part, Sum }
+import ./model { Bound, Entry, Form, Model, Part, Sum }
 
 // A brute force tries every combination of the values that are known at once.
 const crowded = 6
 
 pub type Inventor {
   pub rng: Rng,
+  has_choices: Bool = false,
   name_count: Int = 0,
   extents: Map<Text, (Int, Int)> = Map(),  // The least and the greatest that each value can be.
   scopes: List<List<Text>> = [],           // The values that are known as each one is read.
 }
 
 pub fn Inventor.new(seed: Int) -> Inventor { Inventor { rng: random.new(seed) } }
+
+pub fn Inventor.with_choices(seed: Int) -> Inventor {
+  Inventor { rng: random.new(seed), has_choices: true }
+}
 
 fn Inventor.one_of(edit self, choices: [Str]) -> Text { choices[@rng.below(choices.size)] }
 fn Inventor.name_from(edit self, known: [Text]) -> Text { known[@rng.below(known.size)] }
@@ -36,8 +41,13 @@ fn Inventor.extent(self, bound: Bound) -> (Int, Int) {
   (found[0], found[found.size - 1])
 }
 
+// Where there are choices, a name may have other values in another alternative.
 fn Inventor.at_least(self, bound: Bound, least: Int) -> Bound {
-  if @extent(bound).0 >= least { bound } else { :joined("max", bound, :fixed(least)) }
+  if not @has_choices and @extent(bound).0 >= least {
+    bound
+  } else {
+    :joined("max", bound, :fixed(least))
+  }
 }
 
 // Joins a bound to a number or a known value that it doesn't mention yet, by any operator.
@@ -105,12 +115,12 @@ fn Inventor.row(edit self, opens: Bool, edit known: List<Text>) -> Part {
       }
       2 => {
         rules = @one_of(["", "sorted", "distinct", "sorted distinct"])
-        entries.push(:list(name, @bound(known, 0, 4), low, high, rules))
+        entries.push(:list("{name}a", @bound(known, 0, 4), low, high, rules))
       }
       else => {
         shortest = if @rng.below(3) == 0 { high } else { low }
-        entries.push(:letters(name, shortest, high))
-        @declare("|{name}|", @at_least(shortest, 0), high, edit known)
+        entries.push(:letters("{name}s", shortest, high))
+        @declare("|{name}s|", @at_least(shortest, 0), high, edit known)
       }
     }
 
@@ -130,6 +140,11 @@ fn Inventor.parts(edit self, around: [Text], depth: Int) -> List<Part> {
   var parts: List<Part> = [@row(true, edit known)]
   for _ in 0..@rng.below(4) {
     if known.size >= crowded { break }
+    if @has_choices and depth < 2 and @rng.below(3) == 0 {
+      parts.push(@either(known, depth))
+      continue
+    }
+
     choice = @rng.below(if depth < 2 { 7 } else { 5 })
     parts.push(match choice {
       0..=3 => @row(false, edit known)
@@ -139,6 +154,30 @@ fn Inventor.parts(edit self, around: [Text], depth: Int) -> List<Part> {
   }
 
   parts
+}
+
+// The alternatives all begin with the same names.
+fn Inventor.either(edit self, around: [Text], depth: Int) -> Part {
+  var tags: List<Text> = ["1", "2", "01", "+", "pop"], forms = List<Form>()
+  @rng.shuffle(edit tags)
+  first_name = @name_count
+  var last_name = first_name
+  for tag in tags[..@rng.between(2, 4)] {
+    @name_count = first_name
+    var known = copy around
+    parts: List<Part> = match @rng.below(8) {
+      0 => [:row([])]
+      1 => [Part.row([])] + @parts(known, depth + 1)
+      2 => @parts(known, depth + 1)
+      else => [@row(false, edit known)]
+    }
+
+    forms.push(Form { tag, parts })
+    last_name = max(last_name, @name_count)
+  }
+
+  @name_count = last_name
+  :either(forms)
 }
 
 fn Inventor.sum(edit self, limit_below: Int) -> Sum {

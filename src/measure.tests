@@ -111,6 +111,7 @@ fn Ruler.rank(self, size: Bound) -> Size? {
 fn Ruler.part_sizes(self, part: Part) -> List<Bound> {
   match part {
     :row(entries) => entries.flat_map(entry => entry_sizes(entry))
+    :either(_) => panic("the ruler is for lines with no choice")
     :network(sort, vertices, edges, _) => if sort == "tree" {
       [vertices]
     } else {

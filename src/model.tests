@@ -22,8 +22,12 @@ pub type Part =
   | row(List<Entry>)
   | network(sort: Text, vertices: Bound, edges: Bound, weights: (Bound, Bound)?)
   | repeated(count: Bound, word: Text, parts: List<Part>)
+  | either(List<Form>)
 
-// The term is added each time that the value named `last` is read.
+// The first part is the row that follows the tag on its line.
+pub data Form { tag: Text, parts: List<Part> }
+
+// The term is added each time that the value named `last` is read, if the others have been.
 pub data Sum { term: Bound, last: Text, limit: Int }
 
 // The pins are what --set gives.
@@ -104,7 +108,12 @@ fn Part.written(self) -> Text {
       text
     }
     :repeated(count, word, inner) => "{count.written()} {word} \{ {written(inner)} }"
+    :either(forms) => "either {forms.map(form => form.written()).join(" or ")}"
   }
+}
+
+fn Form.written(self) -> Text {
+  "\{ \"{@tag}\"{if @parts[0] == :row([]) { "" } else { ", " }}{written(@parts)} }"
 }
 
 fn written(parts: [Part]) -> Text { parts.map(part => part.written()).join("; ") }
@@ -125,6 +134,7 @@ pub type Judge {
   lines: Deque<Text> = Deque(),
   words: Deque<Text> = Deque(),  // What's left of the current line.
   taken: List<Text> = [],
+  is_tagged: Bool = false,  // The next line begins with a tag.
   values: Map<Text, Int> = Map(),
 }
 
@@ -134,7 +144,9 @@ fn Judge.accepts_value(edit self, name: Str, value: Int) -> Bool {
   @values[name] = value
   @readings.push(:single(name, value))
   for index, sum in @sums {
-    if sum.last == name { @totals[index] += sum.term.value(@values) }
+    if sum.last == name and sum.term.names().all(each => @values.has(each)) {
+      @totals[index] += sum.term.value(@values)
+    }
   }
 
   (@pins.get(name) else value) == value
@@ -152,6 +164,7 @@ fn Judge.accepts_line(edit self, read_all: fn(edit Judge) -> Bool) -> Bool {
   @words.clear()
   @taken.clear()
   for word in line.split(' ') { @words.push_back(word) }
+  if replace(edit @is_tagged, false) { _ = @word() }
   read_all(edit self) and @taken.join(" ") == line
 }
 
@@ -209,6 +222,15 @@ fn Judge.accepts(edit self, part: Part) -> Bool {
     :repeated(count, _, inner) => {
       rounds = @value(count)
       rounds >= 0 and rounds.all_below(_ => inner.all(each => @accepts(each)))
+    }
+    :either(forms) => {
+      line = @lines.first() else return false
+      form = forms.first_where(each => each.tag == line.cut(' ').0) else return false
+      before = copy @values
+      @is_tagged = true
+      is_valid = form.parts.all(each => @accepts(each))
+      @values = before
+      is_valid
     }
   }
 }

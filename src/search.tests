@@ -1,5 +1,5 @@
 // A brute force over the files that a model allows. It tries every value of every variable.
-import ./model { Bound, Entry, Model, Part, Sum }
+import ./model { Bound, Entry, Form, Model, Part, Sum }
 
 // What the valid files add to a model's first sum, if its limit is ignored. Any amount above the
 // limit counts as one above it, and a negative term counts as 0, as it does for the generator.
@@ -58,6 +58,7 @@ fn add_sizes(parts: [Part], edit sizes: Set<Text>) {
         sizes.extend(rising_names(count))
         add_sizes(inner, edit sizes)
       }
+      :either(forms) => for form in forms { add_sizes(form.parts, edit sizes) }
     }
   }
 }
@@ -103,7 +104,20 @@ pub fn Search.outcome(edit self, parts: [Part]) -> Outcome {
       for _ in 0..rounds { whole = @added(whole, round) }
       whole
     }
+    :either(forms) => {
+      var taken = nothing()
+      for form in forms { taken.totals.add_all(@form_outcome(form).totals) }
+      @added(taken, @outcome(rest))
+    }
   }
+}
+
+// An alternative's values are forgotten after it, so that a sum can't take them for another's.
+pub fn Search.form_outcome(edit self, form: Form) -> Outcome {
+  before = copy @values
+  outcome = @outcome(form.parts)
+  @values = before
+  outcome
 }
 
 fn Search.entry_outcome(edit self, entry: Entry, rest: [Part]) -> Outcome {
@@ -143,7 +157,12 @@ pub fn Search.allowed(self, entry: Entry) -> List<Int> {
 // Gives a name its value, and returns what that adds to the sum.
 pub fn Search.assign(edit self, name: Str, value: Int) -> Int {
   @values[name] = value
-  if @sum is some(sum) and sum.last == name { @value(sum.term) } else { 0 }
+  sum = @sum else return 0
+  if sum.last == name and sum.term.names().all(each => @values.has(each)) {
+    @value(sum.term)
+  } else {
+    0
+  }
 }
 
 // Returns the outcome of each value of a number or a string's length that leaves a valid file, from

@@ -3,7 +3,7 @@
 import ./bounds { name_bytes }
 import ./formula { Notation }
 import ./invent { Inventor }
-import ./model { Bound, Entry, Model, Part }
+import ./model { Bound, Entry, Form, Model, Part }
 import ./parse
 import ./words
 
@@ -21,9 +21,15 @@ fn part_facts(part: Part, values: Map<Text, Int>) -> List<Text> {
   match part {
     :row(entries) => [entries.map(entry => entry_fact(entry, values)).join("; ")]
     :repeated(:fixed(1), "times", [:row(entries)]) => part_facts(:row(entries), values)
+    :repeated(:fixed(1), "times", [:either(forms)]) if forms.all(form => form.parts.size == 1) =>
+      part_facts(:either(forms), values)
     :repeated(count, word, inner) => {
       opening: List<Text> = ["{count.value(values)} {word}"]
       opening + inner.flat_map(each => part_facts(each, values)) + ["end"]
+    }
+    :either(forms) => {
+      opening: List<Text> = ["one of {forms.map(form => form.tag).join(" ")}"]
+      opening + forms.flat_map(form => form_facts(form, values))
     }
     :network(sort, vertices, edges, weights) => {
       n = vertices.value(values)
@@ -37,11 +43,38 @@ fn part_facts(part: Part, values: Map<Text, Int>) -> List<Text> {
   }
 }
 
+fn form_facts(form: Form, values: Map<Text, Int>) -> List<Text> {
+  var facts = form.parts.flat_map(part => part_facts(part, values))
+  facts[0] = "tag {form.tag} {facts[0]}"
+  facts + ["end of {form.tag}"]
+}
+
+// Returns each alternative that reads the last of some names, and then those around it.
+fn forms_with(parts: [Part], names: [Text], forms_around: Str) -> List<Text> {
+  var lacking = copy names, found = List<Text>()
+  for part in parts {
+    match part {
+      :row(entries) => {
+        lacking.retain(name => not entries.any(entry => entry.name() == name))
+        if lacking.is_empty() { return [forms_around] }
+      }
+      :repeated(_, _, inner) => found.append(forms_with(inner, lacking, forms_around))
+      :either(forms) => for form in forms {
+        found.append(forms_with(form.parts, lacking, "{form.tag} {forms_around}"))
+      }
+      :network(_, _, _, _) => {}
+    }
+  }
+
+  found
+}
+
 fn model_facts(model: Model, values: Map<Text, Int>) -> List<Text> {
   model.parts.flat_map(part => part_facts(part, values)) + model.sums.map(sum => {
     is_once =
       model.parts.any(part => part is :row(row) and row.any(each => each.name() == sum.last))
-    "{if is_once { "value" } else { "sum" }} {sum.term.value(values)} <= {sum.limit}"
+    "{if is_once { "value" } else { "sum" }} {sum.term.value(values)} <= {sum.limit} "
+      + forms_with(model.parts, sum.term.names(), "").join("and ")
   })
 }
 
@@ -68,6 +101,7 @@ type Contestant {
   values: Map<Text, Int>,
   facts: List<Text> = [],
   open_blocks: List<Text> = [],  // These are as the paragraph words them, such as "t test cases".
+  open_forms: List<(Text, Size)> = [],  // Each has its tag, and how many blocks are open around it.
 }
 
 fn Contestant.value(self, formula: Str) -> i128 {
@@ -132,8 +166,36 @@ fn Contestant.lines(edit self, count: Str, contents: Str) {
     return
   }
 
-  row = contents.split_text(", then ").map(each => @phrase(each).join("; ")).join("; ")
-  @facts.append(if count == "1" { [row] } else { ["{@value(count)} times", row, "end"] })
+  @repeat(count, [@row(contents)])
+}
+
+fn Contestant.repeat(edit self, count: Str, facts: [Text]) {
+  if count != "1" { @facts.push("{@value(count)} times") }
+  @facts.extend(facts)
+  if count != "1" { @facts.push("end") }
+}
+
+fn Contestant.row(self, contents: Str) -> Text {
+  if blanks(contents, `"#" alone`) is some([tag]) { return "tag {tag} " }
+  if blanks(contents, `"#" followed by #`) is some([tag, rest]) { return "tag {tag} {@row(rest)}" }
+  contents.split_text(", then ").map(each => @phrase(each).join("; ")).join("; ")
+}
+
+// Reads `"1" alone; "2" followed by ...; or "3" alone`.
+fn Contestant.line_forms(edit self, count: Str, text: Str) {
+  forms = text.replace(`; or "`, `; "`).replace(`; "`, `#"`).split('#').list()
+  tags = forms.map(form => filled(form, [`"#"#`])[0])
+  var facts: List<Text> = ["one of {tags.join(" ")}"]
+  for at, form in forms { facts.append([@row(form), "end of {tags[at]}"]) }
+  @repeat(count, facts)
+}
+
+// The blocks that were opened in a form end with it.
+fn Contestant.close_form(edit self, tag: Str) {
+  (opened, blocks_before) = @open_forms.pop() else panic("no form is open")
+  expect opened == tag
+  while @open_blocks.size > blocks_before { @close(copy @open_blocks[@open_blocks.size - 1]) }
+  @facts.push("end of {tag}")
 }
 
 // A block's wording is taken to mean the innermost that has it.
@@ -157,6 +219,18 @@ fn Contestant.sentence(edit self, text: Str) {
   if blanks(text, "in each #, #") is some([noun, rest]) {
     expect @open_blocks[@open_blocks.size - 1].contains(noun)
     @sentence(rest)
+  } else if blanks(text, "the # part takes one of the forms #") is some([_, tags]) {
+    @facts.push("one of {tags.replace(" or", "").replace(",", "").replace("\"", "")}")
+  } else if blanks(text, `in form "#", #`) is some([tag, rest]) {
+    @open_forms.push((tag, @open_blocks.size))
+    @sentence(rest)
+  } else if blanks(text, `that ends form "#"`) is some([tag]) {
+    @close_form(tag)
+  } else if blanks(text, "each of the # # lines has one of these forms: #")
+      is some([_, count, forms]) {
+    @line_forms(count, forms)
+  } else if blanks(text, "the # line has one of these forms: #") is some([_, forms]) {
+    @line_forms("1", forms)
   } else if blanks(text.trim_prefix("then "), "there # #") is some([_, wording]) {
     count = filled(wording, ["# test case#", "# group#"])[0]
     @facts.push("{@value(count)} {if wording.contains("case") { "cases" } else { "times" }}")
@@ -171,9 +245,16 @@ fn Contestant.sentence(edit self, text: Str) {
     @facts.push("{sort} on {@value(n)}{if is_simple { ", simple" } else { "" }}")
   } else {
     found = filled(text, ["the # of # over # does not exceed #", "the # of # does not exceed #"])
+    counted = counted_forms(blanks(text, "#, counting only #, does not exceed #")?.get(1) else "")
     @close_all()
-    @facts.push("{found[0]} {@value(found[1])} <= {@value(found[found.size - 1])}")
+    @facts.push("{found[0]} {@value(found[1])} <= {@value(found[found.size - 1])} {counted}")
   }
+}
+
+// Reads `form "a" within form "1" and form "2"`.
+fn counted_forms(text: Str) -> Text {
+  if text.is_empty() { return "" }
+  "{text} ".replace(",", " and").replace("within ", "").replace("form ", "").replace("\"", "")
 }
 
 fn Contestant.close_all(edit self) {
@@ -216,7 +297,8 @@ fn without_latex(paragraph: Str) -> Text {
 }
 
 test "the paragraph gives each limit to the right name, on the right side, in the right block" {
-  var inventor = Inventor(each(40..48))
+  seed = each(40..48)
+  var inventor = if each(false, true) { Inventor.with_choices(seed) } else { Inventor(seed) }
   var fact_count = 0
   for _ in 0..150 {
     model = inventor.model()
