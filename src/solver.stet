@@ -8,7 +8,24 @@ import ./span { Span }
 
 // Says that lesser <= greater, provided that every guard is at least 1. The guards are the counts
 // of the blocks and lists around a value, since nothing is asked of one that's never read.
-pub data Rule { guards: List<Expression> = [], lesser: Expression, greater: Expression }
+pub data Rule {
+  guards: List<Expression> = [],
+  lesser: Expression,
+  greater: Expression,
+  is_selecting: Bool = false,  // `lesser` is a selector, whose few values each guard other rules.
+}
+
+// Tells the search about a selector, whose values count from 0.
+pub fn selecting(selector: Size, count: Size) -> Rule {
+  Rule { lesser: :variable(selector), greater: :number(count - 1), is_selecting: true }
+}
+
+// Returns a guard that's 1 if a selector has a certain value, and less if it has another.
+pub fn selects(selector: Size, value: Size) -> Expression {
+  from_below = Expression.binary(:subtract, :variable(selector), :number(value - 1))
+  from_above = Expression.binary(:subtract, :number(value + 1), :variable(selector))
+  :binary(:least, from_below, from_above)
+}
 
 // The search took too many steps to say whether there's a solution.
 pub data GaveUp {}
@@ -106,9 +123,37 @@ fn next_to_split(rules: [Rule], spans: [Span], lead: Lead?) -> Lead? {
   Lead { slot, is_rising: true }
 }
 
-fn narrowed_together(rules: [Rule], spans: [Span], slot: Size) -> Span? {
+// No rule narrows anything while its selector is open, so each of a selector's values is tried too.
+// Within one of those, only the selectors that it guards are tried, so that they don't multiply.
+fn narrowed_together(rules: [Rule], spans: [Span], slot: Size, within: Size? = none) -> Span? {
   undecided = rules.filter(rule => rule.is_undecided(spans))
-  elimination.narrowed(undecided.map(rule => (rule.lesser, rule.greater)), spans, slot)
+  var found =
+    try elimination.narrowed(undecided.map(rule => (rule.lesser, rule.greater)), spans, slot)
+  for rule in rules {
+    selector = rule.open_selector(spans) else continue
+    if within is some(outer) and not rule.slots().has(outer) { continue }
+    found = found.overlap(try narrowed_by_cases(rules, spans, slot, selector))
+  }
+
+  if found.is_empty() { none } else { found }
+}
+
+fn narrowed_by_cases(rules: [Rule], spans: [Span], slot: Size, selector: Size) -> Span? {
+  var parts = List<Span>()
+  for value in Int(spans[selector].low)..=Int(spans[selector].high) {
+    var chosen = copy spans
+    chosen[selector] = span.point(value)
+    if not narrow(rules, edit chosen) { continue }
+    if narrowed_together(rules, chosen, slot, selector) is some(part) { parts.push(part) }
+  }
+
+  Span { low: try parts.map(part => part.low).min(), high: try parts.map(part => part.high).max() }
+}
+
+fn Rule.open_selector(self, spans: [Span]) -> Size? {
+  if not @is_selecting { return none }
+  :variable(selector) = @lesser else panic("a selecting rule names its selector")
+  if @applies(spans) and not spans[selector].is_point() { selector } else { none }
 }
 
 // Pushes the two halves of a span, and last its leading value, which is usually a solution.
@@ -130,14 +175,16 @@ fn split(spans: [Span], lead: Lead, edit pending: List<List<Span>>) {
 }
 
 // Returns true if the rule surely applies, and might be broken.
-fn Rule.is_undecided(self, spans: [Span]) -> Bool {
-  @guards.all(guard => guard.span(spans).low >= 1) and not @always_holds(spans)
-}
+fn Rule.is_undecided(self, spans: [Span]) -> Bool { @applies(spans) and not @always_holds(spans) }
+
+fn Rule.applies(self, spans: [Span]) -> Bool { @guards.all(guard => guard.span(spans).low >= 1) }
 
 fn Rule.always_holds(self, spans: [Span]) -> Bool {
   @lesser.span(spans).high <= @greater.span(spans).low
     or @guards.any(guard => guard.span(spans).high < 1)
 }
+
+pub fn Rule.under(self, guard: Expression) -> Rule { Rule { ..self, guards: [guard] + @guards } }
 
 pub fn Rule.slots(self) -> List<Size> {
   @guards.flat_map(guard => guard.slots()) + @lesser.slots() + @greater.slots()

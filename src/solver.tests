@@ -87,3 +87,20 @@ test "a hopeless search gives up" {
   above = Rule { lesser: :binary(:add, product, :number(1)), greater: reversed }
   expect solve([above], [wide(), wide()], 1000) fails GaveUp {}
 }
+
+test "a wide variable is narrowed to what one of a selector's values allows" {
+  (x, y) = (Expression.variable(0), Expression.variable(1))
+  rules: List<Rule> = [
+    selecting(2, 3),
+    Rule { guards: [selects(2, 0)], lesser: :number(700_000_000), greater: x },
+    Rule { guards: [selects(2, 1)], lesser: :number(5_000_000), greater: x },
+    Rule { guards: [selects(2, 1)], lesser: x, greater: :number(6_000_000) },
+    Rule { guards: [selects(2, 2)], lesser: :binary(:add, x, :number(1)), greater: y },
+    Rule { guards: [selects(2, 2)], lesser: y, greater: x },
+  ]
+
+  wide = Span { low: 1, high: 1_000_000_000 }
+  spans = [wide, wide, Span { low: 0, high: 2 }]
+  expect nearest(rules, spans, 0, 1, 200) == 5_000_000
+  expect nearest(rules, spans, 0, 6_000_001, 200) == 700_000_000
+}
