@@ -2,15 +2,18 @@
 import random { Rng }
 import ./draw { Aim }
 import ./kind { Kind }
-import ./layout { Array, Block, Field, Graph, Item, Layout, Word }
-import ./plan { Charge, Plan, budget_slot }
+import ./layout { Array, Alternative, Block, Choice, Field, Graph, Item, Layout, Word, choices_in }
+import ./plan { Charge, Plan, budget_slot, selector_slot }
 import ./reach { Reach }
 import ./room { Room }
 import ./solver
 import ./span { Span }
+import ./turn { Turn }
 import ./validate
 import ./validity
 import ./writer { Writer }
+
+part choosing
 
 pub data Request { kind: Kind, seed: Int, max_bytes: Size, pins: List<Pin> = [] }
 
@@ -30,6 +33,10 @@ type Generator {
   widest: List<Span>,                  // The span of each slot before anything has been chosen.
   values: List<i128>,                  // The latest value of each variable.
   spent: List<i128>,                   // What has been added to each total.
+  // The most that each total may be after the next choice, if the file is to be finished.
+  ceilings: List<i128>,
+  turns: List<Turn>,  // There is one for each choice.
+  choice_rng: Rng,
   rng: Rng,
   leeway_rng: Rng,  // This is separate, so that drawing a value again shifts no other draw.
   out: Writer,
@@ -59,7 +66,12 @@ pub fn generate(layout: Layout, request: Request) -> List<u8> uses nothing {
 fn build(layout: Layout, request: Request) -> List<u8> {
   whole = Plan(layout, layout.items)
   var widest = layout.variables.map(variable => variable.span)
+    + List.filled(layout.choice_count, span.point(0))
     + layout.totals.map(total => span.point(total.limit))
+  for choice in choices_in(layout.items) {
+    widest[selector_slot(layout, choice)].high = choice.alternatives.size - 1
+  }
+
   for pin in request.pins {
     if not widest[pin.slot].has(pin.value) { fail NoTestFits {} }
     widest[pin.slot] = span.point(pin.value)
@@ -75,6 +87,9 @@ fn build(layout: Layout, request: Request) -> List<u8> {
     widest,
     values: List.filled(layout.variables.size, i128(0)),
     spent: List.filled(layout.totals.size, i128(0)),
+    ceilings: layout.totals.map(total => total.limit),
+    turns: List.filled(layout.choice_count, Turn()),
+    choice_rng: random.stream(request.seed, 2),
     rng: random.new(request.seed),
     leeway_rng: random.stream(request.seed, 1),
     out: Writer(request.max_bytes),
@@ -95,7 +110,7 @@ fn Generator.items(edit self, items: [Item], plan: Plan, take spans: List<Span>)
       }
       :block(block) => @block(block, plan.blocks[index], open)
       :graph(graph) => @graph(graph)
-      :choice(_) => panic("main doesn't generate a line with a choice")
+      :choice(choice) => @choice(choice, plan.choices[index], open)
     }
   }
 }
@@ -159,7 +174,7 @@ fn Generator.leeway(self, slot: Size, plan: Plan) -> Leeway? {
     return none
   }
 
-  // Setters keep seeds in place of tests, so a line with no sum keeps its tests (see NOTES.md).
+  // Setters keep seeds in place of tests, so a line with no sum keeps its tests.
   if @layout.totals.is_empty() { return none }
 
   // A room rounds down each round's share of a sum, so alone it could leave a remainder unused.
@@ -199,8 +214,23 @@ fn Tactic.value(
 
 // Returns the nearest value to its aim that leaves a way to finish.
 fn usual_value(slot: Size, aim: Aim, plan: Plan, spans: [Span], edit rng: Rng) -> i128 {
-  solver.nearest(plan.rules, spans, slot, draw.number(aim, spans[slot], edit rng))
-    else panic("an earlier choice left no solution")
+  target = draw.number(aim, spans[slot], edit rng)
+  value = nearest_value(slot, target, plan, spans)
+  if value == target or aim is :lowest | :highest or not plan.rules.any(rule => rule.is_selecting) {
+    return value
+  }
+
+  // The span wasn't narrowed to what the alternatives allow, so most draws could end up alike.
+  allowed = Span {
+    low: nearest_value(slot, spans[slot].low, plan, spans),
+    high: nearest_value(slot, spans[slot].high, plan, spans),
+  }
+
+  nearest_value(slot, draw.number(aim, allowed, edit rng), plan, spans)
+}
+
+fn nearest_value(slot: Size, target: i128, plan: Plan, spans: [Span]) -> i128 {
+  solver.nearest(plan.rules, spans, slot, target) else panic("an earlier choice left no solution")
 }
 
 fn Generator.tactic(self, slot: Size, plan: Plan) -> Tactic {
@@ -232,11 +262,14 @@ fn Generator.block(edit self, block: Block, plan: Plan, outer: [Span]) {
   var spans = copy outer
   for slot in block.first_slot..block.end_slot { spans[slot] = @widest[slot] }
   var budgets = @budgets(plan, spans, count)
+  for item in block.items {
+    if item is :choice(choice) { @turns[choice.index].begin_block() }
+  }
 
   var rounds = count
   while rounds > 0 {
     for budget in budgets {
-      share = budget.share(@spent[budget.total], rounds, @kind.packs)
+      share = @allot(budget, rounds)
       spans[budget_slot(@layout, budget.total)] = span.point(share)
     }
 
@@ -255,20 +288,40 @@ type Budget {
   total: Size,
   ceiling: i128,  // The most that the total may be when the block ends.
   reserve: i128,  // What one round is known to manage with.
+
+  // A choice may go over its share of a total, sooner than pass over an alternative, but not past
+  // this ceiling.
+  final_ceiling: i128?,
+}
+
+// Returns the next round's share of a total.
+fn Generator.allot(edit self, budget: Budget, rounds: i128) -> i128 {
+  spent = @spent[budget.total]
+  share = budget.share(spent, rounds, @kind.packs)
+  ceiling = budget.final_ceiling else return share
+  @ceilings[budget.total] = spent + Budget { ..budget, ceiling }.share(spent, rounds, true)
+  max(share, budget.reserve)
 }
 
 fn Generator.budgets(self, plan: Plan, spans: [Span], count: i128) -> List<Budget> {
   var even = copy spans
-  for charge in plan.charges {
-    slot = budget_slot(@layout, charge.total)
+  for total in plan.totals {
+    slot = budget_slot(@layout, total)
     even[slot] = span.point(spans[slot].low / count)
   }
 
+  // If more were kept back than the cheapest alternative needs, others would seem not to fit.
+  if not plan.chosen_totals.is_empty() {
+    even = plan.cheapest(@layout, even, plan.chosen_totals)
+      else panic("the count was chosen to leave a solution")
+  }
+
   modest = solver.solve(plan.rules, even) else panic("the count was chosen to leave a solution")
-  plan.charges.map(charge => Budget {
-    total: charge.total,
-    ceiling: @spent[charge.total] + spans[budget_slot(@layout, charge.total)].low,
-    reserve: charge.cost(modest),
+  plan.totals.map(total => Budget {
+    total,
+    ceiling: @spent[total] + spans[budget_slot(@layout, total)].low,
+    reserve: plan.cost(total, modest),
+    final_ceiling: if plan.chosen_totals.has(total) { @ceilings[total] } else { none },
   })
 }
 

@@ -15,6 +15,9 @@ pub table Kind | sizes: Aim | values: Aim | packs: Bool {
   max          | :highest   | :highest    | true
 }
 
+// The other kinds mix a choice's alternatives at random.
+pub fn Kind.takes_turns(self) -> Bool { self is :min | :max }
+
 // Returns the slots of the variables that may make a test larger, or a sum. The others are only
 // values.
 pub fn size_slots(layout: Layout) -> Set<Size> {
@@ -28,6 +31,10 @@ pub fn bulk_slots(layout: Layout) -> Set<Size> { slots_that_raise(layout, sizes_
 // Returns whether raising a variable gives more of the test cases that another is read in.
 pub fn counts_cases(items: [Item], slot: Size, inner: Size) -> Bool {
   items.any(item => {
+    if item is :choice(choice) {
+      return choice.alternatives.any(each => counts_cases(each.items, slot, inner))
+    }
+
     :block(block) = item else return false
     is_count = block.is_cases and growing_slots(block.count).has(slot)
     block.has_slot(inner) and (is_count or counts_cases(block.items, slot, inner))

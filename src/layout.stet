@@ -37,6 +37,15 @@ pub fn Block.has_slot(self, slot: Size) -> Bool { @first_slot <= slot < @end_slo
 // The file has one of the alternatives here. `index` is the choice's position among the line's.
 pub data Choice { index: Size, alternatives: List<Alternative> }
 
+// Returns the choices among some items, and all those inside them.
+pub fn choices_in(items: [Item]) -> List<Choice> {
+  items.flat_map(item => match item {
+    :block(block) => choices_in(block.items)
+    :choice(choice) => [choice] + choice.alternatives.flat_map(each => choices_in(each.items))
+    :row(_) | :graph(_) => []
+  })
+}
+
 // The first item is a row, which follows the tag on its line, and may have no fields.
 pub data Alternative { tag: Text, items: List<Item>, first_slot: Size, end_slot: Size }
 

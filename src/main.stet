@@ -59,7 +59,7 @@ fn run(command: Command) -> u8 {
   match command {
     :check(line, files) => check_all(read_layout(line), files)
     :gen(line, options) => {
-      print_test(without_choices(read_layout(line)), options)
+      print_test(read_layout(line), options)
       0
     }
     :words(line, wording) => {
@@ -77,14 +77,6 @@ fn read_layout(line: Str) -> Layout {
     indent = " ".repeat(line[..e.offset].char_count())
     fail Refused { message: "{e.message}\n  {shown}\n  {indent}^" }
   }
-}
-
-fn without_choices(layout: Layout) -> Layout {
-  if layout.choice_count > 0 {
-    fail Refused { message: "this command can't handle a choice yet" }
-  }
-
-  layout
 }
 
 fn print_test(layout: Layout, options: Generating) {

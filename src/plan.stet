@@ -2,23 +2,36 @@
 // no way to finish the file.
 //
 // The rules treat every round of a block as alike. They have a slot for each of the layout's
-// variables, and then one for each total, which holds the budget of the items being planned.
+// variables, then one for each choice, which selects the alternative that every round could take,
+// and then one for each total, which holds the budget of the items being planned.
 import ./expression { Expression, Range }
-import ./layout { Field, Graph, Item, Layout, Term }
+import ./layout { Choice, Field, Graph, Item, Layout, Term }
 import ./linear
 import ./solver { Rule }
+import ./span { Span }
 
-// The rules for a list of items, including those of the blocks among them.
+// A search for the least cost can run for every line of a file, so it gives up soon.
+const max_steps = 500
+
+// The rules for a list of items, including those of the blocks and choices among them.
 pub data Plan {
   rules: List<Rule> = [],
   charges: List<Charge> = [],
   lengths: List<Length> = [],
-  widths: List<Length> = [],        // These say how far apart each variable's bounds are.
+  widths: List<Length> = [],  // These say how far apart each variable's bounds are.
   blocks: Map<Size, Plan> = Map(),  // These are keyed by the block's position among the items.
+  choices: Map<Size, List<Plan>> = Map(),  // So are these, which have one for each alternative.
+  totals: List<Size> = [],  // These are the totals that the items add to, in order.
+  chosen_totals: List<Size> = [],  // Of those, these depend on which alternatives are taken.
 }
 
 // A total that the items add to, and the counts of the blocks between them and its term.
-pub data Charge { total: Size, term: Term, counts: List<Expression> }
+pub data Charge {
+  total: Size,
+  term: Term,
+  counts: List<Expression> = [],
+  selections: List<Expression> = [],  // These guards select the alternatives that it's in.
+}
 
 // The length of an array or a string, or a count of rounds, vertices or edges.
 pub data Length {
@@ -36,7 +49,15 @@ pub fn Length.is_open_at(self, slot: Size) -> Bool {
   not @amount.slots().is_empty() and @slots().any(other => other >= slot)
 }
 
-pub fn budget_slot(layout: Layout, total: Size) -> Size { layout.variables.size + total }
+pub fn selector_slot(layout: Layout, choice: Choice) -> Size {
+  layout.variables.size + choice.index
+}
+
+pub fn budget_slot(layout: Layout, total: Size) -> Size {
+  layout.variables.size + layout.choice_count + total
+}
+
+pub fn slot_count(layout: Layout) -> Size { budget_slot(layout, layout.totals.size) }
 
 pub fn Plan.new(layout: Layout, items: [Item]) -> Plan {
   var plan = limits_of(layout, items)
@@ -47,12 +68,36 @@ pub fn Plan.new(layout: Layout, items: [Item]) -> Plan {
 // Returns the charges whose terms aren't settled before a variable is read, in the order of their
 // sums.
 pub fn Plan.charges_ahead(self, slot: Size) -> List<Charge> {
-  @charges.filter(charge => charge.term.last_slot >= slot).sorted_by(charge => charge.total)
+  @charges
+    .filter(charge => charge.term.last_slot >= slot and charge.selections.is_empty())
+    .sorted_by(charge => charge.total)
 }
 
-// Returns what one run through the items adds to a total. A negative term earns no credit.
-pub fn Charge.cost(self, values: [i128]) -> i128 {
-  if @counts.any(count => count.value(values) < 1) { return 0 }
+// Returns the spans with the budgets of some totals as low as they can go, the first first. Returns
+// none if the items don't fit the spans.
+pub fn Plan.cheapest(self, layout: Layout, spans: [Span], totals: [Size]) -> List<Span>? {
+  var lowered = copy spans
+  for total in totals {
+    slot = budget_slot(layout, total)
+    known = @cost(total, try solver.solve(@rules, lowered))
+    lowered[slot] = Span { low: 0, high: known }
+    least = solver.nearest(@rules, lowered, slot, 0, max_steps) catch _ { none }
+    lowered[slot] = span.point(least else known)
+  }
+
+  if totals.is_empty() and solver.solve(@rules, spans) is none { none } else { lowered }
+}
+
+// Returns what one run through the items adds to a total.
+pub fn Plan.cost(self, total: Size, values: [i128]) -> i128 {
+  @charges.sum(charge => if charge.total == total { charge.cost(values) } else { 0 })
+}
+
+pub fn Charge.guards(self) -> List<Expression> { @counts + @selections }
+
+// A negative term earns no credit.
+fn Charge.cost(self, values: [i128]) -> i128 {
+  if @guards().any(count => count.value(values) < 1) { return 0 }
 
   var cost = max(@term.amount.value(values), 0)
   for count in @counts { cost *= count.value(values) }
@@ -66,14 +111,14 @@ fn limits_of(layout: Layout, items: [Item]) -> Plan {
     match item {
       :row(fields) => for field in fields { plan.add_field(layout, field) }
       :graph(graph) => plan.add_graph(graph)
-      :choice(_) => panic("main doesn't generate a line with a choice")
+      :choice(choice) => {
+        alternatives = plan.add_choice(layout, choice)
+        plan.choices[index] = alternatives
+      }
       :block(block) => {
         var inner = limits_of(layout, block.items)
         plan.add_at_least(block.count, 0)
-        for rule in inner.rules {
-          plan.rules.push(Rule { ..rule, guards: [block.count] + rule.guards })
-        }
-
+        for rule in inner.rules { plan.rules.push(rule.under(block.count)) }
         for charge in inner.charges {
           plan.charges.push(Charge { ..charge, counts: [block.count] + charge.counts })
         }
@@ -97,8 +142,33 @@ fn limits_of(layout: Layout, items: [Item]) -> Plan {
   plan
 }
 
+// Only the selected alternative's rules have to hold. Returns each alternative's own plan.
+fn Plan.add_choice(edit self, layout: Layout, choice: Choice) -> List<Plan> {
+  selector = selector_slot(layout, choice)
+  @rules.push(solver.selecting(selector, choice.alternatives.size))
+  var plans = List<Plan>()
+  for at, alternative in choice.alternatives {
+    var inner = limits_of(layout, alternative.items)
+    selection = solver.selects(selector, at)
+    for rule in inner.rules { @rules.push(rule.under(selection)) }
+    for charge in inner.charges {
+      @charges.push(Charge { ..charge, selections: [selection] + charge.selections })
+    }
+
+    inner.add_budgets(layout)
+    plans.push(inner)
+  }
+
+  plans
+}
+
 // The budget is divided by the counts, since multiplying the term by them could overflow.
 fn Plan.add_budgets(edit self, layout: Layout) {
+  for charge in @charges.sorted_by(charge => charge.total) {
+    @totals.push_unique(charge.total)
+    if not charge.selections.is_empty() { @chosen_totals.push_unique(charge.total) }
+  }
+
   for charge in @charges {
     var share = Expression.variable(budget_slot(layout, charge.total))
     for count in charge.counts {
@@ -106,12 +176,12 @@ fn Plan.add_budgets(edit self, layout: Layout) {
     }
 
     term = charge.term.amount
-    @rules.push(Rule { guards: charge.counts, lesser: term, greater: share })
+    @rules.push(Rule { guards: charge.guards(), lesser: term, greater: share })
 
     // This follows from the other rules, but saves the solver from trying every value to see it.
     apparent = term.span(layout.variables.map(variable => variable.span)).low
     if linear.floor(term, layout.variables) is some(least) and least > max(apparent, 0) {
-      @rules.push(Rule { guards: charge.counts, lesser: :number(least), greater: share })
+      @rules.push(Rule { guards: charge.guards(), lesser: :number(least), greater: share })
     }
   }
 }
@@ -142,9 +212,7 @@ fn Plan.add_variable(edit self, layout: Layout, slot: Size) {
   @rules.push(Rule { lesser: :variable(slot), greater: range.high })
   @widths.push(Length { amount: :binary(:subtract, range.high, range.low) })
   for index, total in layout.totals {
-    if total.term_at(slot) is some(term) {
-      @charges.push(Charge { total: index, term, counts: [] })
-    }
+    if total.term_at(slot) is some(term) { @charges.push(Charge { total: index, term }) }
   }
 }
 

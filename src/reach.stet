@@ -5,7 +5,7 @@
 // Twins and goals take the slots after the plan's, in the same order as its variables and budgets.
 import ./expression { Expression }
 import ./layout { Layout }
-import ./plan { Charge, Plan, budget_slot }
+import ./plan { Charge, Plan, budget_slot, slot_count }
 import ./solver { Rule }
 import ./span { Span }
 
@@ -32,11 +32,12 @@ type Goal {
 
 // Returns none if the variable can't affect any of the charges. The earlier of those come first.
 pub fn Reach.of(layout: Layout, plan: Plan, slot: Size, charges: [Charge]) -> Reach? {
-  offset = layout.variables.size + layout.totals.size
+  offset = slot_count(layout)
   var added = List<Rule>(), goals = List<Goal>()
   for rule in plan.rules {
-    if rule.slots().max() is some(last) and slot < last < layout.variables.size {
+    if rule.slots().max() is some(last) and slot < last < budget_slot(layout, 0) {
       added.push(Rule {
+        ..rule,
         guards: rule.guards.map(guard => twin(guard, slot, offset)),
         lesser: twin(rule.lesser, slot, offset),
         greater: twin(rule.greater, slot, offset),

@@ -7,7 +7,7 @@ import ./expression { Expression }
 import ./kind { Kind }
 import ./layout { Layout }
 import ./linear
-import ./plan { Length, Plan, budget_slot }
+import ./plan { Length, Plan, budget_slot, slot_count }
 import ./solver { Rule }
 import ./span { Span }
 
@@ -72,7 +72,7 @@ fn Room.new(
 ) -> Room {
   var rules = copy limits
   for index, length in lengths {
-    target = Expression.variable(layout.variables.size + layout.totals.size + index)
+    target = Expression.variable(slot_count(layout) + index)
     rules.append(target_rules(target, length, is_rising))
   }
 

@@ -1,0 +1,68 @@
+// How the generator takes a choice's alternatives.
+part of generate
+
+// Takes the first alternative that fits, in the kind's order. `plans` has one for each.
+fn Generator.choice(edit self, choice: Choice, plans: [Plan], outer: [Span]) {
+  order = if @kind.takes_turns() {
+    @turns[choice.index].in_order(plans.size)
+  } else {
+    @turns[choice.index].at_random(plans.size, edit @choice_rng)
+  }
+
+  for at in order {
+    var spans = @reopened(choice.alternatives[at], outer)
+    for total in plans[at].totals {
+      charging = plans.count(plan => plan.totals.has(total))
+      slot = budget_slot(@layout, total)
+      spans[slot] = span.point(scaled(spans[slot].low, plans.size, charging, @left(total)))
+    }
+
+    if @makes_fit(plans[at], edit spans) { return @take_alternative(choice, at, plans[at], spans) }
+  }
+
+  panic("earlier values leave room for one alternative")
+}
+
+fn Generator.take_alternative(
+  edit self,
+  choice: Choice,
+  at: Size,
+  plan: Plan,
+  take spans: List<Span>,
+) {
+  @turns[choice.index].record(at)
+  @out.token(choice.alternatives[at].tag)
+  @items(choice.alternatives[at].items, plan, spans)
+}
+
+// The outer spans may have been narrowed to the round's share, which an alternative can go over.
+fn Generator.reopened(self, alternative: Alternative, outer: [Span]) -> List<Span> {
+  var spans = copy outer
+  for slot in alternative.first_slot..alternative.end_slot { spans[slot] = @widest[slot] }
+  spans
+}
+
+fn Generator.left(self, total: Size) -> i128 { @ceilings[total] - @spent[total] }
+
+// If only some of the ways to go on add to a total, each needs that much more than an even share.
+fn scaled(share: i128, ways: Size, charging: Size, most: i128) -> i128 {
+  min((share.checked_mul(ways) else return most) / charging, most)
+}
+
+// Raises the budgets as far as an alternative needs. Returns false if what's left isn't enough, or
+// it doesn't fit the values so far.
+fn Generator.makes_fit(self, plan: Plan, edit spans: List<Span>) -> Bool {
+  if solver.solve(plan.rules, spans) is not none { return true }
+
+  var most = copy spans
+  for total in plan.totals { most[budget_slot(@layout, total)] = span.point(@left(total)) }
+  if most == spans { return false }
+
+  least = plan.cheapest(@layout, most, plan.totals) else return false
+  for total in plan.totals {
+    slot = budget_slot(@layout, total)
+    spans[slot] = span.point(max(spans[slot].low, least[slot].low))
+  }
+
+  true
+}
