@@ -16,13 +16,21 @@ fn damaged(file: Str, edit rng: Rng) -> Text {
 }
 
 test "generated tests satisfy the model, and the checker judges damaged ones as it does" {
-  var inventor = Inventor(each(0..8))
+  first_seed = each(0..8)
+  var inventor = if each(false, true) {
+    Inventor.with_choices(first_seed)
+  } else {
+    Inventor(first_seed)
+  }
+
   var made = 0, still_valid = 0, broken = 0
   for seed in 0..250 {
     model = inventor.model()
     line = model.line()
     found = parse.parse(line) catch e {
-      expect e.message is "this range is always empty" | "nothing can have this length"
+      is_for_choices = inventor.has_choices and e.message.starts_with("an alternative has all")
+      expect is_for_choices
+        or e.message is "this range is always empty" | "nothing can have this length"
       continue
     }
 

@@ -1,7 +1,8 @@
 // Examples of the tests that are generated for lines with choices.
-import ./generate { NoTestFits, Request }
+import ./generate { Request }
 import ./kind { Kind }
 import ./parse
+import ./restrict { NoTestFits }
 
 // Returns the test's lines.
 fn made(line: Str, kind: Kind, seed: Int = 1) -> List<Text> {

@@ -5,6 +5,7 @@ import ./kind { Kind }
 import ./layout { Array, Alternative, Block, Choice, Field, Graph, Item, Layout, Word, choices_in }
 import ./plan { Charge, Plan, budget_slot, selector_slot }
 import ./reach { Reach }
+import ./restrict { NoTestFits, Pin }
 import ./room { Room }
 import ./solver
 import ./span { Span }
@@ -15,12 +16,13 @@ import ./writer { Writer }
 
 part choosing
 
-pub data Request { kind: Kind, seed: Int, max_bytes: Size, pins: List<Pin> = [] }
-
-// A value that a variable has to have each time that it's read.
-pub data Pin { slot: Size, value: i128 }
-
-pub data NoTestFits {}
+pub data Request {
+  kind: Kind,
+  seed: Int,
+  max_bytes: Size,
+  pins: List<Pin> = [],
+  only: List<Text> = [],  // These are tags.
+}
 
 type Generator {
   layout: read Layout,
@@ -63,20 +65,16 @@ pub fn generate(layout: Layout, request: Request) -> List<u8> uses nothing {
   file
 }
 
-fn build(layout: Layout, request: Request) -> List<u8> {
-  whole = Plan(layout, layout.items)
-  var widest = layout.variables.map(variable => variable.span)
+fn build(full: Layout, request: Request) -> List<u8> {
+  var layout = Layout { ..full, items: restrict.only_tagged(full.items, request.only) }
+  var widest = restrict.pinned_spans(edit layout, request.pins)
     + List.filled(layout.choice_count, span.point(0))
     + layout.totals.map(total => span.point(total.limit))
   for choice in choices_in(layout.items) {
     widest[selector_slot(layout, choice)].high = choice.alternatives.size - 1
   }
 
-  for pin in request.pins {
-    if not widest[pin.slot].has(pin.value) { fail NoTestFits {} }
-    widest[pin.slot] = span.point(pin.value)
-  }
-
+  whole = Plan(layout, layout.items)
   if solver.solve(whole.rules, widest) is none { fail NoTestFits {} }
 
   var generator = Generator {

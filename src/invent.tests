@@ -1,16 +1,17 @@
 // Makes up lines for the model. Their numbers are small enough for a brute force.
 import random { Rng }
-import ./generate { NoTestFits, Pin, Request }
+import ./generate { Request }
 import ./kind { Kind }
 import ./layout { Layout }
 import ./model { Bound, Entry, Form, Model, Part, Sum }
+import ./restrict { NoTestFits, Pin }
 
 // A brute force tries every combination of the values that are known at once.
 const crowded = 6
 
 pub type Inventor {
   pub rng: Rng,
-  has_choices: Bool = false,
+  pub readonly has_choices: Bool = false,
   name_count: Int = 0,
   extents: Map<Text, (Int, Int)> = Map(),  // The least and the greatest that each value can be.
   scopes: List<List<Text>> = [],           // The values that are known as each one is read.

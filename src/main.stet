@@ -2,10 +2,11 @@
 import cli
 import io
 import system
-import ./generate { NoTestFits, Pin, Request }
+import ./generate { Request }
 import ./kind { Kind }
-import ./layout { Layout }
+import ./layout { Layout, choices_in }
 import ./parse
+import ./restrict { NoTestFits, Pin }
 import ./solver { GaveUp }
 import ./validate
 import ./validity
@@ -22,6 +23,7 @@ data Generating {
   kind: Kind = :random,     // what sort of test to make
   seed: Int = 1,            // the same seed gives the same test
   set: List<(Text, Text)>,  // give a variable this value wherever it's read
+  only: List<Text>,         // keep a choice that has this tag to the tags named
   max_mb: Megabytes = 100,  // refuse to make a test that's larger than this
 }
 
@@ -34,7 +36,7 @@ data Wording {
 Command is cli.Cli
 
 Generating is cli.Cli {
-  kind as "-k --kind", seed as "-s --seed", set as "--set NAME=VALUE"
+  kind as "-k --kind", seed as "-s --seed", set as "--set NAME=VALUE", only as "--only TAG"
 }
 
 Wording is cli.Cli
@@ -84,11 +86,13 @@ fn print_test(layout: Layout, options: Generating) {
   claim never uses Console except [io.write_stdout]
 
   pins = options.set.map(((name, value)) => read_pin(layout, name, value))
+  for tag in options.only { check_tag(layout, tag) }
   request = Request {
     kind: options.kind,
     seed: options.seed,
     max_bytes: options.max_mb * 1_000_000,
     pins,
+    only: options.only,
   }
 
   file = generate.generate(layout, request) catch e {
@@ -118,6 +122,13 @@ fn read_pin(layout: Layout, name: Str, written: Str) -> Pin {
     else fail Refused { message: "--set: the line has no single number named {name}" }
   value = parse.constant(written) catch e { fail Refused { message: "--set {name}: {e.message}" } }
   Pin { slot, value }
+}
+
+fn check_tag(layout: Layout, tag: Str) {
+  alternatives = choices_in(layout.items).flat_map(choice => choice.alternatives)
+  if not alternatives.any(alternative => alternative.tag == tag) {
+    fail Refused { message: "--only: no choice in the line has the tag \"{tag}\"" }
+  }
 }
 
 // Checks every file, even after one that's invalid or unreadable, and returns the worst code.

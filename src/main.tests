@@ -136,3 +136,33 @@ test "gen prints nothing when it can't make a test" with scenarios {
       == refusal("gave up looking for values that keep all of these limits, which may conflict")
   })
 }
+
+test "--set holds a name in every alternative, and passes over those that it doesn't fit"
+    with scenarios {
+  with_tool(() => {
+    line = `'4 times { either { "a", x in 1..9 } or { "b", x in 1..3 } `
+      + `or { "c", x in 5..9, y in x..9 } }'`
+    expect run_command("gen {line} --kind min --set x=6").stdout == "a 6\nc 6 6\na 6\nc 6 6\n"
+    expect run_command("gen {line} --kind max --set y=5").stdout == "a 9\nb 3\nc 5 5\na 9\n"
+    for settings in ["x=10", "x=6 --only b"] {
+      expect run_command("gen {line} --set {settings}")
+        == refusal("found no test that keeps all of these limits")
+    }
+  })
+}
+
+test "--only restricts each choice that has a named tag, and earlier values leave room"
+    with scenarios {
+  with_tool(() => {
+    line = `'n in 1..5, q in 2..5; q times { either { "1", x in 0..n } `
+      + `or { "2", u in 1..n-1, v in u+1..n } }'`
+    expect run_command("gen {line} --kind min --only 2").stdout == "2 2\n2 1 2\n2 1 2\n"
+    expect run_command("gen {line} --only 1 --only 3")
+      == refusal(`--only: no choice in the line has the tag "3"`)
+    expect run_command("gen {pair} --only 1").exit_code == 2
+
+    nested = `'4 times { either { "+"; either { "x" } or { "-" } } or { "-" } or { "?" } }' -k max`
+    expect run_command("gen {nested} --only x").stdout == "+\nx\n-\n?\n+\nx\n"
+    expect run_command("gen {nested} --only + --only -").stdout == "+\n-\n-\n+\n-\n-\n"
+  })
+}
