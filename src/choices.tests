@@ -62,3 +62,55 @@ test "the other kinds mix the alternatives about equally often" {
   expect count_of(lines, "c") == 0
   for tag in ["a", "b", "d"] { expect 240 < count_of(lines, tag) < 360 }
 }
+
+fn tags(lines: [Text]) -> Text {
+  Set.of(lines.map(line => "{line.cut(' ').0}")).keys().sorted().join("")
+}
+
+fn sum_of(lines: [Text], tags: Str) -> Int {
+  lines.sum(line => if tags.contains(line.cut(' ').0) { number(line, 1) } else { 0 })
+}
+
+test "a block of queries has equal numbers of those that fit, in an order that the seed sets" {
+  line = `300 times { either { "a" } or { "b", x in 1..9 } or { "c", a[2] distinct in 1..1 } or { "d" } }`
+  kind = each(Kind.small, :random, :large, :many, :edge)
+  lines = made(line, kind)
+  expect ["a", "b", "d"].map(tag => count_of(lines, tag)) == [100, 100, 100]
+  order = lines.map(each => each[..1]).join("")
+  expect order.contains("aaa") and order != made(line, kind, 2).map(each => each[..1]).join("")
+}
+
+test "an early query leaves room in a sum for the types that haven't come yet" {
+  line = `4 times { either { "a", k in 1..9 } or { "b", k in 3..9 } or { "c" } }; sum k <= 8`
+  expect shown(line, :max) == "a 5/b 3/c/c"
+  expect tags(made(line, each(Kind.all), each(0..6))) == "abc"
+}
+
+test "every type is there even if that takes just the right mix under several sums" {
+  line = each(
+    `10 times { either { "a", x in 1..9 } or { "b", y in 1..9 } or { "c", x, y in 5..9 } }; `
+      + `sum x <= 10; sum y <= 10`,
+    `9 times { either { "a", x in 1..1, y in 3..3 } or { "b", x in 2..2, y in 1..1 } `
+      + `or { "c", x in 6..6, y in 0..0 } }; sum x <= 20; sum y <= 12`,
+  )
+  expect tags(made(line, each(Kind.all), each(0..6))) == "abc"
+}
+
+test "a case goes over its even share of a sum sooner than leave out a type" {
+  line = `9 cases { 2 times { either { "a", k in 5..9 } or { "b" } } }; sum k <= 20`
+  expect shown(line, :min).starts_with("a 5/b/".repeat(4) + "b/b/")
+  expect sum_of(made(line, each(Kind.small, :random, :many), each(0..4))[..8], "a") == 20
+}
+
+test "many shares a sum evenly among the queries that add to it" {
+  line = `300 times { either { "a", k in 1..99 } or { "b", k in 1..2 } or { "c" } }; sum k <= 1250`
+  lines = made(line, :many, each(1..4))
+  expect sum_of(lines, "b") == 200 and sum_of(lines, "a") == 1050
+  expect lines.all(each => each is "a 10" | "a 11" | "b 2" | "c")
+}
+
+test "each alternative can use up a sum of its own" {
+  line = `20 times { either { "a", x in 1..99 } or { "b", y in 1..99 } }; sum x <= 20; sum y <= 30`
+  lines = made(line, each(Kind.large, :many, :edge, :max), each(0..6))
+  expect sum_of(lines, "a") == 20 and sum_of(lines, "b") == 30
+}

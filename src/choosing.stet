@@ -66,3 +66,63 @@ fn Generator.makes_fit(self, plan: Plan, edit spans: List<Span>) -> Bool {
 
   true
 }
+
+// Generates a block that holds only a choice, and has a round for each alternative.
+fn Generator.queries(edit self, choice: Choice, plan: Plan, spans: [Span], count: Size) {
+  plans = plan.choices[0]
+  ceilings = copy @ceilings
+  goals =
+    List.filled_by(@spent.size, total => @spent[total] + spans[budget_slot(@layout, total)].low)
+  prices = plans.map(each => @price(each, spans, count))
+  var roster = Roster(prices, count, @left_under(ceilings, plan), edit @choice_rng)
+  while roster.rounds > 0 {
+    at = if @kind.takes_turns() {
+      roster.in_turn(@turns[choice.index].next)
+    } else {
+      roster.draw(edit @choice_rng)
+    }
+
+    most = roster.book(at, @left_under(ceilings, plan), edit @choice_rng) else continue
+    var own = copy spans
+    for total in plans[at].totals {
+      share = if @kind.packs {
+        most[total]
+      } else {
+        roster.even_share(at, total, goals[total] - @spent[total])
+      }
+
+      own[budget_slot(@layout, total)] = span.point(min(share, most[total]))
+      @ceilings[total] = @spent[total] + most[total]
+    }
+
+    @take_alternative(choice, at, plans[at], own)
+  }
+}
+
+// Returns an amount for each of the layout's totals, which is 0 unless the plan adds to it.
+fn Generator.left_under(self, ceilings: [i128], plan: Plan) -> List<i128> {
+  var left = List.filled(ceilings.size, i128(0))
+  for total in plan.totals { left[total] = ceilings[total] - @spent[total] }
+  left
+}
+
+// Returns none if an alternative doesn't fit even once. Where it can trade one total for another,
+// its price is one that all the rounds could pay, if there is one.
+fn Generator.price(self, plan: Plan, outer: [Span], rounds: Size) -> Price? {
+  var whole = copy outer, even = copy outer
+  for total in plan.totals {
+    whole[budget_slot(@layout, total)] = span.point(@left(total))
+    even[budget_slot(@layout, total)] = span.point(@left(total) / rounds)
+  }
+
+  cheapest =
+    try (plan.cheapest(@layout, even, plan.totals) else plan.cheapest(@layout, whole, plan.totals))
+  _ = solver.narrow(plan.rules, edit whole)
+  var price = Price { least: @spent.map(_ => 0), most: @spent.map(_ => 0) }
+  for total in plan.totals {
+    price.least[total] = cheapest[budget_slot(@layout, total)].low
+    price.most[total] = plan.most(total, whole, @left(total))
+  }
+
+  price
+}

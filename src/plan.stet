@@ -93,6 +93,27 @@ pub fn Plan.cost(self, total: Size, values: [i128]) -> i128 {
   @charges.sum(charge => if charge.total == total { charge.cost(values) } else { 0 })
 }
 
+// Returns an amount that one run through the items can't add more than to a total.
+pub fn Plan.most(self, total: Size, spans: [Span], budget: i128) -> i128 {
+  var most: i128 = 0
+  for charge in @charges {
+    if charge.total != total { continue }
+    most = max(most, greatest_product(charge.counts + [charge.term.amount], spans, budget))
+  }
+
+  most
+}
+
+// Returns an amount that a product can't go above, or `cap` if that's less.
+pub fn greatest_product(factors: [Expression], spans: [Span], cap: i128) -> i128 {
+  var product: i128 = 1
+  for factor in factors {
+    product = min(product.checked_mul(max(factor.span(spans).high, 0)) else cap, cap)
+  }
+
+  product
+}
+
 pub fn Charge.guards(self) -> List<Expression> { @counts + @selections }
 
 // A negative term earns no credit.

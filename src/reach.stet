@@ -5,7 +5,7 @@
 // Twins and goals take the slots after the plan's, in the same order as its variables and budgets.
 import ./expression { Expression }
 import ./layout { Layout }
-import ./plan { Charge, Plan, budget_slot, slot_count }
+import ./plan { Charge, Plan, budget_slot, greatest_product, slot_count }
 import ./solver { Rule }
 import ./span { Span }
 
@@ -132,13 +132,7 @@ fn Goal.raise(edit self, rules: [Rule], slot: Size, edit spans: List<Span>) -> i
 
 // Returns an amount that the goal can't go above.
 fn Goal.ceiling(self, spans: [Span]) -> i128 {
-  most = min(spans[@budget_slot].low, @cap)
-  var product: i128 = 1
-  for factor in @factors {
-    product = min(product.checked_mul(max(factor.span(spans).high, 0)) else most, most)
-  }
-
-  product
+  greatest_product(@factors, spans, min(spans[@budget_slot].low, @cap))
 }
 
 // A search can get stuck ruling out one end of the variable's span, so each end gets a try.

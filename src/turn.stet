@@ -2,7 +2,7 @@
 import random { Rng }
 
 pub type Turn {
-  next: Size = 0,
+  pub readonly next: Size = 0,
   taken: Set<Size> = Set(),  // These have been taken in the block that's under way.
 }
 

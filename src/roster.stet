@@ -1,0 +1,221 @@
+// Shares out the rounds of a block that holds only a choice, so that no alternative is left out.
+//
+// What an alternative costs depends only on the values before the block, so it's known from the
+// start. Each list of amounts here has one for each of the layout's totals.
+import random { Rng }
+import ./expression { Expression }
+import ./solver { Rule }
+import ./span { Span }
+
+// What one round of an alternative adds to each total at least, and an amount that it can't pass.
+pub data Price { least: List<i128>, most: List<i128> }
+
+pub type Roster {
+  prices: List<Price>,
+  pub readonly rounds: Size,  // This many are left.
+  is_open: List<Bool>,        // An alternative that has been passed over won't fit later either.
+  is_owed: List<Bool>,        // Room is kept for these, which haven't been taken yet.
+  promised: List<Size>,       // This is one way to fill the rounds that's known to fit.
+  tickets: List<Size>,        // This is how many of the rounds each is meant to get.
+}
+
+// An alternative that doesn't fit has no price. One of them has to fit in all the rounds.
+pub fn Roster.new(prices: [Price?], rounds: Size, left: [i128], edit rng: Rng) -> Roster {
+  require rounds >= prices.size
+
+  nothing = Price { least: left.map(_ => 0), most: left.map(_ => 0) }
+  is_open = prices.map(price => price is not none)
+  var roster = Roster {
+    prices: prices.map(price => price else nothing),
+    rounds,
+    is_open,
+    is_owed: is_open,
+    promised: prices.map(_ => 0),
+    tickets: [],
+  }
+
+  if (roster.filled(rounds, is_open, left, nothing) else roster.solved(left)) is some(counts) {
+    roster.promised = counts
+  } else {
+    filler = roster.open().first_where(at => roster.affordable(at, rounds, left) == rounds)
+      else panic("earlier values leave room for one alternative")
+    roster.is_owed = prices.map(_ => false)
+    roster.promised[filler] = rounds
+  }
+
+  roster.deal(edit rng)
+  roster
+}
+
+fn Roster.open(self) -> List<Size> {
+  List.filled_by(@prices.size, at => Size(at)).filter(at => @is_open[at])
+}
+
+// Splits the rounds evenly. If there are too few to go round, those that are owed one come first.
+fn Roster.deal(edit self, edit rng: Rng) {
+  var order = @open()
+  rng.shuffle(edit order)
+  order.sort_by(at => not @is_owed[at])
+  @tickets = @prices.map(_ => 0)
+  for position, at in order {
+    @tickets[at] = @rounds / order.size + Int(position < @rounds % order.size)
+  }
+}
+
+// Drawing tickets gives each order of the rounds the same chance.
+pub fn Roster.draw(self, edit rng: Rng) -> Size {
+  var ticket = rng.below(@rounds)
+  for at, count in @tickets {
+    if ticket < count { return at }
+    ticket -= count
+  }
+
+  panic("there's a ticket for each round")
+}
+
+// Returns the first open alternative from `next` on, going round.
+pub fn Roster.in_turn(self, next: Size) -> Size {
+  for step in 0..@prices.size {
+    at = (next + step) % @prices.size
+    if @is_open[at] { return at }
+  }
+
+  panic("a promised alternative is never passed over")
+}
+
+// Gives the next round to an alternative, and returns the most that it may add to each total.
+// Returns none if it doesn't fit, and then it's passed over from now on.
+pub fn Roster.book(edit self, at: Size, left: [i128], edit rng: Rng) -> List<i128>? {
+  var is_owed = copy @is_owed, after = copy left
+  is_owed[at] = false
+  @pay(at, 1, edit after)
+  if @filled(@rounds - 1, is_owed, after, @prices[at]) is some(counts) {
+    @promised = counts
+  } else if @promised[at] > 0 {
+    @promised[at] -= 1
+  } else {
+    @is_open[at] = false
+    @deal(edit rng)
+    return none
+  }
+
+  @is_owed = is_owed
+  @rounds -= 1
+
+  // Taking turns can use an alternative once more than it was dealt.
+  if @tickets[at] > 0 { @tickets[at] -= 1 }
+
+  var most = copy left
+  for other, count in @promised { @pay(other, count, edit most) }
+  most
+}
+
+fn Roster.pay(self, at: Size, count: Size, edit left: List<i128>) {
+  for total, cost in @prices[at].least { left[total] -= cost * count }
+}
+
+// Returns how many rounds of an alternative fit, up to `rounds`.
+fn Roster.affordable(self, at: Size, rounds: Size, left: [i128]) -> Size {
+  var count = rounds
+  for total, cost in @prices[at].least {
+    if cost > 0 { count = Int(min(left[total] / cost, count)) }
+  }
+
+  count
+}
+
+// Returns a count of rounds for each alternative. Past those that are owed, it takes as many as it
+// can of whichever leave the most for `spared`. It can miss a way if an alternative adds to several
+// totals.
+fn Roster.filled(self, rounds: Size, is_owed: [Bool], left: [i128], spared: Price) -> List<Size>? {
+  var counts: List<Size> = is_owed.map(owed => Int(owed)), rest = copy left
+  for at, count in counts {
+    if rest.any(amount => amount < 0) { return none }
+    @pay(at, count, edit rest)
+  }
+
+  var unfilled = try Size.of(rounds - counts.sum())
+  if rest.any(amount => amount < 0) { return none }
+
+  var order = @open()
+  order.sort_with((a, b) => is_thriftier(@prices[a].least, @prices[b].least, spared))
+  for at in order {
+    count = @affordable(at, unfilled, rest)
+    @pay(at, count, edit rest)
+    counts[at] += count
+    unfilled -= count
+  }
+
+  if unfilled == 0 { counts } else { none }
+}
+
+fn is_thriftier(first: [i128], second: [i128], spared: Price) -> Bool {
+  for total, most in spared.most {
+    if most > 0 and first[total] != second[total] { return first[total] < second[total] }
+  }
+
+  first < second
+}
+
+// Searches for counts that fill the rounds and give each open alternative at least one.
+fn Roster.solved(self, left: [i128]) -> List<Size>? {
+  spans = List.filled_by(@prices.size, at => if @is_open[at] {
+    Span { low: 1, high: @affordable(at, @rounds, left) }
+  } else {
+    span.point(0)
+  })
+
+  taken = weighted_count(@prices.map(_ => 1))
+  var rules: List<Rule> = [
+    Rule { lesser: taken, greater: :number(@rounds) },
+    Rule { lesser: :number(@rounds), greater: taken },
+  ]
+
+  for total, amount in left {
+    spent = weighted_count(@prices.map(price => price.least[total]))
+    rules.push(Rule { lesser: spent, greater: :number(amount) })
+  }
+
+  counts = try solver.solve(rules, spans)
+  counts.map(count => Int(count))
+}
+
+// Adds up a multiple of each count. It stops just past the greatest limit, so as not to overflow.
+fn weighted_count(weights: [i128]) -> Expression {
+  var whole = Expression.number(0)
+  for at, weight in weights {
+    more = Expression.binary(:add, whole, :binary(:multiply, :number(weight), :variable(at)))
+    whole = :binary(:least, more, :number(expression.largest + 1))
+  }
+
+  whole
+}
+
+// Returns what the round that was just booked should add to a total, so that it and the later ones
+// add `wanted` as evenly as their prices allow.
+pub fn Roster.even_share(self, at: Size, total: Size, wanted: i128) -> i128 {
+  var payers = List<(i128, Span)>()
+  for other, price in @prices {
+    costs = Span { low: price.least[total], high: price.most[total] }
+    count = i128(@tickets[other] + Int(other == at))
+    if costs.high > 0 {
+      payers.push((min(count, max(wanted, 0) / max(costs.low, 1)), costs))
+    }
+  }
+
+  (least, most) = (@prices[at].least[total], @prices[at].most[total])
+  least + solver.longest_run(min(most, wanted) - least, extra => {
+    falls_short(payers, least + extra - 1, wanted)
+  })
+}
+
+// Each payer has a count of rounds, which come as close to adding `level` as their costs allow.
+fn falls_short(payers: [(i128, Span)], level: i128, wanted: i128) -> Bool {
+  var short = wanted
+  for (count, costs) in payers {
+    short -= min(count.checked_mul(max(costs.low, min(level, costs.high))) else wanted, wanted)
+    if short <= 0 { return false }
+  }
+
+  true
+}
