@@ -114,3 +114,32 @@ test "each alternative can use up a sum of its own" {
   lines = made(line, each(Kind.large, :many, :edge, :max), each(0..6))
   expect sum_of(lines, "a") == 20 and sum_of(lines, "b") == 30
 }
+
+test "no earlier value holds back a length in an alternative that fits it" {
+  line = `m in 1..9, k in 1..9; 2 times { either { "a", j in 1..10-m, a[j] in 1..1 } `
+    + `or { "b", b[10-k] in 1..1 } }`
+  lines = made(line, each(Kind.large, :many, :edge, :max), each(1..4))
+  expect lines[0] == "1 1" and lines[1..].map(each => each.words().count()).sorted() == [10, 11]
+  expect shown(line.replace("1..10-m", "10-m..9"), :min) == "9 9/a 1 1/b 1"
+}
+
+test "a value doesn't leave its extreme to make an alternative fit" {
+  line = `n in 1..9; 2 times { either { "a", # } or { "b" } }`
+  expect shown(line.replace("#", "a[n] distinct in 1..3"), :max) == "9/b/b"
+  expect shown(line.replace("#", "k in 1..9-n") + "; sum k <= 5", :max) == "9/b/b"
+  expect shown(line.replace("#", "k in 2..n, a[k] in 1..9"), :min) == "1/b/b"
+}
+
+test "an earlier value leaves room for the queries that add to a sum to use it up" {
+  line =
+    `l in 1..1e9; 30 times { either { "a", r in l..1e9 } or { "b" } or { "c" } }; sum r-l+1 <= 5e8`
+  lines = made(line, each(Kind.large, :many, :edge, :max), each(1..5))
+  expect sum_of(lines[1..], "a") - count_of(lines, "a") * (number(lines[0], 0) - 1) == 500_000_000
+}
+
+test "under a sum, a query's free value is spread, and the n of its range stays at its greatest" {
+  line = `n in 1..1e9; 200 times { either { "?", l in 1..n, r in l..min(l+9, n) } or { "!" } }; `
+    + `sum r-l+1 <= 1000`
+  lines = made(line, each(Kind.large, :many), each(1..3))
+  expect lines[0] == "1000000000" and Set.of(lines).size == 102
+}

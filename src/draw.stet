@@ -6,6 +6,8 @@ import ./span { Span }
 // Where in its span a value should fall.
 pub type Aim = lowest | highest | near_zero | near_ends | anywhere
 
+pub fn Aim.is_extreme(self) -> Bool { self is :lowest | :highest }
+
 // How many values count as near zero, on each side of it.
 const near_zero_reach = 8
 

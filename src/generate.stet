@@ -139,16 +139,20 @@ fn Generator.choose(edit self, slot: Size, plan: Plan, edit spans: List<Span>) -
 fn Generator.prepare(edit self, slot: Size, plan: Plan) {
   tactic = @tactic(slot, plan)
   if tactic is not :fewest_cases(_) {
-    if Room.of(@layout, plan, slot, @kind) is some(room) { @rooms[slot] = room }
+    if Room.of(@layout, plan, slot, @kind, @aim(slot)) is some(room) { @rooms[slot] = room }
     if @leeway(slot, plan) is some(leeway) { @leeways[slot] = leeway }
   }
 
   @tactics[slot] = tactic
 }
 
+fn Generator.aim(self, slot: Size) -> Aim {
+  if @size_slots.has(slot) { @kind.sizes } else { @kind.values }
+}
+
 // The count of cases comes first, then the lengths, then the sums, and last the variable's own aim.
 fn Generator.value_for(edit self, slot: Size, plan: Plan, spans: [Span]) -> i128 {
-  aim = if @size_slots.has(slot) { @kind.sizes } else { @kind.values }
+  aim = @aim(slot)
   edit tactic = @tactics[slot]
   edit room = @rooms.get(slot) else return tactic.value(slot, aim, plan, spans, @widest, edit @rng)
 
@@ -197,6 +201,7 @@ fn Tactic.value(
     :ignore_sums => usual_value(slot, aim, plan, spans, edit rng)
     :leave_room(reach) => {
       usual = usual_value(slot, aim, plan, spans, edit rng)
+      if aim.is_extreme() { reach.pass_over_unfit(usual, spans) }
       if reach.suits(usual, spans, widest) { return usual }
       reach.choose(spans, widest, open => draw.number(aim, open, edit rng)) else usual
     }
@@ -215,7 +220,7 @@ fn Tactic.value(
 fn usual_value(slot: Size, aim: Aim, plan: Plan, spans: [Span], edit rng: Rng) -> i128 {
   target = draw.number(aim, spans[slot], edit rng)
   value = nearest_value(slot, target, plan, spans)
-  if value == target or aim is :lowest | :highest or not plan.rules.any(rule => rule.is_selecting) {
+  if value == target or aim.is_extreme() or not plan.rules.any(rule => rule.is_selecting) {
     return value
   }
 
@@ -246,11 +251,8 @@ fn Generator.tactic(self, slot: Size, plan: Plan) -> Tactic {
 }
 
 fn leaving_room(layout: Layout, plan: Plan, slot: Size, charges: [Charge]) -> Tactic {
-  if Reach.of(layout, plan, slot, charges) is some(reach) {
-    :leave_room(reach)
-  } else {
-    :ignore_sums
-  }
+  mixed = charges.map(charge => Charge { ..charge, counts: charge.mixed_counts })
+  if Reach.of(layout, plan, slot, mixed) is some(reach) { :leave_room(reach) } else { :ignore_sums }
 }
 
 fn Generator.block(edit self, block: Block, plan: Plan, outer: [Span]) {

@@ -31,6 +31,12 @@ pub data Charge {
   term: Term,
   counts: List<Expression> = [],
   selections: List<Expression> = [],  // These guards select the alternatives that it's in.
+  needs: List<Rule> = [],  // These hold if those alternatives fit, for one round at least.
+
+  // Where the alternatives are mixed, one in every `rarity` of the rounds around them adds to the
+  // total. These are the counts of just those rounds.
+  rarity: i128 = 1,
+  mixed_counts: List<Expression> = [],
 }
 
 // The length of an array or a string, or a count of rounds, vertices or edges.
@@ -38,6 +44,35 @@ pub data Length {
   amount: Expression,
   counts: List<Expression> = [],  // These are of the blocks between the items and it.
   counts_summed_cases: Bool = false,
+  // These hold if the alternatives that it's in fit, for one round at least.
+  needs: List<Rule> = [],
+}
+
+fn Length.in_block(self, count: Expression) -> Length {
+  Length { ..self, counts: [count] + @counts, needs: @needs.map(rule => rule.under(count)) }
+}
+
+fn Length.in_alternative(self, rules: [Rule]) -> Length { Length { ..self, needs: rules + @needs } }
+
+fn Charge.in_block(self, count: Expression) -> Charge {
+  rounds = Expression.binary(:divide, count, :number(@rarity))
+  mixed = if @rarity == 1 {
+    count
+  } else {
+    :binary(:greatest, rounds, :binary(:least, count, :number(1)))
+  }
+
+  Charge {
+    ..self,
+    counts: [count] + @counts,
+    mixed_counts: [mixed] + @mixed_counts,
+    needs: @needs.map(rule => rule.under(count)),
+  }
+}
+
+// Returns the rules that say that something in an alternative is read at least once.
+pub fn presence(counts: [Expression], needs: [Rule]) -> List<Rule> {
+  counts.map(count => Rule { lesser: :number(1), greater: count }) + needs
 }
 
 pub fn Length.slots(self) -> List<Size> {
@@ -68,9 +103,7 @@ pub fn Plan.new(layout: Layout, items: [Item]) -> Plan {
 // Returns the charges whose terms aren't settled before a variable is read, in the order of their
 // sums.
 pub fn Plan.charges_ahead(self, slot: Size) -> List<Charge> {
-  @charges
-    .filter(charge => charge.term.last_slot >= slot and charge.selections.is_empty())
-    .sorted_by(charge => charge.total)
+  @charges.filter(charge => charge.term.last_slot >= slot).sorted_by(charge => charge.total)
 }
 
 // Returns the spans with the budgets of some totals as low as they can go, the first first. Returns
@@ -140,19 +173,12 @@ fn limits_of(layout: Layout, items: [Item]) -> Plan {
         var inner = limits_of(layout, block.items)
         plan.add_at_least(block.count, 0)
         for rule in inner.rules { plan.rules.push(rule.under(block.count)) }
-        for charge in inner.charges {
-          plan.charges.push(Charge { ..charge, counts: [block.count] + charge.counts })
-        }
+        for charge in inner.charges { plan.charges.push(charge.in_block(block.count)) }
 
         counts_summed_cases = block.is_cases and not inner.charges.is_empty()
         plan.lengths.push(Length { amount: block.count, counts_summed_cases })
-        for length in inner.lengths {
-          plan.lengths.push(Length { ..length, counts: [block.count] + length.counts })
-        }
-
-        for width in inner.widths {
-          plan.widths.push(Length { ..width, counts: [block.count] + width.counts })
-        }
+        for length in inner.lengths { plan.lengths.push(length.in_block(block.count)) }
+        for width in inner.widths { plan.widths.push(width.in_block(block.count)) }
 
         inner.add_budgets(layout)
         plan.blocks[index] = inner
@@ -167,17 +193,24 @@ fn limits_of(layout: Layout, items: [Item]) -> Plan {
 fn Plan.add_choice(edit self, layout: Layout, choice: Choice) -> List<Plan> {
   selector = selector_slot(layout, choice)
   @rules.push(solver.selecting(selector, choice.alternatives.size))
-  var plans = List<Plan>()
-  for at, alternative in choice.alternatives {
-    var inner = limits_of(layout, alternative.items)
-    selection = solver.selects(selector, at)
-    for rule in inner.rules { @rules.push(rule.under(selection)) }
-    for charge in inner.charges {
-      @charges.push(Charge { ..charge, selections: [selection] + charge.selections })
-    }
-
+  var plans = choice.alternatives.map(alternative => limits_of(layout, alternative.items))
+  for at, edit inner in plans {
+    for rule in inner.rules { @rules.push(rule.under(solver.selects(selector, at))) }
     inner.add_budgets(layout)
-    plans.push(inner)
+  }
+
+  for at, inner in plans {
+    for length in inner.lengths { @lengths.push(length.in_alternative(inner.rules)) }
+    for width in inner.widths { @widths.push(width.in_alternative(inner.rules)) }
+    for charge in inner.charges {
+      rarity = plans.size.ceil_div(plans.count(other => other.totals.has(charge.total)))
+      @charges.push(Charge {
+        ..charge,
+        selections: [solver.selects(selector, at)] + charge.selections,
+        needs: inner.rules + charge.needs,
+        rarity: min(charge.rarity.checked_mul(rarity) else expression.largest, expression.largest),
+      })
+    }
   }
 
   plans

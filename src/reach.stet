@@ -1,11 +1,12 @@
 // Chooses a value so that the values after it can still use up each sum.
 //
 // The plan's rules only keep a sum from going over its budget. Beside them, each later variable
-// gets a twin, which ignores the budgets, and each sum gets a goal, which the twins have to reach.
-// Twins and goals take the slots after the plan's, in the same order as its variables and budgets.
+// gets a twin, which ignores the budgets, and each charge gets a goal, which the twins have to
+// reach. The twins take the slots after the plan's, in the same order, and the goals come after
+// them.
 import ./expression { Expression }
 import ./layout { Layout }
-import ./plan { Charge, Plan, budget_slot, greatest_product, slot_count }
+import ./plan { Charge, Plan, budget_slot, greatest_product, presence, slot_count }
 import ./solver { Rule }
 import ./span { Span }
 
@@ -28,33 +29,48 @@ type Goal {
   factors: List<Expression>,  // The twins of the counts and the term, whose product is the sum.
   cap: i128 = expression.largest,
   misses: Int = 0,
+  presence: List<Rule>?,  // If its term is in an alternative, these say that the alternative fits.
+  is_passed_over: Bool = false,
 }
 
 // Returns none if the variable can't affect any of the charges. The earlier of those come first.
 pub fn Reach.of(layout: Layout, plan: Plan, slot: Size, charges: [Charge]) -> Reach? {
   offset = slot_count(layout)
-  var added = List<Rule>(), goals = List<Goal>()
-  for rule in plan.rules {
-    if rule.slots().max() is some(last) and slot < last < budget_slot(layout, 0) {
-      added.push(Rule {
-        ..rule,
-        guards: rule.guards.map(guard => twin(guard, slot, offset)),
-        lesser: twin(rule.lesser, slot, offset),
-        greater: twin(rule.greater, slot, offset),
-      })
-    }
-  }
-
-  for charge in charges {
-    budget = budget_slot(layout, charge.total)
+  var added = twin_rules(layout, plan.rules, slot), goals = List<Goal>(), needs = List<Rule>()
+  for index, charge in charges {
+    goal = offset + budget_slot(layout, index)
     counts = charge.counts.map(count => twin(count, slot, offset))
     term = twin(charge.term.amount, slot, offset)
-    added.append(goal_rules(:variable(budget + offset), counts, term))
-    goals.push(Goal { budget_slot: budget, slot: budget + offset, factors: counts + [term] })
+    added.append(goal_rules(:variable(goal), counts, term))
+    for rule in twin_rules(layout, charge.needs, slot) { added.push(rule.under(:variable(goal))) }
+    for rule in charge.needs { needs.push(rule.under(:variable(goal))) }
+    goals.push(Goal {
+      budget_slot: budget_slot(layout, charge.total),
+      slot: goal,
+      factors: counts + [term],
+      presence: if charge.needs.is_empty() {
+        none
+      } else {
+        plan.rules + presence(charge.counts, charge.needs)
+      },
+    })
   }
 
   if goals.is_empty() or not added.any(rule => rule.slots().has(slot)) { return none }
-  Reach { slot, rules: plan.rules + added, goals }
+  Reach { slot, rules: plan.rules + added + needs, goals }
+}
+
+// Returns the rules on the variables after `slot`, but for their twins, and without the budgets.
+fn twin_rules(layout: Layout, rules: [Rule], slot: Size) -> List<Rule> {
+  offset = slot_count(layout)
+  rules
+    .filter(rule => rule.slots().max() is some(last) and slot < last < budget_slot(layout, 0))
+    .map(rule => Rule {
+      ..rule,
+      guards: rule.guards.map(guard => twin(guard, slot, offset)),
+      lesser: twin(rule.lesser, slot, offset),
+      greater: twin(rule.greater, slot, offset),
+    })
 }
 
 // Returns the same arithmetic, on the twins of the variables after `slot`.
@@ -78,10 +94,27 @@ fn goal_rules(goal: Expression, counts: [Expression], term: Expression) -> List<
     + [Rule { guards: [goal], lesser: :binary(:add, short, :number(1)), greater: term }]
 }
 
+// Gives up on the alternatives that don't fit a value, until the next call.
+pub fn Reach.pass_over_unfit(edit self, value: i128, spans: [Span]) {
+  for edit goal in @goals {
+    rules = goal.presence else continue
+    var taken = copy spans
+    taken[@slot] = span.point(value)
+    goal.is_passed_over = (solver.solve(rules, taken, max_steps) catch _ { none }) is none
+  }
+}
+
+// Returns the spans of the plan's slots, the twins and the goals.
+fn Reach.opened(self, spans: [Span], widest: [Span]) -> List<Span> {
+  var open = spans + widest
+  open.grow_to(@goals[@goals.size - 1].slot + 1, span.point(0))
+  open
+}
+
 // Returns true if a value plainly lets every sum go as high as any other would. Most values do, and
 // this is quicker than `choose`.
 pub fn Reach.suits(self, value: i128, spans: [Span], widest: [Span]) -> Bool {
-  var open = spans + widest
+  var open = @opened(spans, widest)
   for goal in @goals { open[goal.slot] = span.point(goal.ceiling(open)) }
   open[@slot] = span.point(value)
   (solver.solve(@rules, open, max_steps) catch _ { none }) is not none
@@ -90,7 +123,7 @@ pub fn Reach.suits(self, value: i128, spans: [Span], widest: [Span]) -> Bool {
 // Of the values that let the sums come closest to their budgets, returns the nearest to a target,
 // which is given their span. Returns none if no sum can rise above 0.
 pub fn Reach.choose(edit self, spans: [Span], widest: [Span], target: fn(Span) -> i128) -> i128? {
-  var open = spans + widest
+  var open = @opened(spans, widest)
   for goal in @goals { open[goal.slot] = span.point(0) }
 
   var fallback: i128? = none
@@ -132,6 +165,7 @@ fn Goal.raise(edit self, rules: [Rule], slot: Size, edit spans: List<Span>) -> i
 
 // Returns an amount that the goal can't go above.
 fn Goal.ceiling(self, spans: [Span]) -> i128 {
+  if @is_passed_over { return 0 }
   greatest_product(@factors, spans, min(spans[@budget_slot].low, @cap))
 }
 

@@ -3,11 +3,14 @@
 // A variable's own extreme can be the wrong one, as the greatest l is for an array of r-l+1
 // numbers. So each length gets a target, in a slot after the plan's. The targets are pushed as far
 // as they go, one at a time, in the order that their lengths' values are read.
+//
+// A length in an alternative counts whichever is selected, since the rounds mix them.
+import ./draw { Aim }
 import ./expression { Expression }
 import ./kind { Kind }
 import ./layout { Layout }
 import ./linear
-import ./plan { Length, Plan, budget_slot, slot_count }
+import ./plan { Length, Plan, budget_slot, presence, slot_count }
 import ./solver { Rule }
 import ./span { Span }
 
@@ -17,6 +20,8 @@ const max_steps = 500
 pub type Room {
   slot: Size,
   is_rising: Bool,
+  // The variable wants its own extreme, and won't leave it to make an alternative fit.
+  is_firm: Bool,
   rules: List<Rule>,
   lengths: List<Length>,
   reachable: Size,  // The search has never given up on this many of the first lengths.
@@ -26,7 +31,7 @@ pub type Room {
 }
 
 // Returns none if the kind's usual value for the variable can't hold back any length.
-pub fn Room.of(layout: Layout, plan: Plan, slot: Size, kind: Kind) -> Room? {
+pub fn Room.of(layout: Layout, plan: Plan, slot: Size, kind: Kind, aim: Aim) -> Room? {
   if kind.sizes is not :lowest | :highest { return none }
 
   lengths = open_in_order(plan.lengths, slot, kind)
@@ -38,7 +43,7 @@ pub fn Room.of(layout: Layout, plan: Plan, slot: Size, kind: Kind) -> Room? {
   })
 
   if not is_tied { return none }
-  Room(layout, plan.rules, slot, lengths, kind.sizes == :highest)
+  Room(layout, plan.rules, slot, lengths, kind.sizes == :highest, aim.is_extreme())
 }
 
 // Returns a room for all that a large test can gain by raising a variable: the lengths, then each
@@ -48,19 +53,23 @@ pub fn Room.of_gains(layout: Layout, plan: Plan, slot: Size, kind: Kind) -> Room
   var gains = open_in_order(plan.lengths, slot, kind), hints = List<Rule>()
   for charge in plan.charges_ahead(slot) {
     parts = factors(charge.term.amount)
-    measured = parts.map(amount => Length { amount, counts: charge.counts })
+    measured = parts.map(amount => Length { amount, counts: charge.counts, needs: charge.needs })
     gains.append(open_in_order(measured, slot, kind))
 
     // This follows from the other rules, but saves the solver from trying every value to see it.
     if parts.size > 1 and parts.all(part => (linear.floor(part, layout.variables) else 0) >= 1) {
       budget = Expression.variable(budget_slot(layout, charge.total))
-      hints.append(parts.map(part => Rule { guards: charge.counts, lesser: part, greater: budget }))
+      hints.append(parts.map(part => Rule {
+        guards: charge.guards(),
+        lesser: part,
+        greater: budget,
+      }))
     }
   }
 
   gains.append(open_in_order(plan.widths.filter(width => not width.counts.is_empty()), slot, kind))
   if gains.any(gain => ends_with_rise(gain.amount, slot)) { return none }
-  Room(layout, plan.rules + hints, slot, gains, true)
+  Room(layout, plan.rules + hints, slot, gains, true, false)
 }
 
 fn Room.new(
@@ -69,6 +78,7 @@ fn Room.new(
   slot: Size,
   lengths: [Length],
   is_rising: Bool,
+  is_firm: Bool,
 ) -> Room {
   var rules = copy limits
   for index, length in lengths {
@@ -76,7 +86,7 @@ fn Room.new(
     rules.append(target_rules(target, length, is_rising))
   }
 
-  Room { slot, is_rising, rules, reachable: lengths.size, lengths }
+  Room { slot, is_rising, is_firm, rules, reachable: lengths.size, lengths }
 }
 
 fn open_in_order(lengths: [Length], slot: Size, kind: Kind) -> List<Length> {
@@ -102,11 +112,14 @@ fn ends_with_rise(formula: Expression, slot: Size) -> Bool {
 // A length in a block that's repeated 0 times counts as 0.
 fn target_rules(target: Expression, length: Length, is_rising: Bool) -> List<Rule> {
   if not is_rising {
+    is_set = Expression.binary(:subtract, :number(expression.largest), target)
     return [Rule { guards: length.counts, lesser: length.amount, greater: target }]
+      + length.needs.map(rule => rule.under(is_set))
   }
 
   length.counts.map(count => Rule { guards: [target], lesser: :number(1), greater: count })
     + [Rule { guards: [target], lesser: target, greater: length.amount }]
+    + length.needs.map(rule => rule.under(target))
 }
 
 // Returns the spans, with the variable's cut down to the least and the greatest value that suit,
@@ -154,7 +167,7 @@ fn Room.closest(self, held: [Span], value: i128) -> i128 {
 // Each target starts where it asks for nothing, and stays there if it can't do better.
 fn Room.with_targets(edit self, spans: [Span]) -> List<Span> {
   longest = @lengths.map(length => max(length.amount.span(spans).high, 0))
-  var held = spans + longest.map(most => span.point(if @is_rising { 0 } else { most }))
+  var held = spans + longest.map(_ => span.point(if @is_rising { 0 } else { expression.largest }))
   for index in 0..@reachable {
     target = spans.size + index
     var open = copy held
@@ -162,7 +175,10 @@ fn Room.with_targets(edit self, spans: [Span]) -> List<Span> {
     if open[target].is_empty() { continue }
 
     extreme = if @is_rising { longest[index] } else { 0 }
-    found = solver.nearest(@rules, open, target, extreme, max_steps) catch _ {
+    found = {
+      if @is_passed_over(@lengths[index], held) { continue }
+      solver.nearest(@rules, open, target, extreme, max_steps)
+    } catch _ {
       @reachable = index
       break
     }
@@ -171,4 +187,14 @@ fn Room.with_targets(edit self, spans: [Span]) -> List<Span> {
   }
 
   held
+}
+
+// Returns true if a length's alternative doesn't fit the value that a firm variable would take.
+fn Room.is_passed_over(self, length: Length, held: [Span]) -> Bool {
+  if not @is_firm or length.needs.is_empty() { return false }
+
+  var taken = copy held
+  taken[@slot] =
+    span.point(@closest(held, if @is_rising { held[@slot].high } else { held[@slot].low }))
+  solver.solve(@rules + presence(length.counts, length.needs), taken, max_steps) is none
 }
