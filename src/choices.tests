@@ -143,3 +143,21 @@ test "under a sum, a query's free value is spread, and the n of its range stays 
   lines = made(line, each(Kind.large, :many), each(1..3))
   expect lines[0] == "1000000000" and Set.of(lines).size == 102
 }
+
+test "many uses up a sum even if the last rounds don't add to it" {
+  choice = `either { "a", k in 1..99 } or { "b", k in 1..2 } or { "c" }`
+  line = each(
+    "60 times \{ x in 1..9; {choice} }",
+    "60 cases \{ 1 times \{ {choice} } }",
+    "60 times \{ either \{ \"x\"; {choice} } or \{ \"y\" } }",
+    "60 times \{ x in 1..99; {choice.replace("1..99", "1..x")} }",
+    "20 cases \{ x in 1..9; 3 times \{ {choice} } }",
+  )
+  lines = made("{line}; sum k <= 300", :many, each(0..8))
+  expect sum_of(lines, "ab") == 300 and count_of(lines, "a") >= 5
+}
+
+test "many doesn't leave over what's too little for another query" {
+  line = `90 times { either { "a", k in 5..9 } or { "b", k in 5..9 } or { "c" } }; sum k <= 103`
+  expect sum_of(made(line, :many, each(0..8)), "ab") == 103
+}

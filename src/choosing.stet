@@ -14,7 +14,8 @@ fn Generator.choice(edit self, choice: Choice, plans: [Plan], outer: [Span]) {
     for total in plans[at].totals {
       charging = plans.count(plan => plan.totals.has(total))
       slot = budget_slot(@layout, total)
-      spans[slot] = span.point(scaled(spans[slot].low, plans.size, charging, @left(total)))
+      share = scaled(spans[slot].low, plans.size, charging, @left(total))
+      spans[slot] = span.point(if @packs(total) { @left(total) } else { share })
     }
 
     if @makes_fit(plans[at], edit spans) { return @take_alternative(choice, at, plans[at], spans) }
@@ -85,7 +86,7 @@ fn Generator.queries(edit self, choice: Choice, plan: Plan, spans: [Span], count
     most = roster.book(at, @left_under(ceilings, plan), edit @choice_rng) else continue
     var own = copy spans
     for total in plans[at].totals {
-      share = if @kind.packs {
+      share = if @packs(total) {
         most[total]
       } else {
         roster.even_share(at, total, goals[total] - @spent[total])
@@ -95,7 +96,12 @@ fn Generator.queries(edit self, choice: Choice, plan: Plan, spans: [Span], count
       @ceilings[total] = @spent[total] + most[total]
     }
 
+    before = plans[at].totals.map(total => (total, @spent[total]))
     @take_alternative(choice, at, plans[at], own)
+    for (total, spent) in before {
+      could_add = min(most[total], roster.prices[at].most[total])
+      @paces[total].note(@spent[total] - spent, own[budget_slot(@layout, total)].low, could_add)
+    }
   }
 }
 

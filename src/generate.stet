@@ -15,7 +15,7 @@ import ./validate
 import ./validity
 import ./writer { Writer }
 
-part choosing
+part attempts, choosing
 
 pub data Request {
   kind: Kind,
@@ -36,9 +36,9 @@ type Generator {
   widest: List<Span>,                  // The span of each slot before anything has been chosen.
   values: List<i128>,                  // The latest value of each variable.
   spent: List<i128>,                   // What has been added to each total.
-  // The most that each total may be after the next choice, if the file is to be finished.
-  ceilings: List<i128>,
-  turns: List<Turn>,  // There is one for each choice.
+  ceilings: List<i128>,                // The next choice can't take a total above this.
+  paces: List<Pace>,                   // There is one for each total.
+  turns: List<Turn>,                   // There is one for each choice.
   choice_rng: Rng,
   rng: Rng,
   leeway_rng: Rng,  // This is separate, so that drawing a value again shifts no other draw.
@@ -78,7 +78,12 @@ fn build(full: Layout, request: Request) -> List<u8> {
   whole = Plan(layout, layout.items)
   if solver.solve(whole.rules, widest) is none { fail NoTestFits {} }
 
-  var generator = Generator {
+  fresh = Generator(layout, request, widest)
+  fresh.best_attempt(whole).out.bytes
+}
+
+fn Generator.new(layout: Layout, request: Request, widest: [Span]) -> Generator {
+  Generator {
     layout,
     kind: request.kind,
     size_slots: kind.size_slots(layout),
@@ -87,15 +92,13 @@ fn build(full: Layout, request: Request) -> List<u8> {
     values: List.filled(layout.variables.size, i128(0)),
     spent: List.filled(layout.totals.size, i128(0)),
     ceilings: layout.totals.map(total => total.limit),
+    paces: List.filled(layout.totals.size, Pace {}),
     turns: List.filled(layout.choice_count, Turn()),
     choice_rng: random.stream(request.seed, 2),
     rng: random.new(request.seed),
     leeway_rng: random.stream(request.seed, 1),
     out: Writer(request.max_bytes),
   }
-
-  generator.items(layout.items, whole, widest)
-  generator.out.bytes
 }
 
 // The plan's rules have to have a solution within `spans`. Each choice keeps that so.
@@ -279,12 +282,21 @@ fn Generator.block(edit self, block: Block, plan: Plan, outer: [Span]) {
     }
 
     start = @out.bytes.size
-    @items(block.items, plan, spans)
+    @round(block.items, plan, spans)
     rounds -= 1
 
     // If one round writes nothing, they all do, and otherwise each takes at least a byte.
     if @out.bytes.size == start { return }
     _ = @out.room_for(rounds, 1)
+  }
+}
+
+// Generates a round, and notes each total for which its share may have held it back.
+fn Generator.round(edit self, items: [Item], plan: Plan, spans: [Span]) {
+  before = plan.chosen_totals.map(total => (total, @spent[total], @left(total)))
+  @items(items, plan, spans)
+  for (total, spent, most) in before {
+    @paces[total].note(@spent[total] - spent, spans[budget_slot(@layout, total)].low, most)
   }
 }
 
@@ -305,7 +317,7 @@ fn Generator.allot(edit self, budget: Budget, rounds: i128) -> i128 {
   share = budget.share(spent, rounds, @kind.packs)
   ceiling = budget.final_ceiling else return share
   @ceilings[budget.total] = spent + Budget { ..budget, ceiling }.share(spent, rounds, true)
-  max(share, budget.reserve)
+  if @packs(budget.total) { @left(budget.total) } else { max(share, budget.reserve) }
 }
 
 fn Generator.budgets(self, plan: Plan, spans: [Span], count: i128) -> List<Budget> {

@@ -11,7 +11,7 @@ import ./span { Span }
 pub data Price { least: List<i128>, most: List<i128> }
 
 pub type Roster {
-  prices: List<Price>,
+  pub readonly prices: List<Price>,
   pub readonly rounds: Size,  // This many are left.
   is_open: List<Bool>,        // An alternative that has been passed over won't fit later either.
   is_owed: List<Bool>,        // Room is kept for these, which haven't been taken yet.
