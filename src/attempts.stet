@@ -4,6 +4,12 @@
 // falls short, it's made again from the same seed, with what the first attempt showed.
 part of generate
 
+// A search for more cases gives up soon, since the test is valid without them.
+const max_steps = 500
+
+// An alternative that hasn't added to a total after this many times its usual wait never will.
+const misses_per_chance = 32
+
 // How long `many` goes on sharing a total evenly, before each round takes as much as it can.
 type Pace {
   held_rounds: Int = 0,   // These took all of their share, and might have taken more.
@@ -39,10 +45,76 @@ fn Generator.best_attempt(self, whole: Plan) -> Generator {
   best
 }
 
+// The fewest cases are worked out as if every round took the alternative that adds the most. If
+// that's too few, it begins again with a rule that asks for more.
 fn Generator.attempt(self, whole: Plan, paces: [Pace]) -> Generator {
-  var generator = Generator { ..self, paces }
-  generator.items(@layout.items, whole, @widest)
-  generator
+  var plan = copy whole
+  loop {
+    var generator = Generator { ..self, paces }
+    plan.rules.push(generator.write_all(plan) else return generator)
+  }
+}
+
+// Stops early, and returns a rule, if a block needs more cases.
+fn Generator.write_all(edit self, whole: Plan) -> Rule? {
+  var spans = copy @widest
+  for index, item in @layout.items {
+    @item(index, item, whole, edit spans)
+    :block(block) = item else continue
+    plan = whole.blocks[index]
+    is_short =
+      not plan.chosen_totals.is_empty() and not plan.totals.any(total => @has_used_up(total))
+    if not (@kind.packs and block.is_cases and is_short) { continue }
+
+    more = @rehearse(block, plan, spans, @spare_cases(block, whole, spans))
+    if more > 0 { return @more_cases(block, more) }
+  }
+
+  none
+}
+
+fn Generator.more_cases(self, block: Block, more: i128) -> Rule {
+  Rule { lesser: :number(block.count.value(@values) + more), greater: block.count }
+}
+
+// Returns how many more cases a block could have had, given the values before its count's.
+fn Generator.spare_cases(self, block: Block, whole: Plan, chosen: [Span]) -> i128 {
+  first = block.count.slots().min() else return 0
+  spans = chosen[..first] + @widest[first..]
+  solver.longest_run(block.count.span(spans).high - block.count.value(@values), more => {
+    rules = whole.rules + [@more_cases(block, more)]
+    (solver.solve(rules, spans, max_steps) catch _ { none }) is not none
+  })
+}
+
+// Goes on with up to `spare` cases, until a sum is used up. Returns how many it took to get as far
+// as they do. If that's 0, the test is left as it was.
+fn Generator.rehearse(edit self, block: Block, plan: Plan, outer: [Span], spare: i128) -> i128 {
+  var spans = copy outer
+  for slot in block.first_slot..block.end_slot { spans[slot] = @widest[slot] }
+  rarity = plan.charges.map(charge => charge.rarity).max() else 1
+  var cases: i128 = 0, useful: i128 = 0, size = @out.bytes.size, misses = 0
+  while cases < spare and misses / misses_per_chance < rarity {
+    for total in plan.totals {
+      @ceilings[total] = @layout.totals[total].limit
+      spans[budget_slot(@layout, total)] = span.point(@left(total))
+    }
+
+    if solver.solve(plan.rules, spans) is none { break }
+    (spent, chances) = (copy @spent, @chances)
+    @items(block.items, plan, spans)
+    cases += 1
+    if plan.chosen_totals.any(total => @spent[total] > spent[total]) {
+      (useful, size, misses) = (cases, @out.bytes.size, 0)
+    } else {
+      @out.rewind(size)
+      misses += max(@chances - chances, 1)
+    }
+
+    if plan.totals.any(total => @has_used_up(total)) { break }
+  }
+
+  useful
 }
 
 fn Generator.has_used_up(self, total: Size) -> Bool { @spent[total] == @layout.totals[total].limit }

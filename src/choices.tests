@@ -161,3 +161,24 @@ test "many doesn't leave over what's too little for another query" {
   line = `90 times { either { "a", k in 5..9 } or { "b", k in 5..9 } or { "c" } }; sum k <= 103`
   expect sum_of(made(line, :many, each(0..8)), "ab") == 103
 }
+
+test "the large kinds have as few cases as reach a sum, once the alternatives are mixed" {
+  line = `t in 1..99; t cases { q in 1..6; q times { either { "a", k in 1..10 } or { "b" } or { "c" } } }`
+  (kind, seed) = (each(Kind.large, :edge, :max), each(0..4))
+  lines = made("{line}; sum k <= 190", kind, seed)
+  expect (lines[0], sum_of(lines, "a")) == ("10", 190)
+  expect made("{line}; sum k <= 9999", kind, seed)[0] == "99"
+  expect made("{line}; sum k <= 190; sum q <= 42", kind, seed)[0] == "7"
+
+  lone = made(
+    `t in 1..99; t cases { x in 1..9; either { "b" } or { "c" } or { "a", k in 1..10 } }; sum k <= 25`,
+    kind,
+    seed,
+  )
+  expect sum_of(lone, "a") == 25 and lone.last() == "a 5"
+}
+
+test "no case is added once what's left of a sum is too little for any alternative" {
+  line = `t in 1..1e9; t cases { 2 times { either { "a", k in 5..9 } or { "b" } } }; sum k <= 20`
+  expect shown(line, :max) == "2/a 9/b/a 9/b"
+}

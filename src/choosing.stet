@@ -9,6 +9,7 @@ fn Generator.choice(edit self, choice: Choice, plans: [Plan], outer: [Span]) {
     @turns[choice.index].at_random(plans.size, edit @choice_rng)
   }
 
+  if plans.any(plan => not plan.totals.is_empty()) { @chances += 1 }
   for at in order {
     var spans = @reopened(choice.alternatives[at], outer)
     for total in plans[at].totals {
@@ -76,6 +77,7 @@ fn Generator.queries(edit self, choice: Choice, plan: Plan, spans: [Span], count
     List.filled_by(@spent.size, total => @spent[total] + spans[budget_slot(@layout, total)].low)
   prices = plans.map(each => @price(each, spans, count))
   var roster = Roster(prices, count, @left_under(ceilings, plan), edit @choice_rng)
+  if not plan.totals.is_empty() { @chances += count }
   while roster.rounds > 0 {
     at = if @kind.takes_turns() {
       roster.in_turn(@turns[choice.index].next)

@@ -8,7 +8,7 @@ import ./reach { Reach }
 import ./restrict { NoTestFits, Pin }
 import ./room { Room }
 import ./roster { Price, Roster }
-import ./solver
+import ./solver { Rule }
 import ./span { Span }
 import ./turn { Turn }
 import ./validate
@@ -31,14 +31,15 @@ type Generator {
   size_slots: Set<Size>,
   bulk_slots: Set<Size>,
   tactics: Map<Size, Tactic> = Map(),  // A variable's is worked out when it's first read.
-  rooms: Map<Size, Room> = Map(),      // So is its room, if it needs one.
+  rooms: Map<Size, Room> = Map(),  // So is its room, if it needs one.
   leeways: Map<Size, Leeway> = Map(),  // And its leeway, if it may have some.
-  widest: List<Span>,                  // The span of each slot before anything has been chosen.
-  values: List<i128>,                  // The latest value of each variable.
-  spent: List<i128>,                   // What has been added to each total.
-  ceilings: List<i128>,                // The next choice can't take a total above this.
-  paces: List<Pace>,                   // There is one for each total.
-  turns: List<Turn>,                   // There is one for each choice.
+  widest: List<Span>,  // The span of each slot before anything has been chosen.
+  values: List<i128>,  // The latest value of each variable.
+  spent: List<i128>,  // What has been added to each total.
+  ceilings: List<i128>,  // The next choice can't take a total above this.
+  paces: List<Pace>,  // There is one for each total.
+  turns: List<Turn>,  // There is one for each choice.
+  chances: Int = 0,  // This many choices so far have had an alternative that adds to a total.
   choice_rng: Rng,
   rng: Rng,
   leeway_rng: Rng,  // This is separate, so that drawing a value again shifts no other draw.
@@ -104,16 +105,18 @@ fn Generator.new(layout: Layout, request: Request, widest: [Span]) -> Generator 
 // The plan's rules have to have a solution within `spans`. Each choice keeps that so.
 fn Generator.items(edit self, items: [Item], plan: Plan, take spans: List<Span>) {
   var open = spans
-  for index, item in items {
-    match item {
-      :row(fields) => {
-        for field in fields { @field(field, plan, edit open) }
-        @out.end_line()
-      }
-      :block(block) => @block(block, plan.blocks[index], open)
-      :graph(graph) => @graph(graph)
-      :choice(choice) => @choice(choice, plan.choices[index], open)
+  for index, item in items { @item(index, item, plan, edit open) }
+}
+
+fn Generator.item(edit self, index: Size, item: Item, plan: Plan, edit spans: List<Span>) {
+  match item {
+    :row(fields) => {
+      for field in fields { @field(field, plan, edit spans) }
+      @out.end_line()
     }
+    :block(block) => @block(block, plan.blocks[index], spans)
+    :graph(graph) => @graph(graph)
+    :choice(choice) => @choice(choice, plan.choices[index], spans)
   }
 }
 

@@ -28,6 +28,9 @@ pub fn Writer.end_line(edit self) {
   @is_line_started = false
 }
 
+// Takes back the lines since the file had a certain size.
+pub fn Writer.rewind(edit self, size: Size) { @bytes.truncate(size) }
+
 fn Writer.add(edit self, more: [u8]) {
   _ = @room_for(more.size, 1)
   @bytes.extend(more)
