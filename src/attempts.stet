@@ -30,12 +30,12 @@ fn Generator.best_attempt(self, whole: Plan) -> Generator {
   if @kind != :many { return best }
 
   // A share that was kept for the last rounds is lost if they can't use it, so ever more of the
-  // rounds before them are let off.
+  // rounds before them are let off. It starts with too few to notice, but enough to save attempts.
   for total in whole.chosen_totals {
     held = best.paces[total].held_rounds
     var paces = best.paces.map(pace => Pace { ..pace, held_rounds: 0 }), let_off = 0
     while let_off < held and not best.has_used_up(total) {
-      let_off = min(max(let_off * (let_off + 2), 1), held)
+      let_off = min(max(4 * let_off, held.ceil_div(256)), held)
       paces[total].patience = held - let_off
       next = @attempt(whole, paces)
       if next.spent > best.spent { best = next }

@@ -182,3 +182,11 @@ test "no case is added once what's left of a sum is too little for any alternati
   line = `t in 1..1e9; t cases { 2 times { either { "a", k in 5..9 } or { "b" } } }; sum k <= 20`
   expect shown(line, :max) == "2/a 9/b/a 9/b"
 }
+
+test "large and edge keep the mix even, if a sum has room for that after the largest query" {
+  line =
+    `300 times { either { "a", k in 1..400, a[k] in 1..9 } or { "b" } or { "c" } }; sum k <= 1000`
+  lines = made(line, each(Kind.large, :edge), each(0..4))
+  sizes = lines.filter(each => each.starts_with("a")).map(each => number(each, 1))
+  expect sizes[..4] == [400, 400, 103, 1] and sizes.size == 100 and sizes.sum() == 1000
+}

@@ -85,11 +85,17 @@ fn Generator.queries(edit self, choice: Choice, plan: Plan, spans: [Span], count
       roster.draw(edit @choice_rng)
     }
 
-    most = roster.book(at, @left_under(ceilings, plan), edit @choice_rng) else continue
+    is_first = not @turns[choice.index].has_taken(at)
+    left = @left_under(ceilings, plan)
+    most = roster.book(at, left, edit @choice_rng) else continue
+
+    // Once an alternative has been as large as it can, it leaves room for the rest of the mix.
+    keeps_mix = @kind.packs and not @kind.takes_turns() and not is_first
+    spare = if keeps_mix { roster.spare(at, left) } else { none }
     var own = copy spans
     for total in plans[at].totals {
       share = if @packs(total) {
-        most[total]
+        spare?.get(total) else most[total]
       } else {
         roster.even_share(at, total, goals[total] - @spent[total])
       }

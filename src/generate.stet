@@ -268,15 +268,15 @@ fn Generator.block(edit self, block: Block, plan: Plan, outer: [Span]) {
   // The outer spans were narrowed as if every round were alike, but each round has its own budget.
   var spans = copy outer
   for slot in block.first_slot..block.end_slot { spans[slot] = @widest[slot] }
+  for item in block.items {
+    if item is :choice(choice) { @turns[choice.index].begin_block() }
+  }
+
   if block.items is [:choice(choice)] and count >= choice.alternatives.size {
     return @queries(choice, plan, spans, @out.room_for(count, 2))
   }
 
   var budgets = @budgets(plan, spans, count)
-  for item in block.items {
-    if item is :choice(choice) { @turns[choice.index].begin_block() }
-  }
-
   var rounds = count
   while rounds > 0 {
     for budget in budgets {

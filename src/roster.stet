@@ -110,6 +110,18 @@ pub fn Roster.book(edit self, at: Size, left: [i128], edit rng: Rng) -> List<i12
   most
 }
 
+// Returns what the round that was just booked may add to each total, if all the tickets are to be
+// paid for. Returns none if they can't be.
+pub fn Roster.spare(self, at: Size, left: [i128]) -> List<i128>? {
+  var rest = copy left
+  for other, count in @tickets {
+    if @affordable(other, count, rest) < count { return none }
+    @pay(other, count, edit rest)
+  }
+
+  if @affordable(at, 1, rest) == 1 { rest } else { none }
+}
+
 fn Roster.pay(self, at: Size, count: Size, edit left: List<i128>) {
   for total, cost in @prices[at].least { left[total] -= cost * count }
 }

@@ -10,6 +10,8 @@ pub fn Turn.new() -> Turn { Turn {} }
 
 pub fn Turn.begin_block(edit self) { @taken.clear() }
 
+pub fn Turn.has_taken(self, alternative: Size) -> Bool { @taken.has(alternative) }
+
 pub fn Turn.record(edit self, alternative: Size) {
   @next = alternative + 1
   @taken.add(alternative)
