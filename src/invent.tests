@@ -220,6 +220,20 @@ pub fn Inventor.model_with_cases(edit self) -> Model {
   Model { parts, sums: [sum], pins: @pins() }
 }
 
+// Returns a model with some values, a block that holds only a choice, and a sum over that.
+pub fn Inventor.model_with_queries(edit self) -> Model {
+  var known = List<Text>()
+  opening = @row(true, edit known)
+  outer_scopes = @scopes.size
+  choice = @either(known, 1)
+  if @scopes.size > outer_scopes { @scopes.remove_range(0, outer_scopes) }
+  queries = Part.repeated(:fixed(@rng.between(2, 9)), "times", [choice])
+  sum = @sum(20)
+  pins = @pins()
+  @scopes.clear()
+  Model { parts: [opening, queries], sums: [sum], pins }
+}
+
 // Returns a value for each name in the latest model, for which all of its bounds have an answer.
 pub fn Inventor.some_values(edit self) -> Map<Text, Int> {
   var values = Map<Text, Int>()
@@ -228,13 +242,13 @@ pub fn Inventor.some_values(edit self) -> Map<Text, Int> {
 }
 
 // Runs the real generator on a model's parsed line, with its pins. Returns none if no test fits.
-pub fn generated(model: Model, parsed: Layout, kind: Kind, seed: Int) -> Text? {
+pub fn generated(model: Model, parsed: Layout, kind: Kind, seed: Int, only: [Text] = []) -> Text? {
   pins = model.pins.map((name, value) => {
     slot = parsed.variables.find_where(variable => variable.name == name)
     Pin { slot: slot else panic("a pin names one of the line's values"), value }
   })
 
-  request = Request { kind, seed, max_bytes: 1_000_000, pins }
+  request = Request { kind, seed, max_bytes: 1_000_000, pins, only }
   file = generate.generate(parsed, request) catch NoTestFits(_) { return none }
   file.utf8_lossy()
 }

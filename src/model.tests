@@ -125,11 +125,15 @@ pub fn Model.line(self) -> Text {
 // A number, a string's length, or all the items of a list, a string or an edge's weight.
 pub type Reading = single(name: Text, value: Int) | items(has_lowest: Bool, has_highest: Bool)
 
+// An alternative that was taken outside any other, and the values and totals before it.
+pub data Pick { tag: Text, values: Map<Text, Int>, totals: List<Int> }
+
 // Reads a file a line at a time. Each method returns none or false if the file is invalid.
 pub type Judge {
   sums: List<Sum>,
   pub readonly totals: List<Int>,
   pub readonly readings: List<Reading> = [],
+  pub readonly picks: List<Pick> = [],
   pins: Map<Text, Int>,
   lines: Deque<Text> = Deque(),
   words: Deque<Text> = Deque(),  // What's left of the current line.
@@ -227,9 +231,12 @@ fn Judge.accepts(edit self, part: Part) -> Bool {
       line = @lines.first() else return false
       form = forms.first_where(each => each.tag == line.cut(' ').0) else return false
       before = copy @values
+      @picks.push(Pick { tag: form.tag, values: before, totals: @totals })
+      outer_picks = @picks.size
       @is_tagged = true
       is_valid = form.parts.all(each => @accepts(each))
       @values = before
+      @picks.truncate(outer_picks)
       is_valid
     }
   }

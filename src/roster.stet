@@ -209,13 +209,20 @@ pub fn Roster.even_share(self, at: Size, total: Size, wanted: i128) -> i128 {
   var payers = List<(i128, Span)>()
   for other, price in @prices {
     costs = Span { low: price.least[total], high: price.most[total] }
-    count = i128(@tickets[other] + Int(other == at))
-    if costs.high > 0 {
-      payers.push((min(count, max(wanted, 0) / max(costs.low, 1)), costs))
+    if costs.high > 0 and @is_open[other] {
+      payers.push((i128(@tickets[other] + Int(other == at)), costs))
     }
   }
 
   (least, most) = (@prices[at].least[total], @prices[at].most[total])
+  if wanted <= least { return least }
+
+  // The total will run out before the rounds do, and mustn't leave too little for another.
+  if not falls_short(payers, 0, wanted) {
+    cheapest = payers.map(((_, costs)) => costs.low).min() else 0
+    return least + (wanted - least) % max(cheapest, 1)
+  }
+
   least + solver.longest_run(min(most, wanted) - least, extra => {
     falls_short(payers, least + extra - 1, wanted)
   })

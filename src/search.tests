@@ -16,7 +16,7 @@ pub type Search {
   pub readonly sizes: Set<Text>,
   sum: Sum?,
   pins: Map<Text, Int>,
-  values: Map<Text, Int> = Map(),
+  pub values: Map<Text, Int> = Map(),
 }
 
 pub fn Search.new(model: Model) -> Search {
