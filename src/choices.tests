@@ -190,3 +190,8 @@ test "large and edge keep the mix even, if a sum has room for that after the lar
   sizes = lines.filter(each => each.starts_with("a")).map(each => number(each, 1))
   expect sizes[..4] == [400, 400, 103, 1] and sizes.size == 100 and sizes.sum() == 1000
 }
+
+test "choices can be nested deeply" {
+  opening = `either { "a", k in 1..n, a[k] in 1..9 } or { "b"; `.repeat(40)
+  expect shown("n in 1..2; {opening} k in 1..9 {"}".repeat(40)}; sum k <= 9", :max) == "2/a 2 9 9"
+}

@@ -88,6 +88,10 @@ pub fn selector_slot(layout: Layout, choice: Choice) -> Size {
   layout.variables.size + choice.index
 }
 
+fn is_selector(layout: Layout, slot: Size) -> Bool {
+  layout.variables.size <= slot < budget_slot(layout, 0)
+}
+
 pub fn budget_slot(layout: Layout, total: Size) -> Size {
   layout.variables.size + layout.choice_count + total
 }
@@ -200,14 +204,16 @@ fn Plan.add_choice(edit self, layout: Layout, choice: Choice) -> List<Plan> {
   }
 
   for at, inner in plans {
-    for length in inner.lengths { @lengths.push(length.in_alternative(inner.rules)) }
-    for width in inner.widths { @widths.push(width.in_alternative(inner.rules)) }
+    // With the rules of the choices inside it too, deep nesting would take gigabytes.
+    own = inner.rules.filter(rule => not rule.slots().any(slot => is_selector(layout, slot)))
+    for length in inner.lengths { @lengths.push(length.in_alternative(own)) }
+    for width in inner.widths { @widths.push(width.in_alternative(own)) }
     for charge in inner.charges {
       rarity = plans.size.ceil_div(plans.count(other => other.totals.has(charge.total)))
       @charges.push(Charge {
         ..charge,
         selections: [solver.selects(selector, at)] + charge.selections,
-        needs: inner.rules + charge.needs,
+        needs: own + charge.needs,
         rarity: min(charge.rarity.checked_mul(rarity) else expression.largest, expression.largest),
       })
     }
