@@ -48,6 +48,7 @@ pub fn choices_in(items: [Item]) -> List<Choice> {
 
 // The first item is a row, which follows the tag on its line, and may have no fields.
 pub data Alternative { tag: Text, items: List<Item>, first_slot: Size, end_slot: Size }
+  where not tag.is_empty()
 
 pub fn Alternative.has_slot(self, slot: Size) -> Bool { @first_slot <= slot < @end_slot }
 

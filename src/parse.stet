@@ -8,8 +8,9 @@ import ./layout {
 }
 import ./scope { Name, Scope }
 import ./scoping {
-  all_slots, are_numbered, are_scoped, counts_up, field_slots, is_field_scoped, is_item_scoped,
-  is_row_scoped, is_scoped, is_term_scoped, is_total_scoped, lasting_slots, row_slots,
+  all_slots, alternative_slots, is_alternative_scoped, are_numbered, are_scoped, counts_up,
+  field_slots, is_field_scoped, is_item_scoped, is_row_scoped, is_scoped, is_term_scoped,
+  is_total_scoped, lasting_slots, row_slots,
 }
 import ./span { Span }
 import ./terms { counted_terms, skips_an_alternative }
@@ -151,9 +152,12 @@ fn Parser.choice(edit self) -> Choice {
   @expect_keyword("either")
   var alternatives = List<Alternative>(), names = List<Name>()
   loop {
+    invariant has_alternatives(old @names, alternatives, @names)
+
     before = copy @names
     alternative = @alternative(alternatives)
     names.append(@names.leave_alternative(before))
+    proof one_more_alternative(old @names, alternatives, before, alternative, @names)
     alternatives.push(alternative)
     if not @eat_keyword("or") { break }
   }
@@ -169,6 +173,9 @@ fn Parser.choice(edit self) -> Choice {
 // Parses `{ "1", x in 1..9 }`. `earlier` are the choice's alternatives before it.
 fn Parser.alternative(edit self, earlier: [Alternative]) -> Alternative {
   claim if succeeds { has_items(old @names, result.items, @names) }
+  claim if succeeds {
+    result.first_slot == (old @names).variables.size and result.end_slot == @names.variables.size
+  }
 
   @input.expect_token("\{")
   start = next_offset(edit @input)

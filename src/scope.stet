@@ -56,6 +56,9 @@ pub fn Scope.leave_block(edit self, known_before: Size) { @known.truncate(known_
 // Forgets the values of an alternative that has ended, given the scope before it. Returns its
 // names, which the choice's other alternatives may use again.
 pub fn Scope.leave_alternative(edit self, before: Scope) -> List<Name> {
+  proved require before.known.is_prefix_of(@known)
+  claim @known == before.known and @variables == old @variables
+
   @known.truncate(before.known.size)
   for slot in before.variables.size..@variables.size { @alternative_slots.add(slot) }
   @in_use.split_off(before.in_use.size)

@@ -1,7 +1,7 @@
 // What it means for a layout to mention only values that have been read. This is only for claims.
 //
 // In each function, `known` lists the variables that have a value just before the thing is read.
-import ./layout { Field, Item, Layout, Term, Total, Variable }
+import ./layout { Alternative, Field, Item, Layout, Term, Total, Variable }
 
 pub spec fn is_scoped(layout: Layout) -> Bool {
   are_scoped(layout.items, layout.variables, [])
@@ -24,11 +24,20 @@ pub spec fn is_item_scoped(item: Item, variables: [Variable], known: [Size]) -> 
     :graph(graph) => graph.vertices.uses_only(known)
       and graph.edges.uses_only(known)
       and if graph.weights is some(range) { range.uses_only(known) }
-    :choice(choice) => every alternative in choice.alternatives {
-      are_scoped(alternative.items, variables, known)
-        and are_numbered(alternative.items, alternative.first_slot, alternative.end_slot)
+    :choice(choice) => every each in choice.alternatives {
+      is_alternative_scoped(each, variables, known)
     }
   }
+}
+
+// An alternative knows only what was known before its choice.
+pub spec fn is_alternative_scoped(
+  alternative: Alternative,
+  variables: [Variable],
+  known: [Size],
+) -> Bool {
+  are_scoped(alternative.items, variables, known)
+    and are_numbered(alternative.items, alternative.first_slot, alternative.end_slot)
 }
 
 pub spec fn is_row_scoped(fields: [Field], variables: [Variable], known: [Size]) -> Bool {
@@ -87,9 +96,12 @@ pub spec fn all_slots(item: Item) -> [Size] {
     :row(fields) => row_slots(fields)
     :block(block) => block.items.flat_map(inner => all_slots(inner))
     :graph(_) => []
-    :choice(choice) =>
-      choice.alternatives.flat_map(each => each.items.flat_map(inner => all_slots(inner)))
+    :choice(choice) => alternative_slots(choice.alternatives)
   }
+}
+
+pub spec fn alternative_slots(alternatives: [Alternative]) -> [Size] {
+  alternatives.flat_map(each => each.items.flat_map(item => all_slots(item)))
 }
 
 // The variables that still have a value after the items, which leaves out those in blocks and

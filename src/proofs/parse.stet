@@ -23,6 +23,13 @@ spec fn has_items(before: Scope, items: [Item], after: Scope) -> Bool {
     and are_scoped(items, after.variables, before.known)
 }
 
+spec fn has_alternatives(before: Scope, alternatives: [Alternative], after: Scope) -> Bool {
+  before.variables.is_prefix_of(after.variables)
+    and after.known == before.known
+    and counts_up(alternative_slots(alternatives), before.variables.size, after.variables.size)
+    and every each in alternatives { is_alternative_scoped(each, after.variables, before.known) }
+}
+
 proof fn more_fields(start: Scope, done: [Field], middle: Scope, more: [Field], end: Scope) {
   require has_fields(start, done, middle), has_fields(middle, more, end)
   claim has_fields(start, done + more, end)
@@ -41,6 +48,24 @@ proof fn one_more_item(start: Scope, done: [Item], middle: Scope, item: Item, en
   items_stay_scoped(done, middle.variables, end.variables, start.known)
 }
 
+proof fn one_more_alternative(
+  start: Scope,
+  done: [Alternative],
+  middle: Scope,
+  next: Alternative,
+  end: Scope,
+) {
+  require has_alternatives(start, done, middle)
+  require middle.variables.is_prefix_of(end.variables), end.known == middle.known
+  require next.first_slot == middle.variables.size, next.end_slot == end.variables.size
+  require is_alternative_scoped(next, end.variables, middle.known)
+  claim has_alternatives(start, done + [next], end)
+
+  prove every each in done { is_alternative_scoped(each, end.variables, start.known) } by {
+    items_stay_scoped(each.items, middle.variables, end.variables, start.known)
+  }
+}
+
 // Declaring more variables doesn't change the earlier ones' bounds.
 proof fn items_stay_scoped(items: [Item], fewer: [Variable], more: [Variable], known: [Size]) {
   require are_scoped(items, fewer, known), fewer.is_prefix_of(more)
@@ -51,6 +76,14 @@ proof fn items_stay_scoped(items: [Item], fewer: [Variable], more: [Variable], k
   } by {
     if item is :block(block) {
       items_stay_scoped(block.items, fewer, more, known + lasting_slots(items[..at]))
+    }
+
+    if item is :choice(choice) {
+      prove every each in choice.alternatives {
+        is_alternative_scoped(each, more, known + lasting_slots(items[..at]))
+      } by {
+        items_stay_scoped(each.items, fewer, more, known + lasting_slots(items[..at]))
+      }
     }
   }
 }
