@@ -175,13 +175,19 @@ fn split(spans: [Span], lead: Lead, edit pending: List<List<Span>>) {
 }
 
 // Returns true if the rule surely applies, and might be broken.
-fn Rule.is_undecided(self, spans: [Span]) -> Bool { @applies(spans) and not @always_holds(spans) }
+fn Rule.is_undecided(self, spans: [Span]) -> Bool { @applies(spans) and not @is_kept(spans) }
 
-fn Rule.applies(self, spans: [Span]) -> Bool { @guards.all(guard => guard.span(spans).low >= 1) }
+inline fn Rule.applies(self, spans: [Span]) -> Bool {
+  @guards.all(guard => guard.span(spans).low >= 1)
+}
 
 fn Rule.always_holds(self, spans: [Span]) -> Bool {
+  @is_kept(spans) or @guards.any(guard => guard.span(spans).high < 1)
+}
+
+// Ignores the guards.
+inline fn Rule.is_kept(self, spans: [Span]) -> Bool {
   @lesser.span(spans).high <= @greater.span(spans).low
-    or @guards.any(guard => guard.span(spans).high < 1)
 }
 
 pub fn Rule.under(self, guard: Expression) -> Rule { Rule { ..self, guards: [guard] + @guards } }
