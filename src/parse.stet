@@ -147,12 +147,16 @@ fn Parser.choice(edit self) -> Choice {
   max_depth 100
   claim if succeeds { has_item(old @names, :choice(result), @names) }
 
+  // No alternative is hidden behind another, which would have good tests refused.
+  claim if succeeds { have_different_tags(result.alternatives) }
+
   index = @choice_count
   @choice_count += 1
   @expect_keyword("either")
   var alternatives = List<Alternative>(), names = List<Name>()
   loop {
     invariant has_alternatives(old @names, alternatives, @names)
+    invariant have_different_tags(alternatives)
 
     before = copy @names
     alternative = @alternative(alternatives)
@@ -170,8 +174,18 @@ fn Parser.choice(edit self) -> Choice {
   Choice { index, alternatives }
 }
 
+spec fn have_different_tags(alternatives: [Alternative]) -> Bool {
+  every at in 0..alternatives.size {
+    every earlier in 0..at { alternatives[earlier].tag != alternatives[at].tag }
+  }
+}
+
 // Parses `{ "1", x in 1..9 }`. `earlier` are the choice's alternatives before it.
 fn Parser.alternative(edit self, earlier: [Alternative]) -> Alternative {
+  claim if succeeds {
+    every other in earlier { other.tag != result.tag }
+  }
+
   claim if succeeds { has_items(old @names, result.items, @names) }
   claim if succeeds {
     result.first_slot == (old @names).variables.size and result.end_slot == @names.variables.size
