@@ -9,13 +9,19 @@ const line =
     + `tree on n weights 1..max(q, 3); connected graph on 4 with 5 edges; `
     + `q times { l in 1..|s|, r in l..n*2/1 } }; sum n+q <= 2e1`
 
-fn with_character(at: Size, character: Str) -> Text { "{line[..at]}{character}{line[at + 1..]}" }
+const choices = `t in 1..3; t cases { q in 1..4; q times { either { "+", k in 1..q, a[k] in 1..9 } `
+  + `or { "-"; either { "x", k in 0..2 } or { "y" } } or { "?" } } }; sum k*q <= 9`
+
+fn with_character(whole: Str, at: Size, character: Str) -> Text {
+  "{whole[..at]}{character}{whole[at + 1..]}"
+}
 
 test "a damaged line is rejected or works, and never crashes" {
   character = each("", " ", "0", "9", "-", "n", "^", "\{", ";", "\"", "é")
-  for at in 0..line.size {
-    found = parse.parse(with_character(at, character)) catch e {
-      expect with_character(at, character).is_boundary(e.offset)
+  whole = each(line, choices)
+  for at in 0..whole.size {
+    found = parse.parse(with_character(whole, at, character)) catch e {
+      expect with_character(whole, at, character).is_boundary(e.offset)
       continue
     }
 
@@ -34,7 +40,7 @@ test "every number and every rule in the line shows in the paragraph" {
   whole = words.paragraph(parse.parse(line), :plain)
   for at, byte in line.bytes {
     if not byte.is_digit() { continue }
-    other = with_character(at, if byte == '2' { "3" } else { "2" })
+    other = with_character(line, at, if byte == '2' { "3" } else { "2" })
     expect words.paragraph(parse.parse(other), :plain) != whole
   }
 
