@@ -87,12 +87,20 @@ fn Generator.spare_cases(self, block: Block, whole: Plan, chosen: [Span]) -> i12
   })
 }
 
-// Goes on with up to `spare` cases, until a sum is used up. Returns how many it took to get as far
-// as they do. If that's 0, the test is left as it was.
+// Goes on with up to `spare` cases, until a sum is used up. Returns how many more are needed to
+// get as far as they do. If that's 0, the test is left as it was.
 fn Generator.rehearse(edit self, block: Block, plan: Plan, outer: [Span], spare: i128) -> i128 {
   var spans = copy outer
   for slot in block.first_slot..block.end_slot { spans[slot] = @widest[slot] }
   rarity = plan.charges.map(charge => charge.rarity).max() else 1
+
+  // A block of just a choice deals its alternatives evenly, but in a new order for each count.
+  dealt: Choice? = if block.items is [:choice(only)] and not @kind.takes_turns() {
+    only
+  } else {
+    none
+  }
+
   var cases: i128 = 0, useful: i128 = 0, size = @out.bytes.size, misses = 0
   while cases < spare and misses / misses_per_chance < rarity {
     for total in plan.totals {
@@ -101,6 +109,10 @@ fn Generator.rehearse(edit self, block: Block, plan: Plan, outer: [Span], spare:
     }
 
     if solver.solve(plan.rules, spans) is none { break }
+    if dealt is some(choice) and cases % choice.alternatives.size == 0 {
+      @turns[choice.index].begin_block()
+    }
+
     (spent, chances) = (copy @spent, @chances)
     @items(block.items, plan, spans)
     cases += 1
@@ -114,7 +126,12 @@ fn Generator.rehearse(edit self, block: Block, plan: Plan, outer: [Span], spare:
     if plan.totals.any(total => @has_used_up(total)) { break }
   }
 
-  useful
+  // The last deal may come in a better order.
+  if dealt is some(choice) and useful > 0 {
+    max(useful - choice.alternatives.size + 1, 1)
+  } else {
+    useful
+  }
 }
 
 fn Generator.has_used_up(self, total: Size) -> Bool { @spent[total] == @layout.totals[total].limit }

@@ -195,3 +195,9 @@ test "choices can be nested deeply" {
   opening = `either { "a", k in 1..n, a[k] in 1..9 } or { "b"; `.repeat(40)
   expect shown("n in 1..2; {opening} k in 1..9 {"}".repeat(40)}; sum k <= 9", :max) == "2/a 2 9 9"
 }
+
+test "cases that are each one of several types are no more than an even mix needs" {
+  line = `t in 1..1e4; t cases { either { "a", n in 1..10 } or { "b" } or { "c" } }; sum n <= 2000`
+  lines = made(line, each(Kind.large, :edge, :max), each(0..8))
+  expect 598 <= number(lines[0], 0) <= 601 and sum_of(lines, "a") == 2000
+}
