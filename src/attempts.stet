@@ -96,7 +96,7 @@ fn Generator.rehearse(edit self, block: Block, plan: Plan, outer: [Span], spare:
 
   // A block of just a choice deals its alternatives evenly, but in a new order for each count.
   dealt: Choice? = if block.items is [:choice(only)] and not @kind.takes_turns() {
-    only
+    copy only
   } else {
     none
   }

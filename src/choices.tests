@@ -201,3 +201,16 @@ test "cases that are each one of several types are no more than an even mix need
   lines = made(line, each(Kind.large, :edge, :max), each(0..8))
   expect 598 <= number(lines[0], 0) <= 601 and sum_of(lines, "a") == 2000
 }
+
+test "queries with sums of their own fill a block together, where none could alone" {
+  queries = `q times { either { "a", x in 1..9 } or { "b", y in 1..9 } or { "c", y in 2..9 } }`
+  expect shown("q in 2..2; {queries}; sum x <= 1; sum y <= 1", :min) == "2/a 1/b 1"
+  expect made("q in 3..3; {queries}; sum x <= 1; sum y <= 1", :min) fails NoTestFits {}
+
+  kind = each(Kind.large, :many, :edge, :max)
+  lines = made("q in 1..1e9; {queries}; sum x <= 500; sum y <= 700", kind)
+  expect (lines[0], count_of(lines, "a"), count_of(lines, "b")) == ("1200", 500, 700)
+
+  cases = made("t in 1..1e9; t cases \{ q in 4..9; {queries} }; sum x <= 20; sum y <= 20", :many)
+  expect cases[0] == "10" and sum_of(cases, "abc") == 40
+}

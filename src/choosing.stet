@@ -69,7 +69,8 @@ fn Generator.makes_fit(self, plan: Plan, edit spans: List<Span>) -> Bool {
   true
 }
 
-// Generates a block that holds only a choice, and has a round for each alternative.
+// Generates a block that holds only a choice, and has a round for each alternative, or rounds that
+// may have to be split among them.
 fn Generator.queries(edit self, choice: Choice, plan: Plan, spans: [Span], count: Size) {
   plans = plan.choices[0]
   ceilings = copy @ceilings

@@ -3,7 +3,7 @@ import random { Rng }
 import ./draw { Aim }
 import ./kind { Kind }
 import ./layout { Array, Alternative, Block, Choice, Field, Graph, Item, Layout, Word, choices_in }
-import ./plan { Charge, Plan, budget_slot, selector_slot }
+import ./plan { Charge, Plan, budget_slot, widest_extras }
 import ./reach { Reach }
 import ./restrict { NoTestFits, Pin }
 import ./room { Room }
@@ -69,13 +69,7 @@ pub fn generate(layout: Layout, request: Request) -> List<u8> uses nothing {
 
 fn build(full: Layout, request: Request) -> List<u8> {
   var layout = Layout { ..full, items: restrict.only_tagged(full.items, request.only) }
-  var widest = restrict.pinned_spans(edit layout, request.pins)
-    + List.filled(layout.choice_count, span.point(0))
-    + layout.totals.map(total => span.point(total.limit))
-  for choice in choices_in(layout.items) {
-    widest[selector_slot(layout, choice)].high = choice.alternatives.size - 1
-  }
-
+  widest = restrict.pinned_spans(edit layout, request.pins) + widest_extras(layout)
   whole = Plan(layout, layout.items)
   if solver.solve(whole.rules, widest) is none { fail NoTestFits {} }
 
@@ -272,7 +266,7 @@ fn Generator.block(edit self, block: Block, plan: Plan, outer: [Span]) {
     if item is :choice(choice) { @turns[choice.index].begin_block() }
   }
 
-  if block.items is [:choice(choice)] and count >= choice.alternatives.size {
+  if block.items is [:choice(choice)] and (count >= choice.alternatives.size or plan.can_split) {
     return @queries(choice, plan, spans, @out.room_for(count, 2))
   }
 

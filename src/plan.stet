@@ -3,12 +3,15 @@
 //
 // The rules treat every round of a block as alike. They have a slot for each of the layout's
 // variables, then one for each choice, which selects the alternative that every round could take,
-// and then one for each total, which holds the budget of the items being planned.
+// then those of the splits, and then one for each total, which holds the budget of the items being
+// planned.
 import ./expression { Expression, Range }
-import ./layout { Choice, Field, Graph, Item, Layout, Term }
+import ./layout { Choice, Field, Graph, Item, Layout, Term, Total, choices_in }
 import ./linear
 import ./solver { Rule }
 import ./span { Span }
+
+part splits
 
 // A search for the least cost can run for every line of a file, so it gives up soon.
 const max_steps = 500
@@ -22,6 +25,7 @@ pub data Plan {
   blocks: Map<Size, Plan> = Map(),  // These are keyed by the block's position among the items.
   choices: Map<Size, List<Plan>> = Map(),  // So are these, which have one for each alternative.
   totals: List<Size> = [],  // These are the totals that the items add to, in order.
+  can_split: Bool = false,  // The items are a block's, whose rounds may be split among totals.
   chosen_totals: List<Size> = [],  // Of those, these depend on which alternatives are taken.
 }
 
@@ -37,6 +41,7 @@ pub data Charge {
   // total. These are the counts of just those rounds.
   rarity: i128 = 1,
   mixed_counts: List<Expression> = [],
+  is_split: Bool = false,  // It repeats another charge, for when the rounds are split.
 }
 
 // The length of an array or a string, or a count of rounds, vertices or edges.
@@ -84,19 +89,32 @@ pub fn Length.is_open_at(self, slot: Size) -> Bool {
   not @amount.slots().is_empty() and @slots().any(other => other >= slot)
 }
 
-pub fn selector_slot(layout: Layout, choice: Choice) -> Size {
-  layout.variables.size + choice.index
-}
+fn selector_slot(layout: Layout, choice: Choice) -> Size { layout.variables.size + choice.index }
 
 fn is_selector(layout: Layout, slot: Size) -> Bool {
   layout.variables.size <= slot < budget_slot(layout, 0)
 }
 
 pub fn budget_slot(layout: Layout, total: Size) -> Size {
-  layout.variables.size + layout.choice_count + total
+  split_slots(layout, if layout.choice_count > 0 { layout.totals.size } else { 0 }).is_used + total
 }
 
 pub fn slot_count(layout: Layout) -> Size { budget_slot(layout, layout.totals.size) }
+
+// Returns the span of each slot after the variables', before anything has been chosen.
+pub fn widest_extras(layout: Layout) -> List<Span> {
+  var spans = List.filled(layout.choice_count, span.point(0)), most_alternatives = 0
+  for choice in choices_in(layout.items) {
+    spans[choice.index].high = choice.alternatives.size - 1
+    most_alternatives = max(most_alternatives, choice.alternatives.size)
+  }
+
+  if layout.choice_count > 0 {
+    for total in layout.totals { spans.append(widest_split(total, most_alternatives)) }
+  }
+
+  spans + layout.totals.map(total => span.point(total.limit))
+}
 
 pub fn Plan.new(layout: Layout, items: [Item]) -> Plan {
   var plan = limits_of(layout, items)
@@ -107,7 +125,9 @@ pub fn Plan.new(layout: Layout, items: [Item]) -> Plan {
 // Returns the charges whose terms aren't settled before a variable is read, in the order of their
 // sums.
 pub fn Plan.charges_ahead(self, slot: Size) -> List<Charge> {
-  @charges.filter(charge => charge.term.last_slot >= slot).sorted_by(charge => charge.total)
+  @charges
+    .filter(charge => charge.term.last_slot >= slot and not charge.is_split)
+    .sorted_by(charge => charge.total)
 }
 
 // Returns the spans with the budgets of some totals as low as they can go, the first first. Returns
@@ -176,8 +196,13 @@ fn limits_of(layout: Layout, items: [Item]) -> Plan {
       :block(block) => {
         var inner = limits_of(layout, block.items)
         plan.add_at_least(block.count, 0)
-        for rule in inner.rules { plan.rules.push(rule.under(block.count)) }
-        for charge in inner.charges { plan.charges.push(charge.in_block(block.count)) }
+        if block.items is [:choice(_)] and split_groups(inner.choices[0]).size > 1 {
+          inner.can_split = true
+          plan.add_split_rounds(layout, block.count, inner)
+        } else {
+          for rule in inner.rules { plan.rules.push(rule.under(block.count)) }
+          for charge in inner.charges { plan.charges.push(charge.in_block(block.count)) }
+        }
 
         counts_summed_cases = block.is_cases and not inner.charges.is_empty()
         plan.lengths.push(Length { amount: block.count, counts_summed_cases })

@@ -1,4 +1,5 @@
 // Compares the generator with a brute force, on random lines with choices.
+import random
 import ./invent { Inventor, generated }
 import ./kind { Kind }
 import ./measure { Ruler }
@@ -150,4 +151,26 @@ test "a block has every type that there's room for, in turn for min and max, and
   }
 
   expect roomy > 200 and tight > 50 and used_up > 30
+}
+
+test "max has as many queries as several sums can pay for, where each type adds to one" {
+  var rng = random.new(each(0..4))
+  for seed in 0..25 {
+    var forms = List<Text>(), cheapest = Map<Str, Int>()
+    for tag in 0..rng.between(2, 5) {
+      (name, cost) = (["x", "y", "z"][rng.below(3)], rng.between(1, 9))
+      forms.push("\{ \"{tag}\", {name} in {cost}..n }")
+      cheapest[name] = min(cheapest.get(name) else cost, cost)
+    }
+
+    var line = "n in 9..99, q in 0..1e9; q times \{ either {forms.join(" or ")} }", most = 0
+    for name, cost in cheapest {
+      limit = rng.below(99)
+      line += "; sum {name} <= {limit}"
+      most += limit / cost
+    }
+
+    file = generated(Model { parts: [], sums: [] }, parse.parse(line), :max, seed)
+    expect (line, file?.lines().first()) == (line, "99 {most}")
+  }
 }

@@ -4,6 +4,7 @@
 // start. Each list of amounts here has one for each of the layout's totals.
 import random { Rng }
 import ./expression { Expression }
+import ./restrict { NoTestFits }
 import ./solver { Rule }
 import ./span { Span }
 
@@ -19,10 +20,8 @@ pub type Roster {
   tickets: List<Size>,        // This is how many of the rounds each is meant to get.
 }
 
-// An alternative that doesn't fit has no price. One of them has to fit in all the rounds.
+// An alternative that doesn't fit has no price.
 pub fn Roster.new(prices: [Price?], rounds: Size, left: [i128], edit rng: Rng) -> Roster {
-  require rounds >= prices.size
-
   nothing = Price { least: left.map(_ => 0), most: left.map(_ => 0) }
   is_open = prices.map(price => price is not none)
   var roster = Roster {
@@ -34,17 +33,20 @@ pub fn Roster.new(prices: [Price?], rounds: Size, left: [i128], edit rng: Rng) -
     tickets: [],
   }
 
-  if (roster.filled(rounds, is_open, left, nothing) else roster.solved(left)) is some(counts) {
+  if roster.some_way(left) is some(counts) {
     roster.promised = counts
   } else {
-    filler = roster.open().first_where(at => roster.affordable(at, rounds, left) == rounds)
-      else panic("earlier values leave room for one alternative")
     roster.is_owed = prices.map(_ => false)
-    roster.promised[filler] = rounds
+    roster.promised = roster.some_way(left) else fail NoTestFits {}
   }
 
   roster.deal(edit rng)
   roster
+}
+
+// Returns counts that fill the rounds, and include each alternative that's owed one.
+fn Roster.some_way(self, left: [i128]) -> List<Size>? {
+  @filled(@rounds, @is_owed, left, []) else @solved(left)
 }
 
 fn Roster.open(self) -> List<Size> {
@@ -89,7 +91,7 @@ pub fn Roster.book(edit self, at: Size, left: [i128], edit rng: Rng) -> List<i12
   var is_owed = copy @is_owed, after = copy left
   is_owed[at] = false
   @pay(at, 1, edit after)
-  if @filled(@rounds - 1, is_owed, after, @prices[at]) is some(counts) {
+  if @filled(@rounds - 1, is_owed, after, @prices[at].most) is some(counts) {
     @promised = counts
   } else if @promised[at] > 0 {
     @promised[at] -= 1
@@ -137,9 +139,9 @@ fn Roster.affordable(self, at: Size, rounds: Size, left: [i128]) -> Size {
 }
 
 // Returns a count of rounds for each alternative. Past those that are owed, it takes as many as it
-// can of whichever leave the most for `spared`. It can miss a way if an alternative adds to several
-// totals.
-fn Roster.filled(self, rounds: Size, is_owed: [Bool], left: [i128], spared: Price) -> List<Size>? {
+// can of whichever leave the most of the totals that are above 0 in `spared`. It can miss a way if
+// an alternative adds to several totals.
+fn Roster.filled(self, rounds: Size, is_owed: [Bool], left: [i128], spared: [i128]) -> List<Size>? {
   var counts: List<Size> = is_owed.map(owed => Int(owed)), rest = copy left
   for at, count in counts {
     if rest.any(amount => amount < 0) { return none }
@@ -161,18 +163,18 @@ fn Roster.filled(self, rounds: Size, is_owed: [Bool], left: [i128], spared: Pric
   if unfilled == 0 { counts } else { none }
 }
 
-fn is_thriftier(first: [i128], second: [i128], spared: Price) -> Bool {
-  for total, most in spared.most {
+fn is_thriftier(first: [i128], second: [i128], spared: [i128]) -> Bool {
+  for total, most in spared {
     if most > 0 and first[total] != second[total] { return first[total] < second[total] }
   }
 
   first < second
 }
 
-// Searches for counts that fill the rounds and give each open alternative at least one.
+// Like `filled`, but slower, and it misses nothing.
 fn Roster.solved(self, left: [i128]) -> List<Size>? {
   spans = List.filled_by(@prices.size, at => if @is_open[at] {
-    Span { low: 1, high: @affordable(at, @rounds, left) }
+    Span { low: Int(@is_owed[at]), high: @affordable(at, @rounds, left) }
   } else {
     span.point(0)
   })
