@@ -314,7 +314,10 @@ fn Generator.allot(edit self, budget: Budget, rounds: i128) -> i128 {
   share = budget.share(spent, rounds, @kind.packs)
   ceiling = budget.final_ceiling else return share
   @ceilings[budget.total] = spent + Budget { ..budget, ceiling }.share(spent, rounds, true)
-  if @packs(budget.total) { @left(budget.total) } else { max(share, budget.reserve) }
+  most = @left(budget.total)
+
+  // With a share of 0, a round that has nothing to add would seem to have been held back.
+  if @packs(budget.total) { most } else { max(max(share, budget.reserve), min(most, 1)) }
 }
 
 fn Generator.budgets(self, plan: Plan, spans: [Span], count: i128) -> List<Budget> {
