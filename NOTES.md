@@ -1,6 +1,8 @@
 # Notes
 
 ## Open questions about the spec
+- Should an earlier value leave its own extreme so that an alternative fits? The ticket says that it needs only leave room for one, so it doesn't. `max` on `n in 1..9; 2 times { either { "a", a[n] distinct in 1..3 } or { "b" } }` makes n 9 and has no "a". Use `--only` or `--set` for that test.
+- May a sum mix an alternative's value with one that's read after the choice? It's rejected, as it is for a block, since the first has no value if another alternative was taken.
 - The spec gives no notation, so README.md defines one. Beside the spec's counts, lists and trees, it has strings and graphs, which most problem sets need.
 - "A generated case" is taken to be a whole test file, which may hold many test cases.
 - The spec doesn't say how strict a check is. It's as strict as a judge's validator, down to each space and line ending.
@@ -20,7 +22,7 @@
 ## Other rules
 - A name can be used only once in a line, even in different blocks, except that the alternatives of one choice may each use it.
 - A tag is printable ASCII, and can't hold a double quote.
-- A sum can't mix an alternative's value with one that's read after the choice. It's also rejected if an alternative has all of its names but can't be counted, as when one of them is an array there.
+- A sum is rejected if an alternative has all of its names but can't be counted, as when one of them is an array there.
 - A range of one mark, such as `+-+` or `---`, is rejected like any other range of marks, and so is `~-!`. A dash that comes first can still begin a range, as in `"--/"`.
 - The limit on a sum is a fixed number. A sum outside any block, as in `n, m in 1..1e6; sum n*m <= 1e6`, limits that one value.
 - A sum's term is added each time that its last variable is read. Only the final total counts, so negative terms can offset others, though the generator doesn't rely on that.
@@ -28,7 +30,7 @@
 - An array of length 0 takes no room on its line, which is empty if nothing else is on it. An empty string keeps the spaces around it.
 - A file is invalid if it makes a length or a count negative, or gives a tree no vertices.
 - A range that can never hold a number is rejected, even in a block that may be repeated 0 times.
-- The generator only picks a count of rounds that would also work if they were all alike. So with two sums that pull against each other, it can report that it found no test though one exists.
+- The generator only picks a count of rounds that would also work if they were all alike, or, in a block that holds only a choice, if they were split among alternatives that each add to just one sum. So with two sums that pull against each other, it can report that it found no test though one exists.
 - A size wins over a sum when one test can't reach both, so `n, m in 1..10; sum n*m <= 25` gets 10 and 2, and not 5 and 5.
 - Under several sums, `large`, `edge` and `max` stop at the first limit that they reach, with as few cases as reach it. If a limit is out of reach, they have as few as come closest.
 - Where two lengths or counts compete, the one whose values have all been read first goes to its extreme first. One in a block that's repeated 0 times counts as 0.
@@ -36,6 +38,11 @@
 - The search for values that use up a sum, or take a length to its extreme, can be cut short where wide ranges are tied by products or powers. The test is still valid, but may have more cases than it needs, or fall short of the limit or the extreme.
 - Where that search is cut short, a free value can stay at its greatest.
 - Under `sum x+y`, with neither one a length, only the total is a size, so `large` and `many` split it at random.
+- An earlier value does move to take a length to its extreme, or to use up a sum, in an alternative that fits it anyway. That holds even if `min` or `max` has too few rounds to reach that alternative.
+- In `large` and `edge`, the first query of each type in a block is as large as it can be. Later ones leave room for an even mix if the sums still have that room. `max` only leaves room for one of each type, so a type can run out early.
+- In the kinds that share a sum evenly, an alternative that needs more than its share gets it while the sum has room. `many` may give the last few queries more, to use the sum up.
+- Where a sum's term is in an alternative, `large`, `edge` and `max` add test cases until the mix reaches the limit. Test cases inside another block or a choice aren't added to, and can fall short.
+- The paragraph calls an alternative a form. If any form of a choice has several lines, each is closed by a sentence such as: That ends form "1".
 - If nested blocks with the same wording end together, the paragraph names each: "After the 2 groups of lines, and the 2 groups of lines around that".
 - A reader that stops early, as `head` does, doesn't change the exit code.
 - A count of vertices has to stay within 10^18. Blocks nest up to 100 deep, as do choices, and arithmetic up to 200.
