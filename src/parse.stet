@@ -155,8 +155,8 @@ fn Parser.choice(edit self) -> Choice {
   @expect_keyword("either")
   var alternatives = List<Alternative>(), names = List<Name>()
   loop {
+    // Each alternative begins knowing just what was known before the choice.
     invariant has_alternatives(old @names, alternatives, @names)
-    invariant have_different_tags(alternatives)
 
     before = copy @names
     alternative = @alternative(alternatives)

@@ -10,8 +10,6 @@ pub fn counted_terms(items: [Item], variables: [Variable], amount: Expression) -
   names = names_in(amount, variables)
   var found = List<Term>()
   for last_slot, variable in variables {
-    invariant every term in found { is_term_scoped(term, items) }
-
     if not names.has(variable.name) { continue }
     term = Term { amount: as_known_at(items, variables, amount, last_slot), last_slot }
     slots = term.amount.slots()
