@@ -1,8 +1,7 @@
 # Notes
 
 ## Open questions about the spec
-- Should an earlier value leave its own extreme so that an alternative fits? The ticket says that it needs only leave room for one, so it doesn't. `max` on `n in 1..9; 2 times { either { "a", a[n] distinct in 1..3 } or { "b" } }` makes n 9 and has no "a". Use `--only` or `--set` for that test.
-- May a sum mix an alternative's value with one that's read after the choice? It's rejected, as it is for a block, since the first has no value if another alternative was taken.
+- What should `gen` do if `--only` leaves out the alternative that's marked `at least once`? The ticket doesn't say. No such test is valid, so it exits with 2, and doesn't slip one in.
 - The spec gives no notation, so README.md defines one. Beside the spec's counts, lists and trees, it has strings and graphs, which most problem sets need.
 - "A generated case" is taken to be a whole test file, which may hold many test cases.
 - The spec doesn't say how strict a check is. It's as strict as a judge's validator, down to each space and line ending.
@@ -18,6 +17,7 @@
 8. An alphabet never lets in a punctuation mark that I didn't write, unless I wrote `!-~`.
 9. On a line with a sum, in `large` and `many`, a value that the sizes and sums leave free is spread over its range, and changes with the seed.
 10. No type of query is missing from a generated block of queries that has the rounds and the room for them all, unless `--only` leaves it out.
+11. A file in which the alternative marked `at least once` is never taken is never called valid.
 
 ## Other rules
 - A name can be used only once in a line, even in different blocks, except that the alternatives of one choice may each use it.
@@ -26,7 +26,8 @@
 - A range of one mark, such as `+-+` or `---`, is rejected like any other range of marks, and so is `~-!`. A dash that comes first can still begin a range, as in `"--/"`.
 - The limit on a sum is a fixed number. A sum outside any block, as in `n, m in 1..1e6; sum n*m <= 1e6`, limits that one value.
 - A sum's term is added each time that its last variable is read. Only the final total counts, so negative terms can offset others, though the generator doesn't rely on that.
-- Sums are checked last, so any other mistake in a file is reported first.
+- A sum can't mix an alternative's value with one that's read after the choice.
+- Sums are checked after the rest of a file, and `at least once` after them, so any other mistake is reported first.
 - An array of length 0 takes no room on its line, which is empty if nothing else is on it. An empty string keeps the spaces around it.
 - A file is invalid if it makes a length or a count negative, or gives a tree no vertices.
 - A range that can never hold a number is rejected, even in a block that may be repeated 0 times.
@@ -38,6 +39,7 @@
 - The search for values that use up a sum, or take a length to its extreme, can be cut short where wide ranges are tied by products or powers. The test is still valid, but may have more cases than it needs, or fall short of the limit or the extreme.
 - Where that search is cut short, a free value can stay at its greatest.
 - Under `sum x+y`, with neither one a length, only the total is a size, so `large` and `many` split it at random.
+- An earlier value doesn't leave its own extreme so that an alternative fits, unless that's marked `at least once`. So `max` on `n in 1..9; 2 times { either { "a", a[n] distinct in 1..3 } or { "b" } }` makes n 9 and has no "a". With the mark on "a", n is 3.
 - An earlier value does move to take a length to its extreme, or to use up a sum, in an alternative that fits it anyway. That holds even if `min` or `max` has too few rounds to reach that alternative.
 - In `large` and `edge`, the first query of each type in a block is as large as it can be. Later ones leave room for an even mix if the sums still have that room. `max` only leaves room for one of each type, so a type can run out early.
 - In the kinds that share a sum evenly, an alternative that needs more than its share gets it while the sum has room. `many` may give the last few queries more, to use the sum up.
