@@ -74,7 +74,14 @@ fn build(full: Layout, request: Request) -> List<u8> {
   if solver.solve(whole.rules, widest) is none { fail NoTestFits {} }
 
   fresh = Generator(layout, request, widest)
-  fresh.best_attempt(whole).out.bytes
+  file = fresh.best_attempt(whole).out.bytes
+
+  // Nothing steers toward the required alternative yet.
+  if full.required is not none and validate.first_violation(full, file) is not none {
+    fail NoTestFits {}
+  }
+
+  file
 }
 
 fn Generator.new(layout: Layout, request: Request, widest: [Span]) -> Generator {

@@ -7,6 +7,14 @@ pub data Layout {
   items: List<Item>,
   totals: List<Total>,
   choice_count: Size,
+  required: Required?,
+}
+
+// The alternative that's marked `at least once`. `choice` is its choice's index.
+pub data Required { choice: Size, tag: Text }
+
+pub fn Layout.requires(self, choice: Choice, alternative: Alternative) -> Bool {
+  @required is some(marked) and marked.choice == choice.index and marked.tag == alternative.tag
 }
 
 // A single number that later bounds may mention.

@@ -166,3 +166,17 @@ test "--only restricts each choice that has a named tag, and earlier values leav
     expect run_command("gen {nested} --only + --only -").stdout == "+\n-\n-\n+\n-\n-\n"
   })
 }
+
+test "a test that never asks a question is invalid, and a second mark is refused" with scenarios {
+  with_tool(() => {
+    line = `'2 times { either { "1" } or { "2" } at least once }'`
+    expect run_command("check {line}", input: "1\n1\n") == CommandResult {
+      exit_code: 1,
+      stdout: "stdin:3:1: form \"2\" has to appear at least once, but never does\n",
+    }
+
+    twice =
+      run_command("{each("check", "gen", "words")} {line.replace(" or", " at least once or")}")
+    expect (twice.exit_code, twice.stdout) == (2, "")
+  })
+}

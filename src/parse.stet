@@ -4,7 +4,7 @@ import ./bounds { check_bound, name_bytes, next_offset, parse_bound, parse_range
 import ./expression { Expression, Range }
 import ./layout {
   Alphabet, Alternative, Array, BadRange, Block, Choice, Field, Graph, GraphKind, Item, Layout,
-  Term, Total, Variable, Word,
+  Required, Term, Total, Variable, Word,
 }
 import ./scope { Name, Scope }
 import ./scoping {
@@ -22,7 +22,7 @@ const reserved: List<Text> = [
   "max",
 ]
 
-type Parser { input: Scanner, names: Scope, choice_count: Size = 0 }
+type Parser { input: Scanner, names: Scope, choice_count: Size = 0, required: Required? = none }
 
 // This keeps the number of pairs of vertices within what a bound may reach.
 const max_vertices: i128 = 1_000_000_000_000_000_000
@@ -75,7 +75,13 @@ fn Parser.layout(edit self) -> Layout {
     }
 
     if not @input.eat_token(";") {
-      return Layout { variables: @names.variables, items, totals, choice_count: @choice_count }
+      return Layout {
+        variables: @names.variables,
+        items,
+        totals,
+        choice_count: @choice_count,
+        required: @required,
+      }
     }
   }
 }
@@ -162,6 +168,7 @@ fn Parser.choice(edit self) -> Choice {
     alternative = @alternative(alternatives)
     names.append(@names.leave_alternative(before))
     proof one_more_alternative(old @names, alternatives, before, alternative, @names)
+    @mark(Required { choice: index, tag: alternative.tag })
     alternatives.push(alternative)
     if not @eat_keyword("or") { break }
   }
@@ -172,6 +179,20 @@ fn Parser.choice(edit self) -> Choice {
 
   @names.leave_choice(names)
   Choice { index, alternatives }
+}
+
+// Parses `at least once`, if that follows an alternative.
+fn Parser.mark(edit self, take alternative: Required) {
+  start = next_offset(edit @input)
+  if not @eat_keyword("at") { return }
+
+  @expect_keyword("least")
+  @expect_keyword("once")
+  if @required is not none {
+    fail @input.error_at(start, "a line can only say \"at least once\" of one alternative")
+  }
+
+  @required = alternative
 }
 
 spec fn have_different_tags(alternatives: [Alternative]) -> Bool {

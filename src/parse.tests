@@ -201,3 +201,32 @@ test "a term has to have a value in each alternative that it counts, and in no o
   expect refusal("{choice}; sum z/x <= 9").ends_with("this can divide by a number below 1")
   expect refusal("{choice}; sum x{"+x".repeat(50_000)} <= 9").ends_with("this is nested too deeply")
 }
+
+test "one alternative of any choice can be marked" {
+  expect parse(`either { "1" } or { "2" }`).required is none
+  expect parse(`either { "1" } at least once or { "2" }`).required
+    == Required { choice: 0, tag: "1" }
+  expect parse(`either { "1"; either { "1" } or { "2" }at  least once } or { "2" }`).required
+    == Required { choice: 1, tag: "2" }
+  expect parse(`either { "1"; either { "1" } or { "2" } } at least once or { "2" }`).required
+    == Required { choice: 0, tag: "1" }
+}
+
+test "a line has only one mark, and only after an alternative" {
+  second = `a line can only say "at least once" of one alternative`
+  marked = `either { "1" } or { "2" } at least once`
+  expect refusal(`3 times { either { "1" } at least once or { "2" } at least once }`)
+    == "51: {second}"
+  expect refusal("{marked}; {marked}") == "68: {second}"
+  expect refusal("either \{ \"1\"; {marked} } at least once or \{ \"2\" }") == "57: {second}"
+  expect refusal("{marked} at least once") != "accepted"
+  expect refusal(`3 times { either { "1" } or { "2" } } at least once`) != "accepted"
+  expect refusal(`either { "1" } or { "2" } at once`) == `30: expected "least"`
+  expect refusal(`either { "1" } or { "2" } at least twice`) == `36: expected "once"`
+}
+
+test "at, least and once still work as names" {
+  line = `either { "1" } or { "2" }; at in 1..2, least in at..3, once in least..4; `
+    + `once times { either { "1", x in 1..at } or { "2", y in 1..least } at least once }`
+  expect refusal(line) == "accepted"
+}

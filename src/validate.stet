@@ -17,6 +17,7 @@ type Checker {
   input: Reader,
   values: List<i128>,    // The latest value of each variable.
   tallies: List<Tally>,  // There is one for each of the layout's totals.
+  has_required: Bool = false,
 }
 
 spec fn Checker.progress(self) -> Progress {
@@ -24,6 +25,7 @@ spec fn Checker.progress(self) -> Progress {
     cursor: @input.cursor(),
     values: exact(@values),
     sums: @tallies.map(tally => tally.total.value()),
+    has_required: @has_required,
   }
 }
 
@@ -54,6 +56,7 @@ pub fn first_violation(layout: Layout, file: [u8]) -> Violation? {
     checker.items(layout.items)
     checker.input.end_file()
     checker.check_totals()
+    checker.check_required()
   } catch violation {
     return violation
   }
@@ -145,6 +148,7 @@ fn Checker.choice(edit self, choice: Choice) fails Violation {
   word = @input.token(() => any_tag(choice))
   at = choice.alternatives.find_where(alternative => alternative.tag.bytes == word)
     else fail ahead.unexpected(any_tag(choice))
+  if @layout.requires(choice, choice.alternatives[at]) { @has_required = true }
   @items(choice.alternatives[at].items)
 }
 
@@ -244,6 +248,12 @@ fn Checker.check_totals(self) {
       problem = "the sum of {@layout.totals[index].written} passes its limit of {tally.limit} here"
       fail @input.violation_at(offset, "{problem}, and is {tally.total} over the whole file")
     }
+  }
+}
+
+fn Checker.check_required(self) {
+  if @layout.required is some(marked) and not @has_required {
+    fail @input.violation_ahead("form \"{marked.tag}\" has to appear at least once, but never does")
   }
 }
 

@@ -197,3 +197,33 @@ test "a sum uses each alternative's own values, in whichever order it reads them
   expect verdict(line, "2\n1 1 2\n2 9 5\n3 1\nb\n3 2\na 4\n")
     == "2:5: the sum of n*(r-l) passes its limit of 0 here, and is 14 over the whole file"
 }
+
+fn missing(tag: Str) -> Text { "form \"{tag}\" has to appear at least once, but never does" }
+
+test "a marked alternative has to be taken, and any other mistake is reported first" {
+  line = `n, q in 1..5; q times { either { "1", i in 1..n, x in 1..9 } `
+    + `or { "2", l in 1..n, r in l..n } at least once }`
+  expect verdict(line, each("3 2\n1 2 9\n2 1 3\n", "3 1\n2 2 2\n")) == "valid"
+  expect verdict(line, "2 2\n1 2 2\n1 2 2\n") == "4:1: {missing("2")}"
+  expect verdict(line, "3 2\n1 4 9\n1 1 1\n") == "2:3: i is 4, but has to be from 1 to 3"
+  expect verdict(line, "3 1\n1 1 1\n2 1 1\n") == `3:1: expected the end of the file, but found "2"`
+  expect verdict(`0 times { either { "1" } or { "2" } at least once }`, "") == "1:1: {missing("2")}"
+}
+
+test "a marked alternative can be in any one case, and is checked after the sums" {
+  line = `t in 1..3; t cases { q in 0..3; q times { either { "?" } at least once `
+    + `or { "+", k in 1..9 } } }; sum k <= 10`
+  expect verdict(line, each("2\n1\n+ 5\n1\n?\n", "2\n1\n?\n0\n")) == "valid"
+  expect verdict(line, "2\n1\n+ 5\n0\n") == "5:1: {missing("?")}"
+  expect verdict(line, "1\n0\n") == "3:1: {missing("?")}"
+  expect verdict(line, "1\n2\n+ 9\n+ 2\n")
+    == "4:3: the sum of k passes its limit of 10 here, and is 11 over the whole file"
+}
+
+test "the marked tag doesn't count in another choice" {
+  line = `either { "1" } or { "2" }; `
+    + `either { "1" } or { "2"; either { "1", x in 1..3 } at least once or { "3" } }`
+  expect verdict(line, "2\n2\n1 3\n") == "valid"
+  expect verdict(line, "1\n1\n") == "3:1: {missing("1")}"
+  expect verdict(line, "1\n2\n3\n") == "4:1: {missing("1")}"
+}

@@ -10,12 +10,14 @@ import ./tokens { Cursor, next_line, next_number, next_token }
 
 pub spec data Progress {
   cursor: Cursor,
-  values: List<Int>,  // The latest value of each variable.
-  sums: List<Int>,    // What each total has come to since the start of the file.
+  values: List<Int>,   // The latest value of each variable.
+  sums: List<Int>,     // What each total has come to since the start of the file.
+  has_required: Bool,  // The alternative that's marked `at least once` has been taken.
 }
 
 pub spec fn is_valid(layout: Layout, file: [u8]) -> Bool {
   end = after_items(layout, file, layout.items, beginning(layout)) else return false
+  if layout.required is not none and not end.has_required { return false }
   end.cursor.at >= file.size and every index, total in layout.totals {
     end.sums.get(index) is some(sum) and sum <= total.limit
   }
@@ -26,6 +28,7 @@ pub spec fn beginning(layout: Layout) -> Progress {
     cursor: Cursor { at: 0, is_line_started: false },
     values: layout.variables.map(_ => 0),
     sums: layout.totals.map(_ => 0),
+    has_required: false,
   }
 }
 
@@ -74,7 +77,10 @@ pub spec fn after_choice(layout: Layout, file: [u8], choice: Choice, start: Prog
 
   (word, cursor) = try next_token(file, start.cursor)
   at = try choice.alternatives.find_where(alternative => alternative.tag.bytes == word)
-  after_items(layout, file, choice.alternatives[at].items, Progress { ..start, cursor })
+  is_required =
+    layout.required is some(marked) and marked.choice == choice.index and marked.tag.bytes == word
+  tagged = Progress { ..start, cursor, has_required: start.has_required or is_required }
+  after_items(layout, file, choice.alternatives[at].items, tagged)
 }
 
 pub spec fn after_row(layout: Layout, file: [u8], fields: [Field], start: Progress) -> Progress? {
@@ -110,7 +116,7 @@ pub spec fn with_value(layout: Layout, start: Progress, slot: Int, value: Int) -
     (start.sums.get(index) else 0) + added(layout, index, slot, values)
   })
 
-  Progress { cursor: start.cursor, values, sums }
+  Progress { ..start, values, sums }
 }
 
 pub spec fn added(layout: Layout, index: Int, slot: Int, values: [Int]) -> Int {
