@@ -1,13 +1,17 @@
 // Writes the paragraph of a problem statement that gives the input and its constraints.
 import ./expression { Expression, Range }
 import ./formula { Notation }
-import ./layout { Alternative, Array, Block, Choice, Field, Graph, Item, Layout, Term, Total, Word }
+import ./layout {
+  Alternative, Array, Block, Choice, Field, Graph, Item, Layout, Required, Term, Total, Word,
+  choices_in,
+}
 
 type Writer { layout: read Layout, notation: Notation }
 
 pub fn paragraph(layout: Layout, notation: Notation) -> Text {
   writer = Writer { layout, notation }
-  sentences = writer.items(layout.items, "") + layout.totals.map(total => writer.total(total))
+  var sentences = writer.items(layout.items, "") + layout.totals.map(total => writer.total(total))
+  if layout.required is some(marked) { sentences.push(writer.requirement(marked)) }
   sentences.map(sentence => "{sentence[..1].upper_ascii()}{sentence[1..]}.").join(" ")
 }
 
@@ -227,6 +231,31 @@ fn Writer.form_with(self, items: [Item], slot: Size) -> Text? {
   }
 
   none
+}
+
+// Each choice is one list of forms in the paragraph, and they begin in the order of their indexes.
+fn Writer.requirement(self, marked: Required) -> Text {
+  sharing = choices_in(@layout.items).count(choice => {
+    choice.alternatives.any(alternative => alternative.tag == marked.tag)
+  })
+
+  which = if sharing == 1 {
+    ""
+  } else {
+    " from the {ordinal(marked.choice + 1)} list of forms above"
+  }
+
+  "form {@notation.literal(marked.tag)}{which} appears at least once in the whole input"
+}
+
+fn ordinal(number: Int) -> Text {
+  if number / 10 % 10 == 1 { return "{number}th" }
+  match number % 10 {
+    1 => "{number}st"
+    2 => "{number}nd"
+    3 => "{number}rd"
+    else => "{number}th"
+  }
 }
 
 fn Writer.between(self, range: Range, subject: Str) -> Text {

@@ -103,3 +103,36 @@ test "it's clear where each longer alternative ends, and which ones a sum counts
 expect paragraph(parse.parse(`either { "a_%" } or { "\n~" }`), :latex)
   == `The only line has one of these forms: \texttt{a\_\%} alone; `
     + `or \texttt{\textbackslash{}n\textasciitilde} alone.`
+
+test "the paragraph ends with the form that has to appear" {
+  line = `n, q in 1..3; q times { either { "1", x in 1..n } `
+    + `or { "2", l in 1..n, r in l..n } at least once }; sum x <= 5`
+  expect plain(line)
+    == [
+      "The first line contains two integers n and q (1 ≤ n, q ≤ 3).",
+      `Each of the next q lines has one of these forms: "1" followed by an integer x (1 ≤ x ≤ n);`,
+      `or "2" followed by two integers l and r (1 ≤ l ≤ n; l ≤ r ≤ n).`,
+      `The sum of x over the whole input, counting only form "1", does not exceed 5.`,
+      `Form "2" appears at least once in the whole input.`,
+    ].join(" ")
+
+  marks = `q in 1..3; q times { either { "#", x in 1..5 } at least once or { "add" } }`
+  expect paragraph(parse.parse(marks), :latex)
+    == [
+      `The first line contains an integer $q$ ($1 \le q \le 3$).`,
+      `Each of the next $q$ lines has one of these forms:`,
+      `\texttt{\#} followed by an integer $x$ ($1 \le x \le 5$); or \texttt{add} alone.`,
+      `Form \texttt{\#} appears at least once in the whole input.`,
+    ].join(" ")
+}
+
+test "the paragraph says which form is meant, if more than one choice has its tag" {
+  line = `either { "1" } or { "2"; either { "1" } # or { "3" } % }`
+  ending = "appears at least once in the whole input."
+  expect plain(line.replace("#", "at least once").replace("%", ""))
+    .ends_with("Form \"1\" from the 2nd list of forms above {ending}")
+  expect plain(line.replace("#", "").replace("%", "at least once")).ends_with("Form \"3\" {ending}")
+}
+
+expect [1, 2, 3, 4, 11, 12, 13, 21, 112].map(number => ordinal(number)).join(" ")
+  == "1st 2nd 3rd 4th 11th 12th 13th 21st 112th"
