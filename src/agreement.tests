@@ -52,3 +52,26 @@ test "generated tests satisfy the model, and the checker judges damaged ones as 
   // The test would show little if most lines were skipped, or the verdicts were all alike.
   expect made > 600 and still_valid > 200 and broken > 2000
 }
+
+test "the checker and the model agree on which tests take a marked alternative" {
+  var inventor = Inventor.with_choices(each(10..14))
+  var taking = 0, lacking = 0
+  for seed in 0..150 {
+    model = Model { ..inventor.model(), pins: Map() }
+    unmarked = parse.parse(model.line()) catch _ { continue }
+    if unmarked.choice_count == 0 { continue }
+
+    marked = inventor.marked(model)
+    found = parse.parse(marked.line())
+    for kind in Kind.all {
+      file = generated(model, unmarked, kind, seed) else continue
+      if marked.accepts(file) { taking += 1 } else { lacking += 1 }
+      for other in [copy file, damaged(file, edit inventor.rng)] {
+        is_valid = validate.first_violation(found, other) is none
+        expect (marked.line(), other, is_valid) == (marked.line(), other, marked.accepts(other))
+      }
+    }
+  }
+
+  expect taking > 50 and lacking > 50
+}

@@ -3,7 +3,7 @@ import random { Rng }
 import ./generate { Request }
 import ./kind { Kind }
 import ./layout { Layout }
-import ./model { Bound, Entry, Form, Model, Part, Sum }
+import ./model { Bound, Entry, Form, Model, Part, Sum, form_lists }
 import ./restrict { NoTestFits, Pin }
 
 // A brute force tries every combination of the values that are known at once.
@@ -232,6 +232,28 @@ pub fn Inventor.model_with_queries(edit self) -> Model {
   pins = @pins()
   @scopes.clear()
   Model { parts: [opening, queries], sums: [sum], pins }
+}
+
+// Returns a model with one of its forms marked, if it has any.
+pub fn Inventor.marked(edit self, model: Model) -> Model {
+  var forms_before = @rng.below(max(form_lists(model.parts).sum(forms => forms.size), 1))
+  var parts = copy model.parts
+  mark(edit parts, edit forms_before)
+  Model { ..model, parts }
+}
+
+fn mark(edit parts: List<Part>, edit forms_before: Int) {
+  for edit part in parts {
+    match edit part {
+      :repeated(_, _, inner) => mark(edit inner, edit forms_before)
+      :either(forms) => for edit form in forms {
+        form.is_marked = forms_before == 0
+        forms_before -= 1
+        mark(edit form.parts, edit forms_before)
+      }
+      else => {}
+    }
+  }
 }
 
 // Returns a value for each name in the latest model, for which all of its bounds have an answer.

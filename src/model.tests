@@ -25,7 +25,20 @@ pub type Part =
   | either(List<Form>)
 
 // The first part is the row that follows the tag on its line.
-pub data Form { tag: Text, parts: List<Part> }
+pub data Form { tag: Text, parts: List<Part>, is_marked: Bool = false }
+
+// Returns the forms of each choice, in the order that the choices begin.
+pub fn form_lists(parts: [Part]) -> List<List<Form>> {
+  parts.flat_map(part => match part {
+    :repeated(_, _, inner) => form_lists(inner)
+    :either(forms) => [forms] + forms.flat_map(form => form_lists(form.parts))
+    else => []
+  })
+}
+
+pub fn has_mark(parts: [Part]) -> Bool {
+  form_lists(parts).any(forms => forms.any(form => form.is_marked))
+}
 
 // The term is added each time that the value named `last` is read, if the others have been.
 pub data Sum { term: Bound, last: Text, limit: Int }
@@ -113,7 +126,8 @@ fn Part.written(self) -> Text {
 }
 
 fn Form.written(self) -> Text {
-  "\{ \"{@tag}\"{if @parts[0] == :row([]) { "" } else { ", " }}{written(@parts)} }"
+  mark = if @is_marked { " at least once" } else { "" }
+  "\{ \"{@tag}\"{if @parts[0] == :row([]) { "" } else { ", " }}{written(@parts)} }{mark}"
 }
 
 fn written(parts: [Part]) -> Text { parts.map(part => part.written()).join("; ") }
@@ -138,6 +152,7 @@ pub type Judge {
   lines: Deque<Text> = Deque(),
   words: Deque<Text> = Deque(),  // What's left of the current line.
   taken: List<Text> = [],
+  has_seen_mark: Bool = false,
   is_tagged: Bool = false,  // The next line begins with a tag.
   values: Map<Text, Int> = Map(),
 }
@@ -234,6 +249,7 @@ fn Judge.accepts(edit self, part: Part) -> Bool {
       @picks.push(Pick { tag: form.tag, values: before, totals: @totals })
       outer_picks = @picks.size
       @is_tagged = true
+      if form.is_marked { @has_seen_mark = true }
       is_valid = form.parts.all(each => @accepts(each))
       @values = before
       @picks.truncate(outer_picks)
@@ -276,6 +292,7 @@ pub fn Model.judged(self, file: Str) -> Judge? {
 
   is_valid = @parts.all(part => judge.accepts(part))
     and judge.lines.size == 0
+    and judge.has_seen_mark == has_mark(@parts)
     and @sums.size.all_below(index => judge.totals[index] <= @sums[index].limit)
   if is_valid { judge } else { none }
 }

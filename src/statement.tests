@@ -3,7 +3,7 @@
 import ./bounds { name_bytes }
 import ./formula { Notation }
 import ./invent { Inventor }
-import ./model { Bound, Entry, Form, Model, Part }
+import ./model { Bound, Entry, Form, Model, Part, form_lists }
 import ./parse
 import ./words
 
@@ -69,7 +69,20 @@ fn forms_with(parts: [Part], names: [Text], forms_around: Str) -> List<Text> {
   found
 }
 
+fn mark_facts(parts: [Part]) -> List<Text> {
+  for at, forms in form_lists(parts) {
+    form = forms.first_where(each => each.is_marked) else continue
+    return ["needs {form.tag} of choice {at + 1}"]
+  }
+
+  []
+}
+
 fn model_facts(model: Model, values: Map<Text, Int>) -> List<Text> {
+  limit_facts(model, values) + mark_facts(model.parts)
+}
+
+fn limit_facts(model: Model, values: Map<Text, Int>) -> List<Text> {
   model.parts.flat_map(part => part_facts(part, values)) + model.sums.map(sum => {
     is_once =
       model.parts.any(part => part is :row(row) and row.any(each => each.name() == sum.last))
@@ -243,12 +256,27 @@ fn Contestant.sentence(edit self, text: Str) {
       is some([sort, n, rest]) {
     is_simple = rest.ends_with(" with no self-loops or multiple edges")
     @facts.push("{sort} on {@value(n)}{if is_simple { ", simple" } else { "" }}")
+  } else if blanks(text, `form "#"# appears at least once in the whole input`)
+      is some([tag, which]) {
+    @close_all()
+    @facts.push("needs {tag} of choice {@choice_meant(tag, which)}")
   } else {
     found = filled(text, ["the # of # over # does not exceed #", "the # of # does not exceed #"])
     counted = counted_forms(blanks(text, "#, counting only #, does not exceed #")?.get(1) else "")
     @close_all()
     @facts.push("{found[0]} {@value(found[1])} <= {@value(found[found.size - 1])} {counted}")
   }
+}
+
+// Counts the lists of forms from 1. If the paragraph doesn't name one, just one may have the tag.
+fn Contestant.choice_meant(self, tag: Str, which: Str) -> Text {
+  if blanks(which, " from the # list of forms above") is some([ordinal]) {
+    return ordinal[..ordinal.size - 2]
+  }
+
+  lists = @facts.filter(fact => fact.starts_with("one of "))
+  expect which == "" and lists.count(list => list.words().has(tag)) == 1
+  "{(lists.find_where(list => list.words().has(tag)) else panic("one has it")) + 1}"
 }
 
 // Reads `form "a" within form "1" and form "2"`.
@@ -298,10 +326,12 @@ fn without_latex(paragraph: Str) -> Text {
 
 test "the paragraph gives each limit to the right name, on the right side, in the right block" {
   seed = each(40..48)
-  var inventor = if each(false, true) { Inventor.with_choices(seed) } else { Inventor(seed) }
+  (has_choices, is_marked) = each((false, false), (true, false), (true, true))
+  var inventor = if has_choices { Inventor.with_choices(seed) } else { Inventor(seed) }
   var fact_count = 0
   for _ in 0..150 {
-    model = inventor.model()
+    var model = inventor.model()
+    if is_marked { model = inventor.marked(model) }
     found = parse.parse(model.line()) catch _ { continue }
     plain = words.paragraph(found, Notation.plain)
     for paragraph in [plain, without_latex(words.paragraph(found, :latex))] {
