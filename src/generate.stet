@@ -5,7 +5,7 @@ import ./kind { Kind }
 import ./layout { Array, Alternative, Block, Choice, Field, Graph, Item, Layout, Word, choices_in }
 import ./plan { Charge, Plan, budget_slot, widest_extras }
 import ./reach { Reach }
-import ./restrict { NoTestFits, Pin }
+import ./restrict { LeavesOut, NoTestFits, Pin }
 import ./room { Room }
 import ./roster { Price, Roster }
 import ./solver { Rule }
@@ -69,6 +69,10 @@ pub fn generate(layout: Layout, request: Request) -> List<u8> uses nothing {
 
 fn build(full: Layout, request: Request) -> List<u8> {
   var layout = Layout { ..full, items: restrict.only_tagged(full.items, request.only) }
+  if layout.required is some(marked) and layout.required_depth(layout.items) is none {
+    fail LeavesOut { tag: marked.tag }
+  }
+
   widest = restrict.pinned_spans(edit layout, request.pins) + widest_extras(layout)
   whole = Plan(layout, layout.items)
   if solver.solve(whole.rules, widest) is none { fail NoTestFits {} }

@@ -17,6 +17,24 @@ pub fn Layout.requires(self, choice: Choice, alternative: Alternative) -> Bool {
   @required is some(marked) and marked.choice == choice.index and marked.tag == alternative.tag
 }
 
+// Returns how many of the items' blocks are around the required alternative, if it's among them.
+pub fn Layout.required_depth(self, items: [Item]) -> Size? {
+  if @required is none { return none }
+
+  for item in items {
+    match item {
+      :block(block) => if @required_depth(block.items) is some(depth) { return depth + 1 }
+      :choice(choice) => for alternative in choice.alternatives {
+        if @requires(choice, alternative) { return 0 }
+        if @required_depth(alternative.items) is some(depth) { return depth }
+      }
+      :row(_) | :graph(_) => {}
+    }
+  }
+
+  none
+}
+
 // A single number that later bounds may mention.
 pub data Variable {
   name: Text,

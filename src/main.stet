@@ -6,7 +6,7 @@ import ./generate { Request }
 import ./kind { Kind }
 import ./layout { Layout, choices_in }
 import ./parse
-import ./restrict { NoTestFits, Pin }
+import ./restrict { LeavesOut, NoTestFits, Pin }
 import ./solver { GaveUp }
 import ./validate
 import ./validity
@@ -99,6 +99,8 @@ fn print_test(layout: Layout, options: Generating) {
     fail Refused {
       message: match e {
         NoTestFits(_) => "found no test that keeps all of these limits"
+        LeavesOut(left) =>
+          "--only leaves out form \"{left.tag}\", which has to appear at least once"
         GaveUp(_) => "gave up looking for values that keep all of these limits, which may conflict"
         TooLarge(_) => "the test would be over {options.max_mb} MB: limit a sum, or raise --max-mb"
       },

@@ -180,3 +180,13 @@ test "a test that never asks a question is invalid, and a second mark is refused
     expect (twice.exit_code, twice.stdout) == (2, "")
   })
 }
+
+test "--only can't leave out the alternative that has to appear" with scenarios {
+  with_tool(() => {
+    line = `'2 times { either { "a"; either { "x" } at least once or { "y" } } or { "b" } }' -k max`
+    expect run_command("gen {line} --only x").stdout == "a\nx\nb\n"
+    expect run_command("gen {line} --only a").stdout == "a\nx\na\ny\n"
+    expect run_command("gen {line} --only {each("y", "b")}")
+      == refusal(`--only leaves out form "x", which has to appear at least once`)
+  })
+}

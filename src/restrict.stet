@@ -8,6 +8,9 @@ pub data Pin { slot: Size, value: i128 }
 
 pub data NoTestFits {}
 
+// --only leaves out the alternative that has to appear, or one around it.
+pub data LeavesOut { tag: Text }
+
 // A choice that has any of the tags keeps just the alternatives that have them.
 pub fn only_tagged(items: [Item], tags: [Text]) -> List<Item> {
   items.map(item => match item {
