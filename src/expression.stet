@@ -104,6 +104,16 @@ pub fn Expression.renamed(self, new_slots: Map<Size, Size>) -> Expression {
   }
 }
 
+// Returns the same arithmetic, with each slot from `first` on raised by `offset`.
+pub fn Expression.shifted(self, first: Size, offset: Size) -> Expression {
+  match self {
+    :number(value) => :number(value)
+    :variable(slot) => :variable(if slot >= first { slot + offset } else { slot })
+    :binary(operator, left, right) =>
+      :binary(operator, left.shifted(first, offset), right.shifted(first, offset))
+  }
+}
+
 // The bounds on a value, including both.
 pub data Range { low: Expression, high: Expression }
 

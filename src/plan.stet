@@ -4,14 +4,14 @@
 // The rules treat every round of a block as alike. They have a slot for each of the layout's
 // variables, then one for each choice, which selects the alternative that every round could take,
 // then those of the splits, and then one for each total, which holds the budget of the items being
-// planned.
+// planned. A line with `at least once` can have twins of all these after them.
 import ./expression { Expression, Range }
-import ./layout { Choice, Field, Graph, Item, Layout, Term, Total, choices_in }
+import ./layout { Block, Choice, Field, Graph, Item, Layout, Term, Total, choices_in }
 import ./linear
 import ./solver { Rule }
 import ./span { Span }
 
-part splits
+part due, splits
 
 // A search for the least cost can run for every line of a file, so it gives up soon.
 const max_steps = 500
@@ -24,6 +24,8 @@ pub data Plan {
   widths: List<Length> = [],  // These say how far apart each variable's bounds are.
   blocks: Map<Size, Plan> = Map(),  // These are keyed by the block's position among the items.
   choices: Map<Size, List<Plan>> = Map(),  // So are these, which have one for each alternative.
+  // And this, for a last round or an alternative that has to be taken.
+  due: Map<Size, Plan> = Map(),
   totals: List<Size> = [],  // These are the totals that the items add to, in order.
   can_split: Bool = false,  // The items are a block's, whose rounds may be split among totals.
   chosen_totals: List<Size> = [],  // Of those, these depend on which alternatives are taken.
@@ -42,6 +44,7 @@ pub data Charge {
   rarity: i128 = 1,
   mixed_counts: List<Expression> = [],
   is_split: Bool = false,  // It repeats another charge, for when the rounds are split.
+  is_due: Bool = false,    // Its block's last round is due, and has its own rules about the budget.
 }
 
 // The length of an array or a string, or a count of rounds, vertices or edges.
@@ -99,7 +102,7 @@ pub fn budget_slot(layout: Layout, total: Size) -> Size {
   split_slots(layout, if layout.choice_count > 0 { layout.totals.size } else { 0 }).is_used + total
 }
 
-pub fn slot_count(layout: Layout) -> Size { budget_slot(layout, layout.totals.size) }
+pub fn slot_count(layout: Layout) -> Size { first_twin_slot(layout) * (1 + twin_sets(layout)) }
 
 // Returns the span of each slot after the variables', before anything has been chosen.
 pub fn widest_extras(layout: Layout) -> List<Span> {
@@ -113,7 +116,8 @@ pub fn widest_extras(layout: Layout) -> List<Span> {
     for total in layout.totals { spans.append(widest_split(total, most_alternatives)) }
   }
 
-  spans + layout.totals.map(total => span.point(total.limit))
+  twins = widest_twins(layout, layout.variables.map(variable => variable.span) + spans)
+  spans + layout.totals.map(total => span.point(total.limit)) + twins
 }
 
 pub fn Plan.new(layout: Layout, items: [Item]) -> Plan {
@@ -183,10 +187,13 @@ fn Charge.cost(self, values: [i128]) -> i128 {
 }
 
 // Returns a plan that has all but the rules about budgets.
-fn limits_of(layout: Layout, items: [Item]) -> Plan {
+fn limits_of(layout: Layout, items: [Item], is_due: Bool = false) -> Plan {
   var plan = Plan {}
   for index, item in items {
+    has_required = is_due and layout.required_depth(items[index..=index]) is not none
     match item {
+      :choice(choice) if has_required => plan.add_due_choice(layout, index, choice)
+      :block(block) if has_required => plan.add_due_block(layout, index, block)
       :row(fields) => for field in fields { plan.add_field(layout, field) }
       :graph(graph) => plan.add_graph(graph)
       :choice(choice) => {
@@ -247,15 +254,24 @@ fn Plan.add_choice(edit self, layout: Layout, choice: Choice) -> List<Plan> {
   plans
 }
 
-// The budget is divided by the counts, since multiplying the term by them could overflow.
-fn Plan.add_budgets(edit self, layout: Layout) {
+// The budget is divided by the counts, since multiplying the term by them could overflow. With
+// `keeps_some`, the items only get what isn't kept for a last round.
+fn Plan.add_budgets(edit self, layout: Layout, keeps_some: Bool = false) {
   for charge in @charges.sorted_by(charge => charge.total) {
     @totals.push_unique(charge.total)
-    if not charge.selections.is_empty() { @chosen_totals.push_unique(charge.total) }
+    if not charge.selections.is_empty() or charge.is_due {
+      @chosen_totals.push_unique(charge.total)
+    }
   }
 
   for charge in @charges {
+    if charge.is_due { continue }
+
     var share = Expression.variable(budget_slot(layout, charge.total))
+    if keeps_some {
+      share = :binary(:subtract, share, :variable(kept_slot(layout, charge.total)))
+    }
+
     for count in charge.counts {
       share = :binary(:divide, share, :binary(:greatest, count, :number(1)))
     }

@@ -39,8 +39,8 @@ pub fn Reach.of(layout: Layout, plan: Plan, slot: Size, charges: [Charge]) -> Re
   var added = twin_rules(layout, plan.rules, slot), goals = List<Goal>(), needs = List<Rule>()
   for index, charge in charges {
     goal = offset + budget_slot(layout, index)
-    counts = charge.counts.map(count => twin(count, slot, offset))
-    term = twin(charge.term.amount, slot, offset)
+    counts = charge.counts.map(count => count.shifted(slot + 1, offset))
+    term = charge.term.amount.shifted(slot + 1, offset)
     added.append(goal_rules(:variable(goal), counts, term))
     for rule in twin_rules(layout, charge.needs, slot) { added.push(rule.under(:variable(goal))) }
     for rule in charge.needs { needs.push(rule.under(:variable(goal))) }
@@ -65,22 +65,7 @@ fn twin_rules(layout: Layout, rules: [Rule], slot: Size) -> List<Rule> {
   offset = slot_count(layout)
   rules
     .filter(rule => rule.slots().max() is some(last) and slot < last < budget_slot(layout, 0))
-    .map(rule => Rule {
-      ..rule,
-      guards: rule.guards.map(guard => twin(guard, slot, offset)),
-      lesser: twin(rule.lesser, slot, offset),
-      greater: twin(rule.greater, slot, offset),
-    })
-}
-
-// Returns the same arithmetic, on the twins of the variables after `slot`.
-fn twin(original: Expression, slot: Size, offset: Size) -> Expression {
-  match original {
-    :number(value) => :number(value)
-    :variable(other) => :variable(if other > slot { other + offset } else { other })
-    :binary(operator, left, right) =>
-      :binary(operator, twin(left, slot, offset), twin(right, slot, offset))
-  }
+    .map(rule => rule.shifted(slot + 1, offset))
 }
 
 // The goal is divided by the counts, rounding up, since multiplying by them could overflow.

@@ -192,6 +192,15 @@ inline fn Rule.is_kept(self, spans: [Span]) -> Bool {
 
 pub fn Rule.under(self, guard: Expression) -> Rule { Rule { ..self, guards: [guard] + @guards } }
 
+pub fn Rule.shifted(self, first: Size, offset: Size) -> Rule {
+  Rule {
+    ..self,
+    guards: @guards.map(guard => guard.shifted(first, offset)),
+    lesser: @lesser.shifted(first, offset),
+    greater: @greater.shifted(first, offset),
+  }
+}
+
 pub fn Rule.slots(self) -> List<Size> {
   @guards.flat_map(guard => guard.slots()) + @lesser.slots() + @greater.slots()
 }

@@ -1,0 +1,106 @@
+// The rules for items in which the required alternative is due, because there's no later chance.
+//
+// That's so of the whole file, and then of the last round of each block around the alternative. The
+// last round needn't be like the others, so it has a twin of each of the block's slots, and of each
+// budget. The twins come after all the other slots, with another set for each block further in.
+part of plan
+
+// The required alternative has to be taken, if it's among the items.
+pub fn Plan.with_required(layout: Layout, items: [Item]) -> Plan {
+  var plan = limits_of(layout, items, is_due: true)
+  plan.add_budgets(layout)
+  plan
+}
+
+pub fn first_twin_slot(layout: Layout) -> Size { budget_slot(layout, layout.totals.size) }
+
+fn twin_sets(layout: Layout) -> Size { layout.required_depth(layout.items) else 0 }
+
+// This holds the part of a block's budget that's kept for its last round.
+fn kept_slot(layout: Layout, total: Size) -> Size {
+  first_twin_slot(layout) + budget_slot(layout, total)
+}
+
+// `firsts` are the widest spans of the slots before the budgets.
+fn widest_twins(layout: Layout, firsts: [Span]) -> List<Span> {
+  one_set = firsts + layout.totals.map(total => Span { low: 0, high: total.limit })
+  List.filled(twin_sets(layout), one_set).join([])
+}
+
+// Returns the position of the alternative that's the required one, or has it inside.
+pub fn due_alternative(layout: Layout, choice: Choice) -> Size {
+  choice.alternatives.find_where(each => {
+    layout.requires(choice, each) or layout.required_depth(each.items) is not none
+  }) else panic("the choice leads to the required alternative")
+}
+
+// Nothing is left to choose, so the alternative's items are planned as if they stood in its place.
+fn Plan.add_due_choice(edit self, layout: Layout, index: Size, choice: Choice) {
+  items = choice.alternatives[due_alternative(layout, choice)].items
+  var inner = limits_of(layout, items, is_due: true)
+  @rules.extend(inner.rules)
+  @charges.extend(inner.charges)
+  @lengths.extend(inner.lengths)
+  @widths.extend(inner.widths)
+  inner.add_budgets(layout)
+  @due[index] = inner
+}
+
+fn Plan.add_due_block(edit self, layout: Layout, index: Size, block: Block) {
+  @add_at_least(block.count, 1)
+  last = Plan.with_required(layout, block.items)
+  offset = first_twin_slot(layout)
+  @rules.append(last.rules.map(rule => rule.shifted(block.first_slot, offset)))
+
+  // The other rounds are like a block of their own, with what the last one leaves of each budget.
+  count = Expression.binary(:subtract, block.count, :number(1))
+  var others = limits_of(layout, [:block(Block { ..block, count })])
+  others.add_budgets(layout, keeps_some: true)
+  for total in others.totals {
+    @rules.push(Rule {
+      lesser: :variable(kept_slot(layout, total)),
+      greater: :variable(budget_slot(layout, total)),
+    })
+  }
+
+  // Earlier values leave room to use up a sum as if every round were free, even if there's just
+  // one.
+  free = limits_of(layout, block.items)
+  @rules.extend(free.rules + others.rules)
+  for charge in free.charges {
+    @charges.push(Charge { ..charge.in_block(block.count), is_due: true })
+  }
+
+  for width in free.widths { @widths.push(width.in_block(block.count)) }
+  @lengths.extend(others.lengths)
+  @lengths.append(last.lengths.map(length => length.shifted(block.first_slot, offset)))
+
+  // What any round can add to a total now depends on which of them takes the alternative.
+  @blocks[index] = Plan { ..others.blocks[0], chosen_totals: others.totals }
+  @due[index] = last
+}
+
+fn Length.shifted(self, first: Size, offset: Size) -> Length {
+  Length {
+    ..self,
+    amount: @amount.shifted(first, offset),
+    counts: @counts.map(count => count.shifted(first, offset)),
+    needs: @needs.map(rule => rule.shifted(first, offset)),
+  }
+}
+
+// Returns an amount for each of the layout's totals: as little as a block can keep for its last
+// round. The plan is of the items that the block is among, at `index`.
+pub fn Plan.least_kept(self, layout: Layout, index: Size, spans: [Span]) -> List<i128> {
+  var lowered = copy spans, kept = List.filled(layout.totals.size, i128(0))
+  for total in @blocks[index].totals {
+    slot = kept_slot(layout, total)
+    known = solver.solve(@rules, lowered) else panic("earlier values leave room for the last round")
+    lowered[slot] = Span { low: 0, high: known[slot] }
+    least = solver.nearest(@rules, lowered, slot, 0, max_steps) catch _ { none }
+    kept[total] = least else known[slot]
+    lowered[slot] = span.point(kept[total])
+  }
+
+  kept
+}
