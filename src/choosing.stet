@@ -33,6 +33,7 @@ fn Generator.take_alternative(
   take spans: List<Span>,
 ) {
   @turns[choice.index].record(at)
+  if @layout.requires(choice, choice.alternatives[at]) { @has_required = true }
   @out.token(choice.alternatives[at].tag)
   @items(choice.alternatives[at].items, plan, spans)
 }
@@ -70,14 +71,25 @@ fn Generator.makes_fit(self, plan: Plan, edit spans: List<Span>) -> Bool {
 }
 
 // Generates a block that holds only a choice, and has a round for each alternative, or rounds that
-// may have to be split among them.
-fn Generator.queries(edit self, choice: Choice, plan: Plan, spans: [Span], count: Size) {
+// may have to be split among them, or a round that's due.
+fn Generator.queries(
+  edit self,
+  choice: Choice,
+  plan: Plan,
+  spans: [Span],
+  count: Size,
+  due: DueQuery? = none,
+) {
   plans = plan.choices[0]
-  ceilings = copy @ceilings
   goals =
     List.filled_by(@spent.size, total => @spent[total] + spans[budget_slot(@layout, total)].low)
-  prices = plans.map(each => @price(each, spans, count))
-  var roster = Roster(prices, count, @left_under(ceilings, plan), edit @choice_rng)
+  prices = plans.map(each => @price(each, spans, count, due))
+
+  // The roster doesn't see what the due round needs beyond its price.
+  extra = due?.extra(prices) else []
+  var ceilings = copy @ceilings
+  for total, amount in extra { ceilings[total] -= amount }
+  var roster = Roster(prices, count, @left_under(ceilings, plan), edit @choice_rng, due?.at)
   if not plan.totals.is_empty() { @chances += count }
   while roster.rounds > 0 {
     at = if @kind.takes_turns() {
@@ -88,7 +100,14 @@ fn Generator.queries(edit self, choice: Choice, plan: Plan, spans: [Span], count
 
     is_first = not @turns[choice.index].has_taken(at)
     left = @left_under(ceilings, plan)
-    most = roster.book(at, left, edit @choice_rng) else continue
+    var most = roster.book(at, left, edit @choice_rng) else continue
+    is_due = is_first and due?.at == at
+    if is_due {
+      for total, amount in extra {
+        ceilings[total] += amount
+        most[total] += amount
+      }
+    }
 
     // Once an alternative has been as large as it can, it leaves room for the rest of the mix.
     keeps_mix = @kind.packs and not @kind.takes_turns() and not is_first
@@ -106,7 +125,12 @@ fn Generator.queries(edit self, choice: Choice, plan: Plan, spans: [Span], count
     }
 
     before = plans[at].totals.map(total => (total, @spent[total]))
-    @take_alternative(choice, at, plans[at], own)
+    if is_due and due is some(query) {
+      @take_due(choice, query, own)
+    } else {
+      @take_alternative(choice, at, plans[at], own)
+    }
+
     for (total, spent) in before {
       could_add = min(most[total], roster.prices[at].most[total])
       @paces[total].note(@spent[total] - spent, own[budget_slot(@layout, total)].low, could_add)
@@ -122,12 +146,18 @@ fn Generator.left_under(self, ceilings: [i128], plan: Plan) -> List<i128> {
 }
 
 // Returns none if an alternative doesn't fit even once. Where it can trade one total for another,
-// its price is one that all the rounds could pay, if there is one.
-fn Generator.price(self, plan: Plan, outer: [Span], rounds: Size) -> Price? {
+// its price is one that all the rounds could pay, or all but a due one, if there is one.
+fn Generator.price(self, plan: Plan, outer: [Span], rounds: Size, due: DueQuery?) -> Price? {
   var whole = copy outer, even = copy outer
   for total in plan.totals {
     whole[budget_slot(@layout, total)] = span.point(@left(total))
-    even[budget_slot(@layout, total)] = span.point(@left(total) / rounds)
+    even[budget_slot(@layout, total)] = span.point(
+      if due is some(query) {
+        (@left(total) - query.kept[total]) / max(rounds - 1, 1)
+      } else {
+        @left(total) / rounds
+      }
+    )
   }
 
   cheapest =

@@ -5,13 +5,6 @@
 // budget. The twins come after all the other slots, with another set for each block further in.
 part of plan
 
-// The required alternative has to be taken, if it's among the items.
-pub fn Plan.with_required(layout: Layout, items: [Item]) -> Plan {
-  var plan = limits_of(layout, items, is_due: true)
-  plan.add_budgets(layout)
-  plan
-}
-
 pub fn first_twin_slot(layout: Layout) -> Size { budget_slot(layout, layout.totals.size) }
 
 fn twin_sets(layout: Layout) -> Size { layout.required_depth(layout.items) else 0 }
@@ -48,7 +41,7 @@ fn Plan.add_due_choice(edit self, layout: Layout, index: Size, choice: Choice) {
 
 fn Plan.add_due_block(edit self, layout: Layout, index: Size, block: Block) {
   @add_at_least(block.count, 1)
-  last = Plan.with_required(layout, block.items)
+  last = Plan(layout, block.items)
   offset = first_twin_slot(layout)
   @rules.append(last.rules.map(rule => rule.shifted(block.first_slot, offset)))
 

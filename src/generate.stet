@@ -3,7 +3,7 @@ import random { Rng }
 import ./draw { Aim }
 import ./kind { Kind }
 import ./layout { Array, Alternative, Block, Choice, Field, Graph, Item, Layout, Word, choices_in }
-import ./plan { Charge, Plan, budget_slot, widest_extras }
+import ./plan { Charge, Plan, budget_slot, due_alternative, first_twin_slot, widest_extras }
 import ./reach { Reach }
 import ./restrict { LeavesOut, NoTestFits, Pin }
 import ./room { Room }
@@ -15,7 +15,7 @@ import ./validate
 import ./validity
 import ./writer { Writer }
 
-part attempts, choosing
+part attempts, choosing, requiring
 
 pub data Request {
   kind: Kind,
@@ -40,6 +40,7 @@ type Generator {
   paces: List<Pace>,  // There is one for each total.
   turns: List<Turn>,  // There is one for each choice.
   chances: Int = 0,  // This many choices so far have had an alternative that adds to a total.
+  has_required: Bool = false,  // The alternative that's marked `at least once` has been taken.
   choice_rng: Rng,
   rng: Rng,
   leeway_rng: Rng,  // This is separate, so that drawing a value again shifts no other draw.
@@ -68,24 +69,23 @@ pub fn generate(layout: Layout, request: Request) -> List<u8> uses nothing {
 }
 
 fn build(full: Layout, request: Request) -> List<u8> {
-  var layout = Layout { ..full, items: restrict.only_tagged(full.items, request.only) }
-  if layout.required is some(marked) and layout.required_depth(layout.items) is none {
-    fail LeavesOut { tag: marked.tag }
-  }
+  layout = Layout { ..full, items: restrict.only_tagged(full.items, request.only) }
+  marked = layout.required else return write_test(layout, request)
+  if layout.required_depth(layout.items) is none { fail LeavesOut { tag: marked.tag } }
 
+  // Setters keep seeds in place of tests, so the mark only changes a test that lacks its form.
+  usual = write_test(Layout { ..layout, required: none }, request) catch _ { [] }
+  if validate.first_violation(layout, usual) is none { usual } else { write_test(layout, request) }
+}
+
+fn write_test(take unpinned: Layout, request: Request) -> List<u8> {
+  var layout = unpinned
   widest = restrict.pinned_spans(edit layout, request.pins) + widest_extras(layout)
   whole = Plan(layout, layout.items)
   if solver.solve(whole.rules, widest) is none { fail NoTestFits {} }
 
   fresh = Generator(layout, request, widest)
-  file = fresh.best_attempt(whole).out.bytes
-
-  // Nothing steers toward the required alternative yet.
-  if full.required is not none and validate.first_violation(full, file) is not none {
-    fail NoTestFits {}
-  }
-
-  file
+  fresh.best_attempt(whole).out.bytes
 }
 
 fn Generator.new(layout: Layout, request: Request, widest: [Span]) -> Generator {
@@ -119,8 +119,11 @@ fn Generator.item(edit self, index: Size, item: Item, plan: Plan, edit spans: Li
       for field in fields { @field(field, plan, edit spans) }
       @out.end_line()
     }
+    :block(block) if plan.due.has(index) => @due_block(index, block, plan, spans)
     :block(block) => @block(block, plan.blocks[index], spans)
     :graph(graph) => @graph(graph)
+    :choice(choice) if plan.due.has(index) =>
+      @take_alternative(choice, due_alternative(@layout, choice), plan.due[index], spans)
     :choice(choice) => @choice(choice, plan.choices[index], spans)
   }
 }
@@ -270,13 +273,7 @@ fn Generator.block(edit self, block: Block, plan: Plan, outer: [Span]) {
   count = block.count.value(@values)
   if count == 0 { return }
 
-  // The outer spans were narrowed as if every round were alike, but each round has its own budget.
-  var spans = copy outer
-  for slot in block.first_slot..block.end_slot { spans[slot] = @widest[slot] }
-  for item in block.items {
-    if item is :choice(choice) { @turns[choice.index].begin_block() }
-  }
-
+  var spans = @begin_block(block, outer)
   if block.items is [:choice(choice)] and (count >= choice.alternatives.size or plan.can_split) {
     return @queries(choice, plan, spans, @out.room_for(count, 2))
   }
@@ -297,6 +294,18 @@ fn Generator.block(edit self, block: Block, plan: Plan, outer: [Span]) {
     if @out.bytes.size == start { return }
     _ = @out.room_for(rounds, 1)
   }
+}
+
+// Returns the spans for a block's rounds.
+fn Generator.begin_block(edit self, block: Block, outer: [Span]) -> List<Span> {
+  // The outer spans were narrowed as if every round were alike, but each round has its own budget.
+  var spans = copy outer
+  for slot in block.first_slot..block.end_slot { spans[slot] = @widest[slot] }
+  for item in block.items {
+    if item is :choice(choice) { @turns[choice.index].begin_block() }
+  }
+
+  spans
 }
 
 // Generates a round, and notes each total for which its share may have held it back.

@@ -120,8 +120,9 @@ pub fn widest_extras(layout: Layout) -> List<Span> {
   spans + layout.totals.map(total => span.point(total.limit)) + twins
 }
 
+// If the required alternative is among the items, they have to take it.
 pub fn Plan.new(layout: Layout, items: [Item]) -> Plan {
-  var plan = limits_of(layout, items)
+  var plan = limits_of(layout, items, is_due: true)
   plan.add_budgets(layout)
   plan
 }

@@ -4,7 +4,7 @@ import ./parse
 fn greatest_first(line: Str) -> i128? {
   found = parse.parse(line)
   spans = found.variables.map(variable => variable.span) + widest_extras(found)
-  solver.nearest(Plan.with_required(found, found.items).rules, spans, 0, spans[0].high)
+  solver.nearest(Plan(found, found.items).rules, spans, 0, spans[0].high)
 }
 
 test "later items limit an earlier value" {

@@ -20,8 +20,14 @@ pub type Roster {
   tickets: List<Size>,        // This is how many of the rounds each is meant to get.
 }
 
-// An alternative that doesn't fit has no price.
-pub fn Roster.new(prices: [Price?], rounds: Size, left: [i128], edit rng: Rng) -> Roster {
+// An alternative that doesn't fit has no price. The `due` one gets a round even if not all can.
+pub fn Roster.new(
+  prices: [Price?],
+  rounds: Size,
+  left: [i128],
+  edit rng: Rng,
+  due: Size? = none,
+) -> Roster {
   nothing = Price { least: left.map(_ => 0), most: left.map(_ => 0) }
   is_open = prices.map(price => price is not none)
   var roster = Roster {
@@ -36,7 +42,7 @@ pub fn Roster.new(prices: [Price?], rounds: Size, left: [i128], edit rng: Rng) -
   if roster.some_way(left) is some(counts) {
     roster.promised = counts
   } else {
-    roster.is_owed = prices.map(_ => false)
+    roster.is_owed = List.filled_by(prices.size, at => due == at)
     roster.promised = roster.some_way(left) else fail NoTestFits {}
   }
 

@@ -1,0 +1,104 @@
+// How the generator takes the required alternative, on a line whose usual test lacks it.
+//
+// The rounds of a block around it go as usual, but keep room for the last one to take it.
+part of generate
+
+// In a block that holds only a choice, the first round that takes the alternative `at` follows this
+// plan. `kept` is what that needs of each total.
+type DueQuery { at: Size, plan: read Plan, kept: List<i128> }
+
+// `outer_plan` is for the items that the block is among, at `index`.
+fn Generator.due_block(edit self, index: Size, block: Block, outer_plan: Plan, outer: [Span]) {
+  count = block.count.value(@values)
+  plan = outer_plan.blocks[index]
+  last = outer_plan.due[index]
+  kept = outer_plan.least_kept(@layout, index, outer)
+  twins = first_twin_slot(@layout)
+  var spans = @begin_block(block, outer[..twins] + @widest[twins..])
+  if block.items is [:choice(choice)] {
+    due = DueQuery { at: due_alternative(@layout, choice), plan: last.due[0], kept }
+    return @queries(choice, plan, spans, @out.room_for(count, 2), due)
+  }
+
+  budgets = @budgets_beside(kept, plan, spans, count)
+
+  // If it needs less of some total than the other rounds, the last may be unable to be like them.
+  is_dearer = budgets.all(budget => kept[budget.total] >= budget.reserve)
+  for rounds in reverse 1..=@out.room_for(count, 1) {
+    for budget in budgets {
+      own = if @has_required and is_dearer {
+        budget
+      } else {
+        budget.keeping(kept[budget.total], rounds)
+      }
+
+      spans[budget_slot(@layout, budget.total)] = span.point(@allot(own, rounds))
+    }
+
+    if rounds > 1 or @has_required {
+      @round(block.items, plan, spans)
+    } else {
+      @forget_tactics()
+      @round(block.items, last, spans)
+      @forget_tactics()
+    }
+  }
+}
+
+// Returns a block's budgets, with reserves that its other rounds can afford beside what's `kept`.
+fn Generator.budgets_beside(
+  self,
+  kept: [i128],
+  plan: Plan,
+  spans: [Span],
+  count: i128,
+) -> List<Budget> {
+  if count == 1 { return @budgets(plan, spans, 1) }
+
+  var rest = copy spans
+  for total in plan.totals {
+    slot = budget_slot(@layout, total)
+    rest[slot] = span.point(spans[slot].low - kept[total])
+  }
+
+  @budgets(plan, rest, count - 1)
+    .map(budget => Budget { ..budget, ceiling: budget.ceiling + kept[budget.total] })
+}
+
+// Returns the budget for the next of `rounds`, if the last needs `kept` in place of the reserve.
+fn Budget.keeping(self, kept: i128, rounds: i128) -> Budget {
+  if rounds == 1 { return Budget { ..self, reserve: kept } }
+
+  extra = kept - @reserve
+  Budget {
+    ..self,
+    ceiling: @ceiling - extra,
+    final_ceiling: @final_ceiling.map(ceiling => ceiling - extra),
+  }
+}
+
+// Returns how much more of each total the due round needs than its alternative's price.
+fn DueQuery.extra(self, prices: [Price?]) -> List<i128> {
+  price = prices[@at] else panic("earlier values leave room for the required alternative")
+  List.filled_by(@kept.size, total => @kept[total] - price.least[total])
+}
+
+// The round's shares are raised to what it needs.
+fn Generator.take_due(edit self, choice: Choice, due: DueQuery, shares: [Span]) {
+  var spans = copy shares
+  for total in due.plan.totals {
+    slot = budget_slot(@layout, total)
+    spans[slot] = span.point(max(spans[slot].low, due.kept[total]))
+  }
+
+  @forget_tactics()
+  @take_alternative(choice, due.at, due.plan, spans)
+  @forget_tactics()
+}
+
+// A variable's tactics suit just the plan that they were worked out from.
+fn Generator.forget_tactics(edit self) {
+  @tactics.clear()
+  @rooms.clear()
+  @leeways.clear()
+}
