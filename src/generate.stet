@@ -3,7 +3,7 @@ import random { Rng }
 import ./draw { Aim }
 import ./kind { Kind }
 import ./layout { Array, Alternative, Block, Choice, Field, Graph, Item, Layout, Word, choices_in }
-import ./plan { Charge, Plan, budget_slot, due_alternative, first_twin_slot, widest_extras }
+import ./plan { Charge, Plan, budget_slot, due_alternative, first_twin_slot, widest_spans }
 import ./reach { Reach }
 import ./restrict { LeavesOut, NoTestFits, Pin }
 import ./room { Room }
@@ -80,7 +80,8 @@ fn build(full: Layout, request: Request) -> List<u8> {
 
 fn write_test(take unpinned: Layout, request: Request) -> List<u8> {
   var layout = unpinned
-  widest = restrict.pinned_spans(edit layout, request.pins) + widest_extras(layout)
+  pinned = restrict.pinned_spans(edit layout, request.pins)
+  widest = widest_spans(layout, pinned)
   whole = Plan(layout, layout.items)
   if solver.solve(whole.rules, widest) is none { fail NoTestFits {} }
 

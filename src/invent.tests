@@ -4,7 +4,7 @@ import ./generate { Request }
 import ./kind { Kind }
 import ./layout { Layout }
 import ./model { Bound, Entry, Form, Model, Part, Sum, form_lists }
-import ./restrict { NoTestFits, Pin }
+import ./restrict { LeavesOut, NoTestFits, Pin }
 
 // A brute force tries every combination of the values that are known at once.
 const crowded = 6
@@ -271,6 +271,6 @@ pub fn generated(model: Model, parsed: Layout, kind: Kind, seed: Int, only: [Tex
   })
 
   request = Request { kind, seed, max_bytes: 1_000_000, pins, only }
-  file = generate.generate(parsed, request) catch NoTestFits(_) { return none }
+  file = generate.generate(parsed, request) catch NoTestFits(_) | LeavesOut(_) { return none }
   file.utf8_lossy()
 }

@@ -104,11 +104,11 @@ pub fn budget_slot(layout: Layout, total: Size) -> Size {
 
 pub fn slot_count(layout: Layout) -> Size { first_twin_slot(layout) * (1 + twin_sets(layout)) }
 
-// Returns the span of each slot after the variables', before anything has been chosen.
-pub fn widest_extras(layout: Layout) -> List<Span> {
-  var spans = List.filled(layout.choice_count, span.point(0)), most_alternatives = 0
+// Returns the span of each slot before anything has been chosen, given those of the variables.
+pub fn widest_spans(layout: Layout, variables: [Span]) -> List<Span> {
+  var spans = variables + List.filled(layout.choice_count, span.point(0)), most_alternatives = 0
   for choice in choices_in(layout.items) {
-    spans[choice.index].high = choice.alternatives.size - 1
+    spans[selector_slot(layout, choice)].high = choice.alternatives.size - 1
     most_alternatives = max(most_alternatives, choice.alternatives.size)
   }
 
@@ -116,8 +116,7 @@ pub fn widest_extras(layout: Layout) -> List<Span> {
     for total in layout.totals { spans.append(widest_split(total, most_alternatives)) }
   }
 
-  twins = widest_twins(layout, layout.variables.map(variable => variable.span) + spans)
-  spans + layout.totals.map(total => span.point(total.limit)) + twins
+  spans + layout.totals.map(total => span.point(total.limit)) + widest_twins(layout, spans)
 }
 
 // If the required alternative is among the items, they have to take it.

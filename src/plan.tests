@@ -3,7 +3,7 @@ import ./parse
 // Returns the greatest value of the line's first variable that leaves a way to finish the file.
 fn greatest_first(line: Str) -> i128? {
   found = parse.parse(line)
-  spans = found.variables.map(variable => variable.span) + widest_extras(found)
+  spans = widest_spans(found, found.variables.map(variable => variable.span))
   solver.nearest(Plan(found, found.items).rules, spans, 0, spans[0].high)
 }
 

@@ -3,9 +3,9 @@ import random
 import ./invent { Inventor, generated }
 import ./kind { Kind }
 import ./measure { Ruler }
-import ./model { Form, Judge, Model, Part }
+import ./model { Form, Judge, Model, Part, has_mark }
 import ./parse
-import ./search { Outcome, Search }
+import ./search { Outcome, Search, taking_mark }
 
 // Returns the parts as --only leaves them.
 fn restricted(parts: [Part], only: [Text]) -> List<Part> {
@@ -58,8 +58,52 @@ test "a test is found whenever one exists, and has only the alternatives that ar
   expect possible_lines > 20 and impossible_lines > 0
 }
 
+test "a test that takes the marked form is found whenever one exists" {
+  var inventor = Inventor.with_choices(each(70..78))
+  var steered = 0, impossible_lines = 0
+  for seed in 0..150 {
+    var fresh = Inventor.with_choices(inventor.rng.below(1 << 30))
+    plain = match seed % 3 {
+      0 => fresh.model()
+      1 => fresh.model_with_cases()
+      else => fresh.model_with_queries()
+    }
+
+    unmarked = parse.parse(plain.line()) catch _ { continue }
+    if unmarked.choice_count == 0 { continue }
+
+    model = inventor.marked(plain)
+    found = parse.parse(model.line())
+    only = invented_only(seed / 3)
+    asked = Model { ..model, parts: restricted(model.parts, only) }
+    var search = Search(asked)
+    may_exist = has_mark(asked.parts)
+      and search.outcome(taking_mark(asked.parts)).least() is some(least)
+      and least <= search.limit
+    impossible_lines += Int(not may_exist)
+    for kind in Kind.all {
+      file = generated(model, found, kind, seed, only)
+
+      // The brute force only counts the first sum.
+      if file is none and model.sums.size > 1 { continue }
+      about = (model.line(), model.pins, only, kind)
+      expect (about, file.map(text => asked.accepts(text)))
+        == (about, if may_exist { true } else { none })
+      steered += Int(file is not none and file != generated(plain, unmarked, kind, seed, only))
+    }
+  }
+
+  expect steered > 40 and impossible_lines > 10
+}
+
 // A generated block of queries, with what each alternative can add to the sum there.
-data Queries { judge: Judge, tags: List<Text>, outcomes: Map<Text, Outcome>, limit: Int }
+data Queries {
+  judge: Judge,
+  tags: List<Text>,
+  marked: List<Text>,
+  outcomes: Map<Text, Outcome>,
+  limit: Int,
+}
 
 // The outcomes are of just the alternatives that fit the values before the block.
 fn Queries.new(model: Model, file: Str) -> Queries {
@@ -72,7 +116,8 @@ fn Queries.new(model: Model, file: Str) -> Queries {
     if outcome.least() is not none { outcomes[form.tag] = outcome }
   }
 
-  Queries { judge, tags: forms.map(form => form.tag), outcomes, limit: search.limit }
+  marked = forms.filter(form => form.is_marked).map(form => form.tag)
+  Queries { judge, tags: forms.map(form => form.tag), marked, outcomes, limit: search.limit }
 }
 
 fn Queries.cost(self, tag: Str) -> Int { @outcomes[tag].least() else panic("it fits") }
@@ -95,8 +140,11 @@ fn Queries.tags_in_turn(self) -> List<Text> {
   for round, pick in @judge.picks {
     order = @tags[next..] + @tags[..next]
     tag = order.first_where(each => {
+      rounds = @judge.picks.size - round
+      included = [each] + @marked.filter(owed => owed != each and not found.has(owed))
       @outcomes.has(each)
-        and @least_total(pick.totals[0], @judge.picks.size - round, [each]) <= @limit
+        and included.size <= rounds
+        and @least_total(pick.totals[0], rounds, included) <= @limit
     }) else panic("none fits")
 
     next = (@tags.find(tag) else 0) + 1
@@ -121,9 +169,15 @@ fn Queries.can_use_up(self, model: Model, kind: Kind) -> Bool {
 
 test "a block has every type that there's room for, in turn for min and max, and uses up its sum" {
   var inventor = Inventor.with_choices(each(60..68))
-  var roomy = 0, tight = 0, used_up = 0
+  var roomy = 0, tight = 0, used_up = 0, marker = Inventor(0)
+  is_marked = each(false, true)
   for seed in 0..150 {
-    model = inventor.model_with_queries()
+    var model = inventor.model_with_queries()
+    if is_marked {
+      :repeated(_, _, [:either(forms)]) = edit model.parts[1] else panic("the queries come second")
+      forms[marker.rng.below(forms.size)].is_marked = true
+    }
+
     found = parse.parse(model.line()) catch _ { continue }
     only = invented_only(seed)
     asked = Model { ..model, parts: restricted(model.parts, only) }

@@ -80,6 +80,11 @@ test "the marked alternative gets its round where only a mix can pay for them al
   expect shown(line, each(Kind.all), each(0..4)) is "a 1/c 2" | "c 2/a 1"
 }
 
+test "an earlier value leaves room for what --set holds in the marked alternative" {
+  line = `n in 1..9; 2 times { either { "b" } or { "a", x in n..9 }! }`
+  expect shown(line, :max, pins: [Pin { slot: 1, value: 2 }]) == "2/b/a 2"
+}
+
 test "no test is made if the marked alternative can't be taken" {
   choice = `either { "a", x in 1..9 } or { "b", x in 5..9 }!`
   kind = each(Kind.all)

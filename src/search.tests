@@ -1,5 +1,5 @@
 // A brute force over the files that a model allows. It tries every value of every variable.
-import ./model { Bound, Entry, Form, Model, Part, Sum }
+import ./model { Bound, Entry, Form, Model, Part, Sum, has_mark }
 
 // What the valid files add to a model's first sum, if its limit is ignored. Any amount above the
 // limit counts as one above it, and a negative term counts as 0, as it does for the generator.
@@ -110,6 +110,22 @@ pub fn Search.outcome(edit self, parts: [Part]) -> Outcome {
       @added(taken, @outcome(rest))
     }
   }
+}
+
+// Returns parts whose files add the same to a sum as those that take the marked form do. The order
+// of a block's rounds doesn't matter to that, so one that takes it is put first.
+pub fn taking_mark(parts: [Part]) -> List<Part> {
+  parts.flat_map(part => match part {
+    :repeated(count, word, inner) if has_mark(inner) => [
+      Part.repeated(:fixed(1), word, taking_mark(inner)),
+      Part.repeated(:joined("-", count, :fixed(1)), word, inner),
+    ]
+    :either(forms) if has_mark([part]) => {
+      leading = forms.filter(form => form.is_marked or has_mark(form.parts))
+      [Part.either(leading.map(form => Form { ..form, parts: taking_mark(form.parts) }))]
+    }
+    else => [part]
+  })
 }
 
 // An alternative's values are forgotten after it, so that a sum can't take them for another's.
