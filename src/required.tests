@@ -74,6 +74,11 @@ test "the large kinds still use up a sum, if the last case has to be small" {
   expect sizes[1..].sum() == 18
 }
 
+test "many shares evenly what the last case leaves of a sum" {
+  line = `5 cases { n in 1..100; either { "a" } or { "b", x in 90..n }! }; sum n <= 200`
+  expect shown(line, :many, each(0..4)).starts_with("27/a/27/a/28/a/28/a/90/b")
+}
+
 test "the marked alternative gets its round where only a mix can pay for them all" {
   line = `2 times { either { "a", x in 1..9 } or { "b", y in 1..9 } or { "c", y in 2..9 }! }; `
     + `sum x <= 1; sum y <= 2`

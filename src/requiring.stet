@@ -26,13 +26,13 @@ fn Generator.due_block(edit self, index: Size, block: Block, outer_plan: Plan, o
   is_dearer = budgets.all(budget => kept[budget.total] >= budget.reserve)
   for rounds in reverse 1..=@out.room_for(count, 1) {
     for budget in budgets {
-      own = if @has_required and is_dearer {
-        budget
+      share = if @has_required and is_dearer {
+        @allot(budget, rounds)
       } else {
-        budget.keeping(kept[budget.total], rounds)
+        @allot_keeping(budget, rounds, kept[budget.total])
       }
 
-      spans[budget_slot(@layout, budget.total)] = span.point(@allot(own, rounds))
+      spans[budget_slot(@layout, budget.total)] = span.point(share)
     }
 
     if rounds > 1 or @has_required {
@@ -65,16 +65,18 @@ fn Generator.budgets_beside(
     .map(budget => Budget { ..budget, ceiling: budget.ceiling + kept[budget.total] })
 }
 
-// Returns the budget for the next of `rounds`, if the last needs `kept` in place of the reserve.
-fn Budget.keeping(self, kept: i128, rounds: i128) -> Budget {
-  if rounds == 1 { return Budget { ..self, reserve: kept } }
+// Like `allot`, if the last round needs `kept`. The others leave it an even share, if that's more.
+fn Generator.allot_keeping(edit self, budget: Budget, rounds: i128, kept: i128) -> i128 {
+  if rounds == 1 { return @allot(Budget { ..budget, reserve: kept }, 1) }
 
-  extra = kept - @reserve
-  Budget {
-    ..self,
-    ceiling: @ceiling - extra,
-    final_ceiling: @final_ceiling.map(ceiling => ceiling - extra),
+  even = budget.share(@spent[budget.total], rounds, packs: false)
+  others = Budget {
+    ..budget,
+    ceiling: budget.ceiling - max(kept, even),
+    final_ceiling: budget.final_ceiling.map(ceiling => ceiling - kept),
   }
+
+  @allot(others, rounds - 1)
 }
 
 // Returns how much more of each total the due round needs than its alternative's price.
