@@ -90,6 +90,7 @@ fn Generator.queries(
   var ceilings = copy @ceilings
   for total, amount in extra { ceilings[total] -= amount }
   var roster = Roster(prices, count, @left_under(ceilings, plan), edit @choice_rng, due?.at)
+  var owed = due?.at
   if not plan.totals.is_empty() { @chances += count }
   while roster.rounds > 0 {
     at = if @kind.takes_turns() {
@@ -100,13 +101,16 @@ fn Generator.queries(
 
     is_first = not @turns[choice.index].has_taken(at)
     left = @left_under(ceilings, plan)
-    var most = roster.book(at, left, edit @choice_rng) else continue
-    is_due = is_first and due?.at == at
+
+    // If the required alternative is further in, it's left to take its turn while it has another
+    // chance.
+    is_put_off = owed == at
+      and not @layout.requires(choice, choice.alternatives[at])
+      and roster.has_room_for_two(at, left)
+    is_due = owed == at and not is_put_off
+    var most = roster.book(at, left, edit @choice_rng, is_put_off) else continue
     if is_due {
-      for total, amount in extra {
-        ceilings[total] += amount
-        most[total] += amount
-      }
+      for total, amount in extra { most[total] += amount }
     }
 
     // Once an alternative has been as large as it can, it leaves room for the rest of the mix.
@@ -129,6 +133,12 @@ fn Generator.queries(
       @take_due(choice, query, own)
     } else {
       @take_alternative(choice, at, plans[at], own)
+    }
+
+    if is_due or is_put_off and @has_required and extra.all(amount => amount >= 0) {
+      for total, amount in extra { ceilings[total] += amount }
+      roster.release(at)
+      owed = none
     }
 
     for (total, spent) in before {

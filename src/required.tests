@@ -37,6 +37,14 @@ test "the turns go on as usual until the last chance" {
     == "2/d/d"
 }
 
+test "a marked alternative inside a query waits for its turn, unless that wouldn't come" {
+  queries = `times { either { "a"; either { "x" } or { "y" } or { "z", u in n..3 }! } or { "b" } }`
+  expect shown("n in 1..9; 8 {queries}", :max) == "3/a/x/b/a/y/b/a/z 3/b/a/x/b"
+  expect shown("n in 1..9; 6 {queries}", :max) == "3/a/x/b/a/y/b/a/z 3/b"
+  expect shown("n in 1..9; 3 {queries}", :max) == "3/a/x/b/a/z 3"
+  expect shown("n in 1..9; 2 {queries}", :max) == "3/a/z 3/b"
+}
+
 test "an earlier value leaves its extreme for the marked alternative, and only as far as it must" {
   queries = `4 times { either { "b" } or { "a", a[n] sorted distinct in 1..3 }! }`
   expect shown("n in 1..1e9; {queries}", :max) == "3/b/a 1 2 3/b/a 1 2 3"

@@ -3,8 +3,8 @@
 // The rounds of a block around it go as usual, but keep room for the last one to take it.
 part of generate
 
-// In a block that holds only a choice, the first round that takes the alternative `at` follows this
-// plan. `kept` is what that needs of each total.
+// In a block that holds only a choice, the due round is one that takes the alternative `at`, which
+// is the required one or has it inside. `kept` is what its plan needs of each total.
 type DueQuery { at: Size, plan: read Plan, kept: List<i128> }
 
 // `outer_plan` is for the items that the block is among, at `index`.

@@ -92,10 +92,17 @@ pub fn Roster.in_turn(self, next: Size) -> Size {
 }
 
 // Gives the next round to an alternative, and returns the most that it may add to each total.
-// Returns none if it doesn't fit, and then it's passed over from now on.
-pub fn Roster.book(edit self, at: Size, left: [i128], edit rng: Rng) -> List<i128>? {
+// Returns none if it doesn't fit, and then it's passed over from now on. With `stays_owed`, which
+// needs `has_room_for_two`, a later round is kept for it too.
+pub fn Roster.book(
+  edit self,
+  at: Size,
+  left: [i128],
+  edit rng: Rng,
+  stays_owed: Bool = false,
+) -> List<i128>? {
   var is_owed = copy @is_owed, after = copy left
-  is_owed[at] = false
+  is_owed[at] = stays_owed
   @pay(at, 1, edit after)
   if @filled(@rounds - 1, is_owed, after, @prices[at].most) is some(counts) {
     @promised = counts
@@ -117,6 +124,16 @@ pub fn Roster.book(edit self, at: Size, left: [i128], edit rng: Rng) -> List<i12
   for other, count in @promised { @pay(other, count, edit most) }
   most
 }
+
+// Returns true if an alternative that's owed a round can have the next one, and another after it.
+pub fn Roster.has_room_for_two(self, at: Size, left: [i128]) -> Bool {
+  var after = copy left
+  @pay(at, 1, edit after)
+  @filled(@rounds - 1, @is_owed, after, @prices[at].most) is not none
+}
+
+// Stops keeping a round for an alternative.
+pub fn Roster.release(edit self, at: Size) { @is_owed[at] = false }
 
 // Returns what the round that was just booked may add to each total, if all the tickets are to be
 // paid for. Returns none if they can't be.
