@@ -93,6 +93,12 @@ test "the marked alternative gets its round where only a mix can pay for them al
   expect shown(line, each(Kind.all), each(0..4)) is "a 1/c 2" | "c 2/a 1"
 }
 
+test "a case can fit only because its last query isn't like the others" {
+  line = `t in 1..3; t cases { 3 times { either { "a", k in 0..5, y in 5-k..9 }! or { "b", k in 2..9 } } }; `
+    + `sum k <= 5; sum y <= 5`
+  expect shown(line, :min) == "1/a 0 5/b 2/b 2"
+}
+
 test "an earlier value leaves room for what --set holds in the marked alternative" {
   line = `n in 1..9; 2 times { either { "b" } or { "a", x in n..9 }! }`
   expect shown(line, :max, pins: [Pin { slot: 1, value: 2 }]) == "2/b/a 2"

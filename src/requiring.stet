@@ -23,10 +23,11 @@ fn Generator.due_block(edit self, index: Size, block: Block, outer_plan: Plan, o
   budgets = @budgets_beside(kept, plan, spans, count)
 
   // If it needs less of some total than the other rounds, the last may be unable to be like them.
-  is_dearer = budgets.all(budget => kept[budget.total] >= budget.reserve)
+  is_dearer = count > 1 and budgets.all(budget => kept[budget.total] >= budget.reserve)
   for rounds in reverse 1..=@out.room_for(count, 1) {
+    is_free = @has_required and is_dearer
     for budget in budgets {
-      share = if @has_required and is_dearer {
+      share = if is_free {
         @allot(budget, rounds)
       } else {
         @allot_keeping(budget, rounds, kept[budget.total])
@@ -35,7 +36,7 @@ fn Generator.due_block(edit self, index: Size, block: Block, outer_plan: Plan, o
       spans[budget_slot(@layout, budget.total)] = span.point(share)
     }
 
-    if rounds > 1 or @has_required {
+    if rounds > 1 or is_free {
       @round(block.items, plan, spans)
     } else {
       @forget_tactics()
@@ -53,7 +54,14 @@ fn Generator.budgets_beside(
   spans: [Span],
   count: i128,
 ) -> List<Budget> {
-  if count == 1 { return @budgets(plan, spans, 1) }
+  if count == 1 {
+    return plan.totals.map(total => Budget {
+      total,
+      ceiling: @spent[total] + spans[budget_slot(@layout, total)].low,
+      reserve: 0,
+      final_ceiling: @ceilings[total],
+    })
+  }
 
   var rest = copy spans
   for total in plan.totals {
@@ -81,7 +89,8 @@ fn Generator.allot_keeping(edit self, budget: Budget, rounds: i128, kept: i128) 
 
 // Returns how much more of each total the due round needs than its alternative's price.
 fn DueQuery.extra(self, prices: [Price?]) -> List<i128> {
-  price = prices[@at] else panic("earlier values leave room for the required alternative")
+  // Under several sums, it can lack a price if it only fits with rounds that aren't all alike.
+  price = prices[@at] else fail NoTestFits {}
   List.filled_by(@kept.size, total => @kept[total] - price.least[total])
 }
 
