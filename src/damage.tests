@@ -12,13 +12,17 @@ const line =
 const choices = `t in 1..3; t cases { q in 1..4; q times { either { "+", k in 1..q, a[k] in 1..9 } `
   + `or { "-"; either { "x", k in 0..2 } or { "y" } } or { "?" } } }; sum k*q <= 9`
 
+const marked =
+  `t in 1..3; t cases { n, q in 0..4; q times { either { "?" } or { "-"; either { "y" } `
+    + `or { "x", k in n..2 } at least once } } }; sum k+n <= 9`
+
 fn with_character(whole: Str, at: Size, character: Str) -> Text {
   "{whole[..at]}{character}{whole[at + 1..]}"
 }
 
 test "a damaged line is rejected or works, and never crashes" {
   character = each("", " ", "0", "9", "-", "n", "^", "\{", ";", "\"", "é")
-  whole = each(line, choices)
+  whole = each(line, choices, marked)
   for at in 0..whole.size {
     found = parse.parse(with_character(whole, at, character)) catch e {
       expect with_character(whole, at, character).is_boundary(e.offset)

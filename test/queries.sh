@@ -23,3 +23,18 @@ done
 
 "$PROGRAM" gen "$line" --kind large --only 2 > typed
 expect_equal "$(count_types typed)" '0 20000 0' 'the tens of each type for --only 2'
+
+# A question that has to be asked holds n down, and the sum is still used up.
+updates='either { "1", l in 1..n, r in l..n }'
+line="n, q in 1..2e5; q times { $updates or { \"2\", x in n..1e5 } at least once }; sum r-l+1 <= 1e7"
+for kind in large max; do
+  "$PROGRAM" gen "$line" --kind "$kind" > asked
+  "$PROGRAM" check "$line" asked > verdicts
+  expect_equal "$(head -1 asked)" '100000 200000' "the sizes for $kind, with a mark"
+  expect_equal "$(awk 'NR > 1 && $1 == 1 { sum += $3 - $2 + 1 } END { print sum }' asked)" 10000000 \
+    "the sum for $kind, with a mark"
+done
+
+awk 'BEGIN { print 9, 200000; for (i = 0; i < 200000; i++) print 1, 2, 3 }' > updates
+expect_equal "$("$PROGRAM" check "$line" updates)" \
+  'updates:200002:1: form "2" has to appear at least once, but never does' 'the verdict on updates'
