@@ -9,6 +9,7 @@ pub spec fn is_separator(byte: u8) -> Bool { byte is ' ' | '\t' | '\r' | '\n' }
 // Every value but a line's first has one space before it.
 pub spec fn next_token(file: [u8], cursor: Cursor) -> ([u8], Cursor)? {
   claim if result is some((_, after)) { after.at >= cursor.at }
+  claim if result is some((token, _)) { file.contains(token) }
 
   if cursor.is_line_started and file.get(cursor.at) != ' ' { return none }
   start = cursor.at + Int(cursor.is_line_started)
@@ -16,6 +17,7 @@ pub spec fn next_token(file: [u8], cursor: Cursor) -> ([u8], Cursor)? {
 
   rest = file[start..]
   size = rest.find_where(byte => is_separator(byte)) else rest.size
+  prove appears_at(file, rest[..size], start)
   (rest[..size], Cursor { at: start + size, is_line_started: true })
 }
 

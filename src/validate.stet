@@ -48,6 +48,9 @@ spec fn Checker.follows(self, before: Checker, has_passed: Bool, expected: Progr
 pub fn first_violation(layout: Layout, file: [u8]) -> Violation? {
   claim (result is none) == is_valid(layout, file)
 
+  // A file that doesn't even have the tag that's marked `at least once` is never called valid.
+  claim if result is none and layout.required is some(marked) { file.contains(marked.tag.bytes) }
+
   values = List.filled(layout.variables.size, i128(0))
   tallies = layout.totals.map(total => Tally(total.limit))
   var checker = Checker { layout, input: Reader(file), values, tallies }

@@ -37,8 +37,15 @@ pub spec fn moves_on(start: Progress, end: Progress?) -> Bool {
   if end is some(reached) { reached.cursor.at > start.cursor.at or reached == start }
 }
 
+// Says that the required alternative only comes to count as taken if its tag is in the file.
+pub spec fn is_earned(layout: Layout, file: [u8], start: Progress, end: Progress?) -> Bool {
+  if end is some(reached) and reached.has_required and not start.has_required {
+    layout.required is some(marked) and file.contains(marked.tag.bytes)
+  }
+}
+
 pub spec fn after_items(layout: Layout, file: [u8], items: [Item], start: Progress) -> Progress? {
-  claim moves_on(start, result)
+  claim moves_on(start, result) and is_earned(layout, file, start, result)
 
   item = items.first() else return start
   next = try match item {
@@ -52,7 +59,7 @@ pub spec fn after_items(layout: Layout, file: [u8], items: [Item], start: Progre
 }
 
 pub spec fn after_block(layout: Layout, file: [u8], block: Block, start: Progress) -> Progress? {
-  claim moves_on(start, result)
+  claim moves_on(start, result) and is_earned(layout, file, start, result)
 
   count = block.count.meaning(start.values)
   if count < 0 { none } else { after_rounds(layout, file, block, count, start) }
@@ -65,7 +72,7 @@ pub spec fn after_rounds(
   count: Int,
   start: Progress,
 ) -> Progress? {
-  claim moves_on(start, result)
+  claim moves_on(start, result) and is_earned(layout, file, start, result)
 
   if count <= 0 { return start }
   after_rounds(layout, file, block, count - 1, try after_items(layout, file, block.items, start))
@@ -73,7 +80,7 @@ pub spec fn after_rounds(
 
 // The next word has to be one of the tags, and the rest is read as that alternative says.
 pub spec fn after_choice(layout: Layout, file: [u8], choice: Choice, start: Progress) -> Progress? {
-  claim moves_on(start, result)
+  claim moves_on(start, result) and is_earned(layout, file, start, result)
 
   (word, cursor) = try next_token(file, start.cursor)
   at = try choice.alternatives.find_where(alternative => alternative.tag.bytes == word)
@@ -84,7 +91,9 @@ pub spec fn after_choice(layout: Layout, file: [u8], choice: Choice, start: Prog
 }
 
 pub spec fn after_row(layout: Layout, file: [u8], fields: [Field], start: Progress) -> Progress? {
-  claim if result is some(end) { end.cursor.at > start.cursor.at }
+  claim if result is some(end) {
+    end.cursor.at > start.cursor.at and end.has_required == start.has_required
+  }
 
   field = fields.first() else return Progress { ..start, cursor: try next_line(file, start.cursor) }
   after_row(layout, file, fields[1..], try after_field(layout, file, field, start))
