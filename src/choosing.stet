@@ -106,7 +106,7 @@ fn Generator.queries(
     // chance.
     is_put_off = owed == at
       and not @layout.requires(choice, choice.alternatives[at])
-      and roster.has_room_for_two(at, left)
+      and roster.has_room_for_two(at, left, extra)
     is_due = owed == at and not is_put_off
     var most = roster.book(at, left, edit @choice_rng, is_put_off) else continue
     if is_due {

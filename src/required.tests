@@ -73,6 +73,15 @@ test "a sum keeps room for the marked alternative, once" {
   ) == "y 3/z/c 50"
 }
 
+test "a block doesn't lack the marked type because its room is kept for a later one" {
+  queries = `2 times { either { "a" } or { "b", k in 5..8-n }! }`
+  expect shown("n in 1..9; 2 cases \{ {queries} }; sum k <= 5", :max) == "3/a/b 5/a/a"
+  expect shown(
+    "n in 1..9; 3 cases \{ either \{ \"x\"; {queries} } or \{ \"y\" } }; sum k <= 5",
+    :max,
+  ) == "3/x/a/b 5/y/x/a/a"
+}
+
 test "the large kinds still use up a sum, if the last case has to be small" {
   line = `t in 1..4; t cases { n in 1..9; either { "b" } or { "a", x in n..2 }! }; sum n <= 18`
   expect shown(line, :max) == "3/9/b/8/b/1/a 2"

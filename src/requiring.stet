@@ -24,19 +24,24 @@ fn Generator.due_block(edit self, index: Size, block: Block, outer_plan: Plan, o
 
   // If it needs less of some total than the other rounds, the last may be unable to be like them.
   is_dearer = count > 1 and budgets.all(budget => kept[budget.total] >= budget.reserve)
+  needs_extra = budgets.any(budget => kept[budget.total] > budget.reserve)
   for rounds in reverse 1..=@out.room_for(count, 1) {
-    is_free = @has_required and is_dearer
-    for budget in budgets {
-      share = if is_free {
-        @allot(budget, rounds)
-      } else {
-        @allot_keeping(budget, rounds, kept[budget.total])
+    // A round that takes the required alternative needn't keep room for it, so that's tried first.
+    if is_dearer and (@has_required or needs_extra and rounds > 1) {
+      for budget in budgets {
+        spans[budget_slot(@layout, budget.total)] = span.point(@allot(budget, rounds))
       }
 
+      @try_round(block.items, plan, spans)
+      if @has_required { continue }
+    }
+
+    for budget in budgets {
+      share = @allot_keeping(budget, rounds, kept[budget.total])
       spans[budget_slot(@layout, budget.total)] = span.point(share)
     }
 
-    if rounds > 1 or is_free {
+    if rounds > 1 {
       @round(block.items, plan, spans)
     } else {
       @forget_tactics()
@@ -44,6 +49,18 @@ fn Generator.due_block(edit self, index: Size, block: Block, outer_plan: Plan, o
       @forget_tactics()
     }
   }
+}
+
+// Generates a round, and takes it back if the required alternative is still missing.
+fn Generator.try_round(edit self, items: [Item], plan: Plan, spans: [Span]) {
+  (size, spent, turns, paces) = (@out.bytes.size, copy @spent, copy @turns, copy @paces)
+  @round(items, plan, spans)
+  if @has_required { return }
+
+  @out.rewind(size)
+  @spent = spent
+  @turns = turns
+  @paces = paces
 }
 
 // Returns a block's budgets, with reserves that its other rounds can afford beside what's `kept`.

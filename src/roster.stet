@@ -125,9 +125,10 @@ pub fn Roster.book(
   most
 }
 
-// Returns true if an alternative that's owed a round can have the next one, and another after it.
-pub fn Roster.has_room_for_two(self, at: Size, left: [i128]) -> Bool {
-  var after = copy left
+// Returns true if an alternative that's owed a round can have the next one, even at an `extra`
+// cost, and another after it.
+pub fn Roster.has_room_for_two(self, at: Size, left: [i128], extra: [i128]) -> Bool {
+  var after = List.filled_by(left.size, total => left[total] - max(extra[total], 0))
   @pay(at, 1, edit after)
   @filled(@rounds - 1, @is_owed, after, @prices[at].most) is not none
 }
