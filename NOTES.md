@@ -31,7 +31,7 @@
 - An array of length 0 takes no room on its line, which is empty if nothing else is on it. An empty string keeps the spaces around it.
 - A file is invalid if it makes a length or a count negative, or gives a tree no vertices.
 - A range that can never hold a number is rejected, even in a block that may be repeated 0 times.
-- The generator only picks a count of rounds that would also work if they were all alike, or, in a block that holds only a choice, if they were split among alternatives that each add to just one sum. So with two sums that pull against each other, it can report that it found no test though one exists.
+- The generator only picks a count of rounds that would also work if they were all alike, or, in a block that holds only a choice, if they were split among alternatives that each add to just one sum. A round that's kept for the marked alternative may differ. So with two sums that pull against each other, it can report that it found no test though one exists.
 - A size wins over a sum when one test can't reach both, so `n, m in 1..10; sum n*m <= 25` gets 10 and 2, and not 5 and 5.
 - Under several sums, `large`, `edge` and `max` stop at the first limit that they reach, with as few cases as reach it. If a limit is out of reach, they have as few as come closest.
 - Where two lengths or counts compete, the one whose values have all been read first goes to its extreme first. One in a block that's repeated 0 times counts as 0.
@@ -44,6 +44,9 @@
 - In `large` and `edge`, the first query of each type in a block is as large as it can be. Later ones leave room for an even mix if the sums still have that room. `max` only leaves room for one of each type, so a type can run out early.
 - In the kinds that share a sum evenly, an alternative that needs more than its share gets it while the sum has room. `many` may give the last few queries more, to use the sum up.
 - Where a sum's term is in an alternative, `large`, `edge` and `max` add test cases until the mix reaches the limit. Test cases inside another block or a choice aren't added to, and can fall short.
+- Where a test would lack the marked alternative, each block around it keeps its last round for it, and room in the sums for that round. So with `t cases { n in 1..9; … }`, only the last case's n has to fit it. The room is freed once an earlier round takes it. A block that holds only a choice keeps a round anywhere, as it does for each type.
+- A line whose marked alternative can never be taken is accepted, and no file is valid for it.
+- If more than one choice has the marked tag, the paragraph counts the choices as they begin: Form "1" from the 3rd list of forms above appears at least once in the whole input.
 - The paragraph calls an alternative a form. If any form of a choice has several lines, each is closed by a sentence such as: That ends form "1".
 - If nested blocks with the same wording end together, the paragraph names each: "After the 2 groups of lines, and the 2 groups of lines around that".
 - A reader that stops early, as `head` does, doesn't change the exit code.

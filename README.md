@@ -46,18 +46,21 @@ A semicolon starts a new line of the file, and a comma continues the same one.
 | `q times { l in 1..n, r in l..n }` | lines that repeat, such as queries or the rows of a grid |
 | `t cases { … }` | test cases |
 | `either { "1", x in 1..n } or { "pop" }` | a choice, such as a query of several types |
+| `… or { "pop" } at least once` | an alternative that has to be taken somewhere in the file |
 | `sum n <= 2e5` | a limit on a total across the whole file, such as `n`, `n*m` or `\|s\|`. It goes after the closing brace |
 
 An alphabet is read from left to right, and a character, a dash and a character make a range. A range's ends have to be both digits, both small letters or both capitals, with the lesser first, unless it's `!-~`, which is every printable character. A line with any other range is rejected, so write `"+?-"` and not `"+-?"`. A dash that's in no range stands for itself.
 
 A choice goes wherever a block can, and has two or more alternatives. Each begins with its own tag in quotes: printable characters without spaces, taken literally. After the tag, a comma continues its line and a semicolon starts another, with anything that a block can hold, choices included. Only a sum can mention an alternative's values outside it. The alternatives of one choice may reuse a name, each with its own range. A sum counts every alternative that has all of the names that it uses from the choice, and is rejected if none has.
 
+`at least once` can follow one alternative in a line, of any choice. That alternative needn't be in every test case, and the same tag in another choice doesn't count.
+
 Any bound, length or count can use `+ - * / ^`, `min(a, b)`, `max(a, b)`, parentheses and earlier values. `/` rounds down. A line is rejected if a bound mentions a value that hasn't been read yet, or one from a block or an alternative that has ended.
 
 Arithmetic is exact up to 10^36. A line is also rejected if a bound might pass that, divide by less than 1, or have a negative number beside `^`. That's judged from each variable's widest range, so write `n/max(r-l, 1)` even where r is always above l.
 
 ## Commands
-**`shorthand check LINE [FILE...]`** prints `ok` or the first mistake for each file, or for standard input. It's as strict as a judge: one space between values, a line feed after every line, nothing extra, and no `+1`, `01` or `-0`. At a choice, the line's first word has to be exactly one of the tags.
+**`shorthand check LINE [FILE...]`** prints `ok` or the first mistake for each file, or for standard input. It's as strict as a judge: one space between values, a line feed after every line, nothing extra, and no `+1`, `01` or `-0`. At a choice, the line's first word has to be exactly one of the tags. An alternative that has to appear and never does is reported last, on the line after the file's end.
 
 **`shorthand gen LINE`** prints one test. The same `--seed` (1 by default) gives the same test.
 
@@ -84,13 +87,16 @@ At a choice, an alternative is passed over if it doesn't fit the values so far, 
 - `--set` holds a name in every alternative that has it.
 - `--only TAG`, which can be repeated, restricts each choice that has a named tag to the named ones, and earlier values leave room for that. Write `--only=-x` for a longer tag that begins with a dash.
 
+Every test takes the alternative that's marked `at least once`. If the line's test without the mark already does, you get that same test. Otherwise earlier values, counts and sums leave room for it, even if a value has to leave its extreme, and it's taken out of turn if it hasn't come by its last chance. Only one case has to allow for it. If `--only`, `--set` or the limits rule it out, there's no test, and the exit code is 2.
+
 **`shorthand words LINE`** prints the paragraph. `--latex` writes its formulas and tags in LaTeX.
 
 The exit code is 0 for success, 1 if a test is invalid, and 2 for anything else, such as a mistake in the line or a file that can't be read.
 
 ## What's proved, checked and tested
 Proved:
-- The checker calls a file valid exactly when it keeps every limit of the parsed line. That covers spacing and spelling, each range with its arithmetic, lengths and counts, alphabets, sorted and distinct arrays, weights, tags and what follows each, and each sum over the whole file. It covers graphs too: no loop or repeated edge, connected where asked, and a tree is connected with n - 1 edges. src/validity.stet is the definition. The proof starts after the parser and stops at the verdict, so that the parser reads your line as you meant it, which alternatives a sum counts, the mistake that's reported and the exit code are only tested.
+- The checker calls a file valid exactly when it keeps every limit of the parsed line. That covers spacing and spelling, each range with its arithmetic, lengths and counts, alphabets, sorted and distinct arrays, weights, tags and what follows each, each sum over the whole file, and that the alternative marked `at least once` is taken. It covers graphs too: no loop or repeated edge, connected where asked, and a tree is connected with n - 1 edges. src/validity.stet is the definition. The proof starts after the parser and stops at the verdict, so that the parser reads your line as you meant it, which alternatives a sum counts, the mistake that's reported and the exit code are only tested.
+- A file that doesn't have the marked alternative's tag anywhere is never called valid.
 - In a line that's accepted, every bound, length, count and weight mentions only values that were read before it, and none from a block or an alternative that has ended. A sum's term mentions only values that are all known when its last one is read. src/scoping.stet is the definition. That good lines are accepted is only tested.
 - The parser never reads a choice with two tags that are the same.
 - An alphabet never lets in a punctuation mark that isn't written in it, unless it has `!-~`. Which ranges are refused is only tested, on every pair of ends.
@@ -103,11 +109,12 @@ Checked on every run: `gen` runs each test through the same validator as `check`
 Checked by the compiler: the generator can't read the clock, a file or the system's random numbers. That a seed's test stays the same is tested by examples.
 
 Only tested: everything else. Most of it is tried on 800 to 2,000 random lines with small numbers. They have several values on a row, weights, every operator, bounds and sums of several values, and held values as `--set` gives.
-- The parser and the checker together are compared with a separate plain model, on generated and damaged files, with choices and without.
+- The parser and the checker together are compared with a separate plain model, on generated and damaged files, with choices and without, and on marked lines with tests that take the marked alternative and tests that don't.
 - The generator is compared with a brute force, on lines with no choice and at most one sum. On those it finds a test whenever one exists. Without a sum, `min` and `max` take every length and count to its true extreme, then every single number as far as that allows, and reach the bound of every array, string and weight.
 - With a sum, the brute force confirms the count of cases: as few as reach the limit, or the most for `many`. The four large kinds reach the limit, or come as close as any file can, unless the term can be negative, the totals skip values, or a size competes with the sum. Those lines, several sums, and sharing a limit evenly have only examples.
 - On lines with choices and at most one sum, the brute force confirms that a test is found whenever one exists, with `--only` and without. For a block that holds only a choice, it confirms that every type is there if there's room, that `min` and `max` take turns, and that the large kinds use up the sum, with the exceptions above, and unless choices are nested. Room for every type under several sums is compared with a brute force on the alternatives' costs alone. The even mix, the count of cases, and the lengths inside alternatives have only examples.
+- On such lines with `at least once`, it confirms that a test is found whenever one exists, and the same things about a block whose own choice has the mark. How far the sizes, the count of cases and the sums go around other marks has only examples.
 - On ranges up to 10^9 that are tied by sums and differences, every kind finds a test where one is known to exist, and `max` is compared with a shortest-path model.
 - On 64 random lines with a sum and ranges up to 10^9, `large` and `many` spread a free value over its whole range and `edge` puts it at both ends, with the sizes, the count of cases and the sum still exact.
-- The paragraph, plain and in LaTeX, is read back and compared with the model, so that each limit is on the right name, on the right side and in the right block or alternative, and each sum counts the right alternatives.
+- The paragraph, plain and in LaTeX, is read back and compared with the model, so that each limit is on the right name, on the right side and in the right block or alternative, each sum counts the right alternatives, and the right form has to appear.
 - Scripts run contest-sized tests through the built program.
