@@ -42,6 +42,7 @@
 - An earlier value doesn't leave its own extreme so that an alternative fits, unless that's marked `at least once`. So `max` on `n in 1..9; 2 times { either { "a", a[n] distinct in 1..3 } or { "b" } }` makes n 9 and has no "a". With the mark on "a", n is 3.
 - An earlier value does move to take a length to its extreme, or to use up a sum, in an alternative that fits it anyway. That holds even if `min` or `max` has too few rounds to reach that alternative.
 - In `large` and `edge`, the first query of each type in a block is as large as it can be. Later ones leave room for an even mix if the sums still have that room. `max` only leaves room for one of each type, so a type can run out early.
+- In a short block of queries whose types have narrow ranges, a large kind can end just below a sum's limit on some seeds.
 - In the kinds that share a sum evenly, an alternative that needs more than its share gets it while the sum has room. `many` may give the last few queries more, to use the sum up.
 - Where a sum's term is in an alternative, `large`, `edge` and `max` add test cases until the mix reaches the limit. Test cases inside another block or a choice aren't added to, and can fall short.
 - Where a test would lack the marked alternative, each block around it keeps its last round for it, and room in the sums for that round. So with `t cases { n in 1..9; … }`, only the last case's n has to fit it. The room is freed once an earlier round takes it. A block that holds only a choice keeps a round anywhere, as it does for each type.
