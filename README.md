@@ -95,16 +95,24 @@ The exit code is 0 for success, 1 if a test is invalid, and 2 for anything else,
 
 ## What's proved, checked and tested
 Proved:
-- The checker calls a file valid exactly when it keeps every limit of the parsed line. That covers spacing and spelling, each range with its arithmetic, lengths and counts, alphabets, sorted and distinct arrays, weights, tags and what follows each, each sum over the whole file, and that the alternative marked `at least once` is taken. It covers graphs too: no loop or repeated edge, connected where asked, and a tree is connected with n - 1 edges. src/validity.stet is the definition. The proof starts after the parser and stops at the verdict, so that the parser reads your line as you meant it, which alternatives a sum counts, the mistake that's reported and the exit code are only tested.
-- A file that doesn't have the marked alternative's tag anywhere is never called valid.
-- In a line that's accepted, every bound, length, count and weight mentions only values that were read before it, and none from a block or an alternative that has ended. A sum's term mentions only values that are all known when its last one is read. src/scoping.stet is the definition. That good lines are accepted is only tested.
-- The parser never reads a choice with two tags that are the same.
-- An alphabet never lets in a punctuation mark that isn't written in it, unless it has `!-~`. Which ranges are refused is only tested, on every pair of ends.
-- The share of a sum that a generated case is given leaves the amount reserved for each later case. Working out that amount is only tested.
+- The checker calls a file valid exactly when it keeps every limit of the line. src/validity.stet is the definition, which covers:
+  - spacing, and how numbers are written
+  - ranges with their arithmetic, lengths, counts and alphabets
+  - sorted and distinct arrays
+  - graphs: weights, no loop or repeated edge, connected where asked, and n - 1 edges in a tree
+  - tags, and what follows each
+  - each sum, over the whole file
+  - that the alternative marked `at least once` is taken somewhere in the file
+- In a line that's accepted, every bound, length, count and weight mentions only values that were read before it, and none from a block or an alternative that has ended. A sum mentions only values that are known at the same time. src/scoping.stet is the definition.
+- In a line that's accepted, no choice has the same tag twice.
+- An alphabet never lets in a punctuation mark that isn't written in it, unless it has `!-~`. The proof counts a range's dash as written, so it doesn't show that `"a-z"` keeps out a dash.
 
-These proofs are about runs that finish. That nothing crashes or hangs is only tested.
+The proofs are about the line as the parser read it, and about runs that finish. So these are only tested:
+- That the parser accepts good lines, and reads them as you meant. That includes which characters an alphabet has, which of its ranges are refused, which alternatives a sum counts, and which one has the mark.
+- Which mistake `check` reports, what it prints, and its exit code.
+- That nothing crashes or hangs.
 
-Checked on every run: `gen` runs each test through the same validator as `check` before it prints anything, and crashes sooner than print an invalid one. That it can't skip this check is proved.
+Checked on every run: `gen` runs each test through the same validator as `check` before it prints anything, and crashes sooner than print an invalid one. That it can't skip this check is proved. That it finds a test, and reaches your limits, is only tested. So is how it shares a sum among cases, apart from one proved formula, which leaves later cases the amount that was set aside for them.
 
 Checked by the compiler: the generator can't read the clock, a file or the system's random numbers. That a seed's test stays the same is tested by examples.
 
