@@ -50,3 +50,50 @@ These follow README.md or NOTES.md, or nearly, but could hurt a setter. I saw ea
 - **A sum that ends just short.** `n in 3..3; 8 times { either { "a", k in n..n+1 } or { "b" } or { "c", k in 2..n+1 } }; sum k <= 19` with `-k large -s 28` still totals 18.
 - **An empty range is accepted if its ends are variables.** `words 'n in 1..5, x in n+1..n'` prints a paragraph and exits with 0, and no file is valid for it. NOTES.md says that a range that can never hold a number is rejected, which is only judged from each variable's widest range.
 - **`--only` with the mark** exits with 2 if it leaves the marked alternative out, so a test of only updates needs the unmarked line. This is the open question in NOTES.md.
+
+## 2027-01-07, second review, of 8ffa38d
+I found three more bugs: two in `gen`, and a small one in which mistake `check` reports. I found no wrong verdict, no invalid generated test and no panic. The code hasn't changed since the review above.
+
+What I tried, on the built program:
+- About 100 contest-sized lines, looking at which values come out, and not only at validity. They had counts that start at 0, lengths that fall as a value rises, signed values under a sum, nested cases, and marks that only one case can afford.
+- 5,673 small random lines with cases, choices, marks and up to two sums, in all seven kinds, against a brute force of my own. I compared whether a test exists, and the count of cases in `min` and `many`. Seven lines differed, all with two sums, which is the gap that NOTES.md names.
+- The same lines without their marks, against a build from before the ticket (04d0dfb). Every answer was the same, and two large lines were no slower. A mark never changed a test that already had its form.
+- `check` on 500,000 distinct values chosen to collide in a hash table, bad orders for a union-find, 10^18 vertices or empty rounds, a 5 MB number, NUL, UTF-16, empty strings, and the dash that the alphabet's proof leaves out.
+- `words` and the parser on about 40 odd lines. Extreme seeds, tags that look like options, `--set` on a string's length, and the edge of `--max-mb`.
+
+### Bugs, worst first
+**1. Under a sum, `max`, `large` and `edge` never let a length reach its limit if it falls as a value rises.**
+
+    shorthand gen 'n, q in 1..1e5; q times { l in 1..n; a[n-l+1] in 1..9 }; sum n-l+1 <= 1e6' -k max
+
+- Right: the first queries have l = 1 and 100,000 numbers. `check` accepts a file with nine of those, the same n and q, and the same sum. The same line written with `a[k]` and `sum k` begins with such queries. Rule 6 says that the largest tests really reach the limits, and README.md says that a size can be a formula, for which `max` makes l 1.
+- Seen: all 100,000 queries have l = 99991 and 10 numbers, in all three kinds, on seeds 1, 2 and 3, with no warning. Those are the sizes of `many`, so a solution that's quadratic in one query's length passes.
+- The smallest case: `2 times { l in 1..5; a[6-l] in 1..9 }; sum 6-l <= 6` gets lengths 3 and 3, where `a[k]` and `sum k` get 5 and 1.
+- It also hits a signed value. For `n in 1..1e5; n times { x in -1e4..1e4 }; sum x*x <= 1e9`, every x is 100 in those three kinds. With `x in 0..1e4`, the first ones are 10000.
+
+**2. `random`, the default kind, can hold a count at its greatest if its range starts at 0.**
+
+    shorthand gen 't in 1..1e4; t cases { q in 0..2e5; q times { s[1..1e5] of "a-z" } }; sum |s| <= 2e5' -s 2
+
+- Right: counts and lengths that vary, since README.md gives "any" for both. With `q in 1..2e5`, the same seed has 220 different counts, and strings of up to 188 letters.
+- Seen: every q is 195 or 196, and all 200,000 strings have one letter. Seed 3 also has only one-letter strings, and seed 1 has just three that are longer.
+- It needs no sum. For `t in 1..1e4; t cases { n in 1..100, k in 0..2e5; a[k] distinct in 1..n }`, k equals n in 7,029 of 7,030 cases. With `k in 1..2e5`, that's so in 359.
+- Signed values bunch up too. For `q in 1..1e5; q times { x, y in -1e9..1e9 }; sum max(x,-x)+max(y,-y) <= 2e9`, all 70,293 points have y = 0, and x is ±28452 or ±28453.
+
+**3. Within an array or a graph, `check` can report a later mistake and not the first.** The verdict is right.
+
+    printf '5\n1 2\n2 3\n3 1\n4 4\n' | shorthand check 'n in 1..9; tree on n'
+
+- Right: line 4, where edge 3 closes a cycle. README.md promises the first mistake, and the only exceptions given are sums and `at least once`.
+- Seen: `stdin:5:1: edge 4 joins a vertex to itself`.
+- Likewise, for `a[n] distinct in 1..9`, `1 1 30` is reported at the 30. For `a[n] sorted distinct in 1..9`, `1 1 3 2` is reported at the 2.
+
+One more slow line, to try with the first review's bug 1: `q in 1..1e5; q times { x1, y1, x2, y2 in 1..1e6 }; sum max(x1-x2,x2-x1)+max(y1-y2,y2-y1) <= 1e7` took 36 s in `edge`, 42 s in `large` and 67 s in `many`, for under 3 MB, with three runs at once.
+
+### For the owner to decide
+These follow README.md or NOTES.md, or nearly, but could hurt a setter. I saw each one.
+- **A sum that mixes a case's value with a query's doesn't mean what the paragraph seems to say.** For `t in 1..9; t cases { n, q in 0..9; q times { k in 1..9 } }; sum n+k <= 10`, it says "The sum of n + k over all test cases does not exceed 10". But n is added once for each query. So two cases with n = 9 and no queries are valid, and one with n = 4 and three queries of 1 is refused as 15. Only NOTES.md tells of this.
+- **The earlier size doesn't win if it's only a bound.** `t in 1..1e4; t cases { n in 1..2e5, m in 0..2e5; m times { u in 1..n, v in 1..n } }; sum n+m <= 2e5` has n = 1 in all four large kinds, so every edge is `1 1`. With queries on 1..n under `sum n*q <= 1e7`, `large` gets n = 50 and q = 200000, though README.md calls each factor a size and says that the earlier one wins.
+- **`--set` can silently remove what it was meant to test.** For `n, q in 1..1e5; q times { either { "1", x in 1..n } or { "2" } }` with `--set x=1e5`, only `max` has a query of type 1 on seed 1. The other kinds pick a smaller n, and exit with 0.
+- **`random` under a sum hardly ever has a large case.** For `t in 1..1e4; t cases { n in 1..2e5; a[n] in 1..9 }; sum n <= 2e5`, the greatest n in 200 seeds was 23,883, and a typical file's greatest was about 2,000.
+- **An array's element can have a variable's name in the paragraph.** `a_i in 1..3; a[a_i] in 1..a_i` is worded with "1 ≤ a_i ≤ a_i".
