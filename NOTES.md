@@ -1,7 +1,6 @@
 # Notes
 
 ## Open questions about the spec
-- What should `gen` do if `--only` leaves out the alternative that's marked `at least once`? The ticket doesn't say. No such test is valid, so it exits with 2, and doesn't slip one in.
 - The spec gives no notation, so README.md defines one. Beside the spec's counts, lists and trees, it has strings and graphs, which most problem sets need.
 - "A generated case" is taken to be a whole test file, which may hold many test cases.
 - The spec doesn't say how strict a check is. It's as strict as a judge's validator, down to each space and line ending.
