@@ -30,6 +30,22 @@ test "an array's index isn't one of the line's names" {
     .ends_with("an array a of 1 distinct integer in increasing order (1 ≤ a_\{ii} ≤ i).")
 }
 
+test "an array beside a value named i isn't written like a matrix's diagonal" {
+  expect plain(`n, q in 1..2e5; a[n] in 1..1e9; q times { i in 1..n, x in 1..1e9 }`)
+    == [
+      "The first line contains two integers n and q (1 ≤ n, q ≤ 2·10^5).",
+      "The next line contains an array a of n integers (1 ≤ a_j ≤ 10^9).",
+      "Each of the next q lines contains two integers i and x (1 ≤ i ≤ n; 1 ≤ x ≤ 10^9).",
+    ].join(" ")
+  expect paragraph(parse.parse("n in 1..9; a[n] in 1..9; b[n] in 0..n; i, j in 1..n"), :latex)
+    == [
+      `The first line contains an integer $n$ ($1 \le n \le 9$).`,
+      `The next line contains an array $a$ of $n$ integers ($1 \le a_k \le 9$).`,
+      `The next line contains an array $b$ of $n$ integers ($0 \le b_k \le n$).`,
+      `The next line contains two integers $i$ and $j$ ($1 \le i, j \le n$).`,
+    ].join(" ")
+}
+
 test "strings" {
   expect plain(`3 times { s[4] of ".#" }`)
     == `Each of the first 3 lines contains a string s of length 4 made of the characters "." and "#".`
