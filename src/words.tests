@@ -1,3 +1,4 @@
+import random
 import ./parse
 
 fn plain(line: Str) -> Text { paragraph(parse.parse(line), :plain) }
@@ -44,6 +45,27 @@ test "an array beside a value named i isn't written like a matrix's diagonal" {
       `The next line contains an array $b$ of $n$ integers ($0 \le b_k \le n$).`,
       `The next line contains two integers $i$ and $j$ ($1 \le i, j \le n$).`,
     ].join(" ")
+}
+
+test "an array's index is the first letter from i that names nothing, anywhere in the line" {
+  var rng = random.new(each(0..4))
+  letters = "ijklmnopqrstuvwxyz"
+  for free in 0..letters.size {
+    var items: List<Text> = ["a[2] in 1..9"]
+    for at, letter in letters.bytes {
+      if at == free or at > free and rng.below(2) == 0 { continue }
+      field = ["# in 1..9", "#[2] in 1..9", `#[1..2] of "01"`][rng.below(3)]
+      place = ["#", `2 cases { # }`, `either { "1" } or { "2"; 2 times { # } }`][rng.below(3)]
+      items.push(place.replace("#", field.replace("#", "{Char(letter)}")))
+    }
+
+    rng.shuffle(edit items)
+    line = items.join("; ")
+    for notation in Notation.all {
+      subscripts = paragraph(parse.parse(line), notation).split('_').map(rest => "{rest[..2]}")
+      expect (line, Set.of(subscripts[1..]).keys()) == (line, ["{Char(letters[free])} "])
+    }
+  }
 }
 
 test "strings" {
