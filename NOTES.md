@@ -47,6 +47,7 @@
 - Where a test would lack the marked alternative, each block around it keeps its last round for it, and room in the sums for that round. So with `t cases { n in 1..9; … }`, only the last case's n has to fit it. The room is freed once an earlier round takes it. A block that holds only a choice keeps a round anywhere, as it does for each type.
 - A line whose marked alternative can never be taken is accepted, and no file is valid for it.
 - If more than one choice has the marked tag, the paragraph counts the choices as they begin: Form "1" from the 3rd list of forms above appears at least once in the whole input.
+- If every letter from i to z is a name, an array's index is the first of i, ii, iii and so on that isn't a number's name.
 - The paragraph calls an alternative a form. If any form of a choice has several lines, each is closed by a sentence such as: That ends form "1".
 - If nested blocks with the same wording end together, the paragraph names each: "After the 2 groups of lines, and the 2 groups of lines around that".
 - A reader that stops early, as `head` does, doesn't change the exit code.

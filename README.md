@@ -89,7 +89,7 @@ At a choice, an alternative is passed over if it doesn't fit the values so far, 
 
 Every test takes the alternative that's marked `at least once`. If the line's test without the mark already does, you get that same test. Otherwise earlier values, counts and sums leave room for it, even if a value has to leave its extreme, and it's taken out of turn if it hasn't come by its last chance. Only one case has to allow for it. If `--only`, `--set` or the limits rule it out, there's no test, and the exit code is 2.
 
-**`shorthand words LINE`** prints the paragraph. `--latex` writes its formulas and tags in LaTeX.
+**`shorthand words LINE`** prints the paragraph. `--latex` writes its formulas and tags in LaTeX. An array's index is the first letter from i to z that isn't a name in the line.
 
 The exit code is 0 for success, 1 if a test is invalid, and 2 for anything else, such as a mistake in the line or a file that can't be read.
 

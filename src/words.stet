@@ -6,13 +6,40 @@ import ./layout {
   choices_in,
 }
 
-type Writer { layout: read Layout, notation: Notation }
+type Writer { layout: read Layout, notation: Notation, subscript: Text }
 
 pub fn paragraph(layout: Layout, notation: Notation) -> Text {
-  writer = Writer { layout, notation }
+  writer = Writer { layout, notation, subscript: subscript(layout) }
   var sentences = writer.items(layout.items, "") + layout.totals.map(total => writer.total(total))
   if layout.required is some(marked) { sentences.push(writer.requirement(marked)) }
   sentences.map(sentence => "{sentence[..1].upper_ascii()}{sentence[1..]}.").join(" ")
+}
+
+// Returns an index for the arrays that can't be mistaken for one of the line's own names.
+fn subscript(layout: Layout) -> Text {
+  numbers = layout.variables.map(variable => variable.name)
+  names = numbers + sequence_names(layout.items)
+  for letter in "ijklmnopqrstuvwxyz".chars {
+    if not names.has("{letter}") { return "{letter}" }
+  }
+
+  var index = "i"
+  while numbers.has(index) { index += "i" }
+  if index.size == 1 { index } else { "\{{index}}" }
+}
+
+// Returns the names of the arrays and the strings.
+fn sequence_names(items: [Item]) -> List<Text> {
+  items.flat_map(item => match item {
+    :row(fields) => fields.filter_map(field => match field {
+      :array(array) => array.name
+      :word(word) => word.name
+      :number(_) => none
+    })
+    :block(block) => sequence_names(block.items)
+    :choice(choice) => choice.alternatives.flat_map(each => sequence_names(each.items))
+    :graph(_) => []
+  })
 }
 
 // Returns sentences, without their capitals and periods. `opening` begins the first of them,
@@ -157,12 +184,8 @@ fn Writer.numbers(self, slots: [Size]) -> Text {
 }
 
 fn Writer.array(self, array: Array) -> Text {
-  // The index mustn't be mistaken for one of the line's own values.
-  var index = "i"
-  while @layout.variables.any(variable => variable.name == index) { index += "i" }
-
   name = @notation.symbol(array.name)
-  element = if index.size == 1 { "{name}_{index}" } else { "{name}_\{{index}}" }
+  element = "{name}_{@subscript}"
   contents = @counted(array.length, if array.is_distinct { "distinct integer" } else { "integer" })
   "an array {@fenced(name)} of {contents}{order(array.is_sorted, array.is_distinct)} ({@between(array.range, element)})"
 }

@@ -28,7 +28,12 @@ test "numbers on a line are listed together" {
 
 test "an array's index isn't one of the line's names" {
   expect plain("i in 1..9; a[1] sorted distinct in 1..i")
-    .ends_with("an array a of 1 distinct integer in increasing order (1 ≤ a_\{ii} ≤ i).")
+    .ends_with("an array a of 1 distinct integer in increasing order (1 ≤ a_j ≤ i).")
+
+  others = "j, k, l, m, n, o, p, q, r, s, t, u, v, w, x, y, z in 1..9"
+  expect plain("i, {others}; a[1] in 1..i").ends_with("(1 ≤ a_\{ii} ≤ i).")
+  expect plain("i, ii, {others}; a[1] in 1..i").ends_with("(1 ≤ a_\{iii} ≤ i).")
+  expect plain("{others}; i[1] in 1..9").ends_with("(1 ≤ i_i ≤ 9).")
 }
 
 test "an array beside a value named i isn't written like a matrix's diagonal" {
