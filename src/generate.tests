@@ -138,6 +138,16 @@ test "a factor of a sum's term isn't free, and nor is the width of a query's ran
   expect numbers(made(line, kind, seed))[1..].chunks(5).all(found => found[0] == 1_000_000_000)
 }
 
+test "a value is free if it only bounds a block's values, which set no length or sum" {
+  line = `t in 1..50; t cases { n in 1..1e9, k in 1..min(n,1000); k times { x in 1..n } }; `
+    + `sum k <= 1000`
+  cases = numbers(made(line, :many))[1..].chunks(22).map(found => (found[0], found[1]))
+  expect cases.all(((_, k)) => k == 20) and Set.of(cases).size == 50
+
+  starts = List.filled_by(5, seed => numbers(made(line, :large, seed)).first_items(3).map(n => n))
+  expect starts.all(start => start[0] == 1 and start[2] == 1000) and Set.of(starts).size == 5
+}
+
 test "max keeps every query at the end of its range" {
   line = `q in 1..3; q times { l in 1..1e9, r in l..min(l+5,1e9) }; sum r-l+1 <= 9`
   expect made(line, :max)
