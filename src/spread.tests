@@ -3,7 +3,7 @@
 import random { Rng }
 import ./generate { Request }
 import ./kind { Kind }
-import ./model { Bound, Model, Part, Sum }
+import ./model { Bound, Entry, Form, Model, Part, Sum }
 import ./parse
 
 const top = 1_000_000_000
@@ -81,27 +81,56 @@ fn Invented.generated(self, kind: Kind, seed: Int) -> (List<Int>, List<Int>) {
   (sizes + judge.totals, free)
 }
 
+fn Invented.expect_spread(self) {
+  for kind in [Kind.large, :many, :edge] {
+    about = (@model.line(), kind)
+    var values = List<Int>(), seed = 0
+    while values.size < 60 {
+      seed += 1
+      (sizes, free) = @generated(kind, seed)
+      expect (about, sizes) == (about, @sizes(kind))
+      values.extend(free)
+    }
+
+    if kind == :edge {
+      (low, high) = (values.count(x => x <= margin), values.count(x => x > top - margin))
+      expect (about, low > 0, high > 0, low + high) == (about, true, true, values.size)
+    } else {
+      quarters = Set.of(values.map(x => (x - 1) * 4 / top))
+      expect (about, quarters.size, Set.of(values).size) == (about, 4, values.size)
+    }
+  }
+}
+
 test "a free value is spread over its range, at no cost to the sizes or the sum" {
   var rng = random.new(each(0..8))
-  for _ in 0..8 {
-    line = invented(edit rng)
-    for kind in [Kind.large, :many, :edge] {
-      about = (line.model.line(), kind)
-      var values = List<Int>(), seed = 0
-      while values.size < 60 {
-        seed += 1
-        (sizes, free) = line.generated(kind, seed)
-        expect (about, sizes) == (about, line.sizes(kind))
-        values.extend(free)
-      }
+  for _ in 0..8 { invented(edit rng).expect_spread() }
+}
 
-      if kind == :edge {
-        (low, high) = (values.count(x => x <= margin), values.count(x => x > top - margin))
-        expect (about, low > 0, high > 0, low + high) == (about, true, true, values.size)
-      } else {
-        quarters = Set.of(values.map(x => (x - 1) * 4 / top))
-        expect (about, quarters.size, Set.of(values).size) == (about, 4, values.size)
-      }
-    }
+// Returns a block of values whose ranges depend on x, and which no length or sum depends on.
+fn bystanders(edit rng: Rng) -> Part {
+  (x, u, one, n) = (Bound.named("x"), Bound.named("u"), Bound.fixed(1), Bound.named("n"))
+  ranges = [(one, x), (x, n), (Bound.joined("-", one, x), x)]
+  (low, high) = ranges[rng.below(ranges.size)]
+  var entries: List<Entry> = [:scalar("u", low, high)]
+  if rng.below(2) == 0 { entries.push(:scalar("v", u, high)) }
+  if rng.below(2) == 0 { entries.push(:list("b", :fixed(2), low, u, "")) }
+  row = Part.row(entries)
+  inner: Part = match rng.below(3) {
+    0 => row
+    1 => :repeated(:fixed(2), "times", [row])
+    else => :either([Form { tag: "1", parts: [row] }, Form { tag: "2", parts: [:row([])] }])
+  }
+
+  :repeated(:fixed(2), "times", [inner])
+}
+
+test "a value stays free beside any block that leads to no length or sum" {
+  var rng = random.new(each(8..12))
+  for _ in 0..4 {
+    var line = invented(edit rng)
+    :repeated(_, _, round) = edit line.model.parts[1] else panic("the rounds come second")
+    round.insert(rng.between(1, round.size), bystanders(edit rng))
+    line.expect_spread()
   }
 }
