@@ -144,8 +144,9 @@ test "a value is free if it only bounds a block's values, which set no length or
   cases = numbers(made(line, :many))[1..].chunks(22).map(found => (found[0], found[1]))
   expect cases.all(((_, k)) => k == 20) and Set.of(cases).size == 50
 
-  starts = List.filled_by(5, seed => numbers(made(line, :large, seed)).first_items(3).map(n => n))
-  expect starts.all(start => start[0] == 1 and start[2] == 1000) and Set.of(starts).size == 5
+  starts = List.filled_by(5, seed => numbers(made(line, :large, seed)))
+  expect starts.all(start => start[0] == 1 and start[2] == 1000)
+  expect Set.of(starts.map(start => start[1])).size == 5
 }
 
 test "max keeps every query at the end of its range" {

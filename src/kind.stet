@@ -20,9 +20,18 @@ pub fn Kind.takes_turns(self) -> Bool { self is :min | :max }
 
 // Returns the slots of the variables that may make a test larger, or a sum. The others are only
 // values.
-pub fn size_slots(layout: Layout) -> Set<Size> {
-  amounts = layout.totals.flat_map(total => total.terms.map(term => term.amount))
-  slots_that_raise(layout, sizes_in(layout.items) + amounts)
+pub fn size_slots(layout: Layout) -> Set<Size> { slots_that_raise(layout, sizes_and_terms(layout)) }
+
+// Returns whether a size or a sum mentions a variable, or mentions one whose bounds lead to it.
+pub fn leads_to_size(layout: Layout, slot: Size) -> Bool {
+  var slots = Set.of(sizes_and_terms(layout).flat_map(size => size.slots()))
+  for later, variable in reverse layout.variables {
+    if slots.has(later) {
+      slots.extend(variable.range.low.slots() + variable.range.high.slots())
+    }
+  }
+
+  slots.has(slot)
 }
 
 // Returns the slots of the variables that make a test larger, whatever they do to a sum.
@@ -50,6 +59,10 @@ fn slots_that_raise(layout: Layout, sizes: [Expression]) -> Set<Size> {
   }
 
   slots
+}
+
+fn sizes_and_terms(layout: Layout) -> List<Expression> {
+  sizes_in(layout.items) + layout.totals.flat_map(total => total.terms.map(term => term.amount))
 }
 
 fn sizes_in(items: [Item]) -> List<Expression> {

@@ -6,6 +6,7 @@
 // then those of the splits, and then one for each total, which holds the budget of the items being
 // planned. A line with `at least once` can have twins of all these after them.
 import ./expression { Expression, Range }
+import ./kind
 import ./layout { Block, Choice, Field, Graph, Item, Layout, Term, Total, choices_in }
 import ./linear
 import ./solver { Rule }
@@ -21,7 +22,8 @@ pub data Plan {
   rules: List<Rule> = [],
   charges: List<Charge> = [],
   lengths: List<Length> = [],
-  widths: List<Length> = [],  // These say how far apart each variable's bounds are.
+  // These say how far apart the bounds are, for each variable that leads to a size or a sum.
+  widths: List<Length> = [],
   blocks: Map<Size, Plan> = Map(),  // These are keyed by the block's position among the items.
   choices: Map<Size, List<Plan>> = Map(),  // So are these, which have one for each alternative.
   // And this, for a last round or an alternative that has to be taken.
@@ -311,7 +313,10 @@ fn Plan.add_variable(edit self, layout: Layout, slot: Size) {
   range = layout.variables[slot].range
   @rules.push(Rule { lesser: range.low, greater: :variable(slot) })
   @rules.push(Rule { lesser: :variable(slot), greater: range.high })
-  @widths.push(Length { amount: :binary(:subtract, range.high, range.low) })
+  if kind.leads_to_size(layout, slot) {
+    @widths.push(Length { amount: :binary(:subtract, range.high, range.low) })
+  }
+
   for index, total in layout.totals {
     if total.term_at(slot) is some(term) { @charges.push(Charge { total: index, term }) }
   }

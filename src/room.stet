@@ -47,8 +47,8 @@ pub fn Room.of(layout: Layout, plan: Plan, slot: Size, kind: Kind, aim: Aim) -> 
 }
 
 // Returns a room for all that a large test can gain by raising a variable: the lengths, then each
-// factor of a sum's term, and then the width of each range in a later block. Returns none if the
-// variable is plainly one of those itself.
+// factor of a sum's term, and then the width of each range in a later block that leads to one of
+// those. Returns none if the variable is plainly one of them itself.
 pub fn Room.of_gains(layout: Layout, plan: Plan, slot: Size, kind: Kind) -> Room? {
   var gains = open_in_order(plan.lengths, slot, kind), hints = List<Rule>()
   for charge in plan.charges_ahead(slot) {
