@@ -35,6 +35,28 @@ pub fn floor(formula: Expression, variables: [Variable]) -> i128? {
   form.constant
 }
 
+// Returns a formula with the same value in any test, in which each factor of a product is held up
+// to its floor. So spans show that (r-l+1)*k is at least k, while l and r are both still open.
+pub fn with_floors(formula: Expression, variables: [Variable]) -> Expression {
+  :binary(operator, left, right) = formula else return formula
+  if operator == :multiply {
+    :binary(operator, held_up(left, variables), held_up(right, variables))
+  } else {
+    :binary(operator, with_floors(left, variables), with_floors(right, variables))
+  }
+}
+
+fn held_up(formula: Expression, variables: [Variable]) -> Expression {
+  inner = with_floors(formula, variables)
+  apparent = inner.span(variables.map(variable => variable.span))
+  least = floor(formula, variables) else return inner
+  if apparent.low < least <= apparent.high {
+    :binary(:greatest, inner, :number(least))
+  } else {
+    inner
+  }
+}
+
 // Adds a multiple of a formula. A part that isn't linear counts as the least that it could add.
 fn Form.add(edit self, formula: Expression, factor: i128, spans: [Span]) fails Overflow {
   match formula {

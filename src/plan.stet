@@ -279,7 +279,11 @@ fn Plan.add_budgets(edit self, layout: Layout, keeps_some: Bool = false) {
     }
 
     term = charge.term.amount
-    @rules.push(Rule { guards: charge.guards(), lesser: term, greater: share })
+    @rules.push(Rule {
+      guards: charge.guards(),
+      lesser: linear.with_floors(term, layout.variables),
+      greater: share,
+    })
 
     // This follows from the other rules, but saves the solver from trying every value to see it.
     apparent = term.span(layout.variables.map(variable => variable.span)).low
