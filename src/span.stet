@@ -68,7 +68,23 @@ proof fn trivial_powers(exponent: Int) {
 
 // Returns the span of the answers for all operands from two spans, or none if some have no answer.
 // Each operator only rises or only falls while one operand is held still, so the ends suffice.
-pub fn Operator.apply_to_spans(self, left: Span, right: Span) -> Span? {
+pub inline fn Operator.apply_to_spans(self, left: Span, right: Span) -> Span? {
+  match self {
+    :add => Span {
+      low: try left.low.checked_add(right.low),
+      high: try left.high.checked_add(right.high),
+    }
+    :subtract => Span {
+      low: try left.low.checked_sub(right.high),
+      high: try left.high.checked_sub(right.low),
+    }
+    :least => Span { low: min(left.low, right.low), high: min(left.high, right.high) }
+    :greatest => Span { low: max(left.low, right.low), high: max(left.high, right.high) }
+    :multiply | :divide | :power => @apply_to_corners(left, right)
+  }
+}
+
+fn Operator.apply_to_corners(self, left: Span, right: Span) -> Span? {
   a = try @apply(left.low, right.low)
   b = try @apply(left.low, right.high)
   c = try @apply(left.high, right.low)
