@@ -76,7 +76,7 @@ Arithmetic is exact up to 10^36. A line is also rejected if a bound might pass t
 
 A size is a length or a count, even one that's a formula. So for `l in 1..9, r in l..9; a[r-l+1] in 1..9`, `max` makes l 1, and not 9. `small` only looks at the variables, so it doesn't keep `a[1e5-k]` short.
 
-On a line with a sum, `large`, `many` and `edge` don't hold a value at its greatest if the sizes and sums gain nothing by that. So for `q times { l in 1..n, r in l..min(l+100, n) }; sum r-l+1 <= 1e6`, l goes wherever its query fits. Two more things count as sizes there: each factor of a sum's term, as in `sum n*m`, and the width of a range in a later block that leads to a length or a sum, which keeps that n at its greatest. On a line with no sum, a value that raises a length's upper bound stays as high as the length allows, as l does in `l in 1..1e9, r in l..l+5; a[r-l+1] in 1..9`.
+On a line with a sum, `large`, `many` and `edge` don't hold a value at its greatest if the sizes and sums gain nothing by that. So for `q times { l in 1..n, r in l..min(l+100, n) }; sum r-l+1 <= 1e6`, l goes wherever its query fits. Two more things count as sizes there: each factor of a sum's term, as in `sum n*m` or a rectangle's side from either end, and the width of a range in a later block that leads to a length or a sum, which keeps that n at its greatest. On a line with no sum, a value that raises a length's upper bound stays as high as the length allows, as l does in `l in 1..1e9, r in l..l+5; a[r-l+1] in 1..9`.
 
 Each value leaves room for those after it, so `n in 1..1e9; a[n] distinct in 1..1000` never gets an n above 1000. The four large kinds also leave room to use up each sum, so under `sum r-l+1 <= 1e6`, l stays far enough below its bound. They don't shrink a length or a count for that, and a term that skips values, such as `n^2`, can stop short of the limit. Where two sizes compete, as under `sum n*m <= 1e6`, the earlier one wins. To choose for yourself, add `--set n=1000`. That also helps if the search gives up, as it can where wide ranges are tied by products or powers. A test of over 100 MB is refused unless you raise `--max-mb`.
 

@@ -94,6 +94,23 @@ pub fn Expression.slots(self) -> List<Size> {
   }
 }
 
+pub fn Expression.factors(self) -> List<Expression> {
+  if self is :binary(:multiply, left, right) { left.factors() + right.factors() } else { [self] }
+}
+
+// Returns 1 if it's plainly the variable itself, give or take values that were read before it, and
+// -1 if it's the variable taken away from such values. Otherwise returns 0.
+pub fn Expression.last_sign(self, slot: Size) -> Int {
+  match self {
+    :variable(other) => Int(other == slot)
+    :binary(:add | :subtract, left, right) if right.is_before(slot) => left.last_sign(slot)
+    :binary(:subtract, left, right) if left.is_before(slot) => -Int(right.last_sign(slot) == 1)
+    else => 0
+  }
+}
+
+fn Expression.is_before(self, slot: Size) -> Bool { @slots().all(other => other < slot) }
+
 // Returns the same arithmetic, on the variables that `new_slots` gives in place of its own.
 pub fn Expression.renamed(self, new_slots: Map<Size, Size>) -> Expression {
   match self {

@@ -30,6 +30,7 @@ type Generator {
   kind: Kind,
   size_slots: Set<Size>,
   bulk_slots: Set<Size>,
+  stretching_slots: Set<Size>,
   tactics: Map<Size, Tactic> = Map(),  // A variable's is worked out when it's first read.
   rooms: Map<Size, Room> = Map(),  // So is its room, if it needs one.
   leeways: Map<Size, Leeway> = Map(),  // And its leeway, if it may have some.
@@ -95,6 +96,7 @@ fn Generator.new(layout: Layout, request: Request, widest: [Span]) -> Generator 
     kind: request.kind,
     size_slots: kind.size_slots(layout),
     bulk_slots: kind.bulk_slots(layout),
+    stretching_slots: kind.stretching_slots(layout),
     widest,
     values: List.filled(layout.variables.size, i128(0)),
     spent: List.filled(layout.totals.size, i128(0)),
@@ -162,7 +164,8 @@ fn Generator.prepare(edit self, slot: Size, plan: Plan) {
 }
 
 fn Generator.aim(self, slot: Size) -> Aim {
-  if @size_slots.has(slot) { @kind.sizes } else { @kind.values }
+  if @size_slots.has(slot) { return @kind.sizes }
+  if @kind.spreads() and @stretching_slots.has(slot) { :lowest } else { @kind.values }
 }
 
 // The count of cases comes first, then the lengths, then the sums, and last the variable's own aim.
@@ -188,9 +191,7 @@ fn Generator.spread(edit self, slot: Size, plan: Plan, spans: [Span], greatest: 
 }
 
 fn Generator.leeway(self, slot: Size, plan: Plan) -> Leeway? {
-  if not @size_slots.has(slot) or @kind.sizes != :highest or @kind.values == :highest {
-    return none
-  }
+  if not @size_slots.has(slot) or not @kind.spreads() { return none }
 
   // Setters keep seeds in place of tests, so a line with no sum keeps its tests.
   if @layout.totals.is_empty() { return none }

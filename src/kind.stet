@@ -18,6 +18,9 @@ pub table Kind | sizes: Aim | values: Aim | packs: Bool {
 // The other kinds mix a choice's alternatives at random.
 pub fn Kind.takes_turns(self) -> Bool { self is :min | :max }
 
+// These kinds have the greatest sizes, but other values that vary.
+pub fn Kind.spreads(self) -> Bool { @sizes == :highest and @values != :highest }
+
 // Returns the slots of the variables that may make a test larger, or a sum. The others are only
 // values.
 pub fn size_slots(layout: Layout) -> Set<Size> { slots_that_raise(layout, sizes_and_terms(layout)) }
@@ -36,6 +39,21 @@ pub fn leads_to_size(layout: Layout, slot: Size) -> Bool {
 
 // Returns the slots of the variables that make a test larger, whatever they do to a sum.
 pub fn bulk_slots(layout: Layout) -> Set<Size> { slots_that_raise(layout, sizes_in(layout.items)) }
+
+// Returns the slots of the variables that settle a side of a summed product, and make it longer by
+// being low, as the near corner of a rectangle does if it's read after the far one.
+pub fn stretching_slots(layout: Layout) -> Set<Size> {
+  var slots = Set<Size>()
+  for term in layout.totals.flat_map(total => total.terms) {
+    sides = term.amount.factors().filter(side => not side.slots().is_empty())
+    if sides.size < 2 { continue }
+    for side in sides {
+      slots.extend(side.slots().filter(slot => side.last_sign(slot) == -1))
+    }
+  }
+
+  slots
+}
 
 // Returns whether raising a variable gives more of the test cases that another is read in.
 pub fn counts_cases(items: [Item], slot: Size, inner: Size) -> Bool {

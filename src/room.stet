@@ -36,7 +36,7 @@ pub fn Room.of(layout: Layout, plan: Plan, slot: Size, kind: Kind, aim: Aim) -> 
 
   lengths = open_in_order(plan.lengths, slot, kind)
   first = try lengths.first()
-  if first.counts.is_empty() and ends_with_rise(first.amount, slot) { return none }
+  if first.counts.is_empty() and first.amount.last_sign(slot) == 1 { return none }
 
   is_tied = lengths.any(length => length.slots().has(slot)) or plan.rules.any(rule => {
     rule.slots().has(slot) and rule.slots().any(other => slot < other < layout.variables.size)
@@ -52,7 +52,7 @@ pub fn Room.of(layout: Layout, plan: Plan, slot: Size, kind: Kind, aim: Aim) -> 
 pub fn Room.of_gains(layout: Layout, plan: Plan, slot: Size, kind: Kind) -> Room? {
   var gains = open_in_order(plan.lengths, slot, kind), hints = List<Rule>()
   for charge in plan.charges_ahead(slot) {
-    parts = factors(charge.term.amount)
+    parts = charge.term.amount.factors()
     measured = parts.map(amount => Length { amount, counts: charge.counts, needs: charge.needs })
     gains.append(open_in_order(measured, slot, kind))
 
@@ -68,7 +68,7 @@ pub fn Room.of_gains(layout: Layout, plan: Plan, slot: Size, kind: Kind) -> Room
   }
 
   gains.append(open_in_order(plan.widths.filter(width => not width.counts.is_empty()), slot, kind))
-  if gains.any(gain => ends_with_rise(gain.amount, slot)) { return none }
+  if gains.any(gain => gain.amount.last_sign(slot) == 1) { return none }
   Room(layout, plan.rules + hints, slot, gains, true, false)
 }
 
@@ -93,20 +93,6 @@ fn open_in_order(lengths: [Length], slot: Size, kind: Kind) -> List<Length> {
   lengths
     .filter(length => length.is_open_at(slot) and not (kind.packs and length.counts_summed_cases))
     .sorted_by(length => length.amount.slots().max() else 0)
-}
-
-fn factors(term: Expression) -> List<Expression> {
-  if term is :binary(:multiply, left, right) { factors(left) + factors(right) } else { [term] }
-}
-
-// Returns true if a formula is the variable itself, give or take values that were read before it.
-fn ends_with_rise(formula: Expression, slot: Size) -> Bool {
-  match formula {
-    :variable(other) => other == slot
-    :binary(:add | :subtract, left, right) =>
-      ends_with_rise(left, slot) and right.slots().all(other => other < slot)
-    else => false
-  }
 }
 
 // A length in a block that's repeated 0 times counts as 0.
