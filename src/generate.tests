@@ -184,6 +184,25 @@ test "no value keeps a length from its least in the smallest test" {
   expect made("k in 1..500; a[501-k] in 1..9", :min) == "500\n1\n"
 }
 
+test "random varies a count that may be 0, and the lengths in its rounds" {
+  line = `50 cases { q in 0..2e5; q times { s[1..1e5] of "a-z" } }; sum |s| <= 5000`
+  rows = made(line, :random, 2).lines().map(row => (row.to_int(), row.size))
+  expect Set.of(rows.filter_map(row => row.0)).size > 30
+  expect Set.of(rows.filter(row => row.0 is none).map(row => row.1)).size > 10
+
+  lists = made(`200 cases { n in 1..100, k in 0..2e5; a[k] distinct in 1..n }`, :random)
+  sizes = lists.lines().chunks(2).map(pair => numbers(pair[0]))
+  expect sizes.count(pair => pair[1] == pair[0]) < 20 and sizes.any(pair => pair[1] == 0)
+}
+
+test "random varies both coordinates of a point, under a limit on its distance" {
+  distance = each("max(x,-x)+max(y,-y)", "x*x+y*y")
+  line = "100 times \{ x, y in -1e9..1e9 }; sum {distance} <= 2e9"
+  points = numbers(made(line, :random)).chunks(2).map(pair => (pair[0], pair[1]))
+  expect Set.of(points.map(point => point.0)).size > 90
+  expect Set.of(points.map(point => point.1)).size > 90
+}
+
 test "a small test is small enough for a brute force" {
   file = made(`t in 1..1e4; t cases { n in 1..2e5; a[n] in -1e9..1e9 }`, :small, each(0..10))
   expect numbers(file).all(number => -8 <= number <= 9)
