@@ -17,6 +17,7 @@
 9. On a line with a sum, in `large` and `many`, a value that the sizes and sums leave free is spread over its range, and changes with the seed.
 10. No type of query is missing from a generated block of queries that has the rounds and the room for them all, unless `--only` leaves it out.
 11. A file in which the alternative marked `at least once` is never taken is never called valid.
+12. In `random`, a value with room to vary does vary, even if its range includes 0.
 
 ## Other rules
 - A name can be used only once in a line, even in different blocks, except that the alternatives of one choice may each use it.
@@ -31,6 +32,7 @@
 - A file is invalid if it makes a length or a count negative, or gives a tree no vertices.
 - A range that can never hold a number is rejected, even in a block that may be repeated 0 times.
 - The generator only picks a count of rounds that would also work if they were all alike, or, in a block that holds only a choice, if they were split among alternatives that each add to just one sum. A round that's kept for the marked alternative may differ. So with two sums that pull against each other, it can report that it found no test though one exists.
+- `random` draws each value evenly from those that fit the values before it and its round's share of each sum. So under `sum n*m`, where m may be 0, an n above that share leaves m no room. `small` and `edge` take the nearest value that fits to the one that they drew.
 - A size wins over a sum when one test can't reach both, so `n, m in 1..10; sum n*m <= 25` gets 10 and 2, and not 5 and 5.
 - Under several sums, `large`, `edge` and `max` stop at the first limit that they reach, with as few cases as reach it. If a limit is out of reach, they have as few as come closest.
 - Where two lengths or counts compete, the one whose values have all been read first goes to its extreme first. One in a block that's repeated 0 times counts as 0.

@@ -27,6 +27,17 @@ pub fn number(aim: Aim, allowed: Span, edit rng: Rng) -> i128 {
   }
 }
 
+// Returns any number of a span that's in none of its gaps, which don't overlap.
+pub fn outside(gaps: [Span], whole: Span, edit rng: Rng) -> i128 {
+  missing = gaps.sum(gap => gap.high - gap.low + 1)
+  var drawn = uniform(Span { low: whole.low, high: whole.high - missing }, edit rng)
+  for gap in gaps.sorted_by(gap => gap.low) {
+    if drawn >= gap.low { drawn += gap.high - gap.low + 1 }
+  }
+
+  drawn
+}
+
 // Returns different numbers in a random order.
 pub fn distinct(aim: Aim, allowed: Span, count: Size, edit rng: Rng) -> List<i128> {
   require count <= allowed.high - allowed.low + 1

@@ -56,3 +56,10 @@ test "the extreme trees are a star and a path from vertex 1" {
   path = graph(:highest, 50, 49, true, edit rng)
   expect degree(path, 1) == 1 and 50.all_below(index => degree(path, index + 1) <= 2)
 }
+
+test "a draw outside some gaps gives every other number, and none of theirs" {
+  var rng = random.new(1)
+  gaps = [Span { low: 4, high: 6 }, Span { low: -2, high: -2 }, Span { low: 0, high: 2 }]
+  drawn = List.filled_by(200, _ => outside(gaps, Span { low: -3, high: 8 }, edit rng))
+  expect Set.of(drawn).keys().sorted() == [-3, -1, 3, 7, 8]
+}

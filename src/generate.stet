@@ -1,6 +1,7 @@
 // Generates a test file from a layout and a seed.
 import random { Rng }
 import ./draw { Aim }
+import ./fitting
 import ./kind { Kind }
 import ./layout { Array, Alternative, Block, Choice, Field, Graph, Item, Layout, Word, choices_in }
 import ./plan { Charge, Plan, budget_slot, due_alternative, first_twin_slot, widest_spans }
@@ -232,15 +233,19 @@ fn Tactic.value(
   }
 }
 
-// Returns the nearest value to its aim that leaves a way to finish.
+// Returns a value that suits its aim, of those that leave a way to finish.
 fn usual_value(slot: Size, aim: Aim, plan: Plan, spans: [Span], edit rng: Rng) -> i128 {
   target = draw.number(aim, spans[slot], edit rng)
   value = nearest_value(slot, target, plan, spans)
-  if value == target or aim.is_extreme() or not plan.rules.any(rule => rule.is_selecting) {
-    return value
+  if value == target or aim.is_extreme() { return value }
+
+  // Narrowing can leave far more in a span than fits, so most draws could end up alike.
+  if aim == :anywhere {
+    return fitting.any_value(plan.rules, spans, slot, edit rng) else value
   }
 
-  // The span wasn't narrowed to what the alternatives allow, so most draws could end up alike.
+  if not plan.rules.any(rule => rule.is_selecting) { return value }
+
   allowed = Span {
     low: nearest_value(slot, spans[slot].low, plan, spans),
     high: nearest_value(slot, spans[slot].high, plan, spans),
