@@ -16,6 +16,13 @@ pub fn floor(formula: Expression, variables: [Variable]) -> i128? {
   if formula is :binary(:multiply, left, right) {
     (a, b) = (try floor(left, variables), try floor(right, variables))
     if min(a, b) >= 0 { return a.checked_mul(b) }
+    if left == right { return 0 }
+  }
+
+  // The greater of two is at least their mean, which is 0 for max(x, -x).
+  if formula is :binary(:greatest, left, right) {
+    mean = floor(:binary(:add, copy left, copy right), variables)?.floor_div(2)
+    return [mean, floor(left, variables), floor(right, variables)].filter_map(each => each).max()
   }
 
   spans = variables.map(variable => variable.span)
@@ -35,19 +42,24 @@ pub fn floor(formula: Expression, variables: [Variable]) -> i128? {
   form.constant
 }
 
-// Returns a formula with the same value in any test, in which each factor of a product is held up
-// to its floor. So spans show that (r-l+1)*k is at least k, while l and r are both still open.
-pub fn with_floors(formula: Expression, variables: [Variable]) -> Expression {
+// Returns a formula with the same value in any test, in which each product, factor and max is held
+// up to its floor. So spans show that (r-l+1)*k is at least k, while l and r are both still open.
+pub fn with_floors(
+  formula: Expression,
+  variables: [Variable],
+  is_factor: Bool = false,
+) -> Expression {
   :binary(operator, left, right) = formula else return formula
-  if operator == :multiply {
-    :binary(operator, held_up(left, variables), held_up(right, variables))
-  } else {
-    :binary(operator, with_floors(left, variables), with_floors(right, variables))
-  }
-}
+  is_product = operator == :multiply
+  inner = Expression.binary(
+    operator,
+    with_floors(left, variables, is_product),
+    with_floors(right, variables, is_product),
+  )
 
-fn held_up(formula: Expression, variables: [Variable]) -> Expression {
-  inner = with_floors(formula, variables)
+  // Any other part is left for the solver to cancel against the ranges.
+  if not (is_factor or operator is :multiply | :greatest) { return inner }
+
   apparent = inner.span(variables.map(variable => variable.span))
   least = floor(formula, variables) else return inner
   if apparent.low < least <= apparent.high {

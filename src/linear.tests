@@ -11,5 +11,8 @@ test floor_of {
   "a in 1..9, b in a..9, c in b+1..20", "c-a"                => 1
   "l in 2..9, r in l..9", "r-l*l"                            => -79
   "l in 1..9, r in l+1..9", "(r-l+1)*(r-l+2)"                => 6
+  "x in -9..9", "x*x"                                        => 0
+  "x, y in -9..9", "max(x-y, y-x)"                           => 0
+  "x in -9..9", "max(x+4, 2-x)"                              => 3
   "a in 0..1, b in a*1e30..1e30, c in 0..0", "c*1e30*1e30+b" => none
 }
