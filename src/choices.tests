@@ -191,6 +191,13 @@ test "large and edge keep the mix even, if a sum has room for that after the lar
   expect sizes[..4] == [400, 400, 103, 1] and sizes.size == 100 and sizes.sum() == 1000
 }
 
+test "one type of query doesn't use up a sum before another's length has reached its limit" {
+  choice = `either { "a", k in 1..99 } or { "b", k in 3..8, b[k] in 9..9 }`
+  expect shown("2 times \{ {choice} }; sum k <= 50", :max) == "a 42/b 8 9 9 9 9 9 9 9 9"
+  expect shown("2 times \{ x in 1..1; {choice} }; sum k <= 50", :max)
+    == "1/a 42/1/b 8 9 9 9 9 9 9 9 9"
+}
+
 test "choices can be nested deeply" {
   opening = `either { "a", k in 1..n, a[k] in 1..9 } or { "b"; `.repeat(40)
   expect shown("n in 1..2; {opening} k in 1..9 {"}".repeat(40)}; sum k <= 9", :max) == "2/a 2 9 9"

@@ -180,6 +180,29 @@ test "no value keeps a length from its greatest in a large test" {
     == [20, 50]
 }
 
+test "a length that falls as a value rises reaches its limit under a sum, as does a signed value" {
+  suffixes = `n in 1..5, q in 1..3; q times { l in 1..n; a[n-l+1] in 1..9 }; sum n-l+1 <= 9`
+  expect made(suffixes, :max) == "5 3\n1\n9 9 9 9 9\n3\n9 9 9\n5\n9\n"
+
+  kind = each(Kind.large, :edge, :max)
+  expect numbers(made(suffixes, kind))[..3] == [5, 3, 1]
+  expect made(`3 times { x in -5..5 }; sum x*x <= 27`, kind) == "5\n1\n1\n"
+}
+
+test "no case is added to use up a sum, if that would keep a length from its limit" {
+  line = `t in 1..9; t cases { n in 3..8; a[n] in 9..9 }; sum n <= `
+  kind = each(Kind.large, :edge, :max)
+  expect made(line + "9", kind) == "1\n8\n9 9 9 9 9 9 9 9\n"
+  expect made(line + "17", kind) == "3\n8\n9 9 9 9 9 9 9 9\n6\n9 9 9 9 9 9\n3\n9 9 9\n"
+  expect made(`t in 1..9; t cases { n in 1..5; a[2*n] in 9..9 }; sum 2*n <= 11`, kind)
+    == "1\n5\n9 9 9 9 9 9 9 9 9 9\n"
+}
+
+test "a value before a block leaves room for its longest round, and not just for an even share" {
+  line = `l in 1..99; 10 times { r in l..99; a[r-l+1] in 1..9 }; sum r-l+1 <= 200`
+  expect numbers(made(line, each(Kind.large, :edge, :max)))[..2] == [1, 99]
+}
+
 test "no value keeps a length from its least in the smallest test" {
   expect made("k in 1..500; a[501-k] in 1..9", :min) == "500\n1\n"
 }
