@@ -29,11 +29,8 @@ fn expected_first(model: Model, kind: Kind) -> Int? {
 
   counts_cases = model.sums.first() is some(sum) and counts_cases_of(model.parts, name, sum.last)
   wants_few = counts_cases and kind is not :min | :many
-  if not wants_few {
-    sizing = Ruler(model, kind).best_values(edit search, opening[0], rest, search.limit)
-    reaches.retain((value, _) => sizing.has(value))
-  }
-
+  sizing = Ruler(model, kind).best_values(edit search, opening[0], rest, search.limit)
+  reaches.retain((value, _) => sizing.has(value))
   if kind == :min { return reaches.keys().min() }
 
   best = try reaches.values().max()
@@ -123,4 +120,30 @@ test "the large kinds use up a sum, with as few cases as reach it, or for many t
   }
 
   expect used_up > 80 and out_of_reach > 30
+}
+
+test "under a sum, large, edge and max take each length as far as it can go, in some round" {
+  var inventor = Inventor(each(80..88))
+  var checked = 0
+  for seed in 0..250 {
+    var model = if seed % 3 > 0 { inventor.model_with_cases() } else { inventor.model() }
+    model.sums.truncate(1)
+    found = parse.parse(model.line()) catch _ { continue }
+    if model.sums.is_empty() { continue }
+
+    var search = Search(model)
+    ruler = Ruler(model, :max)
+    limits = ruler.limits(edit search, model.parts) else continue
+    for kind in [Kind.large, :edge, :max] {
+      file = generated(model, found, kind, seed) else panic("a test exists")
+      judge = model.judged(file) else panic("the test is invalid")
+      greatest = ruler.greatest_in(edit search, model.parts, judge.readings)
+      reached = List.filled_by(limits.size, at => min(greatest[at], limits[at]))
+      about = (model.line(), model.pins, kind, file)
+      expect (about, reached) == (about, limits)
+      checked += limits.size
+    }
+  }
+
+  expect checked > 500
 }

@@ -1,9 +1,10 @@
 // A brute force for the lengths and counts that the smallest and the largest tests should have.
 //
 // They go to their extremes one at a time, in the order that their values are read. One in a block
-// that's repeated 0 times is 0. The rounds of a block share a sum's limit evenly.
+// that's repeated 0 times is 0. In large, edge and max, one round of a block may have all of a sum's
+// limit that the others can do without. In the other kinds, the rounds share it evenly.
 import ./kind { Kind }
-import ./model { Bound, Entry, Model, Part }
+import ./model { Bound, Entry, Model, Part, Reading }
 import ./search { Search }
 
 // A length or a count. `rank` is the position of the last value that it mentions.
@@ -82,6 +83,10 @@ fn Ruler.measures(self, edit search: Search, parts: [Part], budget: Int) -> List
     if rounds < 0 { return none }
     found += if rounds == 0 {
       @unread(inner)
+    } else if @kind is :large | :edge | :max {
+      others = (rounds - 1) * try search.outcome(inner).least()
+      if others > budget { return none }
+      try @measures(edit search, inner, budget - others)
     } else {
       try @measures(edit search, inner, budget / rounds)
     }
@@ -178,4 +183,44 @@ pub fn Ruler.competes_with_sum(self, edit search: Search, parts: [Part]) -> Bool
     _ = search.assign(entry.name(), value)
     @competes_with_sum(edit search, rest)
   })
+}
+
+// Returns the greatest lengths and counts that the sum allows, each given those before it.
+pub fn Ruler.limits(self, edit search: Search, parts: [Part]) -> List<Int>? {
+  found = try @measures(edit search, parts, search.limit)
+  found.map(measure => measure.amount)
+}
+
+// Returns the greatest that each length and count is anywhere in a file, in the order of `limits`.
+pub fn Ruler.greatest_in(self, edit search: Search, parts: [Part], readings: [Reading]) -> List<Int> {
+  var values = Deque<Int>()
+  for reading in readings {
+    if reading is :single(_, value) { values.push_back(value) }
+  }
+
+  @replay(edit search, parts, edit values)
+}
+
+fn Ruler.replay(self, edit search: Search, parts: [Part], edit values: Deque<Int>) -> List<Int> {
+  var found = List<Int>()
+  for part in parts {
+    if part is :row(entries) {
+      for entry in entries.filter(each => each is not :list(_, _, _, _, _)) {
+        _ = search.assign(entry.name(), values.pop_front() else panic("the file has this value"))
+      }
+    }
+
+    found += @measured(search, @part_sizes(part)).map(measure => measure.amount)
+    :repeated(count, _, inner) = part else continue
+    var greatest = @unread(inner).map(measure => measure.amount)
+    for _ in 0..search.value(count) {
+      for at, amount in @replay(edit search, inner, edit values) {
+        greatest[at] = max(greatest[at], amount)
+      }
+    }
+
+    found += greatest
+  }
+
+  found
 }

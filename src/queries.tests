@@ -228,3 +228,29 @@ test "max has as many queries as several sums can pay for, where each type adds 
     expect (line, file?.lines().first()) == (line, "99 {most}")
   }
 }
+
+test "each type's length reaches its limit if the sum has room, whatever comes before it" {
+  var rng = random.new(each(0..4))
+  for seed in 0..40 {
+    var forms = List<Text>(), longest = Map<Text, Int>(), dearest = 0
+    for tag in 0..rng.between(2, 4) {
+      (low, high) = (rng.between(0, 3), rng.between(4, 30))
+      has_length = rng.below(3) > 0
+      forms.push(
+        "\{ \"t{tag}\", k in {low}..{high}{if has_length { ", a[k] in 1..9" } else { "" }} }"
+      )
+      if has_length { longest["t{tag}"] = high }
+      dearest = max(dearest, low)
+    }
+
+    rounds = rng.between(forms.size, 12)
+    limit = longest.values().sum() + (rounds - longest.size) * dearest + rng.below(20)
+    opening = ["", "x in 1..9; "][rng.below(2)]
+    line = "{rounds} times \{ {opening}either {forms.join(" or ")} }; sum k <= {limit}"
+    for kind in [Kind.large, :edge, :max] {
+      file = generated(Model { parts: [], sums: [] }, parse.parse(line), kind, seed) else ""
+      short = longest.keys().filter(tag => not file.contains("{tag} {longest[tag]} "))
+      expect (line, kind, seed, short) == (line, kind, seed, [])
+    }
+  }
+}
