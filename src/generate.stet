@@ -354,10 +354,17 @@ fn Generator.budgets(self, plan: Plan, spans: [Span], count: i128) -> List<Budge
     even[slot] = span.point(spans[slot].low / count)
   }
 
-  // If more were kept back than the cheapest alternative needs, others would seem not to fit.
-  if not plan.chosen_totals.is_empty() {
-    even = plan.cheapest(@layout, even, plan.chosen_totals)
-      else panic("the count was chosen to leave a solution")
+  // If more were kept back than the cheapest round needs, an earlier round couldn't be as large,
+  // and some alternatives would seem not to fit.
+  kept_back = if @kind.packs {
+    kind.lengths_first(@layout, plan.totals)
+  } else {
+    plan.chosen_totals
+  }
+
+  if not kept_back.is_empty() {
+    even =
+      plan.cheapest(@layout, even, kept_back) else panic("the count was chosen to leave a solution")
   }
 
   modest = solver.solve(plan.rules, even) else panic("the count was chosen to leave a solution")

@@ -186,6 +186,7 @@ test "a length that falls as a value rises reaches its limit under a sum, as doe
 
   kind = each(Kind.large, :edge, :max)
   expect numbers(made(suffixes, kind))[..3] == [5, 3, 1]
+  expect numbers(made(suffixes.replace("sum", "sum l <= 15; sum"), kind))[..3] == [5, 3, 1]
   expect made(`3 times { x in -5..5 }; sum x*x <= 27`, kind) == "5\n1\n1\n"
 }
 

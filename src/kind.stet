@@ -55,6 +55,14 @@ pub fn stretching_slots(layout: Layout) -> Set<Size> {
   slots
 }
 
+// Returns some totals, with those that add up a length or a count before the others.
+pub fn lengths_first(layout: Layout, totals: [Size]) -> List<Size> {
+  if totals.size < 2 { return totals }
+
+  sizes = sizes_in(layout.items)
+  totals.sorted_by(total => not layout.totals[total].terms.any(term => sizes.has(term.amount)))
+}
+
 // Returns whether raising a variable gives more of the test cases that another is read in.
 pub fn counts_cases(items: [Item], slot: Size, inner: Size) -> Bool {
   items.any(item => {

@@ -1,8 +1,8 @@
 // A brute force for the lengths and counts that the smallest and the largest tests should have.
 //
 // They go to their extremes one at a time, in the order that their values are read. One in a block
-// that's repeated 0 times is 0. In large, edge and max, one round of a block may have all of a sum's
-// limit that the others can do without. In the other kinds, the rounds share it evenly.
+// that's repeated 0 times is 0. In large, edge and max, one round of a block may have all of a
+// sum's limit that the others can do without. In the other kinds, the rounds share it evenly.
 import ./kind { Kind }
 import ./model { Bound, Entry, Model, Part, Reading }
 import ./search { Search }
@@ -192,7 +192,12 @@ pub fn Ruler.limits(self, edit search: Search, parts: [Part]) -> List<Int>? {
 }
 
 // Returns the greatest that each length and count is anywhere in a file, in the order of `limits`.
-pub fn Ruler.greatest_in(self, edit search: Search, parts: [Part], readings: [Reading]) -> List<Int> {
+pub fn Ruler.greatest_in(
+  self,
+  edit search: Search,
+  parts: [Part],
+  readings: [Reading],
+) -> List<Int> {
   var values = Deque<Int>()
   for reading in readings {
     if reading is :single(_, value) { values.push_back(value) }
