@@ -28,10 +28,11 @@ pub fn due_alternative(layout: Layout, choice: Choice) -> Size {
 }
 
 // Nothing is left to choose, so the alternative's items are planned as if they stood in its place.
-fn Plan.add_due_choice(edit self, layout: Layout, index: Size, choice: Choice) {
+fn Plan.add_due_choice(edit self, layout: Layout, index: Size, choice: Choice, packs: Bool) {
   items = choice.alternatives[due_alternative(layout, choice)].items
-  var inner = limits_of(layout, items, is_due: true)
+  var inner = limits_of(layout, items, packs, is_due: true)
   @rules.extend(inner.rules)
+  @first_round_rules.extend(inner.first_round_rules)
   @charges.extend(inner.charges)
   @lengths.extend(inner.lengths)
   @widths.extend(inner.widths)
@@ -39,32 +40,30 @@ fn Plan.add_due_choice(edit self, layout: Layout, index: Size, choice: Choice) {
   @due[index] = inner
 }
 
-fn Plan.add_due_block(edit self, layout: Layout, index: Size, block: Block) {
+fn Plan.add_due_block(edit self, layout: Layout, index: Size, block: Block, packs: Bool) {
   @add_at_least(block.count, 1)
-  last = Plan(layout, block.items)
+  last = Plan(layout, block.items, packs)
   offset = first_twin_slot(layout)
   @rules.append(last.rules.map(rule => rule.shifted(block.first_slot, offset)))
 
   // The other rounds are like a block of their own, with what the last one leaves of each budget.
   count = Expression.binary(:subtract, block.count, :number(1))
-  var others = limits_of(layout, [:block(Block { ..block, count })])
-  others.add_budgets(layout, keeps_some: true)
-  for total in others.totals {
-    @rules.push(Rule {
-      lesser: :variable(kept_slot(layout, total)),
-      greater: :variable(budget_slot(layout, total)),
-    })
-  }
+  var others = limits_of(layout, [:block(Block { ..block, count })], packs)
+  others.add_budgets(layout, twin_offset: offset)
 
   // Earlier values leave room to use up a sum as if every round were free, even if there's just
   // one.
-  free = limits_of(layout, block.items)
+  free = limits_of(layout, block.items, packs: false)
   @rules.extend(free.rules + others.rules)
   for charge in free.charges {
     @charges.push(Charge { ..charge.in_block(block.count), is_due: true })
   }
 
   for width in free.widths { @widths.push(width.in_block(block.count)) }
+  @first_round_rules.extend(others.first_round_rules)
+  @first_round_rules.append(
+    last.first_round_rules.map(rule => rule.shifted(block.first_slot, offset))
+  )
   @lengths.extend(others.lengths)
   @lengths.append(last.lengths.map(length => length.shifted(block.first_slot, offset)))
 

@@ -84,7 +84,7 @@ fn write_test(take unpinned: Layout, request: Request) -> List<u8> {
   var layout = unpinned
   pinned = restrict.pinned_spans(edit layout, request.pins)
   widest = widest_spans(layout, pinned)
-  whole = Plan(layout, layout.items)
+  whole = Plan(layout, layout.items, request.kind.packs)
   if solver.solve(whole.rules, widest) is none { fail NoTestFits {} }
 
   fresh = Generator(layout, request, widest)
@@ -157,7 +157,10 @@ fn Generator.choose(edit self, slot: Size, plan: Plan, edit spans: List<Span>) -
 fn Generator.prepare(edit self, slot: Size, plan: Plan) {
   tactic = @tactic(slot, plan)
   if tactic is not :fewest_cases(_) {
-    if Room.of(@layout, plan, slot, @kind, @aim(slot)) is some(room) { @rooms[slot] = room }
+    if Room.of(@layout, plan, @widest, slot, @kind, @aim(slot).is_extreme()) is some(room) {
+      @rooms[slot] = room
+    }
+
     if @leeway(slot, plan) is some(leeway) { @leeways[slot] = leeway }
   }
 
@@ -200,7 +203,7 @@ fn Generator.leeway(self, slot: Size, plan: Plan) -> Leeway? {
   // A room rounds down each round's share of a sum, so alone it could leave a remainder unused.
   shared = plan.charges_ahead(slot).filter(charge => not charge.counts.is_empty())
   Leeway {
-    room: try Room.of_gains(@layout, plan, slot, @kind),
+    room: try Room.of_gains(@layout, plan, @widest, slot, @kind),
     tactic: leaving_room(@layout, plan, slot, shared),
   }
 }

@@ -4,7 +4,8 @@
 // The rules treat every round of a block as alike. They have a slot for each of the layout's
 // variables, then one for each choice, which selects the alternative that every round could take,
 // then those of the splits, and then one for each total, which holds the budget of the items being
-// planned. A line with `at least once` can have twins of all these after them.
+// planned. A line with `at least once` can have twins of all these after them, and so can a plan
+// for a kind that packs.
 import ./expression { Expression, Range }
 import ./kind
 import ./layout { Block, Choice, Field, Graph, Item, Layout, Term, Total, choices_in }
@@ -12,7 +13,7 @@ import ./linear
 import ./solver { Rule }
 import ./span { Span }
 
-part due, splits
+part due, first_round, splits
 
 // A search for the least cost can run for every line of a file, so it gives up soon.
 const max_steps = 500
@@ -20,6 +21,9 @@ const max_steps = 500
 // The rules for a list of items, including those of the blocks and choices among them.
 pub data Plan {
   rules: List<Rule> = [],
+  // For a kind that packs, the lengths in a summed block are those of its first round, and have
+  // these rules too.
+  first_round_rules: List<Rule> = [],
   charges: List<Charge> = [],
   lengths: List<Length> = [],
   // These say how far apart the bounds are, for each variable that leads to a size or a sum.
@@ -96,8 +100,9 @@ pub fn Length.is_open_at(self, slot: Size) -> Bool {
 
 fn selector_slot(layout: Layout, choice: Choice) -> Size { layout.variables.size + choice.index }
 
-fn is_selector(layout: Layout, slot: Size) -> Bool {
-  layout.variables.size <= slot < budget_slot(layout, 0)
+fn has_selector(layout: Layout, rule: Rule) -> Bool {
+  rule.slots()
+    .any(slot => layout.variables.size <= untwinned(layout, slot) < budget_slot(layout, 0))
 }
 
 pub fn budget_slot(layout: Layout, total: Size) -> Size {
@@ -122,8 +127,8 @@ pub fn widest_spans(layout: Layout, variables: [Span]) -> List<Span> {
 }
 
 // If the required alternative is among the items, they have to take it.
-pub fn Plan.new(layout: Layout, items: [Item]) -> Plan {
-  var plan = limits_of(layout, items, is_due: true)
+pub fn Plan.new(layout: Layout, items: [Item], packs: Bool = false) -> Plan {
+  var plan = limits_of(layout, items, packs, is_due: true)
   plan.add_budgets(layout)
   plan
 }
@@ -189,21 +194,21 @@ fn Charge.cost(self, values: [i128]) -> i128 {
 }
 
 // Returns a plan that has all but the rules about budgets.
-fn limits_of(layout: Layout, items: [Item], is_due: Bool = false) -> Plan {
+fn limits_of(layout: Layout, items: [Item], packs: Bool, is_due: Bool = false) -> Plan {
   var plan = Plan {}
   for index, item in items {
     has_required = is_due and layout.required_depth(items[index..=index]) is not none
     match item {
-      :choice(choice) if has_required => plan.add_due_choice(layout, index, choice)
-      :block(block) if has_required => plan.add_due_block(layout, index, block)
+      :choice(choice) if has_required => plan.add_due_choice(layout, index, choice, packs)
+      :block(block) if has_required => plan.add_due_block(layout, index, block, packs)
       :row(fields) => for field in fields { plan.add_field(layout, field) }
       :graph(graph) => plan.add_graph(graph)
       :choice(choice) => {
-        alternatives = plan.add_choice(layout, choice)
+        alternatives = plan.add_choice(layout, choice, packs)
         plan.choices[index] = alternatives
       }
       :block(block) => {
-        var inner = limits_of(layout, block.items)
+        var inner = limits_of(layout, block.items, packs)
         plan.add_at_least(block.count, 0)
         if block.items is [:choice(_)] and split_groups(inner.choices[0]).size > 1 {
           inner.can_split = true
@@ -215,10 +220,18 @@ fn limits_of(layout: Layout, items: [Item], is_due: Bool = false) -> Plan {
 
         counts_summed_cases = block.is_cases and not inner.charges.is_empty()
         plan.lengths.push(Length { amount: block.count, counts_summed_cases })
-        for length in inner.lengths { plan.lengths.push(length.in_block(block.count)) }
         for width in inner.widths { plan.widths.push(width.in_block(block.count)) }
 
         inner.add_budgets(layout)
+        if packs
+            and not inner.charges.is_empty()
+            and not inner.lengths.is_empty()
+            and not inner.can_split {
+          plan.add_first_round(layout, block, inner)
+        } else {
+          for length in inner.lengths { plan.lengths.push(length.in_block(block.count)) }
+        }
+
         plan.blocks[index] = inner
       }
     }
@@ -228,10 +241,10 @@ fn limits_of(layout: Layout, items: [Item], is_due: Bool = false) -> Plan {
 }
 
 // Only the selected alternative's rules have to hold. Returns each alternative's own plan.
-fn Plan.add_choice(edit self, layout: Layout, choice: Choice) -> List<Plan> {
+fn Plan.add_choice(edit self, layout: Layout, choice: Choice, packs: Bool) -> List<Plan> {
   selector = selector_slot(layout, choice)
   @rules.push(solver.selecting(selector, choice.alternatives.size))
-  var plans = choice.alternatives.map(alternative => limits_of(layout, alternative.items))
+  var plans = choice.alternatives.map(alternative => limits_of(layout, alternative.items, packs))
   for at, edit inner in plans {
     for rule in inner.rules { @rules.push(rule.under(solver.selects(selector, at))) }
     inner.add_budgets(layout)
@@ -239,8 +252,9 @@ fn Plan.add_choice(edit self, layout: Layout, choice: Choice) -> List<Plan> {
 
   for at, inner in plans {
     // With the rules of the choices inside it too, deep nesting would take gigabytes.
-    own = inner.rules.filter(rule => not rule.slots().any(slot => is_selector(layout, slot)))
-    for length in inner.lengths { @lengths.push(length.in_alternative(own)) }
+    own = inner.rules.filter(rule => not has_selector(layout, rule))
+    sizing = own + inner.first_round_rules.filter(rule => not has_selector(layout, rule))
+    for length in inner.lengths { @lengths.push(length.in_alternative(sizing)) }
     for width in inner.widths { @widths.push(width.in_alternative(own)) }
     for charge in inner.charges {
       rarity = plans.size.ceil_div(plans.count(other => other.totals.has(charge.total)))
@@ -256,9 +270,9 @@ fn Plan.add_choice(edit self, layout: Layout, choice: Choice) -> List<Plan> {
   plans
 }
 
-// The budget is divided by the counts, since multiplying the term by them could overflow. With
-// `keeps_some`, the items only get what isn't kept for a last round.
-fn Plan.add_budgets(edit self, layout: Layout, keeps_some: Bool = false) {
+// The budget is divided by the counts, since multiplying the term by them could overflow. With a
+// `twin_offset`, the items only get what isn't kept for a round whose twins are that far on.
+fn Plan.add_budgets(edit self, layout: Layout, twin_offset: Size? = none) {
   for charge in @charges.sorted_by(charge => charge.total) {
     @totals.push_unique(charge.total)
     if not charge.selections.is_empty() or charge.is_due {
@@ -270,8 +284,8 @@ fn Plan.add_budgets(edit self, layout: Layout, keeps_some: Bool = false) {
     if charge.is_due { continue }
 
     var share = Expression.variable(budget_slot(layout, charge.total))
-    if keeps_some {
-      share = :binary(:subtract, share, :variable(kept_slot(layout, charge.total)))
+    if twin_offset is some(offset) {
+      share = :binary(:subtract, share, :variable(budget_slot(layout, charge.total) + offset))
     }
 
     for count in charge.counts {
@@ -290,6 +304,12 @@ fn Plan.add_budgets(edit self, layout: Layout, keeps_some: Bool = false) {
     if linear.floor(term, layout.variables) is some(least) and least > max(apparent, 0) {
       @rules.push(Rule { guards: charge.guards(), lesser: :number(least), greater: share })
     }
+  }
+
+  kept_offset = twin_offset else return
+  for total in @totals {
+    budget = budget_slot(layout, total)
+    @rules.push(Rule { lesser: :variable(budget + kept_offset), greater: :variable(budget) })
   }
 }
 

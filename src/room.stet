@@ -1,16 +1,15 @@
 // Finds the values of a variable that let the lengths and counts after it go to their extremes.
 //
 // A variable's own extreme can be the wrong one, as the greatest l is for an array of r-l+1
-// numbers. So each length gets a target, in a slot after the plan's. The targets are pushed as far
-// as they go, one at a time, in the order that their lengths' values are read.
+// numbers. So each length gets a target, in a slot after the plan's and its twins. The targets are
+// pushed as far as they go, one at a time, in the order that their lengths' values are read.
 //
 // A length in an alternative counts whichever is selected, since the rounds mix them.
-import ./draw { Aim }
 import ./expression { Expression }
 import ./kind { Kind }
 import ./layout { Layout }
 import ./linear
-import ./plan { Length, Plan, budget_slot, presence, slot_count }
+import ./plan { Length, Plan, budget_slot, first_round_twins, presence, slot_count, untwinned }
 import ./solver { Rule }
 import ./span { Span }
 
@@ -23,6 +22,7 @@ pub type Room {
   // The variable wants its own extreme, and won't leave it to make an alternative fit.
   is_firm: Bool,
   rules: List<Rule>,
+  twins: List<Span>,  // These are the widest spans of the first rounds' slots.
   lengths: List<Length>,
   reachable: Size,  // The search has never given up on this many of the first lengths.
 
@@ -31,10 +31,17 @@ pub type Room {
 }
 
 // Returns none if the kind's usual value for the variable can't hold back any length.
-pub fn Room.of(layout: Layout, plan: Plan, slot: Size, kind: Kind, aim: Aim) -> Room? {
+pub fn Room.of(
+  layout: Layout,
+  plan: Plan,
+  widest: [Span],
+  slot: Size,
+  kind: Kind,
+  is_firm: Bool,
+) -> Room? {
   if kind.sizes is not :lowest | :highest { return none }
 
-  lengths = open_in_order(plan.lengths, slot, kind)
+  lengths = open_in_order(layout, plan.lengths, slot, kind)
   first = try lengths.first()
   if first.counts.is_empty() and first.amount.last_sign(slot) == 1 { return none }
 
@@ -43,18 +50,26 @@ pub fn Room.of(layout: Layout, plan: Plan, slot: Size, kind: Kind, aim: Aim) -> 
   })
 
   if not is_tied { return none }
-  Room(layout, plan.rules, slot, lengths, kind.sizes == :highest, aim.is_extreme())
+  Room(
+    layout,
+    plan.rules + plan.first_round_rules,
+    widest,
+    slot,
+    lengths,
+    kind.sizes == :highest,
+    is_firm,
+  )
 }
 
 // Returns a room for all that a large test can gain by raising a variable: the lengths, then each
 // factor of a sum's term, and then the width of each range in a later block that leads to one of
 // those. Returns none if the variable is plainly one of them itself.
-pub fn Room.of_gains(layout: Layout, plan: Plan, slot: Size, kind: Kind) -> Room? {
-  var gains = open_in_order(plan.lengths, slot, kind), hints = List<Rule>()
+pub fn Room.of_gains(layout: Layout, plan: Plan, widest: [Span], slot: Size, kind: Kind) -> Room? {
+  var gains = open_in_order(layout, plan.lengths, slot, kind), hints = List<Rule>()
   for charge in plan.charges_ahead(slot) {
     parts = charge.term.amount.factors()
     measured = parts.map(amount => Length { amount, counts: charge.counts, needs: charge.needs })
-    gains.append(open_in_order(measured, slot, kind))
+    gains.append(open_in_order(layout, measured, slot, kind))
 
     // This follows from the other rules, but saves the solver from trying every value to see it.
     if parts.size > 1 and parts.all(part => (linear.floor(part, layout.variables) else 0) >= 1) {
@@ -67,32 +82,36 @@ pub fn Room.of_gains(layout: Layout, plan: Plan, slot: Size, kind: Kind) -> Room
     }
   }
 
-  gains.append(open_in_order(plan.widths.filter(width => not width.counts.is_empty()), slot, kind))
+  gains.append(
+    open_in_order(layout, plan.widths.filter(width => not width.counts.is_empty()), slot, kind)
+  )
   if gains.any(gain => gain.amount.last_sign(slot) == 1) { return none }
-  Room(layout, plan.rules + hints, slot, gains, true, false)
+  Room(layout, plan.rules + plan.first_round_rules + hints, widest, slot, gains, true, false)
 }
 
 fn Room.new(
   layout: Layout,
   limits: [Rule],
+  widest: [Span],
   slot: Size,
   lengths: [Length],
   is_rising: Bool,
   is_firm: Bool,
 ) -> Room {
+  twins = first_round_twins(layout, limits + lengths.flat_map(length => length.needs), widest)
   var rules = copy limits
   for index, length in lengths {
-    target = Expression.variable(slot_count(layout) + index)
+    target = Expression.variable(slot_count(layout) + twins.size + index)
     rules.append(target_rules(target, length, is_rising))
   }
 
-  Room { slot, is_rising, is_firm, rules, reachable: lengths.size, lengths }
+  Room { slot, is_rising, is_firm, rules, twins, reachable: lengths.size, lengths }
 }
 
-fn open_in_order(lengths: [Length], slot: Size, kind: Kind) -> List<Length> {
+fn open_in_order(layout: Layout, lengths: [Length], slot: Size, kind: Kind) -> List<Length> {
   lengths
     .filter(length => length.is_open_at(slot) and not (kind.packs and length.counts_summed_cases))
-    .sorted_by(length => length.amount.slots().max() else 0)
+    .sorted_by(length => length.amount.slots().map(each => untwinned(layout, each)).max() else 0)
 }
 
 // A length in a block that's repeated 0 times counts as 0.
@@ -109,7 +128,8 @@ fn target_rules(target: Expression, length: Length, is_rising: Bool) -> List<Rul
 }
 
 // Returns the spans, with the variable's cut down to the least and the greatest value that suit,
-// and then the targets. Once the search has given up on every length, any value suits.
+// and then the twins and the targets. Once the search has given up on every length, any value
+// suits.
 pub fn Room.hold(edit self, spans: [Span]) -> List<Span> { @hold_to(spans, spans[@slot]) }
 
 // Like `hold`, but a value suits if it does as well as `rival`. Returns none once the search has
@@ -124,7 +144,7 @@ fn Room.hold_to(edit self, spans: [Span], rivals: Span) -> List<Span> {
   if @reachable == 0 { return spans }
   if @latest is some((before, held)) and before == spans { return held }
 
-  var held = copy spans
+  var held = spans + @twins
   held[@slot] = rivals
   held = @with_targets(held)
   held[@slot] = spans[@slot]

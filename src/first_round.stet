@@ -1,0 +1,36 @@
+// The rules for the lengths in a summed block, in the kinds that pack a sum.
+//
+// There the first round gets all that the others can do without, so its lengths go further than
+// they could if the rounds were alike. It has a twin of each of the block's slots, and of each
+// budget, and the slots themselves stand for the other rounds. The twins come after all the plan's
+// slots, with another set for each block further in.
+//
+// These rules can be kept whenever the plan's own can, by a first round that's like the others.
+part of plan
+
+// Returns the slot that a first round's twin stands for, or else the slot itself.
+pub fn untwinned(layout: Layout, slot: Size) -> Size { slot % slot_count(layout) }
+
+// Returns the widest span of each twin that some rules mention, given those of the plan's slots.
+pub fn first_round_twins(layout: Layout, rules: [Rule], widest: [Span]) -> List<Span> {
+  var one_set = copy widest
+  for total in 0..layout.totals.size { one_set[budget_slot(layout, total)].low = 0 }
+  last = rules.flat_map(rule => rule.slots()).max() else 0
+  List.filled(last / one_set.size, one_set).join([])
+}
+
+// `round` is the plan of one of the block's rounds.
+fn Plan.add_first_round(edit self, layout: Layout, block: Block, round: Plan) {
+  offset = slot_count(layout)
+  for rule in round.rules + round.first_round_rules {
+    @first_round_rules.push(rule.shifted(block.first_slot, offset).under(block.count))
+  }
+
+  count = Expression.binary(:subtract, block.count, :number(1))
+  var others = Plan { charges: round.charges.map(charge => charge.in_block(count)) }
+  others.add_budgets(layout, twin_offset: offset)
+  @first_round_rules.extend(others.rules)
+  for length in round.lengths {
+    @lengths.push(length.shifted(block.first_slot, offset).in_block(block.count))
+  }
+}
