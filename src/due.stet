@@ -49,7 +49,7 @@ fn Plan.add_due_block(edit self, layout: Layout, index: Size, block: Block, pack
   // The other rounds are like a block of their own, with what the last one leaves of each budget.
   count = Expression.binary(:subtract, block.count, :number(1))
   var others = limits_of(layout, [:block(Block { ..block, count })], packs)
-  others.add_budgets(layout, twin_offset: offset)
+  others.add_budgets(layout, twin_offsets: [offset])
 
   // Earlier values leave room to use up a sum as if every round were free, even if there's just
   // one.
@@ -60,7 +60,11 @@ fn Plan.add_due_block(edit self, layout: Layout, index: Size, block: Block, pack
   }
 
   for width in free.widths { @widths.push(width.in_block(block.count)) }
-  @first_round_rules.extend(others.first_round_rules)
+  if not others.first_round_rules.is_empty() {
+    @first_round_rules.extend(others.first_round_rules)
+    @add_later_rounds(layout, count, others.blocks[0], [slot_count(layout), offset])
+  }
+
   @first_round_rules.append(
     last.first_round_rules.map(rule => rule.shifted(block.first_slot, offset))
   )

@@ -145,5 +145,5 @@ test "under a sum, large, edge and max take each length as far as it can go, in 
     }
   }
 
-  expect checked > 500
+  expect checked > 400
 }

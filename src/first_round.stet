@@ -26,11 +26,16 @@ fn Plan.add_first_round(edit self, layout: Layout, block: Block, round: Plan) {
     @first_round_rules.push(rule.shifted(block.first_slot, offset).under(block.count))
   }
 
-  count = Expression.binary(:subtract, block.count, :number(1))
-  var others = Plan { charges: round.charges.map(charge => charge.in_block(count)) }
-  others.add_budgets(layout, twin_offset: offset)
-  @first_round_rules.extend(others.rules)
+  @add_later_rounds(layout, block.count, round, [offset])
   for length in round.lengths {
     @lengths.push(length.shifted(block.first_slot, offset).in_block(block.count))
   }
+}
+
+// The rounds after the first have to manage with what the twins at some offsets leave of a budget.
+fn Plan.add_later_rounds(edit self, layout: Layout, count: Expression, round: Plan, offsets: [Size]) {
+  later = Expression.binary(:subtract, count, :number(1))
+  var others = Plan { charges: round.charges.map(charge => charge.in_block(later)) }
+  others.add_budgets(layout, offsets)
+  @first_round_rules.extend(others.rules)
 }

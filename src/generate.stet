@@ -156,14 +156,10 @@ fn Generator.choose(edit self, slot: Size, plan: Plan, edit spans: List<Span>) -
 
 fn Generator.prepare(edit self, slot: Size, plan: Plan) {
   tactic = @tactic(slot, plan)
-  if tactic is not :fewest_cases(_) {
-    if Room.of(@layout, plan, @widest, slot, @kind, @aim(slot).is_extreme()) is some(room) {
-      @rooms[slot] = room
-    }
-
-    if @leeway(slot, plan) is some(leeway) { @leeways[slot] = leeway }
-  }
-
+  counts_cases = tactic is :fewest_cases(_)
+  is_firm = @aim(slot).is_extreme() and not counts_cases
+  if Room.of(@layout, plan, @widest, slot, @kind, is_firm) is some(room) { @rooms[slot] = room }
+  if not counts_cases and @leeway(slot, plan) is some(leeway) { @leeways[slot] = leeway }
   @tactics[slot] = tactic
 }
 
@@ -172,13 +168,21 @@ fn Generator.aim(self, slot: Size) -> Aim {
   if @kind.spreads() and @stretching_slots.has(slot) { :lowest } else { @kind.values }
 }
 
-// The count of cases comes first, then the lengths, then the sums, and last the variable's own aim.
+// The lengths come first, then the sums and the count of cases, and last the variable's own aim.
 fn Generator.value_for(edit self, slot: Size, plan: Plan, spans: [Span]) -> i128 {
   aim = @aim(slot)
   edit tactic = @tactics[slot]
   edit room = @rooms.get(slot) else return tactic.value(slot, aim, plan, spans, @widest, edit @rng)
 
   held = room.hold(spans)
+
+  // The mark may hold a length down in the last case, and no case is added to make up for that.
+  if tactic is :fewest_cases(_) and not plan.due.is_empty() {
+    var capped = copy spans
+    capped[slot].high = held[slot].high
+    return tactic.value(slot, aim, plan, capped, @widest, edit @rng)
+  }
+
   room.nearest(held, tactic.value(slot, aim, plan, held[..spans.size], @widest, edit @rng))
 }
 

@@ -247,11 +247,21 @@ test "each kind's test for a seed stays the same, for every part of the notation
     "1/2 1/-99 -99/1 2/a/1 2 1/",
     "2/2 1/8 8/1 9/b/2 1 9/3 2/1 -4 -1/2 3 11/g/2 3 2/1 3 8/",
     "2/2 1/96 98/7 86/d/2 1 8/2 1/-48 -7/14 16/rh/1 2 6/",
-    "2/3 3/40 -44 68/87 96 98/kdo/2 3 7/1 2 3/3 1 7/2 1/-74 -91/18 58/cd/2 1 4/",
+    "1/4 6/40 -44 68 96/6 11 85 96/tywl/2 3 7/4 2 9/4 1 9/4 3 8/1 2 2/1 3 6/",
     "2/2 1/40 -44/83 98/wb/1 2 5/3 3/46 87 76/26 44 55/deq/1 2 9/2 3 9/3 1 4/",
-    "2/3 3/-98 98 98/1 98 99/ayy/2 3 9/3 1 1/2 1 2/2 1/-99 99/1 99/bz/2 1 2/",
-    "2/3 3/99 99 99/97 98 99/zzz/2 3 9/1 2 9/1 3 9/2 1/99 99/98 99/zz/2 1 9/",
+    "1/4 6/-98 98 98 -99/1 2 98 99/ybba/4 2 8/2 1 2/3 2 2/1 3 2/1 4 8/4 3 8/",
+    "1/4 6/99 99 99 99/96 97 98 99/zzzz/3 2 9/1 2 9/3 4 9/1 3 9/2 4 9/1 4 9/",
   ]
+
+  // Here the sum has room for a second case beside the longest.
+  expect [Kind.large, :edge, :max].map(
+    kind => made(line.replace("<= 5", "<= 6"), kind, 7).replace("\n", "/")
+  )
+    == [
+      "2/4 6/40 -44 68 96/6 11 85 96/tywl/2 3 7/4 2 9/4 1 9/4 3 8/1 2 2/1 3 6/2 1/-64 33/5 74/ur/1 2 9/",
+      "2/4 6/-98 98 98 -99/1 2 98 99/ybba/4 2 8/2 1 2/3 2 2/1 3 2/1 4 8/4 3 8/2 1/98 99/1 99/by/1 2 8/",
+      "2/4 6/99 99 99 99/96 97 98 99/zzzz/3 2 9/1 2 9/3 4 9/1 3 9/2 4 9/1 4 9/2 1/99 99/98 99/zz/2 1 9/",
+    ]
 }
 
 test "a seed's test stays the same on a line with no sum, and where a sum leaves nothing free" {

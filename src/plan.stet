@@ -270,9 +270,9 @@ fn Plan.add_choice(edit self, layout: Layout, choice: Choice, packs: Bool) -> Li
   plans
 }
 
-// The budget is divided by the counts, since multiplying the term by them could overflow. With a
-// `twin_offset`, the items only get what isn't kept for a round whose twins are that far on.
-fn Plan.add_budgets(edit self, layout: Layout, twin_offset: Size? = none) {
+// The budget is divided by the counts, since multiplying the term by them could overflow. The items
+// only get what isn't kept for other rounds, whose twins are at `twin_offsets`.
+fn Plan.add_budgets(edit self, layout: Layout, twin_offsets: [Size] = []) {
   for charge in @charges.sorted_by(charge => charge.total) {
     @totals.push_unique(charge.total)
     if not charge.selections.is_empty() or charge.is_due {
@@ -283,11 +283,7 @@ fn Plan.add_budgets(edit self, layout: Layout, twin_offset: Size? = none) {
   for charge in @charges {
     if charge.is_due { continue }
 
-    var share = Expression.variable(budget_slot(layout, charge.total))
-    if twin_offset is some(offset) {
-      share = :binary(:subtract, share, :variable(budget_slot(layout, charge.total) + offset))
-    }
-
+    var share = unkept(budget_slot(layout, charge.total), twin_offsets)
     for count in charge.counts {
       share = :binary(:divide, share, :binary(:greatest, count, :number(1)))
     }
@@ -306,11 +302,17 @@ fn Plan.add_budgets(edit self, layout: Layout, twin_offset: Size? = none) {
     }
   }
 
-  kept_offset = twin_offset else return
+  [offset, ..] = twin_offsets else return
   for total in @totals {
     budget = budget_slot(layout, total)
-    @rules.push(Rule { lesser: :variable(budget + kept_offset), greater: :variable(budget) })
+    @rules.push(Rule { lesser: :variable(budget + offset), greater: unkept(budget, twin_offsets[1..]) })
   }
+}
+
+fn unkept(budget: Size, twin_offsets: [Size]) -> Expression {
+  var left = Expression.variable(budget)
+  for offset in twin_offsets { left = :binary(:subtract, left, :variable(budget + offset)) }
+  left
 }
 
 fn Plan.add_field(edit self, layout: Layout, field: Field) {

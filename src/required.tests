@@ -91,6 +91,13 @@ test "the large kinds still use up a sum, if the last case has to be small" {
   expect sizes[1..].sum() == 18
 }
 
+test "a marked line gives up a case for a length's sake, but gains none" {
+  line = `t in 1..9; t cases { n in 7..8; a[n] in 1..1; either { "b" } or { "a", x in n..7 }! }; `
+  expect shown(line + "sum n <= 21", :max) == "2/8/1 1 1 1 1 1 1 1/b/7/1 1 1 1 1 1 1/a 7"
+  expect shown(line.replace("n in 7..8", "q in 1..9, n in 7..8") + "sum n <= 21; sum q <= 9", :max)
+    == "1/9 7/1 1 1 1 1 1 1/a 7"
+}
+
 test "many shares evenly what the last case leaves of a sum" {
   line = `5 cases { n in 1..100; either { "a" } or { "b", x in 90..n }! }; sum n <= 200`
   expect shown(line, :many, each(0..4)).starts_with("27/a/27/a/28/a/28/a/90/b")

@@ -43,7 +43,7 @@ pub fn Room.of(
 
   lengths = open_in_order(layout, plan.lengths, slot, kind)
   first = try lengths.first()
-  if first.counts.is_empty() and first.amount.last_sign(slot) == 1 { return none }
+  if is_firm and first.counts.is_empty() and first.amount.last_sign(slot) == 1 { return none }
 
   is_tied = lengths.any(length => length.slots().has(slot)) or plan.rules.any(rule => {
     rule.slots().has(slot) and rule.slots().any(other => slot < other < layout.variables.size)
