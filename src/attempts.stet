@@ -110,7 +110,7 @@ fn Generator.rehearse(edit self, block: Block, plan: Plan, outer: [Span], spare:
 
     if solver.solve(plan.rules, spans) is none { break }
     if dealt is some(choice) and cases % choice.alternatives.size == 0 {
-      @turns[choice.index].begin_block()
+      @turns[choice.index].begin_block(choice.alternatives.size)
     }
 
     (spent, chances) = (copy @spent, @chances)

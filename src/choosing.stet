@@ -19,7 +19,11 @@ fn Generator.choice(edit self, choice: Choice, plans: [Plan], outer: [Span]) {
       spans[slot] = span.point(if @packs(total) { @left(total) } else { share })
     }
 
-    if @makes_fit(plans[at], edit spans) { return @take_alternative(choice, at, plans[at], spans) }
+    if not @makes_fit(plans[at], edit spans) { continue }
+
+    awaited = @awaited(choice, at, plans, outer, _ => @reserves)
+    @leave_for(awaited, choice, at, plans[at], edit spans)
+    return @take_alternative(choice, at, plans[at], spans)
   }
 
   panic("earlier values leave room for one alternative")
@@ -93,14 +97,14 @@ fn Generator.queries(
   var owed = due?.at
   if not plan.totals.is_empty() { @chances += count }
   while roster.rounds > 0 {
+    left = @left_under(ceilings, plan)
     at = if @kind.takes_turns() {
       roster.in_turn(@turns[choice.index].next)
     } else {
-      roster.draw(edit @choice_rng)
+      @drawn_or_awaited(roster.draw(edit @choice_rng), choice, plans, spans, roster, left)
     }
 
     is_first = not @turns[choice.index].has_taken(at)
-    left = @left_under(ceilings, plan)
 
     // If the required alternative is further in, it's left to take its turn while it has another
     // chance.
@@ -132,6 +136,8 @@ fn Generator.queries(
     if is_due and due is some(query) {
       @take_due(choice, query, own)
     } else {
+      awaited = @awaited(choice, at, plans, spans, other => roster.least(other))
+      @leave_for(awaited, choice, at, plans[at], edit own)
       @take_alternative(choice, at, plans[at], own)
     }
 

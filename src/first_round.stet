@@ -33,7 +33,13 @@ fn Plan.add_first_round(edit self, layout: Layout, block: Block, round: Plan) {
 }
 
 // The rounds after the first have to manage with what the twins at some offsets leave of a budget.
-fn Plan.add_later_rounds(edit self, layout: Layout, count: Expression, round: Plan, offsets: [Size]) {
+fn Plan.add_later_rounds(
+  edit self,
+  layout: Layout,
+  count: Expression,
+  round: Plan,
+  offsets: [Size],
+) {
   later = Expression.binary(:subtract, count, :number(1))
   var others = Plan { charges: round.charges.map(charge => charge.in_block(later)) }
   others.add_budgets(layout, offsets)

@@ -16,7 +16,7 @@ import ./validate
 import ./validity
 import ./writer { Writer }
 
-part attempts, choosing, requiring
+part attempts, awaiting, choosing, requiring
 
 pub data Request {
   kind: Kind,
@@ -39,6 +39,7 @@ type Generator {
   values: List<i128>,  // The latest value of each variable.
   spent: List<i128>,  // What has been added to each total.
   ceilings: List<i128>,  // The next choice can't take a total above this.
+  reserves: List<i128>,  // The innermost block keeps this much of each for every later round.
   paces: List<Pace>,  // There is one for each total.
   turns: List<Turn>,  // There is one for each choice.
   chances: Int = 0,  // This many choices so far have had an alternative that adds to a total.
@@ -102,6 +103,7 @@ fn Generator.new(layout: Layout, request: Request, widest: [Span]) -> Generator 
     values: List.filled(layout.variables.size, i128(0)),
     spent: List.filled(layout.totals.size, i128(0)),
     ceilings: layout.totals.map(total => total.limit),
+    reserves: List.filled(layout.totals.size, i128(0)),
     paces: List.filled(layout.totals.size, Pace {}),
     turns: List.filled(layout.choice_count, Turn()),
     choice_rng: random.stream(request.seed, 2),
@@ -316,7 +318,7 @@ fn Generator.begin_block(edit self, block: Block, outer: [Span]) -> List<Span> {
   var spans = copy outer
   for slot in block.first_slot..block.end_slot { spans[slot] = @widest[slot] }
   for item in block.items {
-    if item is :choice(choice) { @turns[choice.index].begin_block() }
+    if item is :choice(choice) { @turns[choice.index].begin_block(block.count.value(@values)) }
   }
 
   spans
@@ -347,6 +349,7 @@ fn Generator.allot(edit self, budget: Budget, rounds: i128) -> i128 {
   spent = @spent[budget.total]
   share = budget.share(spent, rounds, @kind.packs)
   ceiling = budget.final_ceiling else return share
+  @reserves[budget.total] = budget.reserve
   @ceilings[budget.total] = spent + Budget { ..budget, ceiling }.share(spent, rounds, true)
   most = @left(budget.total)
 

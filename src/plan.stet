@@ -305,7 +305,10 @@ fn Plan.add_budgets(edit self, layout: Layout, twin_offsets: [Size] = []) {
   [offset, ..] = twin_offsets else return
   for total in @totals {
     budget = budget_slot(layout, total)
-    @rules.push(Rule { lesser: :variable(budget + offset), greater: unkept(budget, twin_offsets[1..]) })
+    @rules.push(Rule {
+      lesser: :variable(budget + offset),
+      greater: unkept(budget, twin_offsets[1..]),
+    })
   }
 }
 

@@ -89,6 +89,32 @@ pub fn Room.of_gains(layout: Layout, plan: Plan, widest: [Span], slot: Size, kin
   Room(layout, plan.rules + plan.first_round_rules + hints, widest, slot, gains, true, false)
 }
 
+// Returns the spans of an alternative's plan, with each budget as low as it can go without holding
+// back a length. Returns none if it doesn't fit.
+pub fn cheapest_longest(
+  layout: Layout,
+  plan: Plan,
+  widest: [Span],
+  first_slot: Size,
+  spans: [Span],
+) -> List<Span>? {
+  lengths = open_in_order(layout, plan.lengths, first_slot, :max)
+  if solver.solve(plan.rules, spans) is none { return none }
+
+  var room =
+    Room(layout, plan.rules + plan.first_round_rules, widest, first_slot, lengths, true, false)
+  var held = room.with_targets(spans + room.twins)
+  for total in plan.totals {
+    slot = budget_slot(layout, total)
+    most = held[slot].high
+    held[slot].low = 0
+    least = solver.nearest(room.rules, held, slot, 0, max_steps) catch _ { none }
+    held[slot] = span.point(least else most)
+  }
+
+  held
+}
+
 fn Room.new(
   layout: Layout,
   limits: [Rule],

@@ -133,6 +133,20 @@ pub fn Roster.has_room_for_two(self, at: Size, left: [i128], extra: [i128]) -> B
   @filled(@rounds - 1, @is_owed, after, @prices[at].most) is not none
 }
 
+// Returns true if an alternative can have the next round at its dearest, and leave `extra` beside
+// what the later rounds need.
+pub fn Roster.can_spare(self, at: Size, left: [i128], extra: [i128]) -> Bool {
+  var is_owed = copy @is_owed
+  is_owed[at] = false
+  after = List.filled_by(left.size, total => left[total] - @prices[at].most[total] - extra[total])
+  @filled(@rounds - 1, is_owed, after, []) is not none
+}
+
+// Returns what a round of an alternative adds at least, or none if it has been passed over.
+pub fn Roster.least(self, at: Size) -> List<i128>? {
+  if @is_open[at] { @prices[at].least } else { none }
+}
+
 // Stops keeping a round for an alternative.
 pub fn Roster.release(edit self, at: Size) { @is_owed[at] = false }
 
