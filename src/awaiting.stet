@@ -13,6 +13,7 @@ fn Generator.awaited(
   taking: Size,
   plans: [Plan],
   spans: [Span],
+  left: [i128],
   kept: fn(Size) -> List<i128>?,
 ) -> Awaited? {
   if not @kind.packs or plans[taking].totals.is_empty() { return none }
@@ -24,7 +25,7 @@ fn Generator.awaited(
   var extra = @spent.map(_ => i128(0)), first: Size? = none
   for at in rivals {
     reserve = kept(at) else continue
-    cost = @longest_cost(choice.alternatives[at], plans[at], spans) else continue
+    cost = @longest_cost(choice.alternatives[at], plans[at], spans, left) else continue
     for total, amount in cost {
       if amount <= reserve[total] { continue }
       extra[total] += amount - reserve[total]
@@ -49,7 +50,7 @@ fn Generator.drawn_or_awaited(
   roster: Roster,
   left: [i128],
 ) -> Size {
-  awaited = @awaited(choice, drawn, plans, spans, at => roster.least(at)) else return drawn
+  awaited = @awaited(choice, drawn, plans, spans, left, at => roster.least(at)) else return drawn
   is_awaited_too = @turns[choice.index].is_new(drawn) and has_open_length(choice, plans, drawn)
   if is_awaited_too or roster.can_spare(drawn, left, awaited.extra) { drawn } else { awaited.first }
 }
@@ -67,7 +68,7 @@ fn Generator.leave_for(
   extra = awaited?.extra else return
   cheapest = plan.cheapest(@layout, spans, plan.totals) else panic("the alternative fits")
   is_new = @turns[choice.index].is_new(at)
-  longest = if is_new { @longest_cost(choice.alternatives[at], plan, spans) } else { none }
+  longest = if is_new { @longest_cost(choice.alternatives[at], plan, spans, @left_under(@ceilings, plan)) } else { none }
   for total in plan.totals {
     slot = budget_slot(@layout, total)
     least = max(cheapest[slot].low, longest?.get(total) else 0)
@@ -78,17 +79,18 @@ fn Generator.leave_for(
 
 fn lowered(budget: i128, by: i128, least: i128) -> i128 { min(max(budget - by, least), budget) }
 
-// Returns what an alternative needs of each total for its lengths to go as far as they can, or none
-// if it doesn't fit.
+// Returns what an alternative needs of each total for its lengths to go as far as what's `left`
+// allows, or none if it doesn't fit.
 fn Generator.longest_cost(
   self,
   alternative: Alternative,
   plan: Plan,
   outer: [Span],
+  left: [i128],
 ) -> List<i128>? {
   var spans = @reopened(alternative, outer), cost = @spent.map(_ => i128(0))
   for total in plan.totals {
-    spans[budget_slot(@layout, total)] = span.point(@layout.totals[total].limit - @spent[total])
+    spans[budget_slot(@layout, total)] = span.point(left[total])
   }
 
   least = try room.cheapest_longest(@layout, plan, @widest, alternative.first_slot, spans)

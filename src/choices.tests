@@ -196,6 +196,9 @@ test "one type of query doesn't use up a sum before another's length has reached
   expect shown("2 times \{ {choice} }; sum k <= 50", :max) == "a 42/b 8 9 9 9 9 9 9 9 9"
   expect shown("2 times \{ x in 1..1; {choice} }; sum k <= 50", :max)
     == "1/a 42/1/b 8 9 9 9 9 9 9 9 9"
+
+  // Nothing is kept for a type that the later rounds leave no room for.
+  expect shown("4 times \{ x in 1..1; {choice} }; sum k <= 5", :max) == "1/a 2/1/a 1/1/a 1/1/a 1"
 }
 
 test "choices can be nested deeply" {

@@ -21,7 +21,8 @@ fn Generator.choice(edit self, choice: Choice, plans: [Plan], outer: [Span]) {
 
     if not @makes_fit(plans[at], edit spans) { continue }
 
-    awaited = @awaited(choice, at, plans, outer, _ => @reserves)
+    left = List.filled_by(@spent.size, total => @left(total))
+    awaited = @awaited(choice, at, plans, outer, left, _ => @reserves)
     @leave_for(awaited, choice, at, plans[at], edit spans)
     return @take_alternative(choice, at, plans[at], spans)
   }
@@ -136,7 +137,7 @@ fn Generator.queries(
     if is_due and due is some(query) {
       @take_due(choice, query, own)
     } else {
-      awaited = @awaited(choice, at, plans, spans, other => roster.least(other))
+      awaited = @awaited(choice, at, plans, spans, left, other => roster.least(other))
       @leave_for(awaited, choice, at, plans[at], edit own)
       @take_alternative(choice, at, plans[at], own)
     }
