@@ -68,7 +68,12 @@ fn Generator.leave_for(
   extra = awaited?.extra else return
   cheapest = plan.cheapest(@layout, spans, plan.totals) else panic("the alternative fits")
   is_new = @turns[choice.index].is_new(at)
-  longest = if is_new { @longest_cost(choice.alternatives[at], plan, spans, @left_under(@ceilings, plan)) } else { none }
+  longest = if is_new {
+    @longest_cost(choice.alternatives[at], plan, spans, @left_under(@ceilings, plan))
+  } else {
+    none
+  }
+
   for total in plan.totals {
     slot = budget_slot(@layout, total)
     least = max(cheapest[slot].low, longest?.get(total) else 0)
@@ -89,9 +94,7 @@ fn Generator.longest_cost(
   left: [i128],
 ) -> List<i128>? {
   var spans = @reopened(alternative, outer), cost = @spent.map(_ => i128(0))
-  for total in plan.totals {
-    spans[budget_slot(@layout, total)] = span.point(left[total])
-  }
+  for total in plan.totals { spans[budget_slot(@layout, total)] = span.point(left[total]) }
 
   least = try room.cheapest_longest(@layout, plan, @widest, alternative.first_slot, spans)
   for total in plan.totals { cost[total] = least[budget_slot(@layout, total)].low }

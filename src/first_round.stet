@@ -8,6 +8,26 @@
 // These rules can be kept whenever the plan's own can, by a first round that's like the others.
 part of plan
 
+// Each level adds twins of all those inside it, so 90 would take minutes. A block with this many
+// levels inside it is planned as if its rounds were alike.
+const max_levels = 8
+
+// Rounds that may be split among totals aren't alike, so the block's slots can't stand for them.
+fn has_own_first_round(block: Block, round: Plan) -> Bool {
+  is_summed = not round.charges.is_empty() and not round.can_split
+  is_summed and not round.lengths.is_empty() and levels(block.items) < max_levels
+}
+
+fn levels(items: [Item]) -> Int {
+  each_item = items.map(item => match item {
+    :block(block) => 1 + levels(block.items)
+    :choice(choice) => choice.alternatives.map(each => levels(each.items)).max() else 0
+    :row(_) | :graph(_) => 0
+  })
+
+  each_item.max() else 0
+}
+
 // Returns the slot that a first round's twin stands for, or else the slot itself.
 pub fn untwinned(layout: Layout, slot: Size) -> Size { slot % slot_count(layout) }
 

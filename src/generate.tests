@@ -204,6 +204,12 @@ test "a value before a block leaves room for its longest round, and not just for
   expect numbers(made(line, each(Kind.large, :edge, :max)))[..2] == [1, 99]
 }
 
+test "summed blocks can be nested deeply" {
+  opening = List.filled_by(60, level => "m{level} in 1..9; 1 times \{ ").join("")
+  line = "{opening} k in 1..m0; a[k] in 1..1 {"}".repeat(60)}; sum k <= 3"
+  expect made(line, :max) == "9\n".repeat(60) + "3\n1 1 1\n"
+}
+
 test "no value keeps a length from its least in the smallest test" {
   expect made("k in 1..500; a[501-k] in 1..9", :min) == "500\n1\n"
 }

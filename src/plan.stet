@@ -223,12 +223,10 @@ fn limits_of(layout: Layout, items: [Item], packs: Bool, is_due: Bool = false) -
         for width in inner.widths { plan.widths.push(width.in_block(block.count)) }
 
         inner.add_budgets(layout)
-        if packs
-            and not inner.charges.is_empty()
-            and not inner.lengths.is_empty()
-            and not inner.can_split {
+        if packs and has_own_first_round(block, inner) {
           plan.add_first_round(layout, block, inner)
         } else {
+          for rule in inner.first_round_rules { plan.first_round_rules.push(rule.under(block.count)) }
           for length in inner.lengths { plan.lengths.push(length.in_block(block.count)) }
         }
 
