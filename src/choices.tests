@@ -201,6 +201,16 @@ test "one type of query doesn't use up a sum before another's length has reached
   expect shown("4 times \{ x in 1..1; {choice} }; sum k <= 5", :max) == "1/a 2/1/a 1/1/a 1/1/a 1"
 }
 
+test "no case is added to use up a sum, if that would keep a second type's length from its limit" {
+  choice = `either { "a", k in 3..8, a[k] in 1..9 } or { "b", k in 3..8, b[k] in 1..9 }`
+  line =
+    "t in 1..9; t cases \{ {each(copy choice, "x in 1..9; {choice}", "2 times \{ {choice} }")} }"
+  (kind, seed) = (each(Kind.large, :edge, :max), each(0..3))
+  lines = made("{line}; sum k <= 17", kind, seed)
+  expect (sum_of(lines, "a"), sum_of(lines, "b")) == (8, 8)
+  expect sum_of(made("{line}; sum k <= 22", kind, seed), "ab") == 22
+}
+
 test "choices can be nested deeply" {
   opening = `either { "a", k in 1..n, a[k] in 1..9 } or { "b"; `.repeat(40)
   expect shown("n in 1..2; {opening} k in 1..9 {"}".repeat(40)}; sum k <= 9", :max) == "2/a 2 9 9"
