@@ -27,6 +27,7 @@ fn Generator.packs(self, total: Size) -> Bool {
 // Returns a generator that has written the test. This one hasn't begun.
 fn Generator.best_attempt(self, whole: Plan) -> Generator {
   var best = @attempt(whole, @paces)
+  if best.had_room.has(false) { return @with_a_case_less(best, whole) }
   if @kind != :many { return best }
 
   // A share that was kept for the last rounds is lost if they can't use it, so ever more of the
@@ -37,7 +38,7 @@ fn Generator.best_attempt(self, whole: Plan) -> Generator {
     while let_off < held and not best.has_used_up(total) {
       let_off = min(max(4 * let_off, held.ceil_div(256)), held)
       paces[total].patience = held - let_off
-      next = @attempt(whole, paces)
+      next = @attempt(copy whole, paces)
       if next.spent > best.spent { best = next }
     }
   }
@@ -45,10 +46,43 @@ fn Generator.best_attempt(self, whole: Plan) -> Generator {
   best
 }
 
+// The count of cases leaves room for each alternative's lengths, but not for them all together. One
+// case less can't reach the sum's limit, so nothing holds its lengths back.
+fn Generator.with_a_case_less(self, take usual: Generator, whole: Plan) -> Generator {
+  for index, item in @layout.items {
+    :block(block) = item else continue
+    sets_length = whole.lengths.any(length => {
+      not length.counts_summed_cases
+        and length.amount.slots().any(slot => block.count.slots().has(slot))
+    })
+
+    if not block.is_cases or whole.blocks[index].chosen_totals.is_empty() or sets_length {
+      continue
+    }
+
+    var plan = copy whole
+    plan.rules.push(Rule {
+      lesser: block.count,
+      greater: :number(block.count.value(usual.values) - 1),
+    })
+
+    fewer = {
+      if solver.solve(plan.rules, @widest, max_steps) is none { continue }
+      @attempt(plan, @paces)
+    } catch _ {
+      continue
+    }
+
+    if fewer.had_room.count(had => had) > usual.had_room.count(had => had) { return fewer }
+  }
+
+  usual
+}
+
 // The fewest cases are worked out as if every round took the alternative that adds the most. If
 // that's too few, it begins again with a rule that asks for more.
-fn Generator.attempt(self, whole: Plan, paces: [Pace]) -> Generator {
-  var plan = copy whole
+fn Generator.attempt(self, take whole: Plan, paces: [Pace]) -> Generator {
+  var plan = whole
   loop {
     var generator = Generator { ..self, paces }
     plan.rules.push(generator.write_all(plan) else return generator)

@@ -20,7 +20,7 @@ fn Generator.awaited(
 
   rivals = @turns[choice.index].awaited(plans.size, taking)
     .filter(at => plans[at].totals.any(total => plans[taking].totals.has(total)))
-  if not rivals.any(at => has_open_length(choice, plans, at)) { return none }
+  if not rivals.any(at => has_open_length(choice.alternatives[at], plans[at])) { return none }
 
   var extra = @spent.map(_ => i128(0)), first: Size? = none
   for at in rivals {
@@ -29,15 +29,15 @@ fn Generator.awaited(
     for total, amount in cost {
       if amount <= reserve[total] { continue }
       extra[total] += amount - reserve[total]
-      if has_open_length(choice, plans, at) { first = first else at }
+      if has_open_length(choice.alternatives[at], plans[at]) { first = first else at }
     }
   }
 
   Awaited { first: try first, extra }
 }
 
-fn has_open_length(choice: Choice, plans: [Plan], at: Size) -> Bool {
-  plans[at].lengths.any(length => length.is_open_at(choice.alternatives[at].first_slot))
+fn has_open_length(alternative: Alternative, plan: Plan) -> Bool {
+  plan.lengths.any(length => length.is_open_at(alternative.first_slot))
 }
 
 // Where the order is random, an awaited alternative comes early sooner than be held back.
@@ -51,7 +51,8 @@ fn Generator.drawn_or_awaited(
   left: [i128],
 ) -> Size {
   awaited = @awaited(choice, drawn, plans, spans, left, at => roster.least(at)) else return drawn
-  is_awaited_too = @turns[choice.index].is_new(drawn) and has_open_length(choice, plans, drawn)
+  is_awaited_too =
+    @turns[choice.index].is_new(drawn) and has_open_length(choice.alternatives[drawn], plans[drawn])
   if is_awaited_too or roster.can_spare(drawn, left, awaited.extra) { drawn } else { awaited.first }
 }
 
@@ -83,6 +84,14 @@ fn Generator.leave_for(
 }
 
 fn lowered(budget: i128, by: i128, least: i128) -> i128 { min(max(budget - by, least), budget) }
+
+fn Generator.note_room(edit self, alternative: Alternative, plan: Plan, spans: [Span]) {
+  if plan.totals.is_empty() or not has_open_length(alternative, plan) { return }
+
+  limits = @layout.totals.map(total => total.limit)
+  cost = @longest_cost(alternative, plan, spans, limits) else return
+  @had_room.push(plan.totals.all(total => cost[total] <= spans[budget_slot(@layout, total)].low))
+}
 
 // Returns what an alternative needs of each total for its lengths to go as far as what's `left`
 // allows, or none if it doesn't fit.

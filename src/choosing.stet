@@ -37,6 +37,10 @@ fn Generator.take_alternative(
   plan: Plan,
   take spans: List<Span>,
 ) {
+  if @kind.packs and @turns[choice.index].is_new(at) {
+    @note_room(choice.alternatives[at], plan, spans)
+  }
+
   @turns[choice.index].record(at)
   if @layout.requires(choice, choice.alternatives[at]) { @has_required = true }
   @out.token(choice.alternatives[at].tag)

@@ -44,6 +44,9 @@ type Generator {
   turns: List<Turn>,  // There is one for each choice.
   chances: Int = 0,  // This many choices so far have had an alternative that adds to a total.
   has_required: Bool = false,  // The alternative that's marked `at least once` has been taken.
+  // Each summed alternative that has a length adds whether its first round had room for the
+  // longest.
+  had_room: List<Bool> = [],
   choice_rng: Rng,
   rng: Rng,
   leeway_rng: Rng,  // This is separate, so that drawing a value again shifts no other draw.

@@ -226,7 +226,10 @@ fn limits_of(layout: Layout, items: [Item], packs: Bool, is_due: Bool = false) -
         if packs and has_own_first_round(block, inner) {
           plan.add_first_round(layout, block, inner)
         } else {
-          for rule in inner.first_round_rules { plan.first_round_rules.push(rule.under(block.count)) }
+          for rule in inner.first_round_rules {
+            plan.first_round_rules.push(rule.under(block.count))
+          }
+
           for length in inner.lengths { plan.lengths.push(length.in_block(block.count)) }
         }
 
