@@ -1,6 +1,7 @@
 # Notes
 
 ## Open questions about the spec
+- Should a summed value that's no length or count also reach its limit before the sum is used up? The ticket asks that only of lengths. So `t in 1..9; t cases { n in 3..8 }; sum n <= 9` still gets 6 and 3 in `max`, and gets one case of 8 once it has `a[n]`.
 - The spec gives no notation, so README.md defines one. Beside the spec's counts, lists and trees, it has strings and graphs, which most problem sets need.
 - "A generated case" is taken to be a whole test file, which may hold many test cases.
 - The spec doesn't say how strict a check is. It's as strict as a judge's validator, down to each space and line ending.
@@ -18,6 +19,7 @@
 10. No type of query is missing from a generated block of queries that has the rounds and the room for them all, unless `--only` leaves it out.
 11. A file in which the alternative marked `at least once` is never taken is never called valid.
 12. In `random`, a value with room to vary does vary, even if its range includes 0.
+13. Using up a sum never keeps the largest tests from reaching a length's limit.
 
 ## Other rules
 - A name can be used only once in a line, even in different blocks, except that the alternatives of one choice may each use it.
@@ -34,6 +36,7 @@
 - The generator only picks a count of rounds that would also work if they were all alike, or, in a block that holds only a choice, if they were split among alternatives that each add to just one sum. A round that's kept for the marked alternative may differ. So with two sums that pull against each other, it can report that it found no test though one exists.
 - `random` draws each value evenly from those that fit the values before it and its round's share of each sum. So under `sum n*m`, where m may be 0, an n above that share leaves m no room. `small` and `edge` take the nearest value that fits to the one that they drew.
 - A size wins over a sum when one test can't reach both, so `n, m in 1..10; sum n*m <= 25` gets 10 and 2, and not 5 and 5.
+- A count of test cases that also sets a length, as in `a[t]` or `t cases { n in 1..t; a[n] … }`, goes as far as that length needs, even if fewer cases would reach the sum. But no case is added to make up for a length that `at least once` holds down.
 - Under several sums, `large`, `edge` and `max` stop at the first limit that they reach, with as few cases as reach it. If a limit is out of reach, they have as few as come closest.
 - Where two lengths or counts compete, the one whose values have all been read first goes to its extreme first. One in a block that's repeated 0 times counts as 0.
 - Where two sums compete for a value, the one that's written first is used up first.
@@ -43,6 +46,8 @@
 - An earlier value doesn't leave its own extreme so that an alternative fits, unless that's marked `at least once`. So `max` on `n in 1..9; 2 times { either { "a", a[n] distinct in 1..3 } or { "b" } }` makes n 9 and has no "a". With the mark on "a", n is 3.
 - An earlier value does move to take a length to its extreme, or to use up a sum, in an alternative that fits it anyway. That holds even if `min` or `max` has too few rounds to reach that alternative.
 - In `large` and `edge`, the first query of each type in a block is as large as it can be. Later ones leave room for an even mix if the sums still have that room. `max` only leaves room for one of each type, so a type can run out early.
+- In `large` and `edge`, a type with a length comes sooner than it was drawn if another could leave it short. No room is kept for it if its block has too few rounds left, or if it's in a choice inside an alternative that has already come.
+- A value before a summed block leaves room for the block's longest round. It leaves room only for an even share if the block has 8 or more levels of blocks inside it.
 - In a short block of queries whose types have narrow ranges, a large kind can end just below a sum's limit on some seeds.
 - In the kinds that share a sum evenly, an alternative that needs more than its share gets it while the sum has room. `many` may give the last few queries more, to use the sum up.
 - Where a sum's term is in an alternative, `large`, `edge` and `max` add test cases until the mix reaches the limit. Test cases inside another block or a choice aren't added to, and can fall short.

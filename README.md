@@ -76,6 +76,8 @@ Arithmetic is exact up to 10^36. A line is also rejected if a bound might pass t
 
 A size is a length or a count, even one that's a formula. So for `l in 1..9, r in l..9; a[r-l+1] in 1..9`, `max` makes l 1, and not 9. `small` only looks at the variables, so it doesn't keep `a[1e5-k]` short.
 
+Under a sum, `large`, `edge` and `max` first take each length and count to its limit in some case or query, if the sizes before it and the sum allow that. Only then do they use up the sum. So `t cases { n in 3..1e5; a[n] in 1..9 }; sum n <= 100001` gets one case with n = 100000, and not a second that would shorten it.
+
 On a line with a sum, `large`, `many` and `edge` don't hold a value at its greatest if the sizes and sums gain nothing by that. So for `q times { l in 1..n, r in l..min(l+100, n) }; sum r-l+1 <= 1e6`, l goes wherever its query fits. Two more things count as sizes there: each factor of a sum's term, as in `sum n*m` or a rectangle's side from either end, and the width of a range in a later block that leads to a length or a sum, which keeps that n at its greatest. On a line with no sum, a value that raises a length's upper bound stays as high as the length allows, as l does in `l in 1..1e9, r in l..l+5; a[r-l+1] in 1..9`.
 
 Each value leaves room for those after it, so `n in 1..1e9; a[n] distinct in 1..1000` never gets an n above 1000. The four large kinds also leave room to use up each sum, so under `sum r-l+1 <= 1e6`, l stays far enough below its bound. They don't shrink a length or a count for that, and a term that skips values, such as `n^2`, can stop short of the limit. Where two sizes compete, as under `sum n*m <= 1e6`, the earlier one wins. To choose for yourself, add `--set n=1000`. That also helps if the search gives up, as it can where wide ranges are tied by products or powers. A test of over 100 MB is refused unless you raise `--max-mb`.
@@ -84,6 +86,7 @@ At a choice, an alternative is passed over if it doesn't fit the values so far, 
 - `min` and `max` take the alternatives that fit in turn, through the whole file. The other kinds mix them in random order, about equally often.
 - A block that holds only a choice, with at least as many rounds as alternatives, gets every alternative that fits the values before it, if what's left of the sums has room for them all.
 - Inside an alternative, each kind treats sizes and values as it does elsewhere. The four large kinds use up a sum as far as the alternatives taken allow.
+- In `large`, `edge` and `max`, a block with a round for each alternative keeps room in a sum for the lengths of those that the file hasn't had yet.
 - `--set` holds a name in every alternative that has it.
 - `--only TAG`, which can be repeated, restricts each choice that has a named tag to the named ones, and earlier values leave room for that. Write `--only=-x` for a longer tag that begins with a dash.
 
@@ -119,10 +122,12 @@ Checked by the compiler: the generator can't read the clock, a file or the syste
 Only tested: everything else. Most of it is tried on 800 to 2,000 random lines with small numbers. They have several values on a row, weights, every operator, bounds and sums of several values, and held values as `--set` gives.
 - The parser and the checker together are compared with a separate plain model, on generated and damaged files, with choices and without, and on marked lines with tests that take the marked alternative and tests that don't.
 - The generator is compared with a brute force, on lines with no choice and at most one sum. On those it finds a test whenever one exists. Without a sum, `min` and `max` take every length and count to its true extreme, then every single number as far as that allows, and reach the bound of every array, string and weight.
-- With a sum, the brute force confirms the count of cases: as few as reach the limit, or the most for `many`. The four large kinds reach the limit, or come as close as any file can, unless the term can be negative, the totals skip values, or a size competes with the sum. Those lines, several sums, and sharing a limit evenly have only examples.
-- On lines with choices and at most one sum, the brute force confirms that a test is found whenever one exists, with `--only` and without. For a block that holds only a choice, it confirms that every type is there if there's room, that `min` and `max` take turns, and that the large kinds use up the sum, with the exceptions above, and unless choices are nested. Room for every type under several sums is compared with a brute force on the alternatives' costs alone. The even mix, the count of cases, and the lengths inside alternatives have only examples.
+- With a sum, the brute force confirms that `large`, `edge` and `max` take every length and count as far as it can go in some round. It confirms the count of cases: as few as reach the limit without shortening those, or the most for `many`. The four large kinds reach the limit, or come as close as any file can, unless the term can be negative, the totals skip values, or a size competes with the sum. Those lines, several sums, and sharing a limit evenly have only examples.
+- On lines with choices and at most one sum, the brute force confirms that a test is found whenever one exists, with `--only` and without. For a block that holds only a choice, it confirms that every type is there if there's room, that `min` and `max` take turns, and that the large kinds use up the sum, with the exceptions above, and unless choices are nested. Room for every type under several sums is compared with a brute force on the alternatives' costs alone. On 160 simple blocks whose types share a sum, each type's length reaches its limit. The even mix, the count of cases, and other lengths inside alternatives have only examples.
 - On such lines with `at least once`, it confirms that a test is found whenever one exists, and the same things about a block whose own choice has the mark. How far the sizes, the count of cases and the sums go around other marks has only examples.
 - On ranges up to 10^9 that are tied by sums and differences, every kind finds a test where one is known to exist, and `max` is compared with a shortest-path model.
-- On 64 random lines with a sum and ranges up to 10^9, `large` and `many` spread a free value over its whole range and `edge` puts it at both ends, with the sizes, the count of cases and the sum still exact.
+- `random` spreads a value about evenly over all that fits, for 11 sorts of limit that can follow it, with 0 in its range and without.
+- On random rectangles and boxes with their corners in any order, each corner's range is found in a few steps, and the large kinds use up a limit that one side could.
+- On 80 random lines with a sum and ranges up to 10^9, `large` and `many` spread a free value over its whole range and `edge` puts it at both ends, with the sizes, the count of cases and the sum still exact.
 - The paragraph, plain and in LaTeX, is read back and compared with the model, so that each limit is on the right name, on the right side and in the right block or alternative, each sum counts the right alternatives, and the right form has to appear.
 - Scripts run contest-sized tests through the built program.
