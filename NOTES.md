@@ -50,7 +50,7 @@
 - A value before a summed block leaves room for the block's longest round. It leaves room only for an even share if the block has 8 or more levels of blocks inside it.
 - In a short block of queries whose types have narrow ranges, a large kind can end just below a sum's limit on some seeds.
 - In the kinds that share a sum evenly, an alternative that needs more than its share gets it while the sum has room. `many` may give the last few queries more, to use the sum up.
-- Where a sum's term is in an alternative, `large`, `edge` and `max` add test cases until the mix reaches the limit. Test cases inside another block or a choice aren't added to, and can fall short.
+- Where a sum's term is in an alternative, `large`, `edge` and `max` add test cases until the mix reaches the limit. Test cases inside another block or a choice aren't added to, and can fall short. Their count leaves room for each type's length by itself, and not for several types' together.
 - Where a test would lack the marked alternative, each block around it keeps its last round for it, and room in the sums for that round. So with `t cases { n in 1..9; … }`, only the last case's n has to fit it. The room is freed once an earlier round takes it. A block that holds only a choice keeps a round anywhere, as it does for each type.
 - A line whose marked alternative can never be taken is accepted, and no file is valid for it.
 - If more than one choice has the marked tag, the paragraph counts the choices as they begin: Form "1" from the 3rd list of forms above appears at least once in the whole input.

@@ -66,6 +66,7 @@ fn Generator.with_a_case_less(self, take usual: Generator, whole: Plan) -> Gener
       greater: :number(block.count.value(usual.values) - 1),
     })
 
+    // The usual test is valid, so it stands if this one can't be made.
     fewer = {
       if solver.solve(plan.rules, @widest, max_steps) is none { continue }
       @attempt(plan, @paces)

@@ -44,8 +44,7 @@ type Generator {
   turns: List<Turn>,  // There is one for each choice.
   chances: Int = 0,  // This many choices so far have had an alternative that adds to a total.
   has_required: Bool = false,  // The alternative that's marked `at least once` has been taken.
-  // Each summed alternative that has a length adds whether its first round had room for the
-  // longest.
+  // These say whether each summed alternative had room for its longest, when it first came.
   had_room: List<Bool> = [],
   choice_rng: Rng,
   rng: Rng,
