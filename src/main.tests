@@ -1,5 +1,5 @@
 // These tests run the real main on a simulated machine.
-import server/scenarios { CommandResult, run_command }
+import server/scenarios { CommandResult, run_command, write_file }
 
 fn with_tool(scene: fn()) {
   scenarios.run(main, autostart: false, files: [("good", "3 2\n"), ("bad", "3 4\n")], scene)
@@ -47,6 +47,9 @@ test "a mistake in the line is pointed at" with scenarios {
 
         """,
     }
+
+    refused = run_command("gen 'k in 1..n, n in 1..9'")
+    expect (refused.exit_code, refused.stdout) == (2, "") and refused.stderr.contains("read")
   })
 }
 
@@ -188,5 +191,92 @@ test "--only can't leave out the alternative that has to appear" with scenarios 
     expect run_command("gen {line} --only a").stdout == "a\nx\na\ny\n"
     expect run_command("gen {line} --only {each("y", "b")}")
       == refusal(`--only leaves out form "x", which has to appear at least once`)
+  })
+}
+
+test "check names the line, the column and the case of each file's mistake" with scenarios {
+  with_tool(() => {
+    write_file("good.in", "2\n4\n4 3 2 1\n1 2\n3 2\n2 4\n1\n7\n")
+    write_file("repeat.in", "1\n3\n5 8 5\n1 2\n2 3\n")
+    write_file("cycle.in", "1\n4\n1 2 3 4\n1 2\n2 3\n3 1\n")
+    write_file("twice.in", "2\n1\n9\n3\n1 2 3\n1 2\n2 1\n")
+    write_file("sum.in", "2\n3\n1 2 3\n1 2\n1 3\n3\n1 2 3\n1 2\n1 3\n")
+    line = `'t in 1..3; t cases { n in 1..4; a[n] distinct in 1..9; tree on n }; sum n <= 5'`
+    expect run_command("check {line} good.in repeat.in cycle.in twice.in sum.in") == CommandResult {
+      exit_code: 1,
+      stdout: """
+        good.in: ok
+        repeat.in:3:5: a[3] is 5, as is a[1], but they have to be distinct (in case 1)
+        cycle.in:6:1: edge 3 closes a cycle, so this isn't a tree (in case 1)
+        twice.in:7:1: edge 2 repeats edge 1 (in case 2)
+        sum.in:6:1: the sum of n passes its limit of 5 here, and is 6 over the whole file
+
+        """,
+    }
+  })
+}
+
+test "check is as strict as a judge" with scenarios {
+  with_tool(() => {
+    write_file("good.in", "3\n-2 0 0\n")
+    write_file("crlf.in", "2\r\n1 2\r\n")
+    write_file("padded.in", "2\n1 02\n")
+    write_file("space.in", "2\n1 2 \n")
+    write_file("unended.in", "2\n1 2")
+    write_file("order.in", "3\n1 3 2\n")
+    files = "good.in crlf.in padded.in space.in unended.in order.in"
+    expect run_command("check 'n in 1..9; a[n] sorted in -9..9' {files}") == CommandResult {
+      exit_code: 1,
+      stdout: """
+        good.in: ok
+        crlf.in:1:2: expected the end of the line, but found a carriage return
+        padded.in:2:3: a[2] is "02", which isn't a plainly written integer
+        space.in:2:4: expected the end of the line, but found a space
+        unended.in:2:4: expected the end of the line, but found the end of the file
+        order.in:2:5: a[3] is 2, after 3, but a has to be sorted
+
+        """,
+    }
+  })
+}
+
+test "words describes a string and a weighted graph" with scenarios {
+  with_tool(() => {
+    line = `'n in 2..1e5, m in n-1..2e5; s[n] of "RB"; `
+      + `connected graph on n with m edges weights 1..1e9'`
+    expect run_command("words {line}") == CommandResult {
+      stdout: "The first line contains two integers n and m (2 ≤ n ≤ 10^5; n - 1 ≤ m ≤ 2·10^5). "
+        + `The next line contains a string s of length n made of the characters "R" and "B". `
+        + "Each of the next m lines contains two integers from 1 to n, the ends of an edge, then "
+        + "its weight, an integer from 1 to 10^9. The edges are undirected, and form a connected "
+        + "graph on n vertices with no self-loops or multiple edges.\n",
+    }
+  })
+}
+
+test "gen shares a sum among cases, and a value that's no length needn't reach its limit"
+    with scenarios {
+  with_tool(() => {
+    expect run_command(`gen 't in 1..6; t cases { n in 2..10 }; sum n <= 25' --kind many`)
+      == CommandResult { stdout: "6\n4\n4\n4\n4\n4\n5\n" }
+    expect run_command(`gen 't in 1..9; t cases { n in 3..8 }; sum n <= 9' --kind max`)
+      == CommandResult { stdout: "2\n6\n3\n" }
+  })
+}
+
+test "a seed's test stays the same, for README.md's example and for marked queries" with scenarios {
+  with_tool(() => {
+    trees =
+      `'t in 1..1e4; t cases { n in 1..2e5; a[n] distinct in 1..1e9; tree on n }; sum n <= 2e5'`
+    expect run_command("gen {trees} --kind small --seed 2 --set t=1")
+      == CommandResult { stdout: "1\n7\n2 16 4 12 9 10 15\n4 7\n5 3\n1 3\n2 3\n1 6\n1 7\n" }
+
+    queries = `'t in 1..3; t cases { n in 1..9, q in 1..4; q times { `
+      + `either { "+", k in 1..n, a[k] in 1..99 } or { "-", l in 1..n, r in l..n } `
+      + `or { "?", x in n..4 } at least once } }; sum k <= 12'`
+    expect run_command("gen {queries} --kind large --seed 3") == CommandResult {
+      stdout: "2\n9 4\n+ 9 69 64 22 53 43 40 21 71 94\n- 2 9\n+ 3 68 64 75\n- 7 7\n"
+        + "4 4\n- 1 1\n? 4\n- 3 4\n? 4\n",
+    }
   })
 }
