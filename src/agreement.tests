@@ -1,6 +1,7 @@
 // Compares the checker and the generator with the plain model, on random lines.
 import random { Rng }
-import ./invent { Inventor, generated }
+import ./generating { generated_for }
+import ./invent { Inventor }
 import ./model { Model }
 import ./kind { Kind }
 import ./parse
@@ -36,7 +37,7 @@ test "generated tests satisfy the model, and the checker judges damaged ones as 
 
     unpinned = Model { ..model, pins: Map() }
     for kind in Kind.all {
-      file = generated(model, found, kind, seed) else continue
+      file = generated_for(model, found, kind, seed) else continue
       expect (line, model.pins, file, model.accepts(file)) == (line, model.pins, file, true)
       made += 1
 
@@ -64,7 +65,7 @@ test "the checker and the model agree on which tests take a marked alternative" 
     marked = inventor.marked(model)
     found = parse.parse(marked.line())
     for kind in Kind.all {
-      file = generated(model, unmarked, kind, seed) else continue
+      file = generated_for(model, unmarked, kind, seed) else continue
       if marked.accepts(file) { taking += 1 } else { lacking += 1 }
       for other in [copy file, damaged(file, edit inventor.rng)] {
         is_valid = validate.first_violation(found, other) is none

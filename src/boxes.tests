@@ -1,7 +1,7 @@
 // Tries the generator on rectangles and boxes under a limit on their total size, with their corners
 // read in any order.
 import random { Rng }
-import ./generate { Request }
+import ./generating { made }
 import ./kind { Kind }
 import ./model { Bound, Entry, Model, Part, Sum }
 import ./parse
@@ -64,8 +64,8 @@ test "the large kinds use up a limit that one side could, whichever end of it is
     limit = rng.between(100, 999)
     model = boxes(rng.between(1, 4), 1_000_000_000, limit, edit rng)
     for kind in [Kind.large, :many, :edge, :max] {
-      file = generate.generate(parse.parse(model.line()), Request { kind, seed, max_bytes: 1000 })
-      total = model.judged(file.utf8_lossy())?.totals[0]
+      file = made(model.line(), kind, seed, max_bytes: 1000)
+      total = model.judged(file)?.totals[0]
       expect (model.line(), kind, total) == (model.line(), kind, limit)
     }
   }

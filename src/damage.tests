@@ -1,5 +1,5 @@
 // Changes one character at a time in a line that has every part of the notation.
-import ./generate { Request }
+import ./generating { generated }
 import ./kind { Kind }
 import ./parse
 import ./words
@@ -33,9 +33,7 @@ test "a damaged line is rejected or works, and never crashes" {
 
     // The generator panics if its own check refuses the test.
     for kind in Kind.all {
-      _ = generate.generate(found, Request { kind, seed: at, max_bytes: 10_000 }) catch _ {
-        continue
-      }
+      _ = generated(found, kind, seed: at, max_bytes: 10_000) catch _ { continue }
     }
   }
 }

@@ -1,5 +1,6 @@
 // Compares the generator with a brute force, on random lines.
-import ./invent { Inventor, generated }
+import ./generating { generated_for }
+import ./invent { Inventor }
 import ./kind { Kind }
 import ./measure { Ruler, names_in }
 import ./model { Model, Part }
@@ -53,7 +54,7 @@ test "a test is found whenever one exists, and min and max reach the first value
     found = parse.parse(line) catch _ { continue }
     if expected_first(model, :min) is none { impossible_lines += 1 } else { possible_lines += 1 }
     for kind in [Kind.min, :max] {
-      first = first_value(generated(model, found, kind, seed))
+      first = first_value(generated_for(model, found, kind, seed))
       expect (line, model.pins, first) == (line, model.pins, expected_first(model, kind))
     }
   }
@@ -68,7 +69,7 @@ test "without a sum, min and max take every size, and then every value, to its t
     model = Model { ..inventor.model(), sums: [] }
     found = parse.parse(model.line()) catch _ { continue }
     for kind in [Kind.min, :max] {
-      file = generated(model, found, kind, seed) else continue
+      file = generated_for(model, found, kind, seed) else continue
       judge = model.judged(file) else panic("the test is invalid")
       about = (model.line(), model.pins, file)
       var search = Search(model), values = List<(Text, Int)>()
@@ -102,7 +103,7 @@ test "the large kinds use up a sum, with as few cases as reach it, or for many t
     var search = Search(model)
     outcome = search.outcome(model.parts)
     for kind in [Kind.large, :many, :edge, :max] {
-      made = generated(model, found, kind, seed)
+      made = generated_for(model, found, kind, seed)
       about = (line, model.pins, kind)
       if has_cases {
         expect (about, first_value(made)) == (about, expected_first(model, kind))
@@ -135,7 +136,7 @@ test "under a sum, large, edge and max take each length as far as it can go, in 
     ruler = Ruler(model, :max)
     limits = ruler.limits(edit search, model.parts) else continue
     for kind in [Kind.large, :edge, :max] {
-      file = generated(model, found, kind, seed) else panic("a test exists")
+      file = generated_for(model, found, kind, seed) else panic("a test exists")
       judge = model.judged(file) else panic("the test is invalid")
       greatest = ruler.greatest_in(edit search, model.parts, judge.readings)
       reached = List.filled_by(limits.size, at => min(greatest[at], limits[at]))

@@ -1,14 +1,5 @@
-import ./parse
+import ./generating { made, numbers }
 import ./writer { TooLarge }
-
-fn made(line: Str, kind: Kind, seed: Int = 1) -> Text {
-  file = generate(parse.parse(line), Request { kind, seed, max_bytes: 1_000_000 })
-  file.into_text() else panic("a test is ASCII")
-}
-
-fn numbers(file: Str) -> List<Int> {
-  file.words().map(word => word.to_int() else panic("not a number"))
-}
 
 test "min and max put every value at a bound" {
   line = `n in 2..4, k in -n..n; a[n] in 5..9; s[1..3] of "a-z"; p[n] sorted distinct in 1..99`

@@ -1,10 +1,6 @@
 // Makes up lines for the model. Their numbers are small enough for a brute force.
 import random { Rng }
-import ./generate { Request }
-import ./kind { Kind }
-import ./layout { Layout }
 import ./model { Bound, Entry, Form, Model, Part, Sum, form_lists }
-import ./restrict { LeavesOut, NoTestFits, Pin }
 
 // A brute force tries every combination of the values that are known at once.
 const crowded = 6
@@ -261,16 +257,4 @@ pub fn Inventor.some_values(edit self) -> Map<Text, Int> {
   var values = Map<Text, Int>()
   for name, (low, high) in @extents { values[name] = @rng.between(low, high) }
   values
-}
-
-// Runs the real generator on a model's parsed line, with its pins. Returns none if no test fits.
-pub fn generated(model: Model, parsed: Layout, kind: Kind, seed: Int, only: [Text] = []) -> Text? {
-  pins = model.pins.map((name, value) => {
-    slot = parsed.variables.find_where(variable => variable.name == name)
-    Pin { slot: slot else panic("a pin names one of the line's values"), value }
-  })
-
-  request = Request { kind, seed, max_bytes: 1_000_000, pins, only }
-  file = generate.generate(parsed, request) catch NoTestFits(_) | LeavesOut(_) { return none }
-  file.utf8_lossy()
 }

@@ -1,6 +1,7 @@
 // Compares the generator with a brute force, on random lines with choices.
 import random
-import ./invent { Inventor, generated }
+import ./generating { generated_for, made }
+import ./invent { Inventor }
 import ./kind { Kind }
 import ./measure { Ruler }
 import ./model { Form, Judge, Model, Part, has_mark }
@@ -48,7 +49,7 @@ test "a test is found whenever one exists, and has only the alternatives that ar
     exists = search.outcome(asked.parts).least() is some(least) and least <= search.limit
     if exists { possible_lines += 1 } else { impossible_lines += 1 }
     for kind in Kind.all {
-      file = generated(model, found, kind, seed, only)
+      file = generated_for(model, found, kind, seed, only)
       about = (model.line(), model.pins, only, kind)
       expect (about, file.map(text => asked.accepts(text)))
         == (about, if exists { true } else { none })
@@ -82,14 +83,14 @@ test "a test that takes the marked form is found whenever one exists" {
       and least <= search.limit
     impossible_lines += Int(not may_exist)
     for kind in Kind.all {
-      file = generated(model, found, kind, seed, only)
+      file = generated_for(model, found, kind, seed, only)
 
       // The brute force only counts the first sum.
       if file is none and model.sums.size > 1 { continue }
       about = (model.line(), model.pins, only, kind)
       expect (about, file.map(text => asked.accepts(text)))
         == (about, if may_exist { true } else { none })
-      steered += Int(file is not none and file != generated(plain, unmarked, kind, seed, only))
+      steered += Int(file is not none and file != generated_for(plain, unmarked, kind, seed, only))
     }
   }
 
@@ -182,7 +183,7 @@ test "a block has every type that there's room for, in turn for min and max, and
     only = invented_only(seed)
     asked = Model { ..model, parts: restricted(model.parts, only) }
     for kind in Kind.all {
-      file = generated(model, found, kind, seed, only) else continue
+      file = generated_for(model, found, kind, seed, only) else continue
       about = (model.line(), model.pins, only, kind, file)
       queries = Queries(asked, file)
       taken = queries.judge.picks.map(pick => pick.tag)
@@ -224,8 +225,8 @@ test "max has as many queries as several sums can pay for, where each type adds 
       most += limit / cost
     }
 
-    file = generated(Model { parts: [], sums: [] }, parse.parse(line), :max, seed)
-    expect (line, file?.lines().first()) == (line, "99 {most}")
+    file = made(line, :max, seed)
+    expect (line, file.lines().first()) == (line, "99 {most}")
   }
 }
 
@@ -248,7 +249,7 @@ test "each type's length reaches its limit if the sum has room, whatever comes b
     opening = ["", "x in 1..9; "][rng.below(2)]
     line = "{rounds} times \{ {opening}either {forms.join(" or ")} }; sum k <= {limit}"
     for kind in [Kind.large, :edge, :max] {
-      file = generated(Model { parts: [], sums: [] }, parse.parse(line), kind, seed) else ""
+      file = made(line, kind, seed)
       short = longest.keys().filter(tag => not file.contains("{tag} {longest[tag]} "))
       expect (line, kind, seed, short) == (line, kind, seed, [])
     }

@@ -1,10 +1,9 @@
 // Tries the large kinds on random lines that are built around a value, x, which the sizes and the
 // sum leave free over nearly all of its range.
 import random { Rng }
-import ./generate { Request }
+import ./generating { made }
 import ./kind { Kind }
 import ./model { Bound, Entry, Form, Model, Part, Sum }
-import ./parse
 
 const top = 1_000_000_000
 
@@ -69,9 +68,9 @@ fn Invented.sizes(self, kind: Kind) -> List<Int> {
 }
 
 // Returns a generated test's n, t and sum, and then each x.
-fn Invented.generated(self, kind: Kind, seed: Int) -> (List<Int>, List<Int>) {
-  file = generate.generate(parse.parse(@model.line()), Request { kind, seed, max_bytes: 100_000 })
-  judge = @model.judged(file.utf8_lossy()) else panic("the test is invalid")
+fn Invented.sizes_and_free_values(self, kind: Kind, seed: Int) -> (List<Int>, List<Int>) {
+  file = made(@model.line(), kind, seed, max_bytes: 100_000)
+  judge = @model.judged(file) else panic("the test is invalid")
   var sizes = List<Int>(), free = List<Int>()
   for reading in judge.readings {
     if reading is :single("n" | "t", value) { sizes.push(value) }
@@ -87,7 +86,7 @@ fn Invented.expect_spread(self) {
     var values = List<Int>(), seed = 0
     while values.size < 60 {
       seed += 1
-      (sizes, free) = @generated(kind, seed)
+      (sizes, free) = @sizes_and_free_values(kind, seed)
       expect (about, sizes) == (about, @sizes(kind))
       values.extend(free)
     }

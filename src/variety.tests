@@ -1,6 +1,6 @@
 // Tries `random` on lines whose first value, k, has a far wider range than what follows it allows.
 import random
-import ./generate { Request }
+import ./generating { generated }
 import ./parse
 
 fn from_to(low: Int, high: Int) -> List<Int> { List.filled_by(high - low + 1, step => low + step) }
@@ -35,7 +35,7 @@ test "random spreads a value evenly over all that fits, whether or not its range
     layout = parse.parse(line)
     var quarters = [0; 4]
     for seed in 0..120 {
-      file = generate.generate(layout, Request { kind: :random, seed, max_bytes: 100_000 })
+      file = generated(layout, :random, seed, max_bytes: 100_000)
       k = file.words().first()?.to_int() else panic("k comes first")
       quarters[(fitting.find(k) else panic("{k} doesn't fit")) * 4 / fitting.size] += 1
     }

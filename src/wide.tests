@@ -1,19 +1,10 @@
 // Tries the generator on ranges that are far too wide to try each value, where a brute force can't
 // give the answer.
 import random { Rng }
-import ./generate { Request }
+import ./generating { made, numbers }
 import ./kind { Kind }
-import ./parse
 
 const top = 1_000_000_000
-
-fn generated_numbers(line: Str, kind: Kind) -> List<Int>? {
-  file = generate.generate(parse.parse(line), Request { kind, seed: 1, max_bytes: 1000 }) catch _ {
-    return none
-  }
-
-  file.words().map(word => word.to_int() else panic("not a number"))
-}
 
 // Returns a sum or a difference of the values before `count`, with its value in the known file.
 fn tie(known: [Int], count: Size, edit rng: Rng) -> (Text, Int) {
@@ -47,7 +38,8 @@ test "a line that's built closely around a valid file gets a test of every kind"
     }
 
     for kind in Kind.all {
-      expect (line, kind, generated_numbers(line, kind) is none) == (line, kind, false)
+      file: Text? = made(line, kind, max_bytes: 1000) catch _ { none }
+      expect (line, kind, file.map(text => numbers(text).size)) == (line, kind, known.size)
     }
   }
 }
@@ -91,6 +83,7 @@ test "max goes exactly as far as the gaps between wide values allow" {
       expected = [d] + values + [values[count - 1]]
     }
 
-    expect (line, generated_numbers(line, :max)) == (line, expected)
+    found: List<Int>? = numbers(made(line, :max, max_bytes: 1000)) catch _ { none }
+    expect (line, found) == (line, expected)
   }
 }
