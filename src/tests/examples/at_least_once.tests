@@ -1,7 +1,7 @@
 // Examples of the tests that are generated for lines with `at least once`.
-import ./generating { shown }
-import ./kind { Kind }
-import ./restrict { NoTestFits, Pin }
+import /src/kind { Kind }
+import /src/restrict { NoTestFits, Pin }
+import ../helpers/generating { shown }
 
 test "a test that already takes the marked alternative is the same as without the mark" {
   names = `at in 1..2, least in at..3, once in least..4; `

@@ -1,7 +1,7 @@
 // Examples of the tests that are generated for lines with choices.
-import ./generating { made_lines, shown }
-import ./kind { Kind }
-import ./restrict { NoTestFits }
+import /src/kind { Kind }
+import /src/restrict { NoTestFits }
+import ../helpers/generating { made_lines, shown }
 
 fn number(line: Str, position: Size) -> Int {
   line.words().get(position)?.to_int() else panic("not a number")

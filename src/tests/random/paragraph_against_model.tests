@@ -1,11 +1,11 @@
 // Reads the paragraph for a random line as a contestant would, and compares what it says with the
 // model. Both become a list of facts, in which each formula is worked out for the same values.
-import ./bounds { name_bytes }
-import ./formula { Notation }
-import ./invent { Inventor }
-import ./model { Bound, Entry, Form, Model, Part, form_lists }
-import ./parse
-import ./words
+import /src/bounds { name_bytes }
+import /src/formula { Notation }
+import /src/parse
+import /src/words
+import ../helpers/invent { Inventor }
+import ../helpers/model { Bound, Entry, Form, Model, Part, form_lists }
 
 fn entry_fact(entry: Entry, values: Map<Text, Int>) -> Text {
   match entry {

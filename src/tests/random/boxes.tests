@@ -1,13 +1,13 @@
 // Tries the generator on rectangles and boxes under a limit on their total size, with their corners
 // read in any order.
 import random { Rng }
-import ./generating { made }
-import ./kind { Kind }
-import ./model { Bound, Entry, Model, Part, Sum }
-import ./parse
-import ./plan { Plan, widest_spans }
-import ./solver
-import ./span
+import /src/kind { Kind }
+import /src/parse
+import /src/plan { Plan, widest_spans }
+import /src/solver
+import /src/span
+import ../helpers/generating { made }
+import ../helpers/model { Bound, Entry, Model, Part, Sum }
 
 // Returns a box's fields and its size. Each side is read from either end, among the other sides.
 fn invented_box(grid: Int, edit rng: Rng) -> (List<Entry>, Bound) {

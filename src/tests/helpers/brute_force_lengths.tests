@@ -3,9 +3,9 @@
 // They go to their extremes one at a time, in the order that their values are read. One in a block
 // that's repeated 0 times is 0. In large, edge and max, one round of a block may have all of a
 // sum's limit that the others can do without. In the other kinds, the rounds share it evenly.
-import ./kind { Kind }
+import /src/kind { Kind }
+import ./brute_force_totals { Search }
 import ./model { Bound, Entry, Model, Part, Reading }
-import ./search { Search }
 
 // A length or a count. `rank` is the position of the last value that it mentions.
 data Measure { rank: Size, amount: Int }

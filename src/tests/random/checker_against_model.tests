@@ -1,11 +1,11 @@
 // Compares the checker and the generator with the plain model, on random lines.
 import random { Rng }
-import ./generating { generated_for }
-import ./invent { Inventor }
-import ./model { Model }
-import ./kind { Kind }
-import ./parse
-import ./validate
+import /src/kind { Kind }
+import /src/parse
+import /src/validate
+import ../helpers/generating { generated_for }
+import ../helpers/invent { Inventor }
+import ../helpers/model { Model }
 
 // Replaces, adds or drops one character. Most often it changes a digit, which keeps the layout.
 fn damaged(file: Str, edit rng: Rng) -> Text {

@@ -1,5 +1,8 @@
-import ./generating { made, numbers }
-import ./writer { TooLarge }
+// Examples of the tests that are generated for lines with no choice.
+import /src/kind { Kind }
+import /src/restrict { NoTestFits }
+import /src/writer { TooLarge }
+import ../helpers/generating { made, numbers }
 
 test "min and max put every value at a bound" {
   line = `n in 2..4, k in -n..n; a[n] in 5..9; s[1..3] of "a-z"; p[n] sorted distinct in 1..99`

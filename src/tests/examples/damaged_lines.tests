@@ -1,8 +1,8 @@
 // Changes one character at a time in a line that has every part of the notation.
-import ./generating { generated }
-import ./kind { Kind }
-import ./parse
-import ./words
+import /src/kind { Kind }
+import /src/parse
+import /src/words
+import ../helpers/generating { generated }
 
 const line =
   `t in 1..3; t cases { n, q in 2..6; a[n] sorted distinct in -4..2^n; s[1..n] of "a-c"; `

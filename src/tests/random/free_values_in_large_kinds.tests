@@ -1,9 +1,9 @@
 // Tries the large kinds on random lines that are built around a value, x, which the sizes and the
 // sum leave free over nearly all of its range.
 import random { Rng }
-import ./generating { made }
-import ./kind { Kind }
-import ./model { Bound, Entry, Form, Model, Part, Sum }
+import /src/kind { Kind }
+import ../helpers/generating { made }
+import ../helpers/model { Bound, Entry, Form, Model, Part, Sum }
 
 const top = 1_000_000_000
 

@@ -1,10 +1,10 @@
 // Runs the real generator, for the tests of it.
-import ./generate { Request }
-import ./kind { Kind }
-import ./layout { Layout }
+import /src/generate { Request }
+import /src/kind { Kind }
+import /src/layout { Layout }
+import /src/parse
+import /src/restrict { LeavesOut, NoTestFits, Pin }
 import ./model { Model }
-import ./parse
-import ./restrict { LeavesOut, NoTestFits, Pin }
 
 const usual_max_bytes = 1_000_000
 

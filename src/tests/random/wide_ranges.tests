@@ -1,8 +1,8 @@
 // Tries the generator on ranges that are far too wide to try each value, where a brute force can't
 // give the answer.
 import random { Rng }
-import ./generating { made, numbers }
-import ./kind { Kind }
+import /src/kind { Kind }
+import ../helpers/generating { made, numbers }
 
 const top = 1_000_000_000
 

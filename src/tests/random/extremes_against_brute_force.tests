@@ -1,11 +1,11 @@
 // Compares the generator with a brute force, on random lines.
-import ./generating { generated_for }
-import ./invent { Inventor }
-import ./kind { Kind }
-import ./measure { Ruler, names_in }
-import ./model { Model, Part }
-import ./parse
-import ./search { Search, rising_names }
+import /src/kind { Kind }
+import /src/parse
+import ../helpers/brute_force_lengths { Ruler, names_in }
+import ../helpers/brute_force_totals { Search, rising_names }
+import ../helpers/generating { generated_for }
+import ../helpers/invent { Inventor }
+import ../helpers/model { Model, Part }
 
 fn counts_cases_of(parts: [Part], name: Str, summed: Str) -> Bool {
   parts.any(part => {

@@ -1,7 +1,7 @@
 // Tries `random` on lines whose first value, k, has a far wider range than what follows it allows.
 import random
-import ./generating { generated }
-import ./parse
+import /src/parse
+import ../helpers/generating { generated }
 
 fn from_to(low: Int, high: Int) -> List<Int> { List.filled_by(high - low + 1, step => low + step) }
 
