@@ -1,10 +1,7 @@
 #!/bin/sh
 # Runs contest-sized tests with a choice through the built program, $PROGRAM.
 set -eu
-
-expect_equal() {
-  [ "$1" = "$2" ] || { echo "$3: expected $2, but got $1"; exit 1; }
-}
+. "$(dirname "$0")/helpers.sh"
 
 # 200,000 queries of three types are evenly mixed, and use up a sum over one of them.
 queries='q times { either { "1", l in 1..n, r in l..n } or { "2", l in 1..n, x in 1..1e9 } or { "pop" } }'

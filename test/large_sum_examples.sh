@@ -1,10 +1,7 @@
 #!/bin/sh
 # Runs contest-sized tests through the built program, $PROGRAM. It runs in an empty folder.
 set -eu
-
-expect_equal() {
-  [ "$1" = "$2" ] || { echo "$3: expected $2, but got $1"; exit 1; }
-}
+. "$(dirname "$0")/helpers.sh"
 
 while read -r line; do
   for kind in min small random large many edge max; do
