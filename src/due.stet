@@ -1,24 +1,8 @@
 // The rules for items in which the required alternative is due, because there's no later chance.
 //
 // That's so of the whole file, and then of the last round of each block around the alternative. The
-// last round needn't be like the others, so it has a twin of each of the block's slots, and of each
-// budget. The twins come after all the other slots, with another set for each block further in.
+// last round needn't be like the others, so it has its own copy of the block's slots and budgets.
 part of plan
-
-pub fn first_twin_slot(layout: Layout) -> Size { budget_slot(layout, layout.totals.size) }
-
-fn twin_sets(layout: Layout) -> Size { layout.required_depth(layout.items) else 0 }
-
-// This holds the part of a block's budget that's kept for its last round.
-fn kept_slot(layout: Layout, total: Size) -> Size {
-  first_twin_slot(layout) + budget_slot(layout, total)
-}
-
-// `firsts` are the widest spans of the slots before the budgets.
-fn widest_twins(layout: Layout, firsts: [Span]) -> List<Span> {
-  one_set = firsts + layout.totals.map(total => Span { low: 0, high: total.limit })
-  List.filled(twin_sets(layout), one_set).join([])
-}
 
 // Returns the position of the alternative that's the required one, or has it inside.
 pub fn due_alternative(layout: Layout, choice: Choice) -> Size {
@@ -43,13 +27,13 @@ fn Plan.add_due_choice(edit self, layout: Layout, index: Size, choice: Choice, p
 fn Plan.add_due_block(edit self, layout: Layout, index: Size, block: Block, packs: Bool) {
   @add_at_least(block.count, 1)
   last = Plan(layout, block.items, packs)
-  offset = first_twin_slot(layout)
+  offset = last_round_offset(layout)
   @rules.append(last.rules.map(rule => rule.shifted(block.first_slot, offset)))
 
   // The other rounds are like a block of their own, with what the last one leaves of each budget.
   count = Expression.binary(:subtract, block.count, :number(1))
   var others = limits_of(layout, [:block(Block { ..block, count })], packs)
-  others.add_budgets(layout, twin_offsets: [offset])
+  others.add_budgets(layout, kept_offsets: [offset])
 
   // Earlier values leave room to use up a sum as if every round were free, even if there's just
   // one.
@@ -62,7 +46,7 @@ fn Plan.add_due_block(edit self, layout: Layout, index: Size, block: Block, pack
   for width in free.widths { @widths.push(width.in_block(block.count)) }
   if not others.first_round_rules.is_empty() {
     @first_round_rules.extend(others.first_round_rules)
-    @add_later_rounds(layout, count, others.blocks[0], [slot_count(layout), offset])
+    @add_later_rounds(layout, count, others.blocks[0], [first_round_offset(layout), offset])
   }
 
   @first_round_rules.append(
@@ -90,7 +74,7 @@ fn Length.shifted(self, first: Size, offset: Size) -> Length {
 pub fn Plan.least_kept(self, layout: Layout, index: Size, spans: [Span]) -> List<i128> {
   var lowered = copy spans, kept = List.filled(layout.totals.size, i128(0))
   for total in @blocks[index].totals {
-    slot = kept_slot(layout, total)
+    slot = last_round_budget_slot(layout, total)
     known = solver.solve(@rules, lowered) else panic("earlier values leave room for the last round")
     lowered[slot] = Span { low: 0, high: known[slot] }
     least = solver.nearest(@rules, lowered, slot, 0, max_steps) catch _ { none }

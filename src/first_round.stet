@@ -1,14 +1,13 @@
 // The rules for the lengths in a summed block, in the kinds that pack a sum.
 //
 // There the first round gets all that the others can do without, so its lengths go further than
-// they could if the rounds were alike. It has a twin of each of the block's slots, and of each
-// budget, and the slots themselves stand for the other rounds. The twins come after all the plan's
-// slots, with another set for each block further in.
+// they could if the rounds were alike. It has its own copy of the block's slots and budgets, and
+// the slots themselves stand for the other rounds.
 //
 // These rules can be kept whenever the plan's own can, by a first round that's like the others.
 part of plan
 
-// Each level adds twins of all those inside it, so 90 would take minutes. A block with this many
+// Each level adds copies of all those inside it, so 90 would take minutes. A block with this many
 // levels inside it is planned as if its rounds were alike.
 const max_levels = 8
 
@@ -28,20 +27,9 @@ fn levels(items: [Item]) -> Int {
   each_item.max() else 0
 }
 
-// Returns the slot that a first round's twin stands for, or else the slot itself.
-pub fn untwinned(layout: Layout, slot: Size) -> Size { slot % slot_count(layout) }
-
-// Returns the widest span of each twin that some rules mention, given those of the plan's slots.
-pub fn first_round_twins(layout: Layout, rules: [Rule], widest: [Span]) -> List<Span> {
-  var one_set = copy widest
-  for total in 0..layout.totals.size { one_set[budget_slot(layout, total)].low = 0 }
-  last = rules.flat_map(rule => rule.slots()).max() else 0
-  List.filled(last / one_set.size, one_set).join([])
-}
-
 // `round` is the plan of one of the block's rounds.
 fn Plan.add_first_round(edit self, layout: Layout, block: Block, round: Plan) {
-  offset = slot_count(layout)
+  offset = first_round_offset(layout)
   for rule in round.rules + round.first_round_rules {
     @first_round_rules.push(rule.shifted(block.first_slot, offset).under(block.count))
   }
@@ -52,7 +40,7 @@ fn Plan.add_first_round(edit self, layout: Layout, block: Block, round: Plan) {
   }
 }
 
-// The rounds after the first have to manage with what the twins at some offsets leave of a budget.
+// The rounds after the first have to manage with what the copies at some offsets leave of a budget.
 fn Plan.add_later_rounds(
   edit self,
   layout: Layout,

@@ -4,11 +4,12 @@ import ./draw { Aim }
 import ./fitting
 import ./kind { Kind }
 import ./layout { Array, Alternative, Block, Choice, Field, Graph, Item, Layout, Word, choices_in }
-import ./plan { Charge, Plan, budget_slot, due_alternative, first_twin_slot, widest_spans }
+import ./plan { Charge, Plan, due_alternative }
 import ./reach { Reach }
 import ./restrict { LeavesOut, NoTestFits, Pin }
 import ./room { Room }
 import ./roster { Price, Roster }
+import ./slots { budget_slot, last_round_offset, widest_spans }
 import ./solver { Rule }
 import ./span { Span }
 import ./turn { Turn }

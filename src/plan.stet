@@ -1,15 +1,16 @@
 // Turns a layout into rules for the solver, so that the generator never picks a value that leaves
 // no way to finish the file.
 //
-// The rules treat every round of a block as alike. They have a slot for each of the layout's
-// variables, then one for each choice, which selects the alternative that every round could take,
-// then those of the splits, and then one for each total, which holds the budget of the items being
-// planned. A line with `at least once` can have twins of all these after them, and so can a plan
-// for a kind that packs.
+// The rules treat every round of a block as alike, except as this module's parts say. slots.stet
+// says what each of their slots stands for.
 import ./expression { Expression, Range }
 import ./kind
-import ./layout { Block, Choice, Field, Graph, Item, Layout, Term, Total, choices_in }
+import ./layout { Block, Choice, Field, Graph, Item, Layout, Term }
 import ./linear
+import ./slots {
+  SplitSlots, budget_slot, first_round_offset, is_selector_or_split, last_round_budget_slot,
+  last_round_offset, selector_slot, split_slots,
+}
 import ./solver { Rule }
 import ./span { Span }
 
@@ -98,32 +99,8 @@ pub fn Length.is_open_at(self, slot: Size) -> Bool {
   not @amount.slots().is_empty() and @slots().any(other => other >= slot)
 }
 
-fn selector_slot(layout: Layout, choice: Choice) -> Size { layout.variables.size + choice.index }
-
 fn has_selector(layout: Layout, rule: Rule) -> Bool {
-  rule.slots()
-    .any(slot => layout.variables.size <= untwinned(layout, slot) < budget_slot(layout, 0))
-}
-
-pub fn budget_slot(layout: Layout, total: Size) -> Size {
-  split_slots(layout, if layout.choice_count > 0 { layout.totals.size } else { 0 }).is_used + total
-}
-
-pub fn slot_count(layout: Layout) -> Size { first_twin_slot(layout) * (1 + twin_sets(layout)) }
-
-// Returns the span of each slot before anything has been chosen, given those of the variables.
-pub fn widest_spans(layout: Layout, variables: [Span]) -> List<Span> {
-  var spans = variables + List.filled(layout.choice_count, span.point(0)), most_alternatives = 0
-  for choice in choices_in(layout.items) {
-    spans[selector_slot(layout, choice)].high = choice.alternatives.size - 1
-    most_alternatives = max(most_alternatives, choice.alternatives.size)
-  }
-
-  if layout.choice_count > 0 {
-    for total in layout.totals { spans.append(widest_split(total, most_alternatives)) }
-  }
-
-  spans + layout.totals.map(total => span.point(total.limit)) + widest_twins(layout, spans)
+  rule.slots().any(slot => is_selector_or_split(layout, slot))
 }
 
 // If the required alternative is among the items, they have to take it.
@@ -272,8 +249,8 @@ fn Plan.add_choice(edit self, layout: Layout, choice: Choice, packs: Bool) -> Li
 }
 
 // The budget is divided by the counts, since multiplying the term by them could overflow. The items
-// only get what isn't kept for other rounds, whose twins are at `twin_offsets`.
-fn Plan.add_budgets(edit self, layout: Layout, twin_offsets: [Size] = []) {
+// only get what isn't kept for other rounds, whose copies are at `kept_offsets`.
+fn Plan.add_budgets(edit self, layout: Layout, kept_offsets: [Size] = []) {
   for charge in @charges.sorted_by(charge => charge.total) {
     @totals.push_unique(charge.total)
     if not charge.selections.is_empty() or charge.is_due {
@@ -284,7 +261,7 @@ fn Plan.add_budgets(edit self, layout: Layout, twin_offsets: [Size] = []) {
   for charge in @charges {
     if charge.is_due { continue }
 
-    var share = unkept(budget_slot(layout, charge.total), twin_offsets)
+    var share = unkept(budget_slot(layout, charge.total), kept_offsets)
     for count in charge.counts {
       share = :binary(:divide, share, :binary(:greatest, count, :number(1)))
     }
@@ -303,19 +280,19 @@ fn Plan.add_budgets(edit self, layout: Layout, twin_offsets: [Size] = []) {
     }
   }
 
-  [offset, ..] = twin_offsets else return
+  [offset, ..] = kept_offsets else return
   for total in @totals {
     budget = budget_slot(layout, total)
     @rules.push(Rule {
       lesser: :variable(budget + offset),
-      greater: unkept(budget, twin_offsets[1..]),
+      greater: unkept(budget, kept_offsets[1..]),
     })
   }
 }
 
-fn unkept(budget: Size, twin_offsets: [Size]) -> Expression {
+fn unkept(budget: Size, kept_offsets: [Size]) -> Expression {
   var left = Expression.variable(budget)
-  for offset in twin_offsets { left = :binary(:subtract, left, :variable(budget + offset)) }
+  for offset in kept_offsets { left = :binary(:subtract, left, :variable(budget + offset)) }
   left
 }
 

@@ -1,4 +1,5 @@
 import ./parse
+import ./slots { widest_spans }
 
 // Returns the greatest value of the line's first variable that leaves a way to finish the file.
 fn greatest_first(line: Str) -> i128? {

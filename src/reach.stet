@@ -1,12 +1,11 @@
 // Chooses a value so that the values after it can still use up each sum.
 //
 // The plan's rules only keep a sum from going over its budget. Beside them, each later variable
-// gets a twin, which ignores the budgets, and each charge gets a goal, which the twins have to
-// reach. The twins take the slots after the plan's, in the same order, and the goals come after
-// them.
+// gets an unbudgeted copy, and each charge gets a goal, which those copies have to reach.
 import ./expression { Expression }
 import ./layout { Layout }
-import ./plan { Charge, Plan, budget_slot, greatest_product, presence, slot_count }
+import ./plan { Charge, Plan, greatest_product, presence }
+import ./slots { budget_slot, first_budget_slot, goal_slot, unbudgeted_offset }
 import ./solver { Rule }
 import ./span { Span }
 
@@ -26,7 +25,7 @@ pub type Reach {
 type Goal {
   budget_slot: Size,
   slot: Size,
-  factors: List<Expression>,  // The twins of the counts and the term, whose product is the sum.
+  factors: List<Expression>,  // The unbudgeted counts and term, whose product is the sum.
   cap: i128 = expression.largest,
   misses: Int = 0,
   presence: List<Rule>?,  // If its term is in an alternative, these say that the alternative fits.
@@ -35,14 +34,17 @@ type Goal {
 
 // Returns none if the variable can't affect any of the charges. The earlier of those come first.
 pub fn Reach.of(layout: Layout, plan: Plan, slot: Size, charges: [Charge]) -> Reach? {
-  offset = slot_count(layout)
-  var added = twin_rules(layout, plan.rules, slot), goals = List<Goal>(), needs = List<Rule>()
+  offset = unbudgeted_offset(layout)
+  var added = unbudgeted_rules(layout, plan.rules, slot), goals = List<Goal>(), needs = List<Rule>()
   for index, charge in charges {
-    goal = offset + budget_slot(layout, index)
+    goal = goal_slot(layout, index)
     counts = charge.counts.map(count => count.shifted(slot + 1, offset))
     term = charge.term.amount.shifted(slot + 1, offset)
     added.append(goal_rules(:variable(goal), counts, term))
-    for rule in twin_rules(layout, charge.needs, slot) { added.push(rule.under(:variable(goal))) }
+    for rule in unbudgeted_rules(layout, charge.needs, slot) {
+      added.push(rule.under(:variable(goal)))
+    }
+
     for rule in charge.needs { needs.push(rule.under(:variable(goal))) }
     goals.push(Goal {
       budget_slot: budget_slot(layout, charge.total),
@@ -60,11 +62,11 @@ pub fn Reach.of(layout: Layout, plan: Plan, slot: Size, charges: [Charge]) -> Re
   Reach { slot, rules: plan.rules + added + needs, goals }
 }
 
-// Returns the rules on the variables after `slot`, but for their twins, and without the budgets.
-fn twin_rules(layout: Layout, rules: [Rule], slot: Size) -> List<Rule> {
-  offset = slot_count(layout)
+// Returns the rules on the variables after `slot`, but for their copies, and without the budgets.
+fn unbudgeted_rules(layout: Layout, rules: [Rule], slot: Size) -> List<Rule> {
+  offset = unbudgeted_offset(layout)
   rules
-    .filter(rule => rule.slots().max() is some(last) and slot < last < budget_slot(layout, 0))
+    .filter(rule => rule.slots().max() is some(last) and slot < last < first_budget_slot(layout))
     .map(rule => rule.shifted(slot + 1, offset))
 }
 
@@ -89,7 +91,7 @@ pub fn Reach.pass_over_unfit(edit self, value: i128, spans: [Span]) {
   }
 }
 
-// Returns the spans of the plan's slots, the twins and the goals.
+// Returns the spans of the plan's slots, the unbudgeted copy and the goals.
 fn Reach.opened(self, spans: [Span], widest: [Span]) -> List<Span> {
   var open = spans + widest
   open.grow_to(@goals[@goals.size - 1].slot + 1, span.point(0))

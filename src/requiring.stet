@@ -13,8 +13,8 @@ fn Generator.due_block(edit self, index: Size, block: Block, outer_plan: Plan, o
   plan = outer_plan.blocks[index]
   last = outer_plan.due[index]
   kept = outer_plan.least_kept(@layout, index, outer)
-  twins = first_twin_slot(@layout)
-  var spans = @begin_block(block, outer[..twins] + @widest[twins..])
+  copies = last_round_offset(@layout)
+  var spans = @begin_block(block, outer[..copies] + @widest[copies..])
   if block.items is [:choice(choice)] {
     due = DueQuery { at: due_alternative(@layout, choice), plan: last.due[0], kept }
     return @queries(choice, plan, spans, @out.room_for(count, 2), due)

@@ -1,15 +1,16 @@
 // Finds the values of a variable that let the lengths and counts after it go to their extremes.
 //
 // A variable's own extreme can be the wrong one, as the greatest l is for an array of r-l+1
-// numbers. So each length gets a target, in a slot after the plan's and its twins. The targets are
-// pushed as far as they go, one at a time, in the order that their lengths' values are read.
+// numbers. So each length gets a target, in a slot of its own. The targets are pushed as far as
+// they go, one at a time, in the order that their lengths' values are read.
 //
 // A length in an alternative counts whichever is selected, since the rounds mix them.
 import ./expression { Expression }
 import ./kind { Kind }
 import ./layout { Layout }
 import ./linear
-import ./plan { Length, Plan, budget_slot, first_round_twins, presence, slot_count, untwinned }
+import ./plan { Length, Plan, presence }
+import ./slots { budget_slot, target_slot, widest_first_rounds, without_first_round }
 import ./solver { Rule }
 import ./span { Span }
 
@@ -22,9 +23,10 @@ pub type Room {
   // The variable wants its own extreme, and won't leave it to make an alternative fit.
   is_firm: Bool,
   rules: List<Rule>,
-  twins: List<Span>,  // These are the widest spans of the first rounds' slots.
+  first_rounds: List<Span>,  // These are the widest spans of the first rounds' copies.
   lengths: List<Length>,
-  reachable: Size,  // The search has never given up on this many of the first lengths.
+  targets: List<Size>,  // There is a slot for each length.
+  reachable: Size,      // The search has never given up on this many of the first lengths.
 
   // The rounds of a block often begin alike, so the latest spans are kept, with what they gave.
   latest: (List<Span>, List<Span>)? = none,
@@ -103,7 +105,7 @@ pub fn cheapest_longest(
 
   var room =
     Room(layout, plan.rules + plan.first_round_rules, widest, first_slot, lengths, true, false)
-  var held = room.with_targets(spans + room.twins)
+  var held = room.with_targets(spans + room.first_rounds)
   for total in plan.totals {
     slot = budget_slot(layout, total)
     most = held[slot].high
@@ -124,20 +126,24 @@ fn Room.new(
   is_rising: Bool,
   is_firm: Bool,
 ) -> Room {
-  twins = first_round_twins(layout, limits + lengths.flat_map(length => length.needs), widest)
+  needs = lengths.flat_map(length => length.needs)
+  first_rounds =
+    widest_first_rounds(layout, (limits + needs).flat_map(rule => rule.slots()), widest)
+  targets = List.filled_by(lengths.size, index => target_slot(layout, first_rounds, index))
   var rules = copy limits
   for index, length in lengths {
-    target = Expression.variable(slot_count(layout) + twins.size + index)
-    rules.append(target_rules(target, length, is_rising))
+    rules.append(target_rules(:variable(targets[index]), length, is_rising))
   }
 
-  Room { slot, is_rising, is_firm, rules, twins, reachable: lengths.size, lengths }
+  Room { slot, is_rising, is_firm, rules, first_rounds, reachable: lengths.size, lengths, targets }
 }
 
 fn open_in_order(layout: Layout, lengths: [Length], slot: Size, kind: Kind) -> List<Length> {
   lengths
     .filter(length => length.is_open_at(slot) and not (kind.packs and length.counts_summed_cases))
-    .sorted_by(length => length.amount.slots().map(each => untwinned(layout, each)).max() else 0)
+    .sorted_by(
+      length => length.amount.slots().map(each => without_first_round(layout, each)).max() else 0
+    )
 }
 
 // A length in a block that's repeated 0 times counts as 0.
@@ -154,8 +160,8 @@ fn target_rules(target: Expression, length: Length, is_rising: Bool) -> List<Rul
 }
 
 // Returns the spans, with the variable's cut down to the least and the greatest value that suit,
-// and then the twins and the targets. Once the search has given up on every length, any value
-// suits.
+// and then the first rounds' copies and the targets. Once the search has given up on every length,
+// any value suits.
 pub fn Room.hold(edit self, spans: [Span]) -> List<Span> { @hold_to(spans, spans[@slot]) }
 
 // Like `hold`, but a value suits if it does as well as `rival`. Returns none once the search has
@@ -170,7 +176,7 @@ fn Room.hold_to(edit self, spans: [Span], rivals: Span) -> List<Span> {
   if @reachable == 0 { return spans }
   if @latest is some((before, held)) and before == spans { return held }
 
-  var held = spans + @twins
+  var held = spans + @first_rounds
   held[@slot] = rivals
   held = @with_targets(held)
   held[@slot] = spans[@slot]
@@ -201,7 +207,7 @@ fn Room.with_targets(edit self, spans: [Span]) -> List<Span> {
   longest = @lengths.map(length => max(length.amount.span(spans).high, 0))
   var held = spans + longest.map(_ => span.point(if @is_rising { 0 } else { expression.largest }))
   for index in 0..@reachable {
-    target = spans.size + index
+    target = @targets[index]
     var open = copy held
     open[target] = Span { low: i128(Int(@is_rising)), high: longest[index] }
     if open[target].is_empty() { continue }

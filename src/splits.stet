@@ -4,28 +4,6 @@
 // rounds are either alike, as in any block, or split among the totals, each with one alternative.
 part of plan
 
-// Each total has these slots, on a line with a choice.
-type SplitSlots {
-  is_used: Size,  // This selects between alike and split, for the first total of a split.
-  filler: Size,   // This selects the alternative that takes the total's rounds, or 0 for none.
-  rounds: Size,
-}
-
-fn split_slots(layout: Layout, total: Size) -> SplitSlots {
-  first = layout.variables.size + layout.choice_count + 3 * total
-  SplitSlots { is_used: first, filler: first + 1, rounds: first + 2 }
-}
-
-// An alternative that can take more rounds than its total's limit costs nothing, and needs no
-// split.
-fn widest_split(total: Total, alternatives: Size) -> List<Span> {
-  [
-    Span { low: 0, high: 1 },
-    Span { low: 0, high: alternatives },
-    Span { low: 0, high: total.limit },
-  ]
-}
-
 // Returns the positions of the alternatives that add to just one total, by that total.
 fn split_groups(alternatives: [Plan]) -> Map<Size, List<Size>> {
   var groups = Map<Size, List<Size>>()

@@ -3,7 +3,8 @@
 import random { Rng }
 import /src/kind { Kind }
 import /src/parse
-import /src/plan { Plan, widest_spans }
+import /src/plan { Plan }
+import /src/slots { widest_spans }
 import /src/solver
 import /src/span
 import ../helpers/generating { made }
