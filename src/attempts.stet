@@ -4,9 +4,6 @@
 // falls short, it's made again from the same seed, with what the first attempt showed.
 part of generate
 
-// A search for more cases gives up soon, since the test is valid without them.
-const max_steps = 500
-
 // An alternative that hasn't added to a total after this many times its usual wait never will.
 const misses_per_chance = 32
 
@@ -68,7 +65,7 @@ fn Generator.with_a_case_less(self, take usual: Generator, whole: Plan) -> Gener
 
     // The usual test is valid, so it stands if this one can't be made.
     fewer = {
-      if solver.solve(plan.rules, @widest, max_steps) is none { continue }
+      if solver.solve(plan.rules, @widest, quick_max_steps) is none { continue }
       @attempt(plan, @paces)
     } catch _ {
       continue
@@ -118,7 +115,7 @@ fn Generator.spare_cases(self, block: Block, whole: Plan, chosen: [Span]) -> i12
   spans = chosen[..first] + @widest[first..]
   solver.longest_run(block.count.span(spans).high - block.count.value(@values), more => {
     rules = whole.rules + [@more_cases(block, more)]
-    (solver.solve(rules, spans, max_steps) catch _ { none }) is not none
+    (solver.solve(rules, spans, quick_max_steps) catch _ { none }) is not none
   })
 }
 

@@ -72,14 +72,18 @@ fn Length.shifted(self, first: Size, offset: Size) -> Length {
 // Returns an amount for each of the layout's totals: as little as a block can keep for its last
 // round. The plan is of the items that the block is among, at `index`.
 pub fn Plan.least_kept(self, layout: Layout, index: Size, spans: [Span]) -> List<i128> {
-  var lowered = copy spans, kept = List.filled(layout.totals.size, i128(0))
-  for total in @blocks[index].totals {
-    slot = last_round_budget_slot(layout, total)
-    known = solver.solve(@rules, lowered) else panic("earlier values leave room for the last round")
-    lowered[slot] = Span { low: 0, high: known[slot] }
-    least = solver.nearest(@rules, lowered, slot, 0, max_steps) catch _ { none }
-    kept[total] = least else known[slot]
-    lowered[slot] = span.point(kept[total])
+  totals = @blocks[index].totals
+  least = with_least_budgets(
+    @rules,
+    spans,
+    totals,
+    total => last_round_budget_slot(layout, total),
+    (total, lowered) => (try solver.solve(@rules, lowered))[last_round_budget_slot(layout, total)],
+  ) else panic("earlier values leave room for the last round")
+
+  var kept = List.filled(layout.totals.size, i128(0))
+  for total in totals {
+    kept[total] = least[last_round_budget_slot(layout, total)].low
   }
 
   kept

@@ -4,11 +4,8 @@
 // and what fits may be 0 and then nothing until far above it.
 import random { Rng }
 import ./draw
-import ./solver { Rule }
+import ./solver { Rule, quick_max_steps }
 import ./span { Span }
-
-// These searches can run for every line of a file, so they give up much sooner than the others.
-const max_steps = 500
 
 // After this many gaps, they're all over the span, and the next value up is about as good as any.
 const max_gaps = 8
@@ -35,5 +32,5 @@ pub fn any_value(rules: [Rule], spans: [Span], slot: Size, edit rng: Rng) -> i12
 
 // Returns the least value from `target` up that fits, or else the greatest below it.
 fn from(target: i128, rules: [Rule], spans: [Span], slot: Size) -> i128 {
-  solver.nearest(rules, spans, slot, target, max_steps) else panic("some value fits")
+  solver.nearest(rules, spans, slot, target, quick_max_steps) else panic("some value fits")
 }

@@ -10,7 +10,7 @@ import ./restrict { LeavesOut, NoTestFits, Pin }
 import ./room { Room }
 import ./roster { Price, Roster }
 import ./slots { budget_slot, last_round_offset, widest_spans }
-import ./solver { Rule }
+import ./solver { Rule, quick_max_steps }
 import ./span { Span }
 import ./turn { Turn }
 import ./validate

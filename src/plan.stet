@@ -11,13 +11,10 @@ import ./slots {
   SplitSlots, budget_slot, first_round_offset, is_selector_or_split, last_round_budget_slot,
   last_round_offset, selector_slot, split_slots,
 }
-import ./solver { Rule }
+import ./solver { Rule, quick_max_steps }
 import ./span { Span }
 
 part due, first_round, splits
-
-// A search for the least cost can run for every line of a file, so it gives up soon.
-const max_steps = 500
 
 // The rules for a list of items, including those of the blocks and choices among them.
 pub data Plan {
@@ -121,16 +118,36 @@ pub fn Plan.charges_ahead(self, slot: Size) -> List<Charge> {
 // Returns the spans with the budgets of some totals as low as they can go, the first first. Returns
 // none if the items don't fit the spans.
 pub fn Plan.cheapest(self, layout: Layout, spans: [Span], totals: [Size]) -> List<Span>? {
-  var lowered = copy spans
+  if totals.is_empty() and solver.solve(@rules, spans) is none { return none }
+  with_least_budgets(
+    @rules,
+    spans,
+    totals,
+    total => budget_slot(layout, total),
+    (total, lowered) => @cost(total, try solver.solve(@rules, lowered)),
+  )
+}
+
+// Lowers each total's budget in turn, as far as the rules allow. `enough` gives an amount that's
+// known to fit the spans so far, which stands if the search gives up. Returns none if `enough`
+// does.
+pub fn with_least_budgets<E>(
+  rules: [Rule],
+  take spans: List<Span>,
+  totals: [Size],
+  slot_of: fn(Size) -> Size,
+  enough: fn(Size, [Span]) -> i128? fails E,
+) -> List<Span>? {
+  var lowered = spans
   for total in totals {
-    slot = budget_slot(layout, total)
-    known = @cost(total, try solver.solve(@rules, lowered))
+    slot = slot_of(total)
+    known = try enough(total, lowered)
     lowered[slot] = Span { low: 0, high: known }
-    least = solver.nearest(@rules, lowered, slot, 0, max_steps) catch _ { none }
+    least = solver.nearest(rules, lowered, slot, 0, quick_max_steps) catch _ { none }
     lowered[slot] = span.point(least else known)
   }
 
-  if totals.is_empty() and solver.solve(@rules, spans) is none { none } else { lowered }
+  lowered
 }
 
 // Returns what one run through the items adds to a total.

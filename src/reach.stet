@@ -9,7 +9,7 @@ import ./slots { budget_slot, first_budget_slot, goal_slot, unbudgeted_offset }
 import ./solver { Rule }
 import ./span { Span }
 
-// These searches can run for every line of a file, so they give up much sooner than the others.
+// Many of these searches can run for each line of a file, so they give up even sooner than others.
 const max_steps = 200
 
 // How often a goal may turn out to be too high before the later ones are lowered to match.

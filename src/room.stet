@@ -9,13 +9,10 @@ import ./expression { Expression }
 import ./kind { Kind }
 import ./layout { Layout }
 import ./linear
-import ./plan { Length, Plan, presence }
+import ./plan { Length, Plan, presence, with_least_budgets }
 import ./slots { budget_slot, target_slot, widest_first_rounds, without_first_round }
-import ./solver { Rule }
+import ./solver { Rule, quick_max_steps }
 import ./span { Span }
-
-// These searches can run for every line of a file, so they give up much sooner than the others.
-const max_steps = 500
 
 pub type Room {
   slot: Size,
@@ -105,16 +102,14 @@ pub fn cheapest_longest(
 
   var room =
     Room(layout, plan.rules + plan.first_round_rules, widest, first_slot, lengths, true, false)
-  var held = room.with_targets(spans + room.first_rounds)
-  for total in plan.totals {
-    slot = budget_slot(layout, total)
-    most = held[slot].high
-    held[slot].low = 0
-    least = solver.nearest(room.rules, held, slot, 0, max_steps) catch _ { none }
-    held[slot] = span.point(least else most)
-  }
-
-  held
+  held = room.with_targets(spans + room.first_rounds)
+  with_least_budgets(
+    room.rules,
+    held,
+    plan.totals,
+    total => budget_slot(layout, total),
+    (total, lowered) => lowered[budget_slot(layout, total)].high,
+  )
 }
 
 fn Room.new(
@@ -199,7 +194,8 @@ pub fn Room.nearest(self, held: [Span], value: i128) -> i128 {
 }
 
 fn Room.closest(self, held: [Span], value: i128) -> i128 {
-  solver.nearest(@rules, held, @slot, value, max_steps) else panic("the targets have been reached")
+  solver.nearest(@rules, held, @slot, value, quick_max_steps)
+    else panic("the targets have been reached")
 }
 
 // Each target starts where it asks for nothing, and stays there if it can't do better.
@@ -215,7 +211,7 @@ fn Room.with_targets(edit self, spans: [Span]) -> List<Span> {
     extreme = if @is_rising { longest[index] } else { 0 }
     found = {
       if @is_passed_over(@lengths[index], held) { continue }
-      solver.nearest(@rules, open, target, extreme, max_steps)
+      solver.nearest(@rules, open, target, extreme, quick_max_steps)
     } catch _ {
       @reachable = index
       break
@@ -234,5 +230,5 @@ fn Room.is_passed_over(self, length: Length, held: [Span]) -> Bool {
   var taken = copy held
   taken[@slot] =
     span.point(@closest(held, if @is_rising { held[@slot].high } else { held[@slot].low }))
-  solver.solve(@rules + presence(length.counts, length.needs), taken, max_steps) is none
+  solver.solve(@rules + presence(length.counts, length.needs), taken, quick_max_steps) is none
 }

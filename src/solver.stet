@@ -32,6 +32,9 @@ pub data GaveUp {}
 
 const usual_max_steps = 200_000
 
+// This is for a search that only improves a valid test, or can run for every line of a file.
+pub const quick_max_steps = 500
+
 // Narrowing can creep along by one at a time, and then splitting is quicker.
 const max_rounds = 8
 
