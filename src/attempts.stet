@@ -112,7 +112,7 @@ fn Generator.more_cases(self, block: Block, more: i128) -> Rule {
 // Returns how many more cases a block could have had, given the values before its count's.
 fn Generator.spare_cases(self, block: Block, whole: Plan, chosen: [Span]) -> i128 {
   first = block.count.slots().min() else return 0
-  spans = chosen[..first] + @widest[first..]
+  spans = @reopened(chosen, first, chosen.size)
   solver.longest_run(block.count.span(spans).high - block.count.value(@values), more => {
     rules = whole.rules + [@more_cases(block, more)]
     (solver.solve(rules, spans, quick_max_steps) catch _ { none }) is not none
@@ -122,8 +122,7 @@ fn Generator.spare_cases(self, block: Block, whole: Plan, chosen: [Span]) -> i12
 // Goes on with up to `spare` cases, until a sum is used up. Returns how many more are needed to
 // get as far as they do. If that's 0, the test is left as it was.
 fn Generator.rehearse(edit self, block: Block, plan: Plan, outer: [Span], spare: i128) -> i128 {
-  var spans = copy outer
-  for slot in block.first_slot..block.end_slot { spans[slot] = @widest[slot] }
+  var spans = @reopened(outer, block.first_slot, block.end_slot)
   rarity = plan.charges.map(charge => charge.rarity).max() else 1
 
   // A block of just a choice deals its alternatives evenly, but in a new order for each count.

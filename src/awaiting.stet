@@ -102,7 +102,7 @@ fn Generator.longest_cost(
   outer: [Span],
   left: [i128],
 ) -> List<i128>? {
-  var spans = @reopened(alternative, outer), cost = @spent.map(_ => i128(0))
+  var spans = @alternative_spans(alternative, outer), cost = @spent.map(_ => i128(0))
   for total in plan.totals { spans[budget_slot(@layout, total)] = span.point(left[total]) }
 
   least = try room.cheapest_longest(@layout, plan, @widest, alternative.first_slot, spans)

@@ -11,7 +11,7 @@ fn Generator.choice(edit self, choice: Choice, plans: [Plan], outer: [Span]) {
 
   if plans.any(plan => not plan.totals.is_empty()) { @chances += 1 }
   for at in order {
-    var spans = @reopened(choice.alternatives[at], outer)
+    var spans = @alternative_spans(choice.alternatives[at], outer)
     for total in plans[at].totals {
       charging = plans.count(plan => plan.totals.has(total))
       slot = budget_slot(@layout, total)
@@ -48,10 +48,8 @@ fn Generator.take_alternative(
 }
 
 // The outer spans may have been narrowed to the round's share, which an alternative can go over.
-fn Generator.reopened(self, alternative: Alternative, outer: [Span]) -> List<Span> {
-  var spans = copy outer
-  for slot in alternative.first_slot..alternative.end_slot { spans[slot] = @widest[slot] }
-  spans
+fn Generator.alternative_spans(self, alternative: Alternative, outer: [Span]) -> List<Span> {
+  @reopened(outer, alternative.first_slot, alternative.end_slot)
 }
 
 fn Generator.left(self, total: Size) -> i128 { @ceilings[total] - @spent[total] }

@@ -33,9 +33,7 @@ type Generator {
   size_slots: Set<Size>,
   bulk_slots: Set<Size>,
   stretching_slots: Set<Size>,
-  tactics: Map<Size, Tactic> = Map(),  // A variable's is worked out when it's first read.
-  rooms: Map<Size, Room> = Map(),  // So is its room, if it needs one.
-  leeways: Map<Size, Leeway> = Map(),  // And its leeway, if it may have some.
+  methods: Map<Size, Method> = Map(),  // A variable's is worked out when it's first read.
   widest: List<Span>,  // The span of each slot before anything has been chosen.
   values: List<i128>,  // The latest value of each variable.
   spent: List<i128>,  // What has been added to each total.
@@ -51,6 +49,13 @@ type Generator {
   rng: Rng,
   leeway_rng: Rng,  // This is separate, so that drawing a value again shifts no other draw.
   out: Writer,
+}
+
+// How a variable's value is chosen. It suits just the plan that it was worked out from.
+type Method {
+  tactic: Tactic,
+  room: Room?,      // It has this if its usual value could hold back a length.
+  leeway: Leeway?,  // It has this if it may be drawn again.
 }
 
 // How a variable helps to use up the sums.
@@ -148,7 +153,7 @@ fn Generator.field(edit self, field: Field, plan: Plan, edit spans: List<Span>) 
 // Gives a variable a value, and adds any term that it completes to its total.
 fn Generator.choose(edit self, slot: Size, plan: Plan, edit spans: List<Span>) -> i128 {
   if not solver.narrow(plan.rules, edit spans) { panic("an earlier choice left no solution") }
-  if not @tactics.has(slot) { @prepare(slot, plan) }
+  if not @methods.has(slot) { @methods[slot] = @method(slot, plan) }
   value = @spread(slot, plan, spans, @value_for(slot, plan, spans))
   spans[slot] = span.point(value)
   @values[slot] = value
@@ -159,13 +164,15 @@ fn Generator.choose(edit self, slot: Size, plan: Plan, edit spans: List<Span>) -
   value
 }
 
-fn Generator.prepare(edit self, slot: Size, plan: Plan) {
+fn Generator.method(self, slot: Size, plan: Plan) -> Method {
   tactic = @tactic(slot, plan)
   counts_cases = tactic is :fewest_cases(_)
   is_firm = @aim(slot).is_extreme() and not counts_cases
-  if Room.of(@layout, plan, @widest, slot, @kind, is_firm) is some(room) { @rooms[slot] = room }
-  if not counts_cases and @leeway(slot, plan) is some(leeway) { @leeways[slot] = leeway }
-  @tactics[slot] = tactic
+  Method {
+    tactic,
+    room: Room.of(@layout, plan, @widest, slot, @kind, is_firm),
+    leeway: if counts_cases { none } else { @leeway(slot, plan) },
+  }
 }
 
 fn Generator.aim(self, slot: Size) -> Aim {
@@ -176,8 +183,9 @@ fn Generator.aim(self, slot: Size) -> Aim {
 // The lengths come first, then the sums and the count of cases, and last the variable's own aim.
 fn Generator.value_for(edit self, slot: Size, plan: Plan, spans: [Span]) -> i128 {
   aim = @aim(slot)
-  edit tactic = @tactics[slot]
-  edit room = @rooms.get(slot) else return tactic.value(slot, aim, plan, spans, @widest, edit @rng)
+  edit method = @methods[slot]
+  edit tactic = method.tactic
+  edit room = method.room else return tactic.value(slot, aim, plan, spans, @widest, edit @rng)
 
   held = room.hold(spans)
 
@@ -194,7 +202,7 @@ fn Generator.value_for(edit self, slot: Size, plan: Plan, spans: [Span]) -> i128
 // A variable can look like a size and gain nothing by being greatest, as l does if r is in l..l+5.
 // So it's drawn again like any other value, from those that do as well as its greatest.
 fn Generator.spread(edit self, slot: Size, plan: Plan, spans: [Span], greatest: i128) -> i128 {
-  edit leeway = @leeways.get(slot) else return greatest
+  edit leeway = @methods[slot].leeway else return greatest
   held = leeway.room.hold_as_well_as(spans, greatest) else return greatest
   if held[slot].is_point() { return greatest }
 
@@ -318,12 +326,18 @@ fn Generator.block(edit self, block: Block, plan: Plan, outer: [Span]) {
 // Returns the spans for a block's rounds.
 fn Generator.begin_block(edit self, block: Block, outer: [Span]) -> List<Span> {
   // The outer spans were narrowed as if every round were alike, but each round has its own budget.
-  var spans = copy outer
-  for slot in block.first_slot..block.end_slot { spans[slot] = @widest[slot] }
+  spans = @reopened(outer, block.first_slot, block.end_slot)
   for item in block.items {
     if item is :choice(choice) { @turns[choice.index].begin_block(block.count.value(@values)) }
   }
 
+  spans
+}
+
+// Returns the spans, with those from slot `first` up to `end` as they were before any was narrowed.
+fn Generator.reopened(self, narrowed: [Span], first: Size, end: Size) -> List<Span> {
+  var spans = copy narrowed
+  for slot in first..end { spans[slot] = @widest[slot] }
   spans
 }
 

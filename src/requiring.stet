@@ -13,8 +13,7 @@ fn Generator.due_block(edit self, index: Size, block: Block, outer_plan: Plan, o
   plan = outer_plan.blocks[index]
   last = outer_plan.due[index]
   kept = outer_plan.least_kept(@layout, index, outer)
-  copies = last_round_offset(@layout)
-  var spans = @begin_block(block, outer[..copies] + @widest[copies..])
+  var spans = @begin_block(block, @reopened(outer, last_round_offset(@layout), outer.size))
   if block.items is [:choice(choice)] {
     due = DueQuery { at: due_alternative(@layout, choice), plan: last.due[0], kept }
     return @queries(choice, plan, spans, @out.room_for(count, 2), due)
@@ -44,9 +43,10 @@ fn Generator.due_block(edit self, index: Size, block: Block, outer_plan: Plan, o
     if rounds > 1 {
       @round(block.items, plan, spans)
     } else {
-      @forget_tactics()
+      // The last round has a plan of its own, so it shares no methods with the others.
+      @methods.clear()
       @round(block.items, last, spans)
-      @forget_tactics()
+      @methods.clear()
     }
   }
 }
@@ -111,7 +111,7 @@ fn DueQuery.extra(self, prices: [Price?]) -> List<i128> {
   List.filled_by(@kept.size, total => @kept[total] - price.least[total])
 }
 
-// The round's shares are raised to what it needs.
+// The round's shares are raised to what it needs. It has its own plan, and so its own methods.
 fn Generator.take_due(edit self, choice: Choice, due: DueQuery, shares: [Span]) {
   var spans = copy shares
   for total in due.plan.totals {
@@ -119,14 +119,7 @@ fn Generator.take_due(edit self, choice: Choice, due: DueQuery, shares: [Span]) 
     spans[slot] = span.point(max(spans[slot].low, due.kept[total]))
   }
 
-  @forget_tactics()
+  @methods.clear()
   @take_alternative(choice, due.at, due.plan, spans)
-  @forget_tactics()
-}
-
-// A variable's tactics suit just the plan that they were worked out from.
-fn Generator.forget_tactics(edit self) {
-  @tactics.clear()
-  @rooms.clear()
-  @leeways.clear()
+  @methods.clear()
 }
