@@ -40,22 +40,6 @@ fn has_open_length(alternative: Alternative, plan: Plan) -> Bool {
   plan.lengths.any(length => length.is_open_at(alternative.first_slot))
 }
 
-// Where the order is random, an awaited alternative comes early sooner than be held back.
-fn Generator.drawn_or_awaited(
-  self,
-  drawn: Size,
-  choice: Choice,
-  plans: [Plan],
-  spans: [Span],
-  roster: Roster,
-  left: [i128],
-) -> Size {
-  awaited = @awaited(choice, drawn, plans, spans, left, at => roster.least(at)) else return drawn
-  is_awaited_too =
-    @turns[choice.index].is_new(drawn) and has_open_length(choice.alternatives[drawn], plans[drawn])
-  if is_awaited_too or roster.can_spare(drawn, left, awaited.extra) { drawn } else { awaited.first }
-}
-
 // Lowers the budgets of the alternative that's about to be taken. It keeps enough to fit, and the
 // first time, enough for its own lengths.
 fn Generator.leave_for(

@@ -1,4 +1,15 @@
 // How the generator takes a choice's alternatives.
+//
+// There are four ways in which one can have a claim on the rounds that are left:
+//
+//   required       It's the one that's marked `at least once`, so some round of the file has to
+//                  take it. This comes from the line, and is the only one that `check` enforces.
+//   due            It's the required one, or has that inside, and a round has to take it because
+//                  there's no later chance. That round is called due too (requiring.stet).
+//   needs a round  It fits, and this block of queries hasn't had it yet. So the block keeps a round
+//                  for it, at its least price (roster.stet).
+//   awaited        The file hasn't had it yet, and its lengths need more of a sum than its least
+//                  price. So in a kind that packs, the others leave it that much (awaiting.stet).
 part of generate
 
 // Takes the first alternative that fits, in the kind's order. `plans` has one for each.
@@ -54,6 +65,13 @@ fn Generator.alternative_spans(self, alternative: Alternative, outer: [Span]) ->
 
 fn Generator.left(self, total: Size) -> i128 { @ceilings[total] - @spent[total] }
 
+// Returns an amount for each of the layout's totals, which is 0 unless the plan adds to it.
+fn Generator.left_under(self, ceilings: [i128], plan: Plan) -> List<i128> {
+  var left = List.filled(ceilings.size, i128(0))
+  for total in plan.totals { left[total] = ceilings[total] - @spent[total] }
+  left
+}
+
 // If only some of the ways to go on add to a total, each needs that much more than an even share.
 fn scaled(share: i128, ways: Size, charging: Size, most: i128) -> i128 {
   min((share.checked_mul(ways) else return most) / charging, most)
@@ -75,118 +93,4 @@ fn Generator.makes_fit(self, plan: Plan, edit spans: List<Span>) -> Bool {
   }
 
   true
-}
-
-// Generates a block that holds only a choice, and has a round for each alternative, or rounds that
-// may have to be split among them, or a round that's due.
-fn Generator.queries(
-  edit self,
-  choice: Choice,
-  plan: Plan,
-  spans: [Span],
-  count: Size,
-  due: DueQuery? = none,
-) {
-  plans = plan.choices[0]
-  goals =
-    List.filled_by(@spent.size, total => @spent[total] + spans[budget_slot(@layout, total)].low)
-  prices = plans.map(each => @price(each, spans, count, due))
-
-  // The roster doesn't see what the due round needs beyond its price.
-  extra = due?.extra(prices) else []
-  var ceilings = copy @ceilings
-  for total, amount in extra { ceilings[total] -= amount }
-  var roster = Roster(prices, count, @left_under(ceilings, plan), edit @choice_rng, due?.at)
-  var owed = due?.at
-  if not plan.totals.is_empty() { @chances += count }
-  while roster.rounds > 0 {
-    left = @left_under(ceilings, plan)
-    at = if @kind.takes_turns() {
-      roster.in_turn(@turns[choice.index].next)
-    } else {
-      @drawn_or_awaited(roster.draw(edit @choice_rng), choice, plans, spans, roster, left)
-    }
-
-    is_first = not @turns[choice.index].has_taken(at)
-
-    // If the required alternative is further in, it's left to take its turn while it has another
-    // chance.
-    is_put_off = owed == at
-      and not @layout.requires(choice, choice.alternatives[at])
-      and roster.has_room_for_two(at, left, extra)
-    is_due = owed == at and not is_put_off
-    var most = roster.book(at, left, edit @choice_rng, is_put_off) else continue
-    if is_due {
-      for total, amount in extra { most[total] += amount }
-    }
-
-    // Once an alternative has been as large as it can, it leaves room for the rest of the mix.
-    keeps_mix = @kind.packs and not @kind.takes_turns() and not is_first
-    spare = if keeps_mix { roster.spare(at, left) } else { none }
-    var own = copy spans
-    for total in plans[at].totals {
-      share = if @packs(total) {
-        spare?.get(total) else most[total]
-      } else {
-        roster.even_share(at, total, goals[total] - @spent[total])
-      }
-
-      own[budget_slot(@layout, total)] = span.point(min(share, most[total]))
-      @ceilings[total] = @spent[total] + most[total]
-    }
-
-    before = plans[at].totals.map(total => (total, @spent[total]))
-    if is_due and due is some(query) {
-      @take_due(choice, query, own)
-    } else {
-      awaited = @awaited(choice, at, plans, spans, left, other => roster.least(other))
-      @leave_for(awaited, choice, at, plans[at], edit own)
-      @take_alternative(choice, at, plans[at], own)
-    }
-
-    if is_due or is_put_off and @has_required and extra.all(amount => amount >= 0) {
-      for total, amount in extra { ceilings[total] += amount }
-      roster.release(at)
-      owed = none
-    }
-
-    for (total, spent) in before {
-      could_add = min(most[total], roster.prices[at].most[total])
-      @paces[total].note(@spent[total] - spent, own[budget_slot(@layout, total)].low, could_add)
-    }
-  }
-}
-
-// Returns an amount for each of the layout's totals, which is 0 unless the plan adds to it.
-fn Generator.left_under(self, ceilings: [i128], plan: Plan) -> List<i128> {
-  var left = List.filled(ceilings.size, i128(0))
-  for total in plan.totals { left[total] = ceilings[total] - @spent[total] }
-  left
-}
-
-// Returns none if an alternative doesn't fit even once. Where it can trade one total for another,
-// its price is one that all the rounds could pay, or all but a due one, if there is one.
-fn Generator.price(self, plan: Plan, outer: [Span], rounds: Size, due: DueQuery?) -> Price? {
-  var whole = copy outer, even = copy outer
-  for total in plan.totals {
-    whole[budget_slot(@layout, total)] = span.point(@left(total))
-    even[budget_slot(@layout, total)] = span.point(
-      if due is some(query) {
-        (@left(total) - query.kept[total]) / max(rounds - 1, 1)
-      } else {
-        @left(total) / rounds
-      }
-    )
-  }
-
-  cheapest =
-    try (plan.cheapest(@layout, even, plan.totals) else plan.cheapest(@layout, whole, plan.totals))
-  _ = solver.narrow(plan.rules, edit whole)
-  var price = Price { least: @spent.map(_ => 0), most: @spent.map(_ => 0) }
-  for total in plan.totals {
-    price.least[total] = cheapest[budget_slot(@layout, total)].low
-    price.most[total] = plan.most(total, whole, @left(total))
-  }
-
-  price
 }

@@ -17,7 +17,7 @@ import ./validate
 import ./validity
 import ./writer { Writer }
 
-part attempts, awaiting, choosing, requiring
+part attempts, awaiting, choosing, queries, requiring
 
 pub data Request {
   kind: Kind,
@@ -81,8 +81,8 @@ pub fn generate(layout: Layout, request: Request) -> List<u8> uses nothing {
 
 fn build(full: Layout, request: Request) -> List<u8> {
   layout = Layout { ..full, items: restrict.only_tagged(full.items, request.only) }
-  marked = layout.required else return write_test(layout, request)
-  if layout.required_depth(layout.items) is none { fail LeavesOut { tag: marked.tag } }
+  required = layout.required else return write_test(layout, request)
+  if layout.required_depth(layout.items) is none { fail LeavesOut { tag: required.tag } }
 
   // Setters keep seeds in place of tests, so the mark only changes a test that lacks its form.
   usual = write_test(Layout { ..layout, required: none }, request) catch _ { [] }
@@ -189,7 +189,7 @@ fn Generator.value_for(edit self, slot: Size, plan: Plan, spans: [Span]) -> i128
 
   held = room.hold(spans)
 
-  // The mark may hold a length down in the last case, and no case is added to make up for that.
+  // A last case that's due may hold a length down, and no case is added to make up for that.
   if tactic is :fewest_cases(_) and not plan.due.is_empty() {
     var capped = copy spans
     capped[slot].high = held[slot].high

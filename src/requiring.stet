@@ -105,10 +105,51 @@ fn Generator.allot_keeping(edit self, budget: Budget, rounds: i128, kept: i128) 
 }
 
 // Returns how much more of each total the due round needs than its alternative's price.
-fn DueQuery.extra(self, prices: [Price?]) -> List<i128> {
+fn DueQuery.surcharge(self, prices: [Price?]) -> List<i128> {
   // Under several sums, it can lack a price if it only fits with rounds that aren't all alike.
   price = prices[@at] else fail NoTestFits {}
   List.filled_by(@kept.size, total => @kept[total] - price.least[total])
+}
+
+// What a query has to do about the required alternative.
+type Duty =
+  | nothing
+  | put_off  // It may take it, further in, but a later round is still kept in case it doesn't.
+  | due
+
+// If the required alternative is further in, it's left to take its turn while it has another
+// chance.
+fn QueryBlock.duty(self, layout: Layout, at: Size, left: [i128]) -> Duty {
+  if @due?.at != at { return :nothing }
+
+  is_further_in = not layout.requires(@choice, @choice.alternatives[at])
+  if is_further_in and @roster.has_room_for_two(at, left, @surcharge) { :put_off } else { :due }
+}
+
+// Like `Roster.book`, but a due round may spend the surcharge too.
+fn QueryBlock.book(edit self, at: Size, duty: Duty, left: [i128], edit rng: Rng) -> List<i128>? {
+  var most = try @roster.book(at, left, edit rng, needs_another: duty == :put_off)
+  if duty == :due {
+    for total, amount in @surcharge { most[total] += amount }
+  }
+
+  most
+}
+
+// Returns true if no round has to be kept after this query. A surcharge below 0 lent the other
+// rounds room, which they may be counting on, so then the due round still has to come.
+fn QueryBlock.is_done_with_due(self, duty: Duty, has_required: Bool) -> Bool {
+  match duty {
+    :nothing => false
+    :put_off => has_required and @surcharge.all(amount => amount >= 0)
+    :due => true
+  }
+}
+
+fn QueryBlock.release_due(edit self, at: Size) {
+  for total, amount in @surcharge { @ceilings[total] += amount }
+  @roster.release(at)
+  @due = none
 }
 
 // The round's shares are raised to what it needs. It has its own plan, and so its own methods.

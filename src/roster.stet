@@ -15,7 +15,7 @@ pub type Roster {
   pub readonly prices: List<Price>,
   pub readonly rounds: Size,  // This many are left.
   is_open: List<Bool>,        // An alternative that has been passed over won't fit later either.
-  is_owed: List<Bool>,        // Room is kept for these, which haven't been taken yet.
+  needs_round: List<Bool>,    // A round is kept for each of these, which haven't been taken yet.
   promised: List<Size>,       // This is one way to fill the rounds that's known to fit.
   tickets: List<Size>,        // This is how many of the rounds each is meant to get.
 }
@@ -34,7 +34,7 @@ pub fn Roster.new(
     prices: prices.map(price => price else nothing),
     rounds,
     is_open,
-    is_owed: is_open,
+    needs_round: is_open,
     promised: prices.map(_ => 0),
     tickets: [],
   }
@@ -42,7 +42,7 @@ pub fn Roster.new(
   if roster.some_way(left) is some(counts) {
     roster.promised = counts
   } else {
-    roster.is_owed = List.filled_by(prices.size, at => due == at)
+    roster.needs_round = List.filled_by(prices.size, at => due == at)
     roster.promised = roster.some_way(left) else fail NoTestFits {}
   }
 
@@ -50,20 +50,20 @@ pub fn Roster.new(
   roster
 }
 
-// Returns counts that fill the rounds, and include each alternative that's owed one.
+// Returns counts that fill the rounds, and include each alternative that needs one.
 fn Roster.some_way(self, left: [i128]) -> List<Size>? {
-  @filled(@rounds, @is_owed, left, []) else @solved(left)
+  @filled(@rounds, @needs_round, left, []) else @solved(left)
 }
 
 fn Roster.open(self) -> List<Size> {
   List.filled_by(@prices.size, at => Size(at)).filter(at => @is_open[at])
 }
 
-// Splits the rounds evenly. If there are too few to go round, those that are owed one come first.
+// Splits the rounds evenly. If there are too few to go round, those that need one come first.
 fn Roster.deal(edit self, edit rng: Rng) {
   var order = @open()
   rng.shuffle(edit order)
-  order.sort_by(at => not @is_owed[at])
+  order.sort_by(at => not @needs_round[at])
   @tickets = @prices.map(_ => 0)
   for position, at in order {
     @tickets[at] = @rounds / order.size + Int(position < @rounds % order.size)
@@ -92,19 +92,19 @@ pub fn Roster.in_turn(self, next: Size) -> Size {
 }
 
 // Gives the next round to an alternative, and returns the most that it may add to each total.
-// Returns none if it doesn't fit, and then it's passed over from now on. With `stays_owed`, which
-// needs `has_room_for_two`, a later round is kept for it too.
+// Returns none if it doesn't fit, and then it's passed over from now on. With `needs_another`, for
+// which `has_room_for_two` has to hold, a later round is kept for it too.
 pub fn Roster.book(
   edit self,
   at: Size,
   left: [i128],
   edit rng: Rng,
-  stays_owed: Bool = false,
+  needs_another: Bool = false,
 ) -> List<i128>? {
-  var is_owed = copy @is_owed, after = copy left
-  is_owed[at] = stays_owed
+  var needs_round = copy @needs_round, after = copy left
+  needs_round[at] = needs_another
   @pay(at, 1, edit after)
-  if @filled(@rounds - 1, is_owed, after, @prices[at].most) is some(counts) {
+  if @filled(@rounds - 1, needs_round, after, @prices[at].most) is some(counts) {
     @promised = counts
   } else if @promised[at] > 0 {
     @promised[at] -= 1
@@ -114,7 +114,7 @@ pub fn Roster.book(
     return none
   }
 
-  @is_owed = is_owed
+  @needs_round = needs_round
   @rounds -= 1
 
   // Taking turns can use an alternative once more than it was dealt.
@@ -125,21 +125,21 @@ pub fn Roster.book(
   most
 }
 
-// Returns true if an alternative that's owed a round can have the next one, even at an `extra`
+// Returns true if an alternative that needs a round can have the next one, even at an `extra`
 // cost, and another after it.
 pub fn Roster.has_room_for_two(self, at: Size, left: [i128], extra: [i128]) -> Bool {
   var after = List.filled_by(left.size, total => left[total] - max(extra[total], 0))
   @pay(at, 1, edit after)
-  @filled(@rounds - 1, @is_owed, after, @prices[at].most) is not none
+  @filled(@rounds - 1, @needs_round, after, @prices[at].most) is not none
 }
 
 // Returns true if an alternative can have the next round at its dearest, and leave `extra` beside
 // what the later rounds need.
 pub fn Roster.can_spare(self, at: Size, left: [i128], extra: [i128]) -> Bool {
-  var is_owed = copy @is_owed
-  is_owed[at] = false
+  var needs_round = copy @needs_round
+  needs_round[at] = false
   after = List.filled_by(left.size, total => left[total] - @prices[at].most[total] - extra[total])
-  @filled(@rounds - 1, is_owed, after, []) is not none
+  @filled(@rounds - 1, needs_round, after, []) is not none
 }
 
 // Returns what a round of an alternative adds at least, or none if it has been passed over.
@@ -148,7 +148,7 @@ pub fn Roster.least(self, at: Size) -> List<i128>? {
 }
 
 // Stops keeping a round for an alternative.
-pub fn Roster.release(edit self, at: Size) { @is_owed[at] = false }
+pub fn Roster.release(edit self, at: Size) { @needs_round[at] = false }
 
 // Returns what the round that was just booked may add to each total, if all the tickets are to be
 // paid for. Returns none if they can't be.
@@ -176,11 +176,17 @@ fn Roster.affordable(self, at: Size, rounds: Size, left: [i128]) -> Size {
   count
 }
 
-// Returns a count of rounds for each alternative. Past those that are owed, it takes as many as it
-// can of whichever leave the most of the totals that are above 0 in `spared`. It can miss a way if
-// an alternative adds to several totals.
-fn Roster.filled(self, rounds: Size, is_owed: [Bool], left: [i128], spared: [i128]) -> List<Size>? {
-  var counts: List<Size> = is_owed.map(owed => Int(owed)), rest = copy left
+// Returns a count of rounds for each alternative. Past one for each that needs it, it takes as many
+// as it can of whichever leave the most of the totals that are above 0 in `spared`. It can miss a
+// way if an alternative adds to several totals.
+fn Roster.filled(
+  self,
+  rounds: Size,
+  needs_round: [Bool],
+  left: [i128],
+  spared: [i128],
+) -> List<Size>? {
+  var counts: List<Size> = needs_round.map(needs => Int(needs)), rest = copy left
   for at, count in counts {
     if rest.any(amount => amount < 0) { return none }
     @pay(at, count, edit rest)
@@ -212,7 +218,7 @@ fn is_thriftier(first: [i128], second: [i128], spared: [i128]) -> Bool {
 // Like `filled`, but slower, and it misses nothing.
 fn Roster.solved(self, left: [i128]) -> List<Size>? {
   spans = List.filled_by(@prices.size, at => if @is_open[at] {
-    Span { low: Int(@is_owed[at]), high: @affordable(at, @rounds, left) }
+    Span { low: Int(@needs_round[at]), high: @affordable(at, @rounds, left) }
   } else {
     span.point(0)
   })
