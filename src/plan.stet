@@ -197,46 +197,53 @@ fn limits_of(layout: Layout, items: [Item], packs: Bool, is_due: Bool = false) -
       :block(block) if has_required => plan.add_due_block(layout, index, block, packs)
       :row(fields) => for field in fields { plan.add_field(layout, field) }
       :graph(graph) => plan.add_graph(graph)
-      :choice(choice) => {
-        alternatives = plan.add_choice(layout, choice, packs)
-        plan.choices[index] = alternatives
-      }
-      :block(block) => {
-        var inner = limits_of(layout, block.items, packs)
-        plan.add_at_least(block.count, 0)
-        if block.items is [:choice(_)] and split_groups(inner.choices[0]).size > 1 {
-          inner.can_split = true
-          plan.add_split_rounds(layout, block.count, inner)
-        } else {
-          for rule in inner.rules { plan.rules.push(rule.under(block.count)) }
-          for charge in inner.charges { plan.charges.push(charge.in_block(block.count)) }
-        }
-
-        counts_summed_cases = block.is_cases and not inner.charges.is_empty()
-        plan.lengths.push(Length { amount: block.count, counts_summed_cases })
-        for width in inner.widths { plan.widths.push(width.in_block(block.count)) }
-
-        inner.add_budgets(layout)
-        if packs and has_own_first_round(block, inner) {
-          plan.add_first_round(layout, block, inner)
-        } else {
-          for rule in inner.first_round_rules {
-            plan.first_round_rules.push(rule.under(block.count))
-          }
-
-          for length in inner.lengths { plan.lengths.push(length.in_block(block.count)) }
-        }
-
-        plan.blocks[index] = inner
-      }
+      :choice(choice) => plan.add_choice(layout, index, choice, packs)
+      :block(block) => plan.add_block(layout, index, block, packs)
     }
   }
 
   plan
 }
 
-// Only the selected alternative's rules have to hold. Returns each alternative's own plan.
-fn Plan.add_choice(edit self, layout: Layout, choice: Choice, packs: Bool) -> List<Plan> {
+// What fits is planned for rounds that are alike or split. How long the lengths can be is planned
+// for rounds that are alike, or for a first round of its own.
+fn Plan.add_block(edit self, layout: Layout, index: Size, block: Block, packs: Bool) {
+  var round = limits_of(layout, block.items, packs)
+  round.can_split = can_split(block, round)
+  @add_at_least(block.count, 0)
+  if round.can_split {
+    @add_split_rounds(layout, block.count, round)
+  } else {
+    @add_alike_rounds(block.count, round)
+  }
+
+  // The rules above were taken without these, which are about one round's share of each budget.
+  round.add_budgets(layout)
+
+  counts_summed_cases = block.is_cases and not round.charges.is_empty()
+  @lengths.push(Length { amount: block.count, counts_summed_cases })
+  for width in round.widths { @widths.push(width.in_block(block.count)) }
+  if packs and has_own_first_round(block, round) {
+    @add_first_round(layout, block, round)
+  } else {
+    @add_alike_lengths(block.count, round)
+  }
+
+  @blocks[index] = round
+}
+
+fn Plan.add_alike_rounds(edit self, count: Expression, round: Plan) {
+  for rule in round.rules { @rules.push(rule.under(count)) }
+  for charge in round.charges { @charges.push(charge.in_block(count)) }
+}
+
+fn Plan.add_alike_lengths(edit self, count: Expression, round: Plan) {
+  for rule in round.first_round_rules { @first_round_rules.push(rule.under(count)) }
+  for length in round.lengths { @lengths.push(length.in_block(count)) }
+}
+
+// Only the selected alternative's rules have to hold.
+fn Plan.add_choice(edit self, layout: Layout, index: Size, choice: Choice, packs: Bool) {
   selector = selector_slot(layout, choice)
   @rules.push(solver.selecting(selector, choice.alternatives.size))
   var plans = choice.alternatives.map(alternative => limits_of(layout, alternative.items, packs))
@@ -262,7 +269,7 @@ fn Plan.add_choice(edit self, layout: Layout, choice: Choice, packs: Bool) -> Li
     }
   }
 
-  plans
+  @choices[index] = plans
 }
 
 // The budget is divided by the counts, since multiplying the term by them could overflow. The items

@@ -4,6 +4,11 @@
 // rounds are either alike, as in any block, or split among the totals, each with one alternative.
 part of plan
 
+// `round` is the plan of one of the block's rounds.
+fn can_split(block: Block, round: Plan) -> Bool {
+  block.items is [:choice(_)] and split_groups(round.choices[0]).size > 1
+}
+
 // Returns the positions of the alternatives that add to just one total, by that total.
 fn split_groups(alternatives: [Plan]) -> Map<Size, List<Size>> {
   var groups = Map<Size, List<Size>>()
@@ -18,14 +23,14 @@ fn Charge.selected_by(self, guards: [Expression]) -> Charge {
   Charge { ..self, selections: guards + @selections }
 }
 
-// `inner` is the plan of one round, which has just a choice.
-fn Plan.add_split_rounds(edit self, layout: Layout, count: Expression, inner: Plan) {
-  groups = split_groups(inner.choices[0])
+// `round` is the plan of one round, which has just a choice.
+fn Plan.add_split_rounds(edit self, layout: Layout, count: Expression, round: Plan) {
+  groups = split_groups(round.choices[0])
   is_used = split_slots(layout, groups.keys()[0]).is_used
   (alike, split) = (solver.selects(is_used, 0), solver.selects(is_used, 1))
   @rules.push(solver.selecting(is_used, 2).under(count))
-  for rule in inner.rules { @rules.push(rule.under(alike).under(count)) }
-  for charge in inner.charges {
+  for rule in round.rules { @rules.push(rule.under(alike).under(count)) }
+  for charge in round.charges {
     @charges.push(charge.selected_by([copy alike]).in_block(count))
   }
 
@@ -40,8 +45,8 @@ fn Plan.add_split_rounds(edit self, layout: Layout, count: Expression, inner: Pl
 
     for position, at in members {
       selection = solver.selects(filler, position + 1)
-      rules.append(inner.choices[0][at].rules.map(rule => rule.under(selection)))
-      for charge in inner.choices[0][at].charges {
+      rules.append(round.choices[0][at].rules.map(rule => rule.under(selection)))
+      for charge in round.choices[0][at].charges {
         selected =
           charge.selected_by([copy count, copy split, copy selection]).in_block(:variable(rounds))
         @charges.push(Charge { ..selected, is_split: true })
