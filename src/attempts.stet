@@ -17,7 +17,9 @@ fn Pace.note(edit self, added: i128, share: i128, most: i128) {
   if added >= share and share < most { @held_rounds += 1 }
 }
 
-fn Generator.packs(self, total: Size) -> Bool {
+// Returns true if the next round may take all that the later ones can spare of a total, and not
+// just an even share. That's always so in a kind that packs, and in `many` once its patience ends.
+fn Generator.may_take_all(self, total: Size) -> Bool {
   @kind.packs or @paces[total].patience is some(most) and @paces[total].held_rounds >= most
 }
 

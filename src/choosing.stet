@@ -27,7 +27,7 @@ fn Generator.choice(edit self, choice: Choice, plans: [Plan], outer: [Span]) {
       charging = plans.count(plan => plan.totals.has(total))
       slot = budget_slot(@layout, total)
       share = scaled(spans[slot].low, plans.size, charging, @left(total))
-      spans[slot] = span.point(if @packs(total) { @left(total) } else { share })
+      spans[slot] = span.point(if @may_take_all(total) { @left(total) } else { share })
     }
 
     if not @makes_fit(plans[at], edit spans) { continue }

@@ -214,7 +214,8 @@ fn Generator.spread(edit self, slot: Size, plan: Plan, spans: [Span], greatest: 
 fn Generator.leeway(self, slot: Size, plan: Plan) -> Leeway? {
   if not @size_slots.has(slot) or not @kind.spreads() { return none }
 
-  // Setters keep seeds in place of tests, so a line with no sum keeps its tests.
+  // With no sum, a value that looks like a size stays as high as its lengths allow. Spreading it
+  // would be valid too, but would change the tests that setters keep as just a seed.
   if @layout.totals.is_empty() { return none }
 
   // A room rounds down each round's share of a sum, so alone it could leave a remainder unused.
@@ -367,11 +368,11 @@ fn Generator.allot(edit self, budget: Budget, rounds: i128) -> i128 {
   share = budget.share(spent, rounds, @kind.packs)
   ceiling = budget.final_ceiling else return share
   @reserves[budget.total] = budget.reserve
-  @ceilings[budget.total] = spent + Budget { ..budget, ceiling }.share(spent, rounds, true)
+  @ceilings[budget.total] = spent + Budget { ..budget, ceiling }.share(spent, rounds, packs: true)
   most = @left(budget.total)
 
   // With a share of 0, a round that has nothing to add would seem to have been held back.
-  if @packs(budget.total) { most } else { max(max(share, budget.reserve), min(most, 1)) }
+  if @may_take_all(budget.total) { most } else { max(max(share, budget.reserve), min(most, 1)) }
 }
 
 fn Generator.budgets(self, plan: Plan, spans: [Span], count: i128) -> List<Budget> {

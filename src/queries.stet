@@ -95,7 +95,7 @@ fn Generator.query_shares(
   spare = if keeps_mix { block.roster.spare(at, left) } else { none }
   var shares = copy block.spans
   for total in block.plan.choices[0][at].totals {
-    share = if @packs(total) {
+    share = if @may_take_all(total) {
       spare?.get(total) else most[total]
     } else {
       block.roster.even_share(at, total, block.goals[total] - @spent[total])

@@ -28,6 +28,7 @@ type Goal {
   factors: List<Expression>,  // The unbudgeted counts and term, whose product is the sum.
   cap: i128 = expression.largest,
   misses: Int = 0,
+  has_given_up: Bool = false,  // A search for it has run out of steps.
   presence: List<Rule>?,  // If its term is in an alternative, these say that the alternative fits.
   is_passed_over: Bool = false,
 }
@@ -146,7 +147,9 @@ fn Goal.raise(edit self, rules: [Rule], slot: Size, edit spans: List<Span>) -> i
 
   spans[@slot] = span.point(reached)
   @misses += 1
-  if @misses >= max_misses { @cap = reached }
+
+  // Once a search has given up, a miss is too slow to repeat for even a few more rounds.
+  if @has_given_up or @misses >= max_misses { @cap = reached }
   found
 }
 
@@ -160,7 +163,7 @@ fn Goal.ceiling(self, spans: [Span]) -> i128 {
 fn Goal.attempt(edit self, rules: [Rule], slot: Size, spans: [Span]) -> i128? {
   for start in [spans[slot].high, spans[slot].low] {
     return solver.nearest(rules, spans, slot, start, max_steps) catch _ {
-      @misses = max_misses
+      @has_given_up = true
       continue
     }
   }

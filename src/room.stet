@@ -14,9 +14,12 @@ import ./slots { budget_slot, target_slot, widest_first_rounds, without_first_ro
 import ./solver { Rule, quick_max_steps }
 import ./span { Span }
 
+// Which way the lengths are pushed.
+type Extreme = shortest | longest
+
 pub type Room {
   slot: Size,
-  is_rising: Bool,
+  wanted: Extreme,
   // The variable wants its own extreme, and won't leave it to make an alternative fit.
   is_firm: Bool,
   rules: List<Rule>,
@@ -42,6 +45,9 @@ pub fn Room.of(
 
   lengths = open_in_order(layout, plan.lengths, slot, kind)
   first = try lengths.first()
+
+  // If the first length to be pushed is the variable itself, give or take earlier values, it sends
+  // the variable to the extreme that it would take anyway, and the later lengths have no say.
   if is_firm and first.counts.is_empty() and first.amount.last_sign(slot) == 1 { return none }
 
   is_tied = lengths.any(length => length.slots().has(slot)) or plan.rules.any(rule => {
@@ -49,15 +55,9 @@ pub fn Room.of(
   })
 
   if not is_tied { return none }
-  Room(
-    layout,
-    plan.rules + plan.first_round_rules,
-    widest,
-    slot,
-    lengths,
-    kind.sizes == :highest,
-    is_firm,
-  )
+
+  wanted: Extreme = if kind.sizes == :highest { :longest } else { :shortest }
+  Room(layout, plan, widest, slot, lengths, wanted, is_firm)
 }
 
 // Returns a room for all that a large test can gain by raising a variable: the lengths, then each
@@ -85,7 +85,7 @@ pub fn Room.of_gains(layout: Layout, plan: Plan, widest: [Span], slot: Size, kin
     open_in_order(layout, plan.widths.filter(width => not width.counts.is_empty()), slot, kind)
   )
   if gains.any(gain => gain.amount.last_sign(slot) == 1) { return none }
-  Room(layout, plan.rules + plan.first_round_rules + hints, widest, slot, gains, true, false)
+  Room(layout, plan, widest, slot, gains, :longest, hints: hints)
 }
 
 // Returns the spans of an alternative's plan, with each budget as low as it can go without holding
@@ -100,8 +100,7 @@ pub fn cheapest_longest(
   lengths = open_in_order(layout, plan.lengths, first_slot, :max)
   if solver.solve(plan.rules, spans) is none { return none }
 
-  var room =
-    Room(layout, plan.rules + plan.first_round_rules, widest, first_slot, lengths, true, false)
+  var room = Room(layout, plan, widest, first_slot, lengths, :longest)
   held = room.with_targets(spans + room.first_rounds)
   with_least_budgets(
     room.rules,
@@ -112,25 +111,26 @@ pub fn cheapest_longest(
   )
 }
 
+// `hints` are rules that follow from the plan's, and only make the search quicker.
 fn Room.new(
   layout: Layout,
-  limits: [Rule],
+  plan: Plan,
   widest: [Span],
   slot: Size,
   lengths: [Length],
-  is_rising: Bool,
-  is_firm: Bool,
+  wanted: Extreme,
+  is_firm: Bool = false,
+  hints: [Rule] = [],
 ) -> Room {
+  var rules = plan.rules + plan.first_round_rules + hints
   needs = lengths.flat_map(length => length.needs)
-  first_rounds =
-    widest_first_rounds(layout, (limits + needs).flat_map(rule => rule.slots()), widest)
+  first_rounds = widest_first_rounds(layout, (rules + needs).flat_map(rule => rule.slots()), widest)
   targets = List.filled_by(lengths.size, index => target_slot(layout, first_rounds, index))
-  var rules = copy limits
   for index, length in lengths {
-    rules.append(target_rules(:variable(targets[index]), length, is_rising))
+    rules.append(target_rules(:variable(targets[index]), length, wanted))
   }
 
-  Room { slot, is_rising, is_firm, rules, first_rounds, reachable: lengths.size, lengths, targets }
+  Room { slot, wanted, is_firm, rules, first_rounds, reachable: lengths.size, lengths, targets }
 }
 
 fn open_in_order(layout: Layout, lengths: [Length], slot: Size, kind: Kind) -> List<Length> {
@@ -142,8 +142,8 @@ fn open_in_order(layout: Layout, lengths: [Length], slot: Size, kind: Kind) -> L
 }
 
 // A length in a block that's repeated 0 times counts as 0.
-fn target_rules(target: Expression, length: Length, is_rising: Bool) -> List<Rule> {
-  if not is_rising {
+fn target_rules(target: Expression, length: Length, wanted: Extreme) -> List<Rule> {
+  if wanted == :shortest {
     is_set = Expression.binary(:subtract, :number(expression.largest), target)
     return [Rule { guards: length.counts, lesser: length.amount, greater: target }]
       + length.needs.map(rule => rule.under(is_set))
@@ -200,15 +200,16 @@ fn Room.closest(self, held: [Span], value: i128) -> i128 {
 
 // Each target starts where it asks for nothing, and stays there if it can't do better.
 fn Room.with_targets(edit self, spans: [Span]) -> List<Span> {
+  is_rising = @wanted == :longest
   longest = @lengths.map(length => max(length.amount.span(spans).high, 0))
-  var held = spans + longest.map(_ => span.point(if @is_rising { 0 } else { expression.largest }))
+  var held = spans + longest.map(_ => span.point(if is_rising { 0 } else { expression.largest }))
   for index in 0..@reachable {
     target = @targets[index]
     var open = copy held
-    open[target] = Span { low: i128(Int(@is_rising)), high: longest[index] }
+    open[target] = Span { low: i128(Int(is_rising)), high: longest[index] }
     if open[target].is_empty() { continue }
 
-    extreme = if @is_rising { longest[index] } else { 0 }
+    extreme = if is_rising { longest[index] } else { 0 }
     found = {
       if @is_passed_over(@lengths[index], held) { continue }
       solver.nearest(@rules, open, target, extreme, quick_max_steps)
@@ -229,6 +230,6 @@ fn Room.is_passed_over(self, length: Length, held: [Span]) -> Bool {
 
   var taken = copy held
   taken[@slot] =
-    span.point(@closest(held, if @is_rising { held[@slot].high } else { held[@slot].low }))
+    span.point(@closest(held, if @wanted == :longest { held[@slot].high } else { held[@slot].low }))
   solver.solve(@rules + presence(length.counts, length.needs), taken, quick_max_steps) is none
 }

@@ -6,12 +6,13 @@ import ./layout {
   choices_in,
 }
 
-type Writer { layout: read Layout, notation: Notation, subscript: Text }
+type Describer { layout: read Layout, notation: Notation, subscript: Text }
 
 pub fn paragraph(layout: Layout, notation: Notation) -> Text {
-  writer = Writer { layout, notation, subscript: subscript(layout) }
-  var sentences = writer.items(layout.items, "") + layout.totals.map(total => writer.total(total))
-  if layout.required is some(marked) { sentences.push(writer.requirement(marked)) }
+  describer = Describer { layout, notation, subscript: subscript(layout) }
+  var sentences =
+    describer.items(layout.items, "") + layout.totals.map(total => describer.total(total))
+  if layout.required is some(marked) { sentences.push(describer.requirement(marked)) }
   sentences.map(sentence => "{sentence[..1].upper_ascii()}{sentence[1..]}.").join(" ")
 }
 
@@ -44,7 +45,7 @@ fn sequence_names(items: [Item]) -> List<Text> {
 
 // Returns sentences, without their capitals and periods. `opening` begins the first of them,
 // and `tag` begins the first line.
-fn Writer.items(self, items: [Item], opening: Str, tag: Str? = none) -> List<Text> {
+fn Describer.items(self, items: [Item], opening: Str, tag: Str? = none) -> List<Text> {
   var sentences = List<Text>(), lead: Text = opening
   for index, item in items {
     place = if index == 0 { "first" } else { "next" }
@@ -88,7 +89,7 @@ fn Writer.items(self, items: [Item], opening: Str, tag: Str? = none) -> List<Tex
 }
 
 // A block that only repeats one line takes a single sentence. Returns what that says of each line.
-fn Writer.only_line(self, block: Block) -> Text? {
+fn Describer.only_line(self, block: Block) -> Text? {
   if block.is_cases { return none }
   match block.items {
     [:row(fields)] => "contains {@row(fields)}"
@@ -98,7 +99,7 @@ fn Writer.only_line(self, block: Block) -> Text? {
 }
 
 // Returns none unless each alternative is a single line.
-fn Writer.line_forms(self, choice: Choice) -> Text? {
+fn Describer.line_forms(self, choice: Choice) -> Text? {
   var forms = List<Text>()
   for alternative in choice.alternatives {
     [:row(fields)] = alternative.items else return none
@@ -109,17 +110,17 @@ fn Writer.line_forms(self, choice: Choice) -> Text? {
   "has one of these forms: {forms[..last].join("; ")}; or {forms[last]}"
 }
 
-fn Writer.tagged_row(self, tag: Str, fields: [Field]) -> Text {
+fn Describer.tagged_row(self, tag: Str, fields: [Field]) -> Text {
   "{@notation.literal(tag)} {if fields.is_empty() { "alone" } else { "followed by {@row(fields)}" }}"
 }
 
 // Each form is closed in so many words, since one inside it may have the same tag.
-fn Writer.form(self, alternative: Alternative) -> List<Text> {
+fn Describer.form(self, alternative: Alternative) -> List<Text> {
   name = @form_name(alternative)
   @items(alternative.items, "in {name}, ", alternative.tag) + ["that ends {name}"]
 }
 
-fn Writer.form_name(self, alternative: Alternative) -> Text {
+fn Describer.form_name(self, alternative: Alternative) -> Text {
   "form {@notation.literal(alternative.tag)}"
 }
 
@@ -127,30 +128,30 @@ fn round_noun(block: Block) -> Str {
   if block.is_cases { "test case" } else { "group" }
 }
 
-fn Writer.rounds(self, block: Block) -> Text {
+fn Describer.rounds(self, block: Block) -> Text {
   "{@counted(block.count, round_noun(block))}{if block.is_cases { "" } else { " of lines" }}"
 }
 
 // Says that a block is over. Any block that ends with it and has the same wording is named too,
 // since a reader would take the words to mean only the innermost.
-fn Writer.ending(self, block: Block) -> Text {
+fn Describer.ending(self, block: Block) -> Text {
   wording = @rounds(block)
   outward = "and the {wording} around that, "
   "after the {wording}, {outward.repeat(@last_worded(block.items, wording))}"
 }
 
 // Counts the blocks with a wording that are still open at the end of some items.
-fn Writer.last_worded(self, items: [Item], wording: Str) -> Size {
+fn Describer.last_worded(self, items: [Item], wording: Str) -> Size {
   [.., :block(block)] = items else return 0
   if @only_line(block) is not none { return 0 }
   Int(@rounds(block) == wording) + @last_worded(block.items, wording)
 }
 
-fn Writer.lines(self, place: Str, count: Expression) -> Text {
+fn Describer.lines(self, place: Str, count: Expression) -> Text {
   if count == :number(1) { "the {place} line" } else { "each of the {place} {@math(count)} lines" }
 }
 
-fn Writer.row(self, fields: [Field]) -> Text {
+fn Describer.row(self, fields: [Field]) -> Text {
   var phrases = List<Text>(), run = List<Size>()
   for index, field in fields {
     match field {
@@ -169,7 +170,7 @@ fn Writer.row(self, fields: [Field]) -> Text {
 }
 
 // Neighbors with the same range share one inequality.
-fn Writer.numbers(self, slots: [Size]) -> Text {
+fn Describer.numbers(self, slots: [Size]) -> Text {
   var limits = List<Text>(), sharing = List<Text>()
   for index, slot in slots {
     range = @layout.variables[slot].range
@@ -183,7 +184,7 @@ fn Writer.numbers(self, slots: [Size]) -> Text {
   "{amount} {listing(slots.map(slot => @fenced(@symbol(slot))))} ({limits.join("; ")})"
 }
 
-fn Writer.array(self, array: Array) -> Text {
+fn Describer.array(self, array: Array) -> Text {
   name = @notation.symbol(array.name)
   element = "{name}_{@subscript}"
   contents = @counted(array.length, if array.is_distinct { "distinct integer" } else { "integer" })
@@ -196,7 +197,7 @@ table order(is_sorted: Bool, is_distinct: Bool) -> Str {
   true  | true  => " in increasing order"
 }
 
-fn Writer.word(self, word: Word) -> Text {
+fn Describer.word(self, word: Word) -> Text {
   range = @layout.variables[word.length_slot].range
   length = if range.low == range.high {
     "of length {@math(range.low)}"
@@ -213,20 +214,20 @@ fn Writer.word(self, word: Word) -> Text {
   "a string {@fenced(@notation.symbol(word.name))} {length} made of the {noun} {listing(runs)}"
 }
 
-fn Writer.edge(self, graph: Graph) -> Text {
+fn Describer.edge(self, graph: Graph) -> Text {
   ends = "two integers from {@math(:number(1))} to {@math(graph.vertices)}, the ends of an edge"
   weights = graph.weights else return ends
   "{ends}, then its weight, an integer from {@math(weights.low)} to {@math(weights.high)}"
 }
 
-fn Writer.graph_rule(self, graph: Graph) -> Text {
+fn Describer.graph_rule(self, graph: Graph) -> Text {
   vertices =
     "{@math(graph.vertices)} {if graph.vertices == :number(1) { "vertex" } else { "vertices" }}"
   rule = "the edges are undirected, and form a {graph.kind.noun} on {vertices}"
   if graph.kind == :tree { rule } else { "{rule} with no self-loops or multiple edges" }
 }
 
-fn Writer.total(self, total: Total) -> Text {
+fn Describer.total(self, total: Total) -> Text {
   // The terms all have the same names, and the same outermost block or choice.
   Term { amount, last_slot } = total.terms[0]
   limit = "does not exceed {@math(:number(total.limit))}"
@@ -244,7 +245,7 @@ fn Writer.total(self, total: Total) -> Text {
 }
 
 // Names the alternative that a variable is read in, and then each that's around it.
-fn Writer.form_with(self, items: [Item], slot: Size) -> Text? {
+fn Describer.form_with(self, items: [Item], slot: Size) -> Text? {
   for item in items {
     if item is :block(block) and block.has_slot(slot) { return @form_with(block.items, slot) }
     :choice(choice) = item else continue
@@ -257,7 +258,7 @@ fn Writer.form_with(self, items: [Item], slot: Size) -> Text? {
 }
 
 // Each choice is one list of forms in the paragraph, and they begin in the order of their indexes.
-fn Writer.requirement(self, marked: Required) -> Text {
+fn Describer.requirement(self, marked: Required) -> Text {
   sharing = choices_in(@layout.items).count(choice => {
     choice.alternatives.any(alternative => alternative.tag == marked.tag)
   })
@@ -281,24 +282,24 @@ fn ordinal(number: Int) -> Text {
   }
 }
 
-fn Writer.between(self, range: Range, subject: Str) -> Text {
+fn Describer.between(self, range: Range, subject: Str) -> Text {
   low = @notation.write(range.low, @layout.variables)
   high = @notation.write(range.high, @layout.variables)
   sign = @notation.at_most
   @fenced(if low == high { "{subject} = {low}" } else { "{low} {sign} {subject} {sign} {high}" })
 }
 
-fn Writer.counted(self, count: Expression, noun: Str) -> Text {
+fn Describer.counted(self, count: Expression, noun: Str) -> Text {
   "{@math(count)} {noun}{if count == :number(1) { "" } else { "s" }}"
 }
 
-fn Writer.symbol(self, slot: Size) -> Text { @notation.symbol(@layout.variables[slot].name) }
+fn Describer.symbol(self, slot: Size) -> Text { @notation.symbol(@layout.variables[slot].name) }
 
-fn Writer.math(self, shown: Expression) -> Text {
+fn Describer.math(self, shown: Expression) -> Text {
   @fenced(@notation.write(shown, @layout.variables))
 }
 
-fn Writer.fenced(self, text: Str) -> Text { "{@notation.fence}{text}{@notation.fence}" }
+fn Describer.fenced(self, text: Str) -> Text { "{@notation.fence}{text}{@notation.fence}" }
 
 // Joins phrases as in "a, b and c".
 fn listing(phrases: [Text], conjunction: Str = "and") -> Text {
