@@ -1,8 +1,13 @@
 # Contest Input Shorthand
 
-Describe a programming problem's input in one line. `shorthand` then checks test files against it, generates seeded boundary tests, and writes the constraints for the statement.
+`shorthand` is a command for people who set programming problems. It keeps them from publishing a test that breaks the problem's own limits. You describe the problem's input in one line. From that line, it checks your test files, generates small and large tests from a seed, and writes the constraints for the statement.
 
-Build it with `stet release -o out/shorthand`, and put out/ on your PATH.
+The checker's verdict is proved to be right for the line as it was parsed, and every generated test goes through that checker. The rest is mostly just tested. [What is proved, and what is only tested](#what-is-proved-and-what-is-only-tested) has the details, and [Known limits](#known-limits) says where the program falls short.
+
+## A first run
+Build the command with `stet release -o out/shorthand`, and put out/ on your PATH.
+
+The line below describes t test cases. Each has a count n, then n distinct integers, and then a tree on n vertices. The n's may add up to 200,000 at most. The example generates a small test and the largest one, checks the largest and a faulty one, and writes the constraints.
 
 ```console
 $ line='t in 1..1e4; t cases { n in 1..2e5; a[n] distinct in 1..1e9; tree on n }; sum n <= 2e5'
@@ -60,9 +65,13 @@ Any bound, length or count can use `+ - * / ^`, `min(a, b)`, `max(a, b)`, parent
 Arithmetic is exact up to 10^36. A line is also rejected if a bound might pass that, divide by less than 1, or have a negative number beside `^`. That's judged from each variable's widest range, so write `n/max(r-l, 1)` even where r is always above l.
 
 ## Commands
-**`shorthand check LINE [FILE...]`** prints `ok` or the first mistake for each file, or for standard input. It's as strict as a judge: one space between values, a line feed after every line, nothing extra, and no `+1`, `01` or `-0`. At a choice, the line's first word has to be exactly one of the tags. An alternative that has to appear and never does is reported last, on the line after the file's end.
+The exit code is 0 for success, 1 if a test is invalid, and 2 for anything else, such as a mistake in the line or a file that can't be read. NOTES.md has the finer rules of each command.
 
-**`shorthand gen LINE`** prints one test. The same `--seed` (1 by default) gives the same test.
+### Checking tests
+`shorthand check LINE [FILE...]` prints `ok` or one mistake for each file, or for standard input. That's normally the first mistake. It's as strict as a judge: it wants one space between values, a line feed after every line, nothing extra, and no `+1`, `01` or `-0`. At a choice, the line's first word has to be exactly one of the tags.
+
+### Generating tests
+`shorthand gen LINE` prints one whole test file, which may hold many test cases. The same `--seed`, which is 1 by default, gives the same test. `--kind` says what sort of test to make. In this table, a size is a length or a count.
 
 | `--kind` | Sizes | Other values | Test cases, under a `sum` |
 |-|-|-|-|
@@ -74,60 +83,58 @@ Arithmetic is exact up to 10^36. A line is also rejected if a bound might pass t
 | `edge` | greatest | at a bound or next to it | as few as reach the limit |
 | `max` | greatest | greatest, and a tree is a path | as few as reach the limit |
 
-A size is a length or a count, even one that's a formula. So for `l in 1..9, r in l..9; a[r-l+1] in 1..9`, `max` makes l 1, and not 9. `small` only looks at the variables, so it doesn't keep `a[1e5-k]` short.
+The last four are called the large kinds, and they try to use up each sum. In every kind, each value leaves room for those after it, so `n in 1..1e9; a[n] distinct in 1..1000` never gets an n above 1000. At a choice, `min` and `max` take the alternatives that fit in turn, through the whole file. The other kinds mix them in random order, about equally often.
 
-Under a sum, `large`, `edge` and `max` first take each length and count to its limit in some case or query, if the sizes before it and the sum allow that. Only then do they use up the sum. So `t cases { n in 3..1e5; a[n] in 1..9 }; sum n <= 100001` gets one case with n = 100000, and not a second that would shorten it.
+Three more options shape the test:
+- `--set n=1000` holds a name at a value, in every alternative that has it. Use it to choose between sizes that compete, or if the search gives up, as it can where wide ranges are tied by products or powers.
+- `--only TAG`, which can be repeated, restricts each choice that has a named tag to the named ones. Write `--only=-x` for a longer tag that begins with a dash.
+- `--max-mb` raises the limit on a test's size. Without it, a test of over 100 MB is refused.
 
-On a line with a sum, `large`, `many` and `edge` don't hold a value at its greatest if the sizes and sums gain nothing by that. So for `q times { l in 1..n, r in l..min(l+100, n) }; sum r-l+1 <= 1e6`, l goes wherever its query fits. Two more things count as sizes there: each factor of a sum's term, as in `sum n*m` or a rectangle's side from either end, and the width of a range in a later block that leads to a length or a sum, which keeps that n at its greatest. On a line with no sum, a value that raises a length's upper bound stays as high as the length allows, as l does in `l in 1..1e9, r in l..l+5; a[r-l+1] in 1..9`.
+Every test takes the alternative that's marked `at least once`. If `--only`, `--set` or the limits rule that out, there's no test, and the exit code is 2.
 
-Each value leaves room for those after it, so `n in 1..1e9; a[n] distinct in 1..1000` never gets an n above 1000. The four large kinds also leave room to use up each sum, so under `sum r-l+1 <= 1e6`, l stays far enough below its bound. They don't shrink a length or a count for that, and a term that skips values, such as `n^2`, can stop short of the limit. Where two sizes compete, as under `sum n*m <= 1e6`, the earlier one wins. To choose for yourself, add `--set n=1000`. That also helps if the search gives up, as it can where wide ranges are tied by products or powers. A test of over 100 MB is refused unless you raise `--max-mb`.
+### Writing the constraints
+`shorthand words LINE` prints the paragraph for the statement. `--latex` writes its formulas and tags in LaTeX.
 
-At a choice, an alternative is passed over if it doesn't fit the values so far, a `--set`, or what's left of a sum. Earlier values need only leave room for one.
-- `min` and `max` take the alternatives that fit in turn, through the whole file. The other kinds mix them in random order, about equally often.
-- A block that holds only a choice, with at least as many rounds as alternatives, gets every alternative that fits the values before it, if what's left of the sums has room for them all.
-- Inside an alternative, each kind treats sizes and values as it does elsewhere. The four large kinds use up a sum as far as the alternatives taken allow.
-- In `large`, `edge` and `max`, a block with a round for each alternative keeps room in a sum for the lengths of those that the file hasn't had yet.
-- `--set` holds a name in every alternative that has it.
-- `--only TAG`, which can be repeated, restricts each choice that has a named tag to the named ones, and earlier values leave room for that. Write `--only=-x` for a longer tag that begins with a dash.
-
-Every test takes the alternative that's marked `at least once`. If the line's test without the mark already does, you get that same test. Otherwise earlier values, counts and sums leave room for it, even if a value has to leave its extreme, and it's taken out of turn if it hasn't come by its last chance. Only one case has to allow for it. If `--only`, `--set` or the limits rule it out, there's no test, and the exit code is 2.
-
-**`shorthand words LINE`** prints the paragraph. `--latex` writes its formulas and tags in LaTeX. An array's index is the first letter from i to z that isn't a name in the line.
-
-The exit code is 0 for success, 1 if a test is invalid, and 2 for anything else, such as a mistake in the line or a file that can't be read.
-
-## What's proved, checked and tested
-Proved:
-- The checker calls a file valid exactly when it keeps every limit of the line. src/validity.stet is the definition, which covers:
-  - spacing, and how numbers are written
-  - ranges with their arithmetic, lengths, counts and alphabets
-  - sorted and distinct arrays
-  - graphs: weights, no loop or repeated edge, connected where asked, and n - 1 edges in a tree
-  - tags, and what follows each
-  - each sum, over the whole file
-  - that the alternative marked `at least once` is taken somewhere in the file
+## What is proved, and what is only tested
+### Proved
+- The checker calls a file valid exactly when it keeps every limit of the line. src/validity.stet is the definition. It covers spacing and how numbers are written, ranges with their arithmetic, lengths, counts, alphabets, sorted and distinct arrays, graphs and trees with their weights, tags and what follows each, every sum over the whole file, and the mark `at least once`.
 - In a line that's accepted, every bound, length, count and weight mentions only values that were read before it, and none from a block or an alternative that has ended. A sum mentions only values that are known at the same time. src/scoping.stet is the definition.
 - In a line that's accepted, no choice has the same tag twice.
 - An alphabet never lets in a punctuation mark that isn't written in it, unless it has `!-~`. The proof counts a range's dash as written, so it doesn't show that `"a-z"` keeps out a dash.
 
-The proofs are about the line as the parser read it, and about runs that finish. So these are only tested:
-- That the parser accepts good lines, and reads them as you meant. That includes which characters an alphabet has, which of its ranges are refused, which alternatives a sum counts, and which one has the mark.
-- Which mistake `check` reports, what it prints, and its exit code.
-- That nothing crashes or hangs.
+These proofs are about the line as the parser read it, and about runs that finish.
 
-Checked on every run: `gen` runs each test through the same validator as `check` before it prints anything, and crashes sooner than print an invalid one. That it can't skip this check is proved. That it finds a test, and reaches your limits, is only tested. So is how it shares a sum among cases, apart from one proved formula, which leaves later cases the amount that was set aside for them.
+### Checked on every run
+`gen` runs each test through the same validator as `check` before it prints anything, and crashes sooner than print an invalid one. That it can't skip this check is proved. The compiler also checks that the generator can't read the clock, a file or the system's random numbers.
 
-Checked by the compiler: the generator can't read the clock, a file or the system's random numbers. That a seed's test stays the same is tested by examples.
+### Only tested
+Everything else is only tested, apart from two small formulas in the generator: a drawn number is within its range, and a case's share of a sum leaves later cases what was set aside for them. In particular, none of these is proved:
+- The parser accepts good lines, and reads them as you meant. That includes which characters an alphabet has, which of its ranges are refused, which alternatives a sum counts, and which one has the mark.
+- `check` reports the right mistake, with the right message and exit code.
+- `gen` finds a test, reaches your limits, shares a sum well and varies its values. A seed's test stays the same.
+- The paragraph states every limit.
+- Nothing crashes or hangs.
 
-Only tested: everything else. Most of it is tried on 800 to 2,000 random lines with small numbers. They have several values on a row, weights, every operator, bounds and sums of several values, and held values as `--set` gives.
-- The parser and the checker together are compared with a separate plain model, on generated and damaged files, with choices and without, and on marked lines with tests that take the marked alternative and tests that don't.
-- The generator is compared with a brute force, on lines with no choice and at most one sum. On those it finds a test whenever one exists. Without a sum, `min` and `max` take every length and count to its true extreme, then every single number as far as that allows, and reach the bound of every array, string and weight.
-- With a sum, the brute force confirms that `large`, `edge` and `max` take every length and count as far as it can go in some round. It confirms the count of cases: as few as reach the limit without shortening those, or the most for `many`. The four large kinds reach the limit, or come as close as any file can, unless the term can be negative, the totals skip values, or a size competes with the sum. Those lines, several sums, and sharing a limit evenly have only examples.
-- On lines with choices and at most one sum, the brute force confirms that a test is found whenever one exists, with `--only` and without. For a block that holds only a choice, it confirms that every type is there if there's room, that `min` and `max` take turns, and that the large kinds use up the sum, with the exceptions above, and unless choices are nested. Room for every type under several sums is compared with a brute force on the alternatives' costs alone. On 160 simple blocks whose types share a sum, each type's length reaches its limit. The even mix, the count of cases, and other lengths inside alternatives have only examples.
-- On such lines with `at least once`, it confirms that a test is found whenever one exists, and the same things about a block whose own choice has the mark. How far the sizes, the count of cases and the sums go around other marks has only examples.
-- On ranges up to 10^9 that are tied by sums and differences, every kind finds a test where one is known to exist, and `max` is compared with a shortest-path model.
-- `random` spreads a value about evenly over all that fits, for 11 sorts of limit that can follow it, with 0 in its range and without.
-- On random rectangles and boxes with their corners in any order, each corner's range is found in a few steps, and the large kinds use up a limit that one side could.
-- On 80 random lines with a sum and ranges up to 10^9, `large` and `many` spread a free value over its whole range and `edge` puts it at both ends, with the sizes, the count of cases and the sum still exact.
-- The paragraph, plain and in LaTeX, is read back and compared with the model, so that each limit is on the right name, on the right side and in the right block or alternative, each sum counts the right alternatives, and the right form has to appear.
-- Scripts run contest-sized tests through the built program.
+`stet test --thorough --scripts` runs all the tests. Those of one module are beside it in src/, and the others are in these folders:
+
+| Folder | What it holds |
+|-|-|
+| src/tests/examples | Lines that were written by hand, most with the exact tests that they should give |
+| src/tests/random | Random lines, whose answers are compared with a plain model, a brute force or a known answer |
+| src/tests/helpers | The plain model, the brute forces, and the code that makes up lines and runs the generator |
+| test | Scripts that run examples through the built program, most of them at a contest's size |
+
+The main comparisons each try hundreds or thousands of random lines with small numbers. The parser, the checker and the paragraph are compared with the model, which shares no code with them. The generator is compared with a brute force, on lines with at most one sum:
+- It finds a test whenever one exists, even with choices, `--set`, `--only` and the mark.
+- On lines with no choice, `min` and `max` reach their true extremes if there's no sum. With one, `large`, `edge` and `max` take every length as far as it can go, and the large kinds have the right count of cases. They also use up the sum, unless its term can be negative, the totals skip values, or a size competes with it.
+- A block that holds only a choice has every type that there's room for, in turn for `min` and `max`. It uses up its sum too, with the same exceptions, unless choices are nested.
+
+Smaller sets of random lines try wide ranges, rectangles, how evenly values are spread, and simple blocks of queries under one sum or several. The rest has only examples. That includes most lines with several sums, even shares and mixes, and most sizes and counts of cases around a choice or the mark.
+
+## Known limits
+- Within an array or a graph, `check` may report a later mistake than the first. The verdict is still right.
+- `sum n+k`, with n from a test case and k from its queries, adds n once for each query.
+- `--set` is refused if no variable of that name can ever have the value. Otherwise a kind may pick earlier values that leave out the alternative with that name.
+- Where two sizes compete, as under `sum n*m <= 1e6`, the earlier one usually wins, but not always. Under `sum n+m`, `m times { u in 1..n, v in 1..n }` gets n = 1 in the large kinds.
+- Rectangles with capped sides, as in `x2 in x1..min(x1+20,n)`, under a sum of their areas can get a grid with a side of 1, and miss the sum.
+- Some lines take about a minute to generate, or longer. Among them are those rectangles after a grid of strings, `many` on signed points under `sum x*x+y*y`, and 100,000 test cases with choices and two sums.
