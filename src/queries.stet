@@ -38,8 +38,9 @@ fn Generator.queries(
   while block.roster.rounds > 0 { @query(edit block) }
 }
 
-// Generates the next round, unless the alternative that it picks has to be passed over.
-fn Generator.query(edit self, edit block: QueryBlock) {
+// Generates the next round, unless the alternative that it picks has to be passed over. It and its
+// steps are inline, since they run for each line of a file.
+inline fn Generator.query(edit self, edit block: QueryBlock) {
   from constants  // The generator keeps nothing that the block has borrowed.
 
   left = @left_under(block.ceilings, block.plan)
@@ -49,19 +50,23 @@ fn Generator.query(edit self, edit block: QueryBlock) {
   var shares = @query_shares(block, at, left, most)
 
   plans = block.plan.choices[0]
-  before = plans[at].totals.map(total => (total, @spent[total]))
-  if duty == :due and block.due is some(due) {
-    @take_due(block.choice, due, shares)
-  } else {
+  if duty != :due {
     awaited =
       @awaited(block.choice, at, plans, block.spans, left, other => block.roster.least(other))
     @leave_for(awaited, block.choice, at, plans[at], edit shares)
+  }
+
+  before =
+    plans[at].totals.map(total => (total, @spent[total], shares[budget_slot(@layout, total)].low))
+  if duty == :due and block.due is some(due) {
+    @take_due(block.choice, due, shares)
+  } else {
     @take_alternative(block.choice, at, plans[at], shares)
   }
 
-  for (total, spent) in before {
+  for (total, spent, share) in before {
     could_add = min(most[total], block.roster.prices[at].most[total])
-    @paces[total].note(@spent[total] - spent, shares[budget_slot(@layout, total)].low, could_add)
+    @paces[total].note(@spent[total] - spent, share, could_add)
   }
 
   if block.is_done_with_due(duty, @has_required) { block.release_due(at) }
@@ -69,7 +74,7 @@ fn Generator.query(edit self, edit block: QueryBlock) {
 
 // Returns the alternative to try next. Where the order is random, an awaited one comes early sooner
 // than be held back.
-fn Generator.pick(edit self, block: QueryBlock, left: [i128]) -> Size {
+inline fn Generator.pick(edit self, block: QueryBlock, left: [i128]) -> Size {
   (choice, plans, roster) = (block.choice, block.plan.choices[0], block.roster)
   if @kind.takes_turns() { return roster.in_turn(@turns[choice.index].next) }
 
@@ -83,7 +88,7 @@ fn Generator.pick(edit self, block: QueryBlock, left: [i128]) -> Size {
 
 // Returns the spans for the round that was just booked, with its share of each total as its budget.
 // The choices inside it may go over that, but can't add more than `most`.
-fn Generator.query_shares(
+inline fn Generator.query_shares(
   edit self,
   block: QueryBlock,
   at: Size,

@@ -119,7 +119,7 @@ type Duty =
 
 // If the required alternative is further in, it's left to take its turn while it has another
 // chance.
-fn QueryBlock.duty(self, layout: Layout, at: Size, left: [i128]) -> Duty {
+inline fn QueryBlock.duty(self, layout: Layout, at: Size, left: [i128]) -> Duty {
   if @due?.at != at { return :nothing }
 
   is_further_in = not layout.requires(@choice, @choice.alternatives[at])
@@ -127,7 +127,13 @@ fn QueryBlock.duty(self, layout: Layout, at: Size, left: [i128]) -> Duty {
 }
 
 // Like `Roster.book`, but a due round may spend the surcharge too.
-fn QueryBlock.book(edit self, at: Size, duty: Duty, left: [i128], edit rng: Rng) -> List<i128>? {
+inline fn QueryBlock.book(
+  edit self,
+  at: Size,
+  duty: Duty,
+  left: [i128],
+  edit rng: Rng,
+) -> List<i128>? {
   var most = try @roster.book(at, left, edit rng, needs_another: duty == :put_off)
   if duty == :due {
     for total, amount in @surcharge { most[total] += amount }
